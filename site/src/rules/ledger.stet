@@ -1,0 +1,89 @@
+// The ledger says which leaf each ant is on, and what lies between the leaves. Other modules can
+// only change it through these methods, so its rules hold however the ants behave.
+import ./gap { Gap, GapId, LeafId, ant_reach, touching_width }
+
+pub type AntId = Size
+
+// `hold` is the gap that the ant is hauling at, if any.
+pub data Post { leaf: LeafId, hold: GapId? = none }
+
+pub type Ledger { pub readonly gaps: List<Gap>, pub readonly ants: List<Post> }
+  // A chain is made of real ants, and none of them is in two chains at once.
+  claim every id in 0..@gaps.size { @gaps[id].haulers == @ants.count(ant => ant.hold == id) }
+  // An ant can only haul at the edge of the leaf that it's on.
+  claim every ant in @ants {
+    if ant.hold is some(id) { id < @gaps.size and @gaps[id].borders(ant.leaf) }
+  }
+
+pub fn Ledger.new() -> Ledger { Ledger { gaps: [], ants: [] } }
+
+pub fn Ledger.add_gap(edit self, leaves: (LeafId, LeafId), width: Size) {
+  claim @gaps == old @gaps + [Gap { leaves, width }]
+  claim @ants == old @ants
+
+  @gaps.push(Gap { leaves, width })
+}
+
+pub fn Ledger.hatch(edit self, leaf: LeafId) -> AntId {
+  claim @ants == old @ants + [Post { leaf }] and result == old @ants.size
+  claim @gaps == old @gaps
+
+  @ants.push(Post { leaf })
+  @ants.size - 1
+}
+
+// The leaves move, so the canopy reports each gap's width at every step.
+pub fn Ledger.measure(edit self, gap: GapId, width: Size) {
+  require gap < @gaps.size
+  claim @gaps[gap] == Gap { ..old @gaps[gap], width }
+  claim @ants == old @ants
+
+  @gaps[gap].width = width
+}
+
+// Takes an ant over a gap, if there's a way. Nothing else moves an ant to another leaf.
+pub fn Ledger.cross(edit self, ant: AntId, gap: GapId) -> Bool {
+  require ant < @ants.size and gap < @gaps.size
+  spec before = old @ants[ant]
+  spec over = old @gaps[gap]
+  spec in_chain = (old @ants).count(other => other.hold == gap)
+  spec has_way =
+    over.width <= touching_width or in_chain * ant_reach >= over.width or over.stitches > 0
+
+  claim result == (has_way and over.borders(before.leaf) and before.hold is none)
+  claim @ants[ant].leaf == (if result { over.beyond(before.leaf) } else { before.leaf })
+  claim @ants.size == old @ants.size and @gaps == old @gaps
+  claim every other in 0..@ants.size { other == ant or @ants[other] == (old @ants)[other] }
+
+  Post { leaf, hold } = @ants[ant]
+  if hold is not none or not @gaps[gap].borders(leaf) or @gaps[gap].way() is none { return false }
+  @ants[ant].leaf = @gaps[gap].beyond(leaf)
+  true
+}
+
+// Adds an ant to the haulers at a gap, if it's free to and is standing beside that gap.
+pub fn Ledger.take_hold(edit self, ant: AntId, gap: GapId) -> Bool {
+  require ant < @ants.size and gap < @gaps.size
+  claim result == (old @ants[ant].hold is none and old @gaps[gap].borders(@ants[ant].leaf))
+  claim if result { @ants[ant].hold == gap } else { identical(self, old self) }
+  claim nobody_moved(old @ants, @ants)
+
+  if @ants[ant].hold is not none or not @gaps[gap].borders(@ants[ant].leaf) { return false }
+  @ants[ant].hold = gap
+  @gaps[gap].haulers += 1
+  true
+}
+
+pub fn Ledger.let_go(edit self, ant: AntId) {
+  require ant < @ants.size
+  claim @ants[ant].hold is none
+  claim nobody_moved(old @ants, @ants)
+
+  gap = @ants[ant].hold else return
+  @ants[ant].hold = none
+  @gaps[gap].haulers -= 1
+}
+
+spec fn nobody_moved(before: [Post], after: [Post]) -> Bool {
+  before.size == after.size and every id in 0..before.size { before[id].leaf == after[id].leaf }
+}
