@@ -1,21 +1,31 @@
-// The ledger says which leaf each ant is on, and what lies between the leaves. Other modules can
-// only change it through these methods, so its rules hold however the ants behave.
+// The ledger says which leaf each ant is on, what lies between the leaves, and where the silk is.
+// Other modules can only change it through these methods, so its rules hold however the ants
+// behave.
 import ./gap { Gap, GapId, LeafId, ant_reach, touching_width }
+import ./silk { LarvaId, Silk }
 
 pub type AntId = Size
 
 // `hold` is the gap that the ant is hauling at, if any.
 pub data Post { leaf: LeafId, hold: GapId? = none }
 
-pub type Ledger { pub readonly gaps: List<Gap>, pub readonly ants: List<Post> }
+pub type Ledger {
+  pub readonly gaps: List<Gap>,
+  pub readonly ants: List<Post>,
+  pub readonly silk: Silk,
+}
   // A chain is made of real ants, and none of them is in two chains at once.
   claim every id in 0..@gaps.size { @gaps[id].haulers == @ants.count(ant => ant.hold == id) }
   // An ant can only haul at the edge of the leaf that it's on.
   claim every ant in @ants {
     if ant.hold is some(id) { id < @gaps.size and @gaps[id].borders(ant.leaf) }
   }
+  // There's one stitch in the canopy for each unit of silk that has been sewn.
+  claim @gaps.sum(gap => gap.stitches) == @silk.sewn
 
-pub fn Ledger.new() -> Ledger { Ledger { gaps: [], ants: [] } }
+pub fn Ledger.new(larva_count: Size) -> Ledger {
+  Ledger { gaps: [], ants: [], silk: Silk(larva_count) }
+}
 
 pub fn Ledger.add_gap(edit self, leaves: (LeafId, LeafId), width: Size) {
   claim @gaps == old @gaps + [Gap { leaves, width }]
@@ -40,6 +50,8 @@ pub fn Ledger.measure(edit self, gap: GapId, width: Size) {
 
   @gaps[gap].width = width
 }
+
+// ## Ants
 
 // Takes an ant over a gap, if there's a way. Nothing else moves an ant to another leaf.
 pub fn Ledger.cross(edit self, ant: AntId, gap: GapId) -> Bool {
@@ -86,4 +98,45 @@ pub fn Ledger.let_go(edit self, ant: AntId) {
 
 spec fn nobody_moved(before: [Post], after: [Post]) -> Bool {
   before.size == after.size and every id in 0..before.size { before[id].leaf == after[id].leaf }
+}
+
+// ## Silk
+
+// Sews one stitch, where the two edges are `apart` by this much.
+pub fn Ledger.stitch(edit self, larva: LarvaId, gap: GapId, apart: Size) -> Bool {
+  require larva < @silk.larvae.size and gap < @gaps.size
+  claim result == (apart <= touching_width and old @silk.larvae[larva] > 0)
+  claim if not result { identical(self, old self) }
+  claim if result { @gaps[gap].stitches == old @gaps[gap].stitches + 1 }
+  claim if result { @silk.larvae[larva] == old @silk.larvae[larva] - 1 }
+  claim @silk.sewn == old @silk.sewn + (if result { 1 } else { 0 })
+  claim @silk.gathered == old @silk.gathered and @ants == old @ants
+
+  if apart > touching_width or @silk.larvae[larva] == 0 { return false }
+  @silk.spin(larva)
+  @gaps[gap].stitches += 1
+  true
+}
+
+// A stitch that snaps is gone for good.
+pub fn Ledger.snap(edit self, gap: GapId) {
+  require gap < @gaps.size and @gaps[gap].stitches > 0
+  claim @gaps[gap].stitches == old @gaps[gap].stitches - 1 and @silk.lost == old @silk.lost + 1
+  claim @silk.larvae == old @silk.larvae and @ants == old @ants
+
+  @gaps[gap].stitches -= 1
+  @silk.lose()
+}
+
+pub fn Ledger.store_sip(edit self) {
+  claim @gaps == old @gaps and @ants == old @ants
+
+  @silk.store()
+}
+
+pub fn Ledger.feed(edit self, larva: LarvaId) {
+  require larva < @silk.larvae.size
+  claim @gaps == old @gaps and @ants == old @ants
+
+  @silk.feed(larva)
 }

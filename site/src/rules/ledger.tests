@@ -1,6 +1,6 @@
 // Leaves 0 and 1 have a gap of this width between them, and four ants stand on leaf 0.
 fn two_leaves(width: Size) -> Ledger {
-  var ledger = Ledger()
+  var ledger = Ledger(1)
   ledger.add_gap((0, 1), width)
   for _ in 0..4 { _ = ledger.hatch(0) }
   ledger
@@ -35,4 +35,37 @@ test "an ant can't use a gap between two other leaves" {
   var ledger = two_leaves(0)
   stranger = ledger.hatch(2)
   expect not ledger.cross(stranger, 0) and not ledger.take_hold(stranger, 0)
+}
+
+fn feed_sips(edit ledger: Ledger, sips: Size) {
+  for _ in 0..sips { ledger.store_sip() }
+  ledger.feed(0)
+}
+
+test "a stitch needs touching edges, and takes one unit of the larva's silk" {
+  var ledger = two_leaves(0)
+  feed_sips(edit ledger, 2)
+  expect not ledger.stitch(0, 0, 51)
+  expect ledger.stitch(0, 0, 50) and ledger.silk.larvae == [1]
+  expect ledger.stitch(0, 0, 0) and ledger.silk.larvae == [0]
+  expect not ledger.stitch(0, 0, 0)
+  expect ledger.gaps[0].stitches == 2
+}
+
+test "a seam is a way over until its last stitch snaps" {
+  var ledger = two_leaves(0)
+  feed_sips(edit ledger, 1)
+  expect ledger.stitch(0, 0, 0)
+  ledger.measure(0, 80)
+  expect ledger.cross(0, 0)
+
+  ledger.snap(0)
+  expect not ledger.cross(0, 0)
+  expect ledger.silk.lost == 1
+}
+
+test "neither a larva nor the larder takes more than it has room for" {
+  var ledger = two_leaves(0)
+  feed_sips(edit ledger, 200)
+  expect ledger.silk.larvae == [10] and ledger.silk.larder == 80
 }
