@@ -1,0 +1,88 @@
+// The twigs and leaves, and the wind in them.
+import random { Rng }
+import shading { Vec2, direction, noise, sin, sqrt, vec2 }
+import ../rules/gap { LeafId }
+import ./growth
+import ./leaf { Leaf, Spot }
+import ./stalk { Stalk }
+import ./twig { Twig }
+
+// A quarter of the canopy's area, which is the same whatever its shape.
+const quarter_area: F32 = 3700
+
+// Leaves whose centers start farther apart than this never meet.
+const neighborhood: F32 = 30
+const crowding_stiffness: F32 = 50
+
+pub data Place { leaf: LeafId, spot: Spot }
+
+// `extent` is half the canopy's size. Each leaf has the stalk with the same index.
+pub data Canopy {
+  extent: Vec2,
+  twigs: List<Twig>,
+  leaves: List<Leaf>,
+  stalks: List<Stalk>,
+  neighbors: List<(LeafId, LeafId)>,
+}
+
+// `aspect` is the canopy's width over its height.
+pub fn Canopy.new(edit rng: Rng, aspect: F32) -> Canopy {
+  extent = vec2(sqrt(quarter_area * aspect), sqrt(quarter_area / aspect))
+  twigs = growth.twigs(edit rng, extent)
+  buds = growth.leaves(edit rng, twigs, extent)
+  leaves = buds.map(bud => bud.leaf)
+  stalks = buds.map(bud => Stalk(twigs, bud.twig, bud.leaf))
+  Canopy { extent, twigs, leaves, stalks, neighbors: find_neighbors(leaves) }
+}
+
+fn find_neighbors(leaves: [Leaf]) -> List<(LeafId, LeafId)> {
+  var pairs = List<(LeafId, LeafId)>()
+  for b in 0..leaves.size {
+    for a in 0..b {
+      if (leaves[a].center - leaves[b].center).length() < neighborhood { pairs.push((a, b)) }
+    }
+  }
+
+  pairs
+}
+
+pub fn Canopy.step(edit self, time: F32) {
+  for id in 1..@twigs.size { @twigs[id].step(sin(time * 0.7 + F32(id) * 1.3) * 0.12) }
+  for (a, b) in @neighbors {
+    press = @leaves[a].press_on(@leaves[b], 0) else continue
+    @leaves[a].push(press.at, press.clear_by * crowding_stiffness)
+    @leaves[b].push(press.at, press.clear_by * -crowding_stiffness)
+  }
+
+  for id, edit leaf in @leaves {
+    @stalks[id].hold_up(edit leaf, @twigs[@stalks[id].twig])
+    leaf.push(leaf.midrib(0.3), breeze(leaf.center, time))
+    leaf.step()
+  }
+}
+
+// Eddies drift across the canopy, so that neighboring leaves nod together.
+fn breeze(at: Vec2, time: F32) -> Vec2 {
+  direction(noise(at * 0.025 - vec2(time * 0.3, time * 0.05)) * 9) * 0.55
+}
+
+pub fn Canopy.locate(self, place: Place) -> Vec2 { @leaves[place.leaf].place(place.spot) }
+
+// The leaf that's at a point, if there is one. Later leaves are drawn over earlier ones.
+pub fn Canopy.place_at(self, at: Vec2) -> Place? {
+  for id, leaf in reverse @leaves {
+    if leaf.spot_at(at) is some(spot) { return Place { leaf: id, spot } }
+  }
+
+  none
+}
+
+// The twig that a hand at this point would take hold of, either by the wood or by a leaf.
+pub fn Canopy.twig_at(self, at: Vec2) -> Size? {
+  if @place_at(at) is some(place) { return @stalks[place.leaf].twig }
+  for id in 1..@twigs.size {
+    if (@twigs[id].point(@twigs[id].nearest_to(at)) - at).length() < 4 { return id }
+  }
+
+  none
+}

@@ -1,0 +1,49 @@
+import random
+import ../units { tick, ticks_in }
+
+fn grow(seed: Int, aspect: F32 = 1.6) -> Canopy {
+  var rng = random.new(seed)
+  Canopy(edit rng, aspect)
+}
+
+fn run_for(edit canopy: Canopy, seconds: Int) {
+  for k in 0..ticks_in(seconds) { canopy.step(F32(k) * tick) }
+}
+
+test "a canopy of any shape is full of leaves, and none starts on another" {
+  canopy = grow(each(1, 2, 3), each(0.5, 1.0, 2.2))
+  expect 35 <= canopy.leaves.size <= 75
+  for (a, b) in canopy.neighbors {
+    expect canopy.leaves[a].press_on(canopy.leaves[b], 0) is none
+  }
+}
+
+test "a leaf that's pulled pivots on its stalk, and springs back" {
+  var canopy = grow(1)
+  resting = copy canopy.leaves[20]
+  for k in 0..ticks_in(2) {
+    canopy.leaves[20].push(resting.midrib(0.8), resting.facing.perpendicular() * 4)
+    canopy.step(F32(k) * tick)
+  }
+
+  tip_moved = (canopy.leaves[20].midrib(1) - resting.midrib(1)).length()
+  base_moved = (canopy.leaves[20].midrib(-1) - resting.midrib(-1)).length()
+  expect tip_moved > 3 and base_moved < tip_moved / 4
+
+  run_for(edit canopy, 5)
+  expect (canopy.leaves[20].midrib(1) - resting.midrib(1)).length() < 1.5
+}
+
+test "a bent twig carries its leaves along, and they come back with it" {
+  var canopy = grow(1)
+  resting = canopy.leaves[20].center
+  twig = canopy.twig_at(resting) else panic("a leaf has a twig")
+  sideways = (resting - canopy.twigs[twig].root).normalize_or_zero().perpendicular()
+  canopy.twigs[twig].hold(resting, resting + sideways * 8)
+  run_for(edit canopy, 3)
+  expect (canopy.leaves[20].center - resting).dot(sideways) > 3
+
+  canopy.twigs[twig].held_at = 0
+  run_for(edit canopy, 5)
+  expect (canopy.leaves[20].center - resting).length() < 1
+}
