@@ -8,7 +8,7 @@ import ./stalk { Stalk }
 import ./twig { Twig }
 
 // A quarter of the canopy's area, which is the same whatever its shape.
-const quarter_area: F32 = 3700
+const quarter_area: F32 = 3900
 
 // Leaves whose centers start farther apart than this never meet.
 const neighborhood: F32 = 30

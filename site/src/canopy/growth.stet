@@ -7,9 +7,9 @@ import ../units { random_between }
 import ./leaf { Leaf }
 import ./twig { Twig }
 
-const twig_spacing: F32 = 39
-const leaf_spacing: F32 = 13.5
-const wanted_gap: F32 = 3.7
+const twig_spacing: F32 = 35
+const leaf_spacing: F32 = 13
+const wanted_gap: F32 = 3.1
 const growing_rounds = 70
 
 // A leaf that's still growing. `home` is where its base would like to be.
@@ -26,7 +26,7 @@ pub fn twigs(edit rng: Rng, extent: Vec2) -> List<Twig> {
   var all: List<Twig> = [bough]
   for side in [F32(-1), 1] {
     var distance = random_between(edit rng, 0, 10) + side * 9 - 2
-    while distance < length - 35 {
+    while distance < length - 18 {
       all.push(branch_off(edit rng, bough, distance / length, side, extent))
       distance += twig_spacing * random_between(edit rng, 0.95, 1.1)
     }
@@ -38,8 +38,8 @@ pub fn twigs(edit rng: Rng, extent: Vec2) -> List<Twig> {
 fn branch_off(edit rng: Rng, bough: Twig, along: F32, side: F32, extent: Vec2) -> Twig {
   angle = bough.heading(along) + side * random_between(edit rng, 1.1, 1.25)
   curl = side * -random_between(edit rng, 0.08, 0.22)
-  var twig = Twig { root: bough.point(along), angle, length: 24, curl }
-  while is_inside(twig.point(1.25), extent) { twig.length += 2 }
+  var twig = Twig { root: bough.point(along), angle, length: 10, curl }
+  while is_inside(twig.point(1.3), extent) { twig.length += 2 }
   twig
 }
 
@@ -53,7 +53,7 @@ pub fn leaves(edit rng: Rng, twigs: [Twig], extent: Vec2) -> List<Bud> {
     for (along, slant) in leaf_places(edit rng, twigs[id].length) {
       bud = sprout(edit rng, twigs, id, along, slant)
       has_room = buds.all(other => (other.leaf.center - bud.leaf.center).length() > 8)
-      if has_room and is_inside(bud.leaf.center, extent) { buds.push(bud) }
+      if has_room and is_inside(bud.leaf.midrib(0.4), extent) { buds.push(bud) }
     }
   }
 
@@ -79,7 +79,7 @@ fn leaf_places(edit rng: Rng, length: F32) -> List<(F32, F32)> {
 
 fn sprout(edit rng: Rng, twigs: [Twig], twig: Size, along: F32, slant: F32) -> Bud {
   angle = twigs[twig].heading(along) + slant
-  home = twigs[twig].point(along) + direction(angle) * 2
+  home = twigs[twig].point(along) + direction(angle) * 2.6
   size = vec2(1, random_between(edit rng, 0.52, 0.62)) * 7
   Bud { twig, home, leaf: Leaf(home + direction(angle) * size.x, angle, size) }
 }

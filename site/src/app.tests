@@ -1,0 +1,36 @@
+import shading { Vec2, vec2 }
+import test_tabs { BrowserTab, TestColor, css, open_blank_tab, open_tab, wait }
+
+with test_tabs
+
+const window = vec2(640, 400)
+
+fn open_canopy() -> BrowserTab {
+  tab = open_blank_tab()
+  tab.add_gpu()
+  tab.resize(640, 400)
+  tab.visit("/")
+  wait(50ms)
+  tab
+}
+
+// The color that the page shows at a point in the canopy.
+fn color_of(tab: BrowserTab, world: World, at: Vec2) -> TestColor {
+  view = camera.whole(world.canopy.extent, window)
+  pixel = (at - view.top_left) / view.size * window
+  tab.color_at(css("canvas"), F64(pixel.x), F64(pixel.y))
+}
+
+test "leaves are drawn where they hang" {
+  (tab, world) = (open_canopy(), World(1, 1.6))
+  for id in [10, 20, 30] {
+    color = color_of(tab, world, world.canopy.leaves[id].place(vec2(0, 0.4)))
+    expect color.g > 110 and color.g > color.r and color.g > color.b * 2
+  }
+}
+
+test "a browser without a GPU is told so" {
+  tab = open_tab("/")
+  wait(50ms)
+  expect tab.is_visible("This page needs WebGPU.")
+}

@@ -1,0 +1,82 @@
+// Puts the picture together, from the sky forward.
+import browser
+import gpu
+import graphics { Frame, Texture }
+import shading { Camera2d, Rgb, Vec2, black, direction, exp, smoothstep, sqrt, transparent, vec2 }
+import ../canopy/canopy { Canopy }
+import ./foliage
+import ./light { Light }
+import ./sky
+import ./wood
+
+// Whatever is blurred anyway is drawn this many pixels high.
+const blurry_height = 270
+const glow_samples = 24
+
+// Turning by this much each time spreads samples evenly around a point.
+const golden_angle: F32 = 2.4
+
+pub fn draw(canvas: HTMLCanvasElement, canopy: Canopy, time: F32, view: Camera2d) {
+  var frame = Frame.new(canvas)
+  light = Light(time, view, view.size.y / F32(frame.height), canopy.extent)
+  limbs = gpu.Buffer.of(wood.limbs(canopy))
+  (width, height) = blurry_size(frame)
+  backdrop = frame.render_to_texture(width, height, transparent, (edit pass) => {
+    pass.camera = view
+    pass.fill(pixel => sky.color_at(pixel.position_2d(), light))
+  })
+
+  shadows = frame.render_to_texture(width, height, transparent, (edit pass) => {
+    pass.camera = view
+    pass.draw_quads(
+      limbs,
+      :max,
+      limb => limb.quad(),
+      (pixel, limb) => limb.shadow_at(pixel.position_2d()),
+    )
+  })
+
+  picture = frame.render_to_texture(frame.width, frame.height, transparent, (edit pass) => {
+    pass.camera = view
+    pass.fill(pixel => pixel.sample(backdrop, pixel.uv).rgb())
+    pass.draw_quads(
+      limbs,
+      :alpha,
+      limb => limb.quad(),
+      (pixel, limb) => limb.color_at(pixel.position_2d(), light),
+    )
+    foliage.draw(edit pass, canopy.leaves, shadows, light)
+  })
+
+  develop(frame, picture, view)
+}
+
+fn blurry_size(frame: Frame) -> (graphics.Extent, graphics.Extent) {
+  height = min(frame.height, blurry_height)
+  ((frame.width * height / frame.height).clamp(1, 2048), height)
+}
+
+// Lets the brightest parts glow, and brings the light into the screen's range.
+fn develop(take frame: Frame, picture: Texture, view: Camera2d) {
+  (width, height) = blurry_size(frame)
+  glow = frame.render_to_texture(width, height, transparent, (edit pass) => pass.fill(pixel => {
+    var sum = black
+    for k in 0..glow_samples {
+      offset = direction(F32(k) * golden_angle) * (F32(k + 1) / F32(glow_samples) * 2.6)
+      sum += highlights(pixel.sample(picture, pixel.uv + offset / view.size).rgb())
+    }
+
+    sum / F32(glow_samples)
+  }))
+
+  frame.render_to_screen(black, (edit pass) => pass.fill(pixel => {
+    vignette = 1.05 - (pixel.uv - vec2(0.5, 0.5)).length_squared() * 0.7
+    color = pixel.sample(picture, pixel.uv).rgb() + pixel.sample(glow, pixel.uv).rgb() * 0.3
+    (color * vignette).map(film_curve)
+  }))
+}
+
+fn highlights(color: Rgb) -> Rgb { color * smoothstep(0.5, 2, color.r + color.g + color.b) }
+
+// Deepens the shadows, and lets bright colors fade gently toward white.
+fn film_curve(amount: F32) -> F32 { (1 - exp(max(amount, 0) * -1.7)).pow(1.25) }

@@ -1,0 +1,80 @@
+// The bough, the twigs and the stalks, which are drawn as short tapered limbs.
+import shading { Quad, Rgb, Rgba, Vec2, direction, mix, noise, rgb, smoothstep, white }
+import ../canopy/canopy { Canopy }
+import ../canopy/twig { Twig }
+import ./light { Light }
+import ./shapes { along_segment }
+
+const bark = rgb(0.05, 0.028, 0.018)
+const green_wood = rgb(0.3, 0.33, 0.03)
+const limbs_per_twig = 14
+const limbs_per_stalk = 4
+
+// A shadow on a leaf is blurred by this much.
+const shadow_blur: F32 = 1.2
+
+pub data Limb { from: Vec2, to: Vec2, from_radius: F32, to_radius: F32, color: Rgb }
+
+pub fn limbs(canopy: Canopy) -> List<Limb> {
+  var all = List<Limb>()
+  for id, stalk in canopy.stalks {
+    leaf = canopy.leaves[id]
+    add_stalk(edit all, canopy.twigs[stalk.twig].point(stalk.along), leaf.rim[16], leaf.facing)
+  }
+
+  for id, twig in reverse canopy.twigs {
+    add_twig(edit all, twig, if id == 0 { 2.1 } else { 1 })
+  }
+
+  all
+}
+
+fn add_twig(edit all: List<Limb>, twig: Twig, radius: F32) {
+  for k in 0..limbs_per_twig {
+    (start, end) = (F32(k) / F32(limbs_per_twig), F32(k + 1) / F32(limbs_per_twig))
+    all.push(Limb {
+      from: twig.point(start),
+      to: twig.point(end),
+      from_radius: radius * (1 - start * 0.62),
+      to_radius: radius * (1 - end * 0.62),
+      color: bark.mix(green_wood, start.powi(4) * 0.12),
+    })
+  }
+}
+
+// A stalk curves so that it runs straight on into the leaf's midrib.
+fn add_stalk(edit all: List<Limb>, root: Vec2, base: Vec2, facing: Vec2) {
+  knee = base - facing * ((base - root).length() * 0.45)
+  var from = root
+  for k in 1..=limbs_per_stalk {
+    t = F32(k) / F32(limbs_per_stalk)
+    to = root.mix(knee, t).mix(knee.mix(base + facing * 0.4, t), t)
+    radius = 0.36 - t * 0.12
+    color = bark.mix(green_wood, t)
+    all.push(Limb { from, to, from_radius: radius + 0.03, to_radius: radius, color })
+    from = to
+  }
+}
+
+pub fn Limb.quad(self) -> Quad { Quad.stroke(@from, @to, @from_radius + shadow_blur) }
+
+// The radius here, and how far a point is from the limb's core.
+fn Limb.section(self, at: Vec2) -> (F32, F32) {
+  along = along_segment(at, @from, @to)
+  (mix(@from_radius, @to_radius, along), (at - @from.mix(@to, along)).length())
+}
+
+// Wood is seen against the light, so it's dark but for a bright rim.
+pub fn Limb.color_at(self, at: Vec2, light: Light) -> Rgba {
+  (radius, off_core) = @section(at)
+  heading = (@to - @from).normalize_or_zero()
+  across = (at - @from).cross(heading) / radius
+  grain = noise(at * 0.5 + direction(1) * (across * 3))
+  lit = @color * light.behind(at) * (0.3 + grain * 0.5 + min(across.powi(4), 1) * 1.6)
+  lit.with_alpha(light.coverage(radius - off_core))
+}
+
+pub fn Limb.shadow_at(self, at: Vec2) -> Rgba {
+  (radius, off_core) = @section(at)
+  (white * (smoothstep(shadow_blur, -shadow_blur, off_core - radius) * min(radius, 1))).opaque()
+}
