@@ -42,8 +42,8 @@ task play {
     }
 
     graphics.resize_to_display(canvas)
-    view = camera.whole(world.canopy.extent, vec2(F32(canvas.width), F32(canvas.height)))
-    scene.draw(canvas, world.canopy, world.time(), view)
+    view = camera.whole(world.town.canopy.extent, vec2(F32(canvas.width), F32(canvas.height)))
+    scene.draw(canvas, world, view)
   }
 }
 

@@ -16,7 +16,7 @@ fn open_canopy() -> BrowserTab {
 
 // The color that the page shows at a point in the canopy.
 fn color_of(tab: BrowserTab, world: World, at: Vec2) -> TestColor {
-  view = camera.whole(world.canopy.extent, window)
+  view = camera.whole(world.town.canopy.extent, window)
   pixel = (at - view.top_left) / view.size * window
   tab.color_at(css("canvas"), F64(pixel.x), F64(pixel.y))
 }
@@ -24,7 +24,7 @@ fn color_of(tab: BrowserTab, world: World, at: Vec2) -> TestColor {
 test "leaves are drawn where they hang" {
   (tab, world) = (open_canopy(), World(1, 1.6))
   for id in [10, 20, 30] {
-    color = color_of(tab, world, world.canopy.leaves[id].place(vec2(0, 0.4)))
+    color = color_of(tab, world, world.town.canopy.leaves[id].place(vec2(0, 0.4)))
     expect color.g > 110 and color.g > color.r and color.g > color.b * 2
   }
 }

@@ -1,19 +1,27 @@
 // The whole world. The page passes it input and steps it, and paint/ draws it.
-import random
-import ./canopy/canopy { Canopy }
-import ./units { tick }
+import ./ants/body { Body }
+import ./ants/worker { Worker, somewhere_on }
+import ./town/town { Town }
 
-pub type World { pub readonly canopy: Canopy, ticks: Int = 0 }
+const first_workers = 110
+const first_leaves = 5
+
+pub type World { pub readonly town: Town, pub readonly workers: List<Worker> = [] }
 
 // `aspect` is the canopy's width over its height.
 pub fn World.new(seed: Int, aspect: F32) -> World {
-  var rng = random.new(seed)
-  World { canopy: Canopy(edit rng, aspect) }
+  var world = World { town: Town(seed, aspect) }
+  home = world.town.canopy.leaves_around(world.town.canopy.leaves[world.town.nest].center)
+  for k in 0..first_workers { world.hatch_worker(home[k % first_leaves]) }
+  world
 }
 
-pub fn World.time(self) -> F32 { F32(@ticks) * tick }
+fn World.hatch_worker(edit self, leaf: Size) {
+  place = somewhere_on(edit @town, leaf)
+  @workers.push(Worker { body: Body.hatch(edit @town, place) })
+}
 
 pub fn World.step(edit self) {
-  @ticks += 1
-  @canopy.step(@time())
+  @town.step()
+  for edit worker in @workers { worker.step(edit @town) }
 }

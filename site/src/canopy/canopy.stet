@@ -2,6 +2,7 @@
 import random { Rng }
 import shading { Vec2, direction, noise, sin, sqrt, vec2 }
 import ../rules/gap { LeafId }
+import ../units { hundredths }
 import ./growth
 import ./leaf { Leaf, Spot }
 import ./stalk { Stalk }
@@ -67,6 +68,13 @@ fn breeze(at: Vec2, time: F32) -> Vec2 {
 }
 
 pub fn Canopy.locate(self, place: Place) -> Vec2 { @leaves[place.leaf].place(place.spot) }
+
+// All of the leaves, beginning with the nearest to a point.
+pub fn Canopy.leaves_around(self, at: Vec2) -> List<LeafId> {
+  List
+    .filled_by(@leaves.size, id => Size(id))
+    .sorted_by(id => hundredths((@leaves[id].center - at).length()))
+}
 
 // The leaf that's at a point, if there is one. Later leaves are drawn over earlier ones.
 pub fn Canopy.place_at(self, at: Vec2) -> Place? {

@@ -3,7 +3,8 @@ import browser
 import gpu
 import graphics { Frame, Texture }
 import shading { Camera2d, Rgb, Vec2, black, direction, exp, smoothstep, sqrt, transparent, vec2 }
-import ../canopy/canopy { Canopy }
+import ../world { World }
+import ./ant
 import ./foliage
 import ./light { Light }
 import ./sky
@@ -16,9 +17,10 @@ const glow_samples = 24
 // Turning by this much each time spreads samples evenly around a point.
 const golden_angle: F32 = 2.4
 
-pub fn draw(canvas: HTMLCanvasElement, canopy: Canopy, time: F32, view: Camera2d) {
+pub fn draw(canvas: HTMLCanvasElement, world: World, view: Camera2d) {
+  canopy = world.town.canopy
   var frame = Frame.new(canvas)
-  light = Light(time, view, view.size.y / F32(frame.height), canopy.extent)
+  light = Light(world.town.time(), view, view.size.y / F32(frame.height), canopy.extent)
   limbs = gpu.Buffer.of(wood.limbs(canopy))
   (width, height) = blurry_size(frame)
   backdrop = frame.render_to_texture(width, height, transparent, (edit pass) => {
@@ -46,6 +48,12 @@ pub fn draw(canvas: HTMLCanvasElement, canopy: Canopy, time: F32, view: Camera2d
       (pixel, limb) => limb.color_at(pixel.position_2d(), light),
     )
     foliage.draw(edit pass, canopy.leaves, shadows, light)
+    pass.draw_quads(
+      gpu.Buffer.of(ant.figures(world)),
+      :alpha,
+      figure => figure.quad(),
+      (pixel, figure) => figure.color_at(pixel.position_2d(), light),
+    )
   })
 
   develop(frame, picture, view)

@@ -1,0 +1,92 @@
+// An ant's body, and how it walks. The ledger says which leaf it's on.
+import shading { Vec2, direction, random, sin }
+import ../canopy/canopy { Place }
+import ../canopy/leaf { Leaf, Spot, spot_of }
+import ../rules/gap { GapId, LeafId }
+import ../rules/ledger { AntId }
+import ../town/town { Town }
+import ../units { tick }
+
+const walking_speed: F32 = 8.5
+const turning_rate: F32 = 11
+
+// An ant stands `reach` away from its spot. That's zero unless it's out over a gap, in a chain or
+// on its way across. `stride` is how far its legs have carried it.
+pub type Body {
+  pub readonly id: AntId,
+  pub readonly at: Vec2,
+  pub readonly facing: Vec2,
+  pub readonly stride: F32 = 0,
+  spot: Spot,
+  reach: Vec2 = Vec2.zero(),
+}
+
+pub type Journey = under_way | arrived | no_route | held_up(GapId)
+
+pub fn Body.hatch(edit town: Town, place: Place) -> Body {
+  id = town.ledger.hatch(place.leaf)
+  Body { id, at: town.canopy.locate(place), facing: direction(F32(id)), spot: place.spot }
+}
+
+pub fn Body.leaf(self, town: Town) -> LeafId { town.ledger.ants[@id].leaf }
+
+// Moves the body along with its leaf.
+pub fn Body.ride(edit self, town: Town) {
+  @at = town.canopy.leaves[@leaf(town)].place(@spot) + @reach
+}
+
+// Takes one step toward a place, by the best route that's open.
+pub fn Body.travel(edit self, edit town: Town, goal: Place) -> Journey {
+  leaf = @leaf(town)
+  if not @climb_to(Vec2.zero()) { return :under_way }
+  if leaf == goal.leaf {
+    return if @walk_to(town, goal.spot) { :arrived } else { :under_way }
+  }
+
+  gap = town.routes.first_gap(leaf, goal.leaf) else return :no_route
+  (shores, gate) = (town.sites[gap].shores, town.sites[gap].gate)
+  if not @walk_to(town, spot_of(shores.peg_on(leaf, gate))) { return :under_way }
+  if not town.ledger.cross(@id, gap) { return :held_up(gap) }
+
+  @anchor(town, spot_of(shores.peg_on(@leaf(town), gate)))
+  :under_way
+}
+
+// Changes the spot that the body is measured from, and leaves it standing where it is.
+pub fn Body.anchor(edit self, town: Town, spot: Spot) {
+  @spot = spot
+  @reach = @at - town.canopy.leaves[@leaf(town)].place(spot)
+}
+
+// Takes one step toward a spot on the same leaf, and says whether it's there.
+fn Body.walk_to(edit self, town: Town, goal: Spot) -> Bool {
+  leaf = town.canopy.leaves[@leaf(town)]
+  ahead = (goal - @spot) * leaf.size
+  if ahead.length() < 0.3 { return true }
+
+  // Each ant weaves in its own way, so that a crowd doesn't walk in single file.
+  weave = sin(@stride * 0.8 + F32(@id)) * 0.3 + (random(@id) - 0.5) * 0.5
+  course = ahead.normalize_or_zero().rotate(direction(weave))
+  stepped = @spot + course * @pace() / leaf.size
+  @spot = stepped / max(stepped.length(), 1)
+  @stride += @pace()
+  @turn_to(course.rotate(leaf.facing))
+  false
+}
+
+// Takes one step toward standing `reach` away from the spot, and says whether it's there.
+pub fn Body.climb_to(edit self, reach: Vec2) -> Bool {
+  ahead = reach - @reach
+  step = min(ahead.length(), @pace())
+  @reach += ahead.normalize_or_zero() * step
+  @stride += step
+  if ahead.length() > 0.6 { @turn_to(ahead.normalize_or_zero()) }
+  step < @pace()
+}
+
+pub fn Body.turn_to(edit self, course: Vec2) {
+  angle = @facing.cross(course).atan2(@facing.dot(course))
+  @facing = @facing.rotate(direction(angle * turning_rate * tick)).normalize_or_zero()
+}
+
+fn Body.pace(self) -> F32 { walking_speed * (0.85 + random(@id + 1000) * 0.3) * tick }

@@ -1,0 +1,19 @@
+// Leaves 0 to 3 stand in a row, and leaf 4 is out on its own.
+const row = [
+  Link { gap: 10, leaves: (0, 1), cost: 5 },
+  Link { gap: 11, leaves: (2, 1), cost: 6 },
+  Link { gap: 12, leaves: (2, 3), cost: 7 },
+]
+
+test "a route goes leaf by leaf, in either direction" {
+  routes = Routes(5, row)
+  expect routes.cost(0, 3) == 18 and routes.first_gap(0, 3) == 10
+  expect routes.cost(3, 0) == 18 and routes.first_gap(3, 0) == 12
+  expect routes.joins(4, 4) and not routes.joins(0, 4) and routes.first_gap(0, 4) is none
+}
+
+test "a shortcut takes the routes that it shortens, and no others" {
+  routes = Routes(5, row[..] + [Link { gap: 13, leaves: (0, 3), cost: 8 }])
+  expect routes.first_gap(0, 3) == 13 and routes.cost(0, 3) == 8
+  expect routes.first_gap(0, 2) == 10
+}

@@ -1,0 +1,55 @@
+// The two leaves that face each other over a gap.
+import shading { Vec2 }
+import ../canopy/canopy { Canopy }
+import ../canopy/outline { Peg, step_from }
+import ../rules/gap { LeafId }
+
+pub data Shores { first: LeafId, second: LeafId }
+
+// A peg on each of the two leaves.
+pub data Pair { first: Peg, second: Peg }
+
+// The pair that's so many pegs along the gap. Facing edges count their pegs in opposite directions.
+pub fn Pair.shifted(self, steps: Int) -> Pair {
+  Pair { first: step_from(@first, steps), second: step_from(@second, -steps) }
+}
+
+pub fn Shores.peg_on(self, leaf: LeafId, pair: Pair) -> Peg {
+  if leaf == @first { pair.first } else { pair.second }
+}
+
+pub fn Shores.ends(self, canopy: Canopy, pair: Pair) -> (Vec2, Vec2) {
+  (canopy.leaves[@first].rim[pair.first], canopy.leaves[@second].rim[pair.second])
+}
+
+pub fn Shores.middle(self, canopy: Canopy, pair: Pair) -> Vec2 {
+  (from, to) = @ends(canopy, pair)
+  from.mix(to, 0.5)
+}
+
+pub fn Shores.width(self, canopy: Canopy, pair: Pair) -> F32 {
+  (from, to) = @ends(canopy, pair)
+  (to - from).length()
+}
+
+// A first guess at where the leaves are closest.
+pub fn Shores.facing_pair(self, canopy: Canopy) -> Pair {
+  (a, b) = (canopy.leaves[@first], canopy.leaves[@second])
+  second = b.nearest_peg(a.rim[a.nearest_peg(b.center)])
+  Pair { first: a.nearest_peg(b.rim[second]), second }
+}
+
+// The closest pair within a peg of this one. Leaves move little in a step, so that's enough to
+// follow the narrowest part of a gap.
+pub fn Shores.narrower(self, canopy: Canopy, pair: Pair) -> Pair {
+  var best = pair, least = @width(canopy, pair)
+  for a in -1..=1 {
+    for b in -1..=1 {
+      other = Pair { first: step_from(pair.first, a), second: step_from(pair.second, b) }
+      width = @width(canopy, other)
+      if width < least { (best, least) = (other, width) }
+    }
+  }
+
+  best
+}
