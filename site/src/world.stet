@@ -1,9 +1,10 @@
 // The whole world. The page passes it input and steps it, and paint/ draws it.
 import ./ants/body { Body }
-import ./ants/worker { Worker, somewhere_on }
+import ./ants/wandering { somewhere_on }
+import ./ants/worker { Worker }
 import ./town/town { Town }
 
-const first_workers = 110
+const first_workers = 70
 const first_leaves = 5
 
 pub type World { pub readonly town: Town, pub readonly workers: List<Worker> = [] }

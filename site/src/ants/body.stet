@@ -4,11 +4,15 @@ import ../canopy/canopy { Place }
 import ../canopy/leaf { Leaf, Spot, spot_of }
 import ../rules/gap { GapId, LeafId }
 import ../rules/ledger { AntId }
+import ../town/team { Station }
 import ../town/town { Town }
 import ../units { tick }
 
 const walking_speed: F32 = 8.5
 const turning_rate: F32 = 11
+
+// An ant doesn't turn around for a move that's shorter than this.
+const shuffle: F32 = 0.6
 
 // An ant stands `reach` away from its spot. That's zero unless it's out over a gap, in a chain or
 // on its way across. `stride` is how far its legs have carried it.
@@ -52,8 +56,15 @@ pub fn Body.travel(edit self, edit town: Town, goal: Place) -> Journey {
   :under_way
 }
 
+// Takes one step toward a station in a team, or keeps to it.
+pub fn Body.stand(edit self, town: Town, station: Station) {
+  @anchor(town, station.spot)
+  _ = @climb_to(station.reach)
+  if (station.reach - @reach).length() <= shuffle { @turn_to(station.facing) }
+}
+
 // Changes the spot that the body is measured from, and leaves it standing where it is.
-pub fn Body.anchor(edit self, town: Town, spot: Spot) {
+fn Body.anchor(edit self, town: Town, spot: Spot) {
   @spot = spot
   @reach = @at - town.canopy.leaves[@leaf(town)].place(spot)
 }
@@ -75,16 +86,16 @@ fn Body.walk_to(edit self, town: Town, goal: Spot) -> Bool {
 }
 
 // Takes one step toward standing `reach` away from the spot, and says whether it's there.
-pub fn Body.climb_to(edit self, reach: Vec2) -> Bool {
+fn Body.climb_to(edit self, reach: Vec2) -> Bool {
   ahead = reach - @reach
   step = min(ahead.length(), @pace())
   @reach += ahead.normalize_or_zero() * step
   @stride += step
-  if ahead.length() > 0.6 { @turn_to(ahead.normalize_or_zero()) }
+  if ahead.length() > shuffle { @turn_to(ahead.normalize_or_zero()) }
   step < @pace()
 }
 
-pub fn Body.turn_to(edit self, course: Vec2) {
+fn Body.turn_to(edit self, course: Vec2) {
   angle = @facing.cross(course).atan2(@facing.dot(course))
   @facing = @facing.rotate(direction(angle * turning_rate * tick)).normalize_or_zero()
 }

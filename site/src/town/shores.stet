@@ -32,6 +32,20 @@ pub fn Shores.width(self, canopy: Canopy, pair: Pair) -> F32 {
   (to - from).length()
 }
 
+// From a pair's peg on this leaf to its peg on the other.
+pub fn Shores.across_from(self, canopy: Canopy, leaf: LeafId, pair: Pair) -> Vec2 {
+  (from, to) = @ends(canopy, pair)
+  if leaf == @first { to - from } else { from - to }
+}
+
+// Moves each of a pair's pegs toward the other, by `distance` or until they meet.
+pub fn Shores.draw_in(self, edit canopy: Canopy, pair: Pair, distance: F32) {
+  across = @across_from(canopy, @first, pair)
+  offset = across.normalize_or_zero() * min(distance, across.length() / 2)
+  canopy.leaves[@first].tug(pair.first, offset)
+  canopy.leaves[@second].tug(pair.second, -offset)
+}
+
 // A first guess at where the leaves are closest.
 pub fn Shores.facing_pair(self, canopy: Canopy) -> Pair {
   (a, b) = (canopy.leaves[@first], canopy.leaves[@second])

@@ -1,9 +1,18 @@
 // What's going on at one gap. The ledger has the same gap in whole numbers.
 import ../canopy/canopy { Canopy }
+import ./seam { Seam }
 import ./shores { Pair, Shores }
+import ./team { Team }
 
-// `gate` is where the gap is measured, and where ants cross it.
-pub data Site { shores: Shores, gate: Pair }
+// `gate` is where the gap is measured, and where ants cross it. No team starts work here before
+// the step `rests_until`.
+pub data Site {
+  shores: Shores,
+  gate: Pair,
+  seam: Seam = Seam {},
+  team: Team? = none,
+  rests_until: Int = 0,
+}
 
 pub fn Site.new(canopy: Canopy, shores: Shores) -> Site {
   Site { shores, gate: shores.facing_pair(canopy) }
@@ -11,7 +20,10 @@ pub fn Site.new(canopy: Canopy, shores: Shores) -> Site {
 
 pub fn Site.width(self, canopy: Canopy) -> F32 { @shores.width(canopy, @gate) }
 
-pub fn Site.move_gate(edit self, canopy: Canopy) { @gate = @shores.narrower(canopy, @gate) }
+// The gate is at a team's chain, or else wherever the gap is narrowest.
+pub fn Site.move_gate(edit self, canopy: Canopy) {
+  @gate = if @team is some(team) { team.files[0] } else { @shores.narrower(canopy, @gate) }
+}
 
 // The walk from the middle of one leaf, through the gate, to the middle of the other.
 pub fn Site.walk(self, canopy: Canopy) -> F32 {

@@ -8,6 +8,7 @@ import ../units { hundredths, tick }
 import ./routes { Link, Routes }
 import ./shores { Shores }
 import ./site { Site }
+import ./works
 
 pub const nurse_count = 12
 const ticks_between_maps = 30
@@ -42,6 +43,7 @@ pub fn Town.time(self) -> F32 { F32(@ticks) * tick }
 pub fn Town.step(edit self) {
   @ticks += 1
   @canopy.step(@time())
+  works.haul(edit self)
   for gap, edit site in @sites {
     site.move_gate(@canopy)
     @ledger.measure(gap, hundredths(site.width(@canopy)))

@@ -1,0 +1,118 @@
+// How teams are founded, recruit, work and break up.
+import shading { Vec2 }
+import ../canopy/outline { Peg }
+import ../rules/gap { GapId, LeafId }
+import ../rules/ledger { AntId }
+import ../rules/recruiting { Call }
+import ../units { hundredths, ticks_in }
+import ./seam { Seam }
+import ./team { Team }
+import ./town { Town }
+
+// No ant tries a gap that's wider than this.
+const widest_try = 720
+
+// A gap that has beaten the ants is left alone for so long.
+const rest_seconds = 30
+
+// Whether ants would start work here, or have already.
+pub fn is_workable(town: Town, gap: GapId) -> Bool {
+  site = town.sites[gap]
+  town.ledger.gaps[gap].width < widest_try
+    and town.ticks >= site.rests_until
+    and not site.seam.is_finished()
+}
+
+// The teams that an ant can hear, which are those on its own leaf or one crossing away.
+pub fn calls(town: Town, leaf: LeafId, at: Vec2) -> List<Call> {
+  var heard = List<Call>()
+  for gap, site in town.sites {
+    team = site.team else continue
+    grip = town.canopy.leaves[team.home].rim[site.shores.peg_on(team.home, site.gate)]
+    by = gate_between(town, leaf, team.home, at) else continue
+    distance = hundredths((by - at).length() + (grip - by).length())
+    strength = town.ledger.gaps[gap].haulers
+    heard.push(Call { gap, strength, distance, is_progressing: team.is_progressing() })
+  }
+
+  heard
+}
+
+// Where an ant that's `at` a point on one leaf steps on to another, if it can do so directly.
+fn gate_between(town: Town, from: LeafId, to: LeafId, at: Vec2) -> Vec2? {
+  if from == to { return at }
+  gap = try town.routes.first_gap(from, to)
+  if not town.ledger.gaps[gap].borders(to) { return none }
+  town.sites[gap].shores.middle(town.canopy, town.sites[gap].gate)
+}
+
+// Has an ant take hold at a gap, and founds a team there if there's none. Returns whether it could.
+pub fn take_hold(edit town: Town, ant: AntId, gap: GapId) -> Bool {
+  leaf = town.ledger.ants[ant].leaf
+  if town.sites[gap].team is none { found_team(edit town, gap, leaf) }
+  if town.sites[gap].team?.home != leaf or not town.ledger.take_hold(ant, gap) { return false }
+  if edit town.sites[gap].team is some(team) { team.enlist(ant) }
+  true
+}
+
+fn found_team(edit town: Town, gap: GapId, home: LeafId) {
+  if not is_workable(town, gap) { return }
+  seam = seam_for(town, gap) else {
+    town.sites[gap].rests_until = town.ticks + ticks_in(rest_seconds)
+    return
+  }
+
+  edit site = town.sites[gap]
+  site.team = Team(town.canopy, site.shores, seam, home)
+  site.seam = seam
+}
+
+// A seam that was left unfinished is taken up again. A new one starts as near the gate as it can.
+fn seam_for(town: Town, gap: GapId) -> Seam? {
+  site = town.sites[gap]
+  if site.seam.is_begun() { return site.seam }
+
+  (first, second) = (pegs_in_use(town, site.shores.first), pegs_in_use(town, site.shores.second))
+  for shift in [0, 1, -1, 2, -2] {
+    start = site.gate.shifted(shift)
+    plan = Seam.plan(
+      town.canopy,
+      site.shores,
+      start,
+      pair => not first.has(pair.first) and not second.has(pair.second),
+    )
+    if plan is not none { return plan }
+  }
+
+  none
+}
+
+fn pegs_in_use(town: Town, leaf: LeafId) -> List<Peg> {
+  var pegs = List<Peg>()
+  for gap, site in town.sites {
+    if not town.ledger.gaps[gap].borders(leaf) { continue }
+    for stitch in site.seam.stitches { pegs.push(site.shores.peg_on(leaf, stitch.pair)) }
+  }
+
+  pegs
+}
+
+pub fn haul(edit town: Town) {
+  time = town.time()
+  for id in 0..town.sites.size {
+    edit site = town.sites[id]
+    gap = town.ledger.gaps[id]
+    if edit site.team is some(team) {
+      team.haul(edit town.canopy, site.shores, site.seam, gap, time)
+      if team.has_given_up(gap) { disband(edit town, id, rest_seconds) }
+    }
+  }
+}
+
+pub fn disband(edit town: Town, gap: GapId, resting_seconds: Int) {
+  edit site = town.sites[gap]
+  team = site.team.take() else return
+  for ant in team.crew { town.ledger.let_go(ant) }
+  site.rests_until = town.ticks + ticks_in(resting_seconds)
+  if not site.seam.is_begun() { site.seam = Seam {} }
+}

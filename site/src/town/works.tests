@@ -1,0 +1,68 @@
+import ../rules/recruiting
+
+// The narrowest gap beside the nest that takes a chain of just so many ants.
+pub fn gap_by_nest(town: Town, ants: Int) -> GapId {
+  town.ledger.gaps.find_where(gap => gap.borders(town.nest) and gap.ants_to_span() == ants)
+    else panic("the nest has no such gap")
+}
+
+pub fn add_haulers(edit town: Town, gap: GapId, count: Int) {
+  for _ in 0..count {
+    ant = town.ledger.hatch(town.nest)
+    expect take_hold(edit town, ant, gap)
+  }
+}
+
+pub fn pass(edit town: Town, seconds: Int) {
+  for _ in 0..ticks_in(seconds) { town.step() }
+}
+
+test "a team makes a chain, and then hauls the leaves into contact" {
+  var town = Town(1, 1.6)
+  gap = gap_by_nest(town, 2)
+  add_haulers(edit town, gap, 6)
+  expect town.ledger.gaps[gap].way() == :chain
+  pass(edit town, 12)
+  expect town.ledger.gaps[gap].way() == :contact
+}
+
+test "an ant that can't reach across moves nothing, stops drawing recruits, and gives up" {
+  var town = Town(1, 1.6), left_alone = Town(1, 1.6)
+  gap = gap_by_nest(town, 3)
+  nest_center = town.canopy.leaves[town.nest].center
+  add_haulers(edit town, gap, 1)
+  pass(edit town, 2)
+  expect recruiting.choose(calls(town, town.nest, nest_center))?.gap == gap
+
+  pass(edit town, 6)
+  pass(edit left_alone, 8)
+  expect town.canopy == left_alone.canopy
+  expect recruiting.choose(calls(town, town.nest, nest_center)) is none
+
+  pass(edit town, 5)
+  expect town.sites[gap].team is none and town.ledger.ants[0].hold is none
+  expect not is_workable(town, gap)
+}
+
+test "the leaves spring apart when a team lets go without sewing them" {
+  var town = Town(1, 1.6)
+  gap = gap_by_nest(town, 2)
+  add_haulers(edit town, gap, 6)
+  pass(edit town, 12)
+  disband(edit town, gap, 0)
+  pass(edit town, 4)
+  expect town.ledger.gaps[gap].way() is none
+}
+
+test "a team is heard across a gap only if there's a way over" {
+  var town = Town(1, 1.6)
+  gap = gap_by_nest(town, 2)
+  far = town.ledger.gaps[gap].beyond(town.nest)
+  add_haulers(edit town, gap, 1)
+  pass(edit town, 1)
+  expect calls(town, far, town.canopy.leaves[far].center).is_empty()
+
+  add_haulers(edit town, gap, 2)
+  pass(edit town, 1)
+  expect calls(town, far, town.canopy.leaves[far].center).map(call => call.strength) == [3]
+}
