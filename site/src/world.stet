@@ -1,19 +1,25 @@
 // The whole world. The page passes it input and steps it, and paint/ draws it.
 import ./ants/body { Body }
+import ./ants/nurse { Nurse }
 import ./ants/wandering { somewhere_on }
 import ./ants/worker { Worker }
-import ./town/town { Town }
+import ./town/town { Town, nurse_count }
 
 const first_workers = 70
 const first_leaves = 5
 
-pub type World { pub readonly town: Town, pub readonly workers: List<Worker> = [] }
+pub type World {
+  pub readonly town: Town,
+  pub readonly workers: List<Worker> = [],
+  pub readonly nurses: List<Nurse> = [],
+}
 
 // `aspect` is the canopy's width over its height.
 pub fn World.new(seed: Int, aspect: F32) -> World {
   var world = World { town: Town(seed, aspect) }
   home = world.town.canopy.leaves_around(world.town.canopy.leaves[world.town.nest].center)
   for k in 0..first_workers { world.hatch_worker(home[k % first_leaves]) }
+  for larva in 0..nurse_count { world.hatch_nurse(larva) }
   world
 }
 
@@ -22,7 +28,16 @@ fn World.hatch_worker(edit self, leaf: Size) {
   @workers.push(Worker { body: Body.hatch(edit @town, place) })
 }
 
+fn World.hatch_nurse(edit self, larva: Size) {
+  nest = @town.nest
+  place = somewhere_on(edit @town, nest)
+  @nurses.push(Nurse { body: Body.hatch(edit @town, place), larva })
+}
+
 pub fn World.step(edit self) {
   @town.step()
   for edit worker in @workers { worker.step(edit @town) }
+
+  served = @nurses.filter_map(nurse => nurse.gap())
+  for edit nurse in @nurses { nurse.step(edit @town, served) }
 }

@@ -21,3 +21,10 @@ test "left to themselves, ants gather into teams and cross by the chains" {
   expect world.town.ledger.gaps.any(gap => gap.haulers >= 6)
   expect world.town.ledger.ants.map(ant => ant.leaf) != before
 }
+
+test "nurses sew what the teams hold, and the colony spreads along the seams" {
+  var world = World(1, 1.6)
+  run_for(edit world, 60)
+  expect world.town.sites.count(site => site.seam.is_finished()) >= 5
+  expect Set.of(world.town.ledger.ants.map(ant => ant.leaf)).size > first_leaves
+}

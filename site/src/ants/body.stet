@@ -15,7 +15,8 @@ const turning_rate: F32 = 11
 const shuffle: F32 = 0.6
 
 // An ant stands `reach` away from its spot. That's zero unless it's out over a gap, in a chain or
-// on its way across. `stride` is how far its legs have carried it.
+// on its way across. `stride` is how far its legs have carried it, and `haste` fades from 1 after a
+// road.
 pub type Body {
   pub readonly id: AntId,
   pub readonly at: Vec2,
@@ -23,6 +24,7 @@ pub type Body {
   pub readonly stride: F32 = 0,
   spot: Spot,
   reach: Vec2 = Vec2.zero(),
+  haste: F32 = 0,
 }
 
 pub type Journey = under_way | arrived | no_route | held_up(GapId)
@@ -37,6 +39,7 @@ pub fn Body.leaf(self, town: Town) -> LeafId { town.ledger.ants[@id].leaf }
 // Moves the body along with its leaf.
 pub fn Body.ride(edit self, town: Town) {
   @at = town.canopy.leaves[@leaf(town)].place(@spot) + @reach
+  @haste = max(@haste - tick, 0)
 }
 
 // Takes one step toward a place, by the best route that's open.
@@ -48,12 +51,19 @@ pub fn Body.travel(edit self, edit town: Town, goal: Place) -> Journey {
   }
 
   gap = town.routes.first_gap(leaf, goal.leaf) else return :no_route
-  (shores, gate) = (town.sites[gap].shores, town.sites[gap].gate)
-  if not @walk_to(town, spot_of(shores.peg_on(leaf, gate))) { return :under_way }
+  edge = town.sites[gap].shores.peg_on(leaf, town.sites[gap].crossing_near(town.canopy, @at))
+  if not @walk_to(town, spot_of(edge)) { return :under_way }
   if not town.ledger.cross(@id, gap) { return :held_up(gap) }
 
-  @anchor(town, spot_of(shores.peg_on(@leaf(town), gate)))
+  @set_out_across(town, gap, town.canopy.locate(goal))
   :under_way
+}
+
+// On a road, an ant breaks into a run, and keeps to the silk for as long as that's going its way.
+fn Body.set_out_across(edit self, town: Town, gap: GapId, toward: Vec2) {
+  site = town.sites[gap]
+  @anchor(town, spot_of(site.shores.peg_on(@leaf(town), site.crossing_near(town.canopy, toward))))
+  if site.seam.is_finished() { @haste = 1 }
 }
 
 // Takes one step toward a station in a team, or keeps to it.
@@ -100,4 +110,6 @@ fn Body.turn_to(edit self, course: Vec2) {
   @facing = @facing.rotate(direction(angle * turning_rate * tick)).normalize_or_zero()
 }
 
-fn Body.pace(self) -> F32 { walking_speed * (0.85 + random(@id + 1000) * 0.3) * tick }
+fn Body.pace(self) -> F32 {
+  walking_speed * (0.85 + random(@id + 1000) * 0.3 + @haste * 0.7) * tick
+}

@@ -1,6 +1,7 @@
 // An ant, seen against the light: amber where it's plump, and dark along its edges.
 import shading { Quad, Rgb, Rgba, Vec2, mix, rgb, sin, smoothstep, vec2 }
 import ../ants/body { Body }
+import ../rules/silk { larva_capacity }
 import ../world { World }
 import ./light { Light }
 import ./shapes { distance_to_segment }
@@ -15,9 +16,15 @@ const legs: [(Vec2, Vec2); 3] = [
   (vec2(-0.25, 0.5), vec2(-0.88, 0.86)),
 ]
 
-pub data Figure { at: Vec2, facing: Vec2, stride: F32, size: F32 = 1.05 }
+// `larva` is the girth of the larva in its jaws, which is 0 if it has none.
+pub data Figure { at: Vec2, facing: Vec2, stride: F32, size: F32 = 1.05, larva: F32 = 0 }
 
-pub fn figures(world: World) -> List<Figure> { world.workers.map(worker => figure_of(worker.body)) }
+pub fn figures(world: World) -> List<Figure> {
+  world.workers.map(worker => figure_of(worker.body)) + world.nurses.map(nurse => {
+    fullness = F32(nurse.silk(world.town)) / F32(larva_capacity)
+    Figure { ..figure_of(nurse.body), larva: 0.2 + fullness * 0.18 }
+  })
+}
 
 fn figure_of(body: Body) -> Figure {
   Figure { at: body.at, facing: body.facing, stride: body.stride }
@@ -26,13 +33,15 @@ fn figure_of(body: Body) -> Figure {
 pub fn Figure.quad(self) -> Quad {
   Quad {
     center: @at,
-    across: @facing * (@size * 1.9),
+    across: @facing * (@size * 2.4),
     down: @facing.perpendicular() * (@size * 1.2),
   }
 }
 
 pub fn Figure.color_at(self, at: Vec2, light: Light) -> Rgba? {
   here = vec2((at - @at).dot(@facing), @facing.cross(at - @at)) / @size
+  if @larva > 0 and larva_at(here - vec2(1.6, 0), @larva, light) is some(color) { return color }
+
   inside = @depth_in_body(here) * @size
   limbs = light.coverage((0.045 - @distance_to_limbs(here, light.time)) * @size)
   coverage = max(light.coverage(inside), limbs)
@@ -41,6 +50,15 @@ pub fn Figure.color_at(self, at: Vec2, light: Light) -> Rgba? {
   color = shell.mix(amber, 0.14 + smoothstep(0.02, 0.24, inside) * 0.86)
   eye = smoothstep(0.09, 0.05, (vec2(here.x, here.y.abs()) - vec2(0.84, 0.17)).length())
   (color * (1 - eye) * (light.sun * 0.6 + rgb(0.3, 0.3, 0.1))).with_alpha(coverage)
+}
+
+// A pale, ringed grub, which lies along x.
+pub fn larva_at(offset: Vec2, girth: F32, light: Light) -> Rgba? {
+  inside = depth_in_oval(offset, vec2(0.66, girth))
+  if light.coverage(inside) < 0.2 { return none }
+  rings = 0.9 + sin(offset.x * 26) * 0.1
+  pale = rgb(0.5, 0.36, 0.2).mix(rgb(1.7, 1.6, 1.35), smoothstep(0, 0.14, inside) * rings)
+  (pale * (light.sun * 0.6 + rgb(0.4, 0.4, 0.3))).with_alpha(light.coverage(inside))
 }
 
 // The head, the slender thorax and the gaster.

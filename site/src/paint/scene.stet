@@ -7,6 +7,7 @@ import ../world { World }
 import ./ant
 import ./foliage
 import ./light { Light }
+import ./silk
 import ./sky
 import ./wood
 
@@ -48,6 +49,19 @@ pub fn draw(canvas: HTMLCanvasElement, world: World, view: Camera2d) {
       (pixel, limb) => limb.color_at(pixel.position_2d(), light),
     )
     foliage.draw(edit pass, canopy.leaves, shadows, light)
+    threads = gpu.Buffer.of(silk.threads(world.town))
+    pass.draw_quads(
+      threads,
+      :alpha,
+      thread => thread.quad(),
+      (pixel, thread) => thread.ribbon_at(pixel.position_2d(), light),
+    )
+    pass.draw_quads(
+      threads,
+      :alpha,
+      thread => thread.quad(),
+      (pixel, thread) => thread.color_at(pixel.position_2d(), light),
+    )
     pass.draw_quads(
       gpu.Buffer.of(ant.figures(world)),
       :alpha,

@@ -35,6 +35,12 @@ pub fn Seam.is_begun(self) -> Bool { @stitches.any(stitch => stitch.is_sewn) }
 
 pub fn Seam.is_finished(self) -> Bool { @is_begun() and @stitches.all(stitch => stitch.is_sewn) }
 
+// The sewn stitch that's at the seam's middle, or failing that the first.
+pub fn Seam.middle_stitch(self) -> Pair? {
+  middle = try @stitches.get(@stitches.size / 2)
+  if middle.is_sewn { middle.pair } else { @stitches.first_where(stitch => stitch.is_sewn)?.pair }
+}
+
 pub fn Seam.open_pairs(self) -> List<Pair> {
   @stitches.filter(stitch => not stitch.is_sewn).map(stitch => stitch.pair)
 }

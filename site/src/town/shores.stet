@@ -46,6 +46,11 @@ pub fn Shores.draw_in(self, edit canopy: Canopy, pair: Pair, distance: F32) {
   canopy.leaves[@second].tug(pair.second, -offset)
 }
 
+// How far a pair's two pegs have been pulled out of their leaves' shapes, together.
+pub fn Shores.stretch(self, canopy: Canopy, pair: Pair) -> F32 {
+  (canopy.leaves[@first].give[pair.first] - canopy.leaves[@second].give[pair.second]).length()
+}
+
 // A first guess at where the leaves are closest.
 pub fn Shores.facing_pair(self, canopy: Canopy) -> Pair {
   (a, b) = (canopy.leaves[@first], canopy.leaves[@second])

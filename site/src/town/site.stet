@@ -1,5 +1,7 @@
 // What's going on at one gap. The ledger has the same gap in whole numbers.
+import shading { Vec2 }
 import ../canopy/canopy { Canopy }
+import ../units { hundredths }
 import ./seam { Seam }
 import ./shores { Pair, Shores }
 import ./team { Team }
@@ -20,9 +22,17 @@ pub fn Site.new(canopy: Canopy, shores: Shores) -> Site {
 
 pub fn Site.width(self, canopy: Canopy) -> F32 { @shores.width(canopy, @gate) }
 
-// The gate is at a team's chain, or else wherever the gap is narrowest.
+// The gate is at a stitch or a team's chain, or else wherever the gap is narrowest.
 pub fn Site.move_gate(edit self, canopy: Canopy) {
-  @gate = if @team is some(team) { team.files[0] } else { @shores.narrower(canopy, @gate) }
+  @gate = @seam.middle_stitch() else @team?.files[0] else @shores.narrower(canopy, @gate)
+}
+
+// Where an ant gets on or off. A finished seam is a road, which can be joined anywhere along it.
+pub fn Site.crossing_near(self, canopy: Canopy, at: Vec2) -> Pair {
+  if not @seam.is_finished() { return @gate }
+  @seam.stitches.min_by(
+    stitch => hundredths((@shores.middle(canopy, stitch.pair) - at).length())
+  )?.pair else @gate
 }
 
 // The walk from the middle of one leaf, through the gate, to the middle of the other.

@@ -14,7 +14,7 @@ const ant_length: F32 = F32(ant_reach) / 100
 
 // These are how fast an ant can draw an edge in, and how much faster a team pulls after a second.
 const ant_strength: F32 = 6.5
-const heave_rate: F32 = 4
+const heave_rate: F32 = 2.6
 
 // A team that has got nowhere for so many seconds stops drawing recruits, and then gives up. One
 // that has closed its gap holds on for longer, since silk may be on its way.

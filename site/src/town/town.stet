@@ -6,11 +6,13 @@ import ../rules/gap { GapId, LeafId, Way }
 import ../rules/ledger { Ledger }
 import ../units { hundredths, tick }
 import ./routes { Link, Routes }
+import ./sewing
 import ./shores { Shores }
 import ./site { Site }
 import ./works
 
 pub const nurse_count = 12
+const first_sips = 90
 const ticks_between_maps = 30
 
 // Each of the ledger's gaps has the site with the same index. `nest` is the queen's leaf.
@@ -33,6 +35,8 @@ pub fn Town.new(seed: Int, aspect: F32) -> Town {
     ledger.add_gap(canopy.neighbors[id], hundredths(site.width(canopy)))
   }
 
+  for _ in 0..first_sips { ledger.store_sip() }
+
   nest = canopy.leaves_around(Vec2.zero())[0]
   routes = Routes(canopy.leaves.size, [])
   Town { canopy, ledger, sites, routes, nest, rng }
@@ -44,6 +48,7 @@ pub fn Town.step(edit self) {
   @ticks += 1
   @canopy.step(@time())
   works.haul(edit self)
+  sewing.bind(edit self)
   for gap, edit site in @sites {
     site.move_gate(@canopy)
     @ledger.measure(gap, hundredths(site.width(@canopy)))

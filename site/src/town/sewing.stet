@@ -1,0 +1,61 @@
+// How stitches are sewn, hold, and snap. A seam and the ledger are only ever changed together.
+import ../rules/gap { GapId }
+import ../rules/silk { LarvaId }
+import ../units { hundredths }
+import ./seam { Seam }
+import ./town { Town }
+import ./works
+
+// A stitch snaps when the two edges that it holds are stretched by this much between them.
+const breaking_stretch: F32 = 8.5
+
+// The open stitch whose edges are closest, so that a seam closes like a zipper.
+pub fn next_stitch(town: Town, gap: GapId) -> Size? {
+  site = town.sites[gap]
+  var next: Size? = none, least = F32.infinity()
+  for index, stitch in site.seam.stitches {
+    width = site.shores.width(town.canopy, stitch.pair)
+    if not stitch.is_sewn and width < least { (next, least) = (index, width) }
+  }
+
+  next
+}
+
+// Sews a stitch if the ledger allows it. The team's work is done when its seam is.
+pub fn sew(edit town: Town, larva: LarvaId, gap: GapId, index: Size) -> Bool {
+  edit site = town.sites[gap]
+  stitch = site.seam.stitches[index]
+  apart = hundredths(site.shores.width(town.canopy, stitch.pair))
+  if stitch.is_sewn or not town.ledger.stitch(larva, gap, apart) { return false }
+
+  site.seam.stitches[index].is_sewn = true
+  if edit site.team is some(team) { team.take_heart() }
+  if site.seam.is_finished() { works.disband(edit town, gap, 1) }
+  true
+}
+
+// Holds every stitch closed for one more step, unless it's under too much strain.
+pub fn bind(edit town: Town) {
+  for gap in 0..town.sites.size {
+    if town.ledger.gaps[gap].stitches == 0 { continue }
+    site = town.sites[gap]
+    for stitch in site.seam.stitches {
+      if stitch.is_sewn {
+        site.shores.draw_in(edit town.canopy, stitch.pair, F32.infinity())
+      }
+    }
+
+    strained = site.seam.stitches.find_where(stitch => {
+      stitch.is_sewn and site.shores.stretch(town.canopy, stitch.pair) > breaking_stretch
+    })
+
+    if strained is some(index) { snap(edit town, gap, index) }
+  }
+}
+
+fn snap(edit town: Town, gap: GapId, index: Size) {
+  edit site = town.sites[gap]
+  town.ledger.snap(gap)
+  site.seam.stitches[index].is_sewn = false
+  if not site.seam.is_begun() and site.team is none { site.seam = Seam {} }
+}
