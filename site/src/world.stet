@@ -1,8 +1,10 @@
 // The whole world. The page passes it input and steps it, and paint/ draws it.
+import shading { Vec2 }
 import ./ants/body { Body }
 import ./ants/nurse { Nurse }
 import ./ants/wandering { somewhere_on }
 import ./ants/worker { Worker }
+import ./canopy/canopy { Place }
 import ./town/town { Town, nurse_count }
 
 const first_workers = 70
@@ -32,6 +34,16 @@ fn World.hatch_nurse(edit self, larva: Size) {
   nest = @town.nest
   place = somewhere_on(edit @town, nest)
   @nurses.push(Nurse { body: Body.hatch(edit @town, place), larva })
+}
+
+// Leaves a drop of honeydew at a point, and says whether there was a leaf there to take it.
+pub fn World.dab(edit self, at: Vec2) -> Bool {
+  place = @town.canopy.place_at(at) else return false
+
+  // A drop runs in from the very edge.
+  spot = place.spot * min(1, 0.6 / max(place.spot.length(), 0.01))
+  @town.honeydew.add(Place { ..place, spot }, true)
+  true
 }
 
 pub fn World.step(edit self) {

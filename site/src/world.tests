@@ -28,3 +28,28 @@ test "nurses sew what the teams hold, and the colony spreads along the seams" {
   expect world.town.sites.count(site => site.seam.is_finished()) >= 5
   expect Set.of(world.town.ledger.ants.map(ant => ant.leaf)).size > first_leaves
 }
+
+test "honeydew can be dabbed on a leaf, and not on the air" {
+  var world = World(1, 1.6)
+  expect not world.dab(shading.vec2(500, 0)) and world.town.honeydew.drops.is_empty()
+  expect world.dab(world.town.canopy.leaves[7].center)
+  expect world.town.honeydew.drops.map(drop => drop.place.leaf) == [7]
+}
+
+test "the ants build out to honeydew, on whichever side it's dabbed" {
+  var west = World(1, 1.6), east = World(1, 1.6)
+  (left, right) = (leaf_at(west, -50), leaf_at(east, 50))
+  for _ in 0..4 {
+    expect west.dab(west.town.canopy.leaves[left].center)
+    expect east.dab(east.town.canopy.leaves[right].center)
+    run_for(edit west, 20)
+    run_for(edit east, 20)
+  }
+
+  expect reaches(west, left) and not reaches(west, right)
+  expect reaches(east, right) and not reaches(east, left)
+}
+
+fn leaf_at(world: World, x: F32) -> Size { world.town.canopy.leaves_around(shading.vec2(x, 15))[0] }
+
+fn reaches(world: World, leaf: Size) -> Bool { world.town.routes.joins(world.town.nest, leaf) }

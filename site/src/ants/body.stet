@@ -42,15 +42,17 @@ pub fn Body.ride(edit self, town: Town) {
   @haste = max(@haste - tick, 0)
 }
 
-// Takes one step toward a place, by the best route that's open.
-pub fn Body.travel(edit self, edit town: Town, goal: Place) -> Journey {
+// Takes one step toward a place, by the best route that's open. An ant that `would_build` goes
+// by the best that could be, and is held up at its first open gap.
+pub fn Body.travel(edit self, edit town: Town, goal: Place, would_build: Bool = false) -> Journey {
   leaf = @leaf(town)
   if not @climb_to(Vec2.zero()) { return :under_way }
   if leaf == goal.leaf {
     return if @walk_to(town, goal.spot) { :arrived } else { :under_way }
   }
 
-  gap = town.routes.first_gap(leaf, goal.leaf) else return :no_route
+  routes = if would_build { town.wishes } else { town.routes }
+  gap = routes.first_gap(leaf, goal.leaf) else return :no_route
   edge = town.sites[gap].shores.peg_on(leaf, town.sites[gap].crossing_near(town.canopy, @at))
   if not @walk_to(town, spot_of(edge)) { return :under_way }
   if not town.ledger.cross(@id, gap) { return :held_up(gap) }

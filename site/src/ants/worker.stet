@@ -1,4 +1,6 @@
 // What a worker does with its time.
+import math { tau }
+import shading { direction }
 import ../canopy/canopy { Place }
 import ../canopy/leaf { spot_of }
 import ../rules/gap { GapId, LeafId }
@@ -7,13 +9,21 @@ import ../town/town { Town }
 import ../town/works
 import ../units { random_between, tick }
 import ./body { Body }
-import ./wandering { somewhere_near }
+import ./wandering { somewhere_near, somewhere_on }
 
 // A free ant listens for teams once in so many steps.
 const ticks_between_listening = 24
 
 // The chance that an ant with nothing to do goes to try a gap.
 const boldness = 0.05
+
+// The chances that it goes for honeydew, and that it goes back for more once it has brought some.
+const appetite = 0.16
+const loyalty = 0.85
+
+// One forager in so many would sooner build a shortcut than take a long way around.
+const foragers_per_pioneer = 3
+const drinking_seconds: F32 = 0.9
 
 // An ant is free while it rests, roams or scouts. A scout is off to a gap where there's no team.
 pub type Job =
@@ -22,8 +32,11 @@ pub type Job =
   | scouting(GapId)
   | joining(GapId)
   | hauling(GapId)
+  | fetching(drop: Int, place: Place)
+  | drinking(seconds: F32)
+  | carrying(Place)
 
-pub data Worker { body: Body, job: Job = :resting(0) }
+pub data Worker { body: Body, job: Job = :resting(0), is_laden: Bool = false }
 
 pub fn Worker.is_free(self) -> Bool { @job is :resting(_) | :roaming(_) | :scouting(_) }
 
@@ -39,6 +52,10 @@ pub fn Worker.step(edit self, edit town: Town) {
     :scouting(gap) => @scout(edit town, gap)
     :joining(gap) => @join(edit town, gap)
     :hauling(gap) => @haul(town, gap)
+    :fetching(drop, place) => @fetch(edit town, drop, place)
+    :drinking(seconds) if seconds > 0 => :drinking(seconds - tick)
+    :drinking(_) => homeward(edit town)
+    :carrying(goal) => @carry(edit town, goal)
   }
 }
 
@@ -47,6 +64,8 @@ fn Worker.best_team(self, town: Town) -> GapId? {
 }
 
 fn Worker.find_work(self, edit town: Town) -> Job {
+  if @is_laden { return homeward(edit town) }
+  if town.rng.chance(appetite) and to_honeydew(edit town) is some(job) { return job }
   if town.rng.chance(boldness) and gap_to_try(edit town, @body.leaf(town)) is some(gap) {
     return :scouting(gap)
   }
@@ -85,6 +104,52 @@ fn Worker.haul(edit self, town: Town, gap: GapId) -> Job {
   team = site.team else return :resting(0)
   @body.stand(town, team.station(town.canopy, site.shores, @body.id))
   :hauling(gap)
+}
+
+fn Worker.fetch(edit self, edit town: Town, drop: Int, place: Place) -> Job {
+  if town.honeydew.find(drop) is none { return to_honeydew(edit town) else rest(edit town) }
+  if @forage_toward(edit town, place) is some(job) { return job }
+
+  @is_laden = town.honeydew.sip(drop)
+  :drinking(drinking_seconds)
+}
+
+fn Worker.carry(edit self, edit town: Town, goal: Place) -> Job {
+  if @forage_toward(edit town, goal) is some(job) { return job }
+
+  town.ledger.store_sip()
+  @is_laden = false
+  if town.rng.chance(loyalty) {
+    to_honeydew(edit town) else rest(edit town)
+  } else {
+    rest(edit town)
+  }
+}
+
+// Takes a step, and gives the job to go on with, or none once the ant is there. A forager that's
+// held up at a gap turns builder, which is how the traffic makes its own shortcuts.
+fn Worker.forage_toward(edit self, edit town: Town, goal: Place) -> Job? {
+  is_cut_off = not town.routes.joins(@body.leaf(town), goal.leaf)
+  would_build = is_cut_off or @body.id % foragers_per_pioneer == 0
+  match @body.travel(edit town, goal, would_build: would_build) {
+    :under_way => @job
+    :arrived => none
+    :held_up(gap) => :scouting(gap)
+    :no_route => :roaming(somewhere_near(edit town, @body.leaf(town)))
+  }
+}
+
+// Each ant makes for its own place at a drop's edge.
+fn to_honeydew(edit town: Town) -> Job? {
+  drop = try town.honeydew.find(try town.honeydew.choose(edit town.rng))
+  aside = direction(random_between(edit town.rng, 0, tau)) * (drop.radius + 0.6)
+  spot = drop.place.spot + aside / town.canopy.leaves[drop.place.leaf].size
+  :fetching(drop.id, Place { ..drop.place, spot: spot / max(spot.length(), 1) })
+}
+
+fn homeward(edit town: Town) -> Job {
+  nest = town.nest
+  :carrying(somewhere_on(edit town, nest))
 }
 
 fn rest(edit town: Town) -> Job { :resting(random_between(edit town.rng, 0.1, 1.2)) }

@@ -8,6 +8,7 @@ import ./shapes { distance_to_segment }
 
 const shell = rgb(0.1, 0.012, 0.002)
 const amber = rgb(1.05, 0.2, 0.012)
+const honey = rgb(3.6, 1.9, 0.2)
 
 // Each leg on the right side, as its knee and its foot. The ant faces along x.
 const legs: [(Vec2, Vec2); 3] = [
@@ -17,13 +18,21 @@ const legs: [(Vec2, Vec2); 3] = [
 ]
 
 // `larva` is the girth of the larva in its jaws, which is 0 if it has none.
-pub data Figure { at: Vec2, facing: Vec2, stride: F32, size: F32 = 1.05, larva: F32 = 0 }
+pub data Figure {
+  at: Vec2,
+  facing: Vec2,
+  stride: F32,
+  size: F32 = 1.05,
+  larva: F32 = 0,
+  is_laden: Bool = false,
+}
 
 pub fn figures(world: World) -> List<Figure> {
-  world.workers.map(worker => figure_of(worker.body)) + world.nurses.map(nurse => {
-    fullness = F32(nurse.silk(world.town)) / F32(larva_capacity)
-    Figure { ..figure_of(nurse.body), larva: 0.2 + fullness * 0.18 }
-  })
+  world.workers.map(worker => Figure { ..figure_of(worker.body), is_laden: worker.is_laden })
+    + world.nurses.map(nurse => {
+      fullness = F32(nurse.silk(world.town)) / F32(larva_capacity)
+      Figure { ..figure_of(nurse.body), larva: 0.2 + fullness * 0.18 }
+    })
 }
 
 fn figure_of(body: Body) -> Figure {
@@ -47,7 +56,8 @@ pub fn Figure.color_at(self, at: Vec2, light: Light) -> Rgba? {
   coverage = max(light.coverage(inside), limbs)
   if coverage == 0 { return none }
 
-  color = shell.mix(amber, 0.14 + smoothstep(0.02, 0.24, inside) * 0.86)
+  flesh = if @is_laden and here.x < -0.3 { honey } else { amber }
+  color = shell.mix(flesh, 0.14 + smoothstep(0.02, 0.24, inside) * 0.86)
   eye = smoothstep(0.09, 0.05, (vec2(here.x, here.y.abs()) - vec2(0.84, 0.17)).length())
   (color * (1 - eye) * (light.sun * 0.6 + rgb(0.3, 0.3, 0.1))).with_alpha(coverage)
 }
@@ -68,7 +78,8 @@ fn Figure.depth_in_body(self, here: Vec2) -> F32 {
     depth_in_oval(here - vec2(0.2, 0), vec2(0.34, 0.17)),
     0.07 - distance_to_segment(here, vec2(-0.5, 0), vec2(0.6, 0)),
   )
-  gaster = depth_in_oval(here - vec2(-0.76, 0), vec2(0.45, 0.32))
+  swelling: F32 = if @is_laden { 1.35 } else { 1 }
+  gaster = depth_in_oval(here - vec2(-0.76, 0), vec2(0.45, 0.32) * swelling)
   max(head, max(thorax, gaster))
 }
 

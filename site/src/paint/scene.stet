@@ -5,6 +5,7 @@ import graphics { Frame, Texture }
 import shading { Camera2d, Rgb, Vec2, black, direction, exp, smoothstep, sqrt, transparent, vec2 }
 import ../world { World }
 import ./ant
+import ./drop
 import ./foliage
 import ./light { Light }
 import ./silk
@@ -61,6 +62,12 @@ pub fn draw(canvas: HTMLCanvasElement, world: World, view: Camera2d) {
       :alpha,
       thread => thread.quad(),
       (pixel, thread) => thread.color_at(pixel.position_2d(), light),
+    )
+    pass.draw_quads(
+      gpu.Buffer.of(drop.beads(world.town)),
+      :alpha,
+      bead => bead.quad(),
+      (pixel, bead) => bead.color_at(pixel.position_2d(), light),
     )
     pass.draw_quads(
       gpu.Buffer.of(ant.figures(world)),

@@ -1,10 +1,11 @@
 // All that the ants share: the canopy, the ledger, and the ways from leaf to leaf.
 import random { Rng }
-import shading { Vec2 }
-import ../canopy/canopy { Canopy }
+import shading { Vec2, direction }
+import ../canopy/canopy { Canopy, Place }
 import ../rules/gap { GapId, LeafId, Way }
 import ../rules/ledger { Ledger }
-import ../units { hundredths, tick }
+import ../units { hundredths, random_between, tick, ticks_in }
+import ./honeydew { Honeydew }
 import ./routes { Link, Routes }
 import ./sewing
 import ./shores { Shores }
@@ -14,13 +15,21 @@ import ./works
 pub const nurse_count = 12
 const first_sips = 90
 const ticks_between_maps = 30
+const wild_drops = 3
+
+// To an ant that would rather build than go around, a new seam costs this much walking, and more
+// for a wide gap.
+const building_toll: F32 = 12
 
 // Each of the ledger's gaps has the site with the same index. `nest` is the queen's leaf.
+// `routes` go by the ways that are open, and `wishes` also by those that could be built.
 pub data Town {
   canopy: Canopy,
   ledger: Ledger,
   sites: List<Site>,
   routes: Routes,
+  wishes: Routes,
+  honeydew: Honeydew = Honeydew(),
   nest: LeafId,
   rng: Rng,
   ticks: Int = 0,
@@ -39,7 +48,7 @@ pub fn Town.new(seed: Int, aspect: F32) -> Town {
 
   nest = canopy.leaves_around(Vec2.zero())[0]
   routes = Routes(canopy.leaves.size, [])
-  Town { canopy, ledger, sites, routes, nest, rng }
+  Town { canopy, ledger, sites, routes, wishes: routes, nest, rng }
 }
 
 pub fn Town.time(self) -> F32 { F32(@ticks) * tick }
@@ -55,6 +64,20 @@ pub fn Town.step(edit self) {
   }
 
   if @ticks % ticks_between_maps == 1 { @map_routes() }
+  @honeydew.step()
+  if @ticks % ticks_in(6) == 1 { @drip() }
+}
+
+// Bugs in the branches above drip honeydew on the town, and on the leaves just beyond it.
+fn Town.drip(edit self) {
+  @honeydew.dry()
+  if @honeydew.drops.count(drop => not drop.is_dabbed) >= wild_drops { return }
+
+  around = @canopy.leaves_around(@canopy.leaves[@nest].center)
+  reached = around.count(leaf => @routes.joins(@nest, leaf))
+  leaf = around[1 + @rng.below(min(reached + 7, around.size - 1))]
+  spot = direction(random_between(edit @rng, 0, 6)) * 0.3
+  @honeydew.add(Place { leaf, spot }, false)
 }
 
 // What a crossing costs, as so much more walking.
@@ -65,11 +88,16 @@ table toll(way: Way) -> F32 {
 }
 
 fn Town.map_routes(edit self) {
-  var links = List<Link>()
+  var open = List<Link>(), wished = List<Link>()
   for id, gap in @ledger.gaps {
-    way = gap.way() else continue
-    links.push(Link { gap: id, leaves: gap.leaves, cost: @sites[id].walk(@canopy) + toll(way) })
+    link = Link { gap: id, leaves: gap.leaves, cost: @sites[id].walk(@canopy) }
+    if gap.way() is some(way) {
+      open.push(Link { ..link, cost: link.cost + toll(way) })
+    } else if works.is_workable(self, id) {
+      wished.push(Link { ..link, cost: link.cost + building_toll + @sites[id].width(@canopy) * 2 })
+    }
   }
 
-  @routes = Routes(@canopy.leaves.size, links)
+  @routes = Routes(@canopy.leaves.size, open)
+  @wishes = Routes(@canopy.leaves.size, open + wished)
 }
