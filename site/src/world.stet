@@ -6,9 +6,12 @@ import ./ants/wandering { somewhere_on }
 import ./ants/worker { Worker }
 import ./canopy/canopy { Place }
 import ./town/town { Town, nurse_count }
+import ./units { ticks_in }
 
 const first_workers = 70
 const first_leaves = 5
+const workers_per_room = 5
+const most_workers = 260
 
 pub type World {
   pub readonly town: Town,
@@ -48,8 +51,17 @@ pub fn World.dab(edit self, at: Vec2) -> Bool {
 
 pub fn World.step(edit self) {
   @town.step()
+  if @town.ticks % ticks_in(1) == 0 { @raise_brood() }
   for edit worker in @workers { worker.step(edit @town) }
 
   served = @nurses.filter_map(nurse => nurse.gap())
   for edit nurse in @nurses { nurse.step(edit @town, served) }
+}
+
+// The colony grows to fill its rooms. A new worker comes out on a wall of the newest.
+fn World.raise_brood(edit self) {
+  rooms = @town.rooms.all
+  if @workers.size >= min(first_workers + rooms.size * workers_per_room, most_workers) { return }
+  newest = rooms.min_by(room => room.age.to_int_clamped()) else return
+  @hatch_worker(newest.walls[0].leaf)
 }

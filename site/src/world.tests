@@ -1,5 +1,3 @@
-import ./units { ticks_in }
-
 fn run_for(edit world: World, seconds: Int) {
   for _ in 0..ticks_in(seconds) { world.step() }
 }
@@ -53,3 +51,10 @@ test "the ants build out to honeydew, on whichever side it's dabbed" {
 fn leaf_at(world: World, x: F32) -> Size { world.town.canopy.leaves_around(shading.vec2(x, 15))[0] }
 
 fn reaches(world: World, leaf: Size) -> Bool { world.town.routes.joins(world.town.nest, leaf) }
+
+test "the colony builds rooms, and grows to fill them" {
+  var world = World(1, 1.6)
+  run_for(edit world, 120)
+  expect world.town.rooms.all.size >= 3
+  expect first_workers + 10 <= world.workers.size <= first_workers + world.town.rooms.all.size * 5
+}

@@ -1,22 +1,25 @@
 // A leaf's blade, with the light coming through it.
-import shading { Rgb, Rgba, Vec2, noise, random, rgb, smoothstep, sqrt, vec2 }
+import shading { Rgb, Rgba, Vec2, fract, noise, random, rgb, smoothstep, sqrt, vec2 }
 import ../canopy/outline { half_width }
+import ./glass
 import ./light { Light }
-import ./shapes { distance_to_whole_number }
+import ./shapes { distance_to_whole_number, random_in_cell }
 
 const vein_spacing: F32 = 2.9
 const old_green = rgb(0.035, 0.26, 0.03)
 const young_green = rgb(0.24, 0.55, 0.03)
 
-// `size` is half of the leaf's length and width.
-pub data Blade { id: Int, center: Vec2, size: Vec2 }
+// `size` is half of the leaf's length and width, and `glaze` is the share of it that's glass.
+pub data Blade { id: Int, center: Vec2, size: Vec2, glaze: F32 }
 
 // `on_leaf` is the pixel's place in the leaf's outline, and `shade` is the wood's shadow there.
 pub fn Blade.color_at(self, on_leaf: Vec2, at: Vec2, shade: F32, light: Light) -> Rgba? {
   inside = @distance_inside(on_leaf)
   if inside < -light.pixel { return none }
 
-  lit = @tissue(on_leaf, inside, light) * light.behind(at) * (1 - shade * 0.6)
+  (glass_color, glazed) = @pane(on_leaf, inside, light)
+  color = @tissue(on_leaf, inside, light).mix(glass_color, glazed)
+  lit = color * glass.backlight(at, glazed * 0.4, light) * (1 - shade * 0.6)
   lit.with_alpha(light.coverage(inside))
 }
 
@@ -48,4 +51,32 @@ fn Blade.tissue(self, on_leaf: Vec2, inside: F32, light: Light) -> Rgb {
   age = random(@id) * 0.7 + noise(at * 0.2) * 0.3 + on_leaf.y.sign() * 0.06
   green = old_green.mix(young_green, age) * (thinness * (0.62 + smoothstep(0, 1.6, inside) * 0.38))
   green.mix(rgb(0.55, 0.7, 0.1), max(veins, smoothstep(0.2, 0.05, inside) * 0.6))
+}
+
+// The veins become leading, and the leaf turns to glass a pane at a time. This gives the pane's
+// color, and how far it has turned.
+fn Blade.pane(self, on_leaf: Vec2, inside: F32, light: Light) -> (Rgb, F32) {
+  (rib, side) = (@rib(on_leaf), on_leaf.y.sign())
+  to_midrib = on_leaf.y.abs() * @size.y
+
+  // A slanting bar cuts each strip between two veins into an inner pane and an outer one.
+  strip = random_in_cell(vec2(rib, side), @id)
+  past_bar =
+    to_midrib - (0.3 + strip * 0.35) * @size.y - (fract(rib) - 0.5) * (fract(strip * 7) - 0.3) * 1.6
+  chance = random_in_cell(vec2(rib, side * 3 + past_bar.sign()), @id +% 99)
+
+  to_bars = min(distance_to_whole_number(rib) * vein_spacing * 0.7, past_bar.abs()) - 0.07
+  to_lead = min(to_bars, min(to_midrib - 0.12, inside - 0.26))
+  hue = random(@id +% 7) * 0.55 + fract(chance * 17) * 0.45
+  color = glass_green(hue) * (0.7 + fract(chance * 51) * 0.55)
+  turned = smoothstep(0, 0.08, @glaze * 1.08 - chance)
+  (glass.pane(color, to_lead, on_leaf * @size + vec2(chance * 40, 0), light), turned)
+}
+
+// Runs from a deep sea green, through emerald and lime, to gold.
+fn glass_green(hue: F32) -> Rgb {
+  rgb(0.005, 0.32, 0.2)
+    .mix(rgb(0.03, 0.6, 0.08), smoothstep(0.1, 0.4, hue))
+    .mix(rgb(0.36, 0.9, 0.04), smoothstep(0.4, 0.72, hue))
+    .mix(rgb(1.1, 1.05, 0.06), smoothstep(0.72, 0.98, hue))
 }

@@ -3,8 +3,8 @@
 import gpu
 import graphics { RenderPass, Texture }
 import shading { Vec2, Vec4, vec2 }
-import ../canopy/leaf { Leaf }
 import ../canopy/outline { peg_count }
+import ../town/town { Town }
 import ./blade { Blade }
 import ./light { Light }
 
@@ -13,9 +13,10 @@ const overhang: F32 = 1.1
 
 data Corner { at: Vec2, on_leaf: Vec2 }
 
-pub fn draw(edit pass: RenderPass, leaves: [Leaf], shadows: Texture, light: Light) {
+pub fn draw(edit pass: RenderPass, town: Town, shadows: Texture, light: Light) {
+  leaves = town.canopy.leaves
   blades = gpu.Buffer.of(List.filled_by(leaves.size, id => {
-    Blade { id, center: leaves[id].center, size: leaves[id].size }
+    Blade { id, center: leaves[id].center, size: leaves[id].size, glaze: town.rooms.glaze[id] }
   }))
 
   rims = gpu.Buffer.of(leaves.flat_map(leaf => leaf.rim))

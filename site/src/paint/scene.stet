@@ -10,6 +10,7 @@ import ./foliage
 import ./light { Light }
 import ./silk
 import ./sky
+import ./window
 import ./wood
 
 // Whatever is blurred anyway is drawn this many pixels high.
@@ -43,13 +44,14 @@ pub fn draw(canvas: HTMLCanvasElement, world: World, view: Camera2d) {
   picture = frame.render_to_texture(frame.width, frame.height, transparent, (edit pass) => {
     pass.camera = view
     pass.fill(pixel => pixel.sample(backdrop, pixel.uv).rgb())
+    window.draw(edit pass, world.town, light)
     pass.draw_quads(
       limbs,
       :alpha,
       limb => limb.quad(),
       (pixel, limb) => limb.color_at(pixel.position_2d(), light),
     )
-    foliage.draw(edit pass, canopy.leaves, shadows, light)
+    foliage.draw(edit pass, world.town, shadows, light)
     threads = gpu.Buffer.of(silk.threads(world.town))
     pass.draw_quads(
       threads,

@@ -6,6 +6,7 @@ import ../rules/gap { GapId, LeafId, Way }
 import ../rules/ledger { Ledger }
 import ../units { hundredths, random_between, tick, ticks_in }
 import ./honeydew { Honeydew }
+import ./rooms { Rooms }
 import ./routes { Link, Routes }
 import ./sewing
 import ./shores { Shores }
@@ -29,6 +30,7 @@ pub data Town {
   sites: List<Site>,
   routes: Routes,
   wishes: Routes,
+  rooms: Rooms,
   honeydew: Honeydew = Honeydew(),
   nest: LeafId,
   rng: Rng,
@@ -48,7 +50,16 @@ pub fn Town.new(seed: Int, aspect: F32) -> Town {
 
   nest = canopy.leaves_around(Vec2.zero())[0]
   routes = Routes(canopy.leaves.size, [])
-  Town { canopy, ledger, sites, routes, wishes: routes, nest, rng }
+  Town {
+    canopy,
+    ledger,
+    sites,
+    routes,
+    wishes: routes,
+    rooms: Rooms(canopy.leaves.size),
+    nest,
+    rng,
+  }
 }
 
 pub fn Town.time(self) -> F32 { F32(@ticks) * tick }
@@ -64,6 +75,8 @@ pub fn Town.step(edit self) {
   }
 
   if @ticks % ticks_between_maps == 1 { @map_routes() }
+  if @ticks % ticks_between_maps == 15 { @rooms.survey(@canopy, @sites) }
+  @rooms.step()
   @honeydew.step()
   if @ticks % ticks_in(6) == 1 { @drip() }
 }

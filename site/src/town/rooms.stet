@@ -1,0 +1,123 @@
+// A ring of leaves that's sewn all the way round encloses a room.
+import shading { Vec2, clamp }
+import ../canopy/canopy { Canopy }
+import ../canopy/outline { Peg, peg_count, step_from }
+import ../rules/gap { GapId, LeafId }
+import ../units { tick }
+import ./site { Site }
+
+// A larger ring is only a courtyard.
+const most_walls = 8
+
+// The stretch of a leaf's edge that faces a room. It runs clockwise from one seam to the next.
+pub data Wall { leaf: LeafId, from: Peg, to: Peg }
+
+pub data Room { walls: List<Wall>, age: F32 = 0 }
+
+// `glaze` says how much of each leaf has turned to glass, from 0 to 1.
+pub type Rooms {
+  pub readonly all: List<Room> = [],
+  pub readonly glaze: List<F32>,
+  wanted_glaze: List<F32>,
+}
+
+pub fn Rooms.new(leaf_count: Size) -> Rooms {
+  Rooms { glaze: List.filled(leaf_count, 0), wanted_glaze: List.filled(leaf_count, 0) }
+}
+
+pub fn Rooms.step(edit self) {
+  for edit room in @all { room.age += tick }
+  for leaf, edit glaze in @glaze {
+    glaze += clamp(@wanted_glaze[leaf] - glaze, -tick * 0.3, tick * 0.06)
+  }
+}
+
+// Finds the rooms afresh. Those that were there before keep their ages.
+pub fn Rooms.survey(edit self, canopy: Canopy, sites: [Site]) {
+  doors = doors_by_leaf(canopy.leaves.size, sites)
+  @all = rings(doors)
+    .map(walls => Room { walls, age: @all.first_where(room => room.walls == walls)?.age else 0 })
+    .filter(room => room.walls.size <= most_walls and room.area(canopy) > 0)
+
+  @wanted_glaze = doors.map(on_leaf => F32(on_leaf.size) * 0.14)
+  for room in @all {
+    for wall in room.walls {
+      @wanted_glaze[wall.leaf] = min(@wanted_glaze[wall.leaf] + 0.45, 1)
+    }
+  }
+}
+
+// A finished seam as one of its leaves sees it, and the leaf and the peg that it leads to.
+data Door { peg: Peg, far_leaf: LeafId, far_peg: Peg }
+
+fn doors_by_leaf(leaf_count: Size, sites: [Site]) -> List<List<Door>> {
+  var doors = List.filled(leaf_count, List<Door>())
+  for site in sites {
+    if not site.seam.is_finished() { continue }
+    (leaves, pegs) = (site.shores, site.seam.middle_stitch() else panic("a finished seam is sewn"))
+    doors[leaves.first].push(Door {
+      peg: pegs.first,
+      far_leaf: leaves.second,
+      far_peg: pegs.second,
+    })
+
+    doors[leaves.second].push(Door {
+      peg: pegs.second,
+      far_leaf: leaves.first,
+      far_peg: pegs.first,
+    })
+  }
+
+  doors
+}
+
+// An ant that follows an edge clockwise, and crosses at every seam, comes back to where it began.
+// Each such walk goes around a hole in the town, or else around the outside of a part of it.
+fn rings(doors: [List<Door>]) -> List<List<Wall>> {
+  var found = List<List<Wall>>(), walked = Set<(LeafId, Peg)>()
+  for first_leaf, on_leaf in doors {
+    for first in on_leaf {
+      var walls = List<Wall>(), leaf: LeafId = first_leaf, peg = first.peg
+      while not walked.has((leaf, peg)) {
+        _ = walked.add((leaf, peg))
+        next =
+          doors[leaf].min_by(door => pegs_between(peg, door.peg)) else panic("it came by a door")
+        walls.push(Wall { leaf, from: peg, to: next.peg })
+        (leaf, peg) = (next.far_leaf, next.far_peg)
+      }
+
+      if not walls.is_empty() { found.push(walls) }
+    }
+  }
+
+  found
+}
+
+// The steps clockwise from one peg to another. From a peg to itself, it's all the way round.
+fn pegs_between(from: Peg, to: Peg) -> Int { (to - from - 1).floor_mod(peg_count) + 1 }
+
+pub fn Room.outline(self, canopy: Canopy) -> List<Vec2> {
+  var points = List<Vec2>()
+  for wall in @walls {
+    for steps in 0..pegs_between(wall.from, wall.to) {
+      points.push(canopy.leaves[wall.leaf].rim[step_from(wall.from, steps)])
+    }
+  }
+
+  points
+}
+
+// This is negative for a walk around the outside of some leaves.
+fn Room.area(self, canopy: Canopy) -> F32 {
+  points = @outline(canopy)
+  var twice: F32 = 0
+  for k, point in points { twice += points[(k + 1) % points.size].cross(point) }
+  twice / 2
+}
+
+pub fn Room.center(self, canopy: Canopy) -> Vec2 {
+  points = @outline(canopy)
+  var sum = Vec2.zero()
+  for point in points { sum += point }
+  sum / F32(points.size)
+}

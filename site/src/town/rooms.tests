@@ -1,0 +1,46 @@
+import shading { vec2 }
+import ../canopy/leaf { Leaf }
+import ./seam { Seam, Stitch }
+import ./shores { Shores }
+
+// Six leaves in two rows of three. They count along the top row, and then along the bottom one.
+fn two_rows() -> Canopy {
+  leaves = List.filled_by(6, k => Leaf(vec2(F32(k % 3) * 20, F32(k / 3) * 10), 0, vec2(10, 5)))
+  Canopy { extent: vec2(50, 50), twigs: [], leaves, stalks: [], neighbors: [] }
+}
+
+fn seams(canopy: Canopy, pairs: [(LeafId, LeafId)]) -> List<Site> {
+  pairs.map(((first, second)) => {
+    site = Site(canopy, Shores { first, second })
+    Site { ..site, seam: Seam { stitches: [Stitch { pair: site.gate, is_sewn: true }] } }
+  })
+}
+
+fn rooms_of(pairs: [(LeafId, LeafId)]) -> Rooms {
+  var rooms = Rooms(6)
+  rooms.survey(two_rows(), seams(two_rows(), pairs))
+  rooms
+}
+
+test "seams that make no ring make no room" {
+  expect rooms_of([]).all.is_empty()
+  expect rooms_of([(0, 1), (1, 2), (0, 3), (3, 4), (4, 5)]).all.is_empty()
+}
+
+test "a ring makes one room, in the hole between its leaves" {
+  [room] = rooms_of([(0, 1), (1, 4), (3, 4), (0, 3), (1, 2)]).all else panic("one room")
+  expect room.walls.map(wall => wall.leaf).sorted() == [0, 1, 3, 4]
+  expect (room.center(two_rows()) - vec2(10, 5)).length() < 1.5
+}
+
+test "a seam across a room divides it in two" {
+  ring: List<(LeafId, LeafId)> = [(0, 1), (1, 2), (2, 5), (4, 5), (3, 4), (0, 3)]
+  expect rooms_of(ring).all.map(room => room.walls.size) == [6]
+  expect rooms_of(ring + [(1, 4)]).all.map(room => room.walls.size) == [4, 4]
+}
+
+test "a room's leaves turn to glass, and a leaf that's on its own doesn't" {
+  var rooms = rooms_of([(0, 1), (1, 4), (3, 4), (0, 3)])
+  for _ in 0..1200 { rooms.step() }
+  expect rooms.glaze[0] > 0.5 and rooms.glaze[2] == 0
+}
