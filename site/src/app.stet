@@ -2,11 +2,11 @@
 import browser
 import gpu
 import graphics
-import shading { clamp, vec2 }
-import ./camera
+import shading { Vec2, vec2 }
+import ./controls
 import ./paint/scene
+import ./stage { Stage }
 import ./units { tick }
-import ./world { World }
 
 var screen: HTMLCanvasElement? = none
 var has_gpu: Bool? = none
@@ -24,35 +24,46 @@ task find_gpu {
   }
 }
 
+// The world is all on the CPU, so it outlasts a GPU that's taken away.
 task play {
-  run while @has_gpu == true and @screen is some(canvas)
+  run while @screen is some(canvas)
 
-  graphics.resize_to_display(canvas)
-  var world = World(1, clamp(F32(canvas.width) / F32(max(canvas.height, 1)), 0.5, 2.2))
+  var stage = Stage(1, window_of(canvas))
   var last_frame = await Window.next_frame(), unspent = tick / 4
   loop {
     now = await Window.next_frame()
+    stage.resize(window_of(canvas))
+    for input in controls.take_inputs() { stage.apply(input) }
 
     // Steps are all the same length. A hidden tab gets no frames, so the gap is limited.
     unspent = min(unspent + F32(now - last_frame) / 1000, 4.25 * tick)
     last_frame = now
+    if @has_gpu != true { continue }
     while unspent >= tick {
-      world.step()
+      stage.world.step()
       unspent -= tick
     }
 
     graphics.resize_to_display(canvas)
-    view = camera.whole(world.town.canopy.extent, vec2(F32(canvas.width), F32(canvas.height)))
-    scene.draw(canvas, world, view)
+    scene.draw(canvas, stage.world, stage.camera.view())
   }
+}
+
+fn window_of(canvas: HTMLCanvasElement) -> Vec2 {
+  vec2(F32(max(canvas.client_width, 1)), F32(max(canvas.client_height, 1)))
 }
 
 view Page() {
   <main>
     <canvas
       role="img"
-      aria-label="A backlit canopy of leaves."
+      aria-label="Weaver ants in a backlit canopy. Tap a leaf to dab honeydew on it, or drag one to bend its twig."
       on.mount={@screen = element}
+      on.pointerdown={controls.press(event)}
+      on.pointermove={controls.move(event)}
+      on.pointerup={controls.lift(event)}
+      on.pointercancel={controls.cancel(event)}
+      on.wheel={controls.turn_wheel(event)}
     ></canvas>
     if @has_gpu == false { <p>"This page needs WebGPU."</p> }
   </main>

@@ -1,4 +1,3 @@
-import shading { Vec2, vec2 }
 import test_tabs { BrowserTab, TestColor, css, open_blank_tab, open_tab, wait }
 
 with test_tabs
@@ -15,16 +14,15 @@ fn open_canopy() -> BrowserTab {
 }
 
 // The color that the page shows at a point in the canopy.
-fn color_of(tab: BrowserTab, world: World, at: Vec2) -> TestColor {
-  view = camera.whole(world.town.canopy.extent, window)
-  pixel = (at - view.top_left) / view.size * window
+fn color_of(tab: BrowserTab, stage: Stage, at: Vec2) -> TestColor {
+  pixel = stage.camera.pixel_of(at)
   tab.color_at(css("canvas"), F64(pixel.x), F64(pixel.y))
 }
 
 test "leaves are drawn where they hang" {
-  (tab, world) = (open_canopy(), World(1, 1.6))
+  (tab, stage) = (open_canopy(), Stage(1, window))
   for id in [10, 20, 30] {
-    color = color_of(tab, world, world.town.canopy.leaves[id].place(vec2(0, 0.4)))
+    color = color_of(tab, stage, stage.world.town.canopy.leaves[id].place(vec2(0, 0.4)))
     expect color.g > 110 and color.g > color.r and color.g > color.b * 2
   }
 }

@@ -49,6 +49,13 @@ pub fn World.dab(edit self, at: Vec2) -> Bool {
   true
 }
 
+// Holds a twig bent, as by a hand that took it at one point and has moved to another.
+pub fn World.bend(edit self, twig: Size, from: Vec2, to: Vec2) {
+  @town.canopy.twigs[twig].hold(from, to)
+}
+
+pub fn World.release(edit self, twig: Size) { @town.canopy.twigs[twig].held_at = 0 }
+
 pub fn World.step(edit self) {
   @town.step()
   if @town.ticks % ticks_in(1) == 0 { @raise_brood() }

@@ -58,3 +58,20 @@ test "the colony builds rooms, and grows to fill them" {
   expect world.town.rooms.all.size >= 3
   expect first_workers + 10 <= world.workers.size <= first_workers + world.town.rooms.all.size * 5
 }
+
+test "bending a twig hard tears the seams that hold it, and the ants then sew more" {
+  var world = World(1, 1.6)
+  run_for(edit world, 100)
+  expect world.town.ledger.silk.lost == 0
+
+  twig = world.town.canopy.stalks[world.town.nest].twig
+  tip = world.town.canopy.twigs[twig].point(1)
+  world.bend(twig, tip, tip + shading.vec2(40, 0))
+  run_for(edit world, 3)
+  torn = world.town.ledger.silk
+  expect torn.lost >= 5
+
+  world.release(twig)
+  run_for(edit world, 40)
+  expect world.town.ledger.silk.sewn > torn.sewn + 10
+}

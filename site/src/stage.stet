@@ -1,0 +1,50 @@
+// A world, the camera on it, and the viewer's hand in it.
+import shading { Vec2, clamp, vec2 }
+import extra/gestures { Motion }
+import ./camera { Camera }
+import ./world { World }
+
+// What the viewer does, in the window's pixels.
+pub type Input = press(Vec2) | move(Motion) | release | tap(Vec2)
+
+// The twig that the viewer has hold of, and the point in the canopy where they took it.
+data Grip { twig: Size, from: Vec2 }
+
+pub type Stage { pub world: World, pub readonly camera: Camera, grip: Grip? = none }
+
+// The canopy grows to suit the window's shape.
+pub fn Stage.new(seed: Int, window: Vec2) -> Stage {
+  world = World(seed, clamp(window.x / window.y, 0.5, 2.2))
+  Stage { camera: Camera(world.town.canopy.extent, window), world }
+}
+
+pub fn Stage.resize(edit self, window: Vec2) { @camera.resize(window) }
+
+pub fn Stage.apply(edit self, input: Input) {
+  match input {
+    :press(pixel) => @take_hold(@camera.point_under(pixel))
+    :move(motion) => @move(motion)
+    :release => @let_go()
+    :tap(pixel) => _ = @world.dab(@camera.point_under(pixel))
+  }
+}
+
+fn Stage.take_hold(edit self, at: Vec2) {
+  @let_go()
+  @grip = @world.town.canopy.twig_at(at).map(twig => Grip { twig, from: at })
+}
+
+fn Stage.let_go(edit self) {
+  if @grip.take() is some(grip) { @world.release(grip.twig) }
+}
+
+// One finger bends the twig that it has hold of. Anything else moves the camera.
+fn Stage.move(edit self, motion: Motion) {
+  if motion.pointer_count == 1 and @grip is some(grip) {
+    @world.bend(grip.twig, grip.from, @camera.point_under(vec2(F32(motion.x), F32(motion.y))))
+    return
+  }
+
+  @let_go()
+  @camera.follow(motion)
+}
