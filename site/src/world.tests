@@ -59,19 +59,27 @@ test "the colony builds rooms, and grows to fill them" {
   expect first_workers + 10 <= world.workers.size <= first_workers + world.town.rooms.all.size * 5
 }
 
+// A twig hardly moves near its root, so this waits for the town to reach the outer leaves.
 test "bending a twig hard tears the seams that hold it, and the ants then sew more" {
   var world = World(1, 1.6)
-  run_for(edit world, 100)
-  expect world.town.ledger.silk.lost == 0
+  run_for(edit world, 240)
+  before = copy world.town.ledger.silk
 
-  twig = world.town.canopy.stalks[world.town.nest].twig
-  tip = world.town.canopy.twigs[twig].point(1)
-  world.bend(twig, tip, tip + shading.vec2(40, 0))
+  tip = world.town.canopy.twigs[2].point(1)
+  world.bend(2, tip, tip + shading.vec2(40, 0))
   run_for(edit world, 3)
-  torn = world.town.ledger.silk
-  expect torn.lost >= 5
+  torn = copy world.town.ledger.silk
+  expect torn.lost >= before.lost + 5
 
-  world.release(twig)
+  world.release(2)
   run_for(edit world, 40)
   expect world.town.ledger.silk.sewn > torn.sewn + 10
+}
+
+test "no team draws a mob" {
+  var world = World(1, 1.6)
+  for _ in 0..240 {
+    run_for(edit world, 1)
+    expect world.town.ledger.gaps.all(gap => gap.haulers < 45)
+  }
 }

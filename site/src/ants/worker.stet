@@ -9,7 +9,7 @@ import ../town/town { Town }
 import ../town/works
 import ../units { random_between, tick }
 import ./body { Body }
-import ./wandering { somewhere_near, somewhere_on }
+import ./wandering { somewhere_far, somewhere_near, somewhere_on }
 
 // A free ant listens for teams once in so many steps.
 const ticks_between_listening = 24
@@ -21,6 +21,9 @@ const boldness = 0.05
 const appetite = 0.16
 const loyalty = 0.85
 
+// The chance in each step that a bystander leaves its team.
+const restlessness = 0.012
+
 // One forager in so many would sooner build a shortcut than take a long way around.
 const foragers_per_pioneer = 3
 const drinking_seconds: F32 = 0.9
@@ -29,6 +32,7 @@ const drinking_seconds: F32 = 0.9
 pub type Job =
   | resting(seconds: F32)
   | roaming(Place)
+  | patrolling(Place)
   | scouting(GapId)
   | joining(GapId)
   | hauling(GapId)
@@ -48,10 +52,10 @@ pub fn Worker.step(edit self, edit town: Town) {
   @job = match @job {
     :resting(seconds) if seconds > 0 => :resting(seconds - tick)
     :resting(_) => @find_work(edit town)
-    :roaming(goal) => @roam(edit town, goal)
+    :roaming(goal) | :patrolling(goal) => @roam(edit town, goal)
     :scouting(gap) => @scout(edit town, gap)
     :joining(gap) => @join(edit town, gap)
-    :hauling(gap) => @haul(town, gap)
+    :hauling(gap) => @haul(edit town, gap)
     :fetching(drop, place) => @fetch(edit town, drop, place)
     :drinking(seconds) if seconds > 0 => :drinking(seconds - tick)
     :drinking(_) => homeward(edit town)
@@ -74,7 +78,7 @@ fn Worker.find_work(self, edit town: Town) -> Job {
 }
 
 fn Worker.roam(edit self, edit town: Town, goal: Place) -> Job {
-  if @body.travel(edit town, goal) is :under_way { :roaming(goal) } else { rest(edit town) }
+  if @body.travel(edit town, goal) is :under_way { @job } else { rest(edit town) }
 }
 
 // A scout founds a team of its own only if there's none to join when it gets to the edge.
@@ -99,11 +103,19 @@ fn Worker.take_hold(self, edit town: Town, gap: GapId) -> Job {
   if works.take_hold(edit town, @body.id, gap) { :hauling(gap) } else { rest(edit town) }
 }
 
-fn Worker.haul(edit self, town: Town, gap: GapId) -> Job {
+// An ant that there's no room for soon goes off on an errand, or a good team would draw a mob.
+fn Worker.haul(edit self, edit town: Town, gap: GapId) -> Job {
   site = town.sites[gap]
   team = site.team else return :resting(0)
   @body.stand(town, team.station(town.canopy, site.shores, @body.id))
-  :hauling(gap)
+  if not team.is_bystander(@body.id) or not town.rng.chance(restlessness) { return :hauling(gap) }
+
+  works.leave(edit town, @body.id, gap)
+  if @is_laden {
+    homeward(edit town)
+  } else {
+    :patrolling(somewhere_far(edit town, @body.leaf(town)))
+  }
 }
 
 fn Worker.fetch(edit self, edit town: Town, drop: Int, place: Place) -> Job {

@@ -2,7 +2,7 @@
 // that's pulled mostly pivots.
 import shading { Vec2, direction }
 import ./leaf { Leaf }
-import ./twig { Twig }
+import ./twig { Twig, most_bend }
 
 const stretch_stiffness: F32 = 9
 const pivot_stiffness: F32 = 130
@@ -17,8 +17,10 @@ pub fn Stalk.new(twigs: [Twig], twig: Size, leaf: Leaf) -> Stalk {
 }
 
 pub fn Stalk.hold_up(self, edit leaf: Leaf, twig: Twig) {
+  // A stalk has less and less slack as its twig is bent, which is what lets a hand tear silk.
+  tautness = 1 + (twig.bend / most_bend).powi(2) * 2.5
   turn = twig.bend * @along * 1.3
   resting_base = twig.point(@along) + @reach.rotate(direction(turn))
-  leaf.push(leaf.midrib(-1), (resting_base - leaf.midrib(-1)) * stretch_stiffness)
-  leaf.twist((@angle + turn - leaf.angle) * pivot_stiffness)
+  leaf.push(leaf.midrib(-1), (resting_base - leaf.midrib(-1)) * (stretch_stiffness * tautness))
+  leaf.twist((@angle + turn - leaf.angle) * pivot_stiffness * tautness)
 }

@@ -4,10 +4,10 @@ import ../canopy/canopy { Canopy }
 import ./shores { Pair, Shores }
 
 const fewest_stitches = 3
-const most_stitches = 7
+const most_stitches = 4
 
 // A seam runs on for as long as the gap is no more than this much wider than at its start.
-const flare: F32 = 2.7
+const flare: F32 = 1.9
 
 pub data Stitch { pair: Pair, is_sewn: Bool = false }
 

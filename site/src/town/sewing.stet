@@ -7,7 +7,7 @@ import ./town { Town }
 import ./works
 
 // A stitch snaps when the two edges that it holds are stretched by this much between them.
-const breaking_stretch: F32 = 7.2
+const breaking_stretch: F32 = 8
 
 // The open stitch whose edges are closest, so that a seam closes like a zipper.
 pub fn next_stitch(town: Town, gap: GapId) -> Size? {

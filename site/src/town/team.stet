@@ -35,7 +35,7 @@ pub type Team {
 }
 
 pub fn Team.new(canopy: Canopy, shores: Shores, seam: Seam, home: LeafId) -> Team {
-  var files = seam.open_pairs()
+  var files = seam.stitches.map(stitch => stitch.pair)
   files.sort_with((a, b) => shores.width(canopy, a) < shores.width(canopy, b))
   files.truncate(most_files)
   Team { home, files }
@@ -45,6 +45,10 @@ pub fn Team.enlist(edit self, ant: AntId) {
   if @crew.size < @grips() { @stalled_for = 0 }
   @crew.push(ant)
 }
+
+pub fn Team.is_bystander(self, ant: AntId) -> Bool { (@crew.find(ant) else 0) >= @grips() }
+
+pub fn Team.dismiss(edit self, ant: AntId) { @crew.retain(member => member != ant) }
 
 // How many ants there's room for on the edge.
 fn Team.grips(self) -> Int { @files.size * @depth }

@@ -55,6 +55,11 @@ pub fn take_hold(edit town: Town, ant: AntId, gap: GapId) -> Bool {
   true
 }
 
+pub fn leave(edit town: Town, ant: AntId, gap: GapId) {
+  town.ledger.let_go(ant)
+  if edit town.sites[gap].team is some(team) { team.dismiss(ant) }
+}
+
 fn found_team(edit town: Town, gap: GapId, home: LeafId) {
   if not is_workable(town, gap) { return }
   seam = seam_for(town, gap) else {
