@@ -4,6 +4,9 @@ import random { Rng }
 // The world moves in steps of this many seconds.
 pub const tick: F32 = 1.0 / 60.0
 
+// A day and a night last this long.
+pub const day_seconds = 300
+
 pub fn ticks_in(seconds: Int) -> Int { seconds * 60 }
 
 // A length as the rules keep it. It's rounded up, so that no gap seems narrower than it is.

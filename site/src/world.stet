@@ -6,7 +6,7 @@ import ./ants/wandering { somewhere_on }
 import ./ants/worker { Worker }
 import ./canopy/canopy { Place }
 import ./town/town { Town, nurse_count }
-import ./units { ticks_in }
+import ./units { day_seconds, ticks_in }
 
 const first_workers = 70
 const first_leaves = 5
@@ -56,9 +56,14 @@ pub fn World.bend(edit self, twig: Size, from: Vec2, to: Vec2) {
 
 pub fn World.release(edit self, twig: Size) { @town.canopy.twigs[twig].held_at = 0 }
 
+pub fn World.start_gust(edit self) { @town.canopy.start_gust() }
+
 pub fn World.step(edit self) {
   @town.step()
   if @town.ticks % ticks_in(1) == 0 { @raise_brood() }
+
+  // A gust comes with each dawn, so that even a finished town has mending to do.
+  if @town.ticks % ticks_in(day_seconds) == ticks_in(day_seconds - 20) { @start_gust() }
   for edit worker in @workers { worker.step(edit @town) }
 
   served = @nurses.filter_map(nurse => nurse.gap())

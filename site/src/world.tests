@@ -83,3 +83,11 @@ test "no team draws a mob" {
     expect world.town.ledger.gaps.all(gap => gap.haulers < 45)
   }
 }
+
+test "the gust at dawn tears a part of the town, and leaves most of it standing" {
+  var world = World(1, 1.6)
+  run_for(edit world, day_seconds - 20)
+  before = copy world.town.ledger.silk
+  run_for(edit world, 8)
+  expect 10 <= world.town.ledger.silk.lost - before.lost <= before.sewn / 3
+}

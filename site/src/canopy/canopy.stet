@@ -1,8 +1,9 @@
 // The twigs and leaves, and the wind in them.
+import math { pi }
 import random { Rng }
 import shading { Vec2, direction, noise, sin, sqrt, vec2 }
 import ../rules/gap { LeafId }
-import ../units { hundredths }
+import ../units { hundredths, tick }
 import ./growth
 import ./leaf { Leaf, Spot }
 import ./stalk { Stalk }
@@ -14,16 +15,19 @@ const quarter_area: F32 = 3900
 // Leaves whose centers start farther apart than this never meet.
 const neighborhood: F32 = 30
 const crowding_stiffness: F32 = 50
+const gust_seconds: F32 = 7
 
 pub data Place { leaf: LeafId, spot: Spot }
 
-// `extent` is half the canopy's size. Each leaf has the stalk with the same index.
+// `extent` is half the canopy's size. Each leaf has the stalk with the same index. A gust
+// blows for `gust_left` more seconds.
 pub data Canopy {
   extent: Vec2,
   twigs: List<Twig>,
   leaves: List<Leaf>,
   stalks: List<Stalk>,
   neighbors: List<(LeafId, LeafId)>,
+  gust_left: F32 = 0,
 }
 
 // `aspect` is the canopy's width over its height.
@@ -47,8 +51,18 @@ fn find_neighbors(leaves: [Leaf]) -> List<(LeafId, LeafId)> {
   pairs
 }
 
+pub fn Canopy.start_gust(edit self) {
+  if @gust_left == 0 { @gust_left = gust_seconds }
+}
+
 pub fn Canopy.step(edit self, time: F32) {
-  for id in 1..@twigs.size { @twigs[id].step(sin(time * 0.7 + F32(id) * 1.3) * 0.12) }
+  @gust_left = max(@gust_left - tick, 0)
+  gust = sin(@gust_left / gust_seconds * pi).powi(2)
+  for id in 1..@twigs.size {
+    phase = F32(id) * 1.3
+    @twigs[id].step(sin(time * 0.7 + phase) * 0.12 + sin(time * 2.4 + phase) * gust * 4.4)
+  }
+
   for (a, b) in @neighbors {
     press = @leaves[a].press_on(@leaves[b], 0) else continue
     @leaves[a].push(press.at, press.clear_by * crowding_stiffness)
@@ -57,7 +71,7 @@ pub fn Canopy.step(edit self, time: F32) {
 
   for id, edit leaf in @leaves {
     @stalks[id].hold_up(edit leaf, @twigs[@stalks[id].twig])
-    leaf.push(leaf.midrib(0.3), breeze(leaf.center, time))
+    leaf.push(leaf.midrib(0.3), breeze(leaf.center, time) * (1 + gust * 12))
     leaf.step()
   }
 }

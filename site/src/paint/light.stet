@@ -1,8 +1,7 @@
 // The light behind the canopy, through day and night. Everything is colored by it.
 import math { tau }
 import shading { Camera2d, Rgb, Vec2, direction, exp, noise, rgb, smoothstep, vec2 }
-
-pub const day_seconds: F32 = 300
+import ../units { day_seconds }
 
 // `pixel` is the width of one pixel in the world's units. At night, `sun` and `sun_at` describe the
 // moon.

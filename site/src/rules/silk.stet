@@ -7,7 +7,7 @@ pub const larder_capacity = 90
 pub type LarvaId = Size
 pub type Spool = Int where 0 <= it <= larva_capacity
 
-// `gathered` counts all that ever went into the larder, and `lost` all that has snapped or frayed.
+// `gathered` counts all that ever went into the larder, and `lost` all that has snapped.
 pub type Silk {
   pub readonly gathered: Size = 0,
   pub readonly larder: Size = 0,
