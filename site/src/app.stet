@@ -5,11 +5,14 @@ import graphics
 import shading { Vec2, vec2 }
 import ./controls
 import ./paint/scene
+import ./panel { Panel }
 import ./stage { Stage }
+import ./tally { Tally }
 import ./units { tick }
 
 var screen: HTMLCanvasElement? = none
 var has_gpu: Bool? = none
+var tally = Tally {}
 
 // A browser may take its GPU away, as after a long sleep, and then have none for a while.
 task find_gpu {
@@ -40,10 +43,11 @@ task play {
     last_frame = now
     if @has_gpu != true { continue }
     while unspent >= tick {
-      stage.world.step()
+      for _ in 0..controls.speed { stage.world.step() }
       unspent -= tick
     }
 
+    @tally = Tally.of(stage.world)
     graphics.resize_to_display(canvas)
     scene.draw(canvas, stage.world, stage.camera.view())
   }
@@ -54,7 +58,7 @@ fn window_of(canvas: HTMLCanvasElement) -> Vec2 {
 }
 
 view Page() {
-  <main>
+  <main class="dark" on.keydown={controls.press_key(event)}>
     <canvas
       role="img"
       aria-label="Weaver ants in a backlit canopy. Tap a leaf to dab honeydew on it, or drag one to bend its twig."
@@ -65,6 +69,10 @@ view Page() {
       on.pointercancel={controls.cancel(event)}
       on.wheel={controls.turn_wheel(event)}
     ></canvas>
-    if @has_gpu == false { <p>"This page needs WebGPU."</p> }
+    if @has_gpu == false {
+      <p role="alert">"This page needs WebGPU."</p>
+    } else {
+      <Panel tally={@tally}/>
+    }
   </main>
 }

@@ -7,7 +7,7 @@ const border: F32 = 8
 const most_zoom = 5.0
 
 // `window` is in the pixels that pointer events use.
-pub type Camera { extent: Vec2, window: Vec2, placement: Placement = Placement {} }
+pub type Camera { extent: Vec2, pub readonly window: Vec2, placement: Placement = Placement {} }
 
 pub fn Camera.new(extent: Vec2, window: Vec2) -> Camera { Camera { extent, window } }
 

@@ -1,12 +1,57 @@
-// The page's state: what the viewer has done that the stage hasn't yet heard of.
+// The page's state: how it's playing, and what the viewer has done that the stage hasn't heard yet.
+import browser
 import shading { Vec2, vec2 }
 import extra/gestures
+import widgets/shortcuts
 import ./stage { Input }
 
+pub table Command | label: Str               | keys: Str {
+  dab             | "Dab honeydew somewhere" | "h"
+  pause           | "Pause"                  | "p"
+  hurry           | "Hurry"                  | "f"
+  gust            | "Blow a gust"            | "g"
+  replant         | "Grow a new canopy"      | "n"
+  help            | "How it works"           | "?"
+}
+
+pub const commands = Command.all.map(id => shortcuts.Command { id, label: id.label, keys: id.keys })
+
+pub var is_paused = Window.matches_media("(prefers-reduced-motion: reduce)")
+pub var is_hurried = false
+pub var shows_help = false
+
+// How many steps the world takes in the time of one.
+pub live speed = if @is_paused { 0 } else if @is_hurried { 4 } else { 1 }
+
 var pointers = gestures.Pointers.new()
+var listener = shortcuts.Listener()
 var inputs: List<Input> = []
 
 pub fn take_inputs() -> List<Input> { replace(edit @inputs, []) }
+
+pub fn run(command: Command) {
+  match command {
+    :dab => @inputs.push(:dab_somewhere)
+    :pause => @is_paused = not @is_paused
+    :hurry => @is_hurried = not @is_hurried
+    :gust => @inputs.push(:gust)
+    :replant => @inputs.push(:replant(Random.below(1_000_000)))
+    :help => @shows_help = true
+  }
+}
+
+pub fn close_help() { @shows_help = false }
+
+pub fn press_key(event: KeyEvent) {
+  (width, height) = Window.size()
+  if @listener.press(event, commands) is some(command) {
+    run(command)
+  } else if gestures.key(event, F64(width), F64(height)) is some(motion) {
+    @inputs.push(:move(motion))
+  }
+}
+
+// ## The pointer
 
 fn pixel_of(event: PointerEvent) -> Vec2 { vec2(F32(event.x), F32(event.y)) }
 

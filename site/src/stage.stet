@@ -2,10 +2,21 @@
 import shading { Vec2, clamp, vec2 }
 import extra/gestures { Motion }
 import ./camera { Camera }
+import ./units { ticks_in }
 import ./world { World }
 
+// The ants are already at work in the first picture.
+const head_start_seconds = 13
+
 // What the viewer does, in the window's pixels.
-pub type Input = press(Vec2) | move(Motion) | release | tap(Vec2)
+pub type Input =
+  | press(Vec2)
+  | move(Motion)
+  | release
+  | tap(Vec2)
+  | dab_somewhere
+  | gust
+  | replant(seed: Int)
 
 // The twig that the viewer has hold of, and the point in the canopy where they took it.
 data Grip { twig: Size, from: Vec2 }
@@ -14,7 +25,8 @@ pub type Stage { pub world: World, pub readonly camera: Camera, grip: Grip? = no
 
 // The canopy grows to suit the window's shape.
 pub fn Stage.new(seed: Int, window: Vec2) -> Stage {
-  world = World(seed, clamp(window.x / window.y, 0.5, 2.2))
+  var world = World(seed, clamp(window.x / window.y, 0.5, 2.2))
+  for _ in 0..ticks_in(head_start_seconds) { world.step() }
   Stage { camera: Camera(world.town.canopy.extent, window), world }
 }
 
@@ -26,6 +38,9 @@ pub fn Stage.apply(edit self, input: Input) {
     :move(motion) => @move(motion)
     :release => @let_go()
     :tap(pixel) => _ = @world.dab(@camera.point_under(pixel))
+    :dab_somewhere => @world.dab_somewhere()
+    :gust => @world.start_gust()
+    :replant(seed) => self = Stage(seed, @camera.window)
   }
 }
 

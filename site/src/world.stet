@@ -49,6 +49,11 @@ pub fn World.dab(edit self, at: Vec2) -> Bool {
   true
 }
 
+pub fn World.dab_somewhere(edit self) {
+  leaf = @town.rng.below(@town.canopy.leaves.size)
+  _ = @dab(@town.canopy.leaves[leaf].center)
+}
+
 // Holds a twig bent, as by a hand that took it at one point and has moved to another.
 pub fn World.bend(edit self, twig: Size, from: Vec2, to: Vec2) {
   @town.canopy.twigs[twig].hold(from, to)

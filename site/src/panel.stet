@@ -1,0 +1,69 @@
+// The words and buttons that lie over the canopy.
+import icons { Icon }
+import widgets/dialog
+import widgets/shortcuts
+import widgets/tooltips
+import ./controls { Command }
+import ./tally { Tally }
+
+pub view Panel(tally: Tally) {
+  <header>
+    <h1>"Streets That Fold Together"</h1>
+    <p>"Tap a leaf to dab honeydew. Drag one to bend its twig."</p>
+  </header>
+  <footer>
+    <dl>
+      <Figure name="Ants" count={tally.ants}/>
+      <Figure name="Teams" count={tally.teams}/>
+      <Figure name="Silk" count={tally.silk}/>
+      <Figure name="Streets" count={tally.streets}/>
+      <Figure name="Rooms" count={tally.rooms}/>
+    </dl>
+    <div role="group" aria-label="Controls">
+      <Tool command={:pause} is_on={controls.is_paused}><Icon name={icons.pause}/></Tool>
+      <Tool command={:hurry} is_on={controls.is_hurried}><Icon name={icons.fast_forward}/></Tool>
+      <Tool command={:gust}><Icon name={icons.wind}/></Tool>
+      <Tool command={:replant}><Icon name={icons.sprout}/></Tool>
+      <Tool command={:help}><Icon name={icons.info}/></Tool>
+    </div>
+  </footer>
+  <tooltips.Tooltips/>
+  if controls.shows_help { <Help/> }
+}
+
+view Figure(name: Str, count: Int) {
+  <div><dt>{name}</dt><dd>"{count}"</dd></div>
+}
+
+view Tool(command: Command, is_on: Bool? = none, children: view()) {
+  <button
+    class="ghost icon"
+    aria-label={command.label}
+    aria-pressed={is_on}
+    data-tip={command.label}
+    on.click={controls.run(command)}
+  >
+    children()
+  </button>
+}
+
+view Help() {
+  <dialog.Dialog aria-label="How it works" on.close={controls.close_help()}>
+    <h2>"How it works"</h2>
+    <p>
+      "Weaver ants haul living leaves together, and sew them with silk from their larvae. "
+      "Each finished seam is a street, and a ring of seams encloses a room."
+    </p>
+    <ul>
+      <li>"A free ant joins the strongest nearby team that's making progress."</li>
+      <li>"Ants cross between leaves only at a contact, a chain or a seam."</li>
+      <li>"Each stitch takes one unit of a larva's silk, and the edges have to be touching."</li>
+    </ul>
+    <p>
+      "Honeydew draws the town toward it, and feeds the larvae. Bend a twig gently to close a gap, "
+      "or hard to tear its seams. Scroll or pinch to look closer, or use +, - and the arrows."
+    </p>
+    <shortcuts.Sheet commands={controls.commands}/>
+    <footer><button class="primary" on.click={controls.close_help()}>"Close"</button></footer>
+  </dialog.Dialog>
+}

@@ -1,0 +1,76 @@
+import shading { vec2 }
+import test_tabs { BrowserTab, css, open_blank_tab, role, wait }
+import ./stage { Stage }
+
+with test_tabs
+
+// These tests only read words, so nothing is drawn.
+fn open_page(is_motion_reduced: Bool = false, width: Int = 640) -> BrowserTab {
+  tab = open_blank_tab()
+  tab.add_gpu()
+  tab.set_gpu_drawing(false)
+  tab.resize(width, 400)
+  tab.set_reduced_motion(is_motion_reduced)
+  tab.visit("/")
+  tab.set_frame_rate(15)
+  wait(200ms)
+  tab
+}
+
+fn figures(tab: BrowserTab) -> List<Text> { tab.texts(css("main > footer dd")) }
+
+fn streets(tab: BrowserTab) -> Int { figures(tab)[3].to_int() else panic("it's a number") }
+
+test "the page says what to do, and counts what's in the world" {
+  set_time_limit(120s)
+  (tab, world) = (open_page(is_motion_reduced: true), Stage(1, vec2(640, 400)).world)
+  expect tab.is_visible("Streets That Fold Together")
+  expect tab.is_visible("Tap a leaf to dab honeydew. Drag one to bend its twig.")
+  expect tab.texts(css("main > footer dt")) == ["Ants", "Teams", "Silk", "Streets", "Rooms"]
+
+  counts = [
+    world.workers.size + world.nurses.size,
+    world.town.ledger.gaps.count(gap => gap.haulers > 0),
+    world.nurses.sum(nurse => nurse.silk(world.town)),
+    world.town.sites.count(site => site.seam.is_finished()),
+    world.town.rooms.all.size,
+  ]
+  expect figures(tab) == counts.map(count => "{count}")
+}
+
+test "a viewer who asks for less motion starts paused, and can play and hurry" {
+  set_time_limit(120s)
+  tab = open_page(is_motion_reduced: true)
+  (at_first, first_streets) = (figures(tab), streets(tab))
+  wait(5s)
+  expect figures(tab) == at_first and tab.attribute("Pause", "aria-pressed") == "true"
+
+  tab.click("Pause")
+  tab.press("f")
+  wait(8s)
+  expect tab.attribute("Hurry", "aria-pressed") == "true"
+  expect streets(tab) >= first_streets + 5
+
+  grown = streets(tab)
+  tab.click("Grow a new canopy")
+  wait(200ms)
+  expect streets(tab) < grown
+}
+
+test "the help gives the rules and the keys" {
+  set_time_limit(120s)
+  tab = open_page()
+  tab.click("How it works")
+  expect tab.is_visible("Ants cross between leaves only at a contact, a chain or a seam.")
+  expect tab.has_text(role(:dialog), "Blow a gust")
+  tab.click("Close")
+  expect not tab.is_visible(role(:dialog))
+}
+
+test "the figures and the buttons fit a phone" {
+  set_time_limit(120s)
+  tab = open_page(width: 360)
+  for box in tab.bounding_boxes(css("main > footer > *")) {
+    expect box.x >= 0 and box.x + box.width <= 360
+  }
+}
