@@ -43,7 +43,7 @@ task play {
     last_frame = now
     if @has_gpu != true { continue }
     while unspent >= tick {
-      for _ in 0..controls.speed { stage.world.step() }
+      for _ in 0..controls.speed { stage.step() }
       unspent -= tick
     }
 

@@ -20,8 +20,9 @@ fn color_of(tab: BrowserTab, stage: Stage, at: Vec2) -> TestColor {
 }
 
 test "leaves are drawn where they hang" {
+  set_time_limit(120s)
   (tab, stage) = (open_canopy(), Stage(1, window))
-  for id in [10, 20, 30] {
+  for id in stage.world.town.canopy.leaves_around(Vec2.zero())[9..12] {
     color = color_of(tab, stage, stage.world.town.canopy.leaves[id].place(vec2(0, 0.4)))
     expect color.g > 110 and color.g > color.r and color.g > color.b * 2
   }

@@ -9,7 +9,7 @@ import ./tally { Tally }
 pub view Panel(tally: Tally) {
   <header>
     <h1>"Streets That Fold Together"</h1>
-    <p>"Tap a leaf to dab honeydew. Drag one to bend its twig."</p>
+    <p>"Tap a leaf to dab honeydew. Drag one to bend its twig. Scroll to zoom."</p>
   </header>
   <footer>
     <dl>

@@ -25,7 +25,7 @@ test "the page says what to do, and counts what's in the world" {
   set_time_limit(120s)
   (tab, world) = (open_page(is_motion_reduced: true), Stage(1, vec2(640, 400)).world)
   expect tab.is_visible("Streets That Fold Together")
-  expect tab.is_visible("Tap a leaf to dab honeydew. Drag one to bend its twig.")
+  expect tab.is_visible("Tap a leaf to dab honeydew. Drag one to bend its twig. Scroll to zoom.")
   expect tab.texts(css("main > footer dt")) == ["Ants", "Teams", "Silk", "Streets", "Rooms"]
 
   counts = [

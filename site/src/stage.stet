@@ -8,6 +8,10 @@ import ./world { World }
 // The ants are already at work in the first picture.
 const head_start_seconds = 13
 
+// The camera shows this much around the town, and goes this share of the way there in each step.
+const margin = vec2(18, 15)
+const drift_rate = 0.002
+
 // What the viewer does, in the window's pixels.
 pub type Input =
   | press(Vec2)
@@ -21,13 +25,33 @@ pub type Input =
 // The twig that the viewer has hold of, and the point in the canopy where they took it.
 data Grip { twig: Size, from: Vec2 }
 
-pub type Stage { pub world: World, pub readonly camera: Camera, grip: Grip? = none }
+pub type Stage { pub readonly world: World, pub readonly camera: Camera, grip: Grip? = none }
 
 // The canopy grows to suit the window's shape.
 pub fn Stage.new(seed: Int, window: Vec2) -> Stage {
   var world = World(seed, clamp(window.x / window.y, 0.5, 2.2))
   for _ in 0..ticks_in(head_start_seconds) { world.step() }
-  Stage { camera: Camera(world.town.canopy.extent, window), world }
+  var stage = Stage { camera: Camera(world.town.canopy.extent, window), world }
+  stage.frame_town(1.0)
+  stage
+}
+
+pub fn Stage.step(edit self) {
+  @world.step()
+  if @grip is none { @frame_town(drift_rate) }
+}
+
+// The camera starts close to the nest, and draws back as the town spreads.
+fn Stage.frame_town(edit self, share: F64) {
+  town = @world.town
+  var low = town.canopy.leaves[town.nest].center, high = low
+  for id, leaf in town.canopy.leaves {
+    if town.routes.joins(town.nest, id) or town.honeydew.drops.any(drop => drop.place.leaf == id) {
+      (low, high) = (low.min(leaf.center), high.max(leaf.center))
+    }
+  }
+
+  @camera.drift_to(low - margin, high + margin, share)
 }
 
 pub fn Stage.resize(edit self, window: Vec2) { @camera.resize(window) }

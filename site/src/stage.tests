@@ -23,6 +23,7 @@ test "a tap dabs the leaf that's under it, however far the view is zoomed in" {
 
 test "zooming keeps the point under the pointer, and zooming out shows the whole canopy again" {
   var stage = Stage(1, window)
+  stage.apply(zoom(0.1))
   (whole, point) = (stage.camera.view(), stage.camera.point_under(vec2(200, 150)))
   stage.apply(zoom(2.0))
   expect (stage.camera.point_under(vec2(200, 150)) - point).length() < 0.01
@@ -41,4 +42,20 @@ test "a drag bends one twig until it's released, or until a second finger lands"
 
   stage.apply(each(Input.release, drag_to(from, fingers: 2)))
   expect held_twigs(stage) == 0
+}
+
+fn view_after(edit stage: Stage, seconds: Int) -> shading.Camera2d {
+  for _ in 0..ticks_in(seconds) { stage.step() }
+  stage.camera.view()
+}
+
+test "the camera starts on the nest and draws back, unless the viewer has steered it" {
+  var left_alone = Stage(1, window), steered = Stage(1, window)
+  first = left_alone.camera.view()
+  expect (pixel_of_leaf(left_alone, left_alone.world.town.nest) - window / 2).length() < 120
+  expect view_after(edit left_alone, 90).size.x > first.size.x * 1.2
+
+  steered.apply(zoom(1.5))
+  chosen = steered.camera.view()
+  expect view_after(edit steered, 5) == chosen
 }
