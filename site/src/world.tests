@@ -91,3 +91,21 @@ test "the gust at dawn tears a part of the town, and leaves most of it standing"
   run_for(edit world, 8)
   expect 10 <= world.town.ledger.silk.lost - before.lost <= before.sewn / 3
 }
+
+test "a new seam draws traffic away from the long way round" {
+  var world = World(1, 1.6)
+  var shortcuts_taken = 0
+  for _ in 0..30 {
+    before = copy world.town
+    run_for(edit world, 8)
+    for id, site in world.town.sites {
+      (a, b) = before.ledger.gaps[id].leaves
+      was_a_detour = before.routes.joins(a, b) and before.ledger.gaps[id].way() is none
+      if was_a_detour and world.town.routes.first_gap(a, b) == id and site.traffic > 3 {
+        shortcuts_taken += 1
+      }
+    }
+  }
+
+  expect shortcuts_taken >= 5
+}

@@ -1,7 +1,7 @@
 // An ant's body, and how it walks. The ledger says which leaf it's on.
 import shading { Vec2, direction, random, sin }
 import ../canopy/canopy { Place }
-import ../canopy/leaf { Leaf, Spot, spot_of }
+import ../canopy/leaf { Leaf, Spot, on_outline, spot_of }
 import ../rules/gap { GapId, LeafId }
 import ../rules/ledger { AntId }
 import ../town/team { Station }
@@ -57,6 +57,7 @@ pub fn Body.travel(edit self, edit town: Town, goal: Place, would_build: Bool = 
   if not @walk_to(town, spot_of(edge)) { return :under_way }
   if not town.ledger.cross(@id, gap) { return :held_up(gap) }
 
+  town.sites[gap].traffic += 1
   @set_out_across(town, gap, town.canopy.locate(goal))
   :under_way
 }
@@ -66,6 +67,10 @@ fn Body.set_out_across(edit self, town: Town, gap: GapId, toward: Vec2) {
   site = town.sites[gap]
   @anchor(town, spot_of(site.shores.peg_on(@leaf(town), site.crossing_near(town.canopy, toward))))
   if site.seam.is_finished() { @haste = 1 }
+}
+
+pub fn Body.leave_scent(self, edit town: Town) {
+  if @reach.length() < 0.1 { town.trails.mark(@leaf(town), on_outline(@spot)) }
 }
 
 // Takes one step toward a station in a team, or keeps to it.

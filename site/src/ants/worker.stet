@@ -141,6 +141,7 @@ fn Worker.carry(edit self, edit town: Town, goal: Place) -> Job {
 // Takes a step, and gives the job to go on with, or none once the ant is there. A forager that's
 // held up at a gap turns builder, which is how the traffic makes its own shortcuts.
 fn Worker.forage_toward(edit self, edit town: Town, goal: Place) -> Job? {
+  @body.leave_scent(edit town)
   is_cut_off = not town.routes.joins(@body.leaf(town), goal.leaf)
   would_build = is_cut_off or @body.id % foragers_per_pioneer == 0
   match @body.travel(edit town, goal, would_build: would_build) {

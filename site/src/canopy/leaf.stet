@@ -91,11 +91,16 @@ fn Leaf.relax_edge(edit self) {
 pub fn spot_of(peg: Peg) -> Spot { direction(F32(peg) * tau / F32(peg_count)) }
 
 // Where a spot is in the canopy.
-pub fn Leaf.place(self, spot: Spot) -> Vec2 {
+pub fn Leaf.place(self, spot: Spot) -> Vec2 { within(@rim, @center, spot) }
+
+// Where a spot is in the outline that all leaves share.
+pub fn on_outline(spot: Spot) -> Vec2 { within(outline.pegs, Vec2.zero(), spot) }
+
+fn within(rim: [Vec2], center: Vec2, spot: Spot) -> Vec2 {
   around = spot.y.atan2(spot.x) * F32(peg_count) / tau
   peg = outline.step_from(0, around.floor().to_int_clamped(-peg_count, peg_count))
-  edge = @rim[peg].mix(@rim[outline.step_from(peg, 1)], around - around.floor())
-  @center.mix(edge, spot.length())
+  edge = rim[peg].mix(rim[outline.step_from(peg, 1)], around - around.floor())
+  center.mix(edge, spot.length())
 }
 
 // The spot that's at a place in the canopy, or none if that's off the leaf.

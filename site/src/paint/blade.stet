@@ -8,19 +8,28 @@ import ./shapes { distance_to_whole_number, random_in_cell }
 const vein_spacing: F32 = 2.9
 const old_green = rgb(0.035, 0.26, 0.03)
 const young_green = rgb(0.24, 0.55, 0.03)
+const trail_gold = rgb(1.5, 1.05, 0.22)
 
 // `size` is half of the leaf's length and width, and `glaze` is the share of it that's glass.
 pub data Blade { id: Int, center: Vec2, size: Vec2, glaze: F32 }
 
-// `on_leaf` is the pixel's place in the leaf's outline, and `shade` is the wood's shadow there.
-pub fn Blade.color_at(self, on_leaf: Vec2, at: Vec2, shade: F32, light: Light) -> Rgba? {
+// `on_leaf` is the pixel's place in the leaf's outline, `shade` is the wood's shadow there, and
+// `trail` is the foragers' scent.
+pub fn Blade.color_at(
+  self,
+  on_leaf: Vec2,
+  at: Vec2,
+  shade: F32,
+  trail: F32,
+  light: Light,
+) -> Rgba? {
   inside = @distance_inside(on_leaf)
   if inside < -light.pixel { return none }
 
   (glass_color, glazed) = @pane(on_leaf, inside, light)
   color = @tissue(on_leaf, inside, light).mix(glass_color, glazed)
   lit = color * glass.backlight(at, glazed * 0.4, light) * (1 - shade * 0.6)
-  lit.with_alpha(light.coverage(inside))
+  lit.mix(trail_gold, smoothstep(0.1, 0.95, trail) * 0.7).with_alpha(light.coverage(inside))
 }
 
 fn Blade.distance_inside(self, on_leaf: Vec2) -> F32 {

@@ -5,6 +5,7 @@ import graphics { RenderPass, Texture }
 import shading { Vec2, Vec4, vec2 }
 import ../canopy/outline { peg_count }
 import ../town/town { Town }
+import ../town/trails { scent_at }
 import ./blade { Blade }
 import ./light { Light }
 
@@ -20,6 +21,7 @@ pub fn draw(edit pass: RenderPass, town: Town, shadows: Texture, light: Light) {
   }))
 
   rims = gpu.Buffer.of(leaves.flat_map(leaf => leaf.rim))
+  scent = gpu.Buffer.of(town.trails.scent)
   pass.draw(
     :triangles,
     peg_count * 3,
@@ -31,7 +33,8 @@ pub fn draw(edit pass: RenderPass, town: Town, shadows: Texture, light: Light) {
     },
     (_, corner, id) => {
       shade = shadows.sample((corner.at - light.view.top_left) / light.view.size).r
-      (try blades.items().get(id)).color_at(corner.on_leaf, corner.at, shade, light)
+      trail = scent_at(scent.items(), id, corner.on_leaf)
+      (try blades.items().get(id)).color_at(corner.on_leaf, corner.at, shade, trail, light)
     },
   )
 }

@@ -57,7 +57,7 @@ pub fn draw(canvas: HTMLCanvasElement, world: World, view: Camera2d) {
       threads,
       :alpha,
       thread => thread.quad(),
-      (pixel, thread) => thread.ribbon_at(pixel.position_2d(), light),
+      (pixel, thread) => thread.road_at(pixel.position_2d(), light),
     )
     pass.draw_quads(
       threads,

@@ -1,15 +1,18 @@
-// Stitches. Each is a few crossed threads, and in a finished seam they lie on a ribbon of silk.
+// Stitches. Each is a few crossed threads. In a finished seam they lie on a dark road, which warms
+// to gold as the traffic on it grows.
 import shading { Quad, Rgba, Vec2, rgb, smoothstep }
 import ../town/site { Site }
 import ../town/town { Town }
 import ./light { Light }
 import ./shapes { distance_to_segment, distance_to_whole_number }
 
-const thread_reach: F32 = 0.85
-const road_radius: F32 = 0.62
+const thread_reach: F32 = 0.72
+const road_radius: F32 = 0.6
+const quiet_road = rgb(0.02, 0.03, 0.02)
+const busy_road = rgb(1.3, 0.55, 0.04)
 
 // The stretch of a seam that one stitch holds.
-pub data Thread { from: Vec2, to: Vec2, is_road: Bool }
+pub data Thread { from: Vec2, to: Vec2, is_road: Bool, traffic: F32 }
 
 pub fn threads(town: Town) -> List<Thread> {
   var all = List<Thread>()
@@ -25,17 +28,19 @@ fn add_seam(edit all: List<Thread>, town: Town, site: Site) {
       from: middle.mix(site.shores.middle(town.canopy, stitch.pair.shifted(-1)), 0.5),
       to: middle.mix(site.shores.middle(town.canopy, stitch.pair.shifted(1)), 0.5),
       is_road: site.seam.is_finished(),
+      traffic: site.traffic,
     })
   }
 }
 
 pub fn Thread.quad(self) -> Quad { Quad.stroke(@from, @to, thread_reach + 0.3) }
 
-// The ribbons are all drawn first, so that none covers its neighbor's threads.
-pub fn Thread.ribbon_at(self, at: Vec2, light: Light) -> Rgba? {
+// The roads are all drawn first, so that none covers its neighbor's threads.
+pub fn Thread.road_at(self, at: Vec2, light: Light) -> Rgba? {
   if not @is_road { return none }
   inside = road_radius - distance_to_segment(at, @from, @to)
-  (rgb(0.42, 0.36, 0.2) * @lighting(at, light)).with_alpha(light.coverage(inside))
+  warmth = smoothstep(3, 25, @traffic) * smoothstep(0.08, 0.4, inside)
+  quiet_road.mix(busy_road, warmth).with_alpha(light.coverage(inside))
 }
 
 pub fn Thread.color_at(self, at: Vec2, light: Light) -> Rgba? {
@@ -44,16 +49,13 @@ pub fn Thread.color_at(self, at: Vec2, light: Light) -> Rgba? {
   across = span.normalize_or_zero().cross(at - @from) / thread_reach
   if along < 0 or along > 1 { return none }
 
-  slant = across * 0.5
-  off_thread =
-    min(distance_to_whole_number(along * 2 + slant), distance_to_whole_number(along * 2 - slant))
-  coverage = light.coverage(0.065 - off_thread * span.length() * 0.45)
-  (rgb(1.5, 1.45, 1.25) * @lighting(at, light)).with_alpha(
-    coverage * smoothstep(1.05, 0.9, across.abs())
+  off_thread = min(
+    distance_to_whole_number(along * 2 + across * 0.5),
+    distance_to_whole_number(along * 2 - across * 0.5),
   )
-}
+  coverage = light.coverage(0.055 - off_thread * span.length() * 0.45)
 
-// Silk is so pale that it still shows by night.
-fn Thread.lighting(self, at: Vec2, light: Light) -> shading.Rgb {
-  light.behind(at) * 0.7 + rgb(0.3, 0.3, 0.3)
+  // Silk is so pale that it still shows by night.
+  lit = light.behind(at) * 0.8 + rgb(0.4, 0.4, 0.4)
+  lit.with_alpha(coverage * smoothstep(1.05, 0.9, across.abs()))
 }

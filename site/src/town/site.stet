@@ -7,13 +7,14 @@ import ./shores { Pair, Shores }
 import ./team { Team }
 
 // `gate` is where the gap is measured, and where ants cross it. No team starts work here before
-// the step `rests_until`.
+// the step `rests_until`. `traffic` counts the recent crossings.
 pub data Site {
   shores: Shores,
   gate: Pair,
   seam: Seam = Seam {},
   team: Team? = none,
   rests_until: Int = 0,
+  traffic: F32 = 0,
 }
 
 pub fn Site.new(canopy: Canopy, shores: Shores) -> Site {

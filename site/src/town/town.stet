@@ -11,6 +11,7 @@ import ./routes { Link, Routes }
 import ./sewing
 import ./shores { Shores }
 import ./site { Site }
+import ./trails { Trails }
 import ./works
 
 pub const nurse_count = 12
@@ -31,6 +32,7 @@ pub data Town {
   routes: Routes,
   wishes: Routes,
   rooms: Rooms,
+  trails: Trails,
   honeydew: Honeydew = Honeydew(),
   nest: LeafId,
   rng: Rng,
@@ -57,6 +59,7 @@ pub fn Town.new(seed: Int, aspect: F32) -> Town {
     routes,
     wishes: routes,
     rooms: Rooms(canopy.leaves.size),
+    trails: Trails(canopy.leaves.size),
     nest,
     rng,
   }
@@ -76,9 +79,15 @@ pub fn Town.step(edit self) {
 
   if @ticks % ticks_between_maps == 1 { @map_routes() }
   if @ticks % ticks_between_maps == 15 { @rooms.survey(@canopy, @sites) }
+  if @ticks % 10 == 0 { @fade_traffic(10 * tick) }
   @rooms.step()
   @honeydew.step()
   if @ticks % ticks_in(6) == 1 { @drip() }
+}
+
+fn Town.fade_traffic(edit self, seconds: F32) {
+  @trails.fade(seconds)
+  for edit site in @sites { site.traffic *= 1 - seconds * 0.1 }
 }
 
 // Bugs in the branches above drip honeydew on the town, and on the leaves just beyond it.
