@@ -8,9 +8,9 @@ canvas:active { cursor: grabbing; }
 
 /* The panel floats over the canopy, and lets the pointer through to it. */
 main > header, main > footer { position: fixed; pointer-events: none; color: #f4f7e4; }
-main > header { top: 0; left: 0; padding: 0.9rem 1.1rem; text-shadow: 0 1px 2px #000, 0 0 14px #001208; }
-main > header h1 { margin: 0; font-size: 1.35rem; font-weight: 500; }
-main > header p { margin: 0.1rem 0 0; font-size: 0.85rem; color: inherit; }
+main > header { top: 0; left: 0; margin: 0.8rem; padding: 0.5rem 1rem 0.6rem; border-radius: 1rem; background: #04141acc; }
+main > header h1 { margin: 0; font-size: 1.2rem; font-weight: 500; }
+main > header p { margin: 0.1rem 0 0; font-size: 0.8rem; color: #cfe0c8; }
 
 main > footer { inset: auto 0.8rem 0.8rem; display: flex; flex-wrap: wrap; gap: 0.4rem; justify-content: space-between; }
 main > footer > * { display: flex; align-items: center; margin: 0; border-radius: 1.5rem; background: #04141acc; }

@@ -1,14 +1,18 @@
 // An ant, seen against the light: amber where it's plump, and dark along its edges.
-import shading { Quad, Rgb, Rgba, Vec2, mix, rgb, sin, smoothstep, vec2 }
+import shading { Quad, Rgb, Rgba, Vec2, direction, rgb, sin, smoothstep, vec2 }
 import ../ants/body { Body }
+import ../ants/nurse { Nurse }
+import ../ants/worker { Worker }
 import ../rules/silk { larva_capacity }
+import ../town/town { Town }
 import ../world { World }
 import ./light { Light }
 import ./shapes { distance_to_segment }
 
-const shell = rgb(0.1, 0.012, 0.002)
-const amber = rgb(1.05, 0.2, 0.012)
-const honey = rgb(3.6, 1.9, 0.2)
+const shell = rgb(0.035, 0.005, 0.002)
+const amber = rgb(1.15, 0.2, 0.012)
+const honey = rgb(3, 1.5, 0.12)
+const old_gold = rgb(0.9, 0.75, 0.05)
 
 // Each leg on the right side, as its knee and its foot. The ant faces along x.
 const legs: [(Vec2, Vec2); 3] = [
@@ -17,26 +21,44 @@ const legs: [(Vec2, Vec2); 3] = [
   (vec2(-0.25, 0.5), vec2(-0.88, 0.86)),
 ]
 
-// `larva` is the girth of the larva in its jaws, which is 0 if it has none.
+// `belly` is the gaster's color, and `swelling` its size. `larva` is the girth of the larva in the
+// ant's jaws, which is 0 if it has none.
 pub data Figure {
   at: Vec2,
   facing: Vec2,
   stride: F32,
-  size: F32 = 1.05,
+  size: F32 = 1.08,
+  belly: Rgb = amber,
+  swelling: F32 = 1,
   larva: F32 = 0,
-  is_laden: Bool = false,
 }
 
 pub fn figures(world: World) -> List<Figure> {
-  world.workers.map(worker => Figure { ..figure_of(worker.body), is_laden: worker.is_laden })
-    + world.nurses.map(nurse => {
-      fullness = F32(nurse.silk(world.town)) / F32(larva_capacity)
-      Figure { ..figure_of(nurse.body), larva: 0.2 + fullness * 0.18 }
-    })
+  var all: List<Figure> = [queen(world.town)]
+  for worker in world.workers { all.push(worker_figure(worker)) }
+  for nurse in world.nurses { all.push(nurse_figure(nurse, world.town)) }
+  all
 }
 
-fn figure_of(body: Body) -> Figure {
+fn plain_figure(body: Body) -> Figure {
   Figure { at: body.at, facing: body.facing, stride: body.stride }
+}
+
+fn worker_figure(worker: Worker) -> Figure {
+  plain = plain_figure(worker.body)
+  if worker.is_laden { Figure { ..plain, belly: honey, swelling: 1.35 } } else { plain }
+}
+
+fn nurse_figure(nurse: Nurse, town: Town) -> Figure {
+  fullness = F32(nurse.silk(town)) / F32(larva_capacity)
+  Figure { ..plain_figure(nurse.body), larva: 0.2 + fullness * 0.18 }
+}
+
+// The queen only marks the nest. She shifts her feet, but never leaves her place.
+fn queen(town: Town) -> Figure {
+  (leaf, fidget) = (town.canopy.leaves[town.nest], sin(town.time() * 0.5))
+  facing = leaf.facing.rotate(direction(fidget * 0.2))
+  Figure { at: leaf.center, facing, stride: fidget, size: 2.1, belly: old_gold, swelling: 1.4 }
 }
 
 pub fn Figure.quad(self) -> Quad {
@@ -47,43 +69,40 @@ pub fn Figure.quad(self) -> Quad {
   }
 }
 
-pub fn Figure.color_at(self, at: Vec2, light: Light) -> Rgba? {
+pub fn Figure.color_at(self, at: Vec2, light: Light) -> Rgba {
   here = vec2((at - @at).dot(@facing), @facing.cross(at - @at)) / @size
-  if @larva > 0 and larva_at(here - vec2(1.6, 0), @larva, light) is some(color) { return color }
-
   inside = @depth_in_body(here) * @size
   limbs = light.coverage((0.045 - @distance_to_limbs(here, light.time)) * @size)
-  coverage = max(light.coverage(inside), limbs)
-  if coverage == 0 { return none }
 
-  flesh = if @is_laden and here.x < -0.3 { honey } else { amber }
-  color = shell.mix(flesh, 0.14 + smoothstep(0.02, 0.24, inside) * 0.86)
+  // A soft shadow sets the ant off from the bright glass that it walks on.
+  coverage = max(max(light.coverage(inside), limbs), smoothstep(-0.55, 0.1, inside) * 0.5)
+  flesh = if here.x < -0.3 { @belly } else { amber }
   eye = smoothstep(0.09, 0.05, (vec2(here.x, here.y.abs()) - vec2(0.84, 0.17)).length())
-  (color * (1 - eye) * (light.sun * 0.6 + rgb(0.3, 0.3, 0.1))).with_alpha(coverage)
+  glow = max(smoothstep(0, 0.2 * @size, inside), limbs * 0.13) * (1 - eye)
+  ant = (shell.mix(flesh, glow) * lighting(light)).with_alpha(coverage)
+  if @larva == 0 { ant } else { @with_larva(ant, here - vec2(1.6, 0), light) }
 }
 
-// A pale, ringed grub, which lies along x.
-pub fn larva_at(offset: Vec2, girth: F32, light: Light) -> Rgba? {
-  inside = depth_in_oval(offset, vec2(0.66, girth))
-  if light.coverage(inside) < 0.2 { return none }
-  rings = 0.9 + sin(offset.x * 26) * 0.1
-  pale = rgb(0.5, 0.36, 0.2).mix(rgb(1.7, 1.6, 1.35), smoothstep(0, 0.14, inside) * rings)
-  (pale * (light.sun * 0.6 + rgb(0.4, 0.4, 0.3))).with_alpha(light.coverage(inside))
+fn lighting(light: Light) -> Rgb { light.sun * 0.55 + rgb(0.42, 0.38, 0.2) }
+
+// A pale, ringed grub.
+fn Figure.with_larva(self, under: Rgba, offset: Vec2, light: Light) -> Rgba {
+  inside = depth_in_oval(offset, vec2(0.66, @larva))
+  rings = 0.85 + sin(offset.x * 26) * 0.15
+  pale = rgb(0.2, 0.13, 0.07).mix(rgb(1.6, 1.6, 1.7), smoothstep(0, 0.14, inside) * rings)
+  under.mix((pale * lighting(light)).opaque(), light.coverage(inside))
 }
 
 // The head, the slender thorax and the gaster.
 fn Figure.depth_in_body(self, here: Vec2) -> F32 {
   head = depth_in_oval(here - vec2(0.76, 0), vec2(0.3, 0.25))
-  thorax = max(
-    depth_in_oval(here - vec2(0.2, 0), vec2(0.34, 0.17)),
-    0.07 - distance_to_segment(here, vec2(-0.5, 0), vec2(0.6, 0)),
-  )
-  swelling: F32 = if @is_laden { 1.35 } else { 1 }
-  gaster = depth_in_oval(here - vec2(-0.76, 0), vec2(0.45, 0.32) * swelling)
-  max(head, max(thorax, gaster))
+  thorax = depth_in_oval(here - vec2(0.2, 0), vec2(0.34, 0.17))
+  waist = 0.07 - distance_to_segment(here, vec2(-0.5, 0), vec2(0.6, 0))
+  gaster = depth_in_oval(here + vec2(0.31 + 0.45 * @swelling, 0), vec2(0.45, 0.32) * @swelling)
+  max(max(head, thorax), max(waist, gaster))
 }
 
-pub fn depth_in_oval(offset: Vec2, radii: Vec2) -> F32 { (1 - (offset / radii).length()) * radii.y }
+fn depth_in_oval(offset: Vec2, radii: Vec2) -> F32 { (1 - (offset / radii).length()) * radii.y }
 
 // An ant walks on two tripods, so each leg swings against its neighbors and its opposite.
 fn Figure.distance_to_limbs(self, here: Vec2, time: F32) -> F32 {

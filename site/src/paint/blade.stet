@@ -1,5 +1,5 @@
 // A leaf's blade, with the light coming through it.
-import shading { Rgb, Rgba, Vec2, fract, noise, random, rgb, smoothstep, sqrt, vec2 }
+import shading { Rgb, Rgba, Vec2, fract, noise, random, rgb, sin, smoothstep, sqrt, vec2 }
 import ../canopy/outline { half_width }
 import ./glass
 import ./light { Light }
@@ -8,7 +8,8 @@ import ./shapes { distance_to_whole_number, random_in_cell }
 const vein_spacing: F32 = 2.9
 const old_green = rgb(0.035, 0.26, 0.03)
 const young_green = rgb(0.24, 0.55, 0.03)
-const trail_gold = rgb(1.5, 1.05, 0.22)
+const trail_gold = rgb(2.4, 1.4, 0.16)
+const speck_spacing: F32 = 0.5
 
 // `size` is half of the leaf's length and width, and `glaze` is the share of it that's glass.
 pub data Blade { id: Int, center: Vec2, size: Vec2, glaze: F32 }
@@ -26,10 +27,27 @@ pub fn Blade.color_at(
   inside = @distance_inside(on_leaf)
   if inside < -light.pixel { return none }
 
-  (glass_color, glazed) = @pane(on_leaf, inside, light)
-  color = @tissue(on_leaf, inside, light).mix(glass_color, glazed)
-  lit = color * glass.backlight(at, glazed * 0.4, light) * (1 - shade * 0.6)
-  lit.mix(trail_gold, smoothstep(0.1, 0.95, trail) * 0.7).with_alpha(light.coverage(inside))
+  pane = @pane(on_leaf, inside)
+  unleaded = @tissue(on_leaf, inside, light).mix(pane.color, pane.turned)
+  color = glass.leaded(
+    unleaded,
+    pane.inside,
+    smoothstep(0, 0.14, @glaze) * (0.72 + pane.turned * 0.2),
+    light,
+  )
+  lit = color * glass.backlight(at, pane.turned * 0.55, light) * (1 - shade * 0.6)
+  gilded = lit + trail_gold * (trail * trail * 0.12)
+  gilded.mix(trail_gold, @gold_dust(on_leaf, trail, light)).with_alpha(light.coverage(inside))
+}
+
+// A trail is a scatter of twinkling specks, which lie thicker where the scent is strong.
+fn Blade.gold_dust(self, on_leaf: Vec2, trail: F32, light: Light) -> F32 {
+  at = on_leaf * @size / speck_spacing
+  chance = random_in_cell(at, @id)
+  center = vec2(0.3, 0.3) + vec2(fract(chance * 23), fract(chance * 71)) * 0.4
+  inside = (0.26 - (at.map(fract) - center).length()) * speck_spacing
+  twinkle = 0.75 + sin(light.time * 3 + chance * 200) * 0.25
+  light.coverage(inside) * smoothstep(0, 0.2, trail * 1.3 - 0.1 - chance) * twinkle
 }
 
 fn Blade.distance_inside(self, on_leaf: Vec2) -> F32 {
@@ -59,12 +77,17 @@ fn Blade.tissue(self, on_leaf: Vec2, inside: F32, light: Light) -> Rgb {
   thinness = 0.66 + smoothstep(0, 1.1, min(to_rib, to_midrib)) * 0.26 + net * 0.12
   age = random(@id) * 0.7 + noise(at * 0.2) * 0.3 + on_leaf.y.sign() * 0.06
   green = old_green.mix(young_green, age) * (thinness * (0.62 + smoothstep(0, 1.6, inside) * 0.38))
-  green.mix(rgb(0.55, 0.7, 0.1), max(veins, smoothstep(0.2, 0.05, inside) * 0.6))
+
+  // The veins lose their color as they turn to lead.
+  boldness = max(veins, smoothstep(0.2, 0.05, inside) * 0.6) * smoothstep(0.14, 0, @glaze)
+  green.mix(rgb(0.5, 0.68, 0.09), boldness)
 }
 
-// The veins become leading, and the leaf turns to glass a pane at a time. This gives the pane's
-// color, and how far it has turned.
-fn Blade.pane(self, on_leaf: Vec2, inside: F32, light: Light) -> (Rgb, F32) {
+// A point in a pane: how far it's `inside` the lead, and how far that pane has `turned` to glass.
+data Pane { color: Rgb, inside: F32, turned: F32 }
+
+// The veins become leading, and then the leaf turns to glass a pane at a time.
+fn Blade.pane(self, on_leaf: Vec2, inside: F32) -> Pane {
   (rib, side) = (@rib(on_leaf), on_leaf.y.sign())
   to_midrib = on_leaf.y.abs() * @size.y
 
@@ -74,18 +97,19 @@ fn Blade.pane(self, on_leaf: Vec2, inside: F32, light: Light) -> (Rgb, F32) {
     to_midrib - (0.3 + strip * 0.35) * @size.y - (fract(rib) - 0.5) * (fract(strip * 7) - 0.3) * 1.6
   chance = random_in_cell(vec2(rib, side * 3 + past_bar.sign()), @id +% 99)
 
-  to_bars = min(distance_to_whole_number(rib) * vein_spacing * 0.7, past_bar.abs()) - 0.07
-  to_lead = min(to_bars, min(to_midrib - 0.12, inside - 0.26))
+  to_bars = min(distance_to_whole_number(rib) * vein_spacing * 0.7, past_bar.abs()) - 0.06
+  to_lead = min(to_bars, min(to_midrib - 0.15 + on_leaf.x * 0.08, inside - 0.26))
   hue = random(@id +% 7) * 0.55 + fract(chance * 17) * 0.45
-  color = glass_green(hue) * (0.7 + fract(chance * 51) * 0.55)
-  turned = smoothstep(0, 0.08, @glaze * 1.08 - chance)
-  (glass.pane(color, to_lead, on_leaf * @size + vec2(chance * 40, 0), light), turned)
+  color = glass_green(hue) * (0.55 + fract(chance * 51) * 0.5)
+  turned = smoothstep(0, 0.08, @glaze * 1.2 - 0.12 - chance)
+  grain = on_leaf * @size + vec2(chance * 40, 0)
+  Pane { color: glass.pane(color, to_lead, grain), inside: to_lead, turned }
 }
 
 // Runs from a deep sea green, through emerald and lime, to gold.
 fn glass_green(hue: F32) -> Rgb {
-  rgb(0.005, 0.32, 0.2)
-    .mix(rgb(0.03, 0.6, 0.08), smoothstep(0.1, 0.4, hue))
-    .mix(rgb(0.36, 0.9, 0.04), smoothstep(0.4, 0.72, hue))
-    .mix(rgb(1.1, 1.05, 0.06), smoothstep(0.72, 0.98, hue))
+  rgb(0.004, 0.22, 0.15)
+    .mix(rgb(0.025, 0.42, 0.07), smoothstep(0.1, 0.4, hue))
+    .mix(rgb(0.24, 0.66, 0.035), smoothstep(0.4, 0.72, hue))
+    .mix(rgb(0.75, 0.85, 0.06), smoothstep(0.72, 0.98, hue))
 }

@@ -7,9 +7,14 @@ const lamplight = rgb(1.25, 0.85, 0.4)
 
 // A point in a pane that's `inside` by so much from the lead around it. `grain` is its place in the
 // glass's streaks.
-pub fn pane(color: Rgb, inside: F32, grain: Vec2, light: Light) -> Rgb {
+pub fn pane(color: Rgb, inside: F32, grain: Vec2) -> Rgb {
   streaks = 0.8 + noise(grain * vec2(0.5, 2.2)) * 0.4
-  lead.mix(color * (streaks * (0.55 + smoothstep(0, 0.9, inside) * 0.6)), light.coverage(inside))
+  color * (streaks * (0.6 + smoothstep(0, 0.9, inside) * 0.55))
+}
+
+// Draws the lead around a pane, as boldly as `strength` says.
+pub fn leaded(color: Rgb, inside: F32, strength: F32, light: Light) -> Rgb {
+  color.mix(lead, light.coverage(-inside) * strength)
 }
 
 // By night the town is lit from within, like a lantern.

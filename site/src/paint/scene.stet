@@ -93,8 +93,10 @@ fn develop(take frame: Frame, picture: Texture, view: Camera2d) {
   glow = frame.render_to_texture(width, height, transparent, (edit pass) => pass.fill(pixel => {
     var sum = black
     for k in 0..glow_samples {
-      offset = direction(F32(k) * golden_angle) * (F32(k + 1) / F32(glow_samples) * 2.6)
-      sum += highlights(pixel.sample(picture, pixel.uv + offset / view.size).rgb())
+      offset = direction(F32(k) * golden_angle) * (F32(k + 1) / F32(glow_samples) * 0.022)
+      sum += highlights(
+        pixel.sample(picture, pixel.uv + offset * vec2(view.size.y / view.size.x, 1)).rgb()
+      )
     }
 
     sum / F32(glow_samples)
@@ -102,7 +104,7 @@ fn develop(take frame: Frame, picture: Texture, view: Camera2d) {
 
   frame.render_to_screen(black, (edit pass) => pass.fill(pixel => {
     vignette = 1.05 - (pixel.uv - vec2(0.5, 0.5)).length_squared() * 0.7
-    color = pixel.sample(picture, pixel.uv).rgb() + pixel.sample(glow, pixel.uv).rgb() * 0.3
+    color = pixel.sample(picture, pixel.uv).rgb() + pixel.sample(glow, pixel.uv).rgb() * 0.2
     (color * vignette).map(film_curve)
   }))
 }

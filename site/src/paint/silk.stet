@@ -9,7 +9,7 @@ import ./shapes { distance_to_segment, distance_to_whole_number }
 const thread_reach: F32 = 0.72
 const road_radius: F32 = 0.6
 const quiet_road = rgb(0.02, 0.03, 0.02)
-const busy_road = rgb(1.3, 0.55, 0.04)
+const busy_road = rgb(1.4, 0.5, 0.01)
 
 // The stretch of a seam that one stitch holds.
 pub data Thread { from: Vec2, to: Vec2, is_road: Bool, traffic: F32 }
@@ -39,7 +39,7 @@ pub fn Thread.quad(self) -> Quad { Quad.stroke(@from, @to, thread_reach + 0.3) }
 pub fn Thread.road_at(self, at: Vec2, light: Light) -> Rgba? {
   if not @is_road { return none }
   inside = road_radius - distance_to_segment(at, @from, @to)
-  warmth = smoothstep(3, 25, @traffic) * smoothstep(0.08, 0.4, inside)
+  warmth = smoothstep(6, 30, @traffic) * smoothstep(0.08, 0.4, inside)
   quiet_road.mix(busy_road, warmth).with_alpha(light.coverage(inside))
 }
 

@@ -16,12 +16,12 @@ const opening_speed: F32 = 4
 
 // Each room has a main color, and one for its heart and the odd pane.
 const palettes: [(Rgb, Rgb); 6] = [
-  (rgb(0.02, 1.3, 0.62), rgb(2.6, 1.5, 0.1)),
-  (rgb(0.01, 0.85, 1.0), rgb(1.6, 2.2, 1.2)),
-  (rgb(2.3, 0.95, 0.03), rgb(1.8, 0.08, 0.05)),
-  (rgb(0.25, 1.7, 0.75), rgb(1.9, 0.12, 0.25)),
-  (rgb(1.7, 1.7, 0.08), rgb(0.02, 0.8, 0.9)),
-  (rgb(0.02, 0.45, 1.15), rgb(0.3, 2, 1.1)),
+  (rgb(0.01, 0.85, 0.42), rgb(1.7, 0.85, 0.03)),
+  (rgb(0.005, 0.5, 0.62), rgb(0.9, 1.3, 0.6)),
+  (rgb(1.5, 0.5, 0.01), rgb(1.1, 0.03, 0.02)),
+  (rgb(0.08, 1.0, 0.3), rgb(1.2, 0.04, 0.14)),
+  (rgb(1.1, 0.95, 0.02), rgb(0.005, 0.45, 0.55)),
+  (rgb(0.01, 0.25, 0.85), rgb(0.1, 1.2, 0.6)),
 ]
 
 // One triangle of a window, from its center to a piece of its edge.
@@ -60,11 +60,11 @@ pub fn draw(edit pass: RenderPass, town: Town, light: Light) {
 fn Shard.color_at(self, at: Vec2, light: Light) -> Rgba {
   offset = at - @corners[0]
   (cell, to_lead) = @tracery(offset)
-  pane = glass.pane(@tint(cell), to_lead - lead_radius, offset, light)
+  pane = glass.leaded(glass.pane(@tint(cell), to_lead, offset), to_lead - lead_radius, 1, light)
 
   opened = @age * opening_speed - offset.length()
   flash = rgb(2, 2, 1.4) * smoothstep(3, 0, opened)
-  (pane * glass.backlight(at, 1.3, light) + flash).with_alpha(smoothstep(0, 0.6, opened))
+  (pane * glass.backlight(at, 1.5, light) + flash).with_alpha(smoothstep(0, 0.6, opened))
 }
 
 // Which pane a point is in, as its spoke and its ring, and how far it is from that pane's edge.
@@ -84,5 +84,5 @@ fn Shard.tracery(self, offset: Vec2) -> (Vec2, F32) {
 fn Shard.tint(self, cell: Vec2) -> Rgb {
   chance = random_in_cell(cell, @seed)
   if cell.y < 1 or chance > 0.88 { return @accent }
-  @main.mix(@accent, chance * chance * 0.15) * (0.5 + fract(chance * 9) * 0.75)
+  @main.mix(@accent, chance * chance * 0.15) * (0.35 + fract(chance * 9) * 0.85)
 }

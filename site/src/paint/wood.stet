@@ -35,8 +35,8 @@ fn add_twig(edit all: List<Limb>, twig: Twig, radius: F32) {
     all.push(Limb {
       from: twig.point(start),
       to: twig.point(end),
-      from_radius: radius * (1 - start * 0.62),
-      to_radius: radius * (1 - end * 0.62),
+      from_radius: radius * (1 - start * 0.7),
+      to_radius: radius * (1 - end * 0.7),
       color: bark.mix(green_wood, start.powi(4) * 0.12),
     })
   }
