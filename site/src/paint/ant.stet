@@ -1,4 +1,6 @@
 // An ant, seen against the light: amber where it's plump, and dark along its edges.
+import gpu
+import graphics { RenderPass }
 import shading { Quad, Rgb, Rgba, Vec2, direction, rgb, sin, smoothstep, vec2 }
 import ../ants/body { Body }
 import ../ants/nurse { Nurse }
@@ -23,7 +25,7 @@ const legs: [(Vec2, Vec2); 3] = [
 
 // `belly` is the gaster's color, and `swelling` its size. `larva` is the girth of the larva in the
 // ant's jaws, which is 0 if it has none.
-pub data Figure {
+data Figure {
   at: Vec2,
   facing: Vec2,
   stride: F32,
@@ -33,7 +35,16 @@ pub data Figure {
   larva: F32 = 0,
 }
 
-pub fn figures(world: World) -> List<Figure> {
+pub fn draw(edit pass: RenderPass, world: World, light: Light) {
+  pass.draw_quads(
+    gpu.Buffer.of(figures(world)),
+    :alpha,
+    figure => figure.quad(),
+    (pixel, figure) => figure.color_at(pixel.position_2d(), light),
+  )
+}
+
+fn figures(world: World) -> List<Figure> {
   var all: List<Figure> = [queen(world.town)]
   for worker in world.workers { all.push(worker_figure(worker)) }
   for nurse in world.nurses { all.push(nurse_figure(nurse, world.town)) }
@@ -61,7 +72,7 @@ fn queen(town: Town) -> Figure {
   Figure { at: leaf.center, facing, stride: fidget, size: 2.1, belly: old_gold, swelling: 1.4 }
 }
 
-pub fn Figure.quad(self) -> Quad {
+fn Figure.quad(self) -> Quad {
   Quad {
     center: @at,
     across: @facing * (@size * 2.4),
@@ -69,7 +80,7 @@ pub fn Figure.quad(self) -> Quad {
   }
 }
 
-pub fn Figure.color_at(self, at: Vec2, light: Light) -> Rgba {
+fn Figure.color_at(self, at: Vec2, light: Light) -> Rgba {
   here = vec2((at - @at).dot(@facing), @facing.cross(at - @at)) / @size
   inside = @depth_in_body(here) * @size
   limbs = light.coverage((0.045 - @distance_to_limbs(here, light.time)) * @size)

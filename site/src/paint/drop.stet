@@ -1,4 +1,6 @@
 // A drop of honeydew, which gathers the light behind it like a lens.
+import gpu
+import graphics { RenderPass }
 import shading { Quad, Rgba, Vec2, exp, fract, rgb, smoothstep, vec2 }
 import ../town/town { Town }
 import ./light { Light }
@@ -6,17 +8,26 @@ import ./light { Light }
 const halo_width: F32 = 3.2
 const gold = rgb(2.6, 1.15, 0.06)
 
-pub data Bead { at: Vec2, radius: F32, is_dabbed: Bool }
+data Bead { at: Vec2, radius: F32, is_dabbed: Bool }
 
-pub fn beads(town: Town) -> List<Bead> {
+pub fn draw(edit pass: RenderPass, town: Town, light: Light) {
+  pass.draw_quads(
+    gpu.Buffer.of(beads(town)),
+    :alpha,
+    bead => bead.quad(),
+    (pixel, bead) => bead.color_at(pixel.position_2d(), light),
+  )
+}
+
+fn beads(town: Town) -> List<Bead> {
   town.honeydew.drops.map(drop => {
     Bead { at: town.canopy.locate(drop.place), radius: drop.radius, is_dabbed: drop.is_dabbed }
   })
 }
 
-pub fn Bead.quad(self) -> Quad { Quad.square(@at, @radius + halo_width) }
+fn Bead.quad(self) -> Quad { Quad.square(@at, @radius + halo_width) }
 
-pub fn Bead.color_at(self, at: Vec2, light: Light) -> Rgba {
+fn Bead.color_at(self, at: Vec2, light: Light) -> Rgba {
   outside = (at - @at).length() - @radius
   offset = (at - @at) / max(@radius, 0.01)
   focus = exp((offset - vec2(0.2, 0.3)).length_squared() * -2.6)

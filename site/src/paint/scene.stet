@@ -7,6 +7,7 @@ import ../world { World }
 import ./ant
 import ./drop
 import ./foliage
+import ./glint
 import ./light { Light }
 import ./silk
 import ./sky
@@ -21,10 +22,10 @@ const glow_samples = 24
 const golden_angle: F32 = 2.4
 
 pub fn draw(canvas: HTMLCanvasElement, world: World, view: Camera2d) {
-  canopy = world.town.canopy
   var frame = Frame.new(canvas)
-  light = Light(world.town.time(), view, view.size.y / F32(frame.height), canopy.extent)
-  limbs = gpu.Buffer.of(wood.limbs(canopy))
+  town = world.town
+  light = Light(town.time(), view, view.size.y / F32(frame.height), town.canopy.extent)
+  limbs = gpu.Buffer.of(wood.limbs(town.canopy))
   (width, height) = blurry_size(frame)
   backdrop = frame.render_to_texture(width, height, transparent, (edit pass) => {
     pass.camera = view
@@ -33,50 +34,19 @@ pub fn draw(canvas: HTMLCanvasElement, world: World, view: Camera2d) {
 
   shadows = frame.render_to_texture(width, height, transparent, (edit pass) => {
     pass.camera = view
-    pass.draw_quads(
-      limbs,
-      :max,
-      limb => limb.quad(),
-      (pixel, limb) => limb.shadow_at(pixel.position_2d()),
-    )
+    wood.draw_shadows(edit pass, limbs)
   })
 
   picture = frame.render_to_texture(frame.width, frame.height, transparent, (edit pass) => {
     pass.camera = view
     pass.fill(pixel => pixel.sample(backdrop, pixel.uv).rgb())
-    window.draw(edit pass, world.town, light)
-    pass.draw_quads(
-      limbs,
-      :alpha,
-      limb => limb.quad(),
-      (pixel, limb) => limb.color_at(pixel.position_2d(), light),
-    )
-    foliage.draw(edit pass, world.town, shadows, light)
-    threads = gpu.Buffer.of(silk.threads(world.town))
-    pass.draw_quads(
-      threads,
-      :alpha,
-      thread => thread.quad(),
-      (pixel, thread) => thread.road_at(pixel.position_2d(), light),
-    )
-    pass.draw_quads(
-      threads,
-      :alpha,
-      thread => thread.quad(),
-      (pixel, thread) => thread.color_at(pixel.position_2d(), light),
-    )
-    pass.draw_quads(
-      gpu.Buffer.of(drop.beads(world.town)),
-      :alpha,
-      bead => bead.quad(),
-      (pixel, bead) => bead.color_at(pixel.position_2d(), light),
-    )
-    pass.draw_quads(
-      gpu.Buffer.of(ant.figures(world)),
-      :alpha,
-      figure => figure.quad(),
-      (pixel, figure) => figure.color_at(pixel.position_2d(), light),
-    )
+    window.draw(edit pass, town, light)
+    wood.draw(edit pass, limbs, light)
+    foliage.draw(edit pass, town, shadows, light)
+    silk.draw(edit pass, town, light)
+    drop.draw(edit pass, town, light)
+    ant.draw(edit pass, world, light)
+    glint.draw(edit pass, town.glints, light)
   })
 
   develop(frame, picture, view)

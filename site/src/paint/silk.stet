@@ -1,5 +1,7 @@
 // Stitches. Each is a few crossed threads. In a finished seam they lie on a dark road, which warms
 // to gold as the traffic on it grows.
+import gpu
+import graphics { RenderPass }
 import shading { Quad, Rgba, Vec2, rgb, smoothstep }
 import ../town/site { Site }
 import ../town/town { Town }
@@ -12,9 +14,26 @@ const quiet_road = rgb(0.02, 0.03, 0.02)
 const busy_road = rgb(1.4, 0.5, 0.01)
 
 // The stretch of a seam that one stitch holds.
-pub data Thread { from: Vec2, to: Vec2, is_road: Bool, traffic: F32 }
+data Thread { from: Vec2, to: Vec2, is_road: Bool, traffic: F32 }
 
-pub fn threads(town: Town) -> List<Thread> {
+// The roads are all drawn first, so that none covers its neighbor's threads.
+pub fn draw(edit pass: RenderPass, town: Town, light: Light) {
+  all = gpu.Buffer.of(threads(town))
+  pass.draw_quads(
+    all,
+    :alpha,
+    thread => thread.quad(),
+    (pixel, thread) => thread.road_at(pixel.position_2d(), light),
+  )
+  pass.draw_quads(
+    all,
+    :alpha,
+    thread => thread.quad(),
+    (pixel, thread) => thread.color_at(pixel.position_2d(), light),
+  )
+}
+
+fn threads(town: Town) -> List<Thread> {
   var all = List<Thread>()
   for site in town.sites { add_seam(edit all, town, site) }
   all
@@ -33,17 +52,16 @@ fn add_seam(edit all: List<Thread>, town: Town, site: Site) {
   }
 }
 
-pub fn Thread.quad(self) -> Quad { Quad.stroke(@from, @to, thread_reach + 0.3) }
+fn Thread.quad(self) -> Quad { Quad.stroke(@from, @to, thread_reach + 0.3) }
 
-// The roads are all drawn first, so that none covers its neighbor's threads.
-pub fn Thread.road_at(self, at: Vec2, light: Light) -> Rgba? {
+fn Thread.road_at(self, at: Vec2, light: Light) -> Rgba? {
   if not @is_road { return none }
   inside = road_radius - distance_to_segment(at, @from, @to)
   warmth = smoothstep(6, 30, @traffic) * smoothstep(0.08, 0.4, inside)
   quiet_road.mix(busy_road, warmth).with_alpha(light.coverage(inside))
 }
 
-pub fn Thread.color_at(self, at: Vec2, light: Light) -> Rgba? {
+fn Thread.color_at(self, at: Vec2, light: Light) -> Rgba? {
   span = @to - @from
   along = (at - @from).dot(span) / max(span.length_squared(), 1e-6)
   across = span.normalize_or_zero().cross(at - @from) / thread_reach

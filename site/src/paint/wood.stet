@@ -1,4 +1,6 @@
 // The bough, the twigs and the stalks, which are drawn as short tapered limbs.
+import gpu
+import graphics { RenderPass }
 import shading { Quad, Rgb, Rgba, Vec2, direction, mix, noise, rgb, smoothstep, white }
 import ../canopy/canopy { Canopy }
 import ../canopy/twig { Twig }
@@ -56,7 +58,25 @@ fn add_stalk(edit all: List<Limb>, root: Vec2, base: Vec2, facing: Vec2) {
   }
 }
 
-pub fn Limb.quad(self) -> Quad { Quad.stroke(@from, @to, @from_radius + shadow_blur) }
+pub fn draw(edit pass: RenderPass, all: gpu.Buffer<Limb>, light: Light) {
+  pass.draw_quads(
+    all,
+    :alpha,
+    limb => limb.quad(),
+    (pixel, limb) => limb.color_at(pixel.position_2d(), light),
+  )
+}
+
+pub fn draw_shadows(edit pass: RenderPass, all: gpu.Buffer<Limb>) {
+  pass.draw_quads(
+    all,
+    :max,
+    limb => limb.quad(),
+    (pixel, limb) => limb.shadow_at(pixel.position_2d()),
+  )
+}
+
+fn Limb.quad(self) -> Quad { Quad.stroke(@from, @to, @from_radius + shadow_blur) }
 
 // The radius here, and how far a point is from the limb's core.
 fn Limb.section(self, at: Vec2) -> (F32, F32) {
@@ -65,7 +85,7 @@ fn Limb.section(self, at: Vec2) -> (F32, F32) {
 }
 
 // Wood is seen against the light, so it's dark but for a bright rim.
-pub fn Limb.color_at(self, at: Vec2, light: Light) -> Rgba {
+fn Limb.color_at(self, at: Vec2, light: Light) -> Rgba {
   (radius, off_core) = @section(at)
   heading = (@to - @from).normalize_or_zero()
   across = (at - @from).cross(heading) / radius
@@ -74,7 +94,7 @@ pub fn Limb.color_at(self, at: Vec2, light: Light) -> Rgba {
   lit.with_alpha(light.coverage(radius - off_core))
 }
 
-pub fn Limb.shadow_at(self, at: Vec2) -> Rgba {
+fn Limb.shadow_at(self, at: Vec2) -> Rgba {
   (radius, off_core) = @section(at)
   (white * (smoothstep(shadow_blur, -shadow_blur, off_core - radius) * min(radius, 1))).opaque()
 }

@@ -1,4 +1,5 @@
 // How stitches are sewn, hold, and snap. A seam and the ledger are only ever changed together.
+import shading { Vec2 }
 import ../rules/gap { GapId }
 import ../rules/silk { LarvaId }
 import ../units { hundredths }
@@ -8,6 +9,11 @@ import ./works
 
 // A stitch snaps when the two edges that it holds are stretched by this much between them.
 const breaking_stretch: F32 = 8
+
+pub const glint_seconds: F32 = 0.9
+
+// A stitch that has just been sewn or has just snapped, for the viewer to see.
+pub data Glint { at: Vec2, is_snap: Bool, age: F32 = 0 }
 
 // The open stitch whose edges are closest, so that a seam closes like a zipper.
 pub fn next_stitch(town: Town, gap: GapId) -> Size? {
@@ -29,6 +35,7 @@ pub fn sew(edit town: Town, larva: LarvaId, gap: GapId, index: Size) -> Bool {
   if stitch.is_sewn or not town.ledger.stitch(larva, gap, apart) { return false }
 
   site.seam.stitches[index].is_sewn = true
+  town.glints.push(Glint { at: site.shores.middle(town.canopy, stitch.pair), is_snap: false })
   if edit site.team is some(team) { team.take_heart() }
   if site.seam.is_finished() { works.disband(edit town, gap, 1) }
   true
@@ -57,5 +64,7 @@ fn snap(edit town: Town, gap: GapId, index: Size) {
   edit site = town.sites[gap]
   town.ledger.snap(gap)
   site.seam.stitches[index].is_sewn = false
+  at = site.shores.middle(town.canopy, site.seam.stitches[index].pair)
+  town.glints.push(Glint { at, is_snap: true })
   if not site.seam.is_begun() and site.team is none { site.seam = Seam {} }
 }

@@ -43,10 +43,13 @@ test "a seam that's wrenched apart snaps, and its silk is lost" {
   sew_up(edit town, gap)
   (sewn, far) = (town.ledger.silk.sewn, town.ledger.gaps[gap].beyond(town.nest))
   away = (town.canopy.leaves[far].center - town.canopy.leaves[town.nest].center).normalize_or_zero()
+  var has_glinted = false
   for _ in 0..ticks_in(3) {
     town.canopy.leaves[far].push(town.canopy.leaves[far].center, away * 300)
     town.step()
+    has_glinted = has_glinted or town.glints.any(glint => glint.is_snap)
   }
 
+  expect has_glinted
   expect town.ledger.silk.lost == sewn and town.sites[gap].seam.stitches.is_empty()
 }

@@ -8,7 +8,7 @@ import ../units { hundredths, random_between, tick, ticks_in }
 import ./honeydew { Honeydew }
 import ./rooms { Rooms }
 import ./routes { Link, Routes }
-import ./sewing
+import ./sewing { Glint, glint_seconds }
 import ./shores { Shores }
 import ./site { Site }
 import ./trails { Trails }
@@ -34,6 +34,7 @@ pub data Town {
   rooms: Rooms,
   trails: Trails,
   honeydew: Honeydew = Honeydew(),
+  glints: List<Glint> = [],
   nest: LeafId,
   rng: Rng,
   ticks: Int = 0,
@@ -69,6 +70,21 @@ pub fn Town.time(self) -> F32 { F32(@ticks) * tick }
 
 pub fn Town.step(edit self) {
   @ticks += 1
+  @move_leaves()
+  @rooms.step()
+  @honeydew.step()
+  for edit glint in @glints { glint.age += tick }
+  @glints.retain(glint => glint.age < glint_seconds)
+
+  // The slower jobs take turns, so that no frame has them all.
+  if @ticks % ticks_between_maps == 1 { @map_routes() }
+  if @ticks % ticks_between_maps == 15 { @rooms.survey(@canopy, @sites) }
+  if @ticks % 10 == 0 { @fade_traffic(10 * tick) }
+  if @ticks % ticks_in(6) == 1 { @drip() }
+}
+
+// The gaps are measured last, so that the ants go by where the edges really are.
+fn Town.move_leaves(edit self) {
   @canopy.step(@time())
   works.haul(edit self)
   sewing.bind(edit self)
@@ -76,13 +92,6 @@ pub fn Town.step(edit self) {
     site.move_gate(@canopy)
     @ledger.measure(gap, hundredths(site.width(@canopy)))
   }
-
-  if @ticks % ticks_between_maps == 1 { @map_routes() }
-  if @ticks % ticks_between_maps == 15 { @rooms.survey(@canopy, @sites) }
-  if @ticks % 10 == 0 { @fade_traffic(10 * tick) }
-  @rooms.step()
-  @honeydew.step()
-  if @ticks % ticks_in(6) == 1 { @drip() }
 }
 
 fn Town.fade_traffic(edit self, seconds: F32) {
