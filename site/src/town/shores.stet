@@ -51,6 +51,18 @@ pub fn Shores.stretch(self, canopy: Canopy, pair: Pair) -> F32 {
   (canopy.leaves[@first].give[pair.first] - canopy.leaves[@second].give[pair.second]).length()
 }
 
+// Whether a third leaf reaches into the circle that a pair spans, and so would be sewn over.
+pub fn Shores.is_obstructed(self, canopy: Canopy, pair: Pair) -> Bool {
+  (middle, radius) = (@middle(canopy, pair), @width(canopy, pair) / 2)
+  for id, leaf in canopy.leaves {
+    if id == @first or id == @second { continue }
+    is_near = (leaf.rim[leaf.nearest_peg(middle)] - middle).length() < radius
+    if is_near or leaf.spot_at(middle) is not none { return true }
+  }
+
+  false
+}
+
 // A first guess at where the leaves are closest.
 pub fn Shores.facing_pair(self, canopy: Canopy) -> Pair {
   (a, b) = (canopy.leaves[@first], canopy.leaves[@second])

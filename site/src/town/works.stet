@@ -76,6 +76,7 @@ fn found_team(edit town: Town, gap: GapId, home: LeafId) {
 fn seam_for(town: Town, gap: GapId) -> Seam? {
   site = town.sites[gap]
   if site.seam.is_begun() { return site.seam }
+  if site.shores.is_obstructed(town.canopy, site.gate) { return none }
 
   (first, second) = (pegs_in_use(town, site.shores.first), pegs_in_use(town, site.shores.second))
   for shift in [0, 1, -1, 2, -2] {

@@ -1,3 +1,4 @@
+import ../canopy/leaf { Leaf }
 import ../rules/recruiting
 
 // The narrowest gap beside the nest that takes a chain of just so many ants.
@@ -65,4 +66,14 @@ test "a team is heard across a gap only if there's a way over" {
   add_haulers(edit town, gap, 2)
   pass(edit town, 1)
   expect calls(town, far, town.canopy.leaves[far].center).map(call => call.strength) == [3]
+}
+
+test "no team is founded where a third leaf is in the way" {
+  var town = Town(1, 1.6)
+  gap = gap_by_nest(town, 2)
+  middle = town.sites[gap].shores.middle(town.canopy, town.sites[gap].gate)
+  stray = town.canopy.leaves_around(middle).last() else panic("there are leaves")
+  town.canopy.leaves[stray] = Leaf(middle, 0, shading.vec2(8, 4))
+  ant = town.ledger.hatch(town.nest)
+  expect not take_hold(edit town, ant, gap)
 }
