@@ -35,7 +35,7 @@ pub fn Blade.color_at(
     smoothstep(0, 0.14, @glaze) * (0.72 + pane.turned * 0.2),
     light,
   )
-  lit = color * glass.backlight(at, pane.turned * 0.55, light) * (1 - shade * 0.6)
+  lit = color * glass.backlight(at, pane.turned * 0.55, light) * (1 - shade * 0.5)
   gilded = lit + trail_gold * (trail * trail * 0.12)
   gilded.mix(trail_gold, @gold_dust(on_leaf, trail, light)).with_alpha(light.coverage(inside))
 }
@@ -100,7 +100,7 @@ fn Blade.pane(self, on_leaf: Vec2, inside: F32) -> Pane {
   to_bars = min(distance_to_whole_number(rib) * vein_spacing * 0.7, past_bar.abs()) - 0.06
   to_lead = min(to_bars, min(to_midrib - 0.15 + on_leaf.x * 0.08, inside - 0.26))
   hue = random(@id +% 7) * 0.55 + fract(chance * 17) * 0.45
-  color = glass_green(hue) * (0.55 + fract(chance * 51) * 0.5)
+  color = glass_green(hue) * (0.7 + fract(chance * 51) * 0.55)
   turned = smoothstep(0, 0.08, @glaze * 1.2 - 0.12 - chance)
   grain = on_leaf * @size + vec2(chance * 40, 0)
   Pane { color: glass.pane(color, to_lead, grain), inside: to_lead, turned }

@@ -31,6 +31,19 @@ pub fn limbs(canopy: Canopy) -> List<Limb> {
   all
 }
 
+// A twig that the viewer is bending shines through its leaves, to show what they have hold of.
+pub fn draw_held(edit pass: RenderPass, canopy: Canopy, light: Light) {
+  var held = List<Limb>()
+  for twig in canopy.twigs {
+    if twig.held_at != 0 { add_twig(edit held, twig, 0.5) }
+  }
+
+  pass.draw_quads(gpu.Buffer.of(held), :max, limb => limb.quad(), (pixel, limb) => {
+    (radius, off_core) = limb.section(pixel.position_2d())
+    (rgb(1.6, 1.1, 0.4) * light.coverage(radius - off_core)).opaque()
+  })
+}
+
 fn add_twig(edit all: List<Limb>, twig: Twig, radius: F32) {
   for k in 0..limbs_per_twig {
     (start, end) = (F32(k) / F32(limbs_per_twig), F32(k + 1) / F32(limbs_per_twig))
