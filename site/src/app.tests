@@ -1,34 +1,261 @@
+// These tests look at the picture. The page starts paused, so it shows exactly the world that a
+// test can build for itself, which says where to look.
 import test_tabs { BrowserTab, TestColor, css, open_blank_tab, open_tab, wait }
+import extra/gestures
+import ./ants/body { Body }
+import ./canopy/leaf { on_outline }
+import ./town/trails
+import ./units { ticks_in }
 
 with test_tabs
 
-const window = vec2(640, 400)
+const window = vec2(800, 500)
 
-fn open_canopy() -> BrowserTab {
+fn open_paused() -> (BrowserTab, Stage) {
   tab = open_blank_tab()
   tab.add_gpu()
-  tab.resize(640, 400)
+  tab.set_gpu_drawing(false)
+  tab.resize(800, 500)
+  tab.set_reduced_motion(true)
   tab.visit("/")
-  wait(50ms)
-  tab
+  tab.set_frame_rate(20)
+  wait(100ms)
+  (tab, Stage(1, window))
 }
 
-// The color that the page shows at a point in the canopy.
+// Drawing in software is slow, so it's only on while a test looks.
+fn develop(tab: BrowserTab) {
+  tab.set_gpu_drawing(true)
+  wait(100ms)
+}
+
+// Plays the page, and the test's own stage alongside it.
+fn play_for(tab: BrowserTab, edit stage: Stage, seconds: Int) {
+  tab.set_gpu_drawing(false)
+  tab.press("f")
+  tab.press("p")
+  wait(1s * seconds / 4)
+  tab.press("p")
+  tab.press("f")
+  for _ in 0..ticks_in(seconds) { stage.step() }
+  develop(tab)
+}
+
 fn color_of(tab: BrowserTab, stage: Stage, at: Vec2) -> TestColor {
   pixel = stage.camera.pixel_of(at)
   tab.color_at(css("canvas"), F64(pixel.x), F64(pixel.y))
 }
 
-test "leaves are drawn where they hang" {
-  set_time_limit(120s)
-  (tab, stage) = (open_canopy(), Stage(1, window))
-  for id in stage.world.town.canopy.leaves_around(Vec2.zero())[9..12] {
-    color = color_of(tab, stage, stage.world.town.canopy.leaves[id].place(vec2(0, 0.4)))
-    expect color.g > 110 and color.g > color.r and color.g > color.b * 2
+fn point_at(tab: BrowserTab, stage: Stage, at: Vec2) {
+  pixel = stage.camera.pixel_of(at)
+  tab.point_at(css("canvas"), F64(pixel.x), F64(pixel.y))
+}
+
+fn is_green(color: TestColor) -> Bool {
+  color.g > 100 and color.g > color.r and color.g > color.b * 2
+}
+
+fn is_amber(color: TestColor) -> Bool {
+  color.r > 170 and color.r > color.g * 3 / 2 and color.b < 70
+}
+
+fn is_gold(color: TestColor) -> Bool { color.r > 220 and color.g > 170 and color.b < 140 }
+fn is_pale(color: TestColor) -> Bool { min(color.r, min(color.g, color.b)) > 165 }
+fn is_bark(color: TestColor) -> Bool { color.r > color.g > color.b and color.r < 130 }
+fn is_sky(color: TestColor) -> Bool { color.b > color.r and color.b * 2 > color.g }
+fn brightness(color: TestColor) -> Int { color.r + color.g + color.b }
+
+// The leaf that's so many places out from the nest.
+fn leaf_out(stage: Stage, rank: Size) -> Size {
+  canopy = stage.world.town.canopy
+  canopy.leaves_around(canopy.leaves[stage.world.town.nest].center)[rank]
+}
+
+// How far a point is from the nearest ant, leaving out any that's right on it.
+fn elbow_room(stage: Stage, at: Vec2) -> Int {
+  bodies =
+    stage.world.workers.map(worker => worker.body) + stage.world.nurses.map(nurse => nurse.body)
+  bodies.filter(body => body.at != at).map(body => units.hundredths((body.at - at).length())).min()
+    else 0
+}
+
+fn loneliest(stage: Stage, bodies: [Body]) -> Body {
+  bodies.max_by(body => elbow_room(stage, body.at)) else panic("there's no such ant")
+}
+
+// Points in the open air that are in view, well away from every leaf and twig.
+fn open_air(stage: Stage) -> List<Vec2> {
+  canopy = stage.world.town.canopy
+  List
+    .filled_by(200, k => stage.camera.point_under(vec2(F32(k % 20) * 40, 110 + F32(k / 20) * 32)))
+    .filter(
+      at => canopy.twig_at(at) is none
+        and canopy.leaves.all(leaf => (leaf.rim[leaf.nearest_peg(at)] - at).length() > 2)
+    )
+    .filter(at => (canopy.twigs[0].point(canopy.twigs[0].nearest_to(at)) - at).length() > 5)
+}
+
+test "leaves and wood hang against the sky" {
+  set_time_limit(3m)
+  (tab, stage) = open_paused()
+  develop(tab)
+  canopy = stage.world.town.canopy
+  for rank in 9..12 {
+    expect is_green(
+      color_of(tab, stage, canopy.leaves[leaf_out(stage, rank)].place(vec2(0.1, 0.5)))
+    )
   }
+
+  bare = List
+      .filled_by(9, k => canopy.twigs[0].point(0.3 + F32(k) * 0.02))
+      .first_where(at => canopy.place_at(at) is none)
+    else panic("the bough is all hidden")
+  expect is_bark(color_of(tab, stage, bare))
+  for at in open_air(stage)[..3] { expect is_sky(color_of(tab, stage, at)) }
+}
+
+test "workers, their loads, larvae, chains and stitches are drawn where they are" {
+  set_time_limit(3m)
+  (tab, stage) = open_paused()
+  develop(tab)
+  (town, workers) = (stage.world.town, stage.world.workers)
+  walker = loneliest(stage, workers.filter(ant => not ant.is_laden).map(ant => ant.body))
+  expect is_amber(color_of(tab, stage, walker.at - walker.facing * 0.8))
+  laden = loneliest(stage, workers.filter(ant => ant.is_laden).map(ant => ant.body))
+  expect is_gold(color_of(tab, stage, laden.at - laden.facing))
+  nurse = loneliest(stage, stage.world.nurses.map(each_nurse => each_nurse.body))
+  expect is_pale(color_of(tab, stage, nurse.at + nurse.facing * 1.7))
+
+  hanging = workers.filter(
+    ant => ant.job is :hauling(_) and not ant.is_laden and town.canopy.place_at(ant.body.at) is none
+  )
+  link = loneliest(stage, hanging.map(ant => ant.body))
+  expect is_amber(color_of(tab, stage, link.at - link.facing * 0.8))
+
+  // Threads are fine, so this looks all around a stitch for one.
+  stitches = town.sites.flat_map(
+    site => site.seam.stitches
+      .filter(stitch => stitch.is_sewn)
+      .map(stitch => site.shores.middle(town.canopy, stitch.pair))
+  )
+  stitch = stitches.max_by(at => elbow_room(stage, at)) else panic("nothing is sewn")
+  expect List
+    .filled_by(8, k => stitch + shading.direction(F32(k) * 0.8) * 0.3)
+    .any(at => is_pale(color_of(tab, stage, at)))
+}
+
+test "a tap leaves a golden drop on the leaf" {
+  set_time_limit(3m)
+  var (tab, stage) = open_paused()
+  at = stage.world.town.canopy.leaves[leaf_out(stage, 10)].center
+  point_at(tab, stage, at)
+  tab.pointer_down()
+  tab.pointer_up()
+  stage.apply(:tap(stage.camera.pixel_of(at)))
+  play_for(tab, edit stage, 1)
+  expect is_gold(color_of(tab, stage, at + vec2(0.5, 0.7)))
+}
+
+test "a drag lights a twig up, and swings it aside" {
+  set_time_limit(3m)
+  var (tab, stage) = open_paused()
+  canopy = copy stage.world.town.canopy
+  (leaf, twig) = (leaf_out(stage, 10), canopy.stalks[leaf_out(stage, 10)].twig)
+  (from, to) = (canopy.leaves[leaf].center, canopy.leaves[leaf].center - vec2(15, 0))
+  point_at(tab, stage, from)
+  tab.pointer_down()
+  point_at(tab, stage, to)
+  pixel = stage.camera.pixel_of(to)
+  stage.apply(:press(stage.camera.pixel_of(from)))
+  stage.apply(:move(gestures.Motion { x: F64(pixel.x), y: F64(pixel.y), pointer_count: 1 }))
+  play_for(tab, edit stage, 4)
+
+  bent = stage.world.town.canopy.twigs[twig].point(0.5)
+  expect (bent - canopy.twigs[twig].point(0.5)).length() > 2
+  expect brightness(color_of(tab, stage, bent)) > 550
+}
+
+test "foragers leave gold dust, and a new stitch flashes" {
+  set_time_limit(3m)
+  var (tab, stage) = open_paused()
+  play_for(tab, edit stage, seconds_until_a_flash(stage))
+  town = stage.world.town
+  flash = town.glints.last() else panic("there's no flash")
+  expect [vec2(0.7, 0), vec2(-0.7, 0), vec2(0, 0.7), vec2(0, -0.7)].all(
+    arm => brightness(color_of(tab, stage, flash.at + arm)) > 520
+  )
+
+  trodden = well_trodden(stage)
+  expect trodden.size >= 20
+  expect trodden[..min(trodden.size, 40)].any(at => is_gold(color_of(tab, stage, at)))
+}
+
+fn seconds_until_a_flash(take stage: Stage) -> Int {
+  for seconds in 1..60 {
+    for _ in 0..ticks_in(1) { stage.step() }
+    if seconds > 6 and 0.1 < (stage.world.town.glints.last()?.age else 1) < 0.3 { return seconds }
+  }
+
+  panic("nothing was sewn")
+}
+
+// Points where the scent is strong, and where no ant, drop or road could be taken for it.
+fn well_trodden(stage: Stage) -> List<Vec2> {
+  town = stage.world.town
+  var points = List<Vec2>()
+  for id, leaf in town.canopy.leaves {
+    if town.honeydew.drops.any(drop => drop.place.leaf == id) or id == town.nest { continue }
+    for k in 0..3000 {
+      spot = shading.direction(F32(k) * 2.4) * (F32(k) / 5000).sqrt()
+      is_strong = trails.scent_at(town.trails.scent, id, on_outline(spot)) > 0.4
+      if is_strong and elbow_room(stage, leaf.place(spot)) > 200 { points.push(leaf.place(spot)) }
+    }
+  }
+
+  points
+}
+
+test "by night the sky is dark, and the rooms and their glass glow" {
+  set_time_limit(8m)
+  var (tab, stage) = open_paused()
+  play_for(tab, edit stage, 188)
+  town = stage.world.town
+  for at in open_air(stage)[..3] {
+    sky = color_of(tab, stage, at)
+    expect sky.b > sky.g > sky.r
+  }
+
+  hearts = town.rooms.all.filter(room => room.age > 5).map(room => room.center(town.canopy))
+  clear = hearts.filter(at => town.canopy.twig_at(at) is none and at.y.abs() > 8)
+  expect clear.size >= 2
+  for at in clear[..2] {
+    heart = color_of(tab, stage, at)
+    expect max(heart.r, max(heart.g, heart.b)) > 190
+  }
+
+  glassy = town.rooms.glaze.find(1) else panic("no leaf is all glass")
+  wild = town.rooms.glaze.find_last_where(glaze => glaze == 0) else panic("every leaf is sewn")
+  expect greenest_on(tab, stage, glassy) > greenest_on(tab, stage, wild) + 30
+}
+
+fn greenest_on(tab: BrowserTab, stage: Stage, leaf: Size) -> Int {
+  spots = [vec2(0.3, 0.4), vec2(-0.3, 0.5), vec2(0, -0.5), vec2(-0.4, -0.4)]
+  spots.map(spot => color_of(tab, stage, stage.world.town.canopy.leaves[leaf].place(spot)).g).max()
+    else 0
+}
+
+test "the same world is drawn again after the GPU is lost" {
+  set_time_limit(3m)
+  (tab, stage) = open_paused()
+  tab.lose_gpu(missing_for: 1s)
+  wait(5s)
+  develop(tab)
+  leaf = stage.world.town.canopy.leaves[leaf_out(stage, 10)]
+  expect is_green(color_of(tab, stage, leaf.place(vec2(0.1, 0.5))))
 }
 
 test "a browser without a GPU is told so" {
+  set_time_limit(2m)
   tab = open_tab("/")
   wait(50ms)
   expect tab.is_visible("This page needs WebGPU.")
