@@ -38,10 +38,15 @@ pub fn draw_held(edit pass: RenderPass, canopy: Canopy, light: Light) {
     if twig.held_at != 0 { add_twig(edit held, twig, 0.5) }
   }
 
-  pass.draw_quads(gpu.Buffer.of(held), :max, limb => limb.quad(), (pixel, limb) => {
-    (radius, off_core) = limb.section(pixel.position_2d())
-    (rgb(1.6, 1.1, 0.4) * light.coverage(radius - off_core)).opaque()
-  })
+  pass.draw_quads(
+    gpu.Buffer.of(held),
+    :max,
+    limb => limb.quad(),
+    (pixel, limb) => {
+      (radius, off_core) = limb.section(pixel.position_2d())
+      (rgb(1.6, 1.1, 0.4) * light.coverage(radius - off_core)).opaque()
+    },
+  )
 }
 
 fn add_twig(edit all: List<Limb>, twig: Twig, radius: F32) {

@@ -30,6 +30,7 @@ pub fn Ledger.new(larva_count: Size) -> Ledger {
 pub fn Ledger.add_gap(edit self, leaves: (LeafId, LeafId), width: Size) {
   claim @gaps == old @gaps + [Gap { leaves, width }]
   claim @ants == old @ants
+  claim @silk == old @silk
 
   @gaps.push(Gap { leaves, width })
 }
@@ -37,6 +38,7 @@ pub fn Ledger.add_gap(edit self, leaves: (LeafId, LeafId), width: Size) {
 pub fn Ledger.hatch(edit self, leaf: LeafId) -> AntId {
   claim @ants == old @ants + [Post { leaf }] and result == old @ants.size
   claim @gaps == old @gaps
+  claim @silk == old @silk
 
   @ants.push(Post { leaf })
   @ants.size - 1
@@ -47,6 +49,7 @@ pub fn Ledger.measure(edit self, gap: GapId, width: Size) {
   require gap < @gaps.size
   claim @gaps[gap] == Gap { ..old @gaps[gap], width }
   claim @ants == old @ants
+  claim @silk == old @silk and same_stitches(old @gaps, @gaps)
 
   @gaps[gap].width = width
 }
@@ -61,6 +64,7 @@ pub fn Ledger.cross(edit self, ant: AntId, gap: GapId) -> Bool {
   spec in_chain = (old @ants).count(other => other.hold == gap)
   spec has_way =
     over.width <= touching_width or in_chain * ant_reach >= over.width or over.stitches > 0
+  claim @silk == old @silk
 
   claim result == (has_way and over.borders(before.leaf) and before.hold is none)
   claim @ants[ant].leaf == (if result { over.beyond(before.leaf) } else { before.leaf })
@@ -79,6 +83,7 @@ pub fn Ledger.take_hold(edit self, ant: AntId, gap: GapId) -> Bool {
   claim result == (old @ants[ant].hold is none and old @gaps[gap].borders(@ants[ant].leaf))
   claim if result { @ants[ant].hold == gap } else { identical(self, old self) }
   claim nobody_moved(old @ants, @ants)
+  claim @silk == old @silk and same_stitches(old @gaps, @gaps)
 
   if @ants[ant].hold is not none or not @gaps[gap].borders(@ants[ant].leaf) { return false }
   @ants[ant].hold = gap
@@ -90,6 +95,7 @@ pub fn Ledger.let_go(edit self, ant: AntId) {
   require ant < @ants.size
   claim @ants[ant].hold is none
   claim nobody_moved(old @ants, @ants)
+  claim @silk == old @silk and same_stitches(old @gaps, @gaps)
 
   gap = @ants[ant].hold else return
   @ants[ant].hold = none
@@ -98,6 +104,11 @@ pub fn Ledger.let_go(edit self, ant: AntId) {
 
 spec fn nobody_moved(before: [Post], after: [Post]) -> Bool {
   before.size == after.size and every id in 0..before.size { before[id].leaf == after[id].leaf }
+}
+
+spec fn same_stitches(before: [Gap], after: [Gap]) -> Bool {
+  before.size == after.size
+    and every id in 0..before.size { before[id].stitches == after[id].stitches }
 }
 
 // ## Silk
@@ -111,6 +122,7 @@ pub fn Ledger.stitch(edit self, larva: LarvaId, gap: GapId, apart: Size) -> Bool
   claim if result { @silk.larvae[larva] == old @silk.larvae[larva] - 1 }
   claim @silk.sewn == old @silk.sewn + (if result { 1 } else { 0 })
   claim @silk.gathered == old @silk.gathered and @ants == old @ants
+  claim every other in 0..@gaps.size { other == gap or @gaps[other] == (old @gaps)[other] }
 
   if apart > touching_width or @silk.larvae[larva] == 0 { return false }
   @silk.spin(larva)
@@ -123,6 +135,7 @@ pub fn Ledger.snap(edit self, gap: GapId) {
   require gap < @gaps.size and @gaps[gap].stitches > 0
   claim @gaps[gap].stitches == old @gaps[gap].stitches - 1 and @silk.lost == old @silk.lost + 1
   claim @silk.larvae == old @silk.larvae and @ants == old @ants
+  claim every other in 0..@gaps.size { other == gap or @gaps[other] == (old @gaps)[other] }
 
   @gaps[gap].stitches -= 1
   @silk.lose()
