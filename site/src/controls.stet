@@ -57,7 +57,7 @@ fn pixel_of(event: PointerEvent) -> Vec2 { vec2(F32(event.x), F32(event.y)) }
 
 pub fn press(event: PointerEvent) {
   @pointers.press(event)
-  @inputs.push(:press(pixel_of(event)))
+  if @pointers.count() == 1 { @inputs.push(:press(pixel_of(event))) }
 }
 
 pub fn move(event: PointerEvent) {

@@ -109,3 +109,12 @@ test "a new seam draws traffic away from the long way round" {
 
   expect shortcuts_taken >= 5
 }
+
+test "bending a twig gently brings leaves into contact" {
+  var world = World(1, 1.6)
+  tip = world.town.canopy.twigs[2].point(1)
+  expect world.town.ledger.gaps.all(gap => gap.way() is none)
+  world.bend(2, tip, tip + shading.vec2(9, 0))
+  run_for(edit world, 2)
+  expect world.town.ledger.gaps.any(gap => gap.haulers == 0 and gap.way() == :contact)
+}

@@ -29,6 +29,7 @@ const foragers_per_pioneer = 3
 const drinking_seconds: F32 = 0.9
 
 // An ant is free while it rests, roams or scouts. A scout is off to a gap where there's no team.
+// A patrol is an errand to a far leaf, and an ant that's on one heeds no call.
 pub type Job =
   | resting(seconds: F32)
   | roaming(Place)

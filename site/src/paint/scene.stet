@@ -14,8 +14,6 @@ import ./sky
 import ./window
 import ./wood
 
-// Whatever is blurred anyway is drawn this many pixels high.
-const blurry_height = 270
 const glow_samples = 24
 
 // Turning by this much each time spreads samples evenly around a point.
@@ -53,9 +51,9 @@ pub fn draw(canvas: HTMLCanvasElement, world: World, view: Camera2d) {
   develop(frame, picture, view)
 }
 
+// Whatever is blurred anyway is drawn with few pixels.
 fn blurry_size(frame: Frame) -> (graphics.Extent, graphics.Extent) {
-  height = min(frame.height, blurry_height)
-  ((frame.width * height / frame.height).clamp(1, 2048), height)
+  (frame.width.ceil_div(3), frame.height.ceil_div(3))
 }
 
 // Lets the brightest parts glow, and brings the light into the screen's range.

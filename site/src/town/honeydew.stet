@@ -11,8 +11,9 @@ const most_drops = 14
 // The viewer's honeydew is this many times as tempting as the wild kind.
 const sweetness = 5.0
 
-// `radius` follows the number of sips smoothly.
-pub data Drop { id: Int, place: Place, sips: Size, is_dabbed: Bool, radius: F32 = 0 }
+// `radius` follows the number of sips smoothly. It starts above 0, so that a dab shows while the
+// world is paused.
+pub data Drop { id: Int, place: Place, sips: Size, is_dabbed: Bool, radius: F32 = 0.8 }
 
 pub type Honeydew { pub readonly drops: List<Drop> = [], next_id: Int = 0 }
 
