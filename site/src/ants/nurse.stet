@@ -9,6 +9,7 @@ import ../town/team { Station }
 import ../town/town { Town }
 import ../units { tick }
 import ./body { Body }
+import ./building { edge_of }
 import ./wandering { somewhere_near, somewhere_on }
 
 const stitch_seconds: F32 = 0.8
@@ -79,9 +80,7 @@ fn Nurse.feed(edit self, edit town: Town, goal: Place) -> Duty {
 
 fn Nurse.answer(edit self, edit town: Town, gap: GapId) -> Duty {
   home = town.sites[gap].team?.home else return :waiting
-  site = town.sites[gap]
-  edge = Place { leaf: home, spot: spot_of(site.shores.peg_on(home, site.gate)) }
-  match @body.travel(edit town, edge) {
+  match @body.travel(edit town, edge_of(town, gap, home)) {
     :under_way => :answering(gap)
     :arrived => @begin_stitch(town, gap)
     :no_route | :held_up(_) => :waiting

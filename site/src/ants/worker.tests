@@ -1,3 +1,4 @@
+import shading
 import ../town/works { add_haulers, gap_by_nest }
 import ../units { ticks_in }
 
