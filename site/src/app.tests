@@ -71,16 +71,21 @@ fn leaf_out(stage: Stage, rank: Size) -> Size {
   canopy.leaves_around(canopy.leaves[stage.world.town.nest].center)[rank]
 }
 
-// How far a point is from the nearest ant, leaving out any that's right on it.
-fn elbow_room(stage: Stage, at: Vec2) -> Int {
+// How far a point is from the middle of the nearest ant, other than the one that's being looked at.
+fn elbow_room(stage: Stage, at: Vec2, apart_from: Size? = none) -> Int {
   bodies =
     stage.world.workers.map(worker => worker.body) + stage.world.nurses.map(nurse => nurse.body)
-  bodies.filter(body => body.at != at).map(body => units.hundredths((body.at - at).length())).min()
-    else 0
+  others = bodies.filter(body => body.id != apart_from)
+  others.map(body => units.hundredths((body.at - at).length())).min() else 0
 }
 
-fn loneliest(stage: Stage, bodies: [Body]) -> Body {
-  bodies.max_by(body => elbow_room(stage, body.at)) else panic("there's no such ant")
+// The point so far `ahead` of an ant's middle, for whichever of these has it least hidden by
+// others.
+fn clearest(stage: Stage, bodies: [Body], ahead: F32) -> Vec2 {
+  best = bodies.max_by(
+    body => elbow_room(stage, body.at + body.facing * ahead, apart_from: body.id)
+  ) else panic("there's no such ant")
+  best.at + best.facing * ahead
 }
 
 // Points in the open air that are in view, well away from every leaf and twig.
@@ -119,18 +124,17 @@ test "workers, their loads, larvae, chains and stitches are drawn where they are
   (tab, stage) = open_paused()
   develop(tab)
   (town, workers) = (stage.world.town, stage.world.workers)
-  walker = loneliest(stage, workers.filter(ant => not ant.is_laden).map(ant => ant.body))
-  expect is_amber(color_of(tab, stage, walker.at - walker.facing * 0.8))
-  laden = loneliest(stage, workers.filter(ant => ant.is_laden).map(ant => ant.body))
-  expect is_gold(color_of(tab, stage, laden.at - laden.facing))
-  nurse = loneliest(stage, stage.world.nurses.map(each_nurse => each_nurse.body))
-  expect is_pale(color_of(tab, stage, nurse.at + nurse.facing * 1.7))
+  unladen = workers.filter(ant => not ant.is_laden).map(ant => ant.body)
+  expect is_amber(color_of(tab, stage, clearest(stage, unladen, -0.8)))
+  laden = workers.filter(ant => ant.is_laden).map(ant => ant.body)
+  expect is_gold(color_of(tab, stage, clearest(stage, laden, -1)))
+  nurses = stage.world.nurses.map(nurse => nurse.body)
+  expect is_pale(color_of(tab, stage, clearest(stage, nurses, 1.7)))
 
   hanging = workers.filter(
     ant => ant.job is :hauling(_) and not ant.is_laden and town.canopy.place_at(ant.body.at) is none
   )
-  link = loneliest(stage, hanging.map(ant => ant.body))
-  expect is_amber(color_of(tab, stage, link.at - link.facing * 0.8))
+  expect is_amber(color_of(tab, stage, clearest(stage, hanging.map(ant => ant.body), -0.8)))
 
   // Threads are fine, so this looks all around a stitch for one.
   stitches = town.sites.flat_map(
@@ -175,28 +179,32 @@ test "a drag lights a twig up, and swings it aside" {
   expect brightness(color_of(tab, stage, bent)) > 550
 }
 
-test "foragers leave gold dust, and a new stitch flashes" {
-  set_time_limit(3m)
+test "a new stitch flashes" {
+  set_time_limit(4m)
   var (tab, stage) = open_paused()
-  play_for(tab, edit stage, seconds_until_a_flash(stage))
-  town = stage.world.town
-  flash = town.glints.last() else panic("there's no flash")
-  expect [vec2(0.7, 0), vec2(-0.7, 0), vec2(0, 0.7), vec2(0, -0.7)].all(
-    arm => brightness(color_of(tab, stage, flash.at + arm)) > 520
-  )
-
-  trodden = well_trodden(stage)
-  expect trodden.size >= 20
-  expect trodden[..min(trodden.size, 40)].any(at => is_gold(color_of(tab, stage, at)))
+  seconds = seconds_until(stage, later => 0.1 < (later.world.town.glints.last()?.age else 1) < 0.3)
+  play_for(tab, edit stage, seconds)
+  flash = stage.world.town.glints.last() else panic("there's no flash")
+  for arm in [vec2(0.7, 0), vec2(-0.7, 0), vec2(0, 0.7), vec2(0, -0.7)] {
+    expect brightness(color_of(tab, stage, flash.at + arm)) > 520
+  }
 }
 
-fn seconds_until_a_flash(take stage: Stage) -> Int {
-  for seconds in 1..60 {
+test "foragers leave gold dust" {
+  set_time_limit(6m)
+  var (tab, stage) = open_paused()
+  seconds = seconds_until(stage, later => well_trodden(later).size >= 40)
+  play_for(tab, edit stage, seconds)
+  expect well_trodden(stage)[..40].any(at => is_gold(color_of(tab, stage, at)))
+}
+
+fn seconds_until(take stage: Stage, has_happened: fn(Stage) -> Bool) -> Int {
+  for seconds in 1..120 {
     for _ in 0..ticks_in(1) { stage.step() }
-    if seconds > 6 and 0.1 < (stage.world.town.glints.last()?.age else 1) < 0.3 { return seconds }
+    if has_happened(stage) { return seconds }
   }
 
-  panic("nothing was sewn")
+  panic("it never happened")
 }
 
 // Points where the scent is strong, and where no ant, drop or road could be taken for it.

@@ -46,7 +46,8 @@ fn Stage.frame_town(edit self, share: F64) {
   town = @world.town
   var low = town.canopy.leaves[town.nest].center, high = low
   for id, leaf in town.canopy.leaves {
-    if town.routes.joins(town.nest, id) or town.honeydew.drops.any(drop => drop.place.leaf == id) {
+    is_dabbed = town.honeydew.drops.any(drop => drop.is_dabbed and drop.place.leaf == id)
+    if is_dabbed or town.routes.joins(town.nest, id) {
       (low, high) = (low.min(leaf.center), high.max(leaf.center))
     }
   }
