@@ -2,6 +2,13 @@ fn run_for(edit world: World, seconds: Int) {
   for _ in 0..ticks_in(seconds) { world.step() }
 }
 
+// Takes one step of a world that a test has put together.
+pub fn step_together(edit town: Town, edit workers: List<Worker>) {
+  var world = World { town, workers }
+  world.step()
+  (town, workers) = (world.town, world.workers)
+}
+
 test "ants wander about their leaves" {
   var world = World(1, 1.6)
   before = world.workers.map(worker => worker.body.at)

@@ -1,0 +1,75 @@
+// When a chain is a way across. The team's home is on the right, and its chain reaches to the left.
+import shading { Vec2 }
+import ./canopy/canopy { Place }
+import ./diorama { Diorama, left_leaf, right_leaf }
+import ./rules/gap { LeafId }
+import ./rules/ledger { AntId }
+import ./town/works
+
+const home = 0
+const far = 1
+
+fn team_at_gap(width: F32, ants: Int) -> Diorama {
+  var scene = Diorama([right_leaf(), left_leaf(width)], [(home, far)])
+  scene.play(1)
+  scene.add_team(0, home, ants)
+  scene
+}
+
+// A forager stands at the very edge, with a load for the other leaf.
+fn add_forager(edit scene: Diorama, from: LeafId) -> AntId {
+  scene.hatch(scene.edge(0, from), :carrying(Place { leaf: 1 - from, spot: Vec2.zero() }))
+}
+
+// How far from its own leaf the team's bodies reach.
+fn reach(scene: Diorama) -> F32 {
+  var farthest: F32 = 0
+  for worker in scene.workers {
+    if worker.job is :hauling(_) { farthest = max(farthest, 1 - worker.body.at.x) }
+  }
+
+  farthest
+}
+
+test "nobody steps off when a gap is flung open beyond its chain, however large the team is" {
+  var scene = team_at_gap(5.8, 9)
+  scene.play(90)
+  expect 5.5 < reach(scene) < 6.5
+
+  scene.pins[far] = left_leaf(17.5)
+  from = each(LeafId(home), far)
+  forager = add_forager(edit scene, from)
+  scene.play(30)
+  expect scene.leaf_of(forager) == from
+}
+
+test "nobody steps off while a chain is still climbing out" {
+  var scene = team_at_gap(5, 3)
+  while reach(scene) < 2.8 { scene.play(1) }
+
+  from = each(LeafId(home), far)
+  forager = add_forager(edit scene, from)
+  scene.play(1)
+  expect reach(scene) < 3.1 and scene.leaf_of(forager) == from
+}
+
+test "a chain that lies from edge to edge is crossed in either direction" {
+  var scene = team_at_gap(5, 3)
+  scene.play(60)
+  from = each(LeafId(home), far)
+  forager = add_forager(edit scene, from)
+  scene.play(1)
+  expect scene.leaf_of(forager) == 1 - from
+}
+
+test "an ant that's halfway along a chain when the team lets go still gets over" {
+  var scene = team_at_gap(5, 3)
+  scene.play(60)
+  forager = add_forager(edit scene, home)
+  while scene.at(forager).x > -2.5 { scene.play(1) }
+
+  works.disband(edit scene.town, 0, 30)
+  scene.play(30)
+  expect scene.town.ledger.gaps[0].way() is none
+  expect scene.leaf_of(forager) == far and scene.pins[far].spot_at(scene.at(forager)) is not none
+}

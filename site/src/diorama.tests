@@ -1,0 +1,76 @@
+// A few leaves that are pinned in place, so that a test can set up exact distances. The ants on
+// them are real workers, and are stepped as in any world.
+import math { pi }
+import random
+import shading { Vec2, vec2 }
+import ./ants/body { Body }
+import ./ants/worker { Job, Worker }
+import ./canopy/canopy { Canopy, Place }
+import ./canopy/leaf { Leaf, spot_of }
+import ./canopy/stalk { Stalk }
+import ./canopy/twig { Twig }
+import ./rules/gap { GapId, LeafId }
+import ./rules/ledger { AntId, Ledger }
+import ./town/rooms { Rooms }
+import ./town/routes { Routes }
+import ./town/shores { Shores }
+import ./town/site { Site }
+import ./town/town { Town }
+import ./town/trails { Trails }
+import ./town/works
+import ./units { hundredths }
+import ./world { step_together }
+
+pub const leaf_size = vec2(12, 5)
+
+// Two leaves lie base to base, along the x axis. This one's base is at the origin.
+pub fn right_leaf() -> Leaf { Leaf(vec2(leaf_size.x, 0), 0, leaf_size) }
+
+pub fn left_leaf(apart: F32) -> Leaf { Leaf(vec2(-leaf_size.x - apart, 0), pi, leaf_size) }
+
+// The leaves go back to their `pins` before each step. Each worker's id is its index.
+pub data Diorama { pins: List<Leaf>, town: Town, workers: List<Worker> = [] }
+
+pub fn Diorama.new(leaves: [Leaf], gaps: [(LeafId, LeafId)]) -> Diorama {
+  twigs: List<Twig> = [Twig { root: vec2(0, 50), angle: 0, length: 50, curl: 0 }]
+  stalks = leaves.map(leaf => Stalk(twigs, 0, leaf))
+  canopy = Canopy { extent: vec2(50, 50), twigs, leaves, stalks, neighbors: gaps }
+  sites = gaps.map(((first, second)) => Site(canopy, Shores { first, second }))
+  var ledger = Ledger(1)
+  for id, site in sites { ledger.add_gap(gaps[id], hundredths(site.width(canopy))) }
+
+  routes = Routes(leaves.size, [])
+  (rooms, trails, rng) = (Rooms(leaves.size), Trails(leaves.size), random.new(1))
+  town = Town { canopy, ledger, sites, routes, wishes: routes, rooms, trails, nest: 0, rng }
+  Diorama { pins: leaves, town }
+}
+
+pub fn Diorama.play(edit self, steps: Int) {
+  for _ in 0..steps {
+    @town.canopy.leaves = @pins
+    step_together(edit @town, edit @workers)
+  }
+}
+
+pub fn Diorama.hatch(edit self, place: Place, job: Job) -> AntId {
+  @workers.push(Worker { body: Body.hatch(edit @town, place), job })
+  @workers.size - 1
+}
+
+// Where an ant on this leaf steps off across a gap.
+pub fn Diorama.edge(self, gap: GapId, leaf: LeafId) -> Place {
+  site = @town.sites[gap]
+  Place { leaf, spot: spot_of(site.shores.peg_on(leaf, site.gate)) }
+}
+
+// The ants take hold at the edge, and have yet to climb out.
+pub fn Diorama.add_team(edit self, gap: GapId, home: LeafId, count: Int) {
+  for _ in 0..count {
+    ant = @hatch(@edge(gap, home), :hauling(gap))
+    expect works.take_hold(edit @town, ant, gap)
+  }
+}
+
+pub fn Diorama.leaf_of(self, ant: AntId) -> LeafId { @town.ledger.ants[ant].leaf }
+
+pub fn Diorama.at(self, ant: AntId) -> Vec2 { @workers[ant].body.at }
