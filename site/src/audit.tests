@@ -1,36 +1,50 @@
-// The proofs cover the ledger, which believes the widths that it's told. These tests play whole
-// worlds roughly, and check each step against the leaves' real edges and the ants' real jobs.
+// The proofs cover the ledger, which believes the lengths that it's told. These tests play whole
+// worlds, and check each step against the leaves' real edges and the ants' real bodies and jobs.
 import random { Rng }
-import shading { direction }
+import shading { Vec2, direction }
+import ./ants/body { Body }
 import ./rules/gap { GapId, LeafId }
+import ./rules/ledger { AntId }
 import ./town/town { Town }
 import ./units { random_between, ticks_in }
 import ./world { World }
 
 // What has to be remembered from before a step.
-data Before {
-  leaves: List<LeafId>,
-  haulers: List<Int>,
-  sewn: List<List<Bool>>,
-  places: List<shading.Vec2>,
-}
+data Before { leaves: List<LeafId>, sewn: List<List<Bool>>, places: List<Vec2> }
 
 fn remember(world: World) -> Before {
   Before {
     leaves: world.town.ledger.ants.map(ant => ant.leaf),
-    haulers: haulers_by_gap(world),
     sewn: world.town.sites.map(site => site.seam.stitches.map(stitch => stitch.is_sewn)),
     places: world.workers.map(worker => worker.body.at),
   }
 }
 
-fn haulers_by_gap(world: World) -> List<Int> {
-  var counts = List.filled(world.town.sites.size, 0)
-  for worker in world.workers {
-    if worker.job is :hauling(gap) { counts[gap] += 1 }
+fn haulers_at(world: World, gap: GapId) -> List<Body> {
+  world.workers.filter(worker => worker.job == :hauling(gap)).map(worker => worker.body)
+}
+
+// Points a tenth of a unit apart, from an ant's tail to its jaws, as it's drawn.
+fn points_of(body: Body) -> List<Vec2> {
+  List.filled_by(21, k => body.at + body.facing * (F32(k - 10) / 10))
+}
+
+fn come_within(air: F32, these: [Vec2], those: [Vec2]) -> Bool {
+  (these[0] - those[0]).length() <= air + 4
+    and these.any(here => those.any(there => (here - there).length() <= air))
+}
+
+// Whether these bodies lead from one point to another, with no more than so much air at a time.
+fn is_bridged(ends: (Vec2, Vec2), bodies: [Body], air: F32) -> Bool {
+  var left = bodies.map(points_of), reached: List<List<Vec2>> = [[ends.0]]
+  while reached.pop() is some(last) {
+    next = left.filter(points => come_within(air, last, points))
+    if next.any(points => come_within(air, points, [ends.1])) { return true }
+    left.retain(points => not next.has(points))
+    reached.append(next)
   }
 
-  counts
+  false
 }
 
 fn least_distance(town: Town, a: LeafId, b: LeafId) -> F32 {
@@ -42,25 +56,33 @@ fn least_distance(town: Town, a: LeafId, b: LeafId) -> F32 {
   least
 }
 
-// Returns how many ants crossed.
-fn check_crossings(before: Before, world: World) -> Int {
-  var crossings = 0
-  for ant, from in before.leaves {
-    to = world.town.ledger.ants[ant].leaf
-    if to == from { continue }
-    gap = world.town.canopy.neighbors.find((min(from, to), max(from, to))) else panic("it flew")
-    distance = least_distance(world.town, from, to)
-    chain = max(before.haulers[gap], haulers_by_gap(world)[gap])
-    expect distance <= 0.5 or F32(chain) * 2 >= distance or world.town.sites[gap].seam.is_begun()
-    crossings += 1
-  }
-
-  crossings
+fn body_of(world: World, ant: AntId) -> Body {
+  bodies = world.workers.map(worker => worker.body) + world.nurses.map(nurse => nurse.body)
+  bodies.first_where(body => body.id == ant) else panic("every ant has a body")
 }
 
-// Returns how many stitches were sewn.
-fn check_stitches(before: Before, world: World) -> Int {
-  var count = 0
+// What the audit has seen, so that it can't pass by seeing nothing.
+data Seen { crossings: Int = 0, by_chain: Int = 0, stitches: Int = 0 }
+
+fn check_crossings(before: Before, world: World, edit seen: Seen) {
+  town = world.town
+  for ant, from in before.leaves {
+    to = town.ledger.ants[ant].leaf
+    if to == from { continue }
+    gap = town.canopy.neighbors.find((min(from, to), max(from, to))) else panic("it flew")
+    site = town.sites[gap]
+    seen.crossings += 1
+    if site.seam.is_begun() or least_distance(town, from, to) <= 0.5 { continue }
+
+    // The chain has to begin where the ant steps off. The points can add a hundredth to the air.
+    edge = town.canopy.leaves[from].rim[site.shores.peg_on(from, site.gate)]
+    expect (body_of(world, ant).at - edge).length() < 1
+    expect is_bridged(site.shores.ends(town.canopy, site.gate), haulers_at(world, gap), 1.01)
+    seen.by_chain += 1
+  }
+}
+
+fn check_stitches(before: Before, world: World, edit seen: Seen) {
   for gap, site in world.town.sites {
     sewn = site.seam.stitches.count(stitch => stitch.is_sewn)
     expect world.town.ledger.gaps[gap].stitches == sewn
@@ -70,11 +92,9 @@ fn check_stitches(before: Before, world: World) -> Int {
       (first, second) = site.shores.ends(world.town.canopy, stitch.pair)
       expect (first - second).length() <= 0.5
       expect world.nurses.any(nurse => (nurse.body.at - first).length() < 3)
-      count += 1
+      seen.stitches += 1
     }
   }
-
-  count
 }
 
 // Even on a twig that's flung about, an ant moves only so far in a step.
@@ -96,22 +116,34 @@ fn meddle(edit world: World, edit rng: Rng) {
   }
 }
 
+fn audit_step(edit world: World, edit seen: Seen) {
+  before = remember(world)
+  world.step()
+  check_crossings(before, world, edit seen)
+  check_stitches(before, world, edit seen)
+  check_strides(before, world)
+}
+
 test "whatever the viewer does, ants cross only where they may, and sew only what touches" {
   set_time_limit(120s)
   (seed, aspect) = each((1, F32(1.6)), (2, F32(0.5)), (3, F32(2.2)))
-  var world = World(seed, aspect), rng = random.new(seed), crossings = 0, stitches = 0
+  var world = World(seed, aspect), rng = random.new(seed), seen = Seen {}
   for step in 0..ticks_in(200) {
     if step % ticks_in(5) == 0 { meddle(edit world, edit rng) }
-    before = remember(world)
-    world.step()
-    crossings += check_crossings(before, world)
-    stitches += check_stitches(before, world)
-    check_strides(before, world)
+    audit_step(edit world, edit seen)
   }
 
   silk = world.town.ledger.silk
-  expect crossings > 1000 and stitches > 100 and silk.lost > 10
-  expect stitches == silk.sewn + silk.lost
+  expect seen.crossings > 1000 and seen.by_chain > 100 and seen.stitches > 100 and silk.lost > 10
+  expect seen.stitches == silk.sewn + silk.lost
+}
+
+test "the rules hold in calm weather too" {
+  set_time_limit(120s)
+  (seed, aspect) = each((3, F32(1.6)), (2, F32(0.5)), (7, F32(1)), (6, F32(2.2)))
+  var world = World(seed, aspect), seen = Seen {}
+  for _ in 0..ticks_in(270) { audit_step(edit world, edit seen) }
+  expect seen.crossings > 1000 and seen.by_chain > 100 and seen.stitches > 100
 }
 
 test "left alone, a canopy of any shape becomes one town" {
@@ -121,8 +153,7 @@ test "left alone, a canopy of any shape becomes one town" {
   for _ in 0..ticks_in(540) { world.step() }
 
   town = world.town
-  joined =
-    town.canopy.leaves_around(shading.Vec2.zero()).count(leaf => town.routes.joins(town.nest, leaf))
+  joined = town.canopy.leaves_around(Vec2.zero()).count(leaf => town.routes.joins(town.nest, leaf))
   expect joined * 10 >= town.canopy.leaves.size * 9
   expect town.rooms.all.size >= 35
 }
