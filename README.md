@@ -16,14 +16,15 @@ It needs a browser that has WebGPU.
 ## Its rules
 
 1. **A free ant joins the strongest nearby team that is making progress.** An ant is free while it rests, roams or scouts, and then listens for teams every 0.4 seconds. Strength is a count of ants, and a tie goes to the nearer team. Nearby is a walk of at most 24 units, or about a leaf's length, with at most one crossing. A team is making progress if in the last six seconds it has filled a place in its files, narrowed its gap or gained a stitch. An ant that there's no place for soon leaves on an errand.
-2. **Ants cross between leaves only at a contact, a chain or a seam.** They never use the twigs. Edges are in contact within half a unit, and each ant in a chain spans two. The rule is applied as an ant steps off, so one that's on a chain when it breaks still gets across.
+2. **Ants cross between leaves only at a contact, a chain or a seam.** They never use the twigs. Edges are in contact within half a unit. A chain is a way across only while its ants' bodies, where they're drawn, reach from edge to edge. Each body spans two units, and there may be no more than one unit of air in a stretch, at either end or between two ants. How many ants the team has makes no difference, and a team can't heave across a chain that doesn't reach. A gap is measured at its gate, which is the place where ants cross it. The rule is applied as an ant steps off, so one that's on a chain when it breaks still gets across.
 3. **Each stitch uses one unit of a larva's silk, and needs the edges to be touching.** A sip of honeydew makes one unit. The colony starts with 90, and a stitch that snaps is lost.
 
 ### What's proved
 
 The claims are in site/src/rules. They're about a ledger of whole numbers, which says which leaf each ant is on, and which no other module can write.
 
-- An ant that asks to cross a gap does so exactly when it's beside that gap, isn't hauling, and the edges touch, or the haulers there are enough to span it, or it has a stitch. None of the ledger's other methods moves an ant.
+- An ant that asks to cross a gap does so exactly when it's beside that gap, isn't hauling, and the gap has a stitch, or its edges are reported as touching, or it has haulers whose bodies are reported as leaving no more than a unit of air in a stretch. None of the ledger's other methods moves an ant.
+- Once an ant lets go, its chain is no way across until it has been measured again.
 - Each gap's count of haulers is the number of ants that have hold there. No ant is in two teams, or hauls at a gap that isn't beside its leaf.
 - A stitch is sewn exactly when its edges are reported as touching and its larva has silk, and it takes one unit from that larva. Only sewing and snapping change a gap's stitches.
 - The silk in the larder, in the larvae, in stitches and lost always adds up to all that was gathered.
@@ -31,7 +32,7 @@ The claims are in site/src/rules. They're about a ledger of whole numbers, which
 
 ### What's only tested
 
-- That the ledger is told the true distances, and that the stitches on the leaves are the ones in the ledger. audit.tests plays three worlds while a viewer meddles, and checks every crossing and stitch against the leaves' real edges.
+- That the ledger is told the true widths and the true air in each chain, and that the stitches on the leaves are the ones in the ledger. audit.tests plays three worlds while a viewer meddles and four in calm weather, and checks every crossing and stitch against the leaves' real edges and the ants' real bodies.
 - Which teams an ant hears, whether they're making progress, and that it then walks over and takes hold.
 - The motion of leaves and twigs, routes, rooms, foraging, tearing, and that a canopy becomes one town.
 - The picture and the controls. app.tests looks in the picture for leaves, wood, sky, ants, loads, larvae, chains, stitches and their flashes, trails, drops, a bent twig, rooms, glass and night. The queen, a busy road's gold and a snapped stitch's flying ends have no such test.
@@ -46,7 +47,7 @@ It's all in site/src. The world runs on the CPU, and the GPU draws it without an
 |-|-|
 | rules/ | The ledger, silk and recruiting, with their claims |
 | canopy/ | Twigs, stalks and soft-edged leaves, and how they grow |
-| town/ | Teams, seams, routes, rooms, honeydew and trails |
+| town/ | Teams, chains, seams, routes, rooms, honeydew and trails |
 | ants/ | How an ant walks, and what workers and nurses decide |
 | paint/ | The shaders. Start at scene.stet |
 | world.stet, stage.stet | The whole world, and the camera and the viewer's hand |

@@ -73,3 +73,14 @@ test "an ant that's halfway along a chain when the team lets go still gets over"
   expect scene.town.ledger.gaps[0].way() is none
   expect scene.leaf_of(forager) == far and scene.pins[far].spot_at(scene.at(forager)) is not none
 }
+
+test "a chain that's an ant short is a way only if it leaves no more than a unit of air" {
+  (width, ends_on) = each((F32(5.1), LeafId(far)), (F32(5.4), LeafId(home)))
+  var scene = team_at_gap(width, 2)
+  scene.play(60)
+  expect 4.1 < reach(scene) < 4.3
+
+  forager = add_forager(edit scene, home)
+  scene.play(1)
+  expect scene.leaf_of(forager) == ends_on
+}

@@ -69,7 +69,7 @@ pub fn World.step(edit self) {
 
   // A gust comes with each dawn, so that even a finished town has mending to do.
   if @town.ticks % ticks_in(day_seconds) == ticks_in(day_seconds - 20) { @start_gust() }
-  for edit worker in @workers { worker.step(edit @town) }
+  worker.step_all(edit @workers, edit @town)
 
   served = @nurses.filter_map(nurse => nurse.gap())
   for edit nurse in @nurses { nurse.step(edit @town, served) }

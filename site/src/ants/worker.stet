@@ -1,7 +1,9 @@
 // What a worker does with its time.
 import ../canopy/canopy { Place }
 import ../rules/gap { GapId }
+import ../town/chain { Span }
 import ../town/town { Town }
+import ../town/works
 import ../units { random_between, tick }
 import ./body { Body }
 import ./building { best_team, gap_to_try }
@@ -31,6 +33,34 @@ pub type Job =
 pub data Worker { body: Body, job: Job = :resting(0), is_laden: Bool = false }
 
 pub fn Worker.is_free(self) -> Bool { @job is :resting(_) | :roaming(_) | :scouting(_) }
+
+// The haulers move first, so that the rest go by the chains as they'll be drawn.
+pub fn step_all(edit workers: List<Worker>, edit town: Town) {
+  var others = List<Size>()
+  for index, edit worker in workers {
+    if worker.job is :hauling(_) { worker.step(edit town) } else { others.push(index) }
+  }
+
+  for gap in 0..town.sites.size { measure_chain(workers, edit town, gap) }
+  for index in others {
+    workers[index].step(edit town)
+
+    // An ant that has just taken hold may be the last link.
+    if workers[index].job is :hauling(gap) { measure_chain(workers, edit town, gap) }
+  }
+}
+
+fn measure_chain(workers: [Worker], edit town: Town, gap: GapId) {
+  if town.sites[gap].team is none { return }
+  var bodies = List<Span>()
+  for worker in workers {
+    if worker.job == :hauling(gap) {
+      bodies.push(Span { at: worker.body.at, facing: worker.body.facing })
+    }
+  }
+
+  works.measure_chain(edit town, gap, bodies)
+}
 
 pub fn Worker.step(edit self, edit town: Town) {
   @body.ride(town)

@@ -7,26 +7,37 @@ pub const touching_width = 50
 // Each ant in a chain makes it this much longer.
 pub const ant_reach = 200
 
+// A chain may leave this much air in one stretch, at either end or between two of its ants.
+pub const most_air = 100
+
 pub type LeafId = Size
 pub type GapId = Size
 pub type Way = contact | chain | seam
 
 // `haulers` counts the ants that have taken hold here, and `stitches` the silk that binds it.
-pub data Gap { leaves: (LeafId, LeafId), width: Size, haulers: Size = 0, stitches: Size = 0 }
+// `air` is the longest stretch that the haulers' bodies leave open, if they've been measured.
+pub data Gap {
+  leaves: (LeafId, LeafId),
+  width: Size,
+  haulers: Size = 0,
+  air: Size? = none,
+  stitches: Size = 0,
+}
 
 // The best way over, or none if an ant would have to walk on air.
 pub fn Gap.way(self) -> Way? {
   claim (result == :seam) == (@stitches > 0)
   claim if result == :contact { @width <= touching_width }
-  claim if result == :chain { @haulers * ant_reach >= @width }
-  claim (result is none)
-    == (@stitches == 0 and @width > touching_width and @haulers * ant_reach < @width)
+  claim if result == :chain { is_whole(@air) }
+  claim (result is none) == (@stitches == 0 and @width > touching_width and not is_whole(@air))
 
   if @stitches > 0 { return :seam }
   if @width <= touching_width { return :contact }
-  if @haulers >= @ants_to_span() { return :chain }
+  if @air is some(air) and air <= most_air { return :chain }
   none
 }
+
+pub spec fn is_whole(air: Size?) -> Bool { air is some(stretch) and stretch <= most_air }
 
 pub fn Gap.ants_to_span(self) -> Int { @width.ceil_div(ant_reach) }
 

@@ -1,7 +1,7 @@
 // The ledger says which leaf each ant is on, what lies between the leaves, and where the silk is.
 // Other modules can only change it through these methods, so its rules hold however the ants
 // behave.
-import ./gap { Gap, GapId, LeafId, ant_reach, touching_width }
+import ./gap { Gap, GapId, LeafId, is_whole, touching_width }
 import ./silk { LarvaId, Silk }
 
 pub type AntId = Size
@@ -16,6 +16,8 @@ pub type Ledger {
 }
   // A chain is made of real ants, and none of them is in two chains at once.
   claim every id in 0..@gaps.size { @gaps[id].haulers == @ants.count(ant => ant.hold == id) }
+  // No chain outlasts its ants.
+  claim every gap in @gaps { gap.air is none or gap.haulers > 0 }
   // An ant can only haul at the edge of the leaf that it's on.
   claim every ant in @ants {
     if ant.hold is some(id) { id < @gaps.size and @gaps[id].borders(ant.leaf) }
@@ -54,6 +56,17 @@ pub fn Ledger.measure(edit self, gap: GapId, width: Size) {
   @gaps[gap].width = width
 }
 
+// The haulers move too, so their bodies are measured at every step.
+pub fn Ledger.measure_chain(edit self, gap: GapId, air: Size) {
+  require gap < @gaps.size and @gaps[gap].haulers > 0
+  claim @gaps[gap] == Gap { ..old @gaps[gap], air }
+  claim every other in 0..@gaps.size { other == gap or @gaps[other] == (old @gaps)[other] }
+  claim @ants == old @ants
+  claim @silk == old @silk and same_stitches(old @gaps, @gaps)
+
+  @gaps[gap].air = air
+}
+
 // ## Ants
 
 // Takes an ant over a gap, if there's a way. Nothing else moves an ant to another leaf.
@@ -61,9 +74,8 @@ pub fn Ledger.cross(edit self, ant: AntId, gap: GapId) -> Bool {
   require ant < @ants.size and gap < @gaps.size
   spec before = old @ants[ant]
   spec over = old @gaps[gap]
-  spec in_chain = (old @ants).count(other => other.hold == gap)
-  spec has_way =
-    over.width <= touching_width or in_chain * ant_reach >= over.width or over.stitches > 0
+  spec has_chain = is_whole(over.air) and (old @ants).any(other => other.hold == gap)
+  spec has_way = over.width <= touching_width or has_chain or over.stitches > 0
   claim @silk == old @silk
 
   claim result == (has_way and over.borders(before.leaf) and before.hold is none)
@@ -91,15 +103,18 @@ pub fn Ledger.take_hold(edit self, ant: AntId, gap: GapId) -> Bool {
   true
 }
 
+// The ant may have been a link, so the chain is no way over until it has been measured again.
 pub fn Ledger.let_go(edit self, ant: AntId) {
   require ant < @ants.size
   claim @ants[ant].hold is none
+  claim if old @ants[ant].hold is some(gap) { @gaps[gap].air is none }
   claim nobody_moved(old @ants, @ants)
   claim @silk == old @silk and same_stitches(old @gaps, @gaps)
 
   gap = @ants[ant].hold else return
   @ants[ant].hold = none
   @gaps[gap].haulers -= 1
+  @gaps[gap].air = none
 }
 
 spec fn nobody_moved(before: [Post], after: [Post]) -> Bool {

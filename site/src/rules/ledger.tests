@@ -14,11 +14,13 @@ test "an ant crosses where two leaves touch, and not where they nearly do" {
   expect ledger.ants.map(ant => ant.leaf) == [1, 0, 0, 0]
 }
 
-test "a chain is a bridge only while it's long enough" {
+test "a chain is a bridge only while its bodies reach, however many ants have hold" {
   var ledger = two_leaves(401)
-  expect ledger.take_hold(0, 0) and ledger.take_hold(1, 0)
+  expect ledger.take_hold(0, 0) and ledger.take_hold(1, 0) and ledger.take_hold(2, 0)
   expect not ledger.cross(3, 0)
-  expect ledger.take_hold(2, 0)
+  ledger.measure_chain(0, 101)
+  expect not ledger.cross(3, 0)
+  ledger.measure_chain(0, 100)
   expect ledger.cross(3, 0)
 
   ledger.let_go(1)
@@ -28,6 +30,7 @@ test "a chain is a bridge only while it's long enough" {
 test "an ant can't cross the chain that it's a part of" {
   var ledger = two_leaves(100)
   expect ledger.take_hold(0, 0)
+  ledger.measure_chain(0, 0)
   expect not ledger.cross(0, 0)
 }
 

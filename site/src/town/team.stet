@@ -3,14 +3,14 @@
 import shading { Vec2, direction, random, sin }
 import ../canopy/canopy { Canopy }
 import ../canopy/leaf { Spot, spot_of }
-import ../rules/gap { Gap, LeafId, ant_reach }
+import ../rules/gap { Gap, LeafId }
 import ../rules/ledger { AntId }
 import ../units { tick }
+import ./chain { ant_length }
 import ./seam { Seam }
 import ./shores { Pair, Shores }
 
 const most_files = 4
-const ant_length: F32 = F32(ant_reach) / 100
 
 // These are how fast an ant can draw an edge in, and how much faster a team pulls after a second.
 const ant_strength: F32 = 6.5

@@ -5,6 +5,7 @@ import ../rules/gap { GapId, LeafId }
 import ../rules/ledger { AntId }
 import ../rules/recruiting { Call }
 import ../units { hundredths, ticks_in }
+import ./chain { Span, longest_air }
 import ./seam { Seam }
 import ./team { Team }
 import ./town { Town }
@@ -58,6 +59,14 @@ pub fn take_hold(edit town: Town, ant: AntId, gap: GapId) -> Bool {
 pub fn leave(edit town: Town, ant: AntId, gap: GapId) {
   town.ledger.let_go(ant)
   if edit town.sites[gap].team is some(team) { team.dismiss(ant) }
+}
+
+// Tells the ledger how nearly the haulers' bodies reach, at the place where ants would cross.
+pub fn measure_chain(edit town: Town, gap: GapId, bodies: [Span]) {
+  site = town.sites[gap]
+  (from, to) = site.shores.ends(town.canopy, site.gate)
+  air = longest_air(from, to, bodies) else return
+  town.ledger.measure_chain(gap, hundredths(air))
 }
 
 fn found_team(edit town: Town, gap: GapId, home: LeafId) {

@@ -14,14 +14,30 @@ pub fn add_haulers(edit town: Town, gap: GapId, count: Int) {
   }
 }
 
+// These haulers have no bodies that walk, so they're taken to be at their stations.
+fn measure_chains(edit town: Town) {
+  for gap in 0..town.sites.size {
+    site = town.sites[gap]
+    team = site.team else continue
+    stations = team.crew.map(ant => team.station(town.canopy, site.shores, ant))
+    leaf = town.canopy.leaves[team.home]
+    bodies = stations.map(its => Span { at: leaf.place(its.spot) + its.reach, facing: its.facing })
+    measure_chain(edit town, gap, bodies)
+  }
+}
+
 pub fn pass(edit town: Town, seconds: Int) {
-  for _ in 0..ticks_in(seconds) { town.step() }
+  for _ in 0..ticks_in(seconds) {
+    town.step()
+    measure_chains(edit town)
+  }
 }
 
 test "a team makes a chain, and then hauls the leaves into contact" {
   var town = Town(1, 1.6)
   gap = gap_by_nest(town, 2)
   add_haulers(edit town, gap, 6)
+  measure_chains(edit town)
   expect town.ledger.gaps[gap].way() == :chain
   pass(edit town, 12)
   expect town.ledger.gaps[gap].way() == :contact
@@ -57,7 +73,7 @@ test "the leaves spring apart when a team lets go without sewing them" {
 
 test "a team is heard across a gap only if there's a way over" {
   var town = Town(1, 1.6)
-  gap = gap_by_nest(town, 2)
+  gap = gap_by_nest(town, 3)
   far = town.ledger.gaps[gap].beyond(town.nest)
   add_haulers(edit town, gap, 1)
   pass(edit town, 1)
