@@ -2,21 +2,30 @@
 // worlds, and check each step against the leaves' real edges and the ants' real bodies and jobs.
 import random { Rng }
 import shading { Vec2, direction }
-import ./ants/body { Body }
+import ./ants/body { Body, anchor_of }
+import ./ants/worker { Worker }
 import ./rules/gap { GapId, LeafId }
 import ./rules/ledger { AntId }
+import ./town/shores { Pair }
+import ./town/team { Team }
 import ./town/town { Town }
 import ./units { random_between, ticks_in }
 import ./world { World }
 
 // What has to be remembered from before a step.
-data Before { leaves: List<LeafId>, sewn: List<List<Bool>>, places: List<Vec2> }
+data Before {
+  leaves: List<LeafId>,
+  sewn: List<List<Bool>>,
+  workers: List<Worker>,
+  teams: List<Team?>,
+}
 
 fn remember(world: World) -> Before {
   Before {
     leaves: world.town.ledger.ants.map(ant => ant.leaf),
     sewn: world.town.sites.map(site => site.seam.stitches.map(stitch => stitch.is_sewn)),
-    places: world.workers.map(worker => worker.body.at),
+    workers: world.workers,
+    teams: world.town.sites.map(site => site.team),
   }
 }
 
@@ -62,7 +71,13 @@ fn body_of(world: World, ant: AntId) -> Body {
 }
 
 // What the audit has seen, so that it can't pass by seeing nothing.
-data Seen { crossings: Int = 0, by_chain: Int = 0, stitches: Int = 0 }
+data Seen {
+  crossings: Int = 0,
+  by_chain: Int = 0,
+  stitches: Int = 0,
+  choices: Int = 0,
+  next_door: Int = 0,
+}
 
 fn check_crossings(before: Before, world: World, edit seen: Seen) {
   town = world.town
@@ -79,6 +94,144 @@ fn check_crossings(before: Before, world: World, edit seen: Seen) {
     expect (body_of(world, ant).at - edge).length() < 1
     expect is_bridged(site.shores.ends(town.canopy, site.gate), haulers_at(world, gap), 1.01)
     seen.by_chain += 1
+  }
+}
+
+// Other ants take hold, let go and sew during a step, and lengths are rounded. So these questions
+// are asked in two ways: what was surely so when an ant had its turn, and what may have been.
+type Doubt = surely | maybe
+
+fn holds(doubt: Doubt, was: Bool, is_now: Bool) -> Bool {
+  if doubt == :surely { was and is_now } else { was or is_now }
+}
+
+fn slack(doubt: Doubt) -> F32 {
+  if doubt == :surely { -0.02 } else { 0.02 }
+}
+
+fn crew_of(before: Before, world: World, gap: GapId, doubt: Doubt) -> List<Body> {
+  var crew = List<Body>()
+  for index, worker in world.workers {
+    hauled = before.workers.get(index)?.job == :hauling(gap) and before.teams[gap] is not none
+    if holds(doubt, hauled, worker.job == :hauling(gap)) { crew.push(worker.body) }
+  }
+
+  crew
+}
+
+// The pairs of points at which an ant could step from one leaf to another.
+fn ways_between(
+  before: Before,
+  world: World,
+  from: LeafId,
+  to: LeafId,
+  doubt: Doubt,
+) -> List<(Vec2, Vec2)> {
+  canopy = world.town.canopy
+  gap = canopy.neighbors.find((min(from, to), max(from, to))) else return []
+  (site, sewn) = (world.town.sites[gap], before.sewn[gap])
+  was_road = sewn.size > 0 and not sewn.has(false)
+  is_open = holds(doubt, sewn.has(true), site.seam.is_begun())
+    or site.width(canopy) <= 0.5 + slack(doubt)
+    or is_bridged(
+      site.shores.ends(canopy, site.gate),
+      crew_of(before, world, gap, doubt),
+      1 + slack(doubt),
+    )
+  if not is_open { return [] }
+
+  var pairs: List<Pair> = [site.gate]
+  if holds(doubt, was_road, site.seam.is_finished()) {
+    for stitch in site.seam.stitches { pairs.push(stitch.pair) }
+  }
+
+  ends = pairs.map(pair => site.shores.ends(canopy, pair))
+  ends.map(((first, second)) => if from < to { (first, second) } else { (second, first) })
+}
+
+// A team that an ant could join, and the walk to it.
+data Offer { gap: GapId, strength: Int, walk: F32 }
+
+fn offers(before: Before, world: World, index: Size, doubt: Doubt) -> List<Offer> {
+  (town, body) = (world.town, world.workers[index].body)
+  from = before.leaves[body.id]
+  leaf = town.canopy.leaves[from]
+  start = if leaf.spot_at(body.at) is none {
+    leaf.place(anchor_of(before.workers[index].body))
+  } else {
+    body.at
+  }
+
+  var found = List<Offer>()
+  for gap, site in town.sites {
+    was = before.teams[gap]
+    home = site.team?.home else was?.home else continue
+    if not holds(doubt, was?.is_progressing() == true, site.team?.is_progressing() == true) {
+      continue
+    }
+
+    grip = town.canopy.leaves[home].rim[site.shores.peg_on(home, site.gate)]
+    ways: List<(Vec2, Vec2)> = if from == home {
+      [(start, start)]
+    } else {
+      ways_between(before, world, from, home, doubt)
+    }
+
+    var walk = F32.infinity()
+    for (off, on) in ways {
+      legs = [start - body.at, off - start, on - off, grip - on]
+      walk = min(walk, legs.sum(leg => leg.length()))
+    }
+
+    if walk <= 24 + slack(doubt) {
+      found.push(Offer { gap, strength: crew_of(before, world, gap, doubt).size, walk })
+    }
+  }
+
+  found
+}
+
+// An ant listens every 24 steps while it's free, and a scout also does when it gets to the edge.
+fn check_choices(before: Before, world: World, edit seen: Seen) {
+  for index, was in before.workers {
+    job = world.workers[index].job
+    is_due = was.is_free() and (world.town.ticks + was.body.id) % 24 == 0
+    if not is_due and not (was.job is :scouting(_) and job != was.job) { continue }
+
+    sure = offers(before, world, index, :surely)
+    picked: GapId? = match job {
+      :joining(gap) => gap
+      :hauling(gap) if world.town.sites[gap].team?.crew[0] != was.body.id => gap
+      else => none
+    }
+
+    gap = picked else {
+      expect sure.is_empty()
+      continue
+    }
+
+    best = offers(before, world, index, :maybe).first_where(offer => offer.gap == gap)
+      else panic("it picked a team that isn't nearby, or isn't making progress")
+    for other in sure {
+      expect other.strength <= best.strength
+      expect other.strength < best.strength or other.walk >= best.walk - 0.02
+    }
+
+    seen.choices += 1
+    if world.town.sites[gap].team?.home != before.leaves[was.body.id] { seen.next_door += 1 }
+  }
+}
+
+// While there's a way straight to its team, a recruit neither gives up nor goes round by another
+// leaf.
+fn check_recruits(before: Before, world: World) {
+  for index, was in before.workers {
+    :joining(gap) = was.job else continue
+    home = world.town.sites[gap].team?.home else continue
+    (from, to) = (before.leaves[was.body.id], world.town.ledger.ants[was.body.id].leaf)
+    if from != home and ways_between(before, world, from, home, :surely).is_empty() { continue }
+    expect world.workers[index].job == was.job or world.workers[index].job == :hauling(gap)
+    expect to == from or to == home
   }
 }
 
@@ -99,7 +252,9 @@ fn check_stitches(before: Before, world: World, edit seen: Seen) {
 
 // Even on a twig that's flung about, an ant moves only so far in a step.
 fn check_strides(before: Before, world: World) {
-  for id, at in before.places { expect (world.workers[id].body.at - at).length() < 4 }
+  for id, worker in before.workers {
+    expect (world.workers[id].body.at - worker.body.at).length() < 4
+  }
 }
 
 fn meddle(edit world: World, edit rng: Rng) {
@@ -120,11 +275,13 @@ fn audit_step(edit world: World, edit seen: Seen) {
   before = remember(world)
   world.step()
   check_crossings(before, world, edit seen)
+  check_choices(before, world, edit seen)
+  check_recruits(before, world)
   check_stitches(before, world, edit seen)
   check_strides(before, world)
 }
 
-test "whatever the viewer does, ants cross only where they may, and sew only what touches" {
+test "whatever the viewer does, ants join the right teams, cross where they may and sew what touches" {
   set_time_limit(120s)
   (seed, aspect) = each((1, F32(1.6)), (2, F32(0.5)), (3, F32(2.2)))
   var world = World(seed, aspect), rng = random.new(seed), seen = Seen {}
@@ -135,6 +292,7 @@ test "whatever the viewer does, ants cross only where they may, and sew only wha
 
   silk = world.town.ledger.silk
   expect seen.crossings > 1000 and seen.by_chain > 100 and seen.stitches > 100 and silk.lost > 10
+  expect seen.choices > 500 and seen.next_door > 100
   expect seen.stitches == silk.sewn + silk.lost
 }
 
@@ -144,6 +302,7 @@ test "the rules hold in calm weather too" {
   var world = World(seed, aspect), seen = Seen {}
   for _ in 0..ticks_in(270) { audit_step(edit world, edit seen) }
   expect seen.crossings > 1000 and seen.by_chain > 100 and seen.stitches > 100
+  expect seen.choices > 500 and seen.next_door > 100
 }
 
 test "left alone, a canopy of any shape becomes one town" {
