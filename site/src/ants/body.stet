@@ -36,6 +36,12 @@ pub fn Body.hatch(edit town: Town, place: Place) -> Body {
 
 pub fn Body.leaf(self, town: Town) -> LeafId { town.ledger.ants[@id].leaf }
 
+// Where it can start a walk from. An ant that's out over a gap first has to get to its leaf.
+pub fn Body.footing(self, town: Town) -> Vec2 {
+  leaf = town.canopy.leaves[@leaf(town)]
+  if leaf.spot_at(@at) is none { leaf.place(@spot) } else { @at }
+}
+
 // Moves the body along with its leaf.
 pub fn Body.ride(edit self, town: Town) {
   @at = town.canopy.leaves[@leaf(town)].place(@spot) + @reach
@@ -45,14 +51,25 @@ pub fn Body.ride(edit self, town: Town) {
 // Takes one step toward a place, by the best route that's open. An ant that `would_build` goes
 // by the best that could be, and is held up at its first open gap.
 pub fn Body.travel(edit self, edit town: Town, goal: Place, would_build: Bool = false) -> Journey {
+  routes = if would_build { town.wishes } else { town.routes }
+  @travel_by(edit town, goal, routes.first_gap(@leaf(town), goal.leaf))
+}
+
+// Takes one step toward a place, straight over to its leaf if there's a way, and else by the
+// routes.
+pub fn Body.make_for(edit self, edit town: Town, goal: Place) -> Journey {
+  gap = town.ledger.way_between(@leaf(town), goal.leaf) else return @travel(edit town, goal)
+  @travel_by(edit town, goal, gap)
+}
+
+fn Body.travel_by(edit self, edit town: Town, goal: Place, first_gap: GapId?) -> Journey {
   leaf = @leaf(town)
   if not @climb_to(Vec2.zero()) { return :under_way }
   if leaf == goal.leaf {
     return if @walk_to(town, goal.spot) { :arrived } else { :under_way }
   }
 
-  routes = if would_build { town.wishes } else { town.routes }
-  gap = routes.first_gap(leaf, goal.leaf) else return :no_route
+  gap = first_gap else return :no_route
   edge = town.sites[gap].shores.peg_on(leaf, town.sites[gap].crossing_near(town.canopy, @at))
   if not @walk_to(town, spot_of(edge)) { return :under_way }
   if not town.ledger.cross(@id, gap) { return :held_up(gap) }

@@ -13,7 +13,9 @@ import ./worker { Job, Worker, rest }
 const restlessness = 0.012
 
 pub fn best_team(worker: Worker, town: Town) -> GapId? {
-  recruiting.choose(works.calls(town, worker.body.leaf(town), worker.body.at))?.gap
+  footing = worker.body.footing(town)
+  lead = (footing - worker.body.at).length()
+  recruiting.choose(works.calls(town, worker.body.leaf(town), footing, lead: lead))?.gap
 }
 
 // A scout founds a team of its own only if there's none to join when it gets to the edge.
@@ -27,7 +29,7 @@ pub fn scout(edit worker: Worker, edit town: Town, gap: GapId) -> Job {
 
 pub fn join(edit worker: Worker, edit town: Town, gap: GapId) -> Job {
   home = town.sites[gap].team?.home else return rest(edit town)
-  match worker.body.travel(edit town, edge_of(town, gap, home)) {
+  match worker.body.make_for(edit town, edge_of(town, gap, home)) {
     :under_way => :joining(gap)
     :arrived => take_hold(worker, edit town, gap)
     :no_route | :held_up(_) => rest(edit town)

@@ -69,6 +69,18 @@ pub fn Ledger.measure_chain(edit self, gap: GapId, air: Size) {
 
 // ## Ants
 
+// The gap by which an ant could step straight from one leaf to another, as things stand now.
+pub fn Ledger.way_between(self, from: LeafId, to: LeafId) -> GapId? {
+  claim (result is none) == not @gaps.any(gap => leads(gap, from, to))
+  claim if result is some(id) { id < @gaps.size and leads(@gaps[id], from, to) }
+
+  @gaps.find_where(gap => gap.borders(from) and gap.beyond(from) == to and gap.way() is not none)
+}
+
+spec fn leads(gap: Gap, from: LeafId, to: LeafId) -> Bool {
+  (gap.leaves == (from, to) or gap.leaves == (to, from)) and gap.way() is not none
+}
+
 // Takes an ant over a gap, if there's a way. Nothing else moves an ant to another leaf.
 pub fn Ledger.cross(edit self, ant: AntId, gap: GapId) -> Bool {
   require ant < @ants.size and gap < @gaps.size

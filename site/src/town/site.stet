@@ -28,12 +28,13 @@ pub fn Site.move_gate(edit self, canopy: Canopy) {
   @gate = @seam.middle_stitch() else @team?.files[0] else @shores.narrower(canopy, @gate)
 }
 
-// Where an ant gets on or off. A finished seam is a road, which can be joined anywhere along it.
+// Where an ant can get on or off. A finished seam is a road, which can be joined anywhere along it.
+pub fn Site.crossings(self) -> List<Pair> {
+  if @seam.is_finished() { @seam.stitches.map(stitch => stitch.pair) } else { [@gate] }
+}
+
 pub fn Site.crossing_near(self, canopy: Canopy, at: Vec2) -> Pair {
-  if not @seam.is_finished() { return @gate }
-  @seam.stitches.min_by(
-    stitch => hundredths((@shores.middle(canopy, stitch.pair) - at).length())
-  )?.pair else @gate
+  @crossings().min_by(pair => hundredths((@shores.middle(canopy, pair) - at).length())) else @gate
 }
 
 // The walk from the middle of one leaf, through the gate, to the middle of the other.

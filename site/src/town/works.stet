@@ -24,14 +24,15 @@ pub fn is_workable(town: Town, gap: GapId) -> Bool {
     and not site.seam.is_finished()
 }
 
-// The teams that an ant can hear, which are those on its own leaf or one crossing away.
-pub fn calls(town: Town, leaf: LeafId, at: Vec2) -> List<Call> {
+// The teams that an ant can hear, which are those on its own leaf or one crossing away. It can set
+// out from `at` once it has gone `lead` units to get there.
+pub fn calls(town: Town, leaf: LeafId, at: Vec2, lead: F32 = 0) -> List<Call> {
   var heard = List<Call>()
   for gap, site in town.sites {
     team = site.team else continue
     grip = town.canopy.leaves[team.home].rim[site.shores.peg_on(team.home, site.gate)]
-    by = gate_between(town, leaf, team.home, at) else continue
-    distance = hundredths((by - at).length() + (grip - by).length())
+    walk = walk_between(town, leaf, at, team.home, grip) else continue
+    distance = hundredths(lead + walk)
     strength = town.ledger.gaps[gap].haulers
     heard.push(Call { gap, strength, distance, is_progressing: team.is_progressing() })
   }
@@ -39,12 +40,19 @@ pub fn calls(town: Town, leaf: LeafId, at: Vec2) -> List<Call> {
   heard
 }
 
-// Where an ant that's `at` a point on one leaf steps on to another, if it can do so directly.
-fn gate_between(town: Town, from: LeafId, to: LeafId, at: Vec2) -> Vec2? {
-  if from == to { return at }
-  gap = try town.routes.first_gap(from, to)
-  if not town.ledger.gaps[gap].borders(to) { return none }
-  town.sites[gap].shores.middle(town.canopy, town.sites[gap].gate)
+// The shortest walk with at most one crossing. The routes can't say, since they're only mapped now
+// and then, and may prefer to go round by other leaves.
+fn walk_between(town: Town, from: LeafId, start: Vec2, to: LeafId, end: Vec2) -> F32? {
+  if from == to { return (end - start).length() }
+  site = town.sites[try town.ledger.way_between(from, to)]
+  var least = F32.infinity()
+  for pair in site.crossings() {
+    off = town.canopy.leaves[from].rim[site.shores.peg_on(from, pair)]
+    on = town.canopy.leaves[to].rim[site.shores.peg_on(to, pair)]
+    least = min(least, (off - start).length() + (on - off).length() + (end - on).length())
+  }
+
+  least
 }
 
 // Has an ant take hold at a gap, and founds a team there if there's none. Returns whether it could.
