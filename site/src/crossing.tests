@@ -1,7 +1,8 @@
 // When a chain is a way across. The team's home is on the right, and its chain reaches to the left.
-import shading { Vec2 }
+import shading { Vec2, vec2 }
 import ./canopy/canopy { Place }
-import ./diorama { Diorama, left_leaf, right_leaf }
+import ./canopy/leaf { Leaf }
+import ./diorama { Diorama, leaf_size, left_leaf, right_leaf }
 import ./rules/gap { LeafId }
 import ./rules/ledger { AntId }
 import ./town/works
@@ -83,4 +84,23 @@ test "a chain that's an ant short is a way only if it leaves no more than a unit
   forager = add_forager(edit scene, home)
   scene.play(1)
   expect scene.leaf_of(forager) == ends_on
+}
+
+test "a chain that meets the far leaf at another place than it set out for is crossed there" {
+  var scene = team_at_gap(4, 2)
+  scene.play(60)
+
+  // The far leaf swings right round, so that its tip is where its base was.
+  scene.pins[far] = Leaf(vec2(-4 - leaf_size.x, 0), 0, leaf_size)
+  from = each(LeafId(home), far)
+  forager = scene.hatch(Place { leaf: from, spot: Vec2.zero() }, :carrying(Place {
+    leaf: 1 - from,
+    spot: Vec2.zero(),
+  }))
+
+  for _ in 0..180 {
+    if scene.leaf_of(forager) == from { scene.play(1) }
+  }
+
+  expect scene.leaf_of(forager) == 1 - from and -4.5 < scene.at(forager).x < 0.5
 }
