@@ -4,6 +4,8 @@ import random { Rng }
 import shading { Vec2, direction }
 import ./ants/body { Body, anchor_of }
 import ./ants/worker { Worker }
+import ./canopy/leaf { Leaf }
+import ./paint/shapes { distance_to_segment }
 import ./rules/gap { GapId, LeafId }
 import ./rules/ledger { AntId }
 import ./town/shores { Pair }
@@ -43,14 +45,22 @@ fn come_within(air: F32, these: [Vec2], those: [Vec2]) -> Bool {
     and these.any(here => those.any(there => (here - there).length() <= air))
 }
 
-// Whether these bodies lead from one point to another, with no more than so much air at a time.
-fn is_bridged(ends: (Vec2, Vec2), bodies: [Body], air: F32) -> Bool {
-  var left = bodies.map(points_of), reached: List<List<Vec2>> = [[ends.0]]
+fn come_to(leaf: Leaf, air: F32, points: [Vec2]) -> Bool {
+  for peg, from in leaf.rim {
+    to = leaf.rim[(peg + 1) % leaf.rim.size]
+    if points.any(at => distance_to_segment(at, from, to) <= air) { return true }
+  }
+
+  leaf.spot_at(points[0]) is not none
+}
+
+// Whether these bodies lead from one leaf to another, with no more than so much air at a time.
+fn is_bridged(from: Leaf, to: Leaf, bodies: [Body], air: F32) -> Bool {
+  var left = bodies.map(points_of), reached = left.filter(points => come_to(from, air, points))
   while reached.pop() is some(last) {
-    next = left.filter(points => come_within(air, last, points))
-    if next.any(points => come_within(air, points, [ends.1])) { return true }
-    left.retain(points => not next.has(points))
-    reached.append(next)
+    if come_to(to, air, last) { return true }
+    left.retain(points => points != last and not reached.has(points))
+    reached.append(left.filter(points => come_within(air, last, points)))
   }
 
   false
@@ -89,10 +99,19 @@ fn check_crossings(before: Before, world: World, edit seen: Seen) {
     seen.crossings += 1
     if site.seam.is_begun() or least_distance(town, from, to) <= 0.5 { continue }
 
-    // The chain has to begin where the ant steps off. The points can add a hundredth to the air.
-    edge = town.canopy.leaves[from].rim[site.shores.peg_on(from, site.gate)]
-    expect (body_of(world, ant).at - edge).length() < 1
-    expect is_bridged(site.shores.ends(town.canopy, site.gate), haulers_at(world, gap), 1.01)
+    // Taking a body as points can add a hundredth to the air.
+    (here, there, chain) =
+      (town.canopy.leaves[from], town.canopy.leaves[to], haulers_at(world, gap))
+    expect is_bridged(here, there, chain, 1.01)
+
+    // The ant's path has to follow that chain, and not cross the air somewhere else.
+    body = body_of(world, ant)
+    for k in 0..=10 {
+      at = body.at.mix(there.place(anchor_of(body)), F32(k) / 10)
+      is_on_leaf = here.spot_at(at) is not none or there.spot_at(at) is not none
+      expect is_on_leaf or chain.any(link => come_within(2, [at], points_of(link)))
+    }
+
     seen.by_chain += 1
   }
 }
@@ -134,13 +153,14 @@ fn ways_between(
   is_open = holds(doubt, sewn.has(true), site.seam.is_begun())
     or site.width(canopy) <= 0.5 + slack(doubt)
     or is_bridged(
-      site.shores.ends(canopy, site.gate),
+      canopy.leaves[from],
+      canopy.leaves[to],
       crew_of(before, world, gap, doubt),
       1 + slack(doubt),
     )
   if not is_open { return [] }
 
-  var pairs: List<Pair> = [site.gate]
+  var pairs: List<Pair> = if site.seam.is_finished() { [site.gate] } else { site.crossings() }
   if holds(doubt, was_road, site.seam.is_finished()) {
     for stitch in site.seam.stitches { pairs.push(stitch.pair) }
   }
