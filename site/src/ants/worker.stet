@@ -55,7 +55,7 @@ fn measure_chain(workers: [Worker], edit town: Town, gap: GapId) {
   var bodies = List<Span>()
   for worker in workers {
     if worker.job == :hauling(gap) {
-      bodies.push(Span { at: worker.body.at, facing: worker.body.facing })
+      bodies.push(Span.of_ant(worker.body.at, worker.body.facing))
     }
   }
 

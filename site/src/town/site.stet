@@ -6,11 +6,13 @@ import ./seam { Seam }
 import ./shores { Pair, Shores }
 import ./team { Team }
 
-// `gate` is where the gap is measured, and where ants cross it. No team starts work here before
-// the step `rests_until`. `traffic` counts the recent crossings.
+// `gate` is where the gap is measured. Ants cross it there, unless the only way is a chain that
+// meets the edges at another `landing`. No team starts work here before the step `rests_until`.
+// `traffic` counts the recent crossings.
 pub data Site {
   shores: Shores,
   gate: Pair,
+  landing: Pair? = none,
   seam: Seam = Seam {},
   team: Team? = none,
   rests_until: Int = 0,
@@ -30,7 +32,7 @@ pub fn Site.move_gate(edit self, canopy: Canopy) {
 
 // Where an ant can get on or off. A finished seam is a road, which can be joined anywhere along it.
 pub fn Site.crossings(self) -> List<Pair> {
-  if @seam.is_finished() { @seam.stitches.map(stitch => stitch.pair) } else { [@gate] }
+  if @seam.is_finished() { @seam.stitches.map(stitch => stitch.pair) } else { [@landing else @gate] }
 }
 
 pub fn Site.crossing_near(self, canopy: Canopy, at: Vec2) -> Pair {

@@ -5,8 +5,9 @@ import ../rules/gap { GapId, LeafId }
 import ../rules/ledger { AntId }
 import ../rules/recruiting { Call }
 import ../units { hundredths, ticks_in }
-import ./chain { Span, longest_air }
+import ./chain { Span, best_chain }
 import ./seam { Seam }
+import ./shores { Pair }
 import ./team { Team }
 import ./town { Town }
 
@@ -69,12 +70,25 @@ pub fn leave(edit town: Town, ant: AntId, gap: GapId) {
   if edit town.sites[gap].team is some(team) { team.dismiss(ant) }
 }
 
-// Tells the ledger how nearly the haulers' bodies reach, at the place where ants would cross.
+// Tells the ledger how nearly the haulers' bodies reach across. A chain sets out along the gate,
+// and is crossed there if it can be. But leaves slide, so it may meet their edges somewhere else.
 pub fn measure_chain(edit town: Town, gap: GapId, bodies: [Span]) {
-  site = town.sites[gap]
+  edit site = town.sites[gap]
   (from, to) = site.shores.ends(town.canopy, site.gate)
-  air = longest_air(from, to, bodies) else return
-  town.ledger.measure_chain(gap, hundredths(air))
+  at_gate = best_chain(bodies, body => body.air_to(from), body => body.air_to(to)) else return
+  town.ledger.measure_chain(gap, hundredths(at_gate.air))
+  site.landing = none
+  if town.ledger.gaps[gap].way() is not none { return }
+
+  (first, second) = (town.canopy.leaves[site.shores.first], town.canopy.leaves[site.shores.second])
+  aside = best_chain(bodies, body => body.air_to_leaf(first), body => body.air_to_leaf(second))
+    else return
+  town.ledger.measure_chain(gap, hundredths(aside.air))
+  if town.ledger.gaps[gap].way() is none { return }
+  site.landing = Pair {
+    first: first.nearest_peg(aside.first.middle()),
+    second: second.nearest_peg(aside.last.middle()),
+  }
 }
 
 fn found_team(edit town: Town, gap: GapId, home: LeafId) {
@@ -136,6 +150,7 @@ pub fn disband(edit town: Town, gap: GapId, resting_seconds: Int) {
   edit site = town.sites[gap]
   team = site.team.take() else return
   for ant in team.crew { town.ledger.let_go(ant) }
+  site.landing = none
   site.rests_until = town.ticks + ticks_in(resting_seconds)
   if not site.seam.is_begun() { site.seam = Seam {} }
 }

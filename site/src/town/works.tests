@@ -21,7 +21,7 @@ fn measure_chains(edit town: Town) {
     team = site.team else continue
     stations = team.crew.map(ant => team.station(town.canopy, site.shores, ant))
     leaf = town.canopy.leaves[team.home]
-    bodies = stations.map(its => Span { at: leaf.place(its.spot) + its.reach, facing: its.facing })
+    bodies = stations.map(its => Span.of_ant(leaf.place(its.spot) + its.reach, its.facing))
     measure_chain(edit town, gap, bodies)
   }
 }
