@@ -54,9 +54,7 @@ fn measure_chain(workers: [Worker], edit town: Town, gap: GapId) {
   if town.sites[gap].team is none { return }
   var bodies = List<Span>()
   for worker in workers {
-    if worker.job == :hauling(gap) {
-      bodies.push(Span.of_ant(worker.body.at, worker.body.facing))
-    }
+    if worker.job == :hauling(gap) { bodies.push(Span.of_ant(worker.body.at, worker.body.facing)) }
   }
 
   works.measure_chain(edit town, gap, bodies)

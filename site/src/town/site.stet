@@ -32,7 +32,11 @@ pub fn Site.move_gate(edit self, canopy: Canopy) {
 
 // Where an ant can get on or off. A finished seam is a road, which can be joined anywhere along it.
 pub fn Site.crossings(self) -> List<Pair> {
-  if @seam.is_finished() { @seam.stitches.map(stitch => stitch.pair) } else { [@landing else @gate] }
+  if @seam.is_finished() {
+    @seam.stitches.map(stitch => stitch.pair)
+  } else {
+    [@landing else @gate]
+  }
 }
 
 pub fn Site.crossing_near(self, canopy: Canopy, at: Vec2) -> Pair {
