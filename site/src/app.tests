@@ -238,10 +238,7 @@ test "by night the sky is dark, and the rooms and their glass glow" {
   expect clear.size >= 2
   for at in clear[..2] {
     heart = color_of(tab, stage, at)
-
-    // One palette has a teal heart, which is a deeper color than any other's.
-    is_teal = heart.b >= heart.g > heart.r * 2
-    expect max(heart.r, max(heart.g, heart.b)) > (if is_teal { 180 } else { 190 })
+    expect max(heart.r, max(heart.g, heart.b)) > 190
   }
 
   glassy = town.rooms.glaze.find(1) else panic("no leaf is all glass")
