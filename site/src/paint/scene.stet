@@ -72,10 +72,14 @@ fn develop(take frame: Frame, picture: Texture, view: Camera2d) {
   }))
 
   frame.render_to_screen(black, (edit pass) => pass.fill(pixel => {
-    vignette = 1.05 - (pixel.uv - vec2(0.5, 0.5)).length_squared() * 0.7
     color = pixel.sample(picture, pixel.uv).rgb() + pixel.sample(glow, pixel.uv).rgb() * 0.2
-    (color * vignette).map(film_curve)
+    on_screen(color, pixel.uv)
   }))
+}
+
+fn on_screen(color: Rgb, uv: Vec2) -> Rgb {
+  vignette = 1.05 - (uv - vec2(0.5, 0.5)).length_squared() * 0.7
+  (color * vignette).map(film_curve)
 }
 
 fn highlights(color: Rgb) -> Rgb { color * smoothstep(0.5, 2, color.r + color.g + color.b) }
