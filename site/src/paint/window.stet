@@ -20,7 +20,7 @@ const palettes: [(Rgb, Rgb); 6] = [
   (rgb(0.005, 0.5, 0.62), rgb(0.9, 1.3, 0.6)),
   (rgb(1.5, 0.5, 0.01), rgb(1.1, 0.03, 0.02)),
   (rgb(0.08, 1.0, 0.3), rgb(1.2, 0.04, 0.14)),
-  (rgb(1.1, 0.95, 0.02), rgb(0.005, 0.45, 0.55)),
+  (rgb(1.1, 0.95, 0.02), rgb(0.01, 0.95, 1.15)),
   (rgb(0.01, 0.25, 0.85), rgb(0.1, 1.2, 0.6)),
 ]
 
