@@ -7,6 +7,7 @@ import ./ants/body { Body }
 import ./ants/worker { Job, Worker }
 import ./canopy/canopy { Canopy, Place }
 import ./canopy/leaf { Leaf, spot_of }
+import ./canopy/outline { half_width }
 import ./canopy/stalk { Stalk }
 import ./canopy/twig { Twig }
 import ./rules/gap { GapId, LeafId }
@@ -27,6 +28,17 @@ pub const leaf_size = vec2(12, 5)
 pub fn right_leaf() -> Leaf { Leaf(vec2(leaf_size.x, 0), 0, leaf_size) }
 
 pub fn left_leaf(apart: F32) -> Leaf { Leaf(vec2(-leaf_size.x - apart, 0), pi, leaf_size) }
+
+// A leaf whose tip points straight at another's upper side, from so far away. `x` says where, from
+// -1 at that leaf's base to 1 at its tip.
+pub fn leaf_pointing_at(other: Leaf, x: F32, apart: F32) -> Leaf {
+  [before, at, after] = [x - 0.001, x, x + 0.001].map(along => {
+    other.center + (vec2(along, -half_width(along)) * other.size).rotate(other.facing)
+  }) else panic("there are three")
+
+  inward = (after - before).normalize_or_zero().rotate(vec2(0, 1))
+  Leaf(at - inward * (leaf_size.x + apart), inward.y.atan2(inward.x), leaf_size)
+}
 
 // The leaves go back to their `pins` before each step. Each worker's id is its index.
 pub data Diorama { pins: List<Leaf>, town: Town, workers: List<Worker> = [] }

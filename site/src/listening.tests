@@ -3,7 +3,7 @@ import shading { Vec2, direction, vec2 }
 import ./canopy/canopy { Place }
 import ./canopy/leaf { Leaf }
 import ./canopy/outline { step_from }
-import ./diorama { Diorama, leaf_size, left_leaf, right_leaf }
+import ./diorama { Diorama, leaf_pointing_at, leaf_size, left_leaf, right_leaf }
 import ./rules/gap { GapId }
 import ./rules/ledger { AntId }
 import ./town/seam { Seam, Stitch }
@@ -149,4 +149,35 @@ test "a team isn't heard across a chain that's still climbing out, or that no lo
   is_flung = each(false, true)
   if is_flung { scene.pins[b] = left_leaf(17.5) }
   expect (listen(edit scene, ant) is none) == is_flung
+}
+
+const b_to_c = 1
+const beside_tip = 2
+
+// A's tip points at B's side, and the ant is 6 units back from it. A team of 10 on B hauls at C.
+fn team_past_tip(x: F32, apart: F32) -> (Diorama, AntId) {
+  tip = leaf_pointing_at(right_leaf(), x, apart)
+  leaves = [tip, right_leaf(), left_leaf(3), leaf_pointing_at(tip, 0.55, 2)]
+  var scene = Diorama(leaves, [(a, b), (b, c), (a, d)])
+  scene.add_team(b_to_c, b, 10)
+  ant = add_busy_ant(edit scene, tip.midrib(0.5))
+  (scene, ant)
+}
+
+test "a team is heard past a tip that's 0.3 units from a side, and not one that's 0.6" {
+  apart = each(F32(0.3), 0.6)
+  var (scene, ant) = team_past_tip(F32(each(-18..=4)) / 20, apart)
+  expect (listen(edit scene, ant) == b_to_c) == (apart < 0.5)
+}
+
+test "a strong team beyond an overlap beats a weak one on the ant's own leaf, and is reached" {
+  var (scene, ant) = team_past_tip(each(F32(-0.62), -0.65, -0.68), each(F32(-0.2), -0.7))
+  scene.add_team(beside_tip, a, 4)
+  scene.play(1)
+  (canopy, tip) = (scene.town.canopy, scene.pins[a].midrib(1))
+  expect 11 < 6 + (canopy.locate(scene.edge(b_to_c, b)) - tip).length() < 13
+  expect 2.5 < (canopy.locate(scene.edge(beside_tip, a)) - scene.at(ant)).length() < 3.5
+
+  expect listen(edit scene, ant) == b_to_c
+  expect_to_take_hold(edit scene, ant, b_to_c, 3)
 }

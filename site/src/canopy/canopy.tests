@@ -47,3 +47,8 @@ test "a bent twig carries its leaves along, and they come back with it" {
   run_for(edit canopy, 5)
   expect (canopy.leaves[20].center - resting).length() < 1
 }
+
+test "leaves are neighbors unless they grew more than 30 units apart" {
+  leaves = [F32(0), 30, 60.01].map(x => Leaf(vec2(x, 0), 0, vec2(10, 5)))
+  expect find_neighbors(leaves) == [(0, 1)]
+}

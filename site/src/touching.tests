@@ -1,0 +1,131 @@
+// When a contact is a way across, and where ants cross by it.
+import shading { Vec2, direction, vec2 }
+import ./canopy/canopy { Place }
+import ./canopy/leaf { Leaf, spot_of }
+import ./diorama { Diorama, leaf_pointing_at, right_leaf }
+import ./edges { meetings }
+import ./rules/gap { LeafId }
+import ./rules/ledger { AntId }
+import ./town/sewing
+
+const a = 0
+const b = 1
+
+// A forager with a load for the middle of the other leaf.
+fn add_forager(edit scene: Diorama, start: Place) -> AntId {
+  scene.hatch(start, :carrying(Place { leaf: 1 - start.leaf, spot: Vec2.zero() }))
+}
+
+fn middle_of(leaf: LeafId) -> Place { Place { leaf, spot: Vec2.zero() } }
+
+// Where a forager steps off its leaf, or none if it's held up.
+fn step_off(edit scene: Diorama, forager: AntId) -> Vec2? {
+  from = scene.leaf_of(forager)
+  while scene.workers[forager].job is :carrying(_) {
+    scene.play(1)
+    if scene.leaf_of(forager) != from { return scene.at(forager) }
+  }
+
+  none
+}
+
+fn tip_at_side(x: F32, apart: F32) -> Diorama {
+  Diorama([leaf_pointing_at(right_leaf(), x, apart), right_leaf()], [(a, b)])
+}
+
+test "a forager crosses where a tip comes within 0.3 units of a side, wherever along it that is" {
+  var scene = tip_at_side(F32(each(-19..=19)) / 20, 0.3)
+  forager = add_forager(edit scene, middle_of(each(LeafId(a), b)))
+  at = step_off(edit scene, forager) else panic("it was held up")
+  expect (at - scene.pins[a].midrib(1)).length() < 0.75
+}
+
+test "nobody crosses where a tip is 0.6 units from a side" {
+  var scene = tip_at_side(F32(each(-19..=19)) / 20, 0.6)
+  forager = add_forager(edit scene, middle_of(each(LeafId(a), b)))
+  expect step_off(edit scene, forager) is none
+}
+
+// A leaf's curve stands out farthest from its pegs just beside its base.
+test "the half unit is measured to the edge that's drawn, and not to the pegs" {
+  apart = each(F32(0.48), 0.52)
+  var scene = tip_at_side(each(F32(-0.98), -0.4), apart)
+  forager = add_forager(edit scene, middle_of(a))
+  expect (step_off(edit scene, forager) is not none) == (apart < 0.5)
+}
+
+// A small leaf lies alongside A, 5 units away, and a team on A has taken hold between them.
+fn side_by_side(ants: Int) -> Diorama {
+  var scene = Diorama([right_leaf(), Leaf(vec2(11, -13.4), 0, vec2(8.5, 3.3))], [(a, b)])
+  scene.play(5)
+  scene.add_team(0, a, ants)
+  scene.play(60)
+  scene
+}
+
+// B as it would be if it swung about the gate until its tip was so far from A.
+fn swung(scene: Diorama, apart: F32) -> Leaf {
+  pivot = scene.pins[b].rim[scene.town.sites[0].gate.second]
+  var leaf = copy scene.pins[b]
+  while meetings(scene.pins[a], leaf, apart).is_empty() {
+    center = pivot + (leaf.center - pivot).rotate(direction(0.005))
+    leaf = Leaf(center, leaf.angle + 0.005, leaf.size)
+  }
+
+  leaf
+}
+
+// Swings B until it touches A, and gives the place where it does.
+fn bend_into_contact(edit scene: Diorama) -> Vec2 {
+  scene.pins[b] = swung(scene, 0.3)
+  scene.play(30)
+  (contact, _) = meetings(scene.pins[a], scene.pins[b], 0.3)[0]
+  expect 7 < (contact - scene.town.canopy.locate(scene.edge(0, a))).length() < 9
+  expect 4.5 < scene.town.sites[0].width(scene.town.canopy) < 5.5
+  contact
+}
+
+test "a forager crosses where two leaves touch, and not where a team's chain doesn't reach" {
+  var scene = side_by_side(1)
+  contact = bend_into_contact(edit scene)
+  forager = add_forager(edit scene, scene.edge(0, each(LeafId(a), b)))
+  at = step_off(edit scene, forager) else panic("it was held up")
+  expect (at - contact).length() < 1
+}
+
+test "a contact somewhere else lets a team neither heave nor sew" {
+  var scene = side_by_side(1)
+  _ = bend_into_contact(edit scene)
+  expect scene.town.sites[0].team?.effort == 0
+
+  scene.town.ledger.store_sip()
+  scene.town.ledger.feed(0)
+  for index in 0..scene.town.sites[0].seam.stitches.size {
+    expect not sewing.sew(edit scene.town, 0, 0, index)
+  }
+}
+
+test "once the edges part nobody steps off, and an ant that already has still gets over" {
+  var scene = side_by_side(1)
+  parted = swung(scene, 2)
+  contact = bend_into_contact(edit scene)
+  first = add_forager(edit scene, middle_of(a))
+  expect step_off(edit scene, first) is not none
+
+  // The second is at the very edge as the leaves part.
+  edge = spot_of(scene.pins[a].nearest_peg(contact))
+  second = add_forager(edit scene, Place { leaf: a, spot: edge })
+  scene.pins[b] = parted
+  expect step_off(edit scene, second) is none
+  expect scene.leaf_of(first) == b and parted.spot_at(scene.at(first)) is not none
+}
+
+test "where there's both a chain and a contact, a forager takes whichever is on its way" {
+  var scene = side_by_side(3)
+  contact = bend_into_contact(edit scene)
+  (chain, tip) = (scene.edge(0, a), Place { leaf: a, spot: spot_of(0) })
+  (start, crosses_at) = each((chain, scene.town.canopy.locate(chain)), (tip, contact))
+  forager = add_forager(edit scene, start)
+  at = step_off(edit scene, forager) else panic("it was held up")
+  expect (at - crosses_at).length() < 1
+}
