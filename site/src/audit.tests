@@ -5,6 +5,7 @@ import shading { Vec2, direction }
 import ./ants/body { Body, anchor_of }
 import ./ants/worker { Worker }
 import ./canopy/leaf { Leaf }
+import ./edges { meetings }
 import ./paint/shapes { distance_to_segment }
 import ./rules/gap { GapId, LeafId }
 import ./rules/ledger { AntId }
@@ -66,15 +67,6 @@ fn is_bridged(from: Leaf, to: Leaf, bodies: [Body], air: F32) -> Bool {
   false
 }
 
-fn least_distance(town: Town, a: LeafId, b: LeafId) -> F32 {
-  var least = F32.infinity()
-  for here in town.canopy.leaves[a].rim {
-    for there in town.canopy.leaves[b].rim { least = min(least, (here - there).length()) }
-  }
-
-  least
-}
-
 fn body_of(world: World, ant: AntId) -> Body {
   bodies = world.workers.map(worker => worker.body) + world.nurses.map(nurse => nurse.body)
   bodies.first_where(body => body.id == ant) else panic("every ant has a body")
@@ -84,6 +76,7 @@ fn body_of(world: World, ant: AntId) -> Body {
 data Seen {
   crossings: Int = 0,
   by_chain: Int = 0,
+  by_bare_contact: Int = 0,
   stitches: Int = 0,
   choices: Int = 0,
   next_door: Int = 0,
@@ -97,22 +90,48 @@ fn check_crossings(before: Before, world: World, edit seen: Seen) {
     gap = town.canopy.neighbors.find((min(from, to), max(from, to))) else panic("it flew")
     site = town.sites[gap]
     seen.crossings += 1
-    if site.seam.is_begun() or least_distance(town, from, to) <= 0.5 { continue }
+
+    // It has to step off and come down by a stitch, at a contact or along a chain.
+    (here, there, body) = (town.canopy.leaves[from], town.canopy.leaves[to], body_of(world, ant))
+    landing = there.place(anchor_of(body))
+    stitches = site.seam.stitches.map(stitch => site.shores.middle(town.canopy, stitch.pair))
+    is_by_silk = [body.at, landing].all(at => stitches.any(stitch => is_at(at, stitch)))
+    if site.seam.is_begun() and is_by_silk { continue }
+
+    contacts = meetings(here, there, 0.5 + slack(:maybe))
+    if contacts.any(((off, on)) => is_at(body.at, off) and is_at(landing, on)) {
+      if site.team is none and not site.seam.is_begun() { seen.by_bare_contact += 1 }
+      continue
+    }
 
     // Taking a body as points can add a hundredth to the air.
-    (here, there, chain) =
-      (town.canopy.leaves[from], town.canopy.leaves[to], haulers_at(world, gap))
+    chain = haulers_at(world, gap)
     expect is_bridged(here, there, chain, 1.01)
 
     // The ant's path has to follow that chain, and not cross the air somewhere else.
-    body = body_of(world, ant)
     for k in 0..=10 {
-      at = body.at.mix(there.place(anchor_of(body)), F32(k) / 10)
+      at = body.at.mix(landing, F32(k) / 10)
       is_on_leaf = here.spot_at(at) is not none or there.spot_at(at) is not none
       expect is_on_leaf or chain.any(link => come_within(2, [at], points_of(link)))
     }
 
     seen.by_chain += 1
+  }
+}
+
+// An ant's middle may be a stride from where it steps, and keeps a little inside the drawn edge.
+fn is_at(ant: Vec2, place: Vec2) -> Bool { (ant - place).length() <= 0.5 }
+
+// Leaves that touch are a way across, even if no ant happens to want one.
+fn check_contacts(world: World) {
+  leaves = world.town.canopy.leaves
+  for gap in world.town.ledger.gaps {
+    (a, b) = (leaves[gap.leaves.0], leaves[gap.leaves.1])
+    match gap.way() {
+      some(:seam) => continue
+      some(:contact) => expect not meetings(a, b, 0.5 + slack(:maybe)).is_empty()
+      some(:chain) | none => expect meetings(a, b, 0.5 + slack(:surely)).is_empty()
+    }
   }
 }
 
@@ -138,7 +157,14 @@ fn crew_of(before: Before, world: World, gap: GapId, doubt: Doubt) -> List<Body>
   crew
 }
 
-// The pairs of points at which an ant could step from one leaf to another.
+// The pairs of points at which an ant could step from one leaf to another, because they touch.
+fn contacts_between(world: World, from: LeafId, to: LeafId, doubt: Doubt) -> List<(Vec2, Vec2)> {
+  canopy = world.town.canopy
+  if not canopy.neighbors.has((min(from, to), max(from, to))) { return [] }
+  meetings(canopy.leaves[from], canopy.leaves[to], 0.5 + slack(doubt))
+}
+
+// The pairs at which it could because of what the ants have built, or are building.
 fn ways_between(
   before: Before,
   world: World,
@@ -169,6 +195,15 @@ fn ways_between(
   ends.map(((first, second)) => if from < to { (first, second) } else { (second, first) })
 }
 
+fn shortest(start: Vec2, ways: [(Vec2, Vec2)], end: Vec2) -> F32 {
+  var walk = F32.infinity()
+  for (off, on) in ways {
+    walk = min(walk, [off - start, on - off, end - on].sum(leg => leg.length()))
+  }
+
+  walk
+}
+
 // A team that an ant could join, and the walk to it.
 data Offer { gap: GapId, strength: Int, walk: F32 }
 
@@ -197,12 +232,14 @@ fn offers(before: Before, world: World, index: Size, doubt: Doubt) -> List<Offer
       ways_between(before, world, from, home, doubt)
     }
 
-    var walk = F32.infinity()
-    for (off, on) in ways {
-      legs = [start - body.at, off - start, on - off, grip - on]
-      walk = min(walk, legs.sum(leg => leg.length()))
+    var walk = shortest(start, ways, grip)
+    if from != home and (grip - start).length() < 25 {
+      // Edges are only tried at points, so a stretch of contact may seem to end a little short.
+      leeway: F32 = if doubt == :surely { 0.6 } else { -0.6 }
+      walk = min(walk, shortest(start, contacts_between(world, from, home, doubt), grip) + leeway)
     }
 
+    walk += (start - body.at).length()
     if walk <= 24 + slack(doubt) {
       found.push(Offer { gap, strength: crew_of(before, world, gap, doubt).size, walk })
     }
@@ -249,9 +286,10 @@ fn check_recruits(before: Before, world: World) {
     :joining(gap) = was.job else continue
     home = world.town.sites[gap].team?.home else continue
     (from, to) = (before.leaves[was.body.id], world.town.ledger.ants[was.body.id].leaf)
-    if from != home and ways_between(before, world, from, home, :surely).is_empty() { continue }
-    expect world.workers[index].job == was.job or world.workers[index].job == :hauling(gap)
-    expect to == from or to == home
+    job = world.workers[index].job
+    if (job == was.job or job == :hauling(gap)) and (to == from or to == home) { continue }
+    expect from != home and ways_between(before, world, from, home, :surely).is_empty()
+    expect contacts_between(world, from, home, :surely).is_empty()
   }
 }
 
@@ -295,6 +333,7 @@ fn audit_step(edit world: World, edit seen: Seen) {
   before = remember(world)
   world.step()
   check_crossings(before, world, edit seen)
+  if world.town.ticks % 30 == 0 { check_contacts(world) }
   check_choices(before, world, edit seen)
   check_recruits(before, world)
   check_stitches(before, world, edit seen)
@@ -312,7 +351,7 @@ test "whatever the viewer does, ants join the right teams, cross where they may 
 
   silk = world.town.ledger.silk
   expect seen.crossings > 1000 and seen.by_chain > 100 and seen.stitches > 100 and silk.lost > 10
-  expect seen.choices > 500 and seen.next_door > 100
+  expect seen.choices > 500 and seen.next_door > 100 and seen.by_bare_contact > 100
   expect seen.stitches == silk.sewn + silk.lost
 }
 
@@ -322,7 +361,7 @@ test "the rules hold in calm weather too" {
   var world = World(seed, aspect), seen = Seen {}
   for _ in 0..ticks_in(270) { audit_step(edit world, edit seen) }
   expect seen.crossings > 1000 and seen.by_chain > 100 and seen.stitches > 100
-  expect seen.choices > 500 and seen.next_door > 100
+  expect seen.choices > 500 and seen.next_door > 100 and seen.by_bare_contact > 100
 }
 
 test "left alone, a canopy of any shape becomes one town" {
