@@ -3,7 +3,7 @@
 import math { tau }
 import shading { Vec2, direction, vec2 }
 import ../units { tick }
-import ./outline { Peg, peg_count }
+import ./outline { Peg, dot_count, peg_count }
 
 // In each step, a stretched peg springs back by `recoil`, and draws its neighbors along by `drape`.
 const recoil: F32 = 0.05
@@ -89,6 +89,13 @@ fn Leaf.relax_edge(edit self) {
 // ## Places on it
 
 pub fn spot_of(peg: Peg) -> Spot { direction(F32(peg) * tau / F32(peg_count)) }
+
+pub fn spot_of_dot(dot: F32) -> Spot { direction(dot * tau / F32(dot_count)) }
+
+// Where a dot of the drawn edge is in the canopy.
+pub fn Leaf.dot(self, dot: Int) -> Vec2 {
+  @center.mix(outline.under_dot(@rim, dot), outline.swell[dot % dot_count])
+}
 
 // Where a spot is in the canopy.
 pub fn Leaf.place(self, spot: Spot) -> Vec2 { within(@rim, @center, spot) }

@@ -10,6 +10,12 @@ pub type Peg = Int where 0 <= it < peg_count
 
 pub const pegs: List<Vec2> = List.filled_by(peg_count, k => place_peg(k))
 
+// The edge that's drawn is a curve, which swells out between the pegs. Dots trace it, counting from
+// peg 0. Each is `swell` times as far from the center as the straight line between its pegs is.
+pub const dots_per_peg = 4
+pub const dot_count = peg_count * dots_per_peg
+pub const swell: List<F32> = List.filled_by(dot_count, dot => find_swell(dot))
+
 // Discs along the midrib that nearly fill the leaf, as (x, radius). They keep leaves apart.
 pub const discs: [(F32, F32); 5] = [
   (-0.62, 0.6), (-0.3, 0.92), (0.05, 0.93), (0.42, 0.63), (0.74, 0.27),
@@ -29,4 +35,21 @@ fn place_peg(k: Int) -> Vec2 {
   turn = F32(k) / F32(peg_count)
   x = ((turn * 4 - 2).abs() - 1) * 0.6 + cos(turn * tau) * 0.4
   vec2(x, if turn < 0.5 { half_width(x) } else { -half_width(x) })
+}
+
+// The point on the straight line between two pegs that a dot stands out from.
+pub fn under_dot(rim: [Vec2], dot: Int) -> Vec2 {
+  peg = step_from(0, dot / dots_per_peg)
+  rim[peg].mix(rim[step_from(peg, 1)], F32(dot % dots_per_peg) / F32(dots_per_peg))
+}
+
+fn find_swell(dot: Int) -> F32 {
+  var inside: F32 = 0.9, outside: F32 = 1.1
+  for _ in 0..20 {
+    middle = (inside + outside) / 2
+    at = under_dot(pegs, dot) * middle
+    if at.y.abs() < half_width(at.x) { inside = middle } else { outside = middle }
+  }
+
+  inside
 }

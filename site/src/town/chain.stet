@@ -40,9 +40,13 @@ pub fn best_chain(bodies: [Span], to_start: fn(Span) -> F32, to_end: fn(Span) ->
 
 pub fn Span.middle(self) -> Vec2 { @from.mix(@to, 0.5) }
 
+// How far along it comes nearest to a point, from 0 to 1.
+pub fn Span.nearest_to(self, point: Vec2) -> F32 {
+  saturate((point - @from).dot(@to - @from) / max((@to - @from).length_squared(), 1e-6))
+}
+
 pub fn Span.air_to(self, point: Vec2) -> F32 {
-  along = saturate((point - @from).dot(@to - @from) / max((@to - @from).length_squared(), 1e-6))
-  (point - @from.mix(@to, along)).length()
+  (point - @from.mix(@to, @nearest_to(point))).length()
 }
 
 pub fn Span.air_to_leaf(self, leaf: Leaf) -> F32 {
