@@ -46,6 +46,11 @@ fn color_of(tab: BrowserTab, stage: Stage, at: Vec2) -> TestColor {
   tab.color_at(css("canvas"), F64(pixel.x), F64(pixel.y))
 }
 
+fn is_in_view(stage: Stage, at: Vec2) -> Bool {
+  pixel = stage.camera.pixel_of(at)
+  0 <= pixel.x < window.x and 0 <= pixel.y < window.y
+}
+
 fn point_at(tab: BrowserTab, stage: Stage, at: Vec2) {
   pixel = stage.camera.pixel_of(at)
   tab.point_at(css("canvas"), F64(pixel.x), F64(pixel.y))
@@ -105,10 +110,9 @@ test "leaves and wood hang against the sky" {
   (tab, stage) = open_paused()
   develop(tab)
   canopy = stage.world.town.canopy
-  for rank in 9..12 {
-    expect is_green(
-      color_of(tab, stage, canopy.leaves[leaf_out(stage, rank)].place(vec2(0.1, 0.5)))
-    )
+  blades = List.filled_by(9, k => canopy.leaves[leaf_out(stage, 9 + k)].place(vec2(0.1, 0.5)))
+  for at in blades.filter(at => is_in_view(stage, at))[..3] {
+    expect is_green(color_of(tab, stage, at))
   }
 
   bare = List

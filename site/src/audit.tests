@@ -344,7 +344,7 @@ test "whatever the viewer does, ants join the right teams, cross where they may 
   set_time_limit(120s)
   (seed, aspect) = each((1, F32(1.6)), (2, F32(0.5)), (3, F32(2.2)))
   var world = World(seed, aspect), rng = random.new(seed), seen = Seen {}
-  for step in 0..ticks_in(200) {
+  for step in 0..ticks_in(240) {
     if step % ticks_in(5) == 0 { meddle(edit world, edit rng) }
     audit_step(edit world, edit seen)
   }

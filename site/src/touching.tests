@@ -87,10 +87,12 @@ fn bend_into_contact(edit scene: Diorama) -> Vec2 {
 
 test "a forager crosses where two leaves touch, and not where a team's chain doesn't reach" {
   var scene = side_by_side(1)
-  contact = bend_into_contact(edit scene)
-  forager = add_forager(edit scene, scene.edge(0, each(LeafId(a), b)))
+  _ = bend_into_contact(edit scene)
+  from = each(LeafId(a), b)
+  forager = add_forager(edit scene, scene.edge(0, from))
   at = step_off(edit scene, forager) else panic("it was held up")
-  expect (at - contact).length() < 1
+  touching = meetings(scene.pins[from], scene.pins[1 - from], 0.5)
+  expect touching.any(((off, _)) => (at - off).length() < 0.3)
 }
 
 test "a contact somewhere else lets a team neither heave nor sew" {

@@ -1,18 +1,24 @@
 // An ant's body, and how it walks. The ledger says which leaf it's on.
 import shading { Vec2, direction, random, sin }
 import ../canopy/canopy { Place }
-import ../canopy/leaf { Leaf, Spot, on_outline, spot_of }
+import ../canopy/leaf { Leaf, Spot, on_outline }
 import ../rules/gap { GapId, LeafId }
 import ../rules/ledger { AntId }
+import ../town/contact { Trip }
+import ../town/passage
 import ../town/team { Station }
 import ../town/town { Town }
-import ../units { tick }
+import ../units { hundredths, tick }
 
 const walking_speed: F32 = 8.5
 const turning_rate: F32 = 11
 
 // An ant doesn't turn around for a move that's shorter than this.
 const shuffle: F32 = 0.6
+
+// Finding the best crossing is slow. So an ant looks for it once in so many steps on its way there,
+// and again as it arrives.
+const ticks_between_looks = 15
 
 // An ant stands `reach` away from its spot. That's zero unless it's out over a gap, in a chain or
 // on its way across. `stride` is how far its legs have carried it, and `haste` fades from 1 after a
@@ -25,7 +31,11 @@ pub type Body {
   spot: Spot,
   reach: Vec2 = Vec2.zero(),
   haste: F32 = 0,
+  aim: Aim? = none,
 }
+
+// The spot where an ant means to step off across a gap.
+data Aim { gap: GapId, spot: Spot }
 
 pub type Journey = under_way | arrived | no_route | held_up(GapId)
 
@@ -70,20 +80,27 @@ fn Body.travel_by(edit self, edit town: Town, goal: Place, first_gap: GapId?) ->
   }
 
   gap = first_gap else return :no_route
-  edge = town.sites[gap].shores.peg_on(leaf, town.sites[gap].crossing_near(town.canopy, @at))
-  if not @walk_to(town, spot_of(edge)) { return :under_way }
-  if not town.ledger.cross(@id, gap) { return :held_up(gap) }
+  is_looking = (town.ticks + @id) % ticks_between_looks == 0
+  if not is_looking and @aim is some(aim) and aim.gap == gap and not @walk_to(town, aim.spot) {
+    return :under_way
+  }
+
+  crossing = passage.choose(town, gap, leaf, Trip { start: @at, end: town.canopy.locate(goal) })
+  @aim = Aim { gap, spot: crossing.off.spot }
+  if not @walk_to(town, crossing.off.spot) { return :under_way }
+
+  // A walk ends a little short, which could be beside a contact and not at it.
+  @anchor(town, crossing.off.spot)
+  if not @climb_to(Vec2.zero()) { return :under_way }
+  if not town.ledger.cross(@id, gap, hundredths(crossing.width())) { return :held_up(gap) }
 
   town.sites[gap].traffic += 1
-  @set_out_across(town, gap, town.canopy.locate(goal))
-  :under_way
-}
+  @aim = none
+  @anchor(town, crossing.on.spot)
 
-// On a road, an ant breaks into a run, and keeps to the silk for as long as that's going its way.
-fn Body.set_out_across(edit self, town: Town, gap: GapId, toward: Vec2) {
-  site = town.sites[gap]
-  @anchor(town, spot_of(site.shores.peg_on(@leaf(town), site.crossing_near(town.canopy, toward))))
-  if site.seam.is_finished() { @haste = 1 }
+  // On a road, an ant breaks into a run.
+  if town.sites[gap].seam.is_finished() { @haste = 1 }
+  :under_way
 }
 
 pub fn Body.leave_scent(self, edit town: Town) {

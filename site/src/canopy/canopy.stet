@@ -12,7 +12,7 @@ import ./twig { Twig }
 // A quarter of the canopy's area, which is the same whatever its shape.
 const quarter_area: F32 = 3900
 
-// Leaves whose centers start farther apart than this never meet.
+// Leaves whose centers start farther apart than this hang at different depths, and never meet.
 const neighborhood: F32 = 30
 const crowding_stiffness: F32 = 50
 const gust_seconds: F32 = 7
@@ -44,7 +44,7 @@ fn find_neighbors(leaves: [Leaf]) -> List<(LeafId, LeafId)> {
   var pairs = List<(LeafId, LeafId)>()
   for b in 0..leaves.size {
     for a in 0..b {
-      if (leaves[a].center - leaves[b].center).length() < neighborhood { pairs.push((a, b)) }
+      if (leaves[a].center - leaves[b].center).length() <= neighborhood { pairs.push((a, b)) }
     }
   }
 

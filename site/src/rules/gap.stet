@@ -14,25 +14,41 @@ pub type LeafId = Size
 pub type GapId = Size
 pub type Way = contact | chain | seam
 
+// `width` is taken at the gate, where ants work. The edges may touch somewhere else, and then it's
+// `narrowest` that says so.
 // `haulers` counts the ants that have taken hold here, and `stitches` the silk that binds it.
 // `air` is the longest stretch that the haulers' bodies leave open, if they've been measured.
 pub data Gap {
   leaves: (LeafId, LeafId),
   width: Size,
+  narrowest: Size,
   haulers: Size = 0,
   air: Size? = none,
   stitches: Size = 0,
 }
 
-// The best way over, or none if an ant would have to walk on air.
+// The best way over, anywhere along the gap.
 pub fn Gap.way(self) -> Way? {
   claim (result == :seam) == (@stitches > 0)
-  claim if result == :contact { @width <= touching_width }
+  claim if result == :contact { @narrowest <= touching_width }
   claim if result == :chain { is_whole(@air) }
+  claim (result is none) == (@stitches == 0 and @narrowest > touching_width and not is_whole(@air))
+
+  @way_at(@narrowest)
+}
+
+// The best way over where the ants work. A contact somewhere else is no help to a team.
+pub fn Gap.way_at_gate(self) -> Way? {
   claim (result is none) == (@stitches == 0 and @width > touching_width and not is_whole(@air))
 
+  @way_at(@width)
+}
+
+// The best way over at a place where the edges are `apart` by so much, or none if an ant would have
+// to walk on air.
+pub fn Gap.way_at(self, apart: Size) -> Way? {
   if @stitches > 0 { return :seam }
-  if @width <= touching_width { return :contact }
+  if apart <= touching_width { return :contact }
   if @air is some(air) and air <= most_air { return :chain }
   none
 }

@@ -30,11 +30,11 @@ pub fn Ledger.new(larva_count: Size) -> Ledger {
 }
 
 pub fn Ledger.add_gap(edit self, leaves: (LeafId, LeafId), width: Size) {
-  claim @gaps == old @gaps + [Gap { leaves, width }]
+  claim @gaps == old @gaps + [Gap { leaves, width, narrowest: width }]
   claim @ants == old @ants
   claim @silk == old @silk
 
-  @gaps.push(Gap { leaves, width })
+  @gaps.push(Gap { leaves, width, narrowest: width })
 }
 
 pub fn Ledger.hatch(edit self, leaf: LeafId) -> AntId {
@@ -46,14 +46,15 @@ pub fn Ledger.hatch(edit self, leaf: LeafId) -> AntId {
   @ants.size - 1
 }
 
-// The leaves move, so the canopy reports each gap's width at every step.
-pub fn Ledger.measure(edit self, gap: GapId, width: Size) {
+// The leaves move, so the canopy reports each gap's widths at every step.
+pub fn Ledger.measure(edit self, gap: GapId, width: Size, narrowest: Size) {
   require gap < @gaps.size
-  claim @gaps[gap] == Gap { ..old @gaps[gap], width }
+  claim @gaps[gap] == Gap { ..old @gaps[gap], width, narrowest }
   claim @ants == old @ants
   claim @silk == old @silk and same_stitches(old @gaps, @gaps)
 
   @gaps[gap].width = width
+  @gaps[gap].narrowest = narrowest
 }
 
 // The haulers move too, so their bodies are measured at every step.
@@ -81,13 +82,14 @@ spec fn leads(gap: Gap, from: LeafId, to: LeafId) -> Bool {
   (gap.leaves == (from, to) or gap.leaves == (to, from)) and gap.way() is not none
 }
 
-// Takes an ant over a gap, if there's a way. Nothing else moves an ant to another leaf.
-pub fn Ledger.cross(edit self, ant: AntId, gap: GapId) -> Bool {
+// Takes an ant over a gap, if there's a way. The edges are `apart` by this much where it stands,
+// and a contact anywhere else is no use to it. Nothing else moves an ant to another leaf.
+pub fn Ledger.cross(edit self, ant: AntId, gap: GapId, apart: Size) -> Bool {
   require ant < @ants.size and gap < @gaps.size
   spec before = old @ants[ant]
   spec over = old @gaps[gap]
   spec has_chain = is_whole(over.air) and (old @ants).any(other => other.hold == gap)
-  spec has_way = over.width <= touching_width or has_chain or over.stitches > 0
+  spec has_way = apart <= touching_width or has_chain or over.stitches > 0
   claim @silk == old @silk
 
   claim result == (has_way and over.borders(before.leaf) and before.hold is none)
@@ -96,7 +98,8 @@ pub fn Ledger.cross(edit self, ant: AntId, gap: GapId) -> Bool {
   claim every other in 0..@ants.size { other == ant or @ants[other] == (old @ants)[other] }
 
   Post { leaf, hold } = @ants[ant]
-  if hold is not none or not @gaps[gap].borders(leaf) or @gaps[gap].way() is none { return false }
+  if hold is not none or not @gaps[gap].borders(leaf) { return false }
+  if @gaps[gap].way_at(apart) is none { return false }
   @ants[ant].leaf = @gaps[gap].beyond(leaf)
   true
 }

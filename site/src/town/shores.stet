@@ -1,8 +1,10 @@
 // The two leaves that face each other over a gap.
 import shading { Vec2 }
 import ../canopy/canopy { Canopy }
+import ../canopy/leaf { spot_of }
 import ../canopy/outline { Peg, step_from }
 import ../rules/gap { LeafId }
+import ./contact { Crossing, Foothold }
 
 pub data Shores { first: LeafId, second: LeafId }
 
@@ -36,6 +38,26 @@ pub fn Shores.width(self, canopy: Canopy, pair: Pair) -> F32 {
 pub fn Shores.across_from(self, canopy: Canopy, leaf: LeafId, pair: Pair) -> Vec2 {
   (from, to) = @ends(canopy, pair)
   if leaf == @first { to - from } else { from - to }
+}
+
+pub fn Shores.other_than(self, leaf: LeafId) -> LeafId {
+  if leaf == @first { @second } else { @first }
+}
+
+// The crossing that leaves this leaf at one pair, and comes down on the other leaf at another.
+pub fn Shores.crossing(self, canopy: Canopy, leaf: LeafId, off: Pair, on: Pair) -> Crossing {
+  Crossing { off: @foothold(canopy, leaf, off), on: @foothold(canopy, @other_than(leaf), on) }
+}
+
+fn Shores.foothold(self, canopy: Canopy, leaf: LeafId, pair: Pair) -> Foothold {
+  peg = @peg_on(leaf, pair)
+  Foothold { spot: spot_of(peg), at: canopy.leaves[leaf].rim[peg] }
+}
+
+// The direction from this leaf to the other, square to their edges at a pair.
+pub fn Shores.normal_from(self, canopy: Canopy, leaf: LeafId, pair: Pair) -> Vec2 {
+  along = @middle(canopy, pair.shifted(1)) - @middle(canopy, pair.shifted(-1))
+  along.perpendicular().normalize_or_zero() * (if leaf == @first { -1 } else { 1 })
 }
 
 // Moves each of a pair's pegs toward the other, by `distance` or until they meet.

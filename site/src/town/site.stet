@@ -1,12 +1,14 @@
 // What's going on at one gap. The ledger has the same gap in whole numbers.
 import shading { Vec2 }
 import ../canopy/canopy { Canopy }
+import ../rules/gap { LeafId, touching_width }
 import ../units { hundredths }
+import ./contact { Crossing, Trip }
 import ./seam { Seam }
 import ./shores { Pair, Shores }
 import ./team { Team }
 
-// `gate` is where the gap is measured. Ants cross it there, unless the only way is a chain that
+// `gate` is where ants work on the gap. They cross by that work there, unless it's a chain that
 // meets the edges at another `landing`. No team starts work here before the step `rests_until`.
 // `traffic` counts the recent crossings.
 pub data Site {
@@ -25,7 +27,30 @@ pub fn Site.new(canopy: Canopy, shores: Shores) -> Site {
 
 pub fn Site.width(self, canopy: Canopy) -> F32 { @shores.width(canopy, @gate) }
 
-// The gate is at a stitch or a team's chain, or else wherever the gap is narrowest.
+// The width at a place where the leaves touch, or at the gate if there's none.
+pub fn Site.narrowest(self, canopy: Canopy) -> F32 {
+  width = @width(canopy)
+  if hundredths(width) <= touching_width { return width }
+  @best_contact(canopy, @shores.first, @between_middles(canopy), F32.infinity())?.width() else width
+}
+
+// The contact that makes a trip from this leaf shortest, if any makes it shorter than `to_beat`.
+pub fn Site.best_contact(
+  self,
+  canopy: Canopy,
+  from: LeafId,
+  trip: Trip,
+  to_beat: F32,
+) -> Crossing? {
+  across = @shores.normal_from(canopy, from, @gate)
+  contact.best(canopy.leaves[from], canopy.leaves[@shores.other_than(from)], across, trip, to_beat)
+}
+
+pub fn Site.between_middles(self, canopy: Canopy) -> Trip {
+  Trip { start: canopy.leaves[@shores.first].center, end: canopy.leaves[@shores.second].center }
+}
+
+// The gate is at a stitch or a team's chain, or else follows a narrow part of the gap.
 pub fn Site.move_gate(edit self, canopy: Canopy) {
   @gate = @seam.middle_stitch() else @team?.files[0] else @shores.narrower(canopy, @gate)
 }

@@ -59,14 +59,14 @@ pub fn Team.is_progressing(self) -> Bool { @stalled_for < hopeful_seconds }
 pub fn Team.take_heart(edit self) { @stalled_for = 0 }
 
 pub fn Team.has_given_up(self, gap: Gap) -> Bool {
-  is_closed = gap.way() is some(:contact | :seam)
+  is_closed = gap.way_at_gate() is some(:contact | :seam)
   @stalled_for > (if is_closed { holding_seconds } else { stubborn_seconds })
 }
 
 pub fn Team.haul(edit self, edit canopy: Canopy, shores: Shores, seam: Seam, gap: Gap, time: F32) {
   @depth = max(@depth, gap.ants_to_span())
   strength = F32(min(@crew.size, @grips())) * ant_strength
-  @effort = if gap.way() is none { 0 } else { min(@effort + heave_rate * tick, strength) }
+  @effort = if gap.way_at_gate() is none { 0 } else { min(@effort + heave_rate * tick, strength) }
 
   open = seam.open_pairs()
   heave = @effort * (1 + sin(time * 4.5 + F32(@home)) * 0.22) * tick

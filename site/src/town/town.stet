@@ -6,6 +6,7 @@ import ../rules/gap { GapId, LeafId, Way }
 import ../rules/ledger { Ledger }
 import ../units { hundredths, random_between, tick, ticks_in }
 import ./honeydew { Honeydew }
+import ./passage
 import ./rooms { Rooms }
 import ./routes { Link, Routes }
 import ./sewing { Glint, glint_seconds }
@@ -90,7 +91,7 @@ fn Town.move_leaves(edit self) {
   sewing.bind(edit self)
   for gap, edit site in @sites {
     site.move_gate(@canopy)
-    @ledger.measure(gap, hundredths(site.width(@canopy)))
+    @ledger.measure(gap, hundredths(site.width(@canopy)), hundredths(site.narrowest(@canopy)))
   }
 }
 
@@ -112,7 +113,7 @@ fn Town.drip(edit self) {
 }
 
 // What a crossing costs, as so much more walking.
-table toll(way: Way) -> F32 {
+pub table toll(way: Way) -> F32 {
   :seam    => 0
   :contact => 6
   :chain   => 10
@@ -123,7 +124,14 @@ fn Town.map_routes(edit self) {
   for id, gap in @ledger.gaps {
     link = Link { gap: id, leaves: gap.leaves, cost: @sites[id].walk(@canopy) }
     if gap.way() is some(way) {
-      open.push(Link { ..link, cost: link.cost + toll(way) })
+      trip = @sites[id].between_middles(@canopy)
+      walk = if way == :contact {
+        passage.shortest_walk(self, id, gap.leaves.0, trip)
+      } else {
+        link.cost
+      }
+
+      open.push(Link { ..link, cost: walk + toll(way) })
     } else if works.is_workable(self, id) {
       wished.push(Link { ..link, cost: link.cost + building_toll + @sites[id].width(@canopy) * 2 })
     }

@@ -3,9 +3,11 @@ import shading { Vec2 }
 import ../canopy/outline { Peg }
 import ../rules/gap { GapId, LeafId }
 import ../rules/ledger { AntId }
-import ../rules/recruiting { Call }
+import ../rules/recruiting { Call, earshot }
 import ../units { hundredths, ticks_in }
 import ./chain { Span, best_chain }
+import ./contact { Trip }
+import ./passage
 import ./seam { Seam }
 import ./shores { Pair }
 import ./team { Team }
@@ -32,6 +34,9 @@ pub fn calls(town: Town, leaf: LeafId, at: Vec2, lead: F32 = 0) -> List<Call> {
   for gap, site in town.sites {
     team = site.team else continue
     grip = town.canopy.leaves[team.home].rim[site.shores.peg_on(team.home, site.gate)]
+
+    // No walk is shorter than a straight line, and this saves searching the edges for one.
+    if hundredths((grip - at).length()) > earshot { continue }
     walk = walk_between(town, leaf, at, team.home, grip) else continue
     distance = hundredths(lead + walk)
     strength = town.ledger.gaps[gap].haulers
@@ -45,15 +50,7 @@ pub fn calls(town: Town, leaf: LeafId, at: Vec2, lead: F32 = 0) -> List<Call> {
 // and then, and may prefer to go round by other leaves.
 fn walk_between(town: Town, from: LeafId, start: Vec2, to: LeafId, end: Vec2) -> F32? {
   if from == to { return (end - start).length() }
-  site = town.sites[try town.ledger.way_between(from, to)]
-  var least = F32.infinity()
-  for pair in site.crossings() {
-    off = town.canopy.leaves[from].rim[site.shores.peg_on(from, pair)]
-    on = town.canopy.leaves[to].rim[site.shores.peg_on(to, pair)]
-    least = min(least, (off - start).length() + (on - off).length() + (end - on).length())
-  }
-
-  least
+  passage.shortest_walk(town, try town.ledger.way_between(from, to), from, Trip { start, end })
 }
 
 // Has an ant take hold at a gap, and founds a team there if there's none. Returns whether it could.
@@ -78,13 +75,13 @@ pub fn measure_chain(edit town: Town, gap: GapId, bodies: [Span]) {
   at_gate = best_chain(bodies, body => body.air_to(from), body => body.air_to(to)) else return
   town.ledger.measure_chain(gap, hundredths(at_gate.air))
   site.landing = none
-  if town.ledger.gaps[gap].way() is not none { return }
+  if town.ledger.gaps[gap].way_at_gate() is not none { return }
 
   (first, second) = (town.canopy.leaves[site.shores.first], town.canopy.leaves[site.shores.second])
   aside = best_chain(bodies, body => body.air_to_leaf(first), body => body.air_to_leaf(second))
     else return
   town.ledger.measure_chain(gap, hundredths(aside.air))
-  if town.ledger.gaps[gap].way() is none { return }
+  if town.ledger.gaps[gap].way_at_gate() is none { return }
   site.landing = Pair {
     first: first.nearest_peg(aside.first.middle()),
     second: second.nearest_peg(aside.last.middle()),
