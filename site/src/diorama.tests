@@ -14,6 +14,7 @@ import ./rules/gap { GapId, LeafId }
 import ./rules/ledger { AntId, Ledger }
 import ./town/rooms { Rooms }
 import ./town/routes { Routes }
+import ./town/seam { Seam, Stitch }
 import ./town/shores { Shores }
 import ./town/site { Site }
 import ./town/town { Town }
@@ -80,6 +81,16 @@ pub fn Diorama.add_team(edit self, gap: GapId, home: LeafId, count: Int) {
   for _ in 0..count {
     ant = @hatch(@edge(gap, home), :hauling(gap))
     expect works.take_hold(edit @town, ant, gap)
+  }
+}
+
+pub fn Diorama.finish_seam(edit self, gap: GapId) {
+  pairs = [-1, 0, 1].map(shift => @town.sites[gap].gate.shifted(shift))
+  @town.sites[gap].seam = Seam { stitches: pairs.map(pair => Stitch { pair, is_sewn: true }) }
+  for _ in pairs {
+    @town.ledger.store_sip()
+    @town.ledger.feed(0)
+    expect @town.ledger.stitch(0, gap, 0)
   }
 }
 

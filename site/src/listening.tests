@@ -6,7 +6,6 @@ import ./canopy/outline { step_from }
 import ./diorama { Diorama, leaf_pointing_at, leaf_size, left_leaf, right_leaf }
 import ./rules/gap { GapId }
 import ./rules/ledger { AntId }
-import ./town/seam { Seam, Stitch }
 import ./units { hundredths, ticks_in }
 
 // The free ant is on A. B is to its left, C is below them both, and D is above.
@@ -25,16 +24,6 @@ fn leaf_above(under: Leaf, near: Vec2) -> Leaf {
   Leaf(edge + direction(angle) * (leaf_size.x + 2), angle, leaf_size)
 }
 
-fn finish_seam(edit scene: Diorama, gap: GapId) {
-  pairs = [-1, 0, 1].map(shift => scene.town.sites[gap].gate.shifted(shift))
-  scene.town.sites[gap].seam = Seam { stitches: pairs.map(pair => Stitch { pair, is_sewn: true }) }
-  for _ in pairs {
-    scene.town.ledger.store_sip()
-    scene.town.ledger.feed(0)
-    expect scene.town.ledger.stitch(0, gap, 0)
-  }
-}
-
 const a_to_b = 0
 const a_to_d = 3
 
@@ -45,7 +34,7 @@ fn team_next_door(walk: F32) -> (Diorama, AntId) {
   below = Leaf(vec2(-1.15, 8.6), 0, leaf_size)
   leaves = [right_leaf(), left_leaf(2.3), below, leaf_above(right_leaf(), at)]
   var scene = Diorama(leaves, [(a, b), (a, c), (b, c), (a, d)])
-  for gap in [1, 2] { finish_seam(edit scene, gap) }
+  for gap in [1, 2] { scene.finish_seam(gap) }
   scene.add_team(a_to_b, b, 16)
   scene.play(ticks_in(1))
   expect scene.town.ledger.gaps[a_to_b].way() == :chain and scene.town.routes.first_gap(a, b) == 1

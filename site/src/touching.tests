@@ -6,7 +6,10 @@ import ./diorama { Diorama, leaf_pointing_at, right_leaf }
 import ./edges { meetings }
 import ./rules/gap { LeafId }
 import ./rules/ledger { AntId }
+import ./town/contact { Trip }
+import ./town/passage
 import ./town/sewing
+import ./town/shores { Pair }
 
 const a = 0
 const b = 1
@@ -130,4 +133,33 @@ test "where there's both a chain and a contact, a forager takes whichever is on 
   forager = add_forager(edit scene, start)
   at = step_off(edit scene, forager) else panic("it was held up")
   expect (at - crosses_at).length() < 1
+}
+
+// Two long leaves lie side by side and touch for over 10 units. They're sewn at one end of that.
+fn sewn_at_one_end() -> Diorama {
+  size = vec2(14, 1.5)
+  var scene = Diorama([Leaf(Vec2.zero(), 0, size), Leaf(vec2(0, -2.9), 0, size)], [(a, b)])
+  scene.town.sites[0].gate = Pair { first: 20, second: 12 }
+  scene.finish_seam(0)
+  scene.play(1)
+  scene
+}
+
+test "a forager keeps to a seam, unless a contact saves it more than six units" {
+  var scene = sewn_at_one_end()
+  (x, crosses_at) = each((F32(-4), F32(-6.3)), (F32(2), F32(2)))
+  [start, goal] = [LeafId(a), b].map(leaf => {
+    at = scene.pins[leaf].center + vec2(x, 0)
+    Place { leaf, spot: scene.pins[leaf].spot_at(at) else panic("it's on the leaf") }
+  }) else panic("there are two")
+
+  forager = scene.hatch(start, :carrying(goal))
+  at = step_off(edit scene, forager) else panic("it was held up")
+  expect (at.x - crosses_at).abs() < 0.6
+}
+
+test "a walk to a team is measured by a contact, even if the leaves are sewn somewhere else" {
+  scene = sewn_at_one_end()
+  trip = Trip { start: vec2(-3, 0), end: vec2(-3, -2.9) }
+  expect passage.shortest_walk(scene.town, 0, a, trip) < 3.1
 }
