@@ -1,6 +1,6 @@
 # Streets That Fold Together
 
-Weaver ants in a flat, backlit canopy. They chain across the gaps between leaves, haul the leaves together on their springy stalks, and sew them with silk from their larvae. Each finished seam is a street, which draws foragers away from the long way round. A ring of seams encloses a room, which becomes a rose window, and the leaves around it turn to glass. Left alone, the town takes about eight minutes to fill the canopy. (Of 24 canopies, 23 had every leaf joined in five and a half to nine and a half minutes, and one still hadn't after fifteen. Nine leaves in ten took about five.) It glows by night, and a gust at each dawn leaves some of it to mend.
+Weaver ants in a flat, backlit canopy. They chain across the gaps between leaves, haul the leaves together on their springy stalks, and sew them with silk from their larvae. Each finished seam is a street, which draws foragers away from the long way round. A ring of seams encloses a room, which becomes a rose window, and the leaves around it turn to glass. Left alone, the town takes about eight minutes to fill the canopy. (Of 48 canopies, 47 had every leaf joined in about six to ten and a half minutes, and one still hadn't after fifteen. Nine leaves in ten took about five.) It glows by night, and a gust at each dawn leaves some of it to mend.
 
 - **Tap a leaf** to dab honeydew. The ants build toward it, and it feeds the larvae.
 - **Drag a leaf or a twig** to bend the twig. A gentle bend closes gaps, and a hard one tears seams.
@@ -15,17 +15,20 @@ It needs a browser that has WebGPU.
 
 ## Its rules
 
-1. **A free ant joins the strongest nearby team that is making progress.** An ant is free while it rests, roams or scouts, and then listens for teams every 0.4 seconds. Strength is a count of ants, and a tie goes to the nearer team. Nearby is a walk of at most 24 units, or about a leaf's length, with at most one crossing, by a way that's open as the ant listens. Other routes to the team's leaf make no difference. The ant then goes straight to the team, and only goes round if that way closes. A team is making progress if in the last six seconds it has filled a place in its files, narrowed its gap or gained a stitch. An ant that there's no place for soon leaves on an errand.
-2. **Ants cross between leaves only at a contact, a chain or a seam.** They never use the twigs. Edges are in contact within half a unit. A chain is a way across only while its ants' bodies, where they're drawn, reach from edge to edge. Each body spans two units, and there may be no more than one unit of air in a stretch, at either end or between two ants. How many ants the team has makes no difference. Ants cross a chain where it meets the two leaves, and a team is neither heard nor able to heave across one that doesn't reach. The rule is applied as an ant steps off, so one that's on a chain when it breaks still gets across.
-3. **Each stitch uses one unit of a larva's silk, and needs the edges to be touching.** A sip of honeydew makes one unit. The colony starts with 90, and a stitch that snaps is lost.
+1. **A free ant joins the strongest nearby team that is making progress.** An ant is free while it rests, roams or scouts, and then listens for teams every 0.4 seconds. Strength is a count of ants, and a tie goes to the nearer team. Nearby is a walk of at most 24 units, or about a leaf's length, with at most one crossing, by a way that's open as the ant listens. It's measured through whichever contact, chain or stitch makes it shortest. Other routes to the team's leaf make no difference. The ant then goes straight to the team, and only goes round if that way closes. A team is making progress if in the last six seconds it has filled a place in its files, narrowed its gap or gained a stitch. An ant that there's no place for soon leaves on an errand.
+2. **Ants cross between leaves only at a contact, a chain or a seam.** They never use the twigs. The rule is applied as an ant steps off, so one that's on its way when the edges part or a chain breaks still gets across.
+   - Two leaves are in contact wherever their edges, as drawn, touch, overlap or come within half a unit, whether or not a team is working there. Ants cross where the edges meet. The one exception is two leaves that grew more than 30 units apart, center to center. If a hard bend sweeps one over the other, they hang at different depths and have no contact.
+   - Where there's a choice, an ant crosses at the place that's most on its way. But it keeps to a seam unless a contact saves it more than six units.
+   - A chain is a way across only while its ants' bodies, where they're drawn, reach from edge to edge. Each body spans two units, and there may be no more than one unit of air in a stretch, at either end or between two ants. How many ants the team has makes no difference. Ants cross a chain where it meets the two leaves, and a team is neither heard nor able to heave across one that doesn't reach. If the leaves touch somewhere else, the team is heard that way, but still can't heave.
+3. **Each stitch uses one unit of a larva's silk, and needs the edges to be touching** at the place where it's sewn. A sip of honeydew makes one unit. The colony starts with 90, and a stitch that snaps is lost.
 
 ### What's proved
 
 The claims are in site/src/rules. They're about a ledger of whole numbers, which says which leaf each ant is on, and which no other module can write.
 
-- An ant that asks to cross a gap does so exactly when it's beside that gap, isn't hauling, and the gap has a stitch, or its edges are reported as touching, or it has haulers whose bodies are reported as leaving no more than a unit of air in a stretch. None of the ledger's other methods moves an ant.
+- An ant that asks to cross a gap does so exactly when it's beside that gap, isn't hauling, and the gap has a stitch, or its edges are reported as touching where the ant stands, or it has haulers whose bodies are reported as leaving no more than a unit of air in a stretch. None of the ledger's other methods moves an ant.
 - When an ant lets go, the ledger forgets what it was told of that chain. A gap with no haulers never has one.
-- The ledger finds a way straight from one leaf to another exactly when a gap between those two has a contact, a chain or a stitch.
+- The ledger finds a way straight from one leaf to another exactly when a gap between those two has a stitch, or is reported to have a chain or a contact anywhere along it.
 - Each gap's count of haulers is the number of ants that have hold there. No ant is in two teams, or hauls at a gap that isn't beside its leaf.
 - A stitch is sewn exactly when its edges are reported as touching and its larva has silk, and it takes one unit from that larva. Only sewing and snapping change a gap's stitches.
 - The silk in the larder, in the larvae, in stitches and lost always adds up to all that was gathered.
@@ -34,9 +37,10 @@ The claims are in site/src/rules. They're about a ledger of whole numbers, which
 ### What's only tested
 
 - That the ledger is told the true widths and the true air in each chain, and that the stitches on the leaves are the ones in the ledger. audit.tests plays three worlds while a viewer meddles and four in calm weather, and checks every crossing and stitch against the leaves' real edges and the ants' real bodies.
+- Finding where two leaves touch. The drawn edges are tried at dots about half a unit apart, so a walk by a contact may be measured up to 0.6 units too long. The audit compares that with a slow search of the whole edges, at every crossing and choice, and for all neighbors twice a second.
 - Which teams an ant hears, how far it has to walk, and that it then goes over and takes hold. The same audit checks every choice of a team against the real edges and bodies, but takes the team's word for whether it's making progress. works.tests has a team that stalls.
 - The motion of leaves and twigs, routes, rooms, foraging, tearing, and that a canopy becomes one town.
-- The picture and the controls. app.tests looks in the picture for leaves, wood, sky, ants, loads, larvae, chains, stitches and their flashes, trails, drops, a bent twig, rooms, glass and night. The queen, a busy road's gold and a snapped stitch's flying ends have no such test.
+- The picture and the controls. app.tests looks in the picture for leaves, wood, sky, ants, loads, larvae, chains, stitches and their flashes, trails, drops, a bent twig, rooms, glass and night. The queen, a busy road's gold and a snapped stitch's flying ends have no such test. scene.tests runs the shaders' formulas to check that a room's heart glows by night in every palette.
 
 It has only been run on a software GPU, so its frame rate on a real one hasn't been measured.
 
@@ -48,7 +52,7 @@ It's all in site/src. The world runs on the CPU, and the GPU draws it without an
 |-|-|
 | rules/ | The ledger, silk and recruiting, with their claims |
 | canopy/ | Twigs, stalks and soft-edged leaves, and how they grow |
-| town/ | Teams, chains, seams, routes, rooms, honeydew and trails |
+| town/ | Contacts, teams, chains, seams, routes, rooms, honeydew and trails |
 | ants/ | How an ant walks, and what workers and nurses decide |
 | paint/ | The shaders. Start at scene.stet |
 | world.stet, stage.stet | The whole world, and the camera and the viewer's hand |
