@@ -30,16 +30,16 @@ pub data Gap {
 // The best way over, anywhere along the gap.
 pub fn Gap.way(self) -> Way? {
   claim (result == :seam) == (@stitches > 0)
-  claim if result == :contact { @narrowest <= touching_width }
+  claim if result == :contact { is_touching(@narrowest) }
   claim if result == :chain { is_whole(@air) }
-  claim (result is none) == (@stitches == 0 and @narrowest > touching_width and not is_whole(@air))
+  claim (result is none) == (@stitches == 0 and not is_touching(@narrowest) and not is_whole(@air))
 
   @way_at(@narrowest)
 }
 
 // The best way over where the ants work. A contact somewhere else is no help to a team.
 pub fn Gap.way_at_gate(self) -> Way? {
-  claim (result is none) == (@stitches == 0 and @width > touching_width and not is_whole(@air))
+  claim (result is none) == (@stitches == 0 and not is_touching(@width) and not is_whole(@air))
 
   @way_at(@width)
 }
@@ -53,11 +53,22 @@ pub fn Gap.way_at(self, apart: Size) -> Way? {
   none
 }
 
-pub spec fn is_whole(air: Size?) -> Bool { air is some(stretch) and stretch <= most_air }
+// The claims have README.md's numbers written out, so that they fail if a limit above drifts.
+pub spec fn is_touching(apart: Size) -> Bool { apart <= 50 }
 
-pub fn Gap.ants_to_span(self) -> Int { @width.ceil_div(ant_reach) }
+pub spec fn is_whole(air: Size?) -> Bool { air is some(stretch) and stretch <= 100 }
 
-pub fn Gap.borders(self, leaf: LeafId) -> Bool { leaf == @leaves.0 or leaf == @leaves.1 }
+pub fn Gap.ants_to_span(self) -> Int {
+  claim (result - 1) * 200 < @width <= result * 200
+
+  @width.ceil_div(ant_reach)
+}
+
+pub fn Gap.borders(self, leaf: LeafId) -> Bool {
+  claim result == [@leaves.0, @leaves.1].has(leaf)
+
+  leaf == @leaves.0 or leaf == @leaves.1
+}
 
 // The leaf on the other side from this one.
 pub fn Gap.beyond(self, leaf: LeafId) -> LeafId {

@@ -1,7 +1,7 @@
 // The ledger says which leaf each ant is on, what lies between the leaves, and where the silk is.
 // Other modules can only change it through these methods, so its rules hold however the ants
 // behave.
-import ./gap { Gap, GapId, LeafId, is_whole, touching_width }
+import ./gap { Gap, GapId, LeafId, is_touching, is_whole, touching_width }
 import ./silk { LarvaId, Silk }
 
 pub type AntId = Size
@@ -89,7 +89,7 @@ pub fn Ledger.cross(edit self, ant: AntId, gap: GapId, apart: Size) -> Bool {
   spec before = old @ants[ant]
   spec over = old @gaps[gap]
   spec has_chain = is_whole(over.air) and (old @ants).any(other => other.hold == gap)
-  spec has_way = apart <= touching_width or has_chain or over.stitches > 0
+  spec has_way = is_touching(apart) or has_chain or over.stitches > 0
   claim @silk == old @silk
 
   claim result == (has_way and over.borders(before.leaf) and before.hold is none)
@@ -146,7 +146,7 @@ spec fn same_stitches(before: [Gap], after: [Gap]) -> Bool {
 // Sews one stitch, where the two edges are `apart` by this much.
 pub fn Ledger.stitch(edit self, larva: LarvaId, gap: GapId, apart: Size) -> Bool {
   require larva < @silk.larvae.size and gap < @gaps.size
-  claim result == (apart <= touching_width and old @silk.larvae[larva] > 0)
+  claim result == (is_touching(apart) and old @silk.larvae[larva] > 0)
   claim if not result { identical(self, old self) }
   claim if result { @gaps[gap].stitches == old @gaps[gap].stitches + 1 }
   claim if result { @silk.larvae[larva] == old @silk.larvae[larva] - 1 }

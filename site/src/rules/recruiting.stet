@@ -21,7 +21,8 @@ pub fn choose(calls: [Call]) -> Call? {
     .max_by(call => (call.strength, -call.distance))
 }
 
-spec fn is_worth_joining(call: Call) -> Bool { call.distance <= earshot and call.is_progressing }
+// README.md's 24 units are written out, so that the claims fail if `earshot` drifts.
+spec fn is_worth_joining(call: Call) -> Bool { call.distance <= 2400 and call.is_progressing }
 
 spec fn is_better(a: Call, b: Call) -> Bool {
   a.strength > b.strength or (a.strength == b.strength and a.distance < b.distance)
