@@ -25,7 +25,15 @@ pub type Ledger {
   // There's one stitch in the canopy for each unit of silk that has been sewn.
   claim @gaps.sum(gap => gap.stitches) == @silk.sewn
 
+// Whether a list is as it was, apart from one item.
+spec fn same_except<T: Equal>(index: Size, before: [T], after: [T]) -> Bool {
+  before.size == after.size
+    and every other in 0..before.size { other == index or after[other] == before[other] }
+}
+
 pub fn Ledger.new(larva_count: Size) -> Ledger {
+  claim result.gaps.is_empty() and result.ants.is_empty() and result.silk.gathered == 0
+
   Ledger { gaps: [], ants: [], silk: Silk(larva_count) }
 }
 
@@ -50,8 +58,8 @@ pub fn Ledger.hatch(edit self, leaf: LeafId) -> AntId {
 pub fn Ledger.measure(edit self, gap: GapId, width: Size, narrowest: Size) {
   require gap < @gaps.size
   claim @gaps[gap] == Gap { ..old @gaps[gap], width, narrowest }
-  claim @ants == old @ants
-  claim @silk == old @silk and same_stitches(old @gaps, @gaps)
+  claim same_except(gap, old @gaps, @gaps)
+  claim @ants == old @ants and @silk == old @silk
 
   @gaps[gap].width = width
   @gaps[gap].narrowest = narrowest
@@ -61,9 +69,8 @@ pub fn Ledger.measure(edit self, gap: GapId, width: Size, narrowest: Size) {
 pub fn Ledger.measure_chain(edit self, gap: GapId, air: Size) {
   require gap < @gaps.size and @gaps[gap].haulers > 0
   claim @gaps[gap] == Gap { ..old @gaps[gap], air }
-  claim every other in 0..@gaps.size { other == gap or @gaps[other] == (old @gaps)[other] }
-  claim @ants == old @ants
-  claim @silk == old @silk and same_stitches(old @gaps, @gaps)
+  claim same_except(gap, old @gaps, @gaps)
+  claim @ants == old @ants and @silk == old @silk
 
   @gaps[gap].air = air
 }
@@ -90,12 +97,10 @@ pub fn Ledger.cross(edit self, ant: AntId, gap: GapId, apart: Size) -> Bool {
   spec over = old @gaps[gap]
   spec has_chain = is_whole(over.air) and (old @ants).any(other => other.hold == gap)
   spec has_way = is_touching(apart) or has_chain or over.stitches > 0
-  claim @silk == old @silk
-
   claim result == (has_way and over.borders(before.leaf) and before.hold is none)
   claim @ants[ant].leaf == (if result { over.beyond(before.leaf) } else { before.leaf })
-  claim @ants.size == old @ants.size and @gaps == old @gaps
-  claim every other in 0..@ants.size { other == ant or @ants[other] == (old @ants)[other] }
+  claim @ants[ant].hold == before.hold and same_except(ant, old @ants, @ants)
+  claim @gaps == old @gaps and @silk == old @silk
 
   Post { leaf, hold } = @ants[ant]
   if hold is not none or not @gaps[gap].borders(leaf) { return false }
@@ -109,8 +114,12 @@ pub fn Ledger.take_hold(edit self, ant: AntId, gap: GapId) -> Bool {
   require ant < @ants.size and gap < @gaps.size
   claim result == (old @ants[ant].hold is none and old @gaps[gap].borders(@ants[ant].leaf))
   claim if result { @ants[ant].hold == gap } else { identical(self, old self) }
-  claim nobody_moved(old @ants, @ants)
-  claim @silk == old @silk and same_stitches(old @gaps, @gaps)
+  claim if result {
+    @gaps[gap] == Gap { ..old @gaps[gap], haulers: @gaps[gap].haulers }
+  }
+
+  claim @ants[ant].leaf == old @ants[ant].leaf and same_except(ant, old @ants, @ants)
+  claim same_except(gap, old @gaps, @gaps) and @silk == old @silk
 
   if @ants[ant].hold is not none or not @gaps[gap].borders(@ants[ant].leaf) { return false }
   @ants[ant].hold = gap
@@ -121,24 +130,20 @@ pub fn Ledger.take_hold(edit self, ant: AntId, gap: GapId) -> Bool {
 // The ant may have been a link, so the chain is no way over until it has been measured again.
 pub fn Ledger.let_go(edit self, ant: AntId) {
   require ant < @ants.size
-  claim @ants[ant].hold is none
-  claim if old @ants[ant].hold is some(gap) { @gaps[gap].air is none }
-  claim nobody_moved(old @ants, @ants)
-  claim @silk == old @silk and same_stitches(old @gaps, @gaps)
+  claim @ants[ant] == Post { ..old @ants[ant], hold: none } and same_except(ant, old @ants, @ants)
+  claim if old @ants[ant].hold is some(gap) {
+    @gaps[gap] == Gap { ..old @gaps[gap], haulers: @gaps[gap].haulers, air: none }
+      and same_except(gap, old @gaps, @gaps)
+  } else {
+    @gaps == old @gaps
+  }
+
+  claim @silk == old @silk
 
   gap = @ants[ant].hold else return
   @ants[ant].hold = none
   @gaps[gap].haulers -= 1
   @gaps[gap].air = none
-}
-
-spec fn nobody_moved(before: [Post], after: [Post]) -> Bool {
-  before.size == after.size and every id in 0..before.size { before[id].leaf == after[id].leaf }
-}
-
-spec fn same_stitches(before: [Gap], after: [Gap]) -> Bool {
-  before.size == after.size
-    and every id in 0..before.size { before[id].stitches == after[id].stitches }
 }
 
 // ## Silk
@@ -151,8 +156,9 @@ pub fn Ledger.stitch(edit self, larva: LarvaId, gap: GapId, apart: Size) -> Bool
   claim if result { @gaps[gap].stitches == old @gaps[gap].stitches + 1 }
   claim if result { @silk.larvae[larva] == old @silk.larvae[larva] - 1 }
   claim @silk.sewn == old @silk.sewn + (if result { 1 } else { 0 })
-  claim @silk.gathered == old @silk.gathered and @ants == old @ants
-  claim every other in 0..@gaps.size { other == gap or @gaps[other] == (old @gaps)[other] }
+  claim same_except(larva, old @silk.larvae, @silk.larvae)
+  claim @silk.gathered == old @silk.gathered and @silk.larder == old @silk.larder
+  claim only_stitches_differ(gap, old @gaps, @gaps) and @ants == old @ants
 
   if apart > touching_width or @silk.larvae[larva] == 0 { return false }
   @silk.spin(larva)
@@ -164,14 +170,22 @@ pub fn Ledger.stitch(edit self, larva: LarvaId, gap: GapId, apart: Size) -> Bool
 pub fn Ledger.snap(edit self, gap: GapId) {
   require gap < @gaps.size and @gaps[gap].stitches > 0
   claim @gaps[gap].stitches == old @gaps[gap].stitches - 1 and @silk.lost == old @silk.lost + 1
-  claim @silk.larvae == old @silk.larvae and @ants == old @ants
-  claim every other in 0..@gaps.size { other == gap or @gaps[other] == (old @gaps)[other] }
+  claim @silk.larvae == old @silk.larvae and @silk.larder == old @silk.larder
+  claim only_stitches_differ(gap, old @gaps, @gaps) and @ants == old @ants
 
   @gaps[gap].stitches -= 1
   @silk.lose()
 }
 
+spec fn only_stitches_differ(gap: GapId, before: [Gap], after: [Gap]) -> Bool {
+  gap < before.size
+    and same_except(gap, before, after)
+    and after[gap] == Gap { ..before[gap], stitches: after[gap].stitches }
+}
+
 pub fn Ledger.store_sip(edit self) {
+  claim @silk.gathered == old @silk.gathered + (if old @silk.larder < 90 { 1 } else { 0 })
+  claim @silk.larvae == old @silk.larvae and @silk.lost == old @silk.lost
   claim @gaps == old @gaps and @ants == old @ants
 
   @silk.store()
@@ -179,6 +193,9 @@ pub fn Ledger.store_sip(edit self) {
 
 pub fn Ledger.feed(edit self, larva: LarvaId) {
   require larva < @silk.larvae.size
+  claim @silk.larvae[larva] == min(10, old @silk.larvae[larva] + old @silk.larder)
+  claim same_except(larva, old @silk.larvae, @silk.larvae)
+  claim @silk.gathered == old @silk.gathered and @silk.lost == old @silk.lost
   claim @gaps == old @gaps and @ants == old @ants
 
   @silk.feed(larva)
