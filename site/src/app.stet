@@ -3,12 +3,25 @@ import browser
 import gpu
 import graphics
 import shading { Vec2, vec2 }
+import ./ants/body { Body }
+import ./ants/foraging
+import ./ants/nurse { Nurse }
 import ./controls
 import ./paint/scene
 import ./panel { Panel }
+import ./rules/ledger { Ledger }
 import ./stage { Stage }
 import ./tally { Tally }
+import ./town/sewing
+import ./town/town { Town }
 import ./units { tick }
+
+// The ledger believes what it's told, so nothing may go round the code that's checked for telling
+// it the truth.
+claim never uses Ledger.cross except [Body.travel_by]
+claim never uses Ledger.stitch except [sewing.sew]
+claim never uses sewing.sew except [Nurse.step]
+claim never uses Ledger.store_sip except [foraging.carry, Town.new]
 
 var screen: HTMLCanvasElement? = none
 var has_gpu: Bool? = none

@@ -37,6 +37,10 @@ pub fn Nurse.gap(self) -> GapId? {
 
 // `served` has the gaps that nurses are already seeing to.
 pub fn Nurse.step(edit self, edit town: Town, served: [GapId]) {
+  // She sews with her own larva, and no more than one stitch at a time.
+  claim before sewing.sew(_, larva, _, _) { larva == old @larva }
+  claim sewing.sew.calls.size <= 1
+
   @body.ride(town)
   is_listening =
     @duty is :waiting | :strolling(_) and (town.ticks + @larva) % ticks_between_listening == 0

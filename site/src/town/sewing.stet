@@ -3,7 +3,7 @@ import shading { Vec2 }
 import ../rules/gap { GapId }
 import ../rules/silk { LarvaId }
 import ../units { hundredths }
-import ./seam { Seam }
+import ./seam { Seam, Stitch }
 import ./town { Town }
 import ./works
 
@@ -29,6 +29,19 @@ pub fn next_stitch(town: Town, gap: GapId) -> Size? {
 
 // Sews a stitch if the ledger allows it. The team's work is done when its seam is.
 pub fn sew(edit town: Town, larva: LarvaId, gap: GapId, index: Size) -> Bool {
+  require gap < town.sites.size and index < town.sites[gap].seam.stitches.size
+  require gap < town.ledger.gaps.size and larva < town.ledger.silk.larvae.size
+  spec before = old town.sites[gap].seam.stitches[index]
+  spec width = old town.sites[gap].shores.width(town.canopy, before.pair)
+  spec silk = old town.ledger.silk.larvae[larva]
+  claim result == (not before.is_sewn and width <= 0.5 and silk > 0)
+  claim if result {
+    town.sites[gap].seam.stitches[index] == Stitch { ..before, is_sewn: true }
+  }
+
+  claim if result { town.ledger.silk.larvae[larva] == silk - 1 }
+  claim if not result { identical(town, old town) }
+
   edit site = town.sites[gap]
   stitch = site.seam.stitches[index]
   apart = hundredths(site.shores.width(town.canopy, stitch.pair))

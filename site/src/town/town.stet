@@ -43,6 +43,8 @@ pub data Town {
 
 // `aspect` is the canopy's width over its height.
 pub fn Town.new(seed: Int, aspect: F32) -> Town {
+  claim result.ledger.silk.gathered == 90
+
   var rng = random.new(seed), ledger = Ledger(nurse_count)
   canopy = Canopy(edit rng, aspect)
   sites = canopy.neighbors.map(((first, second)) => Site(canopy, Shores { first, second }))
