@@ -36,7 +36,7 @@ The claims are in site/src/rules. They're about a ledger of whole numbers, which
 
 ### What's only tested
 
-- That the ledger is told the true widths and the true air in each chain, and that the stitches on the leaves are the ones in the ledger. audit.tests plays three worlds while a viewer meddles and four in calm weather, and checks every crossing and stitch against the leaves' real edges and the ants' real bodies.
+- That the ledger is told the true widths and the true air in each chain, and that the stitches on the leaves are the ones in the ledger. The audit, in site/src/audit, plays three worlds while a viewer meddles and four in calm weather, and checks every crossing and stitch against the leaves' real edges and the ants' real bodies.
 - Finding where two leaves touch. The drawn edges are tried at dots about half a unit apart, so a walk by a contact may be measured up to 0.6 units too long. The audit compares that with a slow search of the whole edges, at every crossing and choice, and for all neighbors twice a second.
 - Which teams an ant hears, how far it has to walk, and that it then goes over and takes hold. The same audit checks every choice of a team against the real edges and bodies, but takes the team's word for whether it's making progress. works.tests has a team that stalls.
 - The motion of leaves and twigs, routes, rooms, foraging, tearing, and that a canopy becomes one town.

@@ -1,0 +1,71 @@
+// The proofs cover the ledger, which believes the lengths that it's told. These tests play whole
+// worlds, and check each step against the leaves' real edges and the ants' real bodies and jobs.
+import random { Rng }
+import shading { Vec2, direction }
+import ../units { random_between, ticks_in }
+import ../world { World }
+import ./choices { check_choices, check_recruits }
+import ./crossings { check_contacts, check_crossings, check_strides }
+import ./record { Seen, remember }
+import ./stitches { check_stitches }
+
+fn meddle(edit world: World, edit rng: Rng) {
+  twigs = copy world.town.canopy.twigs
+  for id in 1..twigs.size { world.release(id) }
+  match rng.below(6) {
+    0 => world.start_gust()
+    1 | 2 => world.dab_somewhere()
+    else => {
+      twig = rng.between(1, twigs.size - 1)
+      tip = twigs[twig].point(1)
+      world.bend(twig, tip, tip + direction(random_between(edit rng, 0, 6)) * 40)
+    }
+  }
+}
+
+fn audit_step(edit world: World, edit seen: Seen) {
+  before = remember(world)
+  world.step()
+  check_crossings(before, world, edit seen)
+  if world.town.ticks % 30 == 0 { check_contacts(world) }
+  check_choices(before, world, edit seen)
+  check_recruits(before, world)
+  check_stitches(before, world, edit seen)
+  check_strides(before, world)
+}
+
+test "whatever the viewer does, ants join the right teams, cross where they may and sew what touches" {
+  set_time_limit(120s)
+  (seed, aspect) = each((1, F32(1.6)), (2, F32(0.5)), (3, F32(2.2)))
+  var world = World(seed, aspect), rng = random.new(seed), seen = Seen {}
+  for step in 0..ticks_in(240) {
+    if step % ticks_in(5) == 0 { meddle(edit world, edit rng) }
+    audit_step(edit world, edit seen)
+  }
+
+  silk = world.town.ledger.silk
+  expect seen.crossings > 1000 and seen.by_chain > 100 and seen.stitches > 100 and silk.lost > 10
+  expect seen.choices > 500 and seen.next_door > 100 and seen.by_bare_contact > 100
+  expect seen.stitches == silk.sewn + silk.lost
+}
+
+test "the rules hold in calm weather too" {
+  set_time_limit(120s)
+  (seed, aspect) = each((3, F32(1.6)), (2, F32(0.5)), (7, F32(1)), (6, F32(2.2)))
+  var world = World(seed, aspect), seen = Seen {}
+  for _ in 0..ticks_in(270) { audit_step(edit world, edit seen) }
+  expect seen.crossings > 1000 and seen.by_chain > 100 and seen.stitches > 100
+  expect seen.choices > 500 and seen.next_door > 100 and seen.by_bare_contact > 100
+}
+
+test "left alone, a canopy of any shape becomes one town" {
+  set_time_limit(120s)
+  (seed, aspect) = each((1, F32(1.6)), (4, F32(0.5)), (5, F32(1)), (6, F32(2.2)))
+  var world = World(seed, aspect)
+  for _ in 0..ticks_in(540) { world.step() }
+
+  town = world.town
+  joined = town.canopy.leaves_around(Vec2.zero()).count(leaf => town.routes.joins(town.nest, leaf))
+  expect joined * 10 >= town.canopy.leaves.size * 9
+  expect town.rooms.all.size >= 35
+}

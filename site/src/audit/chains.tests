@@ -1,0 +1,36 @@
+// Whether ants' bodies bridge a gap, found slowly and apart from the code that ants go by.
+import shading { Vec2 }
+import ../ants/body { Body }
+import ../canopy/leaf { Leaf }
+import ../paint/shapes { distance_to_segment }
+
+// Points a tenth of a unit apart, from an ant's tail to its jaws, as it's drawn.
+pub fn points_of(body: Body) -> List<Vec2> {
+  List.filled_by(21, k => body.at + body.facing * (F32(k - 10) / 10))
+}
+
+pub fn come_within(air: F32, these: [Vec2], those: [Vec2]) -> Bool {
+  (these[0] - those[0]).length() <= air + 4
+    and these.any(here => those.any(there => (here - there).length() <= air))
+}
+
+fn come_to(leaf: Leaf, air: F32, points: [Vec2]) -> Bool {
+  for peg, from in leaf.rim {
+    to = leaf.rim[(peg + 1) % leaf.rim.size]
+    if points.any(at => distance_to_segment(at, from, to) <= air) { return true }
+  }
+
+  leaf.spot_at(points[0]) is not none
+}
+
+// Whether these bodies lead from one leaf to another, with no more than so much air at a time.
+pub fn is_bridged(from: Leaf, to: Leaf, bodies: [Body], air: F32) -> Bool {
+  var left = bodies.map(points_of), reached = left.filter(points => come_to(from, air, points))
+  while reached.pop() is some(last) {
+    if come_to(to, air, last) { return true }
+    left.retain(points => points != last and not reached.has(points))
+    reached.append(left.filter(points => come_within(air, last, points)))
+  }
+
+  false
+}

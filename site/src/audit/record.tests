@@ -1,0 +1,55 @@
+// What the audit remembers, and what it has seen.
+import ../ants/body { Body }
+import ../ants/worker { Worker }
+import ../rules/gap { GapId, LeafId }
+import ../town/team { Team }
+import ../world { World }
+
+// What has to be remembered from before a step.
+pub data Before {
+  leaves: List<LeafId>,
+  sewn: List<List<Bool>>,
+  workers: List<Worker>,
+  teams: List<Team?>,
+}
+
+pub fn remember(world: World) -> Before {
+  Before {
+    leaves: world.town.ledger.ants.map(ant => ant.leaf),
+    sewn: world.town.sites.map(site => site.seam.stitches.map(stitch => stitch.is_sewn)),
+    workers: world.workers,
+    teams: world.town.sites.map(site => site.team),
+  }
+}
+
+// What the audit has seen, so that it can't pass by seeing nothing.
+pub data Seen {
+  crossings: Int = 0,
+  by_chain: Int = 0,
+  by_bare_contact: Int = 0,
+  stitches: Int = 0,
+  choices: Int = 0,
+  next_door: Int = 0,
+}
+
+// Other ants take hold, let go and sew during a step, and lengths are rounded. So these questions
+// are asked in two ways: what was surely so when an ant had its turn, and what may have been.
+pub type Doubt = surely | maybe
+
+pub fn holds(doubt: Doubt, was: Bool, is_now: Bool) -> Bool {
+  if doubt == :surely { was and is_now } else { was or is_now }
+}
+
+pub fn slack(doubt: Doubt) -> F32 {
+  if doubt == :surely { -0.02 } else { 0.02 }
+}
+
+pub fn crew_of(before: Before, world: World, gap: GapId, doubt: Doubt) -> List<Body> {
+  var crew = List<Body>()
+  for index, worker in world.workers {
+    hauled = before.workers.get(index)?.job == :hauling(gap) and before.teams[gap] is not none
+    if holds(doubt, hauled, worker.job == :hauling(gap)) { crew.push(worker.body) }
+  }
+
+  crew
+}
