@@ -85,9 +85,15 @@ pub fn Diorama.add_team(edit self, gap: GapId, home: LeafId, count: Int) {
 }
 
 pub fn Diorama.finish_seam(edit self, gap: GapId) {
-  pairs = [-1, 0, 1].map(shift => @town.sites[gap].gate.shifted(shift))
-  @town.sites[gap].seam = Seam { stitches: pairs.map(pair => Stitch { pair, is_sewn: true }) }
-  for _ in pairs {
+  @add_seam(gap, [-1, 0, 1])
+}
+
+// A seam with places for three stitches, at the gate and a peg to either side. These are sewn.
+pub fn Diorama.add_seam(edit self, gap: GapId, sewn: [Int]) {
+  gate = @town.sites[gap].gate
+  stitches = [-1, 0, 1].map(shift => Stitch { pair: gate.shifted(shift), is_sewn: sewn.has(shift) })
+  @town.sites[gap].seam = Seam { stitches }
+  for _ in sewn {
     @town.ledger.store_sip()
     @town.ledger.feed(0)
     expect @town.ledger.stitch(0, gap, 0)

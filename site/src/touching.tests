@@ -2,7 +2,7 @@
 import shading { Vec2, direction, vec2 }
 import ./canopy/canopy { Place }
 import ./canopy/leaf { Leaf, spot_of }
-import ./diorama { Diorama, leaf_pointing_at, right_leaf }
+import ./diorama { Diorama, leaf_pointing_at, left_leaf, right_leaf }
 import ./edges { meetings }
 import ./rules/gap { LeafId }
 import ./rules/ledger { AntId }
@@ -133,6 +133,19 @@ test "where there's both a chain and a contact, a forager takes whichever is on 
   forager = add_forager(edit scene, start)
   at = step_off(edit scene, forager) else panic("it was held up")
   expect (at - crosses_at).length() < 1
+}
+
+test "a forager crosses an unfinished seam by its silk, and not at a stitch that's missing" {
+  var scene = Diorama([right_leaf(), left_leaf(2)], [(a, b)])
+  (sewn, from) = (each(-1, 1), each(LeafId(a), b))
+  site = copy scene.town.sites[0]
+  scene.add_seam(0, [sewn])
+  scene.play(1)
+
+  missing = spot_of(site.shores.peg_on(from, site.gate.shifted(-sewn)))
+  forager = add_forager(edit scene, Place { leaf: from, spot: missing })
+  at = step_off(edit scene, forager) else panic("it was held up")
+  expect (at - site.shores.middle(scene.town.canopy, site.gate.shifted(sewn))).length() < 0.5
 }
 
 // Two long leaves lie side by side and touch for over 10 units. They're sewn at one end of that.

@@ -34,6 +34,13 @@ fn audit_step(edit world: World, edit seen: Seen) {
   check_strides(before, world)
 }
 
+fn expect_plenty(seen: Seen) {
+  expect seen.crossings > 1000 and seen.by_chain > 100 and seen.by_bare_contact > 100
+  expect seen.by_unfinished_seam > 100
+  expect seen.choices > 500 and seen.next_door > 100
+  expect seen.stitches > 100
+}
+
 test "whatever the viewer does, ants join the right teams, cross where they may and sew what touches" {
   set_time_limit(120s)
   (seed, aspect) = each((1, F32(1.6)), (2, F32(0.5)), (3, F32(2.2)))
@@ -43,10 +50,9 @@ test "whatever the viewer does, ants join the right teams, cross where they may 
     audit_step(edit world, edit seen)
   }
 
+  expect_plenty(seen)
   silk = world.town.ledger.silk
-  expect seen.crossings > 1000 and seen.by_chain > 100 and seen.stitches > 100 and silk.lost > 10
-  expect seen.choices > 500 and seen.next_door > 100 and seen.by_bare_contact > 100
-  expect seen.stitches == silk.sewn + silk.lost
+  expect silk.lost > 10 and seen.stitches == silk.sewn + silk.lost
 }
 
 test "the rules hold in calm weather too" {
@@ -54,8 +60,7 @@ test "the rules hold in calm weather too" {
   (seed, aspect) = each((3, F32(1.6)), (2, F32(0.5)), (7, F32(1)), (6, F32(2.2)))
   var world = World(seed, aspect), seen = Seen {}
   for _ in 0..ticks_in(270) { audit_step(edit world, edit seen) }
-  expect seen.crossings > 1000 and seen.by_chain > 100 and seen.stitches > 100
-  expect seen.choices > 500 and seen.next_door > 100 and seen.by_bare_contact > 100
+  expect_plenty(seen)
 }
 
 test "left alone, a canopy of any shape becomes one town" {

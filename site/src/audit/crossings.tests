@@ -29,9 +29,10 @@ pub fn check_crossings(before: Before, world: World, edit seen: Seen) {
     // It has to step off and come down by a stitch, at a contact or along a chain.
     (here, there, body) = (town.canopy.leaves[from], town.canopy.leaves[to], body_of(world, ant))
     landing = there.place(anchor_of(body))
-    stitches = site.seam.stitches.map(stitch => site.shores.middle(town.canopy, stitch.pair))
-    is_by_silk = [body.at, landing].all(at => stitches.any(stitch => is_at(at, stitch)))
-    if site.seam.is_begun() and is_by_silk { continue }
+    if is_along_silk(world, gap, body.at, landing) {
+      if site.seam.stitches.any(stitch => not stitch.is_sewn) { seen.by_unfinished_seam += 1 }
+      continue
+    }
 
     contacts = meetings(here, there, 0.5 + slack(:maybe))
     if contacts.any(((off, on)) => is_at(body.at, off) and is_at(landing, on)) {
@@ -52,6 +53,23 @@ pub fn check_crossings(before: Before, world: World, edit seen: Seen) {
 
     seen.by_chain += 1
   }
+}
+
+// Whether two points are both at an unbroken run of sewn stitches.
+fn is_along_silk(world: World, gap: GapId, off: Vec2, on: Vec2) -> Bool {
+  site = world.town.sites[gap]
+  var run = List<Vec2>()
+  for stitch in site.seam.stitches {
+    if stitch.is_sewn {
+      run.push(site.shores.middle(world.town.canopy, stitch.pair))
+    } else {
+      run.clear()
+    }
+
+    if [off, on].all(at => run.any(middle => is_at(at, middle))) { return true }
+  }
+
+  false
 }
 
 // An ant's middle may be a stride from where it steps, and keeps a little inside the drawn edge.

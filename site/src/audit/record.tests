@@ -27,6 +27,7 @@ pub data Seen {
   crossings: Int = 0,
   by_chain: Int = 0,
   by_bare_contact: Int = 0,
+  by_unfinished_seam: Int = 0,
   stitches: Int = 0,
   choices: Int = 0,
   next_door: Int = 0,
