@@ -4,10 +4,10 @@ import random { Rng }
 import shading { Vec2, direction }
 import ../units { random_between, ticks_in }
 import ../world { World }
-import ./choices { check_choices, check_recruits }
+import ./choices { check_choices, check_crews, check_recruits }
 import ./crossings { check_contacts, check_crossings, check_strides }
 import ./record { Seen, remember }
-import ./stitches { check_stitches }
+import ./stitches { check_deliveries, check_sips, check_stitches }
 
 fn meddle(edit world: World, edit rng: Rng) {
   twigs = copy world.town.canopy.twigs
@@ -30,6 +30,9 @@ fn audit_step(edit world: World, edit seen: Seen) {
   if world.town.ticks % 30 == 0 { check_contacts(world) }
   check_choices(before, world, edit seen)
   check_recruits(before, world)
+  check_crews(world)
+  check_sips(before, world)
+  check_deliveries(before, world, edit seen)
   check_stitches(before, world, edit seen)
   check_strides(before, world)
 }
@@ -38,7 +41,7 @@ fn expect_plenty(seen: Seen) {
   expect seen.crossings > 1000 and seen.by_chain > 100 and seen.by_bare_contact > 100
   expect seen.by_unfinished_seam > 100
   expect seen.choices > 500 and seen.next_door > 100
-  expect seen.stitches > 100
+  expect seen.stitches > 100 and seen.sips_stored > 100
 }
 
 test "whatever the viewer does, ants join the right teams, cross where they may and sew what touches" {

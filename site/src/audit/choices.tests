@@ -143,3 +143,17 @@ pub fn check_recruits(before: Before, world: World) {
     expect contacts_between(world, from, home, :surely).is_empty()
   }
 }
+
+// A team, the ledger and the ants themselves all agree on who is hauling.
+pub fn check_crews(world: World) {
+  ledger = world.town.ledger
+  for gap, site in world.town.sites {
+    expect ledger.gaps[gap].haulers == (site.team?.crew.size else 0)
+    team = site.team else continue
+    for worker in world.workers {
+      is_hauling = worker.job == :hauling(gap)
+      expect team.crew.has(worker.body.id) == is_hauling
+      expect (ledger.ants[worker.body.id].hold == gap) == is_hauling
+    }
+  }
+}

@@ -2,6 +2,8 @@
 import ../ants/body { Body }
 import ../ants/worker { Worker }
 import ../rules/gap { GapId, LeafId }
+import ../rules/silk { Silk }
+import ../town/honeydew { Drop }
 import ../town/team { Team }
 import ../world { World }
 
@@ -11,6 +13,8 @@ pub data Before {
   sewn: List<List<Bool>>,
   workers: List<Worker>,
   teams: List<Team?>,
+  silk: Silk,
+  drops: List<Drop>,
 }
 
 pub fn remember(world: World) -> Before {
@@ -19,6 +23,8 @@ pub fn remember(world: World) -> Before {
     sewn: world.town.sites.map(site => site.seam.stitches.map(stitch => stitch.is_sewn)),
     workers: world.workers,
     teams: world.town.sites.map(site => site.team),
+    silk: world.town.ledger.silk,
+    drops: world.town.honeydew.drops,
   }
 }
 
@@ -29,6 +35,7 @@ pub data Seen {
   by_bare_contact: Int = 0,
   by_unfinished_seam: Int = 0,
   stitches: Int = 0,
+  sips_stored: Int = 0,
   choices: Int = 0,
   next_door: Int = 0,
 }
