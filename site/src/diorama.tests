@@ -84,9 +84,7 @@ pub fn Diorama.add_team(edit self, gap: GapId, home: LeafId, count: Int) {
   }
 }
 
-pub fn Diorama.finish_seam(edit self, gap: GapId) {
-  @add_seam(gap, [-1, 0, 1])
-}
+pub fn Diorama.finish_seam(edit self, gap: GapId) { @add_seam(gap, [-1, 0, 1]) }
 
 // A seam with places for three stitches, at the gate and a peg to either side. These are sewn.
 pub fn Diorama.add_seam(edit self, gap: GapId, sewn: [Int]) {

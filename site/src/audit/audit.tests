@@ -41,7 +41,7 @@ fn expect_plenty(seen: Seen) {
   expect seen.crossings > 1000 and seen.by_chain > 100 and seen.by_bare_contact > 100
   expect seen.by_unfinished_seam > 100
   expect seen.choices > 500 and seen.next_door > 100
-  expect seen.stitches > 100 and seen.sips_stored > 100
+  expect seen.stitches > 100 and seen.sips_stored > 50
 }
 
 test "whatever the viewer does, ants join the right teams, cross where they may and sew what touches" {

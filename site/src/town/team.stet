@@ -5,7 +5,8 @@ import ../canopy/canopy { Canopy }
 import ../canopy/leaf { Spot, spot_of }
 import ../rules/gap { Gap, LeafId }
 import ../rules/ledger { AntId }
-import ../units { tick }
+import ../rules/progress { Progress }
+import ../units { hundredths, tick, ticks_in }
 import ./chain { ant_length }
 import ./seam { Seam }
 import ./shores { Pair, Shores }
@@ -16,33 +17,34 @@ const most_files = 4
 const ant_strength: F32 = 6.5
 const heave_rate: F32 = 2.6
 
-// A team that has got nowhere for so many seconds stops drawing recruits, and then gives up. One
-// that has closed its gap holds on for longer, since silk may be on its way.
-const hopeful_seconds: F32 = 6
-const stubborn_seconds: F32 = 11
-const holding_seconds: F32 = 26
+// A team that has got nowhere for so many seconds gives up. One that has closed its gap holds on
+// for longer, since silk may be on its way.
+const stubborn_seconds = 11
+const holding_seconds = 26
 
-// `files` are the pegs that it holds, and `depth` is how many ants make up a file. `best` is the
-// least that its open pairs have been apart, all told.
+// `files` are the pegs that it holds, and `depth` is how many ants make up a file.
 pub type Team {
   pub readonly home: LeafId,
   pub readonly files: List<Pair>,
   pub readonly crew: List<AntId> = [],
   pub readonly effort: F32 = 0,
+  pub readonly progress: Progress,
   depth: Int = 2,
-  best: F32 = 1000,
-  stalled_for: F32 = 0,
 }
 
 pub fn Team.new(canopy: Canopy, shores: Shores, seam: Seam, home: LeafId) -> Team {
   var files = seam.stitches.map(stitch => stitch.pair)
   files.sort_with((a, b) => shores.width(canopy, a) < shores.width(canopy, b))
   files.truncate(most_files)
-  Team { home, files }
+  Team { home, files, progress: Progress(open_width(canopy, shores, seam)) }
+}
+
+fn open_width(canopy: Canopy, shores: Shores, seam: Seam) -> Size {
+  hundredths(seam.open_pairs().sum(pair => shores.width(canopy, pair)))
 }
 
 pub fn Team.enlist(edit self, ant: AntId) {
-  if @crew.size < @grips() { @stalled_for = 0 }
+  if @crew.size < @grips() { @progress.renew() }
   @crew.push(ant)
 }
 
@@ -53,30 +55,31 @@ pub fn Team.dismiss(edit self, ant: AntId) { @crew.retain(member => member != an
 // How many ants there's room for on the edge.
 fn Team.grips(self) -> Int { @files.size * @depth }
 
-// Progress is a longer chain, another ant pulling, a narrower gap or a new stitch.
-pub fn Team.is_progressing(self) -> Bool { @stalled_for < hopeful_seconds }
+fn Team.places_filled(self) -> Int { min(@crew.size, @grips()) }
 
-pub fn Team.take_heart(edit self) { @stalled_for = 0 }
+pub fn Team.is_progressing(self) -> Bool { @progress.is_recent() }
+
+pub fn Team.take_heart(edit self) { @progress.renew() }
 
 pub fn Team.has_given_up(self, gap: Gap) -> Bool {
   is_closed = gap.way_at_gate() is some(:contact | :seam)
-  @stalled_for > (if is_closed { holding_seconds } else { stubborn_seconds })
+  @progress.stalled_for > ticks_in(if is_closed { holding_seconds } else { stubborn_seconds })
 }
 
 pub fn Team.haul(edit self, edit canopy: Canopy, shores: Shores, seam: Seam, gap: Gap, time: F32) {
+  filled = @places_filled()
   @depth = max(@depth, gap.ants_to_span())
-  strength = F32(min(@crew.size, @grips())) * ant_strength
+  strength = F32(@places_filled()) * ant_strength
   @effort = if gap.way_at_gate() is none { 0 } else { min(@effort + heave_rate * tick, strength) }
 
   open = seam.open_pairs()
   heave = @effort * (1 + sin(time * 4.5 + F32(@home)) * 0.22) * tick
   for pair in open { shores.draw_in(edit canopy, pair, heave / F32(open.size)) }
 
-  apart = open.sum(pair => shores.width(canopy, pair))
-  @stalled_for += tick
+  @progress.step(open_width(canopy, shores, seam), @effort > 0)
 
-  // A gap that the breeze narrows is no progress of the team's.
-  if @effort > 0 and apart < @best - 0.4 { (@best, @stalled_for) = (apart, 0) }
+  // A wider gap takes longer files, which bystanders may have filled.
+  if @places_filled() > filled { @progress.renew() }
 }
 
 // Where a member stands, as a spot on the home leaf and a reach from it, and the way that it faces.

@@ -1,0 +1,81 @@
+// Whether a team is making progress. A width here is that of all its seam's unsewn places together.
+
+// A team that has got nowhere for so many steps stops drawing recruits.
+const hopeful_ticks = 360
+
+// A team narrows its gap by gaining new ground, or by winning back what it lost. That takes more,
+// or the sway of its own heaving would keep a stuck team hopeful for ever.
+const least_gain = 40
+const least_recovery = 200
+
+// `stalled_for` counts the steps since the last progress. `mark` is the width when the team began
+// to heave or last narrowed its gap, and `widest` is the most that it has been since.
+pub type Progress { pub readonly stalled_for: Size = 0, mark: Size, widest: Size }
+  claim @mark <= @widest
+
+pub fn Progress.new(width: Size) -> Progress { Progress { mark: width, widest: width } }
+
+pub fn Progress.is_recent(self) -> Bool {
+  // README.md says six seconds, and a second is 60 steps.
+  claim result == (@stalled_for < 6 * 60)
+
+  @stalled_for < hopeful_ticks
+}
+
+// The team has filled a place in its files, or gained a stitch.
+pub fn Progress.renew(edit self) {
+  claim self == Progress { ..old self, stalled_for: 0 }
+
+  @stalled_for = 0
+}
+
+// One step has passed, and left the gap at this width.
+pub fn Progress.step(edit self, width: Size, is_heaving: Bool) {
+  spec has_narrowed = is_heaving and (width + 40 <= old @mark or width + 200 <= old @widest)
+  claim @stalled_for == (if has_narrowed { 0 } else { old @stalled_for + 1 })
+  claim if has_narrowed or not is_heaving {
+    @mark == width and @widest == width
+  } else {
+    @mark == old @mark and @widest == max(old @widest, width)
+  }
+
+  @stalled_for += 1
+  @widest = max(@widest, width)
+  if not is_heaving {
+    // A gap that the breeze narrows is no progress of the team's.
+    (@mark, @widest) = (width, width)
+  } else if @mark - width >= least_gain or @widest - width >= least_recovery {
+    self = Progress(width)
+  }
+}
+
+spec fn after_heaving(start: Progress, widths: [Size]) -> Progress {
+  require start.stalled_for + widths.size < 1 << 56  // The count has to fit in a Size.
+  claim result.stalled_for <= start.stalled_for + widths.size
+
+  last = widths.last() else return start
+  var progress = after_heaving(start, widths[..widths.size - 1])
+  progress.step(last, true)
+  progress
+}
+
+// A stuck team never goes on drawing recruits, though its gap sways open by under two units.
+pub proof fn swaying_is_no_progress(start: Size, widths: [Size]) {
+  require widths.size < 1 << 56 and every width in widths { start <= width < start + 200 }
+
+  spec end = after_heaving(Progress(start), widths)
+  claim end.stalled_for == widths.size and end.mark == start and end.widest < start + 200
+
+  if widths.size > 0 { swaying_is_no_progress(start, widths[..widths.size - 1]) }
+}
+
+// Whatever went before, a team that heaves its gap two units narrower makes progress on the way.
+pub proof fn hauling_in_is_progress(start: Progress, widths: [Size]) {
+  require widths.size > 0 and start.stalled_for + widths.size < 1 << 56
+
+  spec end = after_heaving(start, widths)
+  claim if widths[widths.size - 1] + 200 <= widths[0] { end.stalled_for < widths.size }
+  claim end.stalled_for < widths.size or end.widest >= widths[0]
+
+  if widths.size > 1 { hauling_in_is_progress(start, widths[..widths.size - 1]) }
+}
