@@ -6,6 +6,7 @@ import ../units { random_between, ticks_in }
 import ../world { World }
 import ./choices { check_choices, check_crews, check_recruits }
 import ./crossings { check_contacts, check_crossings, check_strides }
+import ./headway { Diaries, check_heaving }
 import ./record { Seen, remember }
 import ./stitches { check_deliveries, check_sips, check_stitches }
 
@@ -23,9 +24,14 @@ fn meddle(edit world: World, edit rng: Rng) {
   }
 }
 
-fn audit_step(edit world: World, edit seen: Seen) {
+fn audit_step(edit world: World, edit diaries: Diaries, edit seen: Seen) {
   before = remember(world)
+
+  // A whole world is slow to copy, so heaving is checked ten times a second.
+  earlier: World? = if world.town.ticks % 6 == 0 { copy world } else { none }
   world.step()
+  if earlier is some(was) { check_heaving(was, world) }
+  diaries.check(before, world, edit seen)
   check_crossings(before, world, edit seen)
   if world.town.ticks % 30 == 0 { check_contacts(world) }
   check_choices(before, world, edit seen)
@@ -41,16 +47,17 @@ fn expect_plenty(seen: Seen) {
   expect seen.crossings > 1000 and seen.by_chain > 100 and seen.by_bare_contact > 100
   expect seen.by_unfinished_seam > 100
   expect seen.choices > 500 and seen.next_door > 100
+  expect seen.narrowings > 500 and seen.stalls > 0
   expect seen.stitches > 100 and seen.sips_stored > 50
 }
 
 test "whatever the viewer does, ants join the right teams, cross where they may and sew what touches" {
   set_time_limit(120s)
   (seed, aspect) = each((1, F32(1.6)), (2, F32(0.5)), (3, F32(2.2)))
-  var world = World(seed, aspect), rng = random.new(seed), seen = Seen {}
+  var world = World(seed, aspect), rng = random.new(seed), diaries = Diaries(), seen = Seen {}
   for step in 0..ticks_in(240) {
     if step % ticks_in(5) == 0 { meddle(edit world, edit rng) }
-    audit_step(edit world, edit seen)
+    audit_step(edit world, edit diaries, edit seen)
   }
 
   expect_plenty(seen)
@@ -61,8 +68,8 @@ test "whatever the viewer does, ants join the right teams, cross where they may 
 test "the rules hold in calm weather too" {
   set_time_limit(120s)
   (seed, aspect) = each((3, F32(1.6)), (2, F32(0.5)), (7, F32(1)), (6, F32(2.2)))
-  var world = World(seed, aspect), seen = Seen {}
-  for _ in 0..ticks_in(270) { audit_step(edit world, edit seen) }
+  var world = World(seed, aspect), diaries = Diaries(), seen = Seen {}
+  for _ in 0..ticks_in(270) { audit_step(edit world, edit diaries, edit seen) }
   expect_plenty(seen)
 }
 

@@ -72,6 +72,8 @@ fn offers(before: Before, world: World, index: Size, doubt: Doubt) -> List<Offer
   for gap, site in town.sites {
     was = before.teams[gap]
     home = site.team?.home else was?.home else continue
+
+    // headway.tests holds each team to its word.
     if not holds(doubt, was?.is_progressing() == true, site.team?.is_progressing() == true) {
       continue
     }

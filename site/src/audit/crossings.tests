@@ -6,11 +6,7 @@ import ../rules/gap { GapId }
 import ../rules/ledger { AntId }
 import ../world { World }
 import ./chains { come_within, is_bridged, points_of }
-import ./record { Before, Seen, slack }
-
-fn haulers_at(world: World, gap: GapId) -> List<Body> {
-  world.workers.filter(worker => worker.job == :hauling(gap)).map(worker => worker.body)
-}
+import ./record { Before, Seen, haulers_at, slack }
 
 fn body_of(world: World, ant: AntId) -> Body {
   bodies = world.workers.map(worker => worker.body) + world.nurses.map(nurse => nurse.body)

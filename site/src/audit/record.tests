@@ -38,6 +38,8 @@ pub data Seen {
   sips_stored: Int = 0,
   choices: Int = 0,
   next_door: Int = 0,
+  narrowings: Int = 0,
+  stalls: Int = 0,
 }
 
 // Other ants take hold, let go and sew during a step, and lengths are rounded. So these questions
@@ -50,6 +52,10 @@ pub fn holds(doubt: Doubt, was: Bool, is_now: Bool) -> Bool {
 
 pub fn slack(doubt: Doubt) -> F32 {
   if doubt == :surely { -0.02 } else { 0.02 }
+}
+
+pub fn haulers_at(world: World, gap: GapId) -> List<Body> {
+  world.workers.filter(worker => worker.job == :hauling(gap)).map(worker => worker.body)
 }
 
 pub fn crew_of(before: Before, world: World, gap: GapId, doubt: Doubt) -> List<Body> {
