@@ -105,15 +105,22 @@ fn open_air(stage: Stage) -> List<Vec2> {
     .filter(at => (canopy.twigs[0].point(canopy.twigs[0].nearest_to(at)) - at).length() > 5)
 }
 
+// Points in view on the outer leaves, leaving out any leaf that has honeydew on it.
+fn bare_blades(stage: Stage) -> List<Vec2> {
+  town = stage.world.town
+  List
+    .filled_by(9, k => leaf_out(stage, 9 + k))
+    .filter(leaf => town.honeydew.drops.all(drop => drop.place.leaf != leaf))
+    .map(leaf => town.canopy.leaves[leaf].place(vec2(0.1, 0.5)))
+    .filter(at => is_in_view(stage, at))
+}
+
 test "leaves and wood hang against the sky" {
   set_time_limit(3m)
   (tab, stage) = open_paused()
   develop(tab)
   canopy = stage.world.town.canopy
-  blades = List.filled_by(9, k => canopy.leaves[leaf_out(stage, 9 + k)].place(vec2(0.1, 0.5)))
-  for at in blades.filter(at => is_in_view(stage, at))[..3] {
-    expect is_green(color_of(tab, stage, at))
-  }
+  for at in bare_blades(stage)[..3] { expect is_green(color_of(tab, stage, at)) }
 
   bare = List
       .filled_by(9, k => canopy.twigs[0].point(0.3 + F32(k) * 0.02))
@@ -262,8 +269,7 @@ test "the same world is drawn again after the GPU is lost" {
   tab.lose_gpu(missing_for: 1s)
   wait(5s)
   develop(tab)
-  leaf = stage.world.town.canopy.leaves[leaf_out(stage, 10)]
-  expect is_green(color_of(tab, stage, leaf.place(vec2(0.1, 0.5))))
+  expect is_green(color_of(tab, stage, bare_blades(stage)[0]))
 }
 
 test "a browser without a GPU is told so" {

@@ -56,10 +56,15 @@ fn edge_meetings(a: Leaf, b: Leaf, air: F32) -> List<(Vec2, Vec2)> {
   found
 }
 
+// The nearest point on the ring of a leaf's pegs, which is as far out as an ant walks.
+pub fn nearest_on_rim(leaf: Leaf, to: Vec2) -> Vec2 {
+  nearest([leaf.rim + [leaf.rim[0]]], to) else panic("a leaf has a rim")
+}
+
 fn nearest(lines: [List<Vec2>], to: Vec2) -> Vec2? {
   var best: Vec2? = none, least = F32.infinity()
   for line in lines {
-    for k in 0..pieces {
+    for k in 0..line.size - 1 {
       on = line[k].mix(line[k + 1], along_segment(to, line[k], line[k + 1]))
       if (on - to).length_squared() < least { (best, least) = (on, (on - to).length_squared()) }
     }

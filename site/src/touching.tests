@@ -176,3 +176,33 @@ test "a walk to a team is measured by a contact, even if the leaves are sewn som
   trip = Trip { start: vec2(-3, 0), end: vec2(-3, -2.9) }
   expect passage.shortest_walk(scene.town, 0, a, trip) < 3.1
 }
+
+// How much longer than a straight line it is to walk over each of a seam's places.
+fn detours(scene: Diorama) -> List<F32> {
+  site = scene.town.sites[0]
+  site.seam.stitches.map(stitch => {
+    (start, end) = site.shores.ends(scene.town.canopy, stitch.pair)
+    passage.shortest_walk(scene.town, 0, a, Trip { start, end }) - (end - start).length()
+  })
+}
+
+test "a walk is measured by any of a team's files that reaches, and by none that doesn't" {
+  (ants, whole_files) = each((3, 1), (4, 1), (6, 2), (12, 4))
+  expect detours(side_by_side(ants)).count(detour => detour < 0.01) == whole_files
+}
+
+test "a walk is measured by any stitch of an unfinished seam, and by none that's missing" {
+  var scene = Diorama([right_leaf(), left_leaf(2)], [(a, b)])
+  scene.add_seam(0, [-1, 1])
+  scene.play(1)
+  expect detours(scene).map(detour => detour < 0.01) == [true, false, true]
+}
+
+test "a forager crosses by whichever of a team's files is on its way" {
+  var scene = side_by_side(12)
+  pair = copy scene.town.sites[0].seam.stitches[each(0..4)].pair
+  start = Place { leaf: a, spot: spot_of(pair.first) }
+  forager = scene.hatch(start, :carrying(Place { leaf: b, spot: spot_of(pair.second) }))
+  at = step_off(edit scene, forager) else panic("it was held up")
+  expect (at - scene.town.canopy.locate(start)).length() < 0.3
+}

@@ -2,6 +2,7 @@
 import shading { Vec2 }
 import ../ants/body { Body }
 import ../canopy/leaf { Leaf }
+import ../edges { nearest_on_rim }
 import ../paint/shapes { distance_to_segment }
 
 // Points a tenth of a unit apart, from an ant's tail to its jaws, as it's drawn.
@@ -25,12 +26,44 @@ fn come_to(leaf: Leaf, air: F32, points: [Vec2]) -> Bool {
 
 // Whether these bodies lead from one leaf to another, with no more than so much air at a time.
 pub fn is_bridged(from: Leaf, to: Leaf, bodies: [Body], air: F32) -> Bool {
-  var left = bodies.map(points_of), reached = left.filter(points => come_to(from, air, points))
+  leads(bodies, air, points => come_to(from, air, points), points => come_to(to, air, points))
+}
+
+// The same, from one point to another.
+pub fn is_bridged_at(from: Vec2, to: Vec2, bodies: [Body], air: F32) -> Bool {
+  leads(
+    bodies,
+    air,
+    points => come_within(air, [from], points),
+    points => come_within(air, [to], points),
+  )
+}
+
+fn leads(
+  bodies: [Body],
+  air: F32,
+  is_first: fn([Vec2]) -> Bool,
+  is_last: fn([Vec2]) -> Bool,
+) -> Bool {
+  var left = bodies.map(points_of), reached = left.filter(points => is_first(points))
   while reached.pop() is some(last) {
-    if come_to(to, air, last) { return true }
+    if is_last(last) { return true }
     left.retain(points => points != last and not reached.has(points))
     reached.append(left.filter(points => come_within(air, last, points)))
   }
 
   false
+}
+
+// The places on a leaf's edge where chains from another leaf end.
+pub fn chain_ends(on: Leaf, from: Leaf, bodies: [Body], air: F32) -> List<Vec2> {
+  var ends = List<Vec2>()
+  for body in bodies {
+    last = points_of(body)
+    is_end = come_to(on, air, last)
+      and leads(bodies, air, points => come_to(from, air, points), points => points == last)
+    if is_end { ends.push(nearest_on_rim(on, body.at)) }
+  }
+
+  ends
 }

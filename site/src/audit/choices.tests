@@ -1,59 +1,9 @@
 // Rule 1: which team an ant joins.
-import shading { Vec2 }
 import ../ants/body { anchor_of }
-import ../edges { meetings }
-import ../rules/gap { GapId, LeafId }
-import ../town/shores { Pair }
+import ../rules/gap { GapId }
 import ../world { World }
-import ./chains { is_bridged }
 import ./record { Before, Doubt, Seen, crew_of, holds, slack }
-
-// The pairs of points at which an ant could step from one leaf to another, because they touch.
-fn contacts_between(world: World, from: LeafId, to: LeafId, doubt: Doubt) -> List<(Vec2, Vec2)> {
-  canopy = world.town.canopy
-  if not canopy.neighbors.has((min(from, to), max(from, to))) { return [] }
-  meetings(canopy.leaves[from], canopy.leaves[to], 0.5 + slack(doubt))
-}
-
-// The pairs at which it could because of what the ants have built, or are building.
-fn ways_between(
-  before: Before,
-  world: World,
-  from: LeafId,
-  to: LeafId,
-  doubt: Doubt,
-) -> List<(Vec2, Vec2)> {
-  canopy = world.town.canopy
-  gap = canopy.neighbors.find((min(from, to), max(from, to))) else return []
-  (site, sewn) = (world.town.sites[gap], before.sewn[gap])
-  was_road = sewn.size > 0 and not sewn.has(false)
-  is_open = holds(doubt, sewn.has(true), site.seam.is_begun())
-    or site.width(canopy) <= 0.5 + slack(doubt)
-    or is_bridged(
-      canopy.leaves[from],
-      canopy.leaves[to],
-      crew_of(before, world, gap, doubt),
-      1 + slack(doubt),
-    )
-  if not is_open { return [] }
-
-  var pairs: List<Pair> = if site.seam.is_finished() { [site.gate] } else { site.crossings() }
-  if holds(doubt, was_road, site.seam.is_finished()) {
-    for stitch in site.seam.stitches { pairs.push(stitch.pair) }
-  }
-
-  ends = pairs.map(pair => site.shores.ends(canopy, pair))
-  ends.map(((first, second)) => if from < to { (first, second) } else { (second, first) })
-}
-
-fn shortest(start: Vec2, ways: [(Vec2, Vec2)], end: Vec2) -> F32 {
-  var walk = F32.infinity()
-  for (off, on) in ways {
-    walk = min(walk, [off - start, on - off, end - on].sum(leg => leg.length()))
-  }
-
-  walk
-}
+import ./walks { Walk }
 
 // A team that an ant could join, and the walk to it.
 data Offer { gap: GapId, strength: Int, walk: F32 }
@@ -79,20 +29,9 @@ fn offers(before: Before, world: World, index: Size, doubt: Doubt) -> List<Offer
     }
 
     grip = town.canopy.leaves[home].rim[site.shores.peg_on(home, site.gate)]
-    ways: List<(Vec2, Vec2)> = if from == home {
-      [(start, start)]
-    } else {
-      ways_between(before, world, from, home, doubt)
-    }
-
-    var walk = shortest(start, ways, grip)
-    if from != home and (grip - start).length() < 25 {
-      // Edges are only tried at points, so a stretch of contact may seem to end a little short.
-      leeway: F32 = if doubt == :surely { 0.6 } else { -0.6 }
-      walk = min(walk, shortest(start, contacts_between(world, from, home, doubt), grip) + leeway)
-    }
-
-    walk += (start - body.at).length()
+    if (grip - start).length() > 25 { continue }
+    onward = Walk { from, start, to: home, end: grip }
+    walk = (start - body.at).length() + onward.length(before, world, doubt)
     if walk <= 24 + slack(doubt) {
       found.push(Offer { gap, strength: crew_of(before, world, gap, doubt).size, walk })
     }
@@ -141,8 +80,8 @@ pub fn check_recruits(before: Before, world: World) {
     (from, to) = (before.leaves[was.body.id], world.town.ledger.ants[was.body.id].leaf)
     job = world.workers[index].job
     if (job == was.job or job == :hauling(gap)) and (to == from or to == home) { continue }
-    expect from != home and ways_between(before, world, from, home, :surely).is_empty()
-    expect contacts_between(world, from, home, :surely).is_empty()
+    straight = Walk { from, start: was.body.at, to: home, end: was.body.at }
+    expect not straight.length(before, world, :surely).is_finite()
   }
 }
 

@@ -70,8 +70,8 @@ fn has_new_stitch(before: Before, world: World, gap: GapId) -> Bool {
   false
 }
 
-// A team heaves exactly if it had a hold on both leaves in the step before: by a stitch, by edges that
-// touch where it works, or by its bodies.
+// A team heaves exactly if it had a hold on both leaves in the step before: by a stitch, by edges
+// that touch where it works, or by its bodies.
 pub fn check_heaving(earlier: World, world: World) {
   canopy = earlier.town.canopy
   for gap, site in earlier.town.sites {

@@ -1,4 +1,4 @@
-// Where along a gap an ant goes over: at the gate, along a seam, or wherever the leaves touch.
+// Where along a gap an ant goes over: by a chain, along a seam, or wherever the leaves touch.
 import ../rules/gap { GapId, LeafId }
 import ./contact { Crossing, Trip }
 import ./town { Town, toll }
@@ -7,10 +7,8 @@ import ./town { Town, toll }
 pub fn shortest_walk(town: Town, gap: GapId, from: LeafId, trip: Trip) -> F32 {
   site = town.sites[gap]
   var least = F32.infinity()
-  if town.ledger.gaps[gap].way_at_gate() is not none {
-    for pair in site.crossings() {
-      least = min(least, trip.by(site.shores.crossing(town.canopy, from, pair, pair)))
-    }
+  for pair in site.crossings(town.canopy) {
+    least = min(least, trip.by(site.shores.crossing(town.canopy, from, pair, pair)))
   }
 
   trip.by(site.best_contact(town.canopy, from, trip, least) else return least)
@@ -20,10 +18,7 @@ pub fn shortest_walk(town: Town, gap: GapId, from: LeafId, trip: Trip) -> F32 {
 // held up.
 pub fn choose(town: Town, gap: GapId, from: LeafId, trip: Trip) -> Crossing {
   (site, canopy) = (town.sites[gap], town.canopy)
-
-  // On a road, an ant keeps to the silk for as long as that's going its way.
-  (off, on) = (site.crossing_near(canopy, trip.start), site.crossing_near(canopy, trip.end))
-  usual = site.shores.crossing(canopy, from, off, on)
+  usual = site.usual_crossing(canopy, from, trip)
 
   // Leaves touch on either side of any seam, but that mustn't draw the traffic off it.
   to_beat = match town.ledger.gaps[gap].way_at_gate() {

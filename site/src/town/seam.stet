@@ -41,6 +41,10 @@ pub fn Seam.middle_stitch(self) -> Pair? {
   if middle.is_sewn { middle.pair } else { @stitches.first_where(stitch => stitch.is_sewn)?.pair }
 }
 
+pub fn Seam.sewn_pairs(self) -> List<Pair> {
+  @stitches.filter(stitch => stitch.is_sewn).map(stitch => stitch.pair)
+}
+
 pub fn Seam.open_pairs(self) -> List<Pair> {
   @stitches.filter(stitch => not stitch.is_sewn).map(stitch => stitch.pair)
 }

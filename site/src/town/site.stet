@@ -8,13 +8,12 @@ import ./seam { Seam }
 import ./shores { Pair, Shores }
 import ./team { Team }
 
-// `gate` is where ants work on the gap. They cross by that work there, unless it's a chain that
-// meets the edges at another `landing`. No team starts work here before the step `rests_until`.
-// `traffic` counts the recent crossings.
+// `gate` is where ants work on the gap, and `chains` are where its team's bodies reach across.
+// No team starts work here before the step `rests_until`. `traffic` counts the recent crossings.
 pub data Site {
   shores: Shores,
   gate: Pair,
-  landing: Pair? = none,
+  chains: List<Pair> = [],
   seam: Seam = Seam {},
   team: Team? = none,
   rests_until: Int = 0,
@@ -55,17 +54,30 @@ pub fn Site.move_gate(edit self, canopy: Canopy) {
   @gate = @seam.middle_stitch() else @team?.files[0] else @shores.narrower(canopy, @gate)
 }
 
-// Where an ant can get on or off. A finished seam is a road, which can be joined anywhere along it.
-pub fn Site.crossings(self) -> List<Pair> {
+// The way over what the ants have built that suits a trip from this leaf, or else the gate.
+pub fn Site.usual_crossing(self, canopy: Canopy, from: LeafId, trip: Trip) -> Crossing {
+  // A finished seam is a road, and an ant keeps to it for as long as it's going the ant's way.
   if @seam.is_finished() {
-    @seam.stitches.map(stitch => stitch.pair)
-  } else {
-    [@landing else @gate]
+    (off, on) = (@stitch_near(canopy, trip.start), @stitch_near(canopy, trip.end))
+    return @shores.crossing(canopy, from, off, on)
   }
+
+  pairs = if @seam.is_begun() { @seam.sewn_pairs() } else { @chains }
+  best =
+    pairs.min_by(pair => hundredths(trip.by(@shores.crossing(canopy, from, pair, pair)))) else @gate
+  @shores.crossing(canopy, from, best, best)
 }
 
-pub fn Site.crossing_near(self, canopy: Canopy, at: Vec2) -> Pair {
-  @crossings().min_by(pair => hundredths((@shores.middle(canopy, pair) - at).length())) else @gate
+fn Site.stitch_near(self, canopy: Canopy, at: Vec2) -> Pair {
+  @seam.sewn_pairs().min_by(pair => hundredths((@shores.middle(canopy, pair) - at).length()))
+    else @gate
+}
+
+// Every pair that's a way over: each stitch, each chain, and the gate if its edges touch.
+pub fn Site.crossings(self, canopy: Canopy) -> List<Pair> {
+  var pairs = @seam.sewn_pairs() + @chains
+  if hundredths(@width(canopy)) <= touching_width { pairs.push(@gate) }
+  pairs
 }
 
 // The walk from the middle of one leaf, through the gate, to the middle of the other.

@@ -1,7 +1,7 @@
 // How teams are founded, recruit, work and break up.
 import shading { Vec2 }
 import ../canopy/outline { Peg }
-import ../rules/gap { GapId, LeafId }
+import ../rules/gap { GapId, LeafId, most_air }
 import ../rules/ledger { AntId }
 import ../rules/recruiting { Call, earshot }
 import ../units { hundredths, ticks_in }
@@ -67,14 +67,20 @@ pub fn leave(edit town: Town, ant: AntId, gap: GapId) {
   if edit town.sites[gap].team is some(team) { team.dismiss(ant) }
 }
 
-// Tells the ledger how nearly the haulers' bodies reach across. A chain sets out along the gate,
-// and is crossed there if it can be. But leaves slide, so it may meet their edges somewhere else.
+// Finds where the haulers' bodies reach across, and tells the ledger how nearly. Any file may be a
+// chain. But leaves slide, so if none reaches its own pegs, one may meet the edges somewhere else.
 pub fn measure_chain(edit town: Town, gap: GapId, bodies: [Span]) {
   edit site = town.sites[gap]
-  (from, to) = site.shores.ends(town.canopy, site.gate)
-  at_gate = best_chain(bodies, body => body.air_to(from), body => body.air_to(to)) else return
-  town.ledger.measure_chain(gap, hundredths(at_gate.air))
-  site.landing = none
+  site.chains.clear()
+  var least = F32.infinity()
+  for pair in site.seam.open_pairs() {
+    (from, to) = site.shores.ends(town.canopy, pair)
+    file = best_chain(bodies, body => body.air_to(from), body => body.air_to(to)) else return
+    if hundredths(file.air) <= most_air { site.chains.push(pair) }
+    least = min(least, file.air)
+  }
+
+  town.ledger.measure_chain(gap, hundredths(least))
   if town.ledger.gaps[gap].way_at_gate() is not none { return }
 
   (first, second) = (town.canopy.leaves[site.shores.first], town.canopy.leaves[site.shores.second])
@@ -82,10 +88,10 @@ pub fn measure_chain(edit town: Town, gap: GapId, bodies: [Span]) {
     else return
   town.ledger.measure_chain(gap, hundredths(aside.air))
   if town.ledger.gaps[gap].way_at_gate() is none { return }
-  site.landing = Pair {
+  site.chains.push(Pair {
     first: first.nearest_peg(aside.first.middle()),
     second: second.nearest_peg(aside.last.middle()),
-  }
+  })
 }
 
 fn found_team(edit town: Town, gap: GapId, home: LeafId) {
@@ -147,7 +153,7 @@ pub fn disband(edit town: Town, gap: GapId, resting_seconds: Int) {
   edit site = town.sites[gap]
   team = site.team.take() else return
   for ant in team.crew { town.ledger.let_go(ant) }
-  site.landing = none
+  site.chains.clear()
   site.rests_until = town.ticks + ticks_in(resting_seconds)
   if not site.seam.is_begun() { site.seam = Seam {} }
 }
