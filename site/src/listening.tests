@@ -1,11 +1,12 @@
 // Which team a free ant hears, and that it then goes to that team.
 import shading { Vec2, direction, vec2 }
 import ./canopy/canopy { Place }
-import ./canopy/leaf { Leaf }
+import ./canopy/leaf { Leaf, spot_of }
 import ./canopy/outline { step_from }
 import ./diorama { Diorama, leaf_pointing_at, leaf_size, left_leaf, right_leaf }
 import ./rules/gap { GapId }
 import ./rules/ledger { AntId }
+import ./town/team { Station }
 import ./units { hundredths, ticks_in }
 
 // The free ant is on A. B is to its left, C is below them both, and D is above.
@@ -169,4 +170,39 @@ test "a strong team beyond an overlap beats a weak one on the ant's own leaf, an
 
   expect listen(edit scene, ant) == b_to_c
   expect_to_take_hold(edit scene, ant, b_to_c, 3)
+}
+
+// A team hauls at A's base. The ant is 20 units from it and so far outside A's edge. It was making
+// for A's tip, as along a road, and by the tip the walk is 28 units.
+fn ant_off_edge(outside: F32) -> (Diorama, AntId) {
+  var scene = Diorama([right_leaf(), left_leaf(3)], [(a, b)])
+  scene.add_team(a_to_b, a, 4)
+  rim = right_leaf().rim
+  ant = add_busy_ant(edit scene, vec2(23, 0))
+  station = Station {
+    spot: spot_of(0),
+    reach: rim[3] + vec2(0, outside) - rim[0],
+    facing: vec2(1, 0),
+  }
+
+  for _ in 0..60 {
+    scene.workers[ant].body.stand(scene.town, station)
+    scene.play(1)
+  }
+
+  (scene, ant)
+}
+
+test "an ant that's on or touching its leaf hears a team from there, and goes straight to it" {
+  var (scene, ant) = ant_off_edge(each(F32(-0.1), 0.1, 0.5))
+  start = scene.at(ant)
+  expect listen(edit scene, ant) == a_to_b
+  scene.play(30)
+  expect scene.at(ant).x < start.x - 2
+  expect_to_take_hold(edit scene, ant, a_to_b, 3)
+}
+
+test "an ant that's out over a gap has to come down before it can walk to a team" {
+  var (scene, ant) = ant_off_edge(0.7)
+  expect listen(edit scene, ant) is none
 }

@@ -2,7 +2,7 @@
 import shading { Vec2, direction, random, sin }
 import ../canopy/canopy { Place }
 import ../canopy/leaf { Leaf, Spot, on_outline }
-import ../rules/gap { GapId, LeafId }
+import ../rules/gap { GapId, LeafId, touching_width }
 import ../rules/ledger { AntId }
 import ../town/contact { Trip }
 import ../town/passage
@@ -46,11 +46,17 @@ pub fn Body.hatch(edit town: Town, place: Place) -> Body {
 
 pub fn Body.leaf(self, town: Town) -> LeafId { town.ledger.ants[@id].leaf }
 
-// Where it can start a walk from. An ant that's out over a gap first has to get to its leaf.
-pub fn Body.footing(self, town: Town) -> Vec2 {
-  leaf = town.canopy.leaves[@leaf(town)]
-  if leaf.spot_at(@at) is none { leaf.place(@spot) } else { @at }
+// Where it can start a walk from. An ant that isn't even touching its leaf first has to come down.
+pub fn Body.footing(self, town: Town) -> Place {
+  id = @leaf(town)
+  leaf = town.canopy.leaves[id]
+  nearest = leaf.spot_at(@at) else contact.nearest_on_rim(leaf, @at)
+  is_touching = hundredths((leaf.place(nearest) - @at).length()) <= touching_width
+  Place { leaf: id, spot: if is_touching { nearest } else { @spot } }
 }
+
+// Has the next walk start from its footing, wherever it was making for.
+pub fn Body.set_out(edit self, town: Town) { @anchor(town, @footing(town).spot) }
 
 // Moves the body along with its leaf.
 pub fn Body.ride(edit self, town: Town) {

@@ -13,7 +13,7 @@ import ./worker { Job, Worker, rest }
 const restlessness = 0.012
 
 pub fn best_team(worker: Worker, town: Town) -> GapId? {
-  footing = worker.body.footing(town)
+  footing = town.canopy.locate(worker.body.footing(town))
   lead = (footing - worker.body.at).length()
   recruiting.choose(works.calls(town, worker.body.leaf(town), footing, lead: lead))?.gap
 }

@@ -63,7 +63,10 @@ fn measure_chain(workers: [Worker], edit town: Town, gap: GapId) {
 pub fn Worker.step(edit self, edit town: Town) {
   @body.ride(town)
   is_listening = @is_free() and (town.ticks + @body.id) % ticks_between_listening == 0
-  if is_listening and best_team(self, town) is some(gap) { @job = :joining(gap) }
+  if is_listening and best_team(self, town) is some(gap) {
+    @body.set_out(town)
+    @job = :joining(gap)
+  }
 
   @job = match @job {
     :resting(seconds) if seconds > 0 => :resting(seconds - tick)

@@ -1,9 +1,8 @@
 // Rule 1: which team an ant joins.
-import ../ants/body { anchor_of }
 import ../rules/gap { GapId }
 import ../world { World }
 import ./record { Before, Doubt, Seen, crew_of, holds, slack }
-import ./walks { Walk }
+import ./walks { Walk, check_setting_out, start_of_walk }
 
 // A team that an ant could join, and the walk to it.
 data Offer { gap: GapId, strength: Int, walk: F32 }
@@ -11,12 +10,7 @@ data Offer { gap: GapId, strength: Int, walk: F32 }
 fn offers(before: Before, world: World, index: Size, doubt: Doubt) -> List<Offer> {
   (town, body) = (world.town, world.workers[index].body)
   from = before.leaves[body.id]
-  leaf = town.canopy.leaves[from]
-  start = if leaf.spot_at(body.at) is none {
-    leaf.place(anchor_of(before.workers[index].body))
-  } else {
-    body.at
-  }
+  start = start_of_walk(before, world, index)
 
   var found = List<Offer>()
   for gap, site in town.sites {
@@ -66,6 +60,7 @@ pub fn check_choices(before: Before, world: World, edit seen: Seen) {
       expect other.strength < best.strength or other.walk >= best.walk - 0.02
     }
 
+    check_setting_out(before, world, index)
     seen.choices += 1
     if world.town.sites[gap].team?.home != before.leaves[was.body.id] { seen.next_door += 1 }
   }

@@ -1,11 +1,57 @@
 // How far an ant has to walk. The ways over a gap are found from the real edges, stitches and
 // bodies, without asking where the code would cross.
 import shading { Vec2 }
-import ../edges { meetings }
+import ../ants/body { Body, anchor_of }
+import ../canopy/canopy { Place }
+import ../edges { meetings, nearest_on_rim }
 import ../rules/gap { GapId, LeafId }
+import ../town/town { Town }
 import ../world { World }
 import ./chains { chain_ends, is_bridged_at }
 import ./record { Before, Doubt, crew_of, holds, slack }
+
+// An ant that's on its leaf, or touching it, starts from there. One that's out over a gap starts
+// where it comes down.
+pub fn start_of_walk(before: Before, world: World, index: Size) -> Vec2 {
+  body = before.workers[index].body
+  (leaf, at) = (before.leaves[body.id], world.workers[index].body.at)
+  if world.town.canopy.leaves[leaf].spot_at(at) is not none { return at }
+  edge = nearest_on_rim(world.town.canopy.leaves[leaf], at)
+  if (edge - at).length() <= 0.5 { return edge }
+
+  landing_of(body, world.town)
+}
+
+// The ant's own word for it is checked. It has to be on the leaf, and a copy of the ant that's sent
+// to the middle of its leaf has to go straight there first.
+fn landing_of(take body: Body, take town: Town) -> Vec2 {
+  leaf = body.leaf(town)
+  landing = town.canopy.leaves[leaf].place(anchor_of(body))
+  expect (nearest_on_rim(town.canopy.leaves[leaf], landing) - landing).length() < 0.01
+    or town.canopy.leaves[leaf].spot_at(landing) is not none
+
+  body.ride(town)
+  while (body.at - landing).length() > 0.3 {
+    left = (body.at - landing).length()
+    _ = body.travel(edit town, Place { leaf, spot: Vec2.zero() })
+    body.ride(town)
+    expect (body.at - landing).length() < left - 0.1
+  }
+
+  landing
+}
+
+// A new recruit really does set out from where its walk was measured.
+pub fn check_setting_out(before: Before, world: World, index: Size) {
+  body = world.workers[index].body
+  if body.leaf(world.town) != before.leaves[body.id] { return }
+  leaf = world.town.canopy.leaves[body.leaf(world.town)]
+  start = leaf.spot_at(start_of_walk(before, world, index).mix(leaf.center, 0.0001))
+    else panic("a walk starts on a leaf")
+
+  // It has taken one step, which is at most 0.3 units of the leaf before that's stretched.
+  expect ((anchor_of(body) - start) * leaf.size).length() < 0.31
+}
 
 // From a point on one leaf, to a point on the same leaf or another.
 pub data Walk { from: LeafId, start: Vec2, to: LeafId, end: Vec2 }

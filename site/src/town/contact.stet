@@ -55,6 +55,19 @@ pub fn best(from: Leaf, to: Leaf, across: Vec2, trip: Trip, to_beat: F32) -> Cro
   found
 }
 
+// The spot on the ring of a leaf's pegs that's nearest to a point.
+pub fn nearest_on_rim(leaf: Leaf, to: Vec2) -> Spot {
+  var pegs: F32 = 0, least = F32.infinity()
+  for peg, from in leaf.rim {
+    span = Span { from, to: leaf.rim[step_from(peg, 1)] }
+    if span.air_to(to) < least {
+      (pegs, least) = (F32(peg) + span.nearest_to(to), span.air_to(to))
+    }
+  }
+
+  spot_of_dot(pegs * F32(dots_per_peg))
+}
+
 // A straight line that all of a leaf's pegs are behind. It's as far along a `course` as they
 // `reach`.
 data Front { course: Vec2, reach: F32 }
