@@ -4,6 +4,7 @@ import test_tabs { BrowserTab, TestColor, css, open_blank_tab, open_tab, wait }
 import extra/gestures
 import ./ants/body { Body }
 import ./canopy/leaf { on_outline }
+import ./paint/glint { cover_at }
 import ./town/trails
 import ./units { ticks_in }
 
@@ -56,6 +57,20 @@ fn point_at(tab: BrowserTab, stage: Stage, at: Vec2) {
   tab.point_at(css("canvas"), F64(pixel.x), F64(pixel.y))
 }
 
+// Takes hold of a point and moves it, on the page and on the stage. It doesn't let go.
+fn drag(tab: BrowserTab, edit stage: Stage, from: Vec2, to: Vec2) {
+  point_at(tab, stage, from)
+  tab.pointer_down()
+  point_at(tab, stage, to)
+  drag_on(edit stage, from, to)
+}
+
+fn drag_on(edit stage: Stage, from: Vec2, to: Vec2) {
+  pixel = stage.camera.pixel_of(to)
+  stage.apply(:press(stage.camera.pixel_of(from)))
+  stage.apply(:move(gestures.Motion { x: F64(pixel.x), y: F64(pixel.y), pointer_count: 1 }))
+}
+
 fn is_green(color: TestColor) -> Bool {
   color.g > 100 and color.g > color.r and color.g > color.b * 2
 }
@@ -66,6 +81,7 @@ fn is_amber(color: TestColor) -> Bool {
 
 fn is_gold(color: TestColor) -> Bool { color.r > 220 and color.g > 170 and color.b < 140 }
 fn is_pale(color: TestColor) -> Bool { min(color.r, min(color.g, color.b)) > 165 }
+fn is_dark(color: TestColor) -> Bool { brightness(color) < 300 }
 fn is_bark(color: TestColor) -> Bool { color.r > color.g > color.b and color.r < 130 }
 fn is_sky(color: TestColor) -> Bool { color.b > color.r and color.b * 2 > color.g }
 fn brightness(color: TestColor) -> Int { color.r + color.g + color.b }
@@ -177,12 +193,7 @@ test "a drag lights a twig up, and swings it aside" {
   canopy = copy stage.world.town.canopy
   (leaf, twig) = (leaf_out(stage, 10), canopy.stalks[leaf_out(stage, 10)].twig)
   (from, to) = (canopy.leaves[leaf].center, canopy.leaves[leaf].center - vec2(15, 0))
-  point_at(tab, stage, from)
-  tab.pointer_down()
-  point_at(tab, stage, to)
-  pixel = stage.camera.pixel_of(to)
-  stage.apply(:press(stage.camera.pixel_of(from)))
-  stage.apply(:move(gestures.Motion { x: F64(pixel.x), y: F64(pixel.y), pointer_count: 1 }))
+  drag(tab, edit stage, from, to)
   play_for(tab, edit stage, 4)
 
   bent = stage.world.town.canopy.twigs[twig].point(0.5)
@@ -199,6 +210,92 @@ test "a new stitch flashes" {
   for arm in [vec2(0.7, 0), vec2(-0.7, 0), vec2(0, 0.7), vec2(0, -0.7)] {
     expect brightness(color_of(tab, stage, flash.at + arm)) > 520
   }
+}
+
+test "a snapped stitch's ends fly apart" {
+  set_time_limit(6m)
+  var (tab, stage) = open_paused()
+  play_for(tab, edit stage, 40)
+  (from, to, seconds) = tearing_drag(stage)
+  drag(tab, edit stage, from, to)
+  play_for(tab, edit stage, seconds)
+  for at in flying_ends(stage) { expect is_pale(color_of(tab, stage, at)) }
+}
+
+// A drag after which, so many seconds later, a stitch's ends are in the air.
+fn tearing_drag(stage: Stage) -> (Vec2, Vec2, Int) {
+  for rank in 0..20 {
+    from = stage.world.town.canopy.leaves[leaf_out(stage, rank)].center
+    for to in [from - vec2(35, 0), from + vec2(35, 0)] {
+      if not is_in_view(stage, to) or not (110 < stage.camera.pixel_of(from).y < 400) { continue }
+      var trial = copy stage
+      drag_on(edit trial, from, to)
+      for seconds in 1..=2 {
+        for _ in 0..ticks_in(1) { trial.step() }
+        if flying_ends(trial).size >= 5 { return (from, to, seconds) }
+      }
+    }
+  }
+
+  panic("no drag tears a seam")
+}
+
+// The pixels that a snapped stitch's ends should cover. These are too far out for a new stitch's
+// flash, and on a leaf, where there's no sky to be taken for them.
+fn flying_ends(stage: Stage) -> List<Vec2> {
+  (town, camera) = (stage.world.town, stage.camera)
+  snap = town.glints.last_where(glint => glint.is_snap) else return []
+  corner = camera.pixel_of(snap.at).map(shading.floor) - vec2(29.5, 29.5)
+  List
+    .filled_by(3600, k => camera.point_under(corner + vec2(F32(k % 60), F32(k / 60))))
+    .filter(at => cover_at(snap, at, camera.view().size.y / window.y) > 0.5)
+    .filter(at => (at - snap.at).length() > 1.2 and town.canopy.place_at(at) is not none)
+    .filter(at => is_in_view(stage, at))
+}
+
+test "the queen sits in the nest, twice a worker's size, with a gaster of old gold" {
+  set_time_limit(6m)
+  var (tab, stage) = open_paused()
+  seconds = seconds_until(
+    stage,
+    later => [F32(1.6), -2].all(ahead => elbow_room(later, along_nest(later, ahead)) > 200),
+  )
+  play_for(tab, edit stage, seconds)
+  expect is_amber(color_of(tab, stage, along_nest(stage, 1.5)))
+  gaster = color_of(tab, stage, along_nest(stage, -2))
+  expect gaster.r > gaster.g > 180 and gaster.b < 100
+}
+
+fn along_nest(stage: Stage, ahead: F32) -> Vec2 {
+  nest = stage.world.town.canopy.leaves[stage.world.town.nest]
+  nest.center + nest.facing * ahead
+}
+
+test "a busy road is gold, and a quiet one is dark" {
+  set_time_limit(6m)
+  var (tab, stage) = open_paused()
+  seconds = seconds_until(
+    stage,
+    later => road_with(later, 30, 1000) is not none and road_with(later, 0, 6) is not none,
+  )
+  play_for(tab, edit stage, seconds)
+  busy = (road_with(stage, 30, 1000) else []).map(at => color_of(tab, stage, at))
+  quiet = (road_with(stage, 0, 6) else []).map(at => color_of(tab, stage, at))
+
+  // Threads cross the road, so it only shows at some of these points.
+  expect busy.any(is_gold) and not busy.any(is_dark)
+  expect quiet.any(is_dark) and not quiet.any(is_gold)
+}
+
+// Points all around a stitch that no ant hides, on a road whose traffic is in this range.
+// They keep clear of its verges, which are always dark.
+fn road_with(stage: Stage, least: F32, most: F32) -> List<Vec2>? {
+  town = stage.world.town
+  stitch = try town.sites
+    .filter(site => site.seam.is_finished() and least <= site.traffic <= most)
+    .map(site => site.shores.middle(town.canopy, site.gate))
+    .first_where(at => is_in_view(stage, at) and elbow_room(stage, at) > 250)
+  List.filled_by(20, k => stitch + shading.direction(F32(k) * 2.4) * (F32(k) / 500).sqrt())
 }
 
 test "foragers leave gold dust" {
