@@ -1,6 +1,6 @@
 # Streets That Fold Together
 
-Weaver ants in a flat, backlit canopy. They chain across the gaps between leaves, haul the leaves together on their springy stalks, and sew them with silk from their larvae. Each finished seam is a street, which draws foragers away from the long way round. A ring of seams encloses a room, which becomes a rose window, and the leaves around it turn to glass. Left alone, the town takes about eight minutes to fill the canopy. (Of 48 canopies, 47 had every leaf joined in about six to ten and a half minutes, and one still hadn't after fifteen. Nine leaves in ten took about five.) It glows by night, and a gust at each dawn leaves some of it to mend.
+Weaver ants in a flat, backlit canopy. They chain across the gaps between leaves, haul the leaves together on their springy stalks, and sew them with silk from their larvae. Each finished seam is a street, which draws foragers away from the long way round. A ring of seams encloses a room, which becomes a rose window, and the leaves around it turn to glass. Left alone, the town takes about seven minutes to fill the canopy. (Of 48 canopies, 47 had every leaf joined in about five to ten minutes, and one still hadn't after fifteen. Nine leaves in ten took about five.) It glows by night, and a gust at each dawn leaves some of it to mend.
 
 - **Tap a leaf** to dab honeydew. The ants build toward it, and it feeds the larvae.
 - **Drag a leaf or a twig** to bend the twig. A gentle bend closes gaps, and a hard one tears seams.
@@ -15,32 +15,48 @@ It needs a browser that has WebGPU.
 
 ## Its rules
 
-1. **A free ant joins the strongest nearby team that is making progress.** An ant is free while it rests, roams or scouts, and then listens for teams every 0.4 seconds. Strength is a count of ants, and a tie goes to the nearer team. Nearby is a walk of at most 24 units, or about a leaf's length, with at most one crossing, by a way that's open as the ant listens. It's measured through whichever contact, chain or stitch makes it shortest. Other routes to the team's leaf make no difference. The ant then goes straight to the team, and only goes round if that way closes. A team is making progress if in the last six seconds it has filled a place in its files, narrowed its gap or gained a stitch. An ant that there's no place for soon leaves on an errand.
+1. **A free ant joins the strongest nearby team that is making progress.** An ant is free while it rests, roams or scouts, and then listens for teams every 0.4 seconds. Strength is a count of ants, and a tie goes to the nearer team. Nearby is a walk of at most 24 units, or about a leaf's length, with at most one crossing, by a way that's open as the ant listens. It's measured through whichever contact, chain or stitch makes it shortest. Other routes to the team's leaf make no difference. The walk starts where the ant stands, or if it's more than half a unit off its leaf, goes by where it will come down. The ant then goes straight to the team, and only goes round if that way closes.
+   - A team is making progress if in the last six seconds it has filled a place in its files, narrowed its gap or gained a stitch.
+   - It has a file for each stitch of its seam, with places for two ants, or for enough to span the widest that its gap has been. An ant that there's no place for soon leaves on an errand.
+   - Narrowing goes by the widths of the seam's unsewn places, added up, and only counts while the team heaves. It has to get them 0.4 units narrower than when it began to heave or last narrowed them, or two units narrower than they've been since.
 2. **Ants cross between leaves only at a contact, a chain or a seam.** They never use the twigs. The rule is applied as an ant steps off, so one that's on its way when the edges part or a chain breaks still gets across.
    - Two leaves are in contact wherever their edges, as drawn, touch, overlap or come within half a unit, whether or not a team is working there. Ants cross where the edges meet. The one exception is two leaves that grew more than 30 units apart, center to center. If a hard bend sweeps one over the other, they hang at different depths and have no contact.
    - Where there's a choice, an ant crosses at the place that's most on its way. But it keeps to a seam unless a contact saves it more than six units.
-   - A chain is a way across only while its ants' bodies, where they're drawn, reach from edge to edge. Each body spans two units, and there may be no more than one unit of air in a stretch, at either end or between two ants. How many ants the team has makes no difference. Ants cross a chain where it meets the two leaves, and a team is neither heard nor able to heave across one that doesn't reach. If the leaves touch somewhere else, the team is heard that way, but still can't heave.
-3. **Each stitch uses one unit of a larva's silk, and needs the edges to be touching** at the place where it's sewn. A sip of honeydew makes one unit. The colony starts with 90, and a stitch that snaps is lost.
+   - A chain is a way across only while its ants' bodies, where they're drawn, reach from edge to edge. Each body spans two units, and there may be no more than one unit of air in a stretch, at either end or between two ants. How many ants the team has makes no difference. Any of a team's files may be a chain. Ants cross a chain where it meets the two leaves, and a team is neither heard nor able to heave across one that doesn't reach. If the leaves touch somewhere else, the team is heard that way, but still can't heave.
+3. **Each stitch uses one unit of a larva's silk, and needs the edges to be touching** at the place where it's sewn. A sip of honeydew that's brought home makes one unit, unless the larder already holds 90. The colony starts with 90, and a stitch that snaps is lost.
 
 ### What's proved
 
-The claims are in site/src/rules. They're about a ledger of whole numbers, which says which leaf each ant is on, and which no other module can write.
+Most of the claims are in site/src/rules. They're about a ledger of whole numbers, which says which leaf each ant is on, and which no other module can write. They have the limits above written out (half a unit, one unit, 24 units and six seconds), so a limit that drifts in the code fails its proof. Rounding a length for the ledger never takes it past one of them.
 
 - An ant that asks to cross a gap does so exactly when it's beside that gap, isn't hauling, and the gap has a stitch, or its edges are reported as touching where the ant stands, or it has haulers whose bodies are reported as leaving no more than a unit of air in a stretch. None of the ledger's other methods moves an ant.
+- Measuring, crossing, taking hold, letting go, feeding, sewing and snapping each leave every other gap, ant and larva as it was. Only measuring changes a width.
 - When an ant lets go, the ledger forgets what it was told of that chain. A gap with no haulers never has one.
 - The ledger finds a way straight from one leaf to another exactly when a gap between those two has a stitch, or is reported to have a chain or a contact anywhere along it.
 - Each gap's count of haulers is the number of ants that have hold there. No ant is in two teams, or hauls at a gap that isn't beside its leaf.
 - A stitch is sewn exactly when its edges are reported as touching and its larva has silk, and it takes one unit from that larva. Only sewing and snapping change a gap's stitches.
+- A stitch that's tried on the leaves is sewn exactly when it isn't there yet, its two pegs are within half a unit, and the larva has silk. One that's refused changes nothing. A nurse only tries with her own larva, and at most once in a step.
+- The colony starts with 90 units of silk. Only storing a sip adds any, and that adds one unless the larder is full.
 - The silk in the larder, in the larvae, in stitches and lost always adds up to all that was gathered.
 - Of the teams that an ant is told of, it picks the strongest that's in earshot and making progress. It picks none only if there's no such team.
+- A team's record shows progress for exactly six seconds after it's told of a filled place or a stitch, or of widths that count as narrowing. A gap that only sways open and shut by less than two units is never progress, and heaving one two units narrower always is.
+
+The compiler also checks that only a nurse sews, that only a forager's delivery or a new town stores a sip, and that only an ant's walking asks to cross. Those claims are in app.stet.
 
 ### What's only tested
 
-- That the ledger is told the true widths and the true air in each chain, and that the stitches on the leaves are the ones in the ledger. The audit, in site/src/audit, plays three worlds while a viewer meddles and four in calm weather, and checks every crossing and stitch against the leaves' real edges and the ants' real bodies.
+The proofs stop at what the ledger and a team's record are told. For the rest, the audit in site/src/audit plays three worlds while a viewer meddles and four in calm weather, and checks each step against the leaves' real edges and the ants' real bodies.
+
+- That the ledger is told the true widths and the true air in each chain, and that the stitches on the leaves are the ones in the ledger.
+- Where along a gap an ant crosses. The audit wants each crossing to be at a contact, along a chain, or along stitches that are sewn just then.
 - Finding where two leaves touch. The drawn edges are tried at dots about half a unit apart, so a walk by a contact may be measured up to 0.6 units too long. The audit compares that with a slow search of the whole edges, at every crossing and choice, and for all neighbors twice a second.
-- Which teams an ant hears, how far it has to walk, and that it then goes over and takes hold. The same audit checks every choice of a team against the real edges and bodies, but takes the team's word for whether it's making progress. works.tests has a team that stalls.
+- Which teams an ant hears, how far it has to walk, and that it then goes over and takes hold. The audit finds the stitches, the files that reach and the walk's start for itself, at every choice. For an ant that's out over a gap, it watches a copy come down. A chain that has slid off its pegs only counts if its team has no other hold. Ants know one place where it meets the edges, and a walk by it is judged to within two units.
+- That a team's record is told the truth. The audit keeps its own diary of each team's places, widths and stitches, and compares the two at every step. Ten times a second, it checks that a team heaves just when it has hold of both leaves. stalling.tests tries each kind of progress alone.
+- That each load is one sip from a drop, that silk is gathered only as a load is put down in the nest, that larvae only feed there, and that the nurse whose larva pays for a stitch is beside it.
 - The motion of leaves and twigs, routes, rooms, foraging, tearing, and that a canopy becomes one town.
-- The picture and the controls. app.tests looks in the picture for leaves, wood, sky, ants, loads, larvae, chains, stitches and their flashes, trails, drops, a bent twig, rooms, glass and night. The queen, a busy road's gold and a snapped stitch's flying ends have no such test. scene.tests runs the shaders' formulas to check that a room's heart glows by night in every palette.
+- The picture and the controls. app.tests looks in the picture for leaves, wood, sky, ants, the queen, loads, larvae, chains, stitches and their flashes, a snapped stitch's flying ends, busy and quiet roads, trails, drops, a bent twig, rooms, glass and night. scene.tests runs the shaders' formulas to check that a room's heart glows by night in every palette.
+
+Nothing is checked at run time but indexes, numbers' ranges and the `require` lines.
 
 It has only been run on a software GPU, so its frame rate on a real one hasn't been measured.
 
@@ -50,7 +66,8 @@ It's all in site/src. The world runs on the CPU, and the GPU draws it without an
 
 | | |
 |-|-|
-| rules/ | The ledger, silk and recruiting, with their claims |
+| rules/ | The ledger, silk, recruiting and progress, with their claims |
+| audit/ | The tests that hold whole worlds to the rules |
 | canopy/ | Twigs, stalks and soft-edged leaves, and how they grow |
 | town/ | Contacts, teams, chains, seams, routes, rooms, honeydew and trails |
 | ants/ | How an ant walks, and what workers and nurses decide |
