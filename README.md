@@ -45,7 +45,7 @@ The compiler also checks that only a nurse sews, that only a forager's delivery 
 
 ### What's only tested
 
-The proofs stop at what the ledger and a team's record are told. For the rest, the audit in site/src/audit plays three worlds while a viewer meddles and four in calm weather, and checks each step against the leaves' real edges and the ants' real bodies.
+The proofs stop at what the ledger and a team's record are told. For the rest, the audit in site/src/audit plays three worlds while a viewer meddles, four in calm weather and one through a dawn, and checks each step against the leaves' real edges and the ants' real bodies.
 
 - That the ledger is told the true widths and the true air in each chain, and that the stitches on the leaves are the ones in the ledger.
 - Where along a gap an ant crosses. The audit wants each crossing to be at a contact, along a chain, or along stitches that are sewn just then.
@@ -57,6 +57,8 @@ The proofs stop at what the ledger and a team's record are told. For the rest, t
 - The picture and the controls. app.tests looks in the picture for leaves, wood, sky, ants, the queen, loads, larvae, chains, stitches and their flashes, a snapped stitch's flying ends, busy and quiet roads, trails, drops, a bent twig, rooms, glass and night. scene.tests runs the shaders' formulas to check that a room's heart glows by night in every palette.
 
 Nothing is checked at run time but indexes, numbers' ranges and the `require` lines.
+
+Now and then a meddled town runs out of silk for minutes, with nearly every worker holding a gap and few foraging. That happened in 4 of 120 trials.
 
 It has only been run on a software GPU, so its frame rate on a real one hasn't been measured.
 

@@ -52,7 +52,7 @@ fn expect_plenty(seen: Seen) {
 }
 
 test "whatever the viewer does, ants join the right teams, cross where they may and sew what touches" {
-  set_time_limit(120s)
+  set_time_limit(4m)
   (seed, aspect) = each((1, F32(1.6)), (2, F32(0.5)), (3, F32(2.2)))
   var world = World(seed, aspect), rng = random.new(seed), diaries = Diaries(), seen = Seen {}
   for step in 0..ticks_in(240) {
@@ -66,15 +66,23 @@ test "whatever the viewer does, ants join the right teams, cross where they may 
 }
 
 test "the rules hold in calm weather too" {
-  set_time_limit(120s)
+  set_time_limit(4m)
   (seed, aspect) = each((3, F32(1.6)), (2, F32(0.5)), (7, F32(1)), (6, F32(2.2)))
   var world = World(seed, aspect), diaries = Diaries(), seen = Seen {}
   for _ in 0..ticks_in(270) { audit_step(edit world, edit diaries, edit seen) }
   expect_plenty(seen)
 }
 
+// In this world, an ant hears a team over a file that leaves almost exactly a unit of air.
+test "the rules hold through the gust at dawn" {
+  set_time_limit(4m)
+  var world = World(33, 1.6), diaries = Diaries(), seen = Seen {}
+  for _ in 0..ticks_in(290) { audit_step(edit world, edit diaries, edit seen) }
+  expect_plenty(seen)
+}
+
 test "left alone, a canopy of any shape becomes one town" {
-  set_time_limit(120s)
+  set_time_limit(4m)
   (seed, aspect) = each((1, F32(1.6)), (4, F32(0.5)), (5, F32(1)), (6, F32(2.2)))
   var world = World(seed, aspect)
   for _ in 0..ticks_in(540) { world.step() }

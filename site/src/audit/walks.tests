@@ -65,14 +65,12 @@ pub fn Walk.length(self, before: Before, world: World, doubt: Doubt) -> F32 {
   // Edges are only tried at points, so a stretch of contact may seem to end a little short.
   contacts = meetings(canopy.leaves[@from], canopy.leaves[@to], 0.5 + slack(doubt))
   by_contact = @shortest_by(contacts) + leeway(doubt, 0.6)
-  ways = @built_ways(before, world, gap, doubt)
-  by_work = if ways.is_empty() {
-    @by_slid_chain(before, world, gap, doubt)
-  } else {
-    @shortest_by(ways)
-  }
+  least = min(by_contact, @shortest_by(@built_ways(before, world, gap, doubt)))
 
-  min(by_contact, by_work)
+  // A slid chain only counts if there's no other hold, so here the doubt runs the other way.
+  opposite: Doubt = if doubt == :surely { :maybe } else { :surely }
+  if not @built_ways(before, world, gap, opposite).is_empty() { return least }
+  min(least, @by_slid_chain(before, world, gap, doubt))
 }
 
 fn leeway(doubt: Doubt, units: F32) -> F32 {
