@@ -1,4 +1,6 @@
 // What counts as a team's progress, and for how long. The team's home is on the right.
+import math { tau }
+import shading { cos, mix }
 import ./diorama { Diorama, left_leaf, right_leaf }
 import ./rules/recruiting
 import ./town/sewing
@@ -100,4 +102,27 @@ test "a stitch is progress for six seconds, and a try without silk is none" {
   scene.town.ledger.feed(0)
   expect sewing.sew(edit scene.town, 0, 0, 1)
   expect steps_until_stalled(edit scene) == six_seconds
+}
+
+// Opens the gap and shuts it again, so many times, in the rhythm of a team's heaving.
+fn sway(edit scene: Diorama, shut: F32, open: F32, times: Int) {
+  for step in 0..times * 84 {
+    set_width(edit scene, mix(open, shut, cos(F32(step + 1) / 84 * tau) / 2 + 0.5))
+  }
+}
+
+test "a team whose gap only sways in time with its heaving stops drawing recruits, and gives up" {
+  var scene = team_at_gap(0.8, 6)
+  sway(edit scene, 0.8, 1.8, 7)
+  expect is_heaving(scene) and not draws_recruits(scene)
+  sway(edit scene, 0.8, 1.8, 5)
+  expect scene.town.sites[0].team is none
+}
+
+test "a team that keeps losing its hold and finding it again gives up" {
+  var scene = team_at_gap(2, 1)
+  sway(edit scene, 2, 3.6, 1)
+  expect is_heaving(scene)
+  sway(edit scene, 2, 3.6, 14)
+  expect scene.town.sites[0].team is none
 }
