@@ -79,3 +79,29 @@ pub proof fn hauling_in_is_progress(start: Progress, widths: [Size]) {
 
   if widths.size > 1 { hauling_in_is_progress(start, widths[..widths.size - 1]) }
 }
+
+// One step of a team's life.
+pub data Heave { width: Size, is_heaving: Bool }
+
+// A team's record after some steps, and how many of them counted as narrowing.
+spec fn after_steps(start: Size, steps: [Heave]) -> (Progress, Int) {
+  require steps.size < 1 << 56
+  claim result.0.stalled_for <= steps.size
+
+  last = steps.last() else return (Progress(start), 0)
+  var (progress, narrowings) = after_steps(start, steps[..steps.size - 1])
+  progress.step(last.width, last.is_heaving)
+  (progress, narrowings + (if progress.stalled_for == 0 { 1 } else { 0 }))
+}
+
+// No stuck team draws recruits for ever. However widely its gap sways, and however often it loses
+// its hold, it only gets credit for so many narrowings. The limit doesn't grow with time.
+pub proof fn hope_runs_out(low: Size, sway: Size, start: Size, steps: [Heave]) {
+  require steps.size < 1 << 56 and low <= start <= low + sway
+  require every step in steps { low <= step.width <= low + sway }
+
+  spec narrowings = after_steps(start, steps).1
+  claim narrowings * 40 <= (sway / 200 + 1) * (sway + 40)
+
+  if steps.size > 0 { hope_runs_out(low, sway, start, steps[..steps.size - 1]) }
+}
