@@ -18,7 +18,7 @@ It needs a browser that has WebGPU.
 1. **A free ant joins the strongest nearby team that is making progress.** An ant is free while it rests, roams or scouts, and then listens for teams every 0.4 seconds. Strength is a count of ants, and a tie goes to the nearer team. Nearby is a walk of at most 24 units, or about a leaf's length, with at most one crossing, by a way that's open as the ant listens. It's measured through whichever contact, chain or stitch makes it shortest. Other routes to the team's leaf make no difference. The walk starts where the ant stands, or if it's more than half a unit off its leaf, goes by where it will come down. The ant then goes straight to the team, and only goes round if that way closes.
    - A team is making progress if in the last six seconds it has filled a place in its files, narrowed its gap or gained a stitch.
    - It has a file for each stitch of its seam, with places for two ants, or for enough to span the widest that its gap has been. An ant that there's no place for soon leaves on an errand.
-   - Narrowing goes by the widths of the seam's unsewn places, added up, and only counts while the team heaves. It has to get them 0.4 units narrower than when it began to heave or last narrowed them, or two units narrower than they've been since.
+   - Narrowing goes by the widths of the seam's unsewn places, added up, and only counts while the team heaves. It has to gain 0.4 units of new ground, beyond where it last narrowed them or where they've since closed by themselves. Or it has to win back lost ground: two units the first time, four the next, and so on. So a team that only sways soon stops drawing recruits, and gives up.
 2. **Ants cross between leaves only at a contact, a chain or a seam.** They never use the twigs. The rule is applied as an ant steps off, so one that's on its way when the edges part or a chain breaks still gets across.
    - Two leaves are in contact wherever their edges, as drawn, touch, overlap or come within half a unit, whether or not a team is working there. Ants cross where the edges meet. The one exception is two leaves that grew more than 30 units apart, center to center. If a hard bend sweeps one over the other, they hang at different depths and have no contact.
    - Where there's a choice, an ant crosses at the place that's most on its way. But it keeps to a seam unless a contact saves it more than six units.
@@ -39,7 +39,7 @@ Most of the claims are in site/src/rules. They're about a ledger of whole number
 - The colony starts with 90 units of silk. Only storing a sip adds any, and that adds one unless the larder is full.
 - The silk in the larder, in the larvae, in stitches and lost always adds up to all that was gathered.
 - Of the teams that an ant is told of, it picks the strongest that's in earshot and making progress. It picks none only if there's no such team.
-- A team's record shows progress for exactly six seconds after it's told of a filled place or a stitch, or of widths that count as narrowing. A gap that only sways open and shut by less than two units is never progress, and heaving one two units narrower always is.
+- A team's record shows progress for exactly six seconds after it's told of a filled place or a stitch, or of widths that count as narrowing. Heaving a gap in by enough always counts. But however widely a gap sways, and however often the team loses its hold, that can only count a limited number of times.
 
 The compiler also checks that only a nurse sews, that only a forager's delivery or a new town stores a sip, and that only an ant's walking asks to cross. Those claims are in app.stet.
 

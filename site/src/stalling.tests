@@ -85,6 +85,21 @@ test "winning back two units, all told, is progress, and a little sway isn't" {
   expect is_heaving(scene) and steps_until_stalled(edit scene) == steps
 }
 
+test "the second time, a team has to win back four units" {
+  (widest, steps) = each((F32(2.5), six_seconds), (F32(2.2), 0))
+  var scene = stalled_team(1)
+  set_width(edit scene, 1.8)
+  set_width(edit scene, 1)
+  expect steps_until_stalled(edit scene) == six_seconds
+
+  // The ant needs time to climb out, or it would lose its hold.
+  set_width(edit scene, 1.8)
+  scene.play(10)
+  set_width(edit scene, widest)
+  set_width(edit scene, 1)
+  expect is_heaving(scene) and steps_until_stalled(edit scene) == steps
+}
+
 test "it's no progress if a gap closes by itself, until the team heaves it closer still" {
   var scene = stalled_team(7)
   set_width(edit scene, 2)
@@ -113,7 +128,9 @@ fn sway(edit scene: Diorama, shut: F32, open: F32, times: Int) {
 
 test "a team whose gap only sways in time with its heaving stops drawing recruits, and gives up" {
   var scene = team_at_gap(0.8, 6)
-  sway(edit scene, 0.8, 1.8, 7)
+
+  // It does gain a little for its first 15 seconds, while its pull builds up.
+  sway(edit scene, 0.8, 1.8, 16)
   expect is_heaving(scene) and not draws_recruits(scene)
   sway(edit scene, 0.8, 1.8, 5)
   expect scene.town.sites[0].team is none

@@ -6,8 +6,16 @@ import ./chains { is_bridged }
 import ./record { Before, Seen, crew_of, haulers_at }
 
 // `widths` has the unsewn width at each step since the team began to heave, or last narrowed its
-// gap. `depth` is how many ants a file has places for.
-data Diary { progressed_at: Int, widths: List<F32>, filled: Int = 0, depth: Int = 2 }
+// gap. `to_beat` is where that last narrowing left it, or the least that it has since been without
+// any heaving. `depth` is how many ants a file has places for.
+data Diary {
+  progressed_at: Int,
+  widths: List<F32>,
+  to_beat: F32,
+  to_win_back: F32 = 200,
+  filled: Int = 0,
+  depth: Int = 2,
+}
 
 pub type Diaries { by_gap: Map<GapId, Diary> = Map() }
 
@@ -19,7 +27,8 @@ pub fn Diaries.check(edit self, before: Before, world: World, edit seen: Seen) {
   for gap, site in world.town.sites {
     team = site.team else continue
     width = unsewn_width(before, world, gap)
-    edit diary = @by_gap.get_or_insert(gap, Diary { progressed_at: now, widths: [width] })
+    edit diary =
+      @by_gap.get_or_insert(gap, Diary { progressed_at: now, widths: [width], to_beat: width })
     has_filled = diary.note_places(before, world, gap)
     has_narrowed = diary.note_width(width, team.effort > 0)
     if has_filled or has_narrowed or has_new_stitch(before, world, gap) {
@@ -47,10 +56,19 @@ fn unsewn_width(before: Before, world: World, gap: GapId) -> F32 {
 
 // Says whether the team has narrowed its gap.
 fn Diary.note_width(edit self, width: F32, is_heaving: Bool) -> Bool {
-  is_narrower = @widths[0] - width >= 40 or @widths.any(earlier => earlier - width >= 200)
-  if is_narrower or not is_heaving { @widths.clear() }
+  if not is_heaving {
+    (@widths, @to_beat) = ([width], min(@to_beat, width))
+    return false
+  }
+
   @widths.push(width)
-  is_narrower and is_heaving
+  if @to_beat - width < 40 {
+    if @widths.all(earlier => earlier - width < @to_win_back) { return false }
+    @to_win_back += 200
+  }
+
+  (@widths, @to_beat) = ([width], width)
+  true
 }
 
 // Says whether a place has been filled. There's a file for each stitch of the seam, which is long
