@@ -1,4 +1,4 @@
-fn run_for(edit world: World, seconds: Int) {
+pub fn run_for(edit world: World, seconds: Int) {
   for _ in 0..ticks_in(seconds) { world.step() }
 }
 

@@ -1,0 +1,22 @@
+// A colony that runs out of silk has to go for more, wherever the viewer puts honeydew.
+import shading { Vec2 }
+import ./units { ticks_in }
+import ./world { World, run_for }
+
+fn dab_farthest_leaf(edit world: World, times: Int) {
+  canopy = copy world.town.canopy
+  leaf = canopy.leaves_around(Vec2.zero()).last() else panic("there are leaves")
+  for _ in 0..times { expect world.dab(canopy.leaves[leaf].center) }
+}
+
+test "five taps on a far leaf don't leave the colony without silk" {
+  set_time_limit(120s)
+  var world = World(64, 1.6)
+  run_for(edit world, 13)
+  dab_farthest_leaf(edit world, 5)
+  run_for(edit world, 100)
+  before = copy world.town.ledger.silk
+  run_for(edit world, 30)
+  after = world.town.ledger.silk
+  expect after.sewn + after.lost >= before.sewn + before.lost + 10
+}
