@@ -1,7 +1,7 @@
 // A colony that runs out of silk has to go for more, wherever the viewer puts honeydew.
 import shading { Vec2 }
 import ./units { ticks_in }
-import ./world { World, run_for }
+import ./world { World, run_for, spoil_silk }
 
 fn dab_farthest_leaf(edit world: World, times: Int) {
   canopy = copy world.town.canopy
@@ -19,4 +19,19 @@ test "five taps on a far leaf don't leave the colony without silk" {
   run_for(edit world, 30)
   after = world.town.ledger.silk
   expect after.sewn + after.lost >= before.sewn + before.lost + 10
+}
+
+test "a colony that has lost all its silk gathers two dozen units in 45 seconds" {
+  set_time_limit(120s)
+  seed = each(0..8)
+  var world = World(seed, [F32(1.6), 0.5, 2.2, 1][seed % 4])
+  run_for(edit world, 40)
+  (far_taps, stray_taps) = each((0, 0), (5, 0), (0, 8))
+  dab_farthest_leaf(edit world, far_taps)
+  for _ in 0..stray_taps { world.dab_somewhere() }
+
+  spoil_silk(edit world)
+  gathered = copy world.town.ledger.silk.gathered
+  run_for(edit world, 45)
+  expect world.town.ledger.silk.gathered >= gathered + 24
 }

@@ -9,6 +9,18 @@ pub fn step_together(edit town: Town, edit workers: List<Worker>) {
   (town, workers) = (world.town, world.workers)
 }
 
+// Loses all the silk in the larder and the larvae, as if it had been sewn and had snapped.
+pub fn spoil_silk(edit world: World) {
+  edit ledger = world.town.ledger
+  for larva in 0..nurse_count {
+    ledger.feed(larva)
+    while ledger.stitch(larva, 0, 0) {
+      ledger.snap(0)
+      ledger.feed(larva)
+    }
+  }
+}
+
 test "ants wander about their leaves" {
   var world = World(1, 1.6)
   before = world.workers.map(worker => worker.body.at)
