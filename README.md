@@ -2,7 +2,7 @@
 
 Weaver ants in a flat, backlit canopy. They chain across the gaps between leaves, haul the leaves together on their springy stalks, and sew them with silk from their larvae. Each finished seam is a street, which draws foragers away from the long way round. A ring of seams encloses a room, which becomes a rose window, and the leaves around it turn to glass. Left alone, the town takes about seven minutes to fill the canopy. (Of 48 canopies, 47 had every leaf joined in about five to ten minutes, and one still hadn't after fifteen. Nine leaves in ten took about five.) It glows by night, and a gust at each dawn leaves some of it to mend.
 
-- **Tap a leaf** to dab honeydew. The ants build toward it, and it feeds the larvae.
+- **Tap a leaf** to dab honeydew. The ants build toward it, and it feeds the larvae. But while the colony has fewer than 24 units of silk, idle ants all forage, and go first to drops that they can already walk to.
 - **Drag a leaf or a twig** to bend the twig. A gentle bend closes gaps, and a hard one tears seams.
 - **Scroll or pinch** to look closer. Until you do, the camera follows the town.
 - The buttons pause, hurry, blow a gust and grow a new canopy. `?` lists the keys.
@@ -53,12 +53,10 @@ The proofs stop at what the ledger and a team's record are told. For the rest, t
 - Which teams an ant hears, how far it has to walk, and that it then goes over and takes hold. The audit finds the stitches, the files that reach and the walk's start for itself, at every choice. For an ant that's out over a gap, it watches a copy come down. A chain that has slid off its pegs only counts if its team has no other hold. Ants know one place where it meets the edges, and a walk by it is judged to within two units.
 - That a team's record is told the truth. The audit keeps its own diary of each team's places, widths and stitches, and compares the two at every step. Ten times a second, it checks that a team heaves just when it has hold of both leaves. stalling.tests tries each kind of progress alone.
 - That each load is one sip from a drop, that silk is gathered only as a load is put down in the nest, that larvae only feed there, and that the nurse whose larva pays for a stitch is beside it.
-- The motion of leaves and twigs, routes, rooms, foraging, tearing, and that a canopy becomes one town.
+- The motion of leaves and twigs, routes, rooms, foraging, tearing, that a canopy becomes one town, and that a colony with no silk soon gathers more.
 - The picture and the controls. app.tests looks in the picture for leaves, wood, sky, ants, the queen, loads, larvae, chains, stitches and their flashes, a snapped stitch's flying ends, busy and quiet roads, trails, drops, a bent twig, rooms, glass and night. scene.tests runs the shaders' formulas to check that a room's heart glows by night in every palette.
 
 Nothing is checked at run time but indexes, numbers' ranges and the `require` lines.
-
-Now and then a meddled town runs out of silk for minutes, with nearly every worker holding a gap and few foraging. That happened in 4 of 120 trials.
 
 It has only been run on a software GPU, so its frame rate on a real one hasn't been measured.
 

@@ -2,6 +2,7 @@
 import math { tau }
 import shading { direction }
 import ../canopy/canopy { Place }
+import ../town/honeydew { Drop }
 import ../town/town { Town }
 import ../units { random_between }
 import ./wandering { somewhere_near, somewhere_on }
@@ -50,10 +51,21 @@ fn forage_toward(edit worker: Worker, edit town: Town, goal: Place) -> Job? {
 
 // Each ant makes for its own place at a drop's edge.
 pub fn to_honeydew(edit town: Town) -> Job? {
-  drop = try town.honeydew.find(try town.honeydew.choose(edit town.rng))
+  drop = try choose_drop(edit town)
   aside = direction(random_between(edit town.rng, 0, tau)) * (drop.radius + 0.6)
   spot = drop.place.spot + aside / town.canopy.leaves[drop.place.leaf].size
   :fetching(drop.id, Place { ..drop.place, spot: spot / max(spot.length(), 1) })
+}
+
+// A colony that's short of silk can't sew its way out to a drop, so it takes what it can walk to.
+fn choose_drop(edit town: Town) -> Drop? {
+  if town.is_short_of_silk() {
+    near =
+      town.honeydew.choose(edit town.rng, drop => town.routes.joins(town.nest, drop.place.leaf))
+    if near is not none { return near }
+  }
+
+  town.honeydew.choose(edit town.rng, _ => true)
 }
 
 pub fn homeward(edit town: Town) -> Job {

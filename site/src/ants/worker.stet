@@ -84,7 +84,8 @@ pub fn Worker.step(edit self, edit town: Town) {
 
 fn Worker.find_work(self, edit town: Town) -> Job {
   if @is_laden { return homeward(edit town) }
-  if town.rng.chance(appetite) and to_honeydew(edit town) is some(job) { return job }
+  is_hungry = town.is_short_of_silk() or town.rng.chance(appetite)
+  if is_hungry and to_honeydew(edit town) is some(job) { return job }
   if town.rng.chance(boldness) and gap_to_try(edit town, @body.leaf(town)) is some(gap) {
     return :scouting(gap)
   }

@@ -48,7 +48,7 @@ fn expect_plenty(seen: Seen) {
   expect seen.by_unfinished_seam > 100
   expect seen.choices > 500 and seen.next_door > 100
   expect seen.narrowings > 500 and seen.stalls > 0
-  expect seen.stitches > 100 and seen.sips_stored > 50
+  expect seen.stitches > 100 and seen.sips_stored > 100
 }
 
 test "whatever the viewer does, ants join the right teams, cross where they may and sew what touches" {

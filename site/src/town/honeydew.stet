@@ -38,10 +38,11 @@ pub fn Honeydew.sip(edit self, id: Int) -> Bool {
   true
 }
 
-// A drop for an ant to go to. Large and sweet ones are likelier.
-pub fn Honeydew.choose(self, edit rng: Rng) -> Int? {
-  lures = @drops.map(drop => F64(drop.sips) * (if drop.is_dabbed { sweetness } else { 1.0 }))
-  @drops[try rng.weighted(lures)].id
+// One of the drops that will do, for an ant to go to. Large and sweet ones are likelier.
+pub fn Honeydew.choose(self, edit rng: Rng, will_do: fn(Drop) -> Bool) -> Drop? {
+  drops = @drops.filter(drop => drop.sips > 0 and will_do(drop))
+  lures = drops.map(drop => F64(drop.sips) * (if drop.is_dabbed { sweetness } else { 1.0 }))
+  drops[try rng.weighted(lures)]
 }
 
 // Every drop loses a sip to the sun, so that one which no ant can reach doesn't lie there forever.

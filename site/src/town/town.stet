@@ -17,6 +17,7 @@ import ./works
 
 pub const nurse_count = 12
 const first_sips = 90
+const least_reserve = 24
 const ticks_between_maps = 30
 const wild_drops = 3
 
@@ -70,6 +71,11 @@ pub fn Town.new(seed: Int, aspect: F32) -> Town {
 }
 
 pub fn Town.time(self) -> F32 { F32(@ticks) * tick }
+
+// Such a colony has to forage before it builds, or its teams would all wait for silk in vain.
+pub fn Town.is_short_of_silk(self) -> Bool {
+  @ledger.silk.larder + @ledger.silk.larvae.sum() < least_reserve
+}
 
 pub fn Town.step(edit self) {
   @ticks += 1
