@@ -201,6 +201,25 @@ test "a drag lights a twig up, and swings it aside" {
   expect brightness(color_of(tab, stage, bent)) > 550
 }
 
+// The picture's colors at a few pixels, which are enough to tell whether the camera has moved.
+fn glance(tab: BrowserTab) -> List<TestColor> {
+  develop(tab)
+  colors =
+    List.filled_by(4, k => tab.color_at(css("canvas"), F64(100 + k * 170), F64(130 + k * 70)))
+  tab.set_gpu_drawing(false)
+  colors
+}
+
+test "the zoom key works after the help that names it has been closed" {
+  set_time_limit(3m)
+  (tab, _) = open_paused()
+  before = glance(tab)
+  tab.click("How it works")
+  tab.click("Close")
+  tab.press("+")
+  expect glance(tab) != before
+}
+
 test "a new stitch flashes" {
   set_time_limit(4m)
   var (tab, stage) = open_paused()
