@@ -220,6 +220,21 @@ test "the zoom key works after the help that names it has been closed" {
   expect glance(tab) != before
 }
 
+test "the camera's keys work whichever button has the focus" {
+  set_time_limit(3m)
+  (tab, _) = open_paused()
+  buttons = ["Pause", "Hurry", "Blow a gust", "Grow a new canopy", "How it works"]
+  expect tab.count(css("button")) == buttons.size
+
+  var before = glance(tab)
+  for k, key in ["+", "left", "up", "right", "down", "-"] {
+    tab.press_in(buttons[k % buttons.size], key)
+    after = glance(tab)
+    expect after != before
+    before = after
+  }
+}
+
 test "a new stitch flashes" {
   set_time_limit(4m)
   var (tab, stage) = open_paused()
