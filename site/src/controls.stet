@@ -43,12 +43,17 @@ pub fn run(command: Command) {
 pub fn close_help() { @shows_help = false }
 
 pub fn press_key(event: KeyEvent) {
-  (width, height) = Window.size()
   if @listener.press(event, commands) is some(command) {
     run(command)
-  } else if gestures.key(event, F64(width), F64(height)) is some(motion) {
+  } else if camera_motion(event) is some(motion) {
     @inputs.push(:move(motion))
   }
+}
+
+// No button has a use for these keys, so they're the camera's wherever the focus is.
+fn camera_motion(event: KeyEvent) -> gestures.Motion? {
+  (width, height) = Window.size()
+  gestures.key(KeyEvent { ..event, target_is_self: true }, F64(width), F64(height))
 }
 
 // ## The pointer
