@@ -57,6 +57,15 @@ test "a viewer who asks for less motion starts paused, and can play and hurry" {
   expect streets(tab) < grown
 }
 
+test "holding P down leaves the world paused" {
+  set_time_limit(120s)
+  tab = open_page()
+  tab.key_down("p")
+  tab.key_repeat("p")
+  tab.key_up("p")
+  expect tab.attribute("Pause", "aria-pressed") == "true"
+}
+
 test "the help gives the rules and the keys" {
   set_time_limit(120s)
   tab = open_page()
