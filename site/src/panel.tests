@@ -66,6 +66,20 @@ test "holding P down leaves the world paused" {
   expect tab.attribute("Pause", "aria-pressed") == "true"
 }
 
+test "a key that's held down does nothing more than a press of it would" {
+  set_time_limit(120s)
+  tab = open_page(is_motion_reduced: true)
+  for key in ["n", "f", "p"] {
+    tab.key_down(key)
+    wait(100ms)
+    pressed = tab.screen()
+    tab.key_repeat(key)
+    if key == "n" { wait(100ms) }
+    expect tab.screen() == pressed
+    tab.key_up(key)
+  }
+}
+
 test "the help gives the rules and the keys" {
   set_time_limit(120s)
   tab = open_page()
