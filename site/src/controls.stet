@@ -44,7 +44,7 @@ pub fn close_help() { @shows_help = false }
 
 pub fn press_key(event: KeyEvent) {
   if @listener.press(event, commands) is some(command) {
-    run(command)
+    if not event.repeat { run(command) }
   } else if camera_motion(event) is some(motion) {
     @inputs.push(:move(motion))
   }
