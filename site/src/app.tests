@@ -187,6 +187,16 @@ test "a tap leaves a golden drop on the leaf" {
   expect is_gold(color_of(tab, stage, at + vec2(0.5, 0.7)))
 }
 
+test "a right click dabs nothing" {
+  set_time_limit(3m)
+  (tab, stage) = open_paused()
+  at = bare_blades(stage)[0]
+  point_at(tab, stage, at)
+  tab.right_click(css("canvas"))
+  develop(tab)
+  expect is_green(color_of(tab, stage, at))
+}
+
 test "a drag lights a twig up, and swings it aside" {
   set_time_limit(3m)
   var (tab, stage) = open_paused()
