@@ -58,9 +58,13 @@ fn camera_motion(event: KeyEvent) -> gestures.Motion? {
 
 // ## The pointer
 
+// A finger and a pen's tip count as this button too.
+const main_button = 0
+
 fn pixel_of(event: PointerEvent) -> Vec2 { vec2(F32(event.x), F32(event.y)) }
 
 pub fn press(event: PointerEvent) {
+  if event.button != main_button { return }
   @pointers.press(event)
   if @pointers.count() == 1 { @inputs.push(:press(pixel_of(event))) }
 }
