@@ -90,6 +90,14 @@ test "the help gives the rules and the keys" {
   expect not tab.is_visible(role(:dialog))
 }
 
+test "the help opens at its top, even where it has to scroll" {
+  set_time_limit(120s)
+  tab = open_page(width: 360)
+  tab.click("How it works")
+  wait(1s)
+  expect tab.bounding_box(css("dialog h2")).y >= 0
+}
+
 test "the figures and the buttons fit a phone" {
   set_time_limit(120s)
   tab = open_page(width: 360)
