@@ -49,7 +49,8 @@ view Tool(command: Command, is_on: Bool? = none, children: view()) {
 
 view Help() {
   <dialog.Dialog aria-label="How it works" on.close={controls.close_help()}>
-    <h2>"How it works"</h2>
+    // The focus would otherwise start on Close, and scroll a small window to the end.
+    <h2 tabindex="-1" autofocus>"How it works"</h2>
     <p>
       "Weaver ants haul living leaves together, and sew them with silk from their larvae. "
       "Each finished seam is a street, and a ring of seams encloses a room."
