@@ -245,6 +245,59 @@ test "the camera's keys work whichever button has the focus" {
   }
 }
 
+fn under_ring(tab: BrowserTab, stage: Stage) -> Vec2 {
+  box = tab.bounding_box(css(".ring"))
+  stage.camera.point_under(vec2(F32(box.x + box.width / 2), F32(box.y + box.height / 2)))
+}
+
+// Holds a key down until the ring is over the middle of an outer leaf.
+fn steer_ring(tab: BrowserTab, stage: Stage, key: Str) -> Vec2 {
+  town = stage.world.town
+  tab.key_down(key)
+  for _ in 0..20 {
+    at = under_ring(tab, stage)
+    if town.canopy.place_at(at) is some(place) and place.spot.length() < 0.6 {
+      is_bare = town.honeydew.drops.all(drop => drop.place.leaf != place.leaf)
+      if is_bare and town.ledger.ants.all(ant => ant.leaf != place.leaf) {
+        tab.key_up(key)
+        return at
+      }
+    }
+
+    tab.key_repeat(key)
+  }
+
+  panic("the ring met no bare leaf")
+}
+
+test "with only a keyboard, a viewer can dab the leaf of their choice" {
+  set_time_limit(3m)
+  (tab, stage) = open_paused()
+  at = steer_ring(tab, stage, "d")
+  tab.press("t")
+  develop(tab)
+  expect is_gold(color_of(tab, stage, at))
+}
+
+test "with only a keyboard, a viewer can bend a twig and let it go" {
+  set_time_limit(3m)
+  var (tab, stage) = open_paused()
+  from = steer_ring(tab, stage, "d")
+  twig = stage.world.town.canopy.twig_at(from) else panic("a leaf has a twig")
+  at_rest = stage.world.town.canopy.twigs[twig].point(0.5)
+  tab.press("b")
+  for key in ["a", "a", "a", "a", "w", "w", "s"] { tab.press(key) }
+  drag_on(edit stage, from, under_ring(tab, stage))
+  play_for(tab, edit stage, 4)
+
+  bent = stage.world.town.canopy.twigs[twig].point(0.5)
+  expect (bent - at_rest).length() > 2
+  lit = brightness(color_of(tab, stage, bent))
+  tab.press("b")
+  develop(tab)
+  expect lit > 550 > brightness(color_of(tab, stage, bent))
+}
+
 test "a new stitch flashes" {
   set_time_limit(4m)
   var (tab, stage) = open_paused()
