@@ -6,6 +6,7 @@ Weaver ants in a flat, backlit canopy. They chain across the gaps between leaves
 - **Drag a leaf or a twig** to bend the twig. A gentle bend closes gaps, and a hard one tears seams.
 - **Scroll or pinch** to look closer. Until you do, the camera follows the town.
 - The buttons pause, hurry, blow a gust and grow a new canopy. `?` lists the keys.
+- **With only a keyboard,** W, A, S and D steer a ring. T dabs honeydew there, and B takes hold of the twig there, or lets it go.
 
 It needs a browser that has WebGPU.
 

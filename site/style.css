@@ -22,6 +22,7 @@ main > footer > div { padding: 0.15rem; pointer-events: auto; }
 main > footer button { border-radius: 50%; color: inherit; }
 main > footer button[aria-pressed="true"] { background: #e9b53c; color: #1b1403; }
 main > [role="alert"] { position: fixed; inset: 45% 1rem auto; text-align: center; }
+.ring { position: fixed; width: 1.6rem; height: 1.6rem; translate: -50% -50%; border: 2px solid #fff; border-radius: 50%; box-shadow: 0 0 0 2px #04141a; pointer-events: none; }
 dialog h2:focus { outline: none; }
 
 @media (max-width: 560px) {

@@ -250,7 +250,7 @@ fn under_ring(tab: BrowserTab, stage: Stage) -> Vec2 {
   stage.camera.point_under(vec2(F32(box.x + box.width / 2), F32(box.y + box.height / 2)))
 }
 
-// Holds a key down until the ring is over the middle of an outer leaf.
+// Holds a key down until the ring is well inside a leaf, with no ant or honeydew near it.
 fn steer_ring(tab: BrowserTab, stage: Stage, key: Str) -> Vec2 {
   town = stage.world.town
   tab.key_down(key)
@@ -258,7 +258,7 @@ fn steer_ring(tab: BrowserTab, stage: Stage, key: Str) -> Vec2 {
     at = under_ring(tab, stage)
     if town.canopy.place_at(at) is some(place) and place.spot.length() < 0.6 {
       is_bare = town.honeydew.drops.all(drop => drop.place.leaf != place.leaf)
-      if is_bare and town.ledger.ants.all(ant => ant.leaf != place.leaf) {
+      if is_bare and elbow_room(stage, at) > 300 {
         tab.key_up(key)
         return at
       }
@@ -273,7 +273,7 @@ fn steer_ring(tab: BrowserTab, stage: Stage, key: Str) -> Vec2 {
 test "with only a keyboard, a viewer can dab the leaf of their choice" {
   set_time_limit(3m)
   (tab, stage) = open_paused()
-  at = steer_ring(tab, stage, "d")
+  at = steer_ring(tab, stage, "s")
   tab.press("t")
   develop(tab)
   expect is_gold(color_of(tab, stage, at))
@@ -282,11 +282,11 @@ test "with only a keyboard, a viewer can dab the leaf of their choice" {
 test "with only a keyboard, a viewer can bend a twig and let it go" {
   set_time_limit(3m)
   var (tab, stage) = open_paused()
-  from = steer_ring(tab, stage, "d")
+  from = steer_ring(tab, stage, "s")
   twig = stage.world.town.canopy.twig_at(from) else panic("a leaf has a twig")
   at_rest = stage.world.town.canopy.twigs[twig].point(0.5)
   tab.press("b")
-  for key in ["a", "a", "a", "a", "w", "w", "s"] { tab.press(key) }
+  for key in ["a", "a", "a", "a", "a", "a", "d", "w"] { tab.press(key) }
   drag_on(edit stage, from, under_ring(tab, stage))
   play_for(tab, edit stage, 4)
 

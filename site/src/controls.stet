@@ -1,17 +1,24 @@
 // The page's state: how it's playing, and what the viewer has done that the stage hasn't heard yet.
 import browser
-import shading { Vec2, vec2 }
+import shading { Vec2, saturate, vec2 }
 import extra/gestures
 import widgets/shortcuts
 import ./stage { Input }
 
-pub table Command | label: Str               | keys: Str {
-  dab             | "Dab honeydew somewhere" | "h"
-  pause           | "Pause"                  | "p"
-  hurry           | "Hurry"                  | "f"
-  gust            | "Blow a gust"            | "g"
-  replant         | "Grow a new canopy"      | "n"
-  help            | "How it works"           | "?"
+// A command that `repeats` goes on for as long as its key is held.
+pub table Command | label: Str                             | keys: Str | repeats: Bool {
+  dab             | "Dab honeydew somewhere"               | "h"       | false
+  pause           | "Pause"                                | "p"       | false
+  hurry           | "Hurry"                                | "f"       | false
+  gust            | "Blow a gust"                          | "g"       | false
+  replant         | "Grow a new canopy"                    | "n"       | false
+  help            | "How it works"                         | "?"       | false
+  up              | "Move the ring up"                     | "w"       | true
+  left            | "Move the ring left"                   | "a"       | true
+  down            | "Move the ring down"                   | "s"       | true
+  right           | "Move the ring right"                  | "d"       | true
+  tap             | "Dab honeydew at the ring"             | "t"       | false
+  grab            | "Hold the twig at the ring, or let go" | "b"       | false
 }
 
 pub const commands = Command.all.map(id => shortcuts.Command { id, label: id.label, keys: id.keys })
@@ -19,6 +26,9 @@ pub const commands = Command.all.map(id => shortcuts.Command { id, label: id.lab
 pub var is_paused = Window.matches_media("(prefers-reduced-motion: reduce)")
 pub var is_hurried = false
 pub var shows_help = false
+
+// The ring stands in for a pointer while the keys are in use. Its place is a share of the window.
+pub var ring: Vec2? = none
 
 // How many steps the world takes in the time of one.
 pub live speed = if @is_paused { 0 } else if @is_hurried { 4 } else { 1 }
@@ -37,14 +47,32 @@ pub fn run(command: Command) {
     :gust => @inputs.push(:gust)
     :replant => @inputs.push(:replant(Random.below(1_000_000)))
     :help => @shows_help = true
+    :up => @inputs.push(:reach(move_ring(0, -1)))
+    :left => @inputs.push(:reach(move_ring(-1, 0)))
+    :down => @inputs.push(:reach(move_ring(0, 1)))
+    :right => @inputs.push(:reach(move_ring(1, 0)))
+    :tap => @inputs.push(:tap(move_ring(0, 0)))
+    :grab => @inputs.push(:grab_or_release(move_ring(0, 0)))
   }
+}
+
+const pixels_per_ring_step = 16
+
+// Shows the ring, moves it by so many steps, and gives the pixel that it's at.
+fn move_ring(across: F32, down: F32) -> Vec2 {
+  (width, height) = Window.size()
+  window = vec2(F32(max(width, 1)), F32(max(height, 1)))
+  moved = (@ring else vec2(0.5, 0.5)) + vec2(across, down) * pixels_per_ring_step / window
+  share = moved.map(saturate)
+  @ring = share
+  share * window
 }
 
 pub fn close_help() { @shows_help = false }
 
 pub fn press_key(event: KeyEvent) {
   if @listener.press(event, commands) is some(command) {
-    if not event.repeat { run(command) }
+    if command.repeats or not event.repeat { run(command) }
   } else if camera_motion(event) is some(motion) {
     @inputs.push(:move(motion))
   }
@@ -65,6 +93,7 @@ fn pixel_of(event: PointerEvent) -> Vec2 { vec2(F32(event.x), F32(event.y)) }
 
 pub fn press(event: PointerEvent) {
   if event.button != main_button { return }
+  @ring = none
   @pointers.press(event)
   if @pointers.count() == 1 { @inputs.push(:press(pixel_of(event))) }
 }

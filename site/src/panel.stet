@@ -27,6 +27,9 @@ pub view Panel(tally: Tally) {
       <Tool command={:help}><Icon name={icons.info}/></Tool>
     </div>
   </footer>
+  if controls.ring is some(at) {
+    <div class="ring" style.left="{at.x * 100}%" style.top="{at.y * 100}%"></div>
+  }
   <tooltips.Tooltips/>
   if controls.shows_help { <Help/> }
 }
@@ -62,7 +65,8 @@ view Help() {
     </ul>
     <p>
       "Honeydew draws the town toward it, and feeds the larvae. Bend a twig gently to close a gap, "
-      "or hard to tear its seams. Scroll or pinch to look closer, or use +, - and the arrows."
+      "or hard to tear its seams. Scroll or pinch to look closer, or use +, - and the arrows. "
+      "With no pointer, steer a ring to a leaf or a twig with the keys below."
     </p>
     <shortcuts.Sheet commands={controls.commands}/>
     <footer><button class="primary" on.click={controls.close_help()}>"Close"</button></footer>

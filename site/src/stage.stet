@@ -12,11 +12,13 @@ const head_start_seconds = 13
 const margin = vec2(18, 15)
 const drift_rate = 0.002
 
-// What the viewer does, in the window's pixels.
+// What the viewer does, in the window's pixels. The keys `reach` without moving the camera.
 pub type Input =
   | press(Vec2)
   | move(Motion)
   | release
+  | grab_or_release(Vec2)
+  | reach(Vec2)
   | tap(Vec2)
   | dab_somewhere
   | gust
@@ -62,6 +64,8 @@ pub fn Stage.apply(edit self, input: Input) {
     :press(pixel) => @take_hold(@camera.point_under(pixel))
     :move(motion) => @move(motion)
     :release => @let_go()
+    :grab_or_release(pixel) => @apply(if @grip is none { :press(pixel) } else { :release })
+    :reach(pixel) => @bend_toward(pixel)
     :tap(pixel) => _ = @world.dab(@camera.point_under(pixel))
     :dab_somewhere => @world.dab_somewhere()
     :gust => @world.start_gust()
@@ -78,10 +82,16 @@ fn Stage.let_go(edit self) {
   if @grip.take() is some(grip) { @world.release(grip.twig) }
 }
 
+fn Stage.bend_toward(edit self, pixel: Vec2) {
+  if @grip is some(grip) {
+    @world.bend(grip.twig, grip.from, @camera.point_under(pixel))
+  }
+}
+
 // One finger bends the twig that it has hold of. Anything else moves the camera.
 fn Stage.move(edit self, motion: Motion) {
-  if motion.pointer_count == 1 and @grip is some(grip) {
-    @world.bend(grip.twig, grip.from, @camera.point_under(vec2(F32(motion.x), F32(motion.y))))
+  if motion.pointer_count == 1 and @grip is not none {
+    @bend_toward(vec2(F32(motion.x), F32(motion.y)))
     return
   }
 
