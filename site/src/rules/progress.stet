@@ -20,7 +20,12 @@ pub type Progress {
 }
   claim @mark <= @widest
 
-pub fn Progress.new(width: Size) -> Progress { Progress { mark: width, widest: width } }
+pub fn Progress.new(width: Size) -> Progress {
+  claim result.stalled_for == 0 and result.mark == width and result.widest == width
+  claim result.setback() == 200
+
+  Progress { mark: width, widest: width }
+}
 
 pub fn Progress.is_recent(self) -> Bool {
   // README.md says six seconds, and a second is 60 steps.

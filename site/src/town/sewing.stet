@@ -39,6 +39,15 @@ pub fn sew(edit town: Town, larva: LarvaId, gap: GapId, index: Size) -> Bool {
     town.sites[gap].seam.stitches[index] == Stitch { ..before, is_sewn: true }
   }
 
+  // One unit of silk buys one stitch, and the ledger has it at this gap.
+  claim every other, stitch in old town.sites[gap].seam.stitches {
+    other == index or town.sites[gap].seam.stitches[other] == stitch
+  }
+
+  claim if result {
+    town.ledger.gaps[gap].stitches == old town.ledger.gaps[gap].stitches + 1
+  }
+
   claim if result { town.ledger.silk.larvae[larva] == silk - 1 }
   claim if not result { identical(town, old town) }
 
