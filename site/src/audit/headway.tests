@@ -35,6 +35,7 @@ pub fn Diaries.check(edit self, before: Before, world: World, edit seen: Seen) {
       diary.progressed_at = now
     }
 
+    expect team.progress.stalled_for == now - diary.progressed_at
     expect team.is_progressing() == (now - diary.progressed_at < 6 * 60)
     if has_narrowed { seen.narrowings += 1 }
     if now - diary.progressed_at == 6 * 60 { seen.stalls += 1 }
