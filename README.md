@@ -1,10 +1,10 @@
 # Streets That Fold Together
 
-Weaver ants in a flat, backlit canopy. They chain across the gaps between leaves, haul the leaves together on their springy stalks, and sew them with silk from their larvae. Each finished seam is a street, which draws foragers away from the long way round. A ring of seams encloses a room, which becomes a rose window, and the leaves around it turn to glass. Left alone, the town takes about seven minutes to fill the canopy. (Of 48 canopies, 47 had every leaf joined in about five to ten minutes, and one still hadn't after fifteen. Nine leaves in ten took about five.) It glows by night, and a gust at each dawn leaves some of it to mend.
+Weaver ants in a flat, backlit canopy. They chain across the gaps between leaves, haul the leaves together on their springy stalks, and sew them with silk from their larvae. Each finished seam is a street, which draws foragers away from the long way round. A ring of up to eight seams encloses a room, which becomes a rose window, and the leaves around it turn to glass. Left alone, the town takes seven or eight minutes to fill the canopy. (Of 48 canopies, 45 had every leaf joined in five to twelve minutes. The other three had a leaf or two out of reach.) It glows by night, and a gust at each dawn leaves some of it to mend.
 
 - **Tap a leaf** to dab honeydew. The ants build toward it, and it feeds the larvae. But while the colony has fewer than 24 units of silk, idle ants all forage, and go first to drops that they can already walk to.
 - **Drag a leaf or a twig** to bend the twig. A gentle bend closes gaps, and a hard one tears seams.
-- **Scroll or pinch** to look closer. Until you do, the camera follows the town.
+- **Scroll or pinch** to look closer, and drag the sky to look around. The keys +, - and the arrows do the same. Until you move the camera, it follows the town.
 - The buttons pause, hurry, blow a gust and grow a new canopy. `?` lists the keys.
 - **With only a keyboard,** W, A, S and D steer a ring. T dabs honeydew there, and B takes hold of the twig there, or lets it go.
 
@@ -13,6 +13,16 @@ It needs a browser that has WebGPU.
     stet run     # serves it at http://127.0.0.1:8080
     stet prove   # proves the rules
     stet test    # runs the tests, some of them in Chromium
+
+## Questions for the owner
+
+The spec doesn't settle these, so each is left as it was built.
+
+1. **Should an ant get across if its chain breaks under it?** It does now, by walking on air. That was up to 3 units from its leaf in calm weather, and 13 after hard bends. It could drop instead, or its chain could hold until it's over.
+2. **Should every two leaves that overlap be in contact?** Those that grew more than 30 units apart aren't. They never met in 48 calm canopies, but one hard bend can sweep them together, and after many bends they can stay so. Contact for them would mean more gaps to measure at every step.
+3. **Should the town always reach every leaf?** Ants don't try a gap of 7.2 units or more, so an outlying leaf can stay wild, whatever honeydew is on it. Longer chains could reach it.
+4. **Should a new canopy ask first?** N or its button replaces the town at once, and nothing brings it back. A reload starts over too.
+5. **Should the camera go back to following the town?** Once you've moved it, even by a drag that missed a twig, only a new canopy does that.
 
 ## Its rules
 
@@ -36,13 +46,14 @@ Most of the claims are in site/src/rules. They're about a ledger of whole number
 - The ledger finds a way straight from one leaf to another exactly when a gap between those two has a stitch, or is reported to have a chain or a contact anywhere along it.
 - Each gap's count of haulers is the number of ants that have hold there. No ant is in two teams, or hauls at a gap that isn't beside its leaf.
 - A stitch is sewn exactly when its edges are reported as touching and its larva has silk, and it takes one unit from that larva. Only sewing and snapping change a gap's stitches.
-- A stitch that's tried on the leaves is sewn exactly when it isn't there yet, its two pegs are within half a unit, and the larva has silk. One that's refused changes nothing. A nurse only tries with her own larva, and at most once in a step.
+- A stitch that's tried on the leaves is sewn exactly when it isn't there yet, its two pegs are within half a unit, and the larva has silk. The seam's other stitches stay as they were, and a try that's refused changes nothing. Measuring between the pegs is only tested. A nurse only tries with her own larva, and at most once in a step.
 - The colony starts with 90 units of silk. Only storing a sip adds any, and that adds one unless the larder is full.
 - The silk in the larder, in the larvae, in stitches and lost always adds up to all that was gathered.
 - Of the teams that an ant is told of, it picks the strongest that's in earshot and making progress. It picks none only if there's no such team.
-- A team's record shows progress for exactly six seconds after it's told of a filled place or a stitch, or of widths that count as narrowing. Heaving a gap in by enough always counts. But however widely a gap sways, and however often the team loses its hold, that can only count a limited number of times.
+- A team's record shows progress for exactly six seconds after it's told of a filled place or a stitch, or of widths that count as narrowing. Heaving a gap in by the amounts in rule 1 always counts.
+- Swaying can't keep a team hopeful for ever. However widely its gap sways, and however often it loses its hold, it only gets credit for a limited number of narrowings.
 
-The compiler also checks that only a nurse sews, that only a forager's delivery or a new town stores a sip, and that only an ant's walking asks to cross. Those claims are in app.stet.
+The compiler also checks that only a nurse sews or feeds a larva, that only a forager's delivery or a new town stores a sip, and that only an ant's walking asks to cross. Snapping, measuring and starting a ledger each have just one caller too. Those claims are in app.stet.
 
 ### What's only tested
 
