@@ -14,16 +14,6 @@ It needs a browser that has WebGPU.
     stet prove   # proves the rules
     stet test    # runs the tests, some of them in Chromium
 
-## Questions for the owner
-
-The spec doesn't settle these, so each is left as it was built.
-
-1. **Should an ant get across if its chain breaks under it?** It does now, by walking on air. That was up to 3 units from its leaf in calm weather, and 13 after hard bends. It could drop instead, or its chain could hold until it's over.
-2. **Should every two leaves that overlap be in contact?** Those that grew more than 30 units apart aren't. They never met in 48 calm canopies, but one hard bend can sweep them together, and after many bends they can stay so. Contact for them would mean more gaps to measure at every step.
-3. **Should the town always reach every leaf?** Ants don't try a gap of 7.2 units or more, so an outlying leaf can stay wild, whatever honeydew is on it. Longer chains could reach it.
-4. **Should a new canopy ask first?** N or its button replaces the town at once, and nothing brings it back. A reload starts over too.
-5. **Should the camera go back to following the town?** Once you've moved it, even by a drag that missed a twig, only a new canopy does that.
-
 ## Its rules
 
 1. **A free ant joins the strongest nearby team that is making progress.** An ant is free while it rests, roams or scouts, and then listens for teams every 0.4 seconds. Strength is a count of ants, and a tie goes to the nearer team. Nearby is a walk of at most 24 units, or about a leaf's length, with at most one crossing, by a way that's open as the ant listens. It's measured through whichever contact, chain or stitch makes it shortest. Other routes to the team's leaf make no difference. The walk starts where the ant stands, or if it's more than half a unit off its leaf, goes by where it will come down. The ant then goes straight to the team, and only goes round if that way closes.
@@ -32,8 +22,11 @@ The spec doesn't settle these, so each is left as it was built.
    - Narrowing goes by the widths of the seam's unsewn places, added up, and only counts while the team heaves. It has to gain 0.4 units of new ground, beyond where it last narrowed them or where they've since closed by themselves. Or it has to win back lost ground: two units the first time, four the next, and so on. So a team that only sways soon stops drawing recruits, and gives up.
 2. **Ants cross between leaves only at a contact, a chain or a seam.** They never use the twigs. The rule is applied as an ant steps off, so one that's on its way when the edges part or a chain breaks still gets across.
    - Two leaves are in contact wherever their edges, as drawn, touch, overlap or come within half a unit, whether or not a team is working there. Ants cross where the edges meet. The one exception is two leaves that grew more than 30 units apart, center to center. If a hard bend sweeps one over the other, they hang at different depths and have no contact.
+   - The edges are tried at dots about half a unit apart, so a walk by a contact may be measured up to 0.6 units too long.
    - Where there's a choice, an ant crosses at the place that's most on its way. But it keeps to a seam unless a contact saves it more than six units.
    - A chain is a way across only while its ants' bodies, where they're drawn, reach from edge to edge. Each body spans two units, and there may be no more than one unit of air in a stretch, at either end or between two ants. How many ants the team has makes no difference. Any of a team's files may be a chain. Ants cross a chain where it meets the two leaves, and a team is neither heard nor able to heave across one that doesn't reach. If the leaves touch somewhere else, the team is heard that way, but still can't heave.
+   - A chain that has slid off its pegs is a way only if its team has no other hold. Ants know one place where it meets the edges, so a walk by it may be two units out.
+   - Routes over several leaves are mapped twice a second, so they may lag by half a second. An ant whose way has closed since then is held up at the gap.
 3. **Each stitch uses one unit of a larva's silk, and needs the edges to be touching** at the place where it's sewn. A sip of honeydew that's brought home makes one unit, unless the larder already holds 90. The colony starts with 90, and a stitch that snaps is lost.
 
 ### What's proved
@@ -61,8 +54,8 @@ The proofs stop at what the ledger and a team's record are told. For the rest, t
 
 - That the ledger is told the true widths and the true air in each chain, and that the stitches on the leaves are the ones in the ledger.
 - Where along a gap an ant crosses. The audit wants each crossing to be at a contact, along a chain, or along stitches that are sewn just then.
-- Finding where two leaves touch. The drawn edges are tried at dots about half a unit apart, so a walk by a contact may be measured up to 0.6 units too long. The audit compares that with a slow search of the whole edges, at every crossing and choice, and for all neighbors twice a second.
-- Which teams an ant hears, how far it has to walk, and that it then goes over and takes hold. The audit finds the stitches, the files that reach and the walk's start for itself, at every choice. For an ant that's out over a gap, it watches a copy come down. A chain that has slid off its pegs only counts if its team has no other hold. Ants know one place where it meets the edges, and a walk by it is judged to within two units.
+- Finding where two leaves touch. The audit compares that with a slow search of the whole edges, to within rule 2's 0.6 units, at every crossing and choice, and for all neighbors twice a second.
+- Which teams an ant hears, how far it has to walk, and that it then goes over and takes hold. The audit finds the stitches, the files that reach and the walk's start for itself, at every choice. For an ant that's out over a gap, it watches a copy come down. A walk by a chain that has slid is judged to within two units.
 - That a team's record is told the truth. The audit keeps its own diary of each team's places, widths and stitches, and compares the two at every step. Ten times a second, it checks that a team heaves just when it has hold of both leaves. stalling.tests tries each kind of progress alone.
 - That each load is one sip from a drop, that silk is gathered only as a load is put down in the nest, that larvae only feed there, and that the nurse whose larva pays for a stitch is beside it.
 - The motion of leaves and twigs, routes, rooms, foraging, tearing, that a canopy becomes one town, and that a colony with no silk soon gathers more.
