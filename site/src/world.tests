@@ -21,6 +21,21 @@ pub fn spoil_silk(edit world: World) {
   }
 }
 
+// The leaves that finished seams join to the nest's.
+pub fn town_leaves(world: World) -> List<Size> {
+  streets = world.town.sites.filter(site => site.seam.is_finished()).map(site => site.shores)
+  var joined: List<Size> = [world.town.nest]
+  while streets.first_where(its => joined.has(its.first) != joined.has(its.second)) is some(next) {
+    joined.push(if joined.has(next.first) { next.second } else { next.first })
+  }
+
+  joined
+}
+
+pub fn is_one_town(world: World) -> Bool {
+  town_leaves(world).size == world.town.canopy.leaves.size
+}
+
 test "ants wander about their leaves" {
   var world = World(1, 1.6)
   before = world.workers.map(worker => worker.body.at)

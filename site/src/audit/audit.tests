@@ -3,7 +3,7 @@
 import random { Rng }
 import shading { Vec2, direction }
 import ../units { random_between, ticks_in }
-import ../world { World }
+import ../world { World, is_one_town }
 import ./choices { check_choices, check_crews, check_recruits }
 import ./crossings { check_contacts, check_crossings, check_strides }
 import ./headway { Diaries, check_heaving }
@@ -78,6 +78,20 @@ test "the rules hold through the gust at dawn" {
   set_time_limit(4m)
   var world = World(33, 1.6), diaries = Diaries(), seen = Seen {}
   for _ in 0..ticks_in(290) { audit_step(edit world, edit diaries, edit seen) }
+  expect_plenty(seen)
+}
+
+test "the town reaches outlying leaves within fifteen minutes, and the rules hold all the way" {
+  set_time_limit(15m)
+  (seed, aspect, buds) =
+    each((44, F32(1.6), 53), (18, F32(2.2), 55), (18, F32(0.5), 57), (5, F32(0.5), 50))
+  var world = World(seed, aspect), diaries = Diaries(), seen = Seen {}
+  expect buds - 2 <= world.town.canopy.leaves.size <= buds
+  while not is_one_town(world) {
+    expect world.town.ticks < ticks_in(15 * 60)
+    for _ in 0..ticks_in(1) { audit_step(edit world, edit diaries, edit seen) }
+  }
+
   expect_plenty(seen)
 }
 
