@@ -1,6 +1,47 @@
 // The town reaches every leaf, however far out it lies.
-import ./units { ticks_in }
-import ./world { World, run_for, town_leaves }
+import ./town/town { Town }
+import ./units { hundredths }
+import ./world { World, is_one_town, run_for, town_leaves }
+
+fn shape_of(seed: Int) -> F32 { [F32(1.6), 0.5, 1, 2.2][(seed - 1) % 4] }
+
+// How long a canopy takes to become one town if it's left alone, unless that's over 15 minutes.
+fn seconds_to_one_town(seed: Int) -> Int? {
+  var world = World(seed, shape_of(seed))
+  for seconds in 1..=15 * 60 {
+    run_for(edit world, 1)
+    if is_one_town(world) { return seconds }
+  }
+
+  none
+}
+
+test "80 canopies each become one town within 15 minutes, and half of them within eight and a half" {
+  set_time_limit(30m)
+  times = List.filled_by(80, k => (k + 1, seconds_to_one_town(k + 1)))
+  expect times.filter(((_, time)) => time is none) == []
+  expect times.count(((_, time)) => time is some(seconds) and seconds <= 510) >= 40
+}
+
+// The farthest that any leaf grew from its nearest neighbor.
+fn loneliness(seed: Int) -> Int {
+  town = Town(seed, shape_of(seed))
+  var nearest = List.filled(town.canopy.leaves.size, F32.infinity())
+  for site in town.sites {
+    for leaf in [site.shores.first, site.shores.second] {
+      nearest[leaf] = min(nearest[leaf], site.width(town.canopy))
+    }
+  }
+
+  nearest.map(hundredths).max() else 0
+}
+
+test "of 5,000 canopies, the eight with the loneliest leaves each become one town" {
+  set_time_limit(10m)
+  loneliest = List.filled_by(5000, k => (-loneliness(k + 1), k + 1)).sorted()[..8]
+  times = loneliest.map(((_, seed)) => (seed, seconds_to_one_town(seed)))
+  expect times.filter(((_, time)) => time is none) == []
+}
 
 test "honeydew on a leaf that the town has drawn away from gets it sewn" {
   set_time_limit(4m)
