@@ -1,6 +1,6 @@
 # Streets That Fold Together
 
-Weaver ants in a flat, backlit canopy. They chain across the gaps between leaves, haul the leaves together on their springy stalks, and sew them with silk from their larvae. Each finished seam is a street, which draws foragers away from the long way round. A ring of up to eight seams encloses a room, which becomes a rose window, and the leaves around it turn to glass. Left alone, the town takes seven or eight minutes to fill the canopy. (Of 48 canopies, 45 had every leaf joined in five to twelve minutes. The other three had a leaf or two out of reach.) It glows by night, and a gust at each dawn leaves some of it to mend.
+Weaver ants in a flat, backlit canopy. They chain across the gaps between leaves, haul the leaves together on their springy stalks, and sew them with silk from their larvae. Each finished seam is a street, which draws foragers away from the long way round. A ring of up to eight seams encloses a room, which becomes a rose window, and the leaves around it turn to glass. Left alone, the town takes about eight minutes to join every leaf. It glows by night, and a gust at each dawn leaves some of it to mend.
 
 - **Tap a leaf** to dab honeydew. The ants build toward it, and it feeds the larvae. But while the colony has fewer than 24 units of silk, idle ants all forage, and go first to drops that they can already walk to.
 - **Drag a leaf or a twig** to bend the twig. A gentle bend closes gaps, and a hard one tears seams.
@@ -29,6 +29,14 @@ It needs a browser that has WebGPU.
    - Routes over several leaves are mapped twice a second, so they may lag by half a second. An ant whose way has closed since then is held up at the gap.
 3. **Each stitch uses one unit of a larva's silk, and needs the edges to be touching** at the place where it's sewn. A sip of honeydew that's brought home makes one unit, unless the larder already holds 90. The colony starts with 90, and a stitch that snaps is lost.
 
+### How far the town reaches
+
+- Ants try a gap of 7.2 units or more only as a last resort, when no open ways and narrower gaps lead round it. A gap that has just beaten a team doesn't count for 30 seconds.
+- A leaf or two that would grow six units or more from the rest of the canopy never grow. That's about one canopy in 85.
+- **The limit:** if three or more leaves grow that far out, they all stay, and the town isn't sure to reach them. Sewing draws the town away from them, and a seam across more than about 12 units may never be finished. Of 100,000 canopies, 26 had such leaves. 25 of those became one town within fifteen minutes, and the other in sixteen.
+
+Left alone, seeds 1 to 80 and 400 random canopies of all shapes each became one town in under fourteen minutes, and half of them in under eight. So did the 100 canopies, of those 100,000, whose leaves would have grown farthest out. Of 100 with a leaf five to six units out, one took sixteen minutes, since few ants came to its corner.
+
 ### What's proved
 
 Most of the claims are in site/src/rules. They're about a ledger of whole numbers, which says which leaf each ant is on, and which no other module can write. They have the limits above written out (half a unit, one unit, 24 units and six seconds), so a limit that drifts in the code fails its proof. Rounding a length for the ledger never takes it past one of them.
@@ -45,12 +53,13 @@ Most of the claims are in site/src/rules. They're about a ledger of whole number
 - Of the teams that an ant is told of, it picks the strongest that's in earshot and making progress. It picks none only if there's no such team.
 - A team's record shows progress for exactly six seconds after it's told of a filled place or a stitch, or of widths that count as narrowing. Heaving a gap in by the amounts in rule 1 always counts.
 - Swaying can't keep a team hopeful for ever. However widely its gap sways, and however often it loses its hold, it only gets credit for a limited number of narrowings.
+- Leaving out stray leaves never costs a canopy more than two. Which leaves are strays is only tested.
 
 The compiler also checks that only a nurse sews or feeds a larva, that only a forager's delivery or a new town stores a sip, and that only an ant's walking asks to cross. Snapping, measuring and starting a ledger each have just one caller too. Those claims are in app.stet.
 
 ### What's only tested
 
-The proofs stop at what the ledger and a team's record are told. For the rest, the audit in site/src/audit plays three worlds while a viewer meddles, four in calm weather and one through a dawn, and checks each step against the leaves' real edges and the ants' real bodies.
+The proofs stop at what the ledger and a team's record are told. For the rest, the audit in site/src/audit plays three worlds while a viewer meddles, four in calm weather, one through a dawn and four until they've reached their outlying leaves, and checks each step against the leaves' real edges and the ants' real bodies.
 
 - That the ledger is told the true widths and the true air in each chain, and that the stitches on the leaves are the ones in the ledger.
 - Where along a gap an ant crosses. The audit wants each crossing to be at a contact, along a chain, or along stitches that are sewn just then.
@@ -58,7 +67,8 @@ The proofs stop at what the ledger and a team's record are told. For the rest, t
 - Which teams an ant hears, how far it has to walk, and that it then goes over and takes hold. The audit finds the stitches, the files that reach and the walk's start for itself, at every choice. For an ant that's out over a gap, it watches a copy come down. A walk by a chain that has slid is judged to within two units.
 - That a team's record is told the truth. The audit keeps its own diary of each team's places, widths and stitches, and compares the two at every step. Ten times a second, it checks that a team heaves just when it has hold of both leaves. stalling.tests tries each kind of progress alone.
 - That each load is one sip from a drop, that silk is gathered only as a load is put down in the nest, that larvae only feed there, and that the nurse whose larva pays for a stitch is beside it.
-- The motion of leaves and twigs, routes, rooms, foraging, tearing, that a canopy becomes one town, and that a colony with no silk soon gathers more.
+- The motion of leaves and twigs, routes, rooms, foraging, tearing, and that a colony with no silk soon gathers more.
+- That a canopy becomes one town. reach.tests plays seeds 1 to 80, which takes about seven minutes, and the eight of 5,000 canopies with the loneliest leaves.
 - The picture and the controls. app.tests looks in the picture for leaves, wood, sky, ants, the queen, loads, larvae, chains, stitches and their flashes, a snapped stitch's flying ends, busy and quiet roads, trails, drops, a bent twig, rooms, glass and night. scene.tests runs the shaders' formulas to check that a room's heart glows by night in every palette.
 
 Nothing is checked at run time but indexes, numbers' ranges and the `require` lines.

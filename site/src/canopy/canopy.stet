@@ -4,7 +4,7 @@ import random { Rng }
 import shading { Vec2, direction, noise, sin, sqrt, vec2 }
 import ../rules/gap { LeafId }
 import ../units { hundredths, tick }
-import ./growth
+import ./growth { Bud }
 import ./leaf { Leaf, Spot }
 import ./stalk { Stalk }
 import ./twig { Twig }
@@ -14,6 +14,12 @@ const quarter_area: F32 = 3900
 
 // Leaves whose centers start farther apart than this hang at different depths, and never meet.
 const neighborhood: F32 = 30
+
+// The town draws in as it's sewn. A leaf that grew this far from the rest could then be too far out
+// for silk to hold it.
+const stray_gap: F32 = 6
+const most_strays = 2
+
 const crowding_stiffness: F32 = 50
 const gust_seconds: F32 = 7
 
@@ -34,10 +40,35 @@ pub data Canopy {
 pub fn Canopy.new(edit rng: Rng, aspect: F32) -> Canopy {
   extent = vec2(sqrt(quarter_area * aspect), sqrt(quarter_area / aspect))
   twigs = growth.twigs(edit rng, extent)
-  buds = growth.leaves(edit rng, twigs, extent)
+  buds = without_strays(growth.leaves(edit rng, twigs, extent))
   leaves = buds.map(bud => bud.leaf)
   stalks = buds.map(bud => Stalk(twigs, bud.twig, bud.leaf))
   Canopy { extent, twigs, leaves, stalks, neighbors: find_neighbors(leaves) }
+}
+
+// A stray leaf or two never grow. Any more than that are a spray, which stays.
+fn without_strays(buds: [Bud]) -> List<Bud> {
+  claim buds.size - 2 <= result.size <= buds.size
+
+  crown = crown_of(buds.map(bud => bud.leaf))
+  var kept = List<Bud>()
+  for id, bud in buds {
+    if crown.has(id) { kept.push(bud) }
+  }
+
+  if buds.size - kept.size <= most_strays { kept } else { buds }
+}
+
+// The leaf in the middle, and all that can be reached from it without crossing a `stray_gap`.
+fn crown_of(leaves: [Leaf]) -> Set<LeafId> {
+  middle = nearest_first(leaves, Vec2.zero()).first() else return Set<LeafId>()
+  close = find_neighbors(leaves).filter(((a, b)) => leaves[a].gap_to(leaves[b]) < stray_gap)
+  var crown = Set.of([middle])
+  while close.first_where(((a, b)) => crown.has(a) != crown.has(b)) is some((a, b)) {
+    _ = crown.add(if crown.has(a) { b } else { a })
+  }
+
+  crown
 }
 
 fn find_neighbors(leaves: [Leaf]) -> List<(LeafId, LeafId)> {
@@ -84,10 +115,12 @@ fn breeze(at: Vec2, time: F32) -> Vec2 {
 pub fn Canopy.locate(self, place: Place) -> Vec2 { @leaves[place.leaf].place(place.spot) }
 
 // All of the leaves, beginning with the nearest to a point.
-pub fn Canopy.leaves_around(self, at: Vec2) -> List<LeafId> {
+pub fn Canopy.leaves_around(self, at: Vec2) -> List<LeafId> { nearest_first(@leaves, at) }
+
+fn nearest_first(leaves: [Leaf], at: Vec2) -> List<LeafId> {
   List
-    .filled_by(@leaves.size, id => Size(id))
-    .sorted_by(id => hundredths((@leaves[id].center - at).length()))
+    .filled_by(leaves.size, id => Size(id))
+    .sorted_by(id => hundredths((leaves[id].center - at).length()))
 }
 
 // The leaf that's at a point, if there is one. Later leaves are drawn over earlier ones.

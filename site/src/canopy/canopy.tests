@@ -52,3 +52,25 @@ test "leaves are neighbors unless they grew more than 30 units apart" {
   leaves = [F32(0), 30, 60.01].map(x => Leaf(vec2(x, 0), 0, vec2(10, 5)))
   expect find_neighbors(leaves) == [(0, 1)]
 }
+
+// Leaves that lie tip to base along the x axis, with these gaps between them. The first is in the
+// middle of the canopy.
+fn row_of_buds(gaps: [F32]) -> List<Bud> {
+  List.filled_by(gaps.size + 1, k => {
+    center = vec2(F32(k) * 16 + gaps[..k].sum(), 0)
+    Bud { twig: 1, home: center, leaf: Leaf(center, 0, vec2(8, 4)) }
+  })
+}
+
+test "a leaf or two that would be six units from the rest never grow, but three do" {
+  (gaps, grown): (List<F32>, Int) = each(
+    ([2, 2, 5.9], 4),
+    ([2, 2, 6], 3),
+    ([2, 2, 40], 3),
+    ([2, 6, 2], 2),
+    ([2, 6, 6], 2),
+    ([2, 6, 2, 2], 5),
+  )
+  buds = row_of_buds(gaps)
+  expect without_strays(buds) == buds[..grown]
+}

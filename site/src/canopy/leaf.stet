@@ -133,6 +133,16 @@ pub fn Leaf.nearest_peg(self, to: Vec2) -> Peg {
   nearest
 }
 
+// How far apart two leaves are, at their nearest pegs.
+pub fn Leaf.gap_to(self, other: Leaf) -> F32 {
+  var least = F32.infinity()
+  for at in @rim {
+    least = min(least, (other.rim[other.nearest_peg(at)] - at).length())
+  }
+
+  least
+}
+
 // ## Crowding
 
 // Where two leaves press on each other, and how far the first has to move to be clear.

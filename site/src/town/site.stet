@@ -10,6 +10,7 @@ import ./team { Team }
 
 // `gate` is where ants work on the gap, and `chains` are where its team's bodies reach across.
 // No team starts work here before the step `rests_until`. `traffic` counts the recent crossings.
+// A gap `is_last_resort` if no open ways and narrow gaps lead from one of its leaves to the other.
 pub data Site {
   shores: Shores,
   gate: Pair,
@@ -17,6 +18,7 @@ pub data Site {
   seam: Seam = Seam {},
   team: Team? = none,
   rests_until: Int = 0,
+  is_last_resort: Bool = false,
   traffic: F32 = 0,
 }
 

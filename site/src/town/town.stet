@@ -128,23 +128,44 @@ pub table toll(way: Way) -> F32 {
 }
 
 fn Town.map_routes(edit self) {
-  var open = List<Link>(), wished = List<Link>()
-  for id, gap in @ledger.gaps {
-    link = Link { gap: id, leaves: gap.leaves, cost: @sites[id].walk(@canopy) }
-    if gap.way() is some(way) {
-      trip = @sites[id].between_middles(@canopy)
-      walk = if way == :contact {
-        passage.shortest_walk(self, id, gap.leaves.0, trip)
-      } else {
-        link.cost
-      }
+  open = @open_links()
+  @routes = Routes(@canopy.leaves.size, open)
+  for edit site in @sites { site.is_last_resort = false }
+  @wishes = Routes(@canopy.leaves.size, open + @wished_links())
 
-      open.push(Link { ..link, cost: walk + toll(way) })
-    } else if works.is_workable(self, id) {
-      wished.push(Link { ..link, cost: link.cost + building_toll + @sites[id].width(@canopy) * 2 })
-    }
+  // Sewing draws the town in, and can leave an outer leaf with only wide gaps around it.
+  for edit site in @sites {
+    site.is_last_resort = not @wishes.joins(site.shores.first, site.shores.second)
   }
 
-  @routes = Routes(@canopy.leaves.size, open)
-  @wishes = Routes(@canopy.leaves.size, open + wished)
+  if @sites.any(site => site.is_last_resort) {
+    @wishes = Routes(@canopy.leaves.size, open + @wished_links())
+  }
+}
+
+fn Town.open_links(self) -> List<Link> {
+  var links = List<Link>()
+  for id, gap in @ledger.gaps {
+    way = gap.way() else continue
+    walk = if way == :contact {
+      passage.shortest_walk(self, id, gap.leaves.0, @sites[id].between_middles(@canopy))
+    } else {
+      @sites[id].walk(@canopy)
+    }
+
+    links.push(Link { gap: id, leaves: gap.leaves, cost: walk + toll(way) })
+  }
+
+  links
+}
+
+fn Town.wished_links(self) -> List<Link> {
+  var links = List<Link>()
+  for id, gap in @ledger.gaps {
+    if gap.way() is not none or not works.is_workable(self, id) { continue }
+    cost = @sites[id].walk(@canopy) + building_toll + @sites[id].width(@canopy) * 2
+    links.push(Link { gap: id, leaves: gap.leaves, cost })
+  }
+
+  links
 }

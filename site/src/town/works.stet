@@ -13,7 +13,7 @@ import ./shores { Pair }
 import ./team { Team }
 import ./town { Town }
 
-// No ant tries a gap that's wider than this.
+// No ant tries a gap that's wider than this, except as a last resort.
 const widest_try = 720
 
 // A gap that has beaten the ants is left alone for so long.
@@ -22,7 +22,7 @@ const rest_seconds = 30
 // Whether ants would start work here, or have already.
 pub fn is_workable(town: Town, gap: GapId) -> Bool {
   site = town.sites[gap]
-  town.ledger.gaps[gap].width < widest_try
+  (town.ledger.gaps[gap].width < widest_try or site.is_last_resort)
     and town.ticks >= site.rests_until
     and not site.seam.is_finished()
 }

@@ -1,4 +1,5 @@
 import ../canopy/leaf { Leaf }
+import ../diorama { Diorama, leaf_pointing_at, left_leaf, right_leaf }
 import ../rules/recruiting
 
 // The narrowest gap beside the nest that takes a chain of just so many ants.
@@ -92,4 +93,16 @@ test "no team is founded where a third leaf is in the way" {
   town.canopy.leaves[stray] = Leaf(middle, 0, shading.vec2(8, 4))
   ant = town.ledger.hatch(town.nest)
   expect not take_hold(edit town, ant, gap)
+}
+
+test "ants try a wide gap only if no narrow ones lead round it" {
+  var town = Town(each(1, 2, 3), 1.6)
+  town.step()
+  wide =
+    List.filled_by(town.sites.size, gap => gap).filter(gap => town.ledger.gaps[gap].width >= 720)
+  expect wide.size > 10 and not wide.any(gap => is_workable(town, gap))
+
+  var pair = Diorama([right_leaf(), left_leaf(each(F32(7.2), 15))], [(0, 1)])
+  pair.play(1)
+  expect is_workable(pair.town, 0) and pair.town.wishes.first_gap(0, 1) == 0
 }
