@@ -12,7 +12,7 @@ with test_tabs
 
 const window = vec2(800, 500)
 
-fn open_paused() -> (BrowserTab, Stage) {
+pub fn open_paused() -> (BrowserTab, Stage) {
   tab = open_blank_tab()
   tab.add_gpu()
   tab.set_gpu_drawing(false)
@@ -31,7 +31,7 @@ fn develop(tab: BrowserTab) {
 }
 
 // Plays the page, and the test's own stage alongside it.
-fn play_for(tab: BrowserTab, edit stage: Stage, seconds: Int) {
+pub fn play_for(tab: BrowserTab, edit stage: Stage, seconds: Int) {
   tab.set_gpu_drawing(false)
   tab.press("f")
   tab.press("p")
@@ -58,14 +58,14 @@ fn point_at(tab: BrowserTab, stage: Stage, at: Vec2) {
 }
 
 // Takes hold of a point and moves it, on the page and on the stage. It doesn't let go.
-fn drag(tab: BrowserTab, edit stage: Stage, from: Vec2, to: Vec2) {
+pub fn drag(tab: BrowserTab, edit stage: Stage, from: Vec2, to: Vec2) {
   point_at(tab, stage, from)
   tab.pointer_down()
   point_at(tab, stage, to)
   drag_on(edit stage, from, to)
 }
 
-fn drag_on(edit stage: Stage, from: Vec2, to: Vec2) {
+pub fn drag_on(edit stage: Stage, from: Vec2, to: Vec2) {
   pixel = stage.camera.pixel_of(to)
   stage.apply(:press(stage.camera.pixel_of(from)))
   stage.apply(:move(gestures.Motion { x: F64(pixel.x), y: F64(pixel.y), pointer_count: 1 }))
@@ -87,7 +87,7 @@ fn is_sky(color: TestColor) -> Bool { color.b > color.r and color.b * 2 > color.
 fn brightness(color: TestColor) -> Int { color.r + color.g + color.b }
 
 // The leaf that's so many places out from the nest.
-fn leaf_out(stage: Stage, rank: Size) -> Size {
+pub fn leaf_out(stage: Stage, rank: Size) -> Size {
   canopy = stage.world.town.canopy
   canopy.leaves_around(canopy.leaves[stage.world.town.nest].center)[rank]
 }
@@ -212,7 +212,7 @@ test "a drag lights a twig up, and swings it aside" {
 }
 
 // The picture's colors at a few pixels, which are enough to tell whether the camera has moved.
-fn glance(tab: BrowserTab) -> List<TestColor> {
+pub fn glance(tab: BrowserTab) -> List<TestColor> {
   develop(tab)
   colors =
     List.filled_by(4, k => tab.color_at(css("canvas"), F64(100 + k * 170), F64(130 + k * 70)))
@@ -403,7 +403,7 @@ test "foragers leave gold dust" {
   expect well_trodden(stage)[..40].any(at => is_gold(color_of(tab, stage, at)))
 }
 
-fn seconds_until(take stage: Stage, has_happened: fn(Stage) -> Bool) -> Int {
+pub fn seconds_until(take stage: Stage, has_happened: fn(Stage) -> Bool) -> Int {
   for seconds in 1..120 {
     for _ in 0..ticks_in(1) { stage.step() }
     if has_happened(stage) { return seconds }

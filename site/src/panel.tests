@@ -17,7 +17,7 @@ fn open_page(is_motion_reduced: Bool = false, width: Int = 640) -> BrowserTab {
   tab
 }
 
-fn figures(tab: BrowserTab) -> List<Text> { tab.texts(css("main > footer dd")) }
+pub fn figures(tab: BrowserTab) -> List<Text> { tab.texts(css("main > footer dd")) }
 
 fn streets(tab: BrowserTab) -> Int { figures(tab)[3].to_int() else panic("it's a number") }
 
