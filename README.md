@@ -6,6 +6,7 @@ Weaver ants in a flat, backlit canopy. They chain across the gaps between leaves
 - **Drag a leaf or a twig** to bend the twig. A gentle bend closes gaps, and a hard one tears seams.
 - **Scroll or pinch** to look closer, and drag the sky to look around. The keys +, - and the arrows do the same. Until you move the camera, it follows the town.
 - The buttons pause, hurry, blow a gust and grow a new canopy. `?` lists the keys.
+- **A new canopy asks first** once the town has had a room, even one that has since been torn. Only "Grow a new canopy" in the question loses the town, and the world goes on behind it. A reload starts over without asking.
 - **With only a keyboard,** W, A, S and D steer a ring. T dabs honeydew there, and B takes hold of the twig there, or lets it go.
 
 It needs a browser that has WebGPU.
@@ -54,6 +55,7 @@ Most of the claims are in site/src/rules. They're about a ledger of whole number
 - A team's record shows progress for exactly six seconds after it's told of a filled place or a stitch, or of widths that count as narrowing. Heaving a gap in by the amounts in rule 1 always counts.
 - Swaying can't keep a team hopeful for ever. However widely its gap sways, and however often it loses its hold, it only gets credit for a limited number of narrowings.
 - Leaving out stray leaves never costs a canopy more than two. Which leaves are strays is only tested.
+- Once a room has been found, the town remembers it. From then on, no input but "give up the town" changes its rooms, seams or ledger, and the function that sends that one is only called after a yes to the question. That no key or button sends it any other way is only tested.
 
 The compiler also checks that only a nurse sews or feeds a larva, that only a forager's delivery or a new town stores a sip, and that only an ant's walking asks to cross. Snapping, measuring and starting a ledger each have just one caller too. Those claims are in app.stet.
 

@@ -3,6 +3,7 @@ import browser
 import gpu
 import graphics
 import shading { Vec2, vec2 }
+import widgets/dialog
 import ./ants/body { Body }
 import ./ants/foraging
 import ./ants/nurse { Nurse }
@@ -28,6 +29,9 @@ claim never uses Ledger.snap except [sewing.bind]
 claim never uses Ledger.measure except [Town.move_leaves]
 claim never uses Ledger.measure_chain except [works.measure_chain]
 claim never uses Ledger.new except [Town.new]
+
+// Only the viewer's yes gives up a town.
+claim before controls.give_up_town() { dialog.confirm returned true }
 
 var screen: HTMLCanvasElement? = none
 var has_gpu: Bool? = none
@@ -60,12 +64,13 @@ task play {
     // Steps are all the same length. A hidden tab gets no frames, so the gap is limited.
     unspent = min(unspent + F32(now - last_frame) / 1000, 4.25 * tick)
     last_frame = now
-    if @has_gpu != true { continue }
-    while unspent >= tick {
+    while @has_gpu == true and unspent >= tick {
       for _ in 0..controls.speed { stage.step() }
       unspent -= tick
     }
 
+    controls.watch(stage)
+    if @has_gpu != true { continue }
     @tally = Tally.of(stage.world)
     graphics.resize_to_display(canvas)
     scene.draw(canvas, stage.world, stage.camera.view())
@@ -93,5 +98,6 @@ view Page() {
     } else {
       <Panel tally={@tally}/>
     }
+    <dialog.ConfirmDialog/>
   </main>
 }

@@ -10,18 +10,16 @@ import ./units { ticks_in }
 
 with test_tabs
 
-const window = vec2(800, 500)
-
-pub fn open_paused() -> (BrowserTab, Stage) {
+pub fn open_paused(width: Int = 800, height: Int = 500) -> (BrowserTab, Stage) {
   tab = open_blank_tab()
   tab.add_gpu()
   tab.set_gpu_drawing(false)
-  tab.resize(800, 500)
+  tab.resize(width, height)
   tab.set_reduced_motion(true)
   tab.visit("/")
   tab.set_frame_rate(20)
   wait(100ms)
-  (tab, Stage(1, window))
+  (tab, Stage(1, vec2(F32(width), F32(height))))
 }
 
 // Drawing in software is slow, so it's only on while a test looks.
@@ -48,7 +46,7 @@ fn color_of(tab: BrowserTab, stage: Stage, at: Vec2) -> TestColor {
 }
 
 fn is_in_view(stage: Stage, at: Vec2) -> Bool {
-  pixel = stage.camera.pixel_of(at)
+  (pixel, window) = (stage.camera.pixel_of(at), stage.camera.window)
   0 <= pixel.x < window.x and 0 <= pixel.y < window.y
 }
 
@@ -345,7 +343,7 @@ fn flying_ends(stage: Stage) -> List<Vec2> {
   corner = camera.pixel_of(snap.at).map(shading.floor) - vec2(29.5, 29.5)
   List
     .filled_by(3600, k => camera.point_under(corner + vec2(F32(k % 60), F32(k / 60))))
-    .filter(at => cover_at(snap, at, camera.view().size.y / window.y) > 0.5)
+    .filter(at => cover_at(snap, at, camera.view().size.y / camera.window.y) > 0.5)
     .filter(at => (at - snap.at).length() > 1.2 and town.canopy.place_at(at) is not none)
     .filter(at => is_in_view(stage, at))
 }

@@ -2,8 +2,9 @@
 import browser
 import shading { Vec2, saturate, vec2 }
 import extra/gestures
+import widgets/dialog
 import widgets/shortcuts
-import ./stage { Input }
+import ./stage { Input, Stage }
 
 // A command that `repeats` goes on for as long as its key is held.
 pub table Command | label: Str                             | keys: Str | repeats: Bool {
@@ -33,11 +34,16 @@ pub var ring: Vec2? = none
 // How many steps the world takes in the time of one.
 pub live speed = if @is_paused { 0 } else if @is_hurried { 4 } else { 1 }
 
+// This is the stage's, as of the last frame.
+var has_had_room = false
+
 var pointers = gestures.Pointers.new()
 var listener = shortcuts.Listener()
 var inputs: List<Input> = []
 
 pub fn take_inputs() -> List<Input> { replace(edit @inputs, []) }
+
+pub fn watch(stage: Stage) { @has_had_room = stage.has_had_room() }
 
 pub fn run(command: Command) {
   match command {
@@ -45,7 +51,7 @@ pub fn run(command: Command) {
     :pause => @is_paused = not @is_paused
     :hurry => @is_hurried = not @is_hurried
     :gust => @inputs.push(:gust)
-    :replant => @inputs.push(:replant(Random.below(1_000_000)))
+    :replant => if @has_had_room { ask_to_replant() } else { @inputs.push(:replant(new_seed())) }
     :help => @shows_help = true
     :up => @inputs.push(:reach(move_ring(0, -1)))
     :left => @inputs.push(:reach(move_ring(-1, 0)))
@@ -55,6 +61,23 @@ pub fn run(command: Command) {
     :grab => @inputs.push(:grab_or_release(move_ring(0, 0)))
   }
 }
+
+action ask_to_replant() {
+  skip if running
+
+  is_sure = await dialog.confirm(
+    "Start over?",
+    detail: "This town will be lost.",
+    accept: Command.replant.label,
+    decline: "Keep this town",
+    is_destructive: true,
+  )
+  if is_sure { give_up_town() }
+}
+
+pub fn give_up_town() { @inputs.push(:give_up_town(new_seed())) }
+
+fn new_seed() -> Int { Random.below(1_000_000) }
 
 const pixels_per_ring_step = 16
 

@@ -53,6 +53,7 @@ test "a viewer who asks for less motion starts paused, and can play and hurry" {
 
   grown = streets(tab)
   tab.click("Grow a new canopy")
+  tab.click(css("dialog button", text: "Grow a new canopy"))
   wait(200ms)
   expect streets(tab) < grown
 }

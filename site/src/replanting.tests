@@ -1,15 +1,17 @@
 // A town that has had a room is only lost if the viewer says so twice.
+import shading { Vec2, vec2 }
 import test_tabs { BrowserTab, css, wait }
-import ./app { open_paused, play_for, seconds_until }
+import ./app { drag, drag_on, glance, open_paused, play_for, seconds_until }
 import ./controls { commands }
 import ./panel { figures }
 import ./stage { Stage }
+import ./units { ticks_in }
 
 with test_tabs
 
 // The page, paused, once its town has so many rooms.
-fn open_town(rooms: Int) -> (BrowserTab, Stage) {
-  var (tab, stage) = open_paused()
+fn open_town(rooms: Int, width: Int = 800) -> (BrowserTab, Stage) {
+  var (tab, stage) = open_paused(width: width)
   seconds = seconds_until(stage, later => later.world.town.rooms.all.size >= rooms)
   play_for(tab, edit stage, seconds)
   tab.set_gpu_drawing(false)
@@ -17,13 +19,91 @@ fn open_town(rooms: Int) -> (BrowserTab, Stage) {
   (tab, stage)
 }
 
-test "one press of N doesn't lose a town that has rooms" {
+fn is_asking(tab: BrowserTab) -> Bool { tab.is_visible("This town will be lost.") }
+
+test "before the first room, N and its button replace the canopy at once" {
+  set_time_limit(4m)
+  (tab, _) = open_paused()
+  before = glance(tab)
+  expect figures(tab)[4] == "0"
+  if each(true, false) { tab.press("n") } else { tab.click("Grow a new canopy") }
+  expect glance(tab) != before and not is_asking(tab)
+}
+
+test "a town that has rooms is kept by Enter and by Escape, and only lost by a yes" {
   set_time_limit(6m)
   (tab, _) = open_town(2)
-  before = figures(tab)
+  before = (figures(tab), glance(tab))
+  tab.key_down("n")
+  for _ in 0..3 { tab.key_repeat("n") }
+  tab.key_up("n")
   tab.press("n")
   wait(200ms)
-  expect figures(tab) == before
+  expect is_asking(tab) and tab.is_focused("Keep this town")
+  expect tab.texts(css("dialog button")).sorted() == ["Grow a new canopy", "Keep this town"]
+  tab.press("enter")
+  expect (figures(tab), glance(tab)) == before and not is_asking(tab)
+
+  tab.press("n")
+  expect is_asking(tab)
+  tab.press("escape")
+  expect (figures(tab), glance(tab)) == before and not is_asking(tab)
+
+  tab.click("Grow a new canopy")
+  tab.click(css("dialog button", text: "Grow a new canopy"))
+  expect glance(tab) != before.1 and figures(tab)[4] == "0" and not is_asking(tab)
+
+  // The new canopy has had no room.
+  tab.press("n")
+  expect not is_asking(tab)
+}
+
+test "the world goes on behind the question" {
+  set_time_limit(6m)
+  (tab, _) = open_town(1)
+  tab.press("p")
+  tab.press("n")
+  before = figures(tab)
+  wait(3s)
+  expect figures(tab) != before and is_asking(tab)
+}
+
+// A twig hardly moves near its root, so this takes a canopy whose first room is farther out.
+test "N still asks after a hard bend has torn the only room" {
+  set_time_limit(8m)
+  var (tab, stage) = open_town(1, width: 1100)
+  expect figures(tab)[4] == "1"
+  (from, to) = drag_that_tears_every_room(stage)
+  drag(tab, edit stage, from, to)
+  play_for(tab, edit stage, 3)
+  tab.pointer_up()
+  expect figures(tab)[4] == "0"
+  tab.press("n")
+  expect is_asking(tab)
+}
+
+fn drag_that_tears_every_room(stage: Stage) -> (Vec2, Vec2) {
+  for wall in stage.world.town.rooms.all[0].walls {
+    from = stage.world.town.canopy.leaves[wall.leaf].center
+    for to in [from - vec2(35, 0), from + vec2(35, 0)] {
+      var trial = copy stage
+      drag_on(edit trial, from, to)
+      for _ in 0..ticks_in(3) { trial.step() }
+      if trial.world.town.rooms.all.is_empty() { return (from, to) }
+    }
+  }
+
+  panic("no drag tears the room")
+}
+
+test "the question is still asked while the GPU is away" {
+  set_time_limit(6m)
+  (tab, _) = open_town(1)
+  tab.lose_gpu(missing_for: 10s)
+  wait(3s)
+  expect tab.is_visible("This page needs WebGPU.")
+  tab.press("n")
+  expect is_asking(tab)
 }
 
 // Puts the page back as it was after some key or click, and expects the same town to be there. It

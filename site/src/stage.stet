@@ -12,7 +12,8 @@ const head_start_seconds = 13
 const margin = vec2(18, 15)
 const drift_rate = 0.002
 
-// What the viewer does, in the window's pixels. The keys `reach` without moving the camera.
+// What the viewer does, in the window's pixels. The keys `reach` without moving the camera. To
+// replace a town that has had a room, it takes `give_up_town`.
 pub type Input =
   | press(Vec2)
   | move(Motion)
@@ -23,6 +24,7 @@ pub type Input =
   | dab_somewhere
   | gust
   | replant(seed: Int)
+  | give_up_town(seed: Int)
 
 // The twig that the viewer has hold of, and the point in the canopy where they took it.
 data Grip { twig: Size, from: Vec2 }
@@ -59,7 +61,17 @@ fn Stage.frame_town(edit self, share: F64) {
 
 pub fn Stage.resize(edit self, window: Vec2) { @camera.resize(window) }
 
+pub fn Stage.has_had_room(self) -> Bool { @world.town.rooms.has_had_any }
+
 pub fn Stage.apply(edit self, input: Input) {
+  // A town that has had a room keeps its rooms, seams and ants, unless it's given up.
+  spec was = old @world
+  claim if was.town.rooms.has_had_any and input is not :give_up_town(_) {
+    identical(@world.town.rooms, was.town.rooms)
+      and identical(@world.town.sites, was.town.sites)
+      and identical(@world.town.ledger, was.town.ledger)
+  }
+
   match input {
     :press(pixel) => @take_hold(@camera.point_under(pixel))
     :move(motion) => @move(motion)
@@ -69,7 +81,8 @@ pub fn Stage.apply(edit self, input: Input) {
     :tap(pixel) => _ = @world.dab(@camera.point_under(pixel))
     :dab_somewhere => @world.dab_somewhere()
     :gust => @world.start_gust()
-    :replant(seed) => self = Stage(seed, @camera.window)
+    :replant(seed) => if not @has_had_room() { self = Stage(seed, @camera.window) }
+    :give_up_town(seed) => self = Stage(seed, @camera.window)
   }
 }
 

@@ -14,12 +14,15 @@ pub data Wall { leaf: LeafId, from: Peg, to: Peg }
 
 pub data Room { walls: List<Wall>, age: F32 = 0 }
 
-// `glaze` says how much of each leaf has turned to glass, from 0 to 1.
+// `glaze` says how much of each leaf has turned to glass, from 0 to 1. `has_had_any` stays true
+// when the last room is torn.
 pub type Rooms {
   pub readonly all: List<Room> = [],
+  pub readonly has_had_any: Bool = false,
   pub readonly glaze: List<F32>,
   wanted_glaze: List<F32>,
 }
+  claim @has_had_any or @all.is_empty()
 
 pub fn Rooms.new(leaf_count: Size) -> Rooms {
   Rooms { glaze: List.filled(leaf_count, 0), wanted_glaze: List.filled(leaf_count, 0) }
@@ -34,10 +37,13 @@ pub fn Rooms.step(edit self) {
 
 // Finds the rooms afresh. Those that were there before keep their ages.
 pub fn Rooms.survey(edit self, canopy: Canopy, sites: [Site]) {
+  claim @has_had_any == (old @has_had_any or not @all.is_empty())
+
   doors = doors_by_leaf(canopy.leaves.size, sites)
   @all = rings(doors)
     .map(walls => Room { walls, age: @all.first_where(room => room.walls == walls)?.age else 0 })
     .filter(room => room.walls.size <= most_walls and room.area(canopy) > 0)
+  if not @all.is_empty() { @has_had_any = true }
 
   @wanted_glaze = doors.map(on_leaf => F32(on_leaf.size) * 0.14)
   for room in @all {
