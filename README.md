@@ -4,8 +4,9 @@ Weaver ants in a flat, backlit canopy. They chain across the gaps between leaves
 
 - **Tap a leaf** to dab honeydew. The ants build toward it, and it feeds the larvae. But while the colony has fewer than 24 units of silk, idle ants all forage, and go first to drops that they can already walk to.
 - **Drag a leaf or a twig** to bend the twig. A gentle bend closes gaps, and a hard one tears seams.
-- **Scroll or pinch** to look closer, and drag the sky to look around. The keys +, - and the arrows do the same. Until you move the camera, it follows the town.
-- The buttons pause, hurry, blow a gust and grow a new canopy. `?` lists the keys.
+- **Scroll or pinch** to look closer, and drag the sky to look around. The keys +, - and the arrows do the same.
+- **Follow the town,** or C, is on in every new canopy, and goes off when you move the camera. Turned on again, it glides back to the town within three seconds, even while paused, or jumps there if you've asked for less motion.
+- The other buttons pause, hurry, blow a gust and grow a new canopy. `?` lists the keys.
 - **A new canopy asks first** once the town has had a room, even one that has since been torn. Only "Grow a new canopy" in the question loses the town, and the world goes on behind it. A reload starts over without asking.
 - **With only a keyboard,** W, A, S and D steer a ring. T dabs honeydew there, and B takes hold of the twig there, or lets it go.
 

@@ -61,9 +61,12 @@ task play {
     stage.resize(window_of(canvas))
     for input in controls.take_inputs() { stage.apply(input) }
 
-    // Steps are all the same length. A hidden tab gets no frames, so the gap is limited.
-    unspent = min(unspent + F32(now - last_frame) / 1000, 4.25 * tick)
+    seconds = F32(now - last_frame) / 1000
     last_frame = now
+    stage.glide(seconds)
+
+    // Steps are all the same length. A hidden tab gets no frames, so the gap is limited.
+    unspent = min(unspent + seconds, 4.25 * tick)
     while @has_gpu == true and unspent >= tick {
       for _ in 0..controls.speed { stage.step() }
       unspent -= tick

@@ -23,7 +23,7 @@ pub fn open_paused(width: Int = 800, height: Int = 500) -> (BrowserTab, Stage) {
 }
 
 // Drawing in software is slow, so it's only on while a test looks.
-fn develop(tab: BrowserTab) {
+pub fn develop(tab: BrowserTab) {
   tab.set_gpu_drawing(true)
   wait(100ms)
 }
@@ -40,17 +40,17 @@ pub fn play_for(tab: BrowserTab, edit stage: Stage, seconds: Int) {
   develop(tab)
 }
 
-fn color_of(tab: BrowserTab, stage: Stage, at: Vec2) -> TestColor {
+pub fn color_of(tab: BrowserTab, stage: Stage, at: Vec2) -> TestColor {
   pixel = stage.camera.pixel_of(at)
   tab.color_at(css("canvas"), F64(pixel.x), F64(pixel.y))
 }
 
-fn is_in_view(stage: Stage, at: Vec2) -> Bool {
+pub fn is_in_view(stage: Stage, at: Vec2) -> Bool {
   (pixel, window) = (stage.camera.pixel_of(at), stage.camera.window)
   0 <= pixel.x < window.x and 0 <= pixel.y < window.y
 }
 
-fn point_at(tab: BrowserTab, stage: Stage, at: Vec2) {
+pub fn point_at(tab: BrowserTab, stage: Stage, at: Vec2) {
   pixel = stage.camera.pixel_of(at)
   tab.point_at(css("canvas"), F64(pixel.x), F64(pixel.y))
 }
@@ -231,12 +231,12 @@ test "the zoom key works after the help that names it has been closed" {
 test "the camera's keys work whichever button has the focus" {
   set_time_limit(3m)
   (tab, _) = open_paused()
-  buttons = ["Pause", "Hurry", "Blow a gust", "Grow a new canopy", "How it works"]
+  buttons = ["Pause", "Hurry", "Follow the town", "Blow a gust", "Grow a new canopy", "How it works"]
   expect tab.count(css("button")) == buttons.size
 
   var before = glance(tab)
   for k, key in ["+", "left", "up", "right", "down", "-"] {
-    tab.press_in(buttons[k % buttons.size], key)
+    tab.press_in(buttons[k], key)
     after = glance(tab)
     expect after != before
     before = after

@@ -6,13 +6,13 @@ import extra/gestures { Motion, Placement }
 const border: F32 = 8
 const most_zoom = 5.0
 
-// `window` is in the pixels that pointer events use. The camera keeps the ants in view by itself,
-// until it `is_steered` by the viewer.
+// `window` is in the pixels that pointer events use. The camera keeps the ants in view by itself
+// while it `is_following`.
 pub type Camera {
   extent: Vec2,
   pub readonly window: Vec2,
   placement: Placement = Placement {},
-  is_steered: Bool = false,
+  pub readonly is_following: Bool = true,
 }
 
 pub fn Camera.new(extent: Vec2, window: Vec2) -> Camera { Camera { extent, window } }
@@ -24,15 +24,17 @@ pub fn Camera.resize(edit self, window: Vec2) {
   @keep_in_picture()
 }
 
-pub fn Camera.follow(edit self, motion: Motion) {
+pub fn Camera.steer(edit self, motion: Motion) {
   @placement.follow(motion, min_scale: 1.0, max_scale: most_zoom)
-  @is_steered = true
+  @is_following = false
   @keep_in_picture()
 }
 
+pub fn Camera.toggle_following(edit self) { @is_following = not @is_following }
+
 // Goes a `share` of the way toward framing a box in the canopy.
 pub fn Camera.drift_to(edit self, low: Vec2, high: Vec2, share: F64) {
-  if @is_steered { return }
+  if not @is_following { return }
   fits = @window * @units_per_pixel() / (high - low)
   scale = F64(min(fits.x, fits.y)).clamp(1.0, most_zoom)
   corner = @window / 2 - (low.mix(high, 0.5) / @units_per_pixel() + @window / 2) * F32(scale)

@@ -11,6 +11,7 @@ pub table Command | label: Str                             | keys: Str | repeats
   dab             | "Dab honeydew somewhere"               | "h"       | false
   pause           | "Pause"                                | "p"       | false
   hurry           | "Hurry"                                | "f"       | false
+  follow          | "Follow the town"                      | "c"       | false
   gust            | "Blow a gust"                          | "g"       | false
   replant         | "Grow a new canopy"                    | "n"       | false
   help            | "How it works"                         | "?"       | false
@@ -24,7 +25,9 @@ pub table Command | label: Str                             | keys: Str | repeats
 
 pub const commands = Command.all.map(id => shortcuts.Command { id, label: id.label, keys: id.keys })
 
-pub var is_paused = Window.matches_media("(prefers-reduced-motion: reduce)")
+fn wants_less_motion() -> Bool { Window.matches_media("(prefers-reduced-motion: reduce)") }
+
+pub var is_paused = wants_less_motion()
 pub var is_hurried = false
 pub var shows_help = false
 
@@ -34,7 +37,8 @@ pub var ring: Vec2? = none
 // How many steps the world takes in the time of one.
 pub live speed = if @is_paused { 0 } else if @is_hurried { 4 } else { 1 }
 
-// This is the stage's, as of the last frame.
+// These are the stage's, as of the last frame.
+pub var is_following = true
 var has_had_room = false
 
 var pointers = gestures.Pointers.new()
@@ -43,13 +47,17 @@ var inputs: List<Input> = []
 
 pub fn take_inputs() -> List<Input> { replace(edit @inputs, []) }
 
-pub fn watch(stage: Stage) { @has_had_room = stage.has_had_room() }
+pub fn watch(stage: Stage) {
+  @is_following = stage.camera.is_following
+  @has_had_room = stage.has_had_room()
+}
 
 pub fn run(command: Command) {
   match command {
     :dab => @inputs.push(:dab_somewhere)
     :pause => @is_paused = not @is_paused
     :hurry => @is_hurried = not @is_hurried
+    :follow => @inputs.push(:toggle_following(wants_less_motion()))
     :gust => @inputs.push(:gust)
     :replant => if @has_had_room { ask_to_replant() } else { @inputs.push(:replant(new_seed())) }
     :help => @shows_help = true

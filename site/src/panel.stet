@@ -22,6 +22,7 @@ pub view Panel(tally: Tally) {
     <div role="group" aria-label="Controls">
       <Tool command={:pause} is_on={controls.is_paused}><Icon name={icons.pause}/></Tool>
       <Tool command={:hurry} is_on={controls.is_hurried}><Icon name={icons.fast_forward}/></Tool>
+      <Tool command={:follow} is_on={controls.is_following}><Icon name={icons.focus}/></Tool>
       <Tool command={:gust}><Icon name={icons.wind}/></Tool>
       <Tool command={:replant}><Icon name={icons.sprout}/></Tool>
       <Tool command={:help}><Icon name={icons.info}/></Tool>
@@ -66,6 +67,7 @@ view Help() {
     <p>
       "Honeydew draws the town toward it, and feeds the larvae. Bend a twig gently to close a gap, "
       "or hard to tear its seams. Scroll or pinch to look closer, or use +, - and the arrows. "
+      "The camera follows the town until you move it, and again when you ask. "
       "With no pointer, steer a ring to a leaf or a twig with the keys below."
     </p>
     <shortcuts.Sheet commands={controls.commands}/>

@@ -70,12 +70,12 @@ test "holding P down leaves the world paused" {
 test "a key that's held down does nothing more than a press of it would" {
   set_time_limit(120s)
   tab = open_page(is_motion_reduced: true)
-  for key in ["n", "f", "p"] {
+  for key in ["n", "c", "f", "p"] {
     tab.key_down(key)
     wait(100ms)
     pressed = tab.screen()
     tab.key_repeat(key)
-    if key == "n" { wait(100ms) }
+    if key is "n" | "c" { wait(100ms) }
     expect tab.screen() == pressed
     tab.key_up(key)
   }
@@ -87,6 +87,7 @@ test "the help gives the rules and the keys" {
   tab.click("How it works")
   expect tab.is_visible("Ants cross between leaves only at a contact, a chain or a seam.")
   expect tab.has_text(role(:dialog), "Blow a gust")
+  expect tab.has_text(css("dialog .shortcuts"), "Follow the town")
   tab.click("Close")
   expect not tab.is_visible(role(:dialog))
 }
@@ -101,8 +102,9 @@ test "the help opens at its top, even where it has to scroll" {
 
 test "the figures and the buttons fit a phone" {
   set_time_limit(120s)
-  tab = open_page(width: 360)
-  for box in tab.bounding_boxes(css("main > footer > *")) {
-    expect box.x >= 0 and box.x + box.width <= 360
+  width = each(320, 360)
+  tab = open_page(width: width)
+  for box in tab.bounding_boxes(css("main > footer > *, main > footer button")) {
+    expect box.x >= 0 and box.x + box.width <= F64(width)
   }
 }

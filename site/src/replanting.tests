@@ -49,9 +49,13 @@ test "a town that has rooms is kept by Enter and by Escape, and only lost by a y
   tab.press("escape")
   expect (figures(tab), glance(tab)) == before and not is_asking(tab)
 
+  tab.press("c")
+  wait(100ms)
+  expect tab.attribute("Follow the town", "aria-pressed") == "false"
   tab.click("Grow a new canopy")
   tab.click(css("dialog button", text: "Grow a new canopy"))
   expect glance(tab) != before.1 and figures(tab)[4] == "0" and not is_asking(tab)
+  expect tab.attribute("Follow the town", "aria-pressed") == "true"
 
   // The new canopy has had no room.
   tab.press("n")

@@ -1,5 +1,5 @@
 // A world, the camera on it, and the viewer's hand in it.
-import shading { Vec2, clamp, vec2 }
+import shading { Vec2, clamp, exp, vec2 }
 import extra/gestures { Motion }
 import ./camera { Camera }
 import ./units { ticks_in }
@@ -12,6 +12,10 @@ const head_start_seconds = 13
 const margin = vec2(18, 15)
 const drift_rate = 0.002
 
+// When it's told to follow again, it glides back this fast, and is there after so many seconds.
+const glide_rate: F32 = 3
+const glide_seconds: F32 = 2.5
+
 // What the viewer does, in the window's pixels. The keys `reach` without moving the camera. To
 // replace a town that has had a room, it takes `give_up_town`.
 pub type Input =
@@ -21,6 +25,7 @@ pub type Input =
   | grab_or_release(Vec2)
   | reach(Vec2)
   | tap(Vec2)
+  | toggle_following(at_once: Bool)
   | dab_somewhere
   | gust
   | replant(seed: Int)
@@ -29,7 +34,12 @@ pub type Input =
 // The twig that the viewer has hold of, and the point in the canopy where they took it.
 data Grip { twig: Size, from: Vec2 }
 
-pub type Stage { pub readonly world: World, pub readonly camera: Camera, grip: Grip? = none }
+pub type Stage {
+  pub readonly world: World,
+  pub readonly camera: Camera,
+  grip: Grip? = none,
+  glide_left: F32 = 0,
+}
 
 // The canopy grows to suit the window's shape.
 pub fn Stage.new(seed: Int, window: Vec2) -> Stage {
@@ -44,6 +54,18 @@ pub fn Stage.step(edit self) {
   @world.step()
   if @grip is none { @frame_town(drift_rate) }
 }
+
+// A glide goes by the viewer's own seconds, whether the world is paused or hurried.
+pub fn Stage.glide(edit self, seconds: F32) {
+  claim identical(@world, old @world)
+
+  if @glide_left < 0.001 { return }
+  spent = min(seconds, @glide_left)
+  @frame_town(F64(eased(spent) / eased(@glide_left)))
+  @glide_left -= spent
+}
+
+fn eased(seconds: F32) -> F32 { 1 - exp(seconds * -glide_rate) }
 
 // The camera starts close to the nest, and draws back as the town spreads.
 fn Stage.frame_town(edit self, share: F64) {
@@ -79,11 +101,19 @@ pub fn Stage.apply(edit self, input: Input) {
     :grab_or_release(pixel) => @apply(if @grip is none { :press(pixel) } else { :release })
     :reach(pixel) => @bend_toward(pixel)
     :tap(pixel) => _ = @world.dab(@camera.point_under(pixel))
+    :toggle_following(at_once) => @toggle_following(at_once)
     :dab_somewhere => @world.dab_somewhere()
     :gust => @world.start_gust()
     :replant(seed) => if not @has_had_room() { self = Stage(seed, @camera.window) }
     :give_up_town(seed) => self = Stage(seed, @camera.window)
   }
+}
+
+fn Stage.toggle_following(edit self, at_once: Bool) {
+  claim @camera.is_following != old @camera.is_following
+
+  @camera.toggle_following()
+  if at_once { @frame_town(1.0) } else { @glide_left = glide_seconds }
 }
 
 fn Stage.take_hold(edit self, at: Vec2) {
@@ -109,5 +139,5 @@ fn Stage.move(edit self, motion: Motion) {
   }
 
   @let_go()
-  @camera.follow(motion)
+  @camera.steer(motion)
 }

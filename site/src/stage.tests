@@ -1,3 +1,5 @@
+import ./world { town_leaves }
+
 const window = vec2(800, 500)
 
 fn drag_to(pixel: Vec2, fingers: Size = 1) -> Input {
@@ -58,4 +60,68 @@ test "the camera starts on the nest and draws back, unless the viewer has steere
   steered.apply(zoom(1.5))
   chosen = steered.camera.view()
   expect view_after(edit steered, 5) == chosen
+}
+
+fn shows_whole_town(stage: Stage) -> Bool {
+  town_leaves(stage.world).map(leaf => pixel_of_leaf(stage, leaf)).all(pixel => {
+    0 <= pixel.x < stage.camera.window.x and 0 <= pixel.y < stage.camera.window.y
+  })
+}
+
+fn look_at_corner(edit stage: Stage) {
+  stage.apply(zoom(5.0))
+  stage.apply(:move(Motion { x: 0.0, y: 0.0, dx: 9000.0, dy: 9000.0 }))
+}
+
+fn glide_for(edit stage: Stage, seconds: Int, frames_per_second: Int = 60) {
+  for _ in 0..seconds * frames_per_second { stage.glide(1 / F32(frames_per_second)) }
+}
+
+test "told to follow, the camera glides back to the town in three seconds, at any frame rate" {
+  set_time_limit(2m)
+  var stage = Stage(1, each(window, vec2(360, 780)))
+  _ = view_after(edit stage, each(0, 200))
+  look_at_corner(edit stage)
+  corner = stage.camera.view()
+  expect not stage.camera.is_following and not shows_whole_town(stage)
+
+  var sudden = copy stage
+  sudden.apply(:toggle_following(true))
+  framed = sudden.camera.view()
+  expect sudden.camera.is_following and shows_whole_town(sudden)
+
+  for frames_per_second in [2, 60, 144] {
+    var gliding = copy stage
+    gliding.apply(:toggle_following(false))
+    gliding.glide(0.01)
+    expect corner.size.x < gliding.camera.view().size.x < corner.size.x * 1.1
+    glide_for(edit gliding, 3, frames_per_second: frames_per_second)
+    expect shows_whole_town(gliding)
+    expect (gliding.camera.view().top_left - framed.top_left).length() < 0.1
+    expect (gliding.camera.view().size - framed.size).length() < 0.2
+  }
+}
+
+test "a camera that stops following stays where it is, even in the middle of a glide" {
+  var stage = Stage(1, window)
+  look_at_corner(edit stage)
+  stage.apply(:toggle_following(false))
+  stage.glide(each(F32(0.2), 3))
+  left_at = stage.camera.view()
+  stage.apply(:toggle_following(each(false, true)))
+  glide_for(edit stage, 3)
+  expect view_after(edit stage, 60) == left_at and not stage.camera.is_following
+}
+
+test "bending a twig leaves the camera following, and dragging the sky doesn't" {
+  var stage = Stage(1, window)
+  from = pixel_of_leaf(stage, 30)
+  stage.apply(:press(from))
+  stage.apply(drag_to(from + vec2(60, 0)))
+  stage.apply(:release)
+  expect stage.camera.is_following
+
+  stage.apply(:press(vec2(-900, 0)))
+  stage.apply(drag_to(from))
+  expect not stage.camera.is_following
 }

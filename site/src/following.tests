@@ -1,0 +1,51 @@
+// The button that has the camera follow the town. stage.tests has where the camera goes.
+import shading { vec2 }
+import test_tabs { BrowserTab, wait }
+import ./app { drag, glance, leaf_out, open_paused }
+
+with test_tabs
+
+fn is_following(tab: BrowserTab) -> Bool {
+  wait(100ms)
+  tab.attribute("Follow the town", "aria-pressed") == "true"
+}
+
+fn look_at_corner(tab: BrowserTab) {
+  for key in ["+", "left", "up"] {
+    for _ in 0..8 { tab.press(key) }
+  }
+}
+
+test "C glides back to the town while paused, and only moving the camera or C turns it off" {
+  set_time_limit(6m)
+  var (tab, stage) = open_paused()
+  tab.set_reduced_motion(false)
+  expect is_following(tab)
+  framed = glance(tab)
+  look_at_corner(tab)
+  expect not is_following(tab)
+  corner = glance(tab)
+
+  tab.press("c")
+  on_the_way = glance(tab)
+  expect is_following(tab)
+  wait(2800ms)
+  expect glance(tab) == framed and on_the_way != corner and on_the_way != framed
+
+  from = stage.world.town.canopy.leaves[leaf_out(stage, 3)].center
+  drag(tab, edit stage, from, from + vec2(10, 0))
+  tab.pointer_up()
+  expect is_following(tab)
+  tab.click("Follow the town")
+  expect not is_following(tab)
+}
+
+test "for a viewer who asks for less motion, the camera goes back at once" {
+  set_time_limit(4m)
+  (tab, _) = open_paused()
+  framed = glance(tab)
+  look_at_corner(tab)
+  expect glance(tab) != framed
+  tab.press("c")
+  expect glance(tab) == framed
+}
