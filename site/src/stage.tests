@@ -125,3 +125,12 @@ test "bending a twig leaves the camera following, and dragging the sky doesn't" 
   stage.apply(drag_to(from))
   expect not stage.camera.is_following
 }
+
+test "zooming while a twig is held doesn't let it go" {
+  var stage = Stage(1, window)
+  from = pixel_of_leaf(stage, 30)
+  stage.apply(:grab_or_release(from))
+  stage.apply(:reach(from + vec2(60, 0)))
+  stage.apply(zoom(1.2))
+  expect held_twigs(stage) == 1
+}
