@@ -1,7 +1,8 @@
 // The button that has the camera follow the town. stage.tests has where the camera goes.
 import shading { vec2 }
-import test_tabs { BrowserTab, wait }
-import ./app { drag, glance, leaf_out, open_paused }
+import test_tabs { BrowserTab, css, wait }
+import ./app { drag, glance, leaf_out, open_paused, play_for }
+import ./panel { figures }
 
 with test_tabs
 
@@ -48,4 +49,27 @@ test "for a viewer who asks for less motion, the camera goes back at once" {
   expect glance(tab) != framed
   tab.press("c")
   expect glance(tab) == framed
+}
+
+test "a viewer who moves the camera and keeps their town sees the same world as one who does nothing" {
+  set_time_limit(10m)
+  var (busy, stage) = open_paused()
+  for _ in 0..2 {
+    play_for(busy, edit stage, 30)
+    busy.set_gpu_drawing(false)
+    look_at_corner(busy)
+    busy.scroll_by(css("canvas"), 0.0, 100.0)
+    for key in ["c", "c", "c", "n"] { busy.press(key) }
+    busy.click("Keep this town")
+  }
+
+  play_for(busy, edit stage, 10)
+  busy.press("0")
+  seen = (figures(busy), glance(busy))
+  busy.close()
+
+  var (idle, idle_stage) = open_paused()
+  play_for(idle, edit idle_stage, 70)
+  idle.press("0")
+  expect (figures(idle), glance(idle)) == seen
 }

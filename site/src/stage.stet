@@ -94,6 +94,13 @@ pub fn Stage.apply(edit self, input: Input) {
       and identical(@world.town.ledger, was.town.ledger)
   }
 
+  // The camera changes nothing in the world. The wheel and the keys move it with no pointer down,
+  // and a pointer moves it if there's no twig in hand.
+  claim if input is :toggle_following(_) { identical(@world, was) }
+  claim if input is :move(motion) and (motion.pointer_count == 0 or old @grip is none) {
+    identical(@world, was)
+  }
+
   match input {
     :press(pixel) => @take_hold(@camera.point_under(pixel))
     :move(motion) => @move(motion)

@@ -134,3 +134,25 @@ test "zooming while a twig is held doesn't let it go" {
   stage.apply(zoom(1.2))
   expect held_twigs(stage) == 1
 }
+
+test "whatever the camera does, the ants, leaves and stitches end up the same" {
+  set_time_limit(2m)
+  var busy = Stage(1, window)
+  if each(false, true) {
+    busy.apply(:grab_or_release(pixel_of_leaf(busy, 30)))
+    busy.apply(:reach(pixel_of_leaf(busy, 30) + vec2(20, 0)))
+  }
+
+  var idle = copy busy
+  pan: Input = :move(Motion { x: 0.0, y: 0.0, dx: 80.0 })
+  for second in 0..60 {
+    busy.apply([zoom(1.5), :toggle_following(false), pan, :toggle_following(true)][second % 4])
+    busy.glide(1)
+    _ = (view_after(edit busy, 1), view_after(edit idle, 1))
+  }
+
+  (a, b) = (busy.world, idle.world)
+  expect a.workers == b.workers and a.nurses == b.nurses
+  expect a.town.canopy == b.town.canopy and a.town.sites == b.town.sites
+  expect a.town.ledger == b.town.ledger
+}
