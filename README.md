@@ -4,7 +4,7 @@ Weaver ants in a flat, backlit canopy. They chain across the gaps between leaves
 
 - **Tap a leaf** to dab honeydew. The ants build toward it, and it feeds the larvae. But while the colony has fewer than 24 units of silk, idle ants all forage, and go first to drops that they can already walk to.
 - **Drag a leaf or a twig** to bend the twig. A gentle bend closes gaps, and a hard one tears seams.
-- **Scroll or pinch** to look closer, and drag the sky to look around. The keys +, - and the arrows do the same.
+- **Scroll or pinch** to look closer, and drag the sky to look around. The keys +, - and the arrows do the same. A held twig stays held through the wheel and those keys, but a second finger or a new press lets it go.
 - **Follow the town,** or C, is on in every new canopy, and goes off when you move the camera. Turned on again, it glides back to the town within three seconds, even while paused, or jumps there if you've asked for less motion.
 - The other buttons pause, hurry, blow a gust and grow a new canopy. `?` lists the keys.
 - **A new canopy asks first** once the town has had a room, even one that has since been torn. Only "Grow a new canopy" in the question loses the town, and the world goes on behind it. A reload starts over without asking.
@@ -57,6 +57,7 @@ Most of the claims are in site/src/rules. They're about a ledger of whole number
 - Swaying can't keep a team hopeful for ever. However widely its gap sways, and however often it loses its hold, it only gets credit for a limited number of narrowings.
 - Leaving out stray leaves never costs a canopy more than two. Which leaves are strays is only tested.
 - Once a room has been found, the town remembers it. From then on, no input but "give up the town" changes its rooms, seams or ledger, and the function that sends that one is only called after a yes to the question. That no key or button sends it any other way is only tested.
+- Turning following on or off, gliding, and moving the camera by the wheel, the keys or an empty hand all leave the world just as it was. That two whole games then end alike is only tested.
 
 The compiler also checks that only a nurse sews or feeds a larva, that only a forager's delivery or a new town stores a sip, and that only an ant's walking asks to cross. Snapping, measuring and starting a ledger each have just one caller too. Those claims are in app.stet.
 

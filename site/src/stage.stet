@@ -138,13 +138,14 @@ fn Stage.bend_toward(edit self, pixel: Vec2) {
   }
 }
 
-// One finger bends the twig that it has hold of. Anything else moves the camera.
+// One finger bends the twig that it has hold of. Anything else moves the camera, and a second
+// finger lets the twig go.
 fn Stage.move(edit self, motion: Motion) {
   if motion.pointer_count == 1 and @grip is not none {
     @bend_toward(vec2(F32(motion.x), F32(motion.y)))
     return
   }
 
-  @let_go()
+  if motion.pointer_count > 1 { @let_go() }
   @camera.steer(motion)
 }
