@@ -40,6 +40,15 @@ pub fn play_for(tab: BrowserTab, edit stage: Stage, seconds: Int) {
   develop(tab)
 }
 
+// A laptop's window on the whole canopy, paused after so many seconds of play.
+pub fn open_whole_town(seconds: Int) -> (BrowserTab, Stage) {
+  var (tab, stage) = open_paused(width: 1280, height: 800)
+  tab.press("0")
+  stage.apply(:move(gestures.Motion { x: 0.0, y: 0.0, scale: 0.0 }))
+  play_for(tab, edit stage, seconds)
+  (tab, stage)
+}
+
 pub fn color_of(tab: BrowserTab, stage: Stage, at: Vec2) -> TestColor {
   pixel = stage.camera.pixel_of(at)
   tab.color_at(css("canvas"), F64(pixel.x), F64(pixel.y))
@@ -82,7 +91,7 @@ fn is_pale(color: TestColor) -> Bool { min(color.r, min(color.g, color.b)) > 165
 fn is_dark(color: TestColor) -> Bool { brightness(color) < 300 }
 fn is_bark(color: TestColor) -> Bool { color.r > color.g > color.b and color.r < 130 }
 fn is_sky(color: TestColor) -> Bool { color.b > color.r and color.b * 2 > color.g }
-fn brightness(color: TestColor) -> Int { color.r + color.g + color.b }
+pub fn brightness(color: TestColor) -> Int { color.r + color.g + color.b }
 
 // The leaf that's so many places out from the nest.
 pub fn leaf_out(stage: Stage, rank: Size) -> Size {
@@ -91,7 +100,7 @@ pub fn leaf_out(stage: Stage, rank: Size) -> Size {
 }
 
 // How far a point is from the middle of the nearest ant, other than the one that's being looked at.
-fn elbow_room(stage: Stage, at: Vec2, apart_from: Size? = none) -> Int {
+pub fn elbow_room(stage: Stage, at: Vec2, apart_from: Size? = none) -> Int {
   bodies =
     stage.world.workers.map(worker => worker.body) + stage.world.nurses.map(nurse => nurse.body)
   others = bodies.filter(body => body.id != apart_from)
@@ -231,7 +240,9 @@ test "the zoom key works after the help that names it has been closed" {
 test "the camera's keys work whichever button has the focus" {
   set_time_limit(3m)
   (tab, _) = open_paused()
-  buttons = ["Pause", "Hurry", "Follow the town", "Blow a gust", "Grow a new canopy", "How it works"]
+  buttons = [
+    "Pause", "Hurry", "Follow the town", "Blow a gust", "Grow a new canopy", "How it works",
+  ]
   expect tab.count(css("button")) == buttons.size
 
   var before = glance(tab)
