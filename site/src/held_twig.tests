@@ -105,3 +105,20 @@ test "a held twig is bright, rounded wood, and shows through the glass without h
   expect_rounded_and_lit(colors[..2])
   expect expect_seen_through_panes(core, colors[2..]) >= 4
 }
+
+test "at midnight, whichever twig is held is rounded and lit, and hides no pane" {
+  set_time_limit(20m)
+  (tab, stage) = open_whole_town(202)
+  var bare_twigs = 0, edges = 0
+  for twig in 1..stage.world.town.canopy.twigs.size {
+    (flanks, core) = (bare_flanks(stage, twig), behind_glass(stage, twig))
+    if (flanks + core).is_empty() { continue }
+    colors = look(tab, stage, twig, flanks + core)
+    edges += expect_seen_through_panes(core, colors[flanks.size..])
+    if flanks.is_empty() { continue }
+    expect_rounded_and_lit(colors[..2])
+    bare_twigs += 1
+  }
+
+  expect bare_twigs >= 3 and edges >= 10
+}
