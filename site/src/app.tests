@@ -90,6 +90,7 @@ fn is_gold(color: TestColor) -> Bool { color.r > 220 and color.g > 170 and color
 fn is_pale(color: TestColor) -> Bool { min(color.r, min(color.g, color.b)) > 165 }
 fn is_dark(color: TestColor) -> Bool { brightness(color) < 300 }
 fn is_bark(color: TestColor) -> Bool { color.r > color.g > color.b and color.r < 130 }
+fn is_lit_wood(color: TestColor) -> Bool { color.r > color.g > color.b and brightness(color) > 450 }
 fn is_sky(color: TestColor) -> Bool { color.b > color.r and color.b * 2 > color.g }
 pub fn brightness(color: TestColor) -> Int { color.r + color.g + color.b }
 
@@ -215,7 +216,7 @@ test "a drag lights a twig up, and swings it aside" {
 
   bent = stage.world.town.canopy.twigs[twig].point(0.5)
   expect (bent - canopy.twigs[twig].point(0.5)).length() > 2
-  expect brightness(color_of(tab, stage, bent)) > 550
+  expect is_lit_wood(color_of(tab, stage, bent))
 }
 
 // The picture's colors at a few pixels, which are enough to tell whether the camera has moved.
@@ -301,10 +302,10 @@ test "with only a keyboard, a viewer can bend a twig and let it go" {
 
   bent = stage.world.town.canopy.twigs[twig].point(0.5)
   expect (bent - at_rest).length() > 2
-  lit = brightness(color_of(tab, stage, bent))
+  expect is_lit_wood(color_of(tab, stage, bent))
   tab.press("b")
   develop(tab)
-  expect lit > 550 > brightness(color_of(tab, stage, bent))
+  expect not is_lit_wood(color_of(tab, stage, bent))
 }
 
 test "a new stitch flashes" {

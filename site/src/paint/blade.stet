@@ -9,18 +9,20 @@ const vein_spacing: F32 = 2.9
 const old_green = rgb(0.035, 0.26, 0.03)
 const young_green = rgb(0.24, 0.55, 0.03)
 const trail_gold = rgb(2.4, 1.4, 0.16)
+const twig_light = rgb(2.3, 0.62, 0.14)
 const speck_spacing: F32 = 0.5
 
 // `size` is half of the leaf's length and width, and `glaze` is the share of it that's glass.
 pub data Blade { id: Int, center: Vec2, size: Vec2, glaze: F32 }
 
-// `on_leaf` is the pixel's place in the leaf's outline, `shade` is the wood's shadow there, and
-// `trail` is the foragers' scent.
+// `on_leaf` is the pixel's place in the leaf's outline, `shade` is the wood's shadow there,
+// `gleam` is the light of a held twig behind it, and `trail` is the foragers' scent.
 pub fn Blade.color_at(
   self,
   on_leaf: Vec2,
   at: Vec2,
   shade: F32,
+  gleam: F32,
   trail: F32,
   light: Light,
 ) -> Rgba? {
@@ -36,7 +38,10 @@ pub fn Blade.color_at(
     light,
   )
   lit = color * glass.backlight(at, pane.turned * 0.55, light) * (1 - shade * 0.5)
-  gilded = lit + trail_gold * (trail * trail * 0.12)
+
+  // A held twig keeps its own color, but only shines through as far as the pane or its lead allows.
+  shining = lit + twig_light * (gleam * min(color.g, 0.1 + color.g * 0.5))
+  gilded = shining + trail_gold * (trail * trail * 0.12)
   gilded.mix(trail_gold, @gold_dust(on_leaf, trail, light)).with_alpha(light.coverage(inside))
 }
 

@@ -32,9 +32,9 @@ pub fn draw(edit pass: RenderPass, town: Town, shadows: Texture, light: Light) {
       (light.view.project(corner.at), corner)
     },
     (_, corner, id) => {
-      shade = shadows.sample((corner.at - light.view.top_left) / light.view.size).r
+      cast = shadows.sample((corner.at - light.view.top_left) / light.view.size)
       trail = scent_at(scent.items(), id, corner.on_leaf)
-      (try blades.items().get(id)).color_at(corner.on_leaf, corner.at, shade, trail, light)
+      (try blades.items().get(id)).color_at(corner.on_leaf, corner.at, cast.r, cast.g, trail, light)
     },
   )
 }

@@ -41,7 +41,6 @@ pub fn draw(canvas: HTMLCanvasElement, world: World, view: Camera2d) {
     window.draw(edit pass, town, light)
     wood.draw(edit pass, limbs, light)
     foliage.draw(edit pass, town, shadows, light)
-    wood.draw_held(edit pass, town.canopy, light)
     silk.draw(edit pass, town, light)
     drop.draw(edit pass, town, light)
     ant.draw(edit pass, world, light)

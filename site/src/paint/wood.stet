@@ -1,7 +1,7 @@
 // The bough, the twigs and the stalks, which are drawn as short tapered limbs.
 import gpu
 import graphics { RenderPass }
-import shading { Quad, Rgb, Rgba, Vec2, direction, mix, noise, rgb, smoothstep, white }
+import shading { Quad, Rgb, Rgba, Vec2, direction, mix, noise, rgb, smoothstep, sqrt, vec2 }
 import ../canopy/canopy { Canopy }
 import ../canopy/twig { Twig }
 import ./light { Light }
@@ -9,13 +9,23 @@ import ./shapes { along_segment }
 
 const bark = rgb(0.05, 0.028, 0.018)
 const green_wood = rgb(0.3, 0.33, 0.03)
+const lit_wood = rgb(2.1, 0.85, 0.18)
 const limbs_per_twig = 14
 const limbs_per_stalk = 4
 
-// A shadow on a leaf is blurred by this much.
+// A shadow on a leaf is blurred by this much, and a held twig's gleam by less.
 const shadow_blur: F32 = 1.2
+const gleam_blur: F32 = 0.4
 
-pub data Limb { from: Vec2, to: Vec2, from_radius: F32, to_radius: F32, color: Rgb }
+// A twig that `is_held` lights up, to show what the viewer has hold of.
+pub data Limb {
+  from: Vec2,
+  to: Vec2,
+  from_radius: F32,
+  to_radius: F32,
+  color: Rgb,
+  is_held: Bool = false,
+}
 
 pub fn limbs(canopy: Canopy) -> List<Limb> {
   var all = List<Limb>()
@@ -31,24 +41,6 @@ pub fn limbs(canopy: Canopy) -> List<Limb> {
   all
 }
 
-// A twig that the viewer is bending shines through its leaves, to show what they have hold of.
-pub fn draw_held(edit pass: RenderPass, canopy: Canopy, light: Light) {
-  var held = List<Limb>()
-  for twig in canopy.twigs {
-    if twig.held_at != 0 { add_twig(edit held, twig, 0.5) }
-  }
-
-  pass.draw_quads(
-    gpu.Buffer.of(held),
-    :max,
-    limb => limb.quad(),
-    (pixel, limb) => {
-      (radius, off_core) = limb.section(pixel.position_2d())
-      (rgb(1.6, 1.1, 0.4) * light.coverage(radius - off_core)).opaque()
-    },
-  )
-}
-
 fn add_twig(edit all: List<Limb>, twig: Twig, radius: F32) {
   for k in 0..limbs_per_twig {
     (start, end) = (F32(k) / F32(limbs_per_twig), F32(k + 1) / F32(limbs_per_twig))
@@ -58,6 +50,7 @@ fn add_twig(edit all: List<Limb>, twig: Twig, radius: F32) {
       from_radius: radius * (1 - start * 0.7),
       to_radius: radius * (1 - end * 0.7),
       color: bark.mix(green_wood, start.powi(4) * 0.12),
+      is_held: twig.held_at != 0,
     })
   }
 }
@@ -85,6 +78,8 @@ pub fn draw(edit pass: RenderPass, all: gpu.Buffer<Limb>, light: Light) {
   )
 }
 
+// What the wood casts on the leaves in front of it: red is its shadow, and green a held twig's
+// gleam.
 pub fn draw_shadows(edit pass: RenderPass, all: gpu.Buffer<Limb>) {
   pass.draw_quads(
     all,
@@ -102,17 +97,34 @@ fn Limb.section(self, at: Vec2) -> (F32, F32) {
   (mix(@from_radius, @to_radius, along), (at - @from.mix(@to, along)).length())
 }
 
-// Wood is seen against the light, so it's dark but for a bright rim.
+// Where a point is across the limb, from -1 on one side to 1 on the other.
+fn Limb.across(self, at: Vec2) -> F32 {
+  (at - @from).cross((@to - @from).normalize_or_zero()) / @section(at).0
+}
+
+// Wood is seen against the light, so it's dark but for a bright rim, unless it's held.
 fn Limb.color_at(self, at: Vec2, light: Light) -> Rgba {
   (radius, off_core) = @section(at)
-  heading = (@to - @from).normalize_or_zero()
-  across = (at - @from).cross(heading) / radius
+  across = @across(at)
   grain = noise(at * 0.5 + direction(1) * (across * 3))
-  lit = @color * light.behind(at) * (0.3 + grain * 0.5 + min(across.powi(4), 1) * 1.6)
+  lit = if @is_held {
+    lit_wood * (roundness(across) * (0.6 + grain * 0.8))
+  } else {
+    @color * light.behind(at) * (0.3 + grain * 0.5 + min(across.powi(4), 1) * 1.6)
+  }
+
   lit.with_alpha(light.coverage(radius - off_core))
+}
+
+// How bright a rod is, from one side to the other, when it's lit from the first.
+fn roundness(across: F32) -> F32 {
+  outward = vec2(across, sqrt(max(1 - across * across, 0)))
+  0.07 + max(outward.dot(vec2(-0.6, 0.8)), 0).powi(3)
 }
 
 fn Limb.shadow_at(self, at: Vec2) -> Rgba {
   (radius, off_core) = @section(at)
-  (white * (smoothstep(shadow_blur, -shadow_blur, off_core - radius) * min(radius, 1))).opaque()
+  shadow = smoothstep(shadow_blur, -shadow_blur, off_core - radius) * min(radius, 1)
+  gleam = smoothstep(gleam_blur, -gleam_blur, off_core - radius) * (0.35 + roundness(@across(at)))
+  rgb(shadow, if @is_held { gleam } else { 0 }, 0).opaque()
 }
