@@ -1,4 +1,6 @@
 import ../units { day_seconds }
+import ./ant { across_gasters }
+import ./blade { Blade }
 import ./window { hearts_at }
 
 // The picture has only the rooms that one world happens to build. So this runs the shaders' own
@@ -18,6 +20,48 @@ test "by night, the heart of a room in any palette has a color channel above 190
         shown = on_screen(heart, uv).to_srgb() * 255
         expect max(shown.r, max(shown.g, shown.b)).round() > 190
       }
+    }
+  }
+}
+
+// A whole town in a window of 1280 by 800.
+const whole_view = Camera2d { top_left: vec2(-92, -57.5), size: vec2(184, 115) }
+
+fn light_at(second: Int) -> Light { Light(F32(second), whole_view, 115.0 / 800, vec2(79, 49)) }
+
+// How bright a color looks on the screen, from 0 to 255.
+fn luma(color: Rgb, uv: Vec2) -> F32 {
+  shown = on_screen(color, uv).to_srgb() * 255
+  shown.r * 0.3 + shown.g * 0.59 + shown.b * 0.11
+}
+
+test "all through the night, and anywhere in view, an ant is plainly brighter than a wild leaf" {
+  night = List.filled_by(day_seconds, light_at).filter(light => light.night == 1)
+  expect night.size > 40
+  for light in night {
+    for k in 0..121 {
+      uv = vec2(F32(k % 11), F32(k / 11)) / 10
+      at = whole_view.top_left + uv * whole_view.size
+      blade = Blade { id: k, center: at, size: vec2(10, 6), glaze: 0 }
+      leaf = blade.color_at(vec2(0.1, 0.5), at, 0, 0, 0, light) else panic("that's on the leaf")
+      for colors in across_gasters(at, light) {
+        expect luma(colors[0].rgb(), uv) > luma(leaf.rgb(), uv) + 40
+      }
+    }
+  }
+}
+
+test "at any hour, an ant has a dark outline that covers what's under it, and that no pixel can miss" {
+  for second in 0..day_seconds {
+    light = light_at(second)
+    for colors in across_gasters(Vec2.zero(), light) {
+      middle = vec2(0.5, 0.5)
+      body = luma(colors[0].rgb(), middle)
+
+      // This is how each point would look over another ant of the same kind.
+      parted =
+        colors.count(color => luma(colors[0].rgb().mix(color.rgb(), color.a), middle) < body * 0.75)
+      expect F32(parted) / 100 >= light.pixel
     }
   }
 }
