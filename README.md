@@ -73,7 +73,7 @@ The proofs stop at what the ledger and a team's record are told. For the rest, t
 - That each load is one sip from a drop, that silk is gathered only as a load is put down in the nest, that larvae only feed there, and that the nurse whose larva pays for a stitch is beside it.
 - The motion of leaves and twigs, routes, rooms, foraging, tearing, and that a colony with no silk soon gathers more.
 - That a canopy becomes one town. reach.tests plays seeds 1 to 80, which takes about seven minutes, and the eight of 5,000 canopies with the loneliest leaves.
-- The picture and the controls. app.tests looks in the picture for leaves, wood, sky, ants, the queen, loads, larvae, chains, stitches and their flashes, a snapped stitch's flying ends, busy and quiet roads, trails, drops, a bent twig, rooms, glass and night. held_twig.tests reads a held twig's shading and the panes in front of it. scene.tests runs the shaders' formulas to check that a room's heart glows by night in every palette.
+- The picture and the controls. app.tests looks in the picture for leaves, wood, sky, ants, the queen, loads, larvae, chains, stitches and their flashes, a snapped stitch's flying ends, busy and quiet roads, trails, drops, a bent twig, rooms, glass and night. held_twig.tests reads a held twig's shading and the panes in front of it. crowds.tests reads lone and overlapping ants. scene.tests runs the shaders' formulas to check that a room's heart glows by night in every palette, that an ant outshines a wild leaf all night, and that it's outlined at every hour. replanting.tests tries each command's key and each button on a town with rooms, and following.tests and stage.tests follow the camera.
 
 Nothing is checked at run time but indexes, numbers' ranges and the `require` lines.
 

@@ -1,7 +1,7 @@
-// An ant, seen against the light: amber where it's plump, and dark along its edges.
+// An ant: amber, by night as by day, and outlined like a pane of glass.
 import gpu
 import graphics { RenderPass }
-import shading { Quad, Rgb, Rgba, Vec2, direction, rgb, sin, smoothstep, vec2 }
+import shading { Quad, Rgb, Rgba, Vec2, clamp, direction, rgb, sin, smoothstep, sqrt, vec2 }
 import ../ants/body { Body }
 import ../ants/nurse { Nurse }
 import ../ants/worker { Worker }
@@ -35,9 +35,18 @@ data Figure {
   larva: F32 = 0,
 }
 
+// All the legs go under all the bodies, or in a crowd they'd scribble over them.
 pub fn draw(edit pass: RenderPass, world: World, light: Light) {
+  all = gpu.Buffer.of(figures(world))
   pass.draw_quads(
-    gpu.Buffer.of(figures(world)),
+    all,
+    :alpha,
+    figure => figure.quad(),
+    (pixel, figure) => figure.limbs_at(pixel.position_2d(), light),
+  )
+
+  pass.draw_quads(
+    all,
     :alpha,
     figure => figure.quad(),
     (pixel, figure) => figure.color_at(pixel.position_2d(), light),
@@ -75,33 +84,53 @@ fn queen(town: Town) -> Figure {
 fn Figure.quad(self) -> Quad {
   Quad {
     center: @at,
-    across: @facing * (@size * 2.4),
+    across: @facing * (@size * 2.6),
     down: @facing.perpendicular() * (@size * 1.2),
   }
 }
 
-fn Figure.color_at(self, at: Vec2, light: Light) -> Rgba {
-  here = vec2((at - @at).dot(@facing), @facing.cross(at - @at)) / @size
-  inside = @depth_in_body(here) * @size
-  limbs = light.coverage((0.045 - @distance_to_limbs(here, light.time)) * @size)
+// A point in the ant's own measure, in which it faces along x.
+fn Figure.own(self, at: Vec2) -> Vec2 {
+  vec2((at - @at).dot(@facing), @facing.cross(at - @at)) / @size
+}
 
-  // A soft shadow sets the ant off from the bright glass that it walks on.
-  coverage = max(max(light.coverage(inside), limbs), smoothstep(-0.55, 0.1, inside) * 0.5)
+fn Figure.limbs_at(self, at: Vec2, light: Light) -> Rgba {
+  inside = (0.045 - @distance_to_limbs(@own(at), light.time)) * @size
+  (shell.mix(amber, 0.08 + light.night * 0.08) * lighting(light)).with_alpha(light.coverage(inside))
+}
+
+fn Figure.color_at(self, at: Vec2, light: Light) -> Rgba {
+  here = @own(at)
+  inside = @depth_in_body(here) * @size
   flesh = if here.x < -0.3 { @belly } else { amber }
   eye = smoothstep(0.09, 0.05, (vec2(here.x, here.y.abs()) - vec2(0.84, 0.17)).length())
-  glow = max(smoothstep(0, 0.2 * @size, inside), limbs * 0.13) * (1 - eye)
-  ant = (shell.mix(flesh, glow) * lighting(light)).with_alpha(coverage)
+  plumpness = 0.75 + smoothstep(0, 0.25 * @size, inside) * 0.35
+  ant = outlined(flesh * (plumpness * (1 - eye)), inside, light)
   if @larva == 0 { ant } else { @with_larva(ant, here - vec2(1.6, 0), light) }
 }
 
-fn lighting(light: Light) -> Rgb { light.sun * 0.55 + rgb(0.42, 0.38, 0.2) }
+// The outline parts an ant from bright glass, and from any ant that's under it. It's a pixel and a
+// half wide when a whole town fills a laptop's window, and finer beside the ant in a closer view.
+fn outlined(color: Rgb, inside: F32, light: Light) -> Rgba {
+  width = clamp(light.view.size.length() / 1000, 0.08, 0.21)
+
+  // Light bleeds across a soft edge more than dark does, so both edges lean toward the dark.
+  (flesh, beyond) = (light.coverage(inside), light.coverage(-inside - width))
+  shell.mix(color * lighting(light), flesh * sqrt(flesh)).with_alpha(1 - beyond * beyond)
+}
+
+// By night, ants catch the town's lamplight.
+fn lighting(light: Light) -> Rgb {
+  light.sun * 0.55 + rgb(0.42, 0.38, 0.2) + rgb(1.2, 1.3, 0.6) * light.night
+}
 
 // A pale, ringed grub.
 fn Figure.with_larva(self, under: Rgba, offset: Vec2, light: Light) -> Rgba {
   inside = depth_in_oval(offset, vec2(0.66, @larva))
   rings = 0.85 + sin(offset.x * 26) * 0.15
   pale = rgb(0.2, 0.13, 0.07).mix(rgb(1.6, 1.6, 1.7), smoothstep(0, 0.14, inside) * rings)
-  under.mix((pale * lighting(light)).opaque(), light.coverage(inside))
+  grub = outlined(pale, inside, light)
+  under.mix(grub.rgb().opaque(), grub.a)
 }
 
 // The head, the slender thorax and the gaster.
@@ -113,7 +142,11 @@ fn Figure.depth_in_body(self, here: Vec2) -> F32 {
   max(max(head, thorax), max(waist, gaster))
 }
 
-fn depth_in_oval(offset: Vec2, radii: Vec2) -> F32 { (1 - (offset / radii).length()) * radii.y }
+// Outside the oval this is nearly a true distance, so that an outline is as wide at the ends.
+fn depth_in_oval(offset: Vec2, radii: Vec2) -> F32 {
+  out = (offset / radii).length()
+  (1 - out) * (if out > 1 { out / (offset / radii / radii).length() } else { radii.y })
+}
 
 // An ant walks on two tripods, so each leg swings against its neighbors and its opposite.
 fn Figure.distance_to_limbs(self, here: Vec2, time: F32) -> F32 {
