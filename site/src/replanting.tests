@@ -1,7 +1,9 @@
 // A town that has had a room is only lost if the viewer says so twice.
 import shading { Vec2, vec2 }
 import test_tabs { BrowserTab, css, wait }
-import ./app { drag, drag_on, glance, open_paused, play_for, seconds_until }
+import ./app {
+  color_of, develop, drag, drag_on, glance, leaf_out, open_paused, play_for, seconds_until,
+}
 import ./controls { commands }
 import ./panel { figures }
 import ./stage { Stage }
@@ -98,6 +100,23 @@ fn drag_that_tears_every_room(stage: Stage) -> (Vec2, Vec2) {
   }
 
   panic("no drag tears the room")
+}
+
+test "a drag that ends behind the question lets go of its twig" {
+  set_time_limit(6m)
+  var (tab, stage) = open_town(1)
+  canopy = copy stage.world.town.canopy
+  from = canopy.leaves[leaf_out(stage, 3)].center
+  twig = canopy.twigs[canopy.twig_at(from) else panic("a leaf has a twig")]
+  drag(tab, edit stage, from, from + vec2(5, 0))
+  develop(tab)
+  held = color_of(tab, stage, twig.point(0.3))
+
+  tab.press("n")
+  tab.pointer_up()
+  tab.press("escape")
+  develop(tab)
+  expect color_of(tab, stage, twig.point(0.3)).r < held.r - 30
 }
 
 test "the question is still asked while the GPU is away" {
