@@ -1,14 +1,15 @@
 # Streets That Fold Together
 
-Weaver ants in a flat, backlit canopy. They chain across the gaps between leaves, haul the leaves together on their springy stalks, and sew them with silk from their larvae. Each finished seam is a street, which draws foragers away from the long way round. A ring of up to eight seams encloses a room, which becomes a rose window, and the leaves around it turn to glass. Left alone, the town takes about eight minutes to join every leaf. It glows by night, and a gust at each dawn leaves some of it to mend.
+Weaver ants in a flat, backlit canopy. They chain across the gaps between leaves, haul the leaves together on their springy stalks, and sew them with silk from their larvae. Each finished seam is a street, which draws foragers away from the long way round. A ring of up to eight seams encloses a room, which becomes a rose window, and the leaves around it turn to glass. Left alone, the town takes about eight minutes to join every leaf. It glows by night, and a gust at each dawn leaves some of it to mend. Then its oldest leaves turn gold, fall and bud again, so it's always being rebuilt.
 
 - **Tap a leaf** to dab honeydew. The ants build toward it, and it feeds the larvae. But while the colony has fewer than 24 units of silk, idle ants all forage, and go first to drops that they can already walk to.
+- **Prune a leaf,** or X, makes the next tap start a green leaf turning, whatever its age and its neighbors, and dab nothing. Then the button goes off. The nest, a leaf that isn't green and a seventh leaf are refused with a line that says why, and the button stays on, as it does after a tap on the sky. X, Escape or a new canopy turns it off. Pruning and reviving show even while paused.
 - **Drag a leaf or a twig** to bend the twig, which lights up and shines through its leaves. A gentle bend closes gaps, and a hard one tears seams.
 - **Scroll or pinch** to look closer, and drag the sky to look around. The keys +, - and the arrows do the same. A held twig stays held through the wheel and those keys, but a second finger or a new press lets it go.
 - **Follow the town,** or C, is on in every new canopy, and goes off when you move the camera. Turned on again, it glides back to the town within three seconds, even while paused, or jumps there if you've asked for less motion.
 - The other buttons pause, hurry, blow a gust and grow a new canopy. `?` lists the keys.
 - **A new canopy asks first** once the town has had a room, even one that has since been torn. Only "Grow a new canopy" in the question loses the town, and the world goes on behind it. A reload starts over without asking.
-- **With only a keyboard,** W, A, S and D steer a ring. T dabs honeydew there, and B takes hold of the twig there, or lets it go.
+- **With only a keyboard,** W, A, S and D steer a ring. T dabs honeydew or prunes there, and B takes hold of the twig there, or lets it go.
 
 It needs a browser that has WebGPU.
 
@@ -23,13 +24,24 @@ It needs a browser that has WebGPU.
    - It has a file for each stitch of its seam, with places for two ants, or for enough to span the widest that its gap has been. An ant that there's no place for soon leaves on an errand.
    - Narrowing goes by the widths of the seam's unsewn places, added up, and only counts while the team heaves. It has to gain 0.4 units of new ground, beyond where it last narrowed them or where they've since closed by themselves. Or it has to win back lost ground: two units the first time, four the next, and so on. So a team that only sways soon stops drawing recruits, and gives up.
 2. **Ants cross between leaves only at a contact, a chain or a seam.** They never use the twigs. The rule is applied as an ant steps off, so one that's on its way when the edges part or a chain breaks still gets across.
-   - Two leaves are in contact wherever their edges, as drawn, touch, overlap or come within half a unit, whether or not a team is working there. Ants cross where the edges meet. The one exception is two leaves that grew more than 30 units apart, center to center. If a hard bend sweeps one over the other, they hang at different depths and have no contact.
+   - Two leaves are in contact wherever their edges, as drawn, touch, overlap or come within half a unit, whether or not a team is working there. Ants cross where the edges meet. Two leaves that grew more than 30 units apart, center to center, are an exception. If a hard bend sweeps one over the other, they hang at different depths and have no contact. A fallen leaf or a bud has none either.
    - The edges are tried at dots about half a unit apart, so a walk by a contact may be measured up to 0.6 units too long.
    - Where there's a choice, an ant crosses at the place that's most on its way. But it keeps to a seam unless a contact saves it more than six units.
    - A chain is a way across only while its ants' bodies, where they're drawn, reach from edge to edge. Each body spans two units, and there may be no more than one unit of air in a stretch, at either end or between two ants. How many ants the team has makes no difference. Any of a team's files may be a chain. Ants cross a chain where it meets the two leaves, and a team is neither heard nor able to heave across one that doesn't reach. If the leaves touch somewhere else, the team is heard that way, but still can't heave.
    - A chain that has slid off its pegs is a way only if its team has no other hold. Ants know one place where it meets the edges, so a walk by it may be two units out.
    - Routes over several leaves are mapped twice a second, so they may lag by half a second. An ant whose way has closed since then is held up at the gap.
 3. **Each stitch uses one unit of a larva's silk, and needs the edges to be touching** at the place where it's sewn. A sip of honeydew that's brought home makes one unit, unless the larder already holds 90. The colony starts with 90, and a stitch that snaps is lost.
+
+### A leaf's life
+
+1. **Turning** takes 30 seconds. The leaf gets a gold rim at once, and its panes go from green through gold to russet, and glow by night. It works like any leaf. A new dab of the viewer's honeydew revives it, by a tap, T or H. Wild honeydew doesn't, and nor does a drop that was already there.
+2. **Withered,** it's brown and dull. No ant steps onto it or hatches on it, and no route or team's call leads onto it. Teams at its gaps disband, and none starts. Its honeydew dries. Its ants aren't free: they walk off by any open way, keeping their loads and larvae, or wait if there's none.
+3. It **falls** as soon as no ant is on it, hanging from it, or partway on or off. An ant that was hauling at one of its gaps counts until it has climbed back. Its stitches snap and are lost, and its rooms open. It tumbles out of the picture, touching nothing. If it isn't clear within 60 seconds of withering, it **revives** instead: green again, with its seams.
+4. Ten seconds after the fall, its stalk **buds.** The bud takes 30 seconds to reach the old leaf's size, easing its neighbors aside. Then it's a new, green, wild leaf, with the old one's neighbors, which are those that grew within 30 units.
+
+A fallen leaf or a bud has no contacts, teams or stitches. Only green and turning leaves take honeydew. The hole shows sky: a ring round it is no room until the new leaf has a finished seam.
+
+**Which leaf turns.** A clock starts when finished seams first join every leaf, or at fifteen minutes if that's sooner. A pruned leaf that has fallen has to grow back and be joined too. After each 30 seconds, the oldest green leaf turns. Age counts from a leaf's first finished seam, and restarts if it revives. Ties go to the lowest number. The nest is passed over, and so are leaves that have never had a finished seam, and any with a neighbor that isn't green. At most six leaves are anything but green at once. If none can turn, that beat is skipped.
 
 ### How far the town reaches
 
