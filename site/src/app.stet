@@ -21,11 +21,12 @@ import ./units { tick }
 // The ledger believes what it's told, so nothing may go round the code that's checked for telling
 // it the truth.
 claim never uses Ledger.cross except [Body.travel_by]
+claim never uses Ledger.land except [Body.come_down]
 claim never uses Ledger.stitch except [sewing.sew]
 claim never uses sewing.sew except [Nurse.step]
 claim never uses Ledger.store_sip except [foraging.carry, Town.new]
 claim never uses Ledger.feed except [Nurse.feed]
-claim never uses Ledger.snap except [sewing.bind]
+claim never uses Ledger.snap except [sewing.bind, Ledger.age]
 claim never uses Ledger.measure except [Town.move_leaves]
 claim never uses Ledger.measure_chain except [works.measure_chain]
 claim never uses Ledger.new except [Town.new]

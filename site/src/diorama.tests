@@ -12,6 +12,7 @@ import ./canopy/stalk { Stalk }
 import ./canopy/twig { Twig }
 import ./rules/gap { GapId, LeafId }
 import ./rules/ledger { AntId, Ledger }
+import ./rules/life { Lives }
 import ./town/rooms { Rooms }
 import ./town/routes { Routes }
 import ./town/seam { Seam, Stitch }
@@ -49,7 +50,7 @@ pub fn Diorama.new(leaves: [Leaf], gaps: [(LeafId, LeafId)]) -> Diorama {
   stalks = leaves.map(leaf => Stalk(twigs, 0, leaf))
   canopy = Canopy { extent: vec2(50, 50), twigs, leaves, stalks, neighbors: gaps }
   sites = gaps.map(((first, second)) => Site(canopy, Shores { first, second }))
-  var ledger = Ledger(1)
+  var ledger = Ledger(1, Lives(leaves.size, 0))
   for id, site in sites { ledger.add_gap(gaps[id], hundredths(site.width(canopy))) }
 
   routes = Routes(leaves.size, [])

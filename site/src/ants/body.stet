@@ -80,7 +80,7 @@ pub fn Body.make_for(edit self, edit town: Town, goal: Place) -> Journey {
 
 fn Body.travel_by(edit self, edit town: Town, goal: Place, first_gap: GapId?) -> Journey {
   leaf = @leaf(town)
-  if not @climb_to(Vec2.zero()) { return :under_way }
+  if not @come_down(edit town) { return :under_way }
   if leaf == goal.leaf {
     return if @walk_to(town, goal.spot) { :arrived } else { :under_way }
   }
@@ -107,6 +107,13 @@ fn Body.travel_by(edit self, edit town: Town, goal: Place, first_gap: GapId?) ->
   // On a road, an ant breaks into a run.
   if town.sites[gap].seam.is_finished() { @haste = 1 }
   :under_way
+}
+
+// Takes one step back onto its own leaf, and says whether it's there.
+fn Body.come_down(edit self, edit town: Town) -> Bool {
+  if not @climb_to(Vec2.zero()) { return false }
+  town.ledger.land(@id)
+  true
 }
 
 pub fn Body.leave_scent(self, edit town: Town) {

@@ -1,18 +1,23 @@
-// The ledger says which leaf each ant is on, what lies between the leaves, and where the silk is.
-// Other modules can only change it through these methods, so its rules hold however the ants
-// behave.
+// The ledger says which leaf each ant is on, what lies between the leaves, where the silk is, and
+// how far each leaf is through its life. Other modules can only change it through these methods, so
+// its rules hold however the ants behave.
 import ./gap { Gap, GapId, LeafId, is_touching, is_whole, touching_width }
+import ./life { Lives, Refusal, only_differs }
 import ./silk { LarvaId, Silk }
 
 pub type AntId = Size
 
-// `hold` is the gap that the ant is hauling at, if any.
-pub data Post { leaf: LeafId, hold: GapId? = none }
+// `hold` is the gap that the ant is hauling at, if any. An ant that has taken hold or stepped over
+// a gap `clings_to` the leaf on the far side as well, until it has come down on its own.
+pub data Post { leaf: LeafId, hold: GapId? = none, clings_to: LeafId? = none }
+
+fn Post.needs(self, leaf: LeafId) -> Bool { @leaf == leaf or @clings_to == leaf }
 
 pub type Ledger {
   pub readonly gaps: List<Gap>,
   pub readonly ants: List<Post>,
   pub readonly silk: Silk,
+  pub readonly lives: Lives,
 }
   // A chain is made of real ants, and none of them is in two chains at once.
   claim every id in 0..@gaps.size { @gaps[id].haulers == @ants.count(ant => ant.hold == id) }
@@ -24,6 +29,32 @@ pub type Ledger {
   }
   // There's one stitch in the canopy for each unit of silk that has been sewn.
   claim @gaps.sum(gap => gap.stitches) == @silk.sewn
+  // No ant is on a leaf that's gone or still a bud, hangs from one, or is partway off one.
+  claim every ant in @ants {
+    is_there(@lives, ant.leaf) and (if ant.clings_to is some(far) { is_there(@lives, far) })
+  }
+  // A hauler hangs from the leaf across its gap, so no team outlasts either leaf.
+  claim every ant in @ants {
+    if ant.hold is some(id) {
+      id < @gaps.size and ant.clings_to == @gaps[id].beyond(ant.leaf)
+    }
+  }
+  // No stitch outlasts either of its leaves.
+  claim every gap in @gaps {
+    gap.stitches == 0 or (is_there(@lives, gap.leaves.0) and is_there(@lives, gap.leaves.1))
+  }
+
+spec fn is_there(lives: Lives, leaf: LeafId) -> Bool {
+  leaf < lives.all.size and lives.all[leaf].phase is not (:fallen | :bud)
+}
+
+pub spec fn is_green_or_turning(lives: Lives, leaf: LeafId) -> Bool {
+  leaf < lives.all.size and lives.all[leaf].phase is :green | :turning
+}
+
+pub spec fn both_live(lives: Lives, gap: Gap) -> Bool {
+  is_green_or_turning(lives, gap.leaves.0) and is_green_or_turning(lives, gap.leaves.1)
+}
 
 // Whether a list is as it was, apart from one item.
 spec fn same_except<T: Equal>(index: Size, before: [T], after: [T]) -> Bool {
@@ -31,10 +62,11 @@ spec fn same_except<T: Equal>(index: Size, before: [T], after: [T]) -> Bool {
     and every other in 0..before.size { other == index or after[other] == before[other] }
 }
 
-pub fn Ledger.new(larva_count: Size) -> Ledger {
+pub fn Ledger.new(larva_count: Size, lives: Lives) -> Ledger {
   claim result.gaps.is_empty() and result.ants.is_empty() and result.silk.gathered == 0
+  claim result.lives == lives
 
-  Ledger { gaps: [], ants: [], silk: Silk(larva_count) }
+  Ledger { gaps: [], ants: [], silk: Silk(larva_count), lives }
 }
 
 pub fn Ledger.add_gap(edit self, leaves: (LeafId, LeafId), width: Size) {
@@ -46,6 +78,7 @@ pub fn Ledger.add_gap(edit self, leaves: (LeafId, LeafId), width: Size) {
 }
 
 pub fn Ledger.hatch(edit self, leaf: LeafId) -> AntId {
+  require @is_alive(leaf)
   claim @ants == old @ants + [Post { leaf }] and result == old @ants.size
   claim @gaps == old @gaps
   claim @silk == old @silk
@@ -75,13 +108,72 @@ pub fn Ledger.measure_chain(edit self, gap: GapId, air: Size) {
   @gaps[gap].air = air
 }
 
+// ## Leaves
+
+// Whether ants may step onto a leaf.
+pub fn Ledger.is_alive(self, leaf: LeafId) -> Bool { @lives.phase(leaf).is_alive() }
+
+// Whether ants may work at a gap.
+pub fn Ledger.is_alive_at(self, gap: GapId) -> Bool {
+  @is_alive(@gaps[gap].leaves.0) and @is_alive(@gaps[gap].leaves.1)
+}
+
+// Starts a leaf turning, or says why it can't.
+pub fn Ledger.turn(edit self, leaf: LeafId) -> Refusal? {
+  claim @gaps == old @gaps and @ants == old @ants and @silk == old @silk
+
+  @lives.turn(leaf)
+}
+
+pub fn Ledger.revive(edit self, leaf: LeafId) {
+  claim @gaps == old @gaps and @ants == old @ants and @silk == old @silk
+
+  @lives.revive(leaf)
+}
+
+pub fn Ledger.note_street(edit self, leaf: LeafId) {
+  claim @gaps == old @gaps and @ants == old @ants and @silk == old @silk
+
+  @lives.note_street(leaf)
+}
+
+// Takes a leaf one step further through its life. If it falls, its stitches snap.
+pub fn Ledger.age(edit self, leaf: LeafId) {
+  require leaf < @lives.all.size
+  spec was = old @lives.all[leaf]
+  spec is_clear = every ant in old @ants { ant.leaf != leaf and ant.clings_to != leaf }
+  spec falls = was.phase == :withered and is_clear
+  claim @lives.all[leaf] == was.next(is_clear) and only_differs(leaf, old @lives, @lives)
+  claim @ants == old @ants and @gaps.size == old @gaps.size
+
+  // The fall costs just that leaf's stitches.
+  claim every id, gap in old @gaps {
+    @gaps[id] == (if falls and gap.borders(leaf) { Gap { ..gap, stitches: 0 } } else { gap })
+  }
+
+  claim @silk.lost == old @silk.lost + (old @silk.sewn - @silk.sewn)
+  claim @silk.larder == old @silk.larder and @silk.larvae == old @silk.larvae
+
+  is_falling = @lives.phase(leaf) == :withered and not @ants.any(ant => ant.needs(leaf))
+  if is_falling { @snap_around(leaf) }
+  @lives.step(leaf, is_falling)
+}
+
+fn Ledger.snap_around(edit self, leaf: LeafId) {
+  for gap in 0..@gaps.size {
+    while @gaps[gap].borders(leaf) and @gaps[gap].stitches > 0 { @snap(gap) }
+  }
+}
+
 // ## Ants
 
 // The gap by which an ant could step straight from one leaf to another, as things stand now.
 pub fn Ledger.way_between(self, from: LeafId, to: LeafId) -> GapId? {
-  claim (result is none) == not @gaps.any(gap => leads(gap, from, to))
+  claim (result is none)
+    == not (is_green_or_turning(@lives, to) and @gaps.any(gap => leads(gap, from, to)))
   claim if result is some(id) { id < @gaps.size and leads(@gaps[id], from, to) }
 
+  if not @is_alive(to) { return none }
   @gaps.find_where(gap => gap.borders(from) and gap.beyond(from) == to and gap.way() is not none)
 }
 
@@ -97,22 +189,37 @@ pub fn Ledger.cross(edit self, ant: AntId, gap: GapId, apart: Size) -> Bool {
   spec over = old @gaps[gap]
   spec has_chain = is_whole(over.air) and (old @ants).any(other => other.hold == gap)
   spec has_way = is_touching(apart) or has_chain or over.stitches > 0
-  claim result == (has_way and over.borders(before.leaf) and before.hold is none)
+  spec may_land = is_green_or_turning(old @lives, over.beyond(before.leaf))
+  claim result == (has_way and may_land and over.borders(before.leaf) and before.hold is none)
   claim @ants[ant].leaf == (if result { over.beyond(before.leaf) } else { before.leaf })
+  claim @ants[ant].clings_to == (if result { some(before.leaf) } else { before.clings_to })
   claim @ants[ant].hold == before.hold and same_except(ant, old @ants, @ants)
   claim @gaps == old @gaps and @silk == old @silk
 
-  Post { leaf, hold } = @ants[ant]
+  Post { leaf, hold, .. } = @ants[ant]
   if hold is not none or not @gaps[gap].borders(leaf) { return false }
-  if @gaps[gap].way_at(apart) is none { return false }
-  @ants[ant].leaf = @gaps[gap].beyond(leaf)
+  far = @gaps[gap].beyond(leaf)
+  if @gaps[gap].way_at(apart) is none or not @is_alive(far) { return false }
+  @ants[ant] = Post { leaf: far, clings_to: leaf }
   true
 }
 
-// Adds an ant to the haulers at a gap, if it's free to and is standing beside that gap.
+// The ant has come down on its own leaf, unless it's still hauling.
+pub fn Ledger.land(edit self, ant: AntId) {
+  require ant < @ants.size
+  spec before = old @ants[ant]
+  claim @ants[ant] == (if before.hold is none { Post { leaf: before.leaf } } else { before })
+  claim same_except(ant, old @ants, @ants) and @gaps == old @gaps and @silk == old @silk
+
+  if @ants[ant].hold is none { @ants[ant].clings_to = none }
+}
+
+// Adds an ant to the haulers at a gap, if it's free to, it's standing beside that gap, and neither
+// leaf has withered.
 pub fn Ledger.take_hold(edit self, ant: AntId, gap: GapId) -> Bool {
   require ant < @ants.size and gap < @gaps.size
-  claim result == (old @ants[ant].hold is none and old @gaps[gap].borders(@ants[ant].leaf))
+  spec is_beside = old @gaps[gap].borders(@ants[ant].leaf)
+  claim result == (old @ants[ant].hold is none and is_beside and both_live(@lives, @gaps[gap]))
   claim if result { @ants[ant].hold == gap } else { identical(self, old self) }
   claim if result {
     @gaps[gap] == Gap { ..old @gaps[gap], haulers: @gaps[gap].haulers }
@@ -122,7 +229,9 @@ pub fn Ledger.take_hold(edit self, ant: AntId, gap: GapId) -> Bool {
   claim same_except(gap, old @gaps, @gaps) and @silk == old @silk
 
   if @ants[ant].hold is not none or not @gaps[gap].borders(@ants[ant].leaf) { return false }
+  if not @is_alive_at(gap) { return false }
   @ants[ant].hold = gap
+  @ants[ant].clings_to = @gaps[gap].beyond(@ants[ant].leaf)
   @gaps[gap].haulers += 1
   true
 }
@@ -151,7 +260,8 @@ pub fn Ledger.let_go(edit self, ant: AntId) {
 // Sews one stitch, where the two edges are `apart` by this much.
 pub fn Ledger.stitch(edit self, larva: LarvaId, gap: GapId, apart: Size) -> Bool {
   require larva < @silk.larvae.size and gap < @gaps.size
-  claim result == (is_touching(apart) and old @silk.larvae[larva] > 0)
+  claim result
+    == (is_touching(apart) and old @silk.larvae[larva] > 0 and both_live(@lives, @gaps[gap]))
   claim if not result { identical(self, old self) }
   claim if result { @gaps[gap].stitches == old @gaps[gap].stitches + 1 }
   claim if result { @silk.larvae[larva] == old @silk.larvae[larva] - 1 }
@@ -160,7 +270,7 @@ pub fn Ledger.stitch(edit self, larva: LarvaId, gap: GapId, apart: Size) -> Bool
   claim @silk.gathered == old @silk.gathered and @silk.larder == old @silk.larder
   claim only_stitches_differ(gap, old @gaps, @gaps) and @ants == old @ants
 
-  if apart > touching_width or @silk.larvae[larva] == 0 { return false }
+  if apart > touching_width or @silk.larvae[larva] == 0 or not @is_alive_at(gap) { return false }
   @silk.spin(larva)
   @gaps[gap].stitches += 1
   true

@@ -1,6 +1,7 @@
 // Leaves 0 and 1 have a gap of this width between them, and four ants stand on leaf 0.
+// Leaf 2 is the nest.
 fn two_leaves(width: Size) -> Ledger {
-  var ledger = Ledger(1)
+  var ledger = Ledger(1, Lives(3, 2))
   ledger.add_gap((0, 1), width)
   for _ in 0..4 { _ = ledger.hatch(0) }
   ledger
@@ -78,4 +79,54 @@ test "neither a larva nor the larder takes more than it has room for" {
   var ledger = two_leaves(0)
   feed_sips(edit ledger, 200)
   expect ledger.silk.larvae == [10] and ledger.silk.larder == 80
+}
+
+fn age_by(edit ledger: Ledger, leaf: LeafId, seconds: Int) {
+  for _ in 0..seconds * 60 { ledger.age(leaf) }
+}
+
+fn wither(edit ledger: Ledger, leaf: LeafId) {
+  expect ledger.turn(leaf) is none
+  age_by(edit ledger, leaf, 30)
+  expect ledger.lives.phase(leaf) == :withered
+}
+
+test "ants can step off a withered leaf, but not onto it, and can't work at its gaps" {
+  var ledger = two_leaves(0)
+  feed_sips(edit ledger, 2)
+  wither(edit ledger, 0)
+  expect ledger.way_between(0, 1) == 0 and ledger.way_between(1, 0) is none
+  expect ledger.cross(0, 0, 0) and not ledger.cross(0, 0, 0)
+  expect not ledger.take_hold(0, 0) and not ledger.take_hold(1, 0) and not ledger.stitch(0, 0, 0)
+}
+
+test "a withered leaf waits for an ant that's partway off it, or that hung from it" {
+  var ledger = two_leaves(0)
+  if each(true, false) {
+    expect ledger.take_hold(0, 0)
+    wither(edit ledger, 1)
+    ledger.land(0)
+    ledger.let_go(0)
+  } else {
+    expect ledger.cross(0, 0, 0)
+    wither(edit ledger, 1)
+    expect ledger.cross(0, 0, 0)
+  }
+
+  age_by(edit ledger, 1, 1)
+  expect ledger.lives.phase(1) == :withered
+  ledger.land(0)
+  ledger.age(1)
+  expect ledger.lives.phase(1) == :fallen
+}
+
+test "a fall loses that leaf's stitches, and no others" {
+  var ledger = two_leaves(0)
+  ledger.add_gap((0, 2), 0)
+  ledger.add_gap((1, 2), 0)
+  feed_sips(edit ledger, 6)
+  for gap in [0, 0, 1, 2, 2, 2] { expect ledger.stitch(0, gap, 0) }
+  wither(edit ledger, 1)
+  ledger.age(1)
+  expect ledger.gaps.map(gap => gap.stitches) == [0, 1, 0] and ledger.silk.lost == 5
 }

@@ -15,9 +15,6 @@ pub type Phase = green | turning | withered | fallen | bud
 // Ants step onto such a leaf and work at its gaps, and it takes honeydew.
 pub fn Phase.is_alive(self) -> Bool { self is :green | :turning }
 
-// Such a leaf is there to stand on.
-pub fn Phase.bears_ants(self) -> Bool { self is :green | :turning | :withered }
-
 // `elapsed` counts the steps in this phase. `age` counts those since the leaf's first finished
 // seam, or since it revived, and is none if it has never had such a seam.
 pub data Life {
@@ -98,7 +95,7 @@ pub fn Lives.new(leaf_count: Size, nest: LeafId) -> Lives {
 pub fn Lives.phase(self, leaf: LeafId) -> Phase { @all[leaf].phase }
 
 // Whether every leaf but one is as it was.
-spec fn only_differs(leaf: LeafId, before: Lives, after: Lives) -> Bool {
+pub spec fn only_differs(leaf: LeafId, before: Lives, after: Lives) -> Bool {
   after.nest == before.nest
     and after.all.size == before.all.size
     and every other in 0..before.all.size { other == leaf or after.all[other] == before.all[other] }

@@ -1,6 +1,7 @@
 // How stitches are sewn, hold, and snap. A seam and the ledger are only ever changed together.
 import shading { Vec2 }
 import ../rules/gap { GapId }
+import ../rules/ledger { both_live }
 import ../rules/silk { LarvaId }
 import ../units { hundredths }
 import ./seam { Seam, Stitch }
@@ -34,7 +35,8 @@ pub fn sew(edit town: Town, larva: LarvaId, gap: GapId, index: Size) -> Bool {
   spec before = old town.sites[gap].seam.stitches[index]
   spec width = old town.sites[gap].shores.width(town.canopy, before.pair)
   spec silk = old town.ledger.silk.larvae[larva]
-  claim result == (not before.is_sewn and width <= 0.5 and silk > 0)
+  spec is_alive = both_live(old town.ledger.lives, old town.ledger.gaps[gap])
+  claim result == (not before.is_sewn and width <= 0.5 and silk > 0 and is_alive)
   claim if result {
     town.sites[gap].seam.stitches[index] == Stitch { ..before, is_sewn: true }
   }

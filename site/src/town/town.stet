@@ -4,6 +4,7 @@ import shading { Vec2, direction }
 import ../canopy/canopy { Canopy, Place }
 import ../rules/gap { GapId, LeafId, Way }
 import ../rules/ledger { Ledger }
+import ../rules/life { Lives }
 import ../units { hundredths, random_between, tick, ticks_in }
 import ./honeydew { Honeydew }
 import ./passage
@@ -46,8 +47,10 @@ pub data Town {
 pub fn Town.new(seed: Int, aspect: F32) -> Town {
   claim result.ledger.silk.gathered == 90
 
-  var rng = random.new(seed), ledger = Ledger(nurse_count)
+  var rng = random.new(seed)
   canopy = Canopy(edit rng, aspect)
+  nest = canopy.leaves_around(Vec2.zero())[0]
+  var ledger = Ledger(nurse_count, Lives(canopy.leaves.size, nest))
   sites = canopy.neighbors.map(((first, second)) => Site(canopy, Shores { first, second }))
   for id, site in sites {
     ledger.add_gap(canopy.neighbors[id], hundredths(site.width(canopy)))
@@ -55,7 +58,6 @@ pub fn Town.new(seed: Int, aspect: F32) -> Town {
 
   for _ in 0..first_sips { ledger.store_sip() }
 
-  nest = canopy.leaves_around(Vec2.zero())[0]
   routes = Routes(canopy.leaves.size, [])
   Town {
     canopy,
