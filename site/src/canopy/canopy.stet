@@ -96,8 +96,11 @@ pub fn Canopy.step(edit self, time: F32) {
 
   for (a, b) in @neighbors {
     press = @leaves[a].press_on(@leaves[b], 0) else continue
-    @leaves[a].push(press.at, press.clear_by * crowding_stiffness)
-    @leaves[b].push(press.at, press.clear_by * -crowding_stiffness)
+
+    // A bud may come up under a neighbor, so it starts gently. A bare stalk pushes nothing.
+    stiffness = crowding_stiffness * min(@leaves[a].growth(), @leaves[b].growth())
+    @leaves[a].push(press.at, press.clear_by * stiffness)
+    @leaves[b].push(press.at, press.clear_by * -stiffness)
   }
 
   for id, edit leaf in @leaves {

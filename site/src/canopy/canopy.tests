@@ -74,3 +74,33 @@ test "a leaf or two that would be six units from the rest never grow, but three 
   buds = row_of_buds(gaps)
   expect without_strays(buds) == buds[..grown]
 }
+
+test "a bare stalk touches nothing, and its bud eases aside a leaf that has taken its place" {
+  var canopy = grow(1)
+  before = copy canopy.leaves[20]
+  canopy.leaves[20].grow_to(0)
+  expect canopy.place_at(before.center) is none and canopy.place_at(before.midrib(-1)) is none
+
+  // A neighbor comes to rest over the near half of the hole.
+  other = canopy.leaves_around(before.center).first_where(id => id != 20) else panic("it has one")
+  canopy.stalks[other].reach += (before.center - canopy.leaves[other].center) * 0.7
+  var alone = Canopy {
+    ..canopy,
+    neighbors: canopy.neighbors.filter(((a, b)) => a != 20 and b != 20),
+  }
+
+  run_for(edit canopy, 10)
+  run_for(edit alone, 10)
+  expect canopy.leaves[other] == alone.leaves[other]
+  expect (before.press_on(canopy.leaves[other], 0)?.clear_by.length() else 0) > 3
+
+  for k in 1..=ticks_in(30) {
+    was = canopy.leaves[other].center
+    canopy.leaves[20].grow_to(F32(k) / F32(ticks_in(30)))
+    canopy.step(10 + F32(k) * tick)
+    expect (canopy.leaves[other].center - was).length() < 2 * tick
+  }
+
+  expect canopy.leaves[20].size == before.size
+  expect (canopy.leaves[20].press_on(canopy.leaves[other], 0)?.clear_by.length() else 0) < 0.5
+}

@@ -15,10 +15,11 @@ const air_drag: F32 = 2.6
 // circumference is the leaf's edge.
 pub type Spot = Vec2
 
-// `size` is half of the leaf's length and width. `give` is how far each peg has been pulled from
-// where it would rest, and `rim` is where that leaves it.
+// `size` is half of the leaf's length and width, and a bud's is less than its `full_size`. `give`
+// is how far each peg has been pulled from where it would rest, and `rim` is where that leaves it.
 pub type Leaf {
   pub readonly size: Vec2,
+  pub readonly full_size: Vec2,
   pub readonly center: Vec2,
   pub readonly angle: F32,
   pub readonly facing: Vec2,
@@ -31,11 +32,37 @@ pub type Leaf {
 pub fn Leaf.new(center: Vec2, angle: F32, size: Vec2) -> Leaf {
   facing = direction(angle)
   rim = outline.pegs.map(peg => center + (peg * size).rotate(facing))
-  Leaf { size, center, angle, facing, rim, give: List.filled(peg_count, Vec2.zero()) }
+  Leaf {
+    size,
+    full_size: size,
+    center,
+    angle,
+    facing,
+    rim,
+    give: List.filled(peg_count, Vec2.zero()),
+  }
 }
 
 // A point on the midrib, from -1 at the base to 1 at the tip.
 pub fn Leaf.midrib(self, x: F32) -> Vec2 { @center + @facing * (x * @size.x) }
+
+// ## Growing
+
+// How large it is, as a share of its full length.
+pub fn Leaf.growth(self) -> F32 { @size.x / @full_size.x }
+
+// A leaf that has fallen leaves only a point at the end of its stalk.
+pub fn Leaf.is_gone(self) -> Bool { @size.x == 0 }
+
+// Changes its size, and keeps its base where it is. Nothing holds the edge of such a leaf.
+pub fn Leaf.grow_to(edit self, growth: F32) {
+  size = @full_size * growth
+  resized = Leaf(@midrib(-1) + @facing * size.x, @angle, size)
+  self = Leaf { ..resized, full_size: @full_size, velocity: @velocity, spin: @spin }
+}
+
+// Where its center would be if it were fully grown.
+pub fn Leaf.grown_center(self) -> Vec2 { @midrib(-1) + @facing * @full_size.x }
 
 // ## Moving
 
@@ -45,7 +72,9 @@ pub fn Leaf.push(edit self, at: Vec2, force: Vec2) {
   @twist((at - @center).cross(force))
 }
 
-pub fn Leaf.twist(edit self, torque: F32) { @spin += torque * tick * 4 / @size.length_squared() }
+pub fn Leaf.twist(edit self, torque: F32) {
+  @spin += torque * tick * 4 / @full_size.length_squared()
+}
 
 // Moves one peg at once. The rest of the leaf follows over the next steps.
 pub fn Leaf.tug(edit self, peg: Peg, offset: Vec2) {
@@ -112,6 +141,7 @@ fn within(rim: [Vec2], center: Vec2, spot: Spot) -> Vec2 {
 
 // The spot that's at a place in the canopy, or none if that's off the leaf.
 pub fn Leaf.spot_at(self, at: Vec2) -> Spot? {
+  if @is_gone() { return none }
   offset = at - @center
   for peg in 0..peg_count {
     (from, to) = (@rim[peg] - @center, @rim[outline.step_from(peg, 1)] - @center)

@@ -77,7 +77,7 @@ pub fn Shores.stretch(self, canopy: Canopy, pair: Pair) -> F32 {
 pub fn Shores.is_obstructed(self, canopy: Canopy, pair: Pair) -> Bool {
   (middle, radius) = (@middle(canopy, pair), @width(canopy, pair) / 2)
   for id, leaf in canopy.leaves {
-    if id == @first or id == @second { continue }
+    if id == @first or id == @second or leaf.is_gone() { continue }
     is_near = (leaf.rim[leaf.nearest_peg(middle)] - middle).length() < radius
     if is_near or leaf.spot_at(middle) is not none { return true }
   }
