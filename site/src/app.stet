@@ -13,10 +13,12 @@ import ./panel { Panel }
 import ./rules/ledger { Ledger }
 import ./stage { Stage }
 import ./tally { Tally }
+import ./town/seasons
 import ./town/sewing
 import ./town/town { Town }
 import ./town/works
 import ./units { tick }
+import ./world { World }
 
 // The ledger believes what it's told, so nothing may go round the code that's checked for telling
 // it the truth.
@@ -29,6 +31,8 @@ claim never uses Ledger.feed except [Nurse.feed]
 claim never uses Ledger.snap except [sewing.bind, Ledger.age]
 claim never uses Ledger.measure except [Town.move_leaves]
 claim never uses Ledger.measure_chain except [works.measure_chain]
+claim never uses Ledger.age except [seasons.step]
+claim never uses Ledger.revive except [World.dab]
 claim never uses Ledger.new except [Town.new]
 
 // Only the viewer's yes gives up a town.

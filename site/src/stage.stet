@@ -73,7 +73,7 @@ fn Stage.frame_town(edit self, share: F64) {
   var low = town.canopy.leaves[town.nest].center, high = low
   for id, leaf in town.canopy.leaves {
     is_dabbed = town.honeydew.drops.any(drop => drop.is_dabbed and drop.place.leaf == id)
-    if is_dabbed or town.routes.joins(town.nest, id) {
+    if is_dabbed or town.routes.joins(id, town.nest) {
       (low, high) = (low.min(leaf.center), high.max(leaf.center))
     }
   }

@@ -9,7 +9,7 @@ pub const day_seconds = 300
 
 pub fn ticks_in(seconds: Int) -> Int { seconds * 60 }
 
-const farthest = 1_000_000
+pub const farthest = 1_000_000
 
 // A length as the rules keep it. It's rounded up, so that no gap seems narrower than it is, and one
 // that isn't a number is out of any reach.

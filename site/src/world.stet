@@ -5,6 +5,7 @@ import ./ants/nurse { Nurse }
 import ./ants/wandering { somewhere_on }
 import ./ants/worker { Worker }
 import ./canopy/canopy { Place }
+import ./rules/life { Refusal }
 import ./town/town { Town, nurse_count }
 import ./units { day_seconds, ticks_in }
 
@@ -39,9 +40,12 @@ fn World.hatch_nurse(edit self, larva: Size) {
   @nurses.push(Nurse { body: Body.hatch(edit @town, place), larva })
 }
 
-// Leaves a drop of honeydew at a point, and says whether there was a leaf there to take it.
+// Leaves a drop of honeydew at a point, and says whether there was a leaf there to take it. A
+// turning leaf revives.
 pub fn World.dab(edit self, at: Vec2) -> Bool {
   place = @town.canopy.place_at(at) else return false
+  if not @town.ledger.is_alive(place.leaf) { return false }
+  @town.ledger.revive(place.leaf)
 
   // A drop runs in from the very edge.
   spot = place.spot * min(1, 0.6 / max(place.spot.length(), 0.01))
@@ -50,9 +54,13 @@ pub fn World.dab(edit self, at: Vec2) -> Bool {
 }
 
 pub fn World.dab_somewhere(edit self) {
-  leaf = @town.rng.below(@town.canopy.leaves.size)
+  alive = @town.all_leaves().filter(leaf => @town.ledger.is_alive(leaf))
+  leaf = alive[@town.rng.below(alive.size)]
   _ = @dab(@town.canopy.leaves[leaf].center)
 }
+
+// Starts a leaf turning, or says why it can't.
+pub fn World.prune(edit self, leaf: Size) -> Refusal? { @town.ledger.turn(leaf) }
 
 // Holds a twig bent, as by a hand that took it at one point and has moved to another.
 pub fn World.bend(edit self, twig: Size, from: Vec2, to: Vec2) {
@@ -75,10 +83,11 @@ pub fn World.step(edit self) {
   for edit nurse in @nurses { nurse.step(edit @town, served) }
 }
 
-// The colony grows to fill its rooms. A new worker comes out on a wall of the newest.
+// The colony grows to fill its rooms. A new worker comes out on a living wall of the newest.
 fn World.raise_brood(edit self) {
   rooms = @town.rooms.all
   if @workers.size >= min(first_workers + rooms.size * workers_per_room, most_workers) { return }
   newest = rooms.min_by(room => room.age.to_int_clamped()) else return
-  @hatch_worker(newest.walls[0].leaf)
+  wall = newest.walls.first_where(wall => @town.ledger.is_alive(wall.leaf)) else return
+  @hatch_worker(wall.leaf)
 }

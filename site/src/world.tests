@@ -152,3 +152,8 @@ test "bending a twig gently brings leaves into contact" {
   run_for(edit world, 2)
   expect world.town.ledger.gaps.any(gap => gap.haulers == 0 and gap.way() == :contact)
 }
+
+// Plays on until the world is so many seconds old.
+pub fn run_until(edit world: World, seconds: F64) {
+  while F64(world.town.ticks) < seconds * 60.0 { world.step() }
+}

@@ -7,7 +7,7 @@ import ../rules/ledger { AntId }
 import ../town/contact { Trip }
 import ../town/passage
 import ../town/team { Station }
-import ../town/town { Town }
+import ../town/town { Town, toll }
 import ../units { hundredths, tick }
 
 const walking_speed: F32 = 8.5
@@ -76,6 +76,35 @@ pub fn Body.travel(edit self, edit town: Town, goal: Place, would_build: Bool = 
 pub fn Body.make_for(edit self, edit town: Town, goal: Place) -> Journey {
   gap = town.ledger.way_between(@leaf(town), goal.leaf) else return @travel(edit town, goal)
   @travel_by(edit town, goal, gap)
+}
+
+// Whether its leaf has withered under it.
+pub fn Body.must_leave(self, town: Town) -> Bool { not town.ledger.is_alive(@leaf(town)) }
+
+// Takes one step off a withered leaf, or waits if there's no way. Says whether it's standing on a
+// living one.
+pub fn Body.leave(edit self, edit town: Town) -> Bool {
+  exit = @way_out(town) else return @come_down(edit town) and not @must_leave(town)
+  far = town.ledger.gaps[exit].beyond(@leaf(town))
+  _ = @travel_by(edit town, Place { leaf: far, spot: Vec2.zero() }, exit)
+  false
+}
+
+// An ant keeps to the way that it's making for while that's open, and else takes the nearest.
+fn Body.way_out(self, town: Town) -> GapId? {
+  if not @must_leave(town) { return none }
+  leaf = @leaf(town)
+  var nearest: GapId? = none, least = F32.infinity()
+  for id, gap in town.ledger.gaps {
+    if not gap.borders(leaf) or not town.ledger.is_alive(gap.beyond(leaf)) { continue }
+    way = gap.way() else continue
+    if @aim?.gap == id { return id }
+    site = town.sites[id]
+    walk = (site.shores.middle(town.canopy, site.gate) - @at).length() + toll(way)
+    if walk < least { (nearest, least) = (id, walk) }
+  }
+
+  nearest
 }
 
 fn Body.travel_by(edit self, edit town: Town, goal: Place, first_gap: GapId?) -> Journey {

@@ -22,6 +22,7 @@ pub type Duty =
   | feeding(Place)
   | answering(GapId)
   | sewing(gap: GapId, stitch: Size, seconds: F32)
+  | leaving
 
 pub data Nurse { body: Body, larva: LarvaId, duty: Duty = :waiting }
 
@@ -42,6 +43,7 @@ pub fn Nurse.step(edit self, edit town: Town, served: [GapId]) {
   claim sewing.sew.calls.size <= 1
 
   @body.ride(town)
+  if @body.must_leave(town) { @duty = :leaving }
   is_listening =
     @duty is :waiting | :strolling(_) and (town.ticks + @larva) % ticks_between_listening == 0
   if is_listening and @call_to_answer(town, served) is some(gap) { @duty = :answering(gap) }
@@ -52,6 +54,7 @@ pub fn Nurse.step(edit self, edit town: Town, served: [GapId]) {
     :feeding(goal) => @feed(edit town, goal)
     :answering(gap) => @answer(edit town, gap)
     :sewing(gap, stitch, seconds) => @sew(edit town, gap, stitch, seconds)
+    :leaving => if @body.leave(edit town) { :waiting } else { :leaving }
   }
 }
 

@@ -18,7 +18,8 @@ const appetite = 0.16
 const boldness = 0.05
 
 // An ant is free while it rests, roams or scouts. A scout is off to a gap where there's no team.
-// A patrol is an errand to a far leaf, and an ant that's on one heeds no call.
+// A patrol is an errand to a far leaf, and an ant that's on one heeds no call. Nor does one that's
+// leaving a withered leaf.
 pub type Job =
   | resting(seconds: F32)
   | roaming(Place)
@@ -29,6 +30,7 @@ pub type Job =
   | fetching(drop: Int, place: Place)
   | drinking(seconds: F32)
   | carrying(Place)
+  | leaving
 
 pub data Worker { body: Body, job: Job = :resting(0), is_laden: Bool = false }
 
@@ -62,6 +64,7 @@ fn measure_chain(workers: [Worker], edit town: Town, gap: GapId) {
 
 pub fn Worker.step(edit self, edit town: Town) {
   @body.ride(town)
+  if @body.must_leave(town) { @job = :leaving }
   is_listening = @is_free() and (town.ticks + @body.id) % ticks_between_listening == 0
   if is_listening and best_team(self, town) is some(gap) {
     @body.set_out(town)
@@ -79,6 +82,7 @@ pub fn Worker.step(edit self, edit town: Town) {
     :drinking(seconds) if seconds > 0 => :drinking(seconds - tick)
     :drinking(_) => homeward(edit town)
     :carrying(goal) => foraging.carry(edit self, edit town, goal)
+    :leaving => if @body.leave(edit town) { :resting(0) } else { :leaving }
   }
 }
 

@@ -118,6 +118,10 @@ pub fn Ledger.is_alive_at(self, gap: GapId) -> Bool {
   @is_alive(@gaps[gap].leaves.0) and @is_alive(@gaps[gap].leaves.1)
 }
 
+pub fn Ledger.gaps_around(self, leaf: LeafId) -> List<GapId> {
+  List.filled_by(@gaps.size, id => Size(id)).filter(id => @gaps[id].borders(leaf))
+}
+
 // Starts a leaf turning, or says why it can't.
 pub fn Ledger.turn(edit self, leaf: LeafId) -> Refusal? {
   claim @gaps == old @gaps and @ants == old @ants and @silk == old @silk

@@ -15,6 +15,9 @@ pub type Phase = green | turning | withered | fallen | bud
 // Ants step onto such a leaf and work at its gaps, and it takes honeydew.
 pub fn Phase.is_alive(self) -> Bool { self is :green | :turning }
 
+// Such a leaf has no contacts.
+pub fn Phase.is_absent(self) -> Bool { self is :fallen | :bud }
+
 // `elapsed` counts the steps in this phase. `age` counts those since the leaf's first finished
 // seam, or since it revived, and is none if it has never had such a seam.
 pub data Life {

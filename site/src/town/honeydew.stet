@@ -2,6 +2,7 @@
 import random { Rng }
 import shading { mix, sqrt }
 import ../canopy/canopy { Place }
+import ../rules/gap { LeafId }
 import ../units { tick }
 
 const wild_sips = 26
@@ -49,6 +50,8 @@ pub fn Honeydew.choose(self, edit rng: Rng, will_do: fn(Drop) -> Bool) -> Drop? 
 pub fn Honeydew.dry(edit self) {
   for edit drop in @drops { drop.sips = max(drop.sips - 1, 0) }
 }
+
+pub fn Honeydew.dry_up(edit self, leaf: LeafId) { @drops.retain(drop => drop.place.leaf != leaf) }
 
 pub fn Honeydew.step(edit self) {
   for edit drop in @drops {

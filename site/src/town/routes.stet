@@ -6,13 +6,16 @@ pub data Link { gap: GapId, leaves: (LeafId, LeafId), cost: F32 }
 // Each list has a row for each leaf that a route starts from.
 pub type Routes { leaf_count: Size, costs: List<F32>, first_gaps: List<GapId?> }
 
-pub fn Routes.new(leaf_count: Size, links: [Link]) -> Routes {
+// A route may start from a leaf that's `closed`, but none leads onto it.
+pub fn Routes.new(leaf_count: Size, links: [Link], closed: [LeafId] = []) -> Routes {
   var costs = List.filled(leaf_count * leaf_count, F32.infinity())
   var first_gaps: List<GapId?> = List.filled(leaf_count * leaf_count, none)
   for leaf in 0..leaf_count { costs[leaf * leaf_count + leaf] = 0 }
   for link in links {
     (a, b) = link.leaves
-    for cell in [a * leaf_count + b, b * leaf_count + a] {
+    for (from, to) in [(a, b), (b, a)] {
+      if closed.has(to) { continue }
+      cell = from * leaf_count + to
       (costs[cell], first_gaps[cell]) = (link.cost, link.gap)
     }
   }

@@ -17,3 +17,9 @@ test "a shortcut takes the routes that it shortens, and no others" {
   expect routes.first_gap(0, 3) == 13 and routes.cost(0, 3) == 8
   expect routes.first_gap(0, 2) == 10
 }
+
+test "routes lead off a closed leaf, and go round it" {
+  routes = Routes(5, row[..] + [Link { gap: 13, leaves: (0, 3), cost: 30 }], closed: [1])
+  expect routes.first_gap(1, 3) == 11 and routes.first_gap(1, 0) == 10
+  expect not routes.joins(0, 1) and not routes.joins(2, 1) and routes.cost(0, 2) == 37
+}

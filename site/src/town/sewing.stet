@@ -84,6 +84,14 @@ pub fn bind(edit town: Town) {
   }
 }
 
+// Sends the ends of a seam's stitches flying, as one of its leaves falls.
+pub fn show_snaps(edit town: Town, gap: GapId) {
+  site = town.sites[gap]
+  for pair in site.seam.sewn_pairs() {
+    town.glints.push(Glint { at: site.shores.middle(town.canopy, pair), is_snap: true })
+  }
+}
+
 fn snap(edit town: Town, gap: GapId, index: Size) {
   edit site = town.sites[gap]
   town.ledger.snap(gap)

@@ -5,11 +5,12 @@ import ../canopy/canopy { Canopy, Place }
 import ../rules/gap { GapId, LeafId, Way }
 import ../rules/ledger { Ledger }
 import ../rules/life { Lives }
-import ../units { hundredths, random_between, tick, ticks_in }
+import ../units { farthest, hundredths, random_between, tick, ticks_in }
 import ./honeydew { Honeydew }
 import ./passage
 import ./rooms { Rooms }
 import ./routes { Link, Routes }
+import ./seasons
 import ./sewing { Glint, glint_seconds }
 import ./shores { Shores }
 import ./site { Site }
@@ -74,6 +75,8 @@ pub fn Town.new(seed: Int, aspect: F32) -> Town {
 
 pub fn Town.time(self) -> F32 { F32(@ticks) * tick }
 
+pub fn Town.all_leaves(self) -> List<LeafId> { List.filled_by(@canopy.leaves.size, id => Size(id)) }
+
 // Such a colony has to forage before it builds, or its teams would all wait for silk in vain.
 pub fn Town.is_short_of_silk(self) -> Bool {
   @ledger.silk.larder + @ledger.silk.larvae.sum() < least_reserve
@@ -81,15 +84,17 @@ pub fn Town.is_short_of_silk(self) -> Bool {
 
 pub fn Town.step(edit self) {
   @ticks += 1
+  has_changed = seasons.step(edit self)
   @move_leaves()
   @rooms.step()
   @honeydew.step()
   for edit glint in @glints { glint.age += tick }
   @glints.retain(glint => glint.age < glint_seconds)
 
-  // The slower jobs take turns, so that no frame has them all.
-  if @ticks % ticks_between_maps == 1 { @map_routes() }
-  if @ticks % ticks_between_maps == 15 { @rooms.survey(@canopy, @sites) }
+  // The slower jobs take turns, so that no frame has them all. But no route may lead onto a leaf
+  // that has just withered, and no room may outlast one that has fallen.
+  if has_changed or @ticks % ticks_between_maps == 1 { @map_routes() }
+  if has_changed or @ticks % ticks_between_maps == 15 { @rooms.survey(@canopy, @sites) }
   if @ticks % 10 == 0 { @fade_traffic(10 * tick) }
   if @ticks % ticks_in(6) == 1 { @drip() }
 }
@@ -100,6 +105,11 @@ fn Town.move_leaves(edit self) {
   works.haul(edit self)
   sewing.bind(edit self)
   for gap, edit site in @sites {
+    if [site.shores.first, site.shores.second].any(leaf => @ledger.lives.phase(leaf).is_absent()) {
+      @ledger.measure(gap, farthest, farthest)
+      continue
+    }
+
     site.move_gate(@canopy)
     @ledger.measure(gap, hundredths(site.width(@canopy)), hundredths(site.narrowest(@canopy)))
   }
@@ -119,7 +129,7 @@ fn Town.drip(edit self) {
   reached = around.count(leaf => @routes.joins(@nest, leaf))
   leaf = around[1 + @rng.below(min(reached + 7, around.size - 1))]
   spot = direction(random_between(edit @rng, 0, 6)) * 0.3
-  @honeydew.add(Place { leaf, spot }, false)
+  if @ledger.is_alive(leaf) { @honeydew.add(Place { leaf, spot }, false) }
 }
 
 // What a crossing costs, as so much more walking.
@@ -131,17 +141,19 @@ pub table toll(way: Way) -> F32 {
 
 fn Town.map_routes(edit self) {
   open = @open_links()
-  @routes = Routes(@canopy.leaves.size, open)
+  closed = @all_leaves().filter(leaf => not @ledger.is_alive(leaf))
+  @routes = Routes(@canopy.leaves.size, open, closed: closed)
   for edit site in @sites { site.is_last_resort = false }
-  @wishes = Routes(@canopy.leaves.size, open + @wished_links())
+  @wishes = Routes(@canopy.leaves.size, open + @wished_links(), closed: closed)
 
   // Sewing draws the town in, and can leave an outer leaf with only wide gaps around it.
-  for edit site in @sites {
-    site.is_last_resort = not @wishes.joins(site.shores.first, site.shores.second)
+  for gap, edit site in @sites {
+    site.is_last_resort =
+      @ledger.is_alive_at(gap) and not @wishes.joins(site.shores.first, site.shores.second)
   }
 
   if @sites.any(site => site.is_last_resort) {
-    @wishes = Routes(@canopy.leaves.size, open + @wished_links())
+    @wishes = Routes(@canopy.leaves.size, open + @wished_links(), closed: closed)
   }
 }
 

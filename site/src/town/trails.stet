@@ -23,6 +23,8 @@ pub fn Trails.fade(edit self, seconds: F32) {
   for edit scent in @scent { scent *= 1 - seconds * 0.07 }
 }
 
+pub fn Trails.wipe(edit self, leaf: LeafId) { @scent[leaf * cells..(leaf + 1) * cells].fill(0) }
+
 // How strong the scent is, from 0 to 1. A shader calls this with its copy of `Trails.scent`.
 pub fn scent_at(scent: [F32], leaf: Int, on_leaf: Vec2) -> F32 {
   at = on_grid(on_leaf)

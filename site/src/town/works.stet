@@ -25,6 +25,7 @@ pub fn is_workable(town: Town, gap: GapId) -> Bool {
   (town.ledger.gaps[gap].width < widest_try or site.is_last_resort)
     and town.ticks >= site.rests_until
     and not site.seam.is_finished()
+    and town.ledger.is_alive_at(gap)
 }
 
 // The teams that an ant can hear, which are those on its own leaf or one crossing away. It can set

@@ -1,0 +1,48 @@
+// What a leaf's withering, fall and budding do to the town. The ledger says when they happen.
+import ../rules/gap { LeafId }
+import ./sewing
+import ./site { Site }
+import ./town { Town }
+import ./works
+
+// Takes each leaf one step through its life, and says whether any has entered a new phase.
+pub fn step(edit town: Town) -> Bool {
+  var has_changed = false
+  for leaf in 0..town.canopy.leaves.size {
+    was = town.ledger.lives.phase(leaf)
+    town.ledger.age(leaf)
+    life = town.ledger.lives.all[leaf]
+    if was.is_absent() { town.canopy.leaves[leaf].grow_to(life.growth()) }
+    if life.phase == was { continue }
+
+    has_changed = true
+    match life.phase {
+      :withered => wither(edit town, leaf)
+      :fallen => fall(edit town, leaf)
+      :green if was == :bud => clear_sites(edit town, leaf)
+      else => continue
+    }
+  }
+
+  has_changed
+}
+
+fn wither(edit town: Town, leaf: LeafId) {
+  for gap in town.ledger.gaps_around(leaf) { works.disband(edit town, gap, 0) }
+  town.honeydew.dry_up(leaf)
+}
+
+// The ledger has already lost the stitches.
+fn fall(edit town: Town, leaf: LeafId) {
+  for gap in town.ledger.gaps_around(leaf) { sewing.show_snaps(edit town, gap) }
+  clear_sites(edit town, leaf)
+  town.trails.wipe(leaf)
+  town.canopy.leaves[leaf].grow_to(0)
+}
+
+// Leaves its gaps as they'd be in a new canopy.
+fn clear_sites(edit town: Town, leaf: LeafId) {
+  for gap in town.ledger.gaps_around(leaf) {
+    town.sites[gap] = Site(town.canopy, town.sites[gap].shores)
+  }
+}
