@@ -4,6 +4,7 @@ import ./canopy/canopy { Place }
 import ./diorama { Diorama, left_leaf, right_leaf }
 import ./rules/gap { LeafId }
 import ./rules/life { Phase }
+import ./town/seasons
 import ./units { ticks_in }
 import ./world { World, run_until }
 
@@ -27,6 +28,16 @@ fn streets_on(world: World, leaf: LeafId) -> Int {
 
 fn rooms_on(world: World, leaf: LeafId) -> Int {
   world.town.rooms.all.count(room => room.walls.any(wall => wall.leaf == leaf))
+}
+
+// Whether a rose window is drawn over a point. A ray from it crosses that window's edge an odd
+// number of times.
+pub fn is_glazed_at(world: World, at: Vec2) -> Bool {
+  world.town.rooms.all.any(room => {
+    points = room.outline(world.town.canopy).map(point => point - at)
+    edges = List.filled_by(points.size, k => (points[k], points[(k + 1) % points.size]))
+    edges.count(((a, b)) => (a.y > 0) != (b.y > 0) and a.cross(b) / (b.y - a.y) > 0) % 2 == 1
+  })
 }
 
 fn drops_on(world: World, leaf: LeafId) -> Int {
@@ -68,6 +79,7 @@ test "a busy leaf falls once its last ant is across, costs just its own stitches
   expect (streets_on(world, 43), rooms_on(world, 43), ants_on(world, 43).size) == (5, 4, 24)
   run_until(edit world, 180.0)
   expect phase(world, 43) == :withered and not ants_on(world, 43).is_empty()
+  hole = world.town.canopy.leaves[43].center
   while phase(world, 43) == :withered {
     (ledger, on_leaf) = (copy world.town.ledger, ants_on(world, 43))
     world.step()
@@ -85,6 +97,12 @@ test "a busy leaf falls once its last ant is across, costs just its own stitches
 
   grown_at = world.town.ticks + ticks_in(40)
   while streets_on(world, 43) == 0 {
+    expect world.town.ticks < grown_at + ticks_in(180) and not is_glazed_at(world, hole)
+    expect world.town.rooms.glaze[43] == 0
+    world.step()
+  }
+
+  while rooms_on(world, 43) == 0 {
     expect world.town.ticks < grown_at + ticks_in(180)
     world.step()
   }
@@ -173,4 +191,24 @@ test "a team that hangs from a leaf as it withers disbands, and climbs back befo
   expect pair.town.sites[0].team is none and pair.town.ledger.lives.phase(1) == :withered
   while pair.town.ledger.lives.phase(1) != :fallen { pair.play(1) }
   expect pair.town.ticks < ticks_in(31) and pair.workers.all(ant => ant.body.at.x > -0.5)
+}
+
+// By then, streets run all the way round the leaf.
+test "a ring of streets round a fallen leaf is no room until the new leaf has a street" {
+  set_time_limit(2m)
+  var world = World(1, 1.6)
+  run_until(edit world, 330.0)
+  expect world.prune(43) is none
+  hole = world.town.canopy.leaves[43].center
+  while phase(world, 43) != :fallen { world.step() }
+
+  var unmindful = copy world.town.rooms
+  unmindful.survey(world.town.canopy, world.town.sites, [])
+  expect unmindful.all.size == world.town.rooms.all.size + 1
+  while streets_on(world, 43) == 0 {
+    expect not is_glazed_at(world, hole) and world.town.ticks < ticks_in(600)
+    world.step()
+  }
+
+  expect seasons.holes(world.town).is_empty()
 }

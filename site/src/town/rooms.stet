@@ -1,4 +1,5 @@
 // A ring of leaves that's sewn all the way round encloses a room.
+import math { pi }
 import shading { Vec2, clamp }
 import ../canopy/canopy { Canopy }
 import ../canopy/outline { Peg, peg_count, step_from }
@@ -35,14 +36,19 @@ pub fn Rooms.step(edit self) {
   }
 }
 
-// Finds the rooms afresh. Those that were there before keep their ages.
-pub fn Rooms.survey(edit self, canopy: Canopy, sites: [Site]) {
+// The leaf has fallen, and taken its glass with it.
+pub fn Rooms.unglaze(edit self, leaf: LeafId) { (@glaze[leaf], @wanted_glaze[leaf]) = (0, 0) }
+
+// Finds the rooms afresh. Those that were there before keep their ages. `holes` are the places
+// where the sky has to show.
+pub fn Rooms.survey(edit self, canopy: Canopy, sites: [Site], holes: [Vec2]) {
   claim @has_had_any == (old @has_had_any or not @all.is_empty())
 
   doors = doors_by_leaf(canopy.leaves.size, sites)
   @all = rings(doors)
     .map(walls => Room { walls, age: @all.first_where(room => room.walls == walls)?.age else 0 })
     .filter(room => room.walls.size <= most_walls and room.area(canopy) > 0)
+    .filter(room => not holes.any(hole => room.surrounds(canopy, hole)))
   if not @all.is_empty() { @has_had_any = true }
 
   @wanted_glaze = doors.map(on_leaf => F32(on_leaf.size) * 0.14)
@@ -119,6 +125,22 @@ fn Room.area(self, canopy: Canopy) -> F32 {
   var twice: F32 = 0
   for k, point in points { twice += points[(k + 1) % points.size].cross(point) }
   twice / 2
+}
+
+// The ring is taken through its leaves' middles, since they may have closed in over the point.
+fn Room.surrounds(self, canopy: Canopy, point: Vec2) -> Bool {
+  corners = @walls.flat_map(wall => {
+    leaf = canopy.leaves[wall.leaf]
+    [leaf.rim[wall.from] - point, leaf.center - point, leaf.rim[wall.to] - point]
+  })
+
+  var swept: F32 = 0
+  for k, from in corners {
+    to = corners[(k + 1) % corners.size]
+    swept += from.cross(to).atan2(from.dot(to))
+  }
+
+  swept.abs() > pi
 }
 
 pub fn Room.center(self, canopy: Canopy) -> Vec2 {

@@ -16,9 +16,9 @@ fn seams(canopy: Canopy, pairs: [(LeafId, LeafId)]) -> List<Site> {
   })
 }
 
-fn rooms_of(pairs: [(LeafId, LeafId)]) -> Rooms {
+fn rooms_of(pairs: [(LeafId, LeafId)], holes: [Vec2] = []) -> Rooms {
   var rooms = Rooms(6)
-  rooms.survey(two_rows(), seams(two_rows(), pairs))
+  rooms.survey(two_rows(), seams(two_rows(), pairs), holes)
   rooms
 }
 
@@ -43,4 +43,11 @@ test "a room's leaves turn to glass, and a leaf that's on its own doesn't" {
   var rooms = rooms_of([(0, 1), (1, 4), (3, 4), (0, 3)])
   for _ in 0..1200 { rooms.step() }
   expect rooms.glaze[0] > 0.5 and rooms.glaze[2] == 0
+}
+
+test "a ring round a hole is no room, even if its leaves have closed in, and the next ring still is" {
+  streets: List<(LeafId, LeafId)> = [(0, 1), (1, 2), (2, 5), (4, 5), (3, 4), (0, 3), (1, 4)]
+  [room] = rooms_of(streets, holes: [each(vec2(10, 5), vec2(17, 3))]).all else panic("one room")
+  expect room.walls.map(wall => wall.leaf).sorted() == [1, 2, 4, 5]
+  expect rooms_of(streets, holes: [vec2(-10, 5)]).all.size == 2
 }

@@ -1,5 +1,6 @@
 // What a leaf's withering, fall and budding do to the town. The ledger says when they happen.
-import ../rules/gap { LeafId }
+import shading { Vec2 }
+import ../rules/gap { GapId, LeafId }
 import ./sewing
 import ./site { Site }
 import ./town { Town }
@@ -37,6 +38,7 @@ fn fall(edit town: Town, leaf: LeafId) {
   for gap in town.ledger.gaps_around(leaf) { sewing.show_snaps(edit town, gap) }
   clear_sites(edit town, leaf)
   town.trails.wipe(leaf)
+  town.rooms.unglaze(leaf)
   town.canopy.leaves[leaf].grow_to(0)
 }
 
@@ -45,4 +47,18 @@ fn clear_sites(edit town: Town, leaf: LeafId) {
   for gap in town.ledger.gaps_around(leaf) {
     town.sites[gap] = Site(town.canopy, town.sites[gap].shores)
   }
+}
+
+// The places where leaves have fallen, and the new ones have yet to be sewn in.
+pub fn holes(town: Town) -> List<Vec2> {
+  town.all_leaves()
+    .filter(leaf => town.ledger.lives.all[leaf].leaves_a_hole())
+    .map(leaf => town.canopy.leaves[leaf].grown_center())
+}
+
+// A seam has just been finished at this gap.
+pub fn note_street(edit town: Town, gap: GapId) {
+  (first, second) = town.ledger.gaps[gap].leaves
+  town.ledger.note_street(first)
+  town.ledger.note_street(second)
 }

@@ -5,6 +5,7 @@ import ../rules/ledger { both_live }
 import ../rules/silk { LarvaId }
 import ../units { hundredths }
 import ./seam { Seam, Stitch }
+import ./seasons
 import ./town { Town }
 import ./works
 
@@ -61,7 +62,11 @@ pub fn sew(edit town: Town, larva: LarvaId, gap: GapId, index: Size) -> Bool {
   site.seam.stitches[index].is_sewn = true
   town.glints.push(Glint { at: site.shores.middle(town.canopy, stitch.pair), is_snap: false })
   if edit site.team is some(team) { team.take_heart() }
-  if site.seam.is_finished() { works.disband(edit town, gap, 1) }
+  if site.seam.is_finished() {
+    works.disband(edit town, gap, 1)
+    seasons.note_street(edit town, gap)
+  }
+
   true
 }
 

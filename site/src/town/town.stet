@@ -94,7 +94,10 @@ pub fn Town.step(edit self) {
   // The slower jobs take turns, so that no frame has them all. But no route may lead onto a leaf
   // that has just withered, and no room may outlast one that has fallen.
   if has_changed or @ticks % ticks_between_maps == 1 { @map_routes() }
-  if has_changed or @ticks % ticks_between_maps == 15 { @rooms.survey(@canopy, @sites) }
+  if has_changed or @ticks % ticks_between_maps == 15 {
+    @rooms.survey(@canopy, @sites, seasons.holes(self))
+  }
+
   if @ticks % 10 == 0 { @fade_traffic(10 * tick) }
   if @ticks % ticks_in(6) == 1 { @drip() }
 }
