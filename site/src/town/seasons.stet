@@ -1,10 +1,16 @@
-// What a leaf's withering, fall and budding do to the town. The ledger says when they happen.
+// When leaves start to turn, and what their withering, fall and budding do to the town.
 import shading { Vec2 }
 import ../rules/gap { GapId, LeafId }
+import ../units { ticks_in }
+import ./routes { Link, Routes }
 import ./sewing
 import ./site { Site }
 import ./town { Town }
 import ./works
+
+// The clock starts when the town is first whole, or else at this step. On each beat, a leaf turns.
+pub const latest_start = ticks_in(15 * 60)
+const ticks_per_beat = ticks_in(30)
 
 // Takes each leaf one step through its life, and says whether any has entered a new phase.
 pub fn step(edit town: Town) -> Bool {
@@ -23,6 +29,11 @@ pub fn step(edit town: Town) -> Bool {
       :green if was == :bud => clear_sites(edit town, leaf)
       else => continue
     }
+  }
+
+  if town.ticks > town.clock_start and (town.ticks - town.clock_start) % ticks_per_beat == 0 {
+    // If six leaves have turned already, the beat is skipped.
+    if town.ledger.lives.oldest(town.canopy.neighbors) is some(leaf) { _ = town.ledger.turn(leaf) }
   }
 
   has_changed
@@ -61,4 +72,18 @@ pub fn note_street(edit town: Town, gap: GapId) {
   (first, second) = town.ledger.gaps[gap].leaves
   town.ledger.note_street(first)
   town.ledger.note_street(second)
+  if town.ticks < town.clock_start and is_whole(town) { town.clock_start = town.ticks }
+}
+
+// Whether finished seams join every leaf.
+fn is_whole(town: Town) -> Bool {
+  var streets = List<Link>()
+  for gap, site in town.sites {
+    if site.seam.is_finished() {
+      streets.push(Link { gap, leaves: town.ledger.gaps[gap].leaves, cost: 1 })
+    }
+  }
+
+  by_street = Routes(town.canopy.leaves.size, streets)
+  town.all_leaves().all(leaf => by_street.joins(town.nest, leaf))
 }

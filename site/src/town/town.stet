@@ -29,6 +29,7 @@ const building_toll: F32 = 12
 
 // Each of the ledger's gaps has the site with the same index. `nest` is the queen's leaf.
 // `routes` go by the ways that are open, and `wishes` also by those that could be built.
+// Leaves turn by themselves after the step `clock_start`.
 pub data Town {
   canopy: Canopy,
   ledger: Ledger,
@@ -42,6 +43,7 @@ pub data Town {
   nest: LeafId,
   rng: Rng,
   ticks: Int = 0,
+  clock_start: Int = seasons.latest_start,
 }
 
 // `aspect` is the canopy's width over its height.
