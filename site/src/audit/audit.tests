@@ -6,6 +6,7 @@ import ../units { random_between, ticks_in }
 import ../world { World, is_one_town }
 import ./choices { check_choices, check_crews, check_recruits }
 import ./crossings { check_contacts, check_crossings, check_strides }
+import ./falls { Falls }
 import ./headway { Diaries, check_heaving }
 import ./record { Seen, remember }
 import ./stitches { check_deliveries, check_sips, check_stitches }
@@ -24,7 +25,7 @@ fn meddle(edit world: World, edit rng: Rng) {
   }
 }
 
-fn audit_step(edit world: World, edit diaries: Diaries, edit seen: Seen) {
+fn audit_step(edit world: World, edit diaries: Diaries, edit falls: Falls, edit seen: Seen) {
   before = remember(world)
 
   // A whole world is slow to copy, so heaving is checked ten times a second.
@@ -32,6 +33,7 @@ fn audit_step(edit world: World, edit diaries: Diaries, edit seen: Seen) {
   world.step()
   if earlier is some(was) { check_heaving(was, world) }
   diaries.check(before, world, edit seen)
+  falls.check(before, world, edit seen)
   check_crossings(before, world, edit seen)
   if world.town.ticks % 30 == 0 { check_contacts(world) }
   check_choices(before, world, edit seen)
@@ -54,10 +56,14 @@ fn expect_plenty(seen: Seen) {
 test "whatever the viewer does, ants join the right teams, cross where they may and sew what touches" {
   set_time_limit(4m)
   (seed, aspect) = each((1, F32(1.6)), (2, F32(0.5)), (3, F32(2.2)))
-  var world = World(seed, aspect), rng = random.new(seed), diaries = Diaries(), seen = Seen {}
+  var world = World(seed, aspect)
+  var rng = random.new(seed)
+  var diaries = Diaries()
+  var falls = Falls()
+  var seen = Seen {}
   for step in 0..ticks_in(240) {
     if step % ticks_in(5) == 0 { meddle(edit world, edit rng) }
-    audit_step(edit world, edit diaries, edit seen)
+    audit_step(edit world, edit diaries, edit falls, edit seen)
   }
 
   expect_plenty(seen)
@@ -68,16 +74,16 @@ test "whatever the viewer does, ants join the right teams, cross where they may 
 test "the rules hold in calm weather too" {
   set_time_limit(4m)
   (seed, aspect) = each((3, F32(1.6)), (2, F32(0.5)), (7, F32(1)), (6, F32(2.2)))
-  var world = World(seed, aspect), diaries = Diaries(), seen = Seen {}
-  for _ in 0..ticks_in(270) { audit_step(edit world, edit diaries, edit seen) }
+  var world = World(seed, aspect), diaries = Diaries(), falls = Falls(), seen = Seen {}
+  for _ in 0..ticks_in(270) { audit_step(edit world, edit diaries, edit falls, edit seen) }
   expect_plenty(seen)
 }
 
 // In this world, an ant hears a team over a file that leaves almost exactly a unit of air.
 test "the rules hold through the gust at dawn" {
   set_time_limit(4m)
-  var world = World(33, 1.6), diaries = Diaries(), seen = Seen {}
-  for _ in 0..ticks_in(290) { audit_step(edit world, edit diaries, edit seen) }
+  var world = World(33, 1.6), diaries = Diaries(), falls = Falls(), seen = Seen {}
+  for _ in 0..ticks_in(290) { audit_step(edit world, edit diaries, edit falls, edit seen) }
   expect_plenty(seen)
 }
 
@@ -85,14 +91,56 @@ test "the town reaches outlying leaves within fifteen minutes, and the rules hol
   set_time_limit(15m)
   (seed, aspect, buds) =
     each((44, F32(1.6), 53), (18, F32(2.2), 55), (18, F32(0.5), 57), (5, F32(0.5), 50))
-  var world = World(seed, aspect), diaries = Diaries(), seen = Seen {}
+  var world = World(seed, aspect), diaries = Diaries(), falls = Falls(), seen = Seen {}
   expect buds - 2 <= world.town.canopy.leaves.size <= buds
   while not is_one_town(world) {
     expect world.town.ticks < ticks_in(15 * 60)
-    for _ in 0..ticks_in(1) { audit_step(edit world, edit diaries, edit seen) }
+    for _ in 0..ticks_in(1) { audit_step(edit world, edit diaries, edit falls, edit seen) }
   }
 
   expect_plenty(seen)
+}
+
+test "whatever the viewer prunes, bends and dabs, no ant falls with a leaf, and the rules hold" {
+  set_time_limit(8m)
+  (seed, aspect) = each((1, F32(1.6)), (2, F32(0.5)), (3, F32(2.2)))
+  var world = World(seed, aspect), rng = random.new(seed)
+  var diaries = Diaries(), falls = Falls(), seen = Seen {}
+  for step in 0..ticks_in(300) {
+    if step % ticks_in(5) == 0 { meddle(edit world, edit rng) }
+
+    // Half of the leaves are picked by their ants, so that they're busy, and often side by side.
+    if step % 200 == 0 {
+      ants = world.town.ledger.ants
+      (busy, any_leaf) = (ants[rng.below(ants.size)].leaf, rng.below(world.town.canopy.leaves.size))
+      _ = world.prune(if rng.chance(0.5) { busy } else { any_leaf })
+    }
+
+    audit_step(edit world, edit diaries, edit falls, edit seen)
+  }
+
+  expect_plenty(seen)
+  silk = world.town.ledger.silk
+  expect seen.falls >= 12 and seen.escapes >= 20 and seen.stitches == silk.sewn + silk.lost
+}
+
+test "with six leaves round the nest pruned at once, the rules hold, and the town becomes whole" {
+  set_time_limit(15m)
+  var world = World(1, 1.6), diaries = Diaries(), falls = Falls(), seen = Seen {}
+  while world.town.ticks < ticks_in(150) or not is_one_town(world) {
+    expect world.town.ticks < ticks_in(15 * 60)
+    if world.town.ticks == ticks_in(150) {
+      for leaf in [15, 22, 23, 42, 43, 51] { expect world.prune(leaf) is none }
+    }
+
+    for _ in 0..ticks_in(1) { audit_step(edit world, edit diaries, edit falls, edit seen) }
+  }
+
+  // The clock has started, so the next leaves fall by themselves.
+  pruned = seen.falls
+  for _ in 0..ticks_in(130) { audit_step(edit world, edit diaries, edit falls, edit seen) }
+  expect_plenty(seen)
+  expect pruned >= 4 and seen.falls == pruned + 3
 }
 
 test "left alone, a canopy of any shape becomes one town" {

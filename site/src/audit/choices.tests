@@ -1,6 +1,7 @@
 // Rule 1: which team an ant joins.
 import ../rules/gap { GapId }
 import ../world { World }
+import ./falls { is_living }
 import ./record { Before, Doubt, Seen, crew_of, holds, slack }
 import ./walks { Walk, check_setting_out, start_of_walk }
 
@@ -35,8 +36,10 @@ fn offers(before: Before, world: World, index: Size, doubt: Doubt) -> List<Offer
 }
 
 // An ant listens every 24 steps while it's free, and a scout also does when it gets to the edge.
+// On a withered leaf it isn't free, which falls.tests checks.
 pub fn check_choices(before: Before, world: World, edit seen: Seen) {
   for index, was in before.workers {
+    if not is_living(world, before.leaves[was.body.id]) { continue }
     job = world.workers[index].job
     is_due = was.is_free() and (world.town.ticks + was.body.id) % 24 == 0
     if not is_due and not (was.job is :scouting(_) and job != was.job) { continue }
@@ -67,12 +70,13 @@ pub fn check_choices(before: Before, world: World, edit seen: Seen) {
 }
 
 // While there's a way straight to its team, a recruit neither gives up nor goes round by another
-// leaf.
+// leaf, unless its own has withered.
 pub fn check_recruits(before: Before, world: World) {
   for index, was in before.workers {
     :joining(gap) = was.job else continue
     home = world.town.sites[gap].team?.home else continue
     (from, to) = (before.leaves[was.body.id], world.town.ledger.ants[was.body.id].leaf)
+    if not is_living(world, from) { continue }
     job = world.workers[index].job
     if (job == was.job or job == :hauling(gap)) and (to == from or to == home) { continue }
     straight = Walk { from, start: was.body.at, to: home, end: was.body.at }

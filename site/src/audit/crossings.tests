@@ -6,6 +6,7 @@ import ../rules/gap { GapId }
 import ../rules/ledger { AntId }
 import ../world { World }
 import ./chains { come_within, is_bridged, points_of }
+import ./falls { is_missing }
 import ./record { Before, Seen, haulers_at, slack }
 
 fn body_of(world: World, ant: AntId) -> Body {
@@ -71,10 +72,12 @@ fn is_along_silk(world: World, gap: GapId, off: Vec2, on: Vec2) -> Bool {
 // An ant's middle may be a stride from where it steps, and keeps a little inside the drawn edge.
 fn is_at(ant: Vec2, place: Vec2) -> Bool { (ant - place).length() <= 0.5 }
 
-// Leaves that touch are a way across, even if no ant happens to want one.
+// Leaves that touch are a way across, even if no ant happens to want one. A bud has no contacts,
+// which falls.tests checks.
 pub fn check_contacts(world: World) {
   leaves = world.town.canopy.leaves
   for gap in world.town.ledger.gaps {
+    if is_missing(world, gap.leaves.0) or is_missing(world, gap.leaves.1) { continue }
     (a, b) = (leaves[gap.leaves.0], leaves[gap.leaves.1])
     match gap.way() {
       some(:seam) => continue

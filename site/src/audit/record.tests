@@ -10,6 +10,7 @@ import ../world { World }
 // What has to be remembered from before a step.
 pub data Before {
   leaves: List<LeafId>,
+  clingers: List<Size>,
   sewn: List<List<Bool>>,
   workers: List<Worker>,
   teams: List<Team?>,
@@ -18,8 +19,10 @@ pub data Before {
 }
 
 pub fn remember(world: World) -> Before {
+  ants = world.town.ledger.ants
   Before {
-    leaves: world.town.ledger.ants.map(ant => ant.leaf),
+    leaves: ants.map(ant => ant.leaf),
+    clingers: List.filled_by(ants.size, id => Size(id)).filter(id => ants[id].clings_to is not none),
     sewn: world.town.sites.map(site => site.seam.stitches.map(stitch => stitch.is_sewn)),
     workers: world.workers,
     teams: world.town.sites.map(site => site.team),
@@ -40,6 +43,8 @@ pub data Seen {
   next_door: Int = 0,
   narrowings: Int = 0,
   stalls: Int = 0,
+  falls: Int = 0,
+  escapes: Int = 0,
 }
 
 // Other ants take hold, let go and sew during a step, and lengths are rounded. So these questions

@@ -71,7 +71,13 @@ pub fn check_sips(before: Before, world: World) {
     if was.is_laden or not world.workers[index].is_laden { continue }
     body = world.workers[index].body
     drunk[body.leaf(town)] -= 1
-    expect before.drops.any(drop => (town.canopy.locate(drop.place) - body.at).length() < 5)
+
+    // A team can stretch a leaf by several units, so this is measured as if it were at rest.
+    leaf = town.canopy.leaves[body.leaf(town)]
+    spot = leaf.spot_at(body.at.mix(leaf.center, 0.0001)) else panic("it drinks on its leaf")
+    expect before.drops.any(drop => {
+      drop.place.leaf == body.leaf(town) and ((drop.place.spot - spot) * leaf.size).length() < 3.1
+    })
   }
 
   expect drunk.all(sips => sips == 0)
