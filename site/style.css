@@ -18,14 +18,26 @@ main > footer > dl { gap: 1rem; padding: 0.4rem 1.1rem; }
 main > footer > dl > div { display: flex; align-items: baseline; gap: 0.35rem; }
 main > footer dt { font-size: 0.75rem; color: #b5cdb0; }
 main > footer dd { margin: 0; font-variant-numeric: tabular-nums; font-weight: 600; }
-main > footer > div { padding: 0.15rem; pointer-events: auto; }
+main > footer > div { gap: 0.25rem; padding: 0.15rem; pointer-events: auto; }
 main > footer button { border-radius: 50%; color: inherit; }
 main > footer button[aria-pressed="true"] { background: #e9b53c; color: #1b1403; }
 main > [role="alert"] { position: fixed; inset: 45% 1rem auto; text-align: center; }
 .ring { position: fixed; width: 1.6rem; height: 1.6rem; translate: -50% -50%; border: 2px solid #fff; border-radius: 50%; box-shadow: 0 0 0 2px #04141a; pointer-events: none; }
+
+/* A refusal shows above the buttons, and the next tap goes through it to the leaves. */
+.toasts { --toasts-inset: auto 0.8rem 4rem auto; }
+.toasts, .toast { pointer-events: none; }
+.toast button { pointer-events: auto; }
 dialog h2:focus { outline: none; }
+
+/* Seven buttons of a finger's usual size wouldn't fit. */
+@media (max-width: 364px) {
+  main > footer { inset-inline: 0.4rem; }
+  main > footer button { width: calc((100vw - 2.7rem) / 7); height: auto; min-width: 0; min-height: 0; aspect-ratio: 1; padding: 0; }
+}
 
 @media (max-width: 560px) {
   main > footer { justify-content: center; }
+  .toasts { --toasts-inset: auto 0.8rem 6.4rem auto; }
   main > footer > dl { gap: 0.7rem; padding-inline: 0.8rem; font-size: 0.85rem; }
 }

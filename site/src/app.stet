@@ -67,6 +67,7 @@ task play {
     now = await Window.next_frame()
     stage.resize(window_of(canvas))
     for input in controls.take_inputs() { stage.apply(input) }
+    if stage.take_refusal() is some(refusal) { controls.explain(refusal) }
 
     seconds = F32(now - last_frame) / 1000
     last_frame = now

@@ -242,12 +242,13 @@ test "the camera's keys work whichever button has the focus" {
   set_time_limit(3m)
   (tab, _) = open_paused()
   buttons = [
-    "Pause", "Hurry", "Follow the town", "Blow a gust", "Grow a new canopy", "How it works",
+    "Pause", "Hurry", "Follow the town", "Prune a leaf", "Blow a gust", "Grow a new canopy",
+    "How it works",
   ]
   expect tab.count(css("button")) == buttons.size
 
   var before = glance(tab)
-  for k, key in ["+", "left", "up", "right", "down", "-"] {
+  for k, key in ["+", "left", "up", "right", "down", "+", "-"] {
     tab.press_in(buttons[k], key)
     after = glance(tab)
     expect after != before

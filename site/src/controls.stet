@@ -4,6 +4,8 @@ import shading { Vec2, saturate, vec2 }
 import extra/gestures
 import widgets/dialog
 import widgets/shortcuts
+import widgets/toasts
+import ./rules/life { Refusal }
 import ./stage { Input, Stage }
 
 // A command that `repeats` goes on for as long as its key is held.
@@ -12,6 +14,8 @@ pub table Command | label: Str                             | keys: Str | repeats
   pause           | "Pause"                                | "p"       | false
   hurry           | "Hurry"                                | "f"       | false
   follow          | "Follow the town"                      | "c"       | false
+  prune           | "Prune a leaf"                         | "x"       | false
+  stop_pruning    | "Stop pruning"                         | "escape"  | false
   gust            | "Blow a gust"                          | "g"       | false
   replant         | "Grow a new canopy"                    | "n"       | false
   help            | "How it works"                         | "?"       | false
@@ -19,7 +23,7 @@ pub table Command | label: Str                             | keys: Str | repeats
   left            | "Move the ring left"                   | "a"       | true
   down            | "Move the ring down"                   | "s"       | true
   right           | "Move the ring right"                  | "d"       | true
-  tap             | "Dab honeydew at the ring"             | "t"       | false
+  tap             | "Dab honeydew or prune at the ring"    | "t"       | false
   grab            | "Hold the twig at the ring, or let go" | "b"       | false
 }
 
@@ -39,6 +43,7 @@ pub live speed = if @is_paused { 0 } else if @is_hurried { 4 } else { 1 }
 
 // These are the stage's, as of the last frame.
 pub var is_following = true
+pub var is_pruning = false
 var has_had_room = false
 
 var pointers = gestures.Pointers.new()
@@ -49,8 +54,17 @@ pub fn take_inputs() -> List<Input> { replace(edit @inputs, []) }
 
 pub fn watch(stage: Stage) {
   @is_following = stage.camera.is_following
+  @is_pruning = stage.is_pruning
   @has_had_room = stage.has_had_room()
 }
+
+table reason_for(refusal: Refusal) -> Str {
+  :nest      => "That's the nest, which can't be pruned."
+  :not_green => "Only a green leaf can be pruned."
+  :too_many  => "Six leaves are already turning or growing back."
+}
+
+pub fn explain(refusal: Refusal) { toasts.show(reason_for(refusal)) }
 
 pub fn run(command: Command) {
   match command {
@@ -58,6 +72,8 @@ pub fn run(command: Command) {
     :pause => @is_paused = not @is_paused
     :hurry => @is_hurried = not @is_hurried
     :follow => @inputs.push(:toggle_following(wants_less_motion()))
+    :prune => @inputs.push(:toggle_pruning)
+    :stop_pruning => @inputs.push(:stop_pruning)
     :gust => @inputs.push(:gust)
     :replant => if @has_had_room { ask_to_replant() } else { @inputs.push(:replant(new_seed())) }
     :help => @shows_help = true

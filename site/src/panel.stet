@@ -2,6 +2,7 @@
 import icons { Icon }
 import widgets/dialog
 import widgets/shortcuts
+import widgets/toasts
 import widgets/tooltips
 import ./controls { Command }
 import ./tally { Tally }
@@ -9,7 +10,10 @@ import ./tally { Tally }
 pub view Panel(tally: Tally) {
   <header>
     <h1>"Streets That Fold Together"</h1>
-    <p>"Tap a leaf to dab honeydew. Drag one to bend its twig. Scroll to zoom."</p>
+    <p>
+      if controls.is_pruning { "Tap a leaf to prune it. " } else { "Tap a leaf to dab honeydew. " }
+      "Drag one to bend its twig. Scroll to zoom."
+    </p>
   </header>
   <footer>
     <dl>
@@ -23,6 +27,7 @@ pub view Panel(tally: Tally) {
       <Tool command={:pause} is_on={controls.is_paused}><Icon name={icons.pause}/></Tool>
       <Tool command={:hurry} is_on={controls.is_hurried}><Icon name={icons.fast_forward}/></Tool>
       <Tool command={:follow} is_on={controls.is_following}><Icon name={icons.focus}/></Tool>
+      <Tool command={:prune} is_on={controls.is_pruning}><Icon name={icons.scissors}/></Tool>
       <Tool command={:gust}><Icon name={icons.wind}/></Tool>
       <Tool command={:replant}><Icon name={icons.sprout}/></Tool>
       <Tool command={:help}><Icon name={icons.info}/></Tool>
@@ -31,6 +36,7 @@ pub view Panel(tally: Tally) {
   if controls.ring is some(at) {
     <div class="ring" style.left="{at.x * 100}%" style.top="{at.y * 100}%"></div>
   }
+  <toasts.ToastList/>
   <tooltips.Tooltips/>
   if controls.shows_help { <Help/> }
 }
@@ -69,6 +75,18 @@ view Help() {
       "or hard to tear its seams. Scroll or pinch to look closer, or use +, - and the arrows. "
       "The camera follows the town until you move it, and again when you ask. "
       "With no pointer, steer a ring to a leaf or a twig with the keys below."
+    </p>
+    <p>
+      "Once the town is whole, or after fifteen minutes, its oldest leaves turn gold, one every 30 "
+      "seconds. A leaf turns for 30 seconds and then withers. It falls when its last ant has walked "
+      "off, and its stitches and rooms go with it. If an ant is still there after a minute, it "
+      "revives. Ten seconds after a fall the stalk buds, and 30 seconds later there's a new leaf to "
+      "sew in."
+    </p>
+    <p>
+      "To start a leaf turning yourself, choose Prune a leaf, and then tap a green one. The nest "
+      "never turns, and at most six leaves can be turning or growing back. To save a leaf that's "
+      "turning, dab honeydew on it."
     </p>
     <shortcuts.Sheet commands={controls.commands}/>
     <footer><button class="primary" on.click={controls.close_help()}>"Close"</button></footer>

@@ -5,8 +5,13 @@ import ./stage { Stage }
 with test_tabs
 
 // These tests only read words, so nothing is drawn.
-fn open_page(is_motion_reduced: Bool = false, width: Int = 640) -> BrowserTab {
+fn open_page(
+  is_motion_reduced: Bool = false,
+  width: Int = 640,
+  has_touch: Bool = false,
+) -> BrowserTab {
   tab = open_blank_tab()
+  if has_touch { tab.add_touch_screen() }
   tab.add_gpu()
   tab.set_gpu_drawing(false)
   tab.resize(width, 400)
@@ -70,12 +75,12 @@ test "holding P down leaves the world paused" {
 test "a key that's held down does nothing more than a press of it would" {
   set_time_limit(120s)
   tab = open_page(is_motion_reduced: true)
-  for key in ["n", "c", "f", "p"] {
+  for key in ["n", "c", "x", "f", "p"] {
     tab.key_down(key)
     wait(100ms)
     pressed = tab.screen()
     tab.key_repeat(key)
-    if key is "n" | "c" { wait(100ms) }
+    if key is "n" | "c" | "x" { wait(100ms) }
     expect tab.screen() == pressed
     tab.key_up(key)
   }
@@ -88,6 +93,8 @@ test "the help gives the rules and the keys" {
   expect tab.is_visible("Ants cross between leaves only at a contact, a chain or a seam.")
   expect tab.has_text(role(:dialog), "Blow a gust")
   expect tab.has_text(css("dialog .shortcuts"), "Follow the town")
+  expect tab.has_text(css("dialog .shortcuts"), "Prune a leaf")
+  expect tab.has_text(role(:dialog), "To save a leaf that's turning, dab honeydew on it.")
   tab.click("Close")
   expect not tab.is_visible(role(:dialog))
 }
@@ -100,10 +107,16 @@ test "the help opens at its top, even where it has to scroll" {
   expect tab.bounding_box(css("dialog h2")).y >= 0
 }
 
-test "the figures and the buttons fit a phone" {
-  set_time_limit(120s)
-  width = each(320, 360)
-  tab = open_page(width: width)
+test "the figures and the buttons fit a phone, and no two buttons touch" {
+  set_time_limit(4m)
+  width = each(320, 360, 365)
+  tab = open_page(width: width, has_touch: each(false, true))
+  buttons = tab.bounding_boxes(css("main > footer button"))
+  expect buttons.size == 7 and buttons.all(box => min(box.width, box.height) >= 32)
+  for k in 1..buttons.size {
+    expect buttons[k].x >= buttons[k - 1].x + buttons[k - 1].width + 3.0
+  }
+
   for box in tab.bounding_boxes(css("main > footer > *, main > footer button")) {
     expect box.x >= 0 and box.x + box.width <= F64(width)
   }

@@ -2,6 +2,7 @@
 import shading { Vec2, clamp, exp, vec2 }
 import extra/gestures { Motion }
 import ./camera { Camera }
+import ./rules/life { Refusal }
 import ./units { ticks_in }
 import ./world { World }
 
@@ -26,6 +27,8 @@ pub type Input =
   | reach(Vec2)
   | tap(Vec2)
   | toggle_following(at_once: Bool)
+  | toggle_pruning
+  | stop_pruning
   | dab_somewhere
   | gust
   | replant(seed: Int)
@@ -34,9 +37,13 @@ pub type Input =
 // The twig that the viewer has hold of, and the point in the canopy where they took it.
 data Grip { twig: Size, from: Vec2 }
 
+// While it `is_pruning`, a tap prunes a leaf and dabs nothing. The viewer has yet to be told of the
+// `refusal`.
 pub type Stage {
   pub readonly world: World,
   pub readonly camera: Camera,
+  pub readonly is_pruning: Bool = false,
+  refusal: Refusal? = none,
   grip: Grip? = none,
   glide_left: F32 = 0,
 }
@@ -85,13 +92,23 @@ pub fn Stage.resize(edit self, window: Vec2) { @camera.resize(window) }
 
 pub fn Stage.has_had_room(self) -> Bool { @world.town.rooms.has_had_any }
 
+pub fn Stage.take_refusal(edit self) -> Refusal? { @refusal.take() }
+
 pub fn Stage.apply(edit self, input: Input) {
-  // A town that has had a room keeps its rooms, seams and ants, unless it's given up.
+  // A town that has had a room keeps its rooms, seams, ants and silk, unless it's given up.
   spec was = old @world
   claim if was.town.rooms.has_had_any and input is not :give_up_town(_) {
     identical(@world.town.rooms, was.town.rooms)
       and identical(@world.town.sites, was.town.sites)
-      and identical(@world.town.ledger, was.town.ledger)
+      and identical(@world.town.ledger.gaps, was.town.ledger.gaps)
+      and identical(@world.town.ledger.ants, was.town.ledger.ants)
+      and identical(@world.town.ledger.silk, was.town.ledger.silk)
+      and (input is :tap(_) | :dab_somewhere or identical(@world.town.ledger, was.town.ledger))
+  }
+
+  // A tap that's meant to prune dabs nothing.
+  claim if input is :tap(_) and old @is_pruning {
+    identical(@world.town.honeydew, was.town.honeydew)
   }
 
   // The camera changes nothing in the world. The wheel and the keys move it with no pointer down,
@@ -107,8 +124,11 @@ pub fn Stage.apply(edit self, input: Input) {
     :release => @let_go()
     :grab_or_release(pixel) => @apply(if @grip is none { :press(pixel) } else { :release })
     :reach(pixel) => @bend_toward(pixel)
+    :tap(pixel) if @is_pruning => @prune(@camera.point_under(pixel))
     :tap(pixel) => _ = @world.dab(@camera.point_under(pixel))
     :toggle_following(at_once) => @toggle_following(at_once)
+    :toggle_pruning => @is_pruning = not @is_pruning
+    :stop_pruning => @is_pruning = false
     :dab_somewhere => @world.dab_somewhere()
     :gust => @world.start_gust()
     :replant(seed) => if not @has_had_room() { self = Stage(seed, @camera.window) }
@@ -121,6 +141,12 @@ fn Stage.toggle_following(edit self, at_once: Bool) {
 
   @camera.toggle_following()
   if at_once { @frame_town(1.0) } else { @glide_left = glide_seconds }
+}
+
+fn Stage.prune(edit self, at: Vec2) {
+  place = @world.town.canopy.place_at(at) else return
+  @refusal = @world.prune(place.leaf)
+  @is_pruning = @refusal is not none
 }
 
 fn Stage.take_hold(edit self, at: Vec2) {

@@ -22,7 +22,9 @@ pub fn remember(world: World) -> Before {
   ants = world.town.ledger.ants
   Before {
     leaves: ants.map(ant => ant.leaf),
-    clingers: List.filled_by(ants.size, id => Size(id)).filter(id => ants[id].clings_to is not none),
+    clingers: List
+      .filled_by(ants.size, id => Size(id))
+      .filter(id => ants[id].clings_to is not none),
     sewn: world.town.sites.map(site => site.seam.stitches.map(stitch => stitch.is_sewn)),
     workers: world.workers,
     teams: world.town.sites.map(site => site.team),
