@@ -34,7 +34,7 @@ It needs a browser that has WebGPU.
 
 ### A leaf's life
 
-1. **Turning** takes 30 seconds. The leaf gets a gold rim at once, and its panes go from green through gold to russet, and glow by night. It works like any leaf. A new dab of the viewer's honeydew revives it, by a tap, T or H. Wild honeydew doesn't, and nor does a drop that was already there.
+1. **Turning** takes 30 seconds. The leaf gets a gold rim and midrib at once, and its panes go from green through gold to russet, and glow by night. It works like any leaf. A new dab of the viewer's honeydew revives it, by a tap, T or H. Wild honeydew doesn't, and nor does a drop that was already there.
 2. **Withered,** it's brown and dull. No ant steps onto it or hatches on it, and no route or team's call leads onto it. Teams at its gaps disband, and none starts. Its honeydew dries. Its ants aren't free: they walk off by any open way, keeping their loads and larvae, or wait if there's none.
 3. It **falls** as soon as no ant is on it, hanging from it, or partway on or off. An ant that was hauling at one of its gaps counts until it has climbed back. Its stitches snap and are lost, and its rooms open. It tumbles out of the picture, touching nothing. If it isn't clear within 60 seconds of withering, it **revives** instead: green again, with its seams.
 4. Ten seconds after the fall, its stalk **buds.** The bud takes 30 seconds to reach the old leaf's size, easing its neighbors aside. Then it's a new, green, wild leaf, with the old one's neighbors, which are those that grew within 30 units.

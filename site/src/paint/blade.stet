@@ -1,5 +1,5 @@
 // A leaf's blade, with the light coming through it.
-import shading { Rgb, Rgba, Vec2, fract, noise, random, rgb, sin, smoothstep, sqrt, vec2 }
+import shading { Rgb, Rgba, Vec2, fract, mix, noise, random, rgb, sin, smoothstep, sqrt, vec2 }
 import ../canopy/outline { half_width }
 import ./glass
 import ./light { Light }
@@ -10,10 +10,23 @@ const old_green = rgb(0.035, 0.26, 0.03)
 const young_green = rgb(0.24, 0.55, 0.03)
 const trail_gold = rgb(2.4, 1.4, 0.16)
 const twig_light = rgb(2.3, 0.62, 0.14)
+const pale_green = rgb(0.52, 1, 0.36)
+const rim_gold = rgb(2.2, 1.25, 0.1)
 const speck_spacing: F32 = 0.5
 
-// `size` is half of the leaf's length and width, and `glaze` is the share of it that's glass.
-pub data Blade { id: Int, center: Vec2, size: Vec2, glaze: F32 }
+// `size` is half of the grown leaf's length and width. The rest run from 0 to 1. `glaze` is the
+// share of it that's glass, and `ripeness` takes it through gold to russet. `gilding` is the bright
+// rim and midrib that a leaf has from the moment it turns.
+pub data Blade {
+  id: Int,
+  center: Vec2,
+  size: Vec2,
+  glaze: F32,
+  growth: F32 = 1,
+  ripeness: F32 = 0,
+  gilding: F32 = 0,
+  dullness: F32 = 0,
+}
 
 // `on_leaf` is the pixel's place in the leaf's outline, `shade` is the wood's shadow there,
 // `gleam` is the light of a held twig behind it, and `trail` is the foragers' scent.
@@ -27,7 +40,7 @@ pub fn Blade.color_at(
   light: Light,
 ) -> Rgba? {
   inside = @distance_inside(on_leaf)
-  if inside < -light.pixel { return none }
+  if inside * @growth < -light.pixel { return none }
 
   pane = @pane(on_leaf, inside)
   unleaded = @tissue(on_leaf, inside, light).mix(pane.color, pane.turned)
@@ -37,12 +50,41 @@ pub fn Blade.color_at(
     smoothstep(0, 0.14, @glaze) * (0.72 + pane.turned * 0.2),
     light,
   )
-  lit = color * glass.backlight(at, pane.turned * 0.55, light) * (1 - shade * 0.5)
+  lit = color * glass.backlight(at, @glow(pane), light) * (1 - shade * 0.5)
 
   // A held twig keeps its own color, but only shines through as far as the pane or its lead allows.
   shining = lit + twig_light * (gleam * min(color.g, 0.1 + color.g * 0.5))
-  gilded = shining + trail_gold * (trail * trail * 0.12)
-  gilded.mix(trail_gold, @gold_dust(on_leaf, trail, light)).with_alpha(light.coverage(inside))
+  rimmed = shining.mix(rim_gold, @gilding * light.coverage(@depth_in_gilding(on_leaf, inside)))
+  scent = trail * (1 - @dullness)
+  (rimmed + trail_gold * (scent * scent * 0.12)).mix(trail_gold, @gold_dust(on_leaf, scent, light))
+    .with_alpha(light.coverage(inside * @growth))
+}
+
+// By night, glass glows, and so does all of a turning leaf. A withered one or a bud only glimmers.
+fn Blade.glow(self, pane: Pane) -> F32 {
+  own = max(pane.turned * 0.55, smoothstep(0, 0.3, @ripeness) * 0.42)
+  mix(own, 0.3, max(@dullness, @pallor()))
+}
+
+// Seams can hide most of a rim, so the midrib is gilded too.
+fn Blade.depth_in_gilding(self, on_leaf: Vec2, inside: F32) -> F32 {
+  max(0.6 - inside, 0.3 - on_leaf.x * 0.12 - on_leaf.y.abs() * @size.y)
+}
+
+fn Blade.pallor(self) -> F32 { smoothstep(1, 0.6, @growth) }
+
+// The color that a green has at this time in the leaf's life. Each patch has a `lag` from 0 to 1,
+// which holds it back and varies its shade, but halfway through turning they're all gold.
+fn Blade.in_season(self, green: Rgb, lag: F32) -> Rgb {
+  shade = distance_to_whole_number(lag * 2.5) * 2
+  gold = rgb(1.1, 0.54, 0.012).mix(rgb(1.3, 0.85, 0.05), shade)
+  russet = rgb(0.26, 0.04, 0.012).mix(rgb(0.5, 0.14, 0.015), shade)
+  brown = rgb(0.085, 0.048, 0.028).mix(rgb(0.15, 0.085, 0.04), shade)
+  green
+    .mix(pale_green, @pallor())
+    .mix(gold, smoothstep(0, 0.2, @ripeness - lag * 0.26))
+    .mix(russet, smoothstep(0.52, 0.72, @ripeness - lag * 0.22))
+    .mix(brown, @dullness)
 }
 
 // A trail is a scatter of twinkling specks, which lie thicker where the scent is strong.
@@ -81,11 +123,12 @@ fn Blade.tissue(self, on_leaf: Vec2, inside: F32, light: Light) -> Rgb {
   net = smoothstep(0.07, 0, (noise(at * 1.5) - 0.5).abs())
   thinness = 0.66 + smoothstep(0, 1.1, min(to_rib, to_midrib)) * 0.26 + net * 0.12
   age = random(@id) * 0.7 + noise(at * 0.2) * 0.3 + on_leaf.y.sign() * 0.06
-  green = old_green.mix(young_green, age) * (thinness * (0.62 + smoothstep(0, 1.6, inside) * 0.38))
+  ground = @in_season(old_green.mix(young_green, age), noise(at * 0.12))
+  green = ground * (thinness * (0.62 + smoothstep(0, 1.6, inside) * 0.38))
 
   // The veins lose their color as they turn to lead.
   boldness = max(veins, smoothstep(0.2, 0.05, inside) * 0.6) * smoothstep(0.14, 0, @glaze)
-  green.mix(rgb(0.5, 0.68, 0.09), boldness)
+  green.mix(@in_season(rgb(0.5, 0.68, 0.09), 0.99) * (1 - @ripeness * 0.6), boldness)
 }
 
 // A point in a pane: how far it's `inside` the lead, and how far that pane has `turned` to glass.
@@ -105,7 +148,7 @@ fn Blade.pane(self, on_leaf: Vec2, inside: F32) -> Pane {
   to_bars = min(distance_to_whole_number(rib) * vein_spacing * 0.7, past_bar.abs()) - 0.06
   to_lead = min(to_bars, min(to_midrib - 0.15 + on_leaf.x * 0.08, inside - 0.26))
   hue = random(@id +% 7) * 0.55 + fract(chance * 17) * 0.45
-  color = glass_green(hue) * (0.7 + fract(chance * 51) * 0.55)
+  color = @in_season(glass_green(hue), fract(chance * 29)) * (0.7 + fract(chance * 51) * 0.55)
   turned = smoothstep(0, 0.08, @glaze * 1.2 - 0.12 - chance)
   grain = on_leaf * @size + vec2(chance * 40, 0)
   Pane { color: glass.pane(color, to_lead, grain), inside: to_lead, turned }

@@ -2,8 +2,10 @@
 // along with its edge.
 import gpu
 import graphics { RenderPass, Texture }
-import shading { Vec2, Vec4, vec2 }
+import shading { Vec2, Vec4, smoothstep, vec2 }
 import ../canopy/outline { peg_count }
+import ../rules/gap { LeafId }
+import ../rules/life { Life }
 import ../town/town { Town }
 import ../town/trails { scent_at }
 import ./blade { Blade }
@@ -16,10 +18,7 @@ data Corner { at: Vec2, on_leaf: Vec2 }
 
 pub fn draw(edit pass: RenderPass, town: Town, shadows: Texture, light: Light) {
   leaves = town.canopy.leaves
-  blades = gpu.Buffer.of(List.filled_by(leaves.size, id => {
-    Blade { id, center: leaves[id].center, size: leaves[id].size, glaze: town.rooms.glaze[id] }
-  }))
-
+  blades = gpu.Buffer.of(town.all_leaves().map(id => blade_of(town, id)))
   rims = gpu.Buffer.of(leaves.flat_map(leaf => leaf.rim))
   scent = gpu.Buffer.of(town.trails.scent)
   pass.draw(
@@ -37,6 +36,24 @@ pub fn draw(edit pass: RenderPass, town: Town, shadows: Texture, light: Light) {
       (try blades.items().get(id)).color_at(corner.on_leaf, corner.at, cast.r, cast.g, trail, light)
     },
   )
+}
+
+fn blade_of(town: Town, id: LeafId) -> Blade {
+  leaf = town.canopy.leaves[id]
+  green = Blade { id, center: leaf.center, size: leaf.full_size, glaze: town.rooms.glaze[id] }
+  look_of(green, town.ledger.lives.all[id])
+}
+
+// A leaf dulls in its last second or so of turning, so that it doesn't wither with a jolt.
+pub fn look_of(green: Blade, life: Life) -> Blade {
+  ripeness = life.ripeness()
+  Blade {
+    ..green,
+    growth: life.growth(),
+    ripeness,
+    gilding: if life.phase == :turning { smoothstep(0.5, 0.2, ripeness) } else { 0 },
+    dullness: smoothstep(0.95, 1, ripeness),
+  }
 }
 
 fn fan_corner(number: Size, blade: Blade, rims: [Vec2]) -> Corner? {

@@ -1,6 +1,8 @@
+import ../rules/life { Life }
 import ../units { day_seconds }
 import ./ant { across_gasters }
 import ./blade { Blade }
+import ./foliage { look_of }
 import ./window { hearts_at }
 
 // The picture has only the rooms that one world happens to build. So this runs the shaders' own
@@ -62,6 +64,48 @@ test "at any hour, an ant has a dark outline that covers what's under it, and th
       parted =
         colors.count(color => luma(colors[0].rgb().mix(color.rgb(), color.a), middle) < body * 0.75)
       expect F32(parted) / 100 >= light.pixel
+    }
+  }
+}
+
+// A leaf's average color on the screen, from 0 to 255, if it's all glass or all wild.
+fn seen_color(life: Life, glaze: F32, id: Int, at: Vec2, light: Light) -> Rgb {
+  blade = look_of(Blade { id, center: at, size: vec2(10, 6), glaze }, life)
+  uv = (at - whole_view.top_left) / whole_view.size
+  var sum = black
+  for k in 0..40 {
+    on_leaf = direction(F32(k) * 2.4) * sqrt(F32(k) / 160)
+    color = blade.color_at(on_leaf, at, 0, 0, 0, light) else panic("that's on the leaf")
+    sum += on_screen(color.rgb(), uv).to_srgb() * 255
+  }
+
+  sum / 40
+}
+
+fn total(color: Rgb) -> F32 { color.r + color.g + color.b }
+
+test "at any hour and anywhere, a half-turned leaf is golden, a withered one dull and a bud pale" {
+  glaze = each(F32(0), 1)
+  for second in 0..day_seconds by 5 {
+    light = light_at(second)
+    for id in 0..49 {
+      at = whole_view.top_left + vec2(F32(id % 7) + 0.5, F32(id / 7) + 0.5) / 7 * whole_view.size
+      green = seen_color(Life {}, glaze, id, at, light)
+      gold = seen_color(Life { phase: :turning, elapsed: 900 }, glaze, id, at, light)
+      russet = seen_color(Life { phase: :turning, elapsed: 1650 }, glaze, id, at, light)
+      brown = seen_color(Life { phase: :withered }, glaze, id, at, light)
+      expect gold.r > gold.g > gold.b * 1.5 and gold.r - gold.g > green.r - green.g + 15
+      expect russet.r > russet.g * 1.3 and total(russet) < total(gold)
+      expect brown.r > brown.g and total(brown) < total(gold) * 0.55 and brown.g < green.g * 0.85
+      if glaze == 0 {
+        bud = seen_color(Life { phase: :bud, elapsed: 900 }, 0, id, at, light)
+        expect total(bud) > total(green) + 50
+      }
+
+      // An ant is redder than gold, and brighter than a withered leaf.
+      uv = (at - whole_view.top_left) / whole_view.size
+      ant = on_screen(across_gasters(at, light)[0][0].rgb(), uv).to_srgb() * 255
+      expect ant.r - ant.g > gold.r - gold.g + 20 and ant.r > brown.r + 90
     }
   }
 }
