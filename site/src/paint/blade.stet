@@ -16,7 +16,8 @@ const speck_spacing: F32 = 0.5
 
 // `size` is half of the grown leaf's length and width. The rest run from 0 to 1. `glaze` is the
 // share of it that's glass, and `ripeness` takes it through gold to russet. `gilding` is the bright
-// rim and midrib that a leaf has from the moment it turns.
+// rim and midrib that a leaf has from the moment it turns. A falling leaf gains the
+// `freedom` to leave the wood's shadows behind.
 pub data Blade {
   id: Int,
   center: Vec2,
@@ -26,6 +27,7 @@ pub data Blade {
   ripeness: F32 = 0,
   gilding: F32 = 0,
   dullness: F32 = 0,
+  freedom: F32 = 0,
 }
 
 // `on_leaf` is the pixel's place in the leaf's outline, `shade` is the wood's shadow there,

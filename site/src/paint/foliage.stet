@@ -2,8 +2,9 @@
 // along with its edge.
 import gpu
 import graphics { RenderPass, Texture }
-import shading { Vec2, Vec4, smoothstep, vec2 }
+import shading { Vec2, Vec4, cos, smoothstep, vec2 }
 import ../canopy/outline { peg_count }
+import ../canopy/windfall { Windfall }
 import ../rules/gap { LeafId }
 import ../rules/life { Life }
 import ../town/town { Town }
@@ -17,23 +18,46 @@ const overhang: F32 = 1.1
 data Corner { at: Vec2, on_leaf: Vec2 }
 
 pub fn draw(edit pass: RenderPass, town: Town, shadows: Texture, light: Light) {
-  leaves = town.canopy.leaves
-  blades = gpu.Buffer.of(town.all_leaves().map(id => blade_of(town, id)))
-  rims = gpu.Buffer.of(leaves.flat_map(leaf => leaf.rim))
-  scent = gpu.Buffer.of(town.trails.scent)
+  blades = town.all_leaves().map(id => blade_of(town, id))
+  rims = town.canopy.leaves.flat_map(leaf => leaf.rim)
+  draw_blades(edit pass, blades, rims, town.trails.scent, shadows, light)
+}
+
+// Fallen leaves have no trails.
+pub fn draw_windfalls(
+  edit pass: RenderPass,
+  windfalls: [Windfall],
+  shadows: Texture,
+  light: Light,
+) {
+  rims = windfalls.flat_map(its => its.leaf.rim.map(peg => its.carry(peg)))
+  draw_blades(edit pass, windfalls.map(blade_in_flight), rims, [], shadows, light)
+}
+
+fn draw_blades(
+  edit pass: RenderPass,
+  all: [Blade],
+  pegs: [Vec2],
+  trails: [F32],
+  shadows: Texture,
+  light: Light,
+) {
+  (blades, rims, scent) = (gpu.Buffer.of(all), gpu.Buffer.of(pegs), gpu.Buffer.of(trails))
   pass.draw(
     :triangles,
     peg_count * 3,
-    leaves.size,
+    all.size,
     :alpha,
     (number, id) => {
-      corner = try fan_corner(number, try blades.items().get(id), rims.items())
+      corner = try fan_corner(number, id, try blades.items().get(id), rims.items())
       (light.view.project(corner.at), corner)
     },
     (_, corner, id) => {
-      cast = shadows.sample((corner.at - light.view.top_left) / light.view.size)
+      blade = try blades.items().get(id)
+      uv = (corner.at - light.view.top_left) / light.view.size
+      cast = shadows.sample(uv) * (1 - blade.freedom)
       trail = scent_at(scent.items(), id, corner.on_leaf)
-      (try blades.items().get(id)).color_at(corner.on_leaf, corner.at, cast.r, cast.g, trail, light)
+      blade.color_at(corner.on_leaf, corner.at, cast.r, cast.g, trail, light)
     },
   )
 }
@@ -56,9 +80,24 @@ pub fn look_of(green: Blade, life: Life) -> Blade {
   }
 }
 
-fn fan_corner(number: Size, blade: Blade, rims: [Vec2]) -> Corner? {
+// It's as dull as ever when it lets go. Then it flashes copper and gold each time that it rolls to
+// face the light.
+fn blade_in_flight(windfall: Windfall) -> Blade {
+  (leaf, flash) = (windfall.leaf, cos(windfall.roll()).powi(2) * windfall.freedom())
+  Blade {
+    id: windfall.id,
+    center: windfall.carry(leaf.center),
+    size: leaf.size,
+    glaze: windfall.glaze,
+    ripeness: 1 - flash * flash * 0.42,
+    dullness: (1 - windfall.freedom()).powi(2) * 0.6 + (1 - flash).powi(2) * 0.4,
+    freedom: smoothstep(0, 0.5, windfall.seconds),
+  }
+}
+
+fn fan_corner(number: Size, index: Int, blade: Blade, rims: [Vec2]) -> Corner? {
   if number % 3 == 2 { return Corner { at: blade.center, on_leaf: Vec2.zero() } }
   peg = (number / 3 + number % 3) % peg_count
-  edge = try rims.get(blade.id *% peg_count +% peg)
+  edge = try rims.get(index *% peg_count +% peg)
   Corner { at: blade.center.mix(edge, overhang), on_leaf: outline.pegs[peg] * overhang }
 }

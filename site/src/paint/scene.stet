@@ -44,6 +44,7 @@ pub fn draw(canvas: HTMLCanvasElement, world: World, view: Camera2d) {
     silk.draw(edit pass, town, light)
     drop.draw(edit pass, town, light)
     ant.draw(edit pass, world, light)
+    foliage.draw_windfalls(edit pass, town.windfalls, shadows, light)
     glint.draw(edit pass, town.glints, light)
   })
 

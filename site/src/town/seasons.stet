@@ -1,5 +1,6 @@
 // When leaves start to turn, and what their withering, fall and budding do to the town.
 import shading { Vec2 }
+import ../canopy/windfall { Windfall }
 import ../rules/gap { GapId, LeafId }
 import ../units { ticks_in }
 import ./routes { Link, Routes }
@@ -47,6 +48,12 @@ fn wither(edit town: Town, leaf: LeafId) {
 // The ledger has already lost the stitches.
 fn fall(edit town: Town, leaf: LeafId) {
   for gap in town.ledger.gaps_around(leaf) { sewing.show_snaps(edit town, gap) }
+  town.windfalls.push(Windfall {
+    id: leaf,
+    leaf: town.canopy.leaves[leaf],
+    glaze: town.rooms.glaze[leaf],
+  })
+
   clear_sites(edit town, leaf)
   town.trails.wipe(leaf)
   town.rooms.unglaze(leaf)

@@ -2,6 +2,7 @@
 import random { Rng }
 import shading { Vec2, direction }
 import ../canopy/canopy { Canopy, Place }
+import ../canopy/windfall { Windfall, flight_seconds }
 import ../rules/gap { GapId, LeafId, Way }
 import ../rules/ledger { Ledger }
 import ../rules/life { Lives }
@@ -40,6 +41,7 @@ pub data Town {
   trails: Trails,
   honeydew: Honeydew = Honeydew(),
   glints: List<Glint> = [],
+  windfalls: List<Windfall> = [],
   nest: LeafId,
   rng: Rng,
   ticks: Int = 0,
@@ -92,6 +94,8 @@ pub fn Town.step(edit self) {
   @honeydew.step()
   for edit glint in @glints { glint.age += tick }
   @glints.retain(glint => glint.age < glint_seconds)
+  for edit windfall in @windfalls { windfall.seconds += tick }
+  @windfalls.retain(windfall => windfall.seconds < flight_seconds)
 
   // The slower jobs take turns, so that no frame has them all. But no route may lead onto a leaf
   // that has just withered, and no room may outlast one that has fallen.
