@@ -86,8 +86,8 @@ fn is_amber(color: TestColor) -> Bool {
   color.r > 170 and color.r > color.g * 3 / 2 and color.b < 70
 }
 
-fn is_gold(color: TestColor) -> Bool { color.r > 220 and color.g > 170 and color.b < 140 }
-fn is_pale(color: TestColor) -> Bool { min(color.r, min(color.g, color.b)) > 165 }
+pub fn is_gold(color: TestColor) -> Bool { color.r > 220 and color.g > 170 and color.b < 140 }
+pub fn is_pale(color: TestColor) -> Bool { min(color.r, min(color.g, color.b)) > 165 }
 fn is_dark(color: TestColor) -> Bool { brightness(color) < 300 }
 fn is_bark(color: TestColor) -> Bool { color.r > color.g > color.b and color.r < 130 }
 fn is_lit_wood(color: TestColor) -> Bool { color.r > color.g > color.b and brightness(color) > 450 }

@@ -11,10 +11,10 @@ with test_tabs
 const seconds_to_midnight = 202
 
 // How bright a color looks, from 0 to 255.
-fn luma(color: TestColor) -> Int { (color.r * 30 + color.g * 59 + color.b * 11) / 100 }
+pub fn luma(color: TestColor) -> Int { (color.r * 30 + color.g * 59 + color.b * 11) / 100 }
 
 // A point on an ant's gaster. An `offset` of length 1 is on its edge.
-fn on_gaster(body: Body, offset: Vec2 = Vec2.zero()) -> Vec2 {
+pub fn on_gaster(body: Body, offset: Vec2 = Vec2.zero()) -> Vec2 {
   body.at + (vec2(-0.82, 0) + offset * vec2(0.49, 0.35)).rotate(body.facing)
 }
 
@@ -24,7 +24,7 @@ fn is_in_gaster(body: Body, at: Vec2, share: F32) -> Bool {
   (own / vec2(0.49, 0.35)).length() < share
 }
 
-fn unladen(stage: Stage) -> List<Body> {
+pub fn unladen(stage: Stage) -> List<Body> {
   stage.world.workers.filter(ant => not ant.is_laden).map(ant => ant.body)
 }
 

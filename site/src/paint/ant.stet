@@ -24,7 +24,7 @@ const legs: [(Vec2, Vec2); 3] = [
 ]
 
 // `belly` is the gaster's color, and `swelling` its size. `larva` is the girth of the larva in the
-// ant's jaws, which is 0 if it has none.
+// ant's jaws, which is 0 if it has none. Its outline is so many times the usual `boldness`.
 data Figure {
   at: Vec2,
   facing: Vec2,
@@ -33,6 +33,7 @@ data Figure {
   belly: Rgb = amber,
   swelling: F32 = 1,
   larva: F32 = 0,
+  boldness: F32 = 1,
 }
 
 // All the legs go under all the bodies, or in a crowd they'd scribble over them.
@@ -55,23 +56,26 @@ pub fn draw(edit pass: RenderPass, world: World, light: Light) {
 
 fn figures(world: World) -> List<Figure> {
   var all: List<Figure> = [queen(world.town)]
-  for worker in world.workers { all.push(worker_figure(worker)) }
+  for worker in world.workers { all.push(worker_figure(worker, world.town)) }
   for nurse in world.nurses { all.push(nurse_figure(nurse, world.town)) }
   all
 }
 
-fn plain_figure(body: Body) -> Figure {
-  Figure { at: body.at, facing: body.facing, stride: body.stride }
+// Amber is close to gold and russet, so an ant on a turning leaf is outlined more boldly.
+fn plain_figure(body: Body, town: Town) -> Figure {
+  ripeness = town.ledger.lives.all[body.leaf(town)].ripeness()
+  boldness = 1 + smoothstep(0, 0.3, ripeness) * 0.7
+  Figure { at: body.at, facing: body.facing, stride: body.stride, boldness }
 }
 
-fn worker_figure(worker: Worker) -> Figure {
-  plain = plain_figure(worker.body)
+fn worker_figure(worker: Worker, town: Town) -> Figure {
+  plain = plain_figure(worker.body, town)
   if worker.is_laden { Figure { ..plain, belly: honey, swelling: 1.35 } } else { plain }
 }
 
 fn nurse_figure(nurse: Nurse, town: Town) -> Figure {
   fullness = F32(nurse.silk(town)) / F32(larva_capacity)
-  Figure { ..plain_figure(nurse.body), larva: 0.2 + fullness * 0.18 }
+  Figure { ..plain_figure(nurse.body, town), larva: 0.2 + fullness * 0.18 }
 }
 
 // The queen only marks the nest. She shifts her feet, but never leaves her place.
@@ -105,14 +109,14 @@ fn Figure.color_at(self, at: Vec2, light: Light) -> Rgba {
   flesh = if here.x < -0.3 { @belly } else { amber }
   eye = smoothstep(0.09, 0.05, (vec2(here.x, here.y.abs()) - vec2(0.84, 0.17)).length())
   plumpness = 0.75 + smoothstep(0, 0.25 * @size, inside) * 0.35
-  ant = outlined(flesh * (plumpness * (1 - eye)), inside, light)
+  ant = @outlined(flesh * (plumpness * (1 - eye)), inside, light)
   if @larva == 0 { ant } else { @with_larva(ant, here - vec2(1.6, 0), light) }
 }
 
 // The outline parts an ant from bright glass, and from any ant that's under it. It's a pixel and a
 // half wide when a whole town fills a laptop's window, and finer beside the ant in a closer view.
-fn outlined(color: Rgb, inside: F32, light: Light) -> Rgba {
-  width = clamp(light.view.size.length() / 1000, 0.08, 0.21)
+fn Figure.outlined(self, color: Rgb, inside: F32, light: Light) -> Rgba {
+  width = clamp(light.view.size.length() / 1000, 0.08, 0.21) * @boldness
 
   // Light bleeds across a soft edge more than dark does, so both edges lean toward the dark.
   (flesh, beyond) = (light.coverage(inside), light.coverage(-inside - width))
@@ -129,7 +133,7 @@ fn Figure.with_larva(self, under: Rgba, offset: Vec2, light: Light) -> Rgba {
   inside = depth_in_oval(offset, vec2(0.66, @larva))
   rings = 0.85 + sin(offset.x * 26) * 0.15
   pale = rgb(0.2, 0.13, 0.07).mix(rgb(1.6, 1.6, 1.7), smoothstep(0, 0.14, inside) * rings)
-  grub = outlined(pale, inside, light)
+  grub = @outlined(pale, inside, light)
   under.mix(grub.rgb().opaque(), grub.a)
 }
 

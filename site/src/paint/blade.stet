@@ -130,7 +130,8 @@ fn Blade.tissue(self, on_leaf: Vec2, inside: F32, light: Light) -> Rgb {
 
   // The veins lose their color as they turn to lead.
   boldness = max(veins, smoothstep(0.2, 0.05, inside) * 0.6) * smoothstep(0.14, 0, @glaze)
-  green.mix(@in_season(rgb(0.5, 0.68, 0.09), 0.99) * (1 - @ripeness * 0.6), boldness)
+  vein = @in_season(rgb(0.5, 0.68, 0.09), 0.99) * (1 - smoothstep(0, 0.4, @ripeness) * 0.8)
+  green.mix(vein, boldness)
 }
 
 // A point in a pane: how far it's `inside` the lead, and how far that pane has `turned` to glass.
