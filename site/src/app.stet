@@ -11,6 +11,7 @@ import ./controls
 import ./paint/scene
 import ./panel { Panel }
 import ./rules/ledger { Ledger }
+import ./rules/life { Lives }
 import ./stage { Stage }
 import ./tally { Tally }
 import ./town/seasons
@@ -28,7 +29,7 @@ claim never uses Ledger.stitch except [sewing.sew]
 claim never uses sewing.sew except [Nurse.step]
 claim never uses Ledger.store_sip except [foraging.carry, Town.new]
 claim never uses Ledger.feed except [Nurse.feed]
-claim never uses Ledger.snap except [sewing.bind, Ledger.age]
+claim never uses Ledger.snap except [sewing.bind]
 claim never uses Ledger.measure except [Town.move_leaves]
 claim never uses Ledger.measure_chain except [works.measure_chain]
 claim never uses Ledger.age except [seasons.step]
@@ -36,6 +37,12 @@ claim never uses Ledger.turn except [seasons.step, World.prune]
 claim never uses Ledger.note_street except [seasons.note_street]
 claim never uses Ledger.revive except [World.dab]
 claim never uses Ledger.new except [Town.new]
+
+// Nothing else in the ledger changes a leaf's life.
+claim never uses Lives.new except [Town.new]
+claim never uses Lives.step except [Ledger.age]
+claim never uses Lives.turn except [Ledger.turn]
+claim never uses Lives.revive except [Ledger.revive]
 
 // Only the viewer's yes gives up a town.
 claim before controls.give_up_town() { dialog.confirm returned true }

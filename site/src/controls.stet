@@ -15,7 +15,6 @@ pub table Command | label: Str                             | keys: Str | repeats
   hurry           | "Hurry"                                | "f"       | false
   follow          | "Follow the town"                      | "c"       | false
   prune           | "Prune a leaf"                         | "x"       | false
-  stop_pruning    | "Stop pruning"                         | "escape"  | false
   gust            | "Blow a gust"                          | "g"       | false
   replant         | "Grow a new canopy"                    | "n"       | false
   help            | "How it works"                         | "?"       | false
@@ -73,7 +72,6 @@ pub fn run(command: Command) {
     :hurry => @is_hurried = not @is_hurried
     :follow => @inputs.push(:toggle_following(wants_less_motion()))
     :prune => @inputs.push(:toggle_pruning)
-    :stop_pruning => @inputs.push(:stop_pruning)
     :gust => @inputs.push(:gust)
     :replant => if @has_had_room { ask_to_replant() } else { @inputs.push(:replant(new_seed())) }
     :help => @shows_help = true
@@ -120,6 +118,8 @@ pub fn close_help() { @shows_help = false }
 pub fn press_key(event: KeyEvent) {
   if @listener.press(event, commands) is some(command) {
     if command.repeats or not event.repeat { run(command) }
+  } else if event.key == "Escape" {
+    @inputs.push(:stop_pruning)
   } else if camera_motion(event) is some(motion) {
     @inputs.push(:move(motion))
   }

@@ -84,7 +84,8 @@ view Help() {
       "sew in."
     </p>
     <p>
-      "To start a leaf turning yourself, choose Prune a leaf, and then tap a green one. The nest "
+      "To start a leaf turning yourself, choose Prune a leaf, and then tap a green one, or "
+      "press Escape to leave it be. The nest "
       "never turns, and at most six leaves can be turning or growing back. To save a leaf that's "
       "turning, dab honeydew on it."
     </p>

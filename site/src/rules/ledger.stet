@@ -152,20 +152,42 @@ pub fn Ledger.age(edit self, leaf: LeafId) {
 
   // The fall costs just that leaf's stitches.
   claim every id, gap in old @gaps {
-    @gaps[id] == (if falls and gap.borders(leaf) { Gap { ..gap, stitches: 0 } } else { gap })
+    @gaps[id] == (if falls { cut_from(leaf, gap) } else { gap })
   }
 
   claim @silk.lost == old @silk.lost + (old @silk.sewn - @silk.sewn)
-  claim @silk.larder == old @silk.larder and @silk.larvae == old @silk.larvae
+  claim only_loses(old @silk, @silk)
 
   is_falling = @lives.phase(leaf) == :withered and not @ants.any(ant => ant.needs(leaf))
   if is_falling { @snap_around(leaf) }
   @lives.step(leaf, is_falling)
 }
 
+spec fn cut_from(leaf: LeafId, gap: Gap) -> Gap {
+  if gap.borders(leaf) { Gap { ..gap, stitches: 0 } } else { gap }
+}
+
+// Whether all that has changed is that some sewn silk is lost.
+spec fn only_loses(before: Silk, after: Silk) -> Bool {
+  after.gathered == before.gathered
+    and after.larder == before.larder
+    and after.larvae == before.larvae
+}
+
 fn Ledger.snap_around(edit self, leaf: LeafId) {
-  for gap in 0..@gaps.size {
-    while @gaps[gap].borders(leaf) and @gaps[gap].stitches > 0 { @snap(gap) }
+  claim @gaps == (old @gaps).map(gap => cut_from(leaf, gap))
+  claim @ants == old @ants and @lives == old @lives and only_loses(old @silk, @silk)
+
+  for id in 0..@gaps.size {
+    invariant @ants == old @ants and @lives == old @lives and only_loses(old @silk, @silk)
+    invariant @gaps.size == old @gaps.size
+    invariant every other, gap in old @gaps {
+      @gaps[other] == (if other < id { cut_from(leaf, gap) } else { gap })
+    }
+
+    if not @gaps[id].borders(leaf) { continue }
+    @silk.lose(@gaps[id].stitches)
+    @gaps[id].stitches = 0
   }
 }
 
@@ -288,7 +310,7 @@ pub fn Ledger.snap(edit self, gap: GapId) {
   claim only_stitches_differ(gap, old @gaps, @gaps) and @ants == old @ants
 
   @gaps[gap].stitches -= 1
-  @silk.lose()
+  @silk.lose(1)
 }
 
 spec fn only_stitches_differ(gap: GapId, before: [Gap], after: [Gap]) -> Bool {

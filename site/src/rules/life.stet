@@ -166,6 +166,16 @@ pub fn Lives.oldest(self, neighbors: [(LeafId, LeafId)]) -> LeafId? {
 
   var oldest: LeafId? = none, most = -1
   for leaf, life in @all {
+    invariant if oldest is some(best) {
+      best < leaf and @is_due(best, neighbors) and @all[best].age == some(most)
+    } else {
+      most == -1
+    }
+
+    invariant every other in 0..leaf {
+      not @is_due(other, neighbors) or (oldest is some(best) and not @goes_before(other, best))
+    }
+
     age = life.age else continue
     if age <= most or leaf == @nest or life.phase != :green { continue }
     is_by_another = neighbors.any(((a, b)) => {

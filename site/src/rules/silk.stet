@@ -52,9 +52,9 @@ pub fn Silk.spin(edit self, larva: LarvaId) {
   @sewn += 1
 }
 
-pub fn Silk.lose(edit self) {
-  require @sewn > 0
+pub fn Silk.lose(edit self, stitches: Size) {
+  require stitches <= @sewn
 
-  @sewn -= 1
-  @lost += 1
+  @sewn -= stitches
+  @lost += stitches
 }
