@@ -49,33 +49,38 @@ A fallen leaf or a bud has no contacts, teams or stitches. Only green and turnin
 - A leaf or two that would grow six units or more from the rest of the canopy never grow. That's about one canopy in 85.
 - **The limit:** if three or more leaves grow that far out, they all stay, and the town isn't sure to reach them. Sewing draws the town away from them, and a seam across more than about 12 units may never be finished. Of 100,000 canopies, 26 had such leaves. 25 of those became one town within fifteen minutes, and the other in sixteen.
 
-Left alone, seeds 1 to 80 and 400 random canopies of all shapes each became one town in under fourteen minutes, and half of them in under eight. So did the 100 canopies, of those 100,000, whose leaves would have grown farthest out. Of 100 with a leaf five to six units out, one took sixteen minutes, since few ants came to its corner.
+Left alone, seeds 1 to 80 and 400 random canopies of all shapes each became one town in under fourteen minutes, and half of them in under eight. So did the 100 canopies, of those 100,000, whose leaves would have grown farthest out. Of 100 with a leaf five to six units out, one took sixteen minutes, since few ants came to its corner. The two times of sixteen minutes were measured before leaves could turn.
 
 ### What's proved
 
-Most of the claims are in site/src/rules. They're about a ledger of whole numbers, which says which leaf each ant is on, and which no other module can write. They have the limits above written out (half a unit, one unit, 24 units and six seconds), so a limit that drifts in the code fails its proof. Rounding a length for the ledger never takes it past one of them.
+Most of the claims are in site/src/rules. They're about a ledger of whole numbers, which says which leaf each ant is on and how far each leaf is through its life, and which no other module can write. They have the limits above written out (half a unit, one unit, 24 units, six seconds, six leaves and the times of a leaf's life), so a limit that drifts in the code fails its proof. Rounding a length for the ledger never takes it past one of them.
 
-- An ant that asks to cross a gap does so exactly when it's beside that gap, isn't hauling, and the gap has a stitch, or its edges are reported as touching where the ant stands, or it has haulers whose bodies are reported as leaving no more than a unit of air in a stretch. None of the ledger's other methods moves an ant.
+- An ant that asks to cross a gap does so exactly when it's beside that gap, isn't hauling, the far leaf is green or turning, and the gap has a stitch, or its edges are reported as touching where the ant stands, or it has haulers whose bodies are reported as leaving no more than a unit of air in a stretch. None of the ledger's other methods moves an ant.
 - Measuring, crossing, taking hold, letting go, feeding, sewing and snapping each leave every other gap, ant and larva as it was. Only measuring changes a width.
 - When an ant lets go, the ledger forgets what it was told of that chain. A gap with no haulers never has one.
-- The ledger finds a way straight from one leaf to another exactly when a gap between those two has a stitch, or is reported to have a chain or a contact anywhere along it.
+- The ledger finds a way straight from one leaf to another exactly when the second is green or turning, and a gap between those two has a stitch, or is reported to have a chain or a contact anywhere along it.
 - Each gap's count of haulers is the number of ants that have hold there. No ant is in two teams, or hauls at a gap that isn't beside its leaf.
-- A stitch is sewn exactly when its edges are reported as touching and its larva has silk, and it takes one unit from that larva. Only sewing and snapping change a gap's stitches.
-- A stitch that's tried on the leaves is sewn exactly when it isn't there yet, its two pegs are within half a unit, and the larva has silk. The seam's other stitches stay as they were, and a try that's refused changes nothing. Measuring between the pegs is only tested. A nurse only tries with her own larva, and at most once in a step.
+- A stitch is sewn exactly when its edges are reported as touching, both leaves are green or turning, and its larva has silk, and it takes one unit from that larva. Only sewing, snapping and a fall change a gap's stitches.
+- A stitch that's tried on the leaves is sewn exactly when it isn't there yet, its two pegs are within half a unit, both leaves are green or turning, and the larva has silk. The seam's other stitches stay as they were, and a try that's refused changes nothing. Measuring between the pegs is only tested. A nurse only tries with her own larva, and at most once in a step.
 - The colony starts with 90 units of silk. Only storing a sip adds any, and that adds one unless the larder is full.
 - The silk in the larder, in the larvae, in stitches and lost always adds up to all that was gathered.
 - Of the teams that an ant is told of, it picks the strongest that's in earshot and making progress. It picks none only if there's no such team.
 - A team's record shows progress for exactly six seconds after it's told of a filled place or a stitch, or of widths that count as narrowing. Heaving a gap in by the amounts in rule 1 always counts.
 - Swaying can't keep a team hopeful for ever. However widely its gap sways, and however often it loses its hold, it only gets credit for a limited number of narrowings.
+- In the ledger, no ant is ever on a leaf that's gone or still a bud, or hangs from one, or is partway off one. No stitch there outlasts its leaf, and no ant takes hold at a withered leaf's gap. That the ledger is told truly when an ant has come down is only tested.
+- The nest never turns, and at most six leaves aren't green. Asked to turn a leaf, the ledger does so exactly when it's green, isn't the nest and wouldn't be a seventh. Reviving makes a turning leaf green and restarts its age, and changes no other.
+- Step by step, a leaf turns for 30 seconds, and then falls just when the ledger has no ant on it or clinging to it, or revives after 60 seconds. The fall loses that leaf's stitches, and no other silk. It buds 10 seconds later, and is green 30 after that, whatever the ants do. That the town takes every leaf through each step is only tested.
+- The leaf that's picked to turn is the oldest of those that may, and the lowest numbered in a tie. None is picked only if none may. The clock, and telling a leaf of its first finished seam, are only tested.
+- A tap that's meant to prune leaves the honeydew as it was.
 - Leaving out stray leaves never costs a canopy more than two. Which leaves are strays is only tested.
-- Once a room has been found, the town remembers it. From then on, no input but "give up the town" changes its rooms, seams or ledger, and the function that sends that one is only called after a yes to the question. That no key or button sends it any other way is only tested.
+- Once a room has been found, the town remembers it. From then on, no input but "give up the town" changes its rooms, its seams, or the ledger's gaps, ants and silk, and the function that sends that one is only called after a yes to the question. That no key or button sends it any other way is only tested.
 - Turning following on or off, gliding, and moving the camera by the wheel, the keys or an empty hand all leave the world just as it was. That two whole games then end alike is only tested.
 
-The compiler also checks that only a nurse sews or feeds a larva, that only a forager's delivery or a new town stores a sip, and that only an ant's walking asks to cross. Snapping, measuring and starting a ledger each have just one caller too. Those claims are in app.stet.
+The compiler also checks that only a nurse sews or feeds a larva, that only a forager's delivery or a new town stores a sip, and that only an ant's walking asks to cross. Snapping, measuring and starting a ledger each have just one caller too, and only a dab revives a turning leaf. Those claims are in app.stet.
 
 ### What's only tested
 
-The proofs stop at what the ledger and a team's record are told. For the rest, the audit in site/src/audit plays three worlds while a viewer meddles, four in calm weather, one through a dawn and four until they've reached their outlying leaves, and checks each step against the leaves' real edges and the ants' real bodies.
+The proofs stop at what the ledger and a team's record are told. For the rest, the audit in site/src/audit plays three worlds while a viewer meddles, three more while they also prune, one with six leaves round the nest pruned at once, four in calm weather, one through a dawn and four until they've reached their outlying leaves, and checks each step against the leaves' real edges and the ants' real bodies.
 
 - That the ledger is told the true widths and the true air in each chain, and that the stitches on the leaves are the ones in the ledger.
 - Where along a gap an ant crosses. The audit wants each crossing to be at a contact, along a chain, or along stitches that are sewn just then.
@@ -84,8 +89,10 @@ The proofs stop at what the ledger and a team's record are told. For the rest, t
 - That a team's record is told the truth. The audit keeps its own diary of each team's places, widths and stitches, and compares the two at every step. Ten times a second, it checks that a team heaves just when it has hold of both leaves. stalling.tests tries each kind of progress alone.
 - That each load is one sip from a drop, that silk is gathered only as a load is put down in the nest, that larvae only feed there, and that the nurse whose larva pays for a stitch is beside it.
 - The motion of leaves and twigs, routes, rooms, foraging, tearing, and that a colony with no silk soon gathers more.
+- What a withered or fallen leaf does to the rest of the town. At every step, the audit checks that such a leaf has no teams, honeydew or routes onto it, that its ants aren't free and keep their loads, and that a fallen leaf or a bud has no contacts, seams or rooms. It checks that no ant's body is left in the air by a fall, and that a leaf with silk to leave by falls within six seconds. pruning.tests follows single leaves, and the sky in their holes.
+- That the town goes on being rebuilt. seasons.tests plays seeds 1 to 4 for half an hour. In their second quarter hour they sew 500 to 790 stitches. It also checks that seed 1 plays as it did before leaves could turn, until the first one does.
 - That a canopy becomes one town. reach.tests plays seeds 1 to 80, which takes about seven minutes, and the eight of 5,000 canopies with the loneliest leaves.
-- The picture and the controls. app.tests looks in the picture for leaves, wood, sky, ants, the queen, loads, larvae, chains, stitches and their flashes, a snapped stitch's flying ends, busy and quiet roads, trails, drops, a bent twig, rooms, glass and night. held_twig.tests reads a held twig's shading and the panes in front of it. crowds.tests reads lone and overlapping ants. scene.tests runs the shaders' formulas to check that a room's heart glows by night in every palette, that an ant outshines a wild leaf all night, and that it's outlined at every hour. replanting.tests tries each command's key and each button on a town with rooms, and following.tests and stage.tests follow the camera.
+- The picture and the controls. app.tests looks in the picture for leaves, wood, sky, ants, the queen, loads, larvae, chains, stitches and their flashes, a snapped stitch's flying ends, busy and quiet roads, trails, drops, a bent twig, rooms, glass and night. held_twig.tests reads a held twig's shading and the panes in front of it. crowds.tests reads lone and overlapping ants. autumn.tests reads pruned, golden, withered, falling and budding leaves, by day and by night, and shears.tests tries the button that prunes. scene.tests runs the shaders' formulas to check that a room's heart glows by night in every palette, that an ant outshines a wild leaf all night, that it's outlined at every hour, and that the colors of a leaf's life differ at every hour. replanting.tests tries each command's key and each button on a town with rooms, and following.tests and stage.tests follow the camera.
 
 Nothing is checked at run time but indexes, numbers' ranges and the `require` lines.
 
@@ -97,13 +104,13 @@ It's all in site/src. The world runs on the CPU, and the GPU draws it without an
 
 | | |
 |-|-|
-| rules/ | The ledger, silk, recruiting and progress, with their claims |
+| rules/ | The ledger, silk, recruiting, progress and a leaf's life, with their claims |
 | audit/ | The tests that hold whole worlds to the rules |
-| canopy/ | Twigs, stalks and soft-edged leaves, and how they grow |
-| town/ | Contacts, teams, chains, seams, routes, rooms, honeydew and trails |
+| canopy/ | Twigs, stalks and soft-edged leaves, and how they grow and fall |
+| town/ | Contacts, teams, chains, seams, routes, rooms, honeydew, trails and seasons |
 | ants/ | How an ant walks, and what workers and nurses decide |
 | paint/ | The shaders. Start at scene.stet |
 | world.stet, stage.stet | The whole world, and the camera and the viewer's hand |
 | app.stet, controls.stet, panel.stet | The page |
 
-The page uses Stet's look, icons, dialog, tooltips and shortcuts, and extra/gestures. It leaves out extra/zoomable, which scales markup and pans at every drag, since here the GPU draws each zoom afresh and a drag has to bend a twig.
+The page uses Stet's look, icons, dialog, toasts, tooltips and shortcuts, and extra/gestures. It leaves out extra/zoomable, which scales markup and pans at every drag, since here the GPU draws each zoom afresh and a drag has to bend a twig.
