@@ -71,7 +71,7 @@ Most of the claims are in site/src/rules. They're about a ledger of whole number
 - The nest never turns, and at most six leaves aren't green. Asked to turn a leaf, the ledger does so exactly when it's green, isn't the nest and wouldn't be a seventh. Reviving makes a turning leaf green and restarts its age, and changes no other.
 - Step by step, a leaf turns for 30 seconds, and then falls just when the ledger has no ant on it or clinging to it, or revives after 60 seconds. The fall loses that leaf's stitches, and no other silk. It buds 10 seconds later, and is green 30 after that, whatever the ants do. That the town takes every leaf through each step is only tested.
 - The leaf that's picked to turn is the oldest of those that may, and the lowest numbered in a tie. None is picked only if none may. The clock, and telling a leaf of its first finished seam, are only tested.
-- A tap that's meant to prune leaves the honeydew as it was.
+- A tap that's meant to prune dabs nothing.
 - Leaving out stray leaves never costs a canopy more than two. Which leaves are strays is only tested.
 - Once a room has been found, the town remembers it. From then on, no input but "give up the town" changes its rooms, its seams, or the ledger's gaps, ants and silk, and the function that sends that one is only called after a yes to the question. That no key or button sends it any other way is only tested.
 - Turning following on or off, gliding, and moving the camera by the wheel, the keys or an empty hand all leave the world just as it was. That two whole games then end alike is only tested.

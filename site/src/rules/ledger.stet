@@ -2,7 +2,7 @@
 // how far each leaf is through its life. Other modules can only change it through these methods, so
 // its rules hold however the ants behave.
 import ./gap { Gap, GapId, LeafId, is_touching, is_whole, touching_width }
-import ./life { Lives, Refusal, only_differs }
+import ./life { Lives, Phase, Refusal, may_turn, only_differs }
 import ./silk { LarvaId, Silk }
 
 pub type AntId = Size
@@ -124,12 +124,19 @@ pub fn Ledger.gaps_around(self, leaf: LeafId) -> List<GapId> {
 
 // Starts a leaf turning, or says why it can't.
 pub fn Ledger.turn(edit self, leaf: LeafId) -> Refusal? {
+  require leaf < @lives.all.size
+  claim (result is none) == may_turn(old @lives, leaf) and only_differs(leaf, old @lives, @lives)
+  claim @lives.phase(leaf) == (if result is none { Phase.turning } else { old @lives.phase(leaf) })
   claim @gaps == old @gaps and @ants == old @ants and @silk == old @silk
 
   @lives.turn(leaf)
 }
 
 pub fn Ledger.revive(edit self, leaf: LeafId) {
+  require leaf < @lives.all.size
+  spec was = old @lives.phase(leaf)
+  claim @lives.phase(leaf) == (if was == :turning { Phase.green } else { was })
+  claim only_differs(leaf, old @lives, @lives)
   claim @gaps == old @gaps and @ants == old @ants and @silk == old @silk
 
   @lives.revive(leaf)

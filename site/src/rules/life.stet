@@ -104,14 +104,20 @@ pub spec fn only_differs(leaf: LeafId, before: Lives, after: Lives) -> Bool {
     and every other in 0..before.all.size { other == leaf or after.all[other] == before.all[other] }
 }
 
+pub spec fn may_turn(lives: Lives, leaf: LeafId) -> Bool {
+  leaf < lives.all.size
+    and leaf != lives.nest
+    and lives.all[leaf].phase == :green
+    and lives.all.count(life => life.phase != :green) < 6
+}
+
 // Starts a leaf turning, or says why it can't.
 pub fn Lives.turn(edit self, leaf: LeafId) -> Refusal? {
   require leaf < @all.size
   spec was = old @all[leaf]
   claim (result == :nest) == (leaf == @nest)
   claim (result == :not_green) == (was.phase != :green)
-  claim (result is none)
-    == (leaf != @nest and was.phase == :green and (old @all).count(its => its.phase != :green) < 6)
+  claim (result is none) == may_turn(old self, leaf)
   claim @all[leaf]
     == (if result is none { Life { ..was, phase: :turning, elapsed: 0 } } else { was })
   claim only_differs(leaf, old self, self)
