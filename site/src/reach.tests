@@ -1,16 +1,20 @@
 // The town reaches every leaf, however far out it lies.
 import ./town/town { Town }
-import ./units { hundredths }
-import ./world { World, is_one_town, run_for, town_leaves }
+import ./units { hundredths, ticks_in }
+import ./world { World, is_one_town, run_for, stitches_ever, town_leaves }
 
 fn shape_of(seed: Int) -> F32 { [F32(1.6), 0.5, 1, 2.2][(seed - 1) % 4] }
 
 // How long a canopy takes to become one town if it's left alone, unless that's over 15 minutes.
+// This looks after every stitch, since a town may be whole for only a step, and then sheds leaves.
 fn seconds_to_one_town(seed: Int) -> Int? {
   var world = World(seed, shape_of(seed))
   for seconds in 1..=15 * 60 {
-    run_for(edit world, 1)
-    if is_one_town(world) { return seconds }
+    for _ in 0..ticks_in(1) {
+      before = stitches_ever(world)
+      world.step()
+      if stitches_ever(world) > before and is_one_town(world) { return seconds }
+    }
   }
 
   none

@@ -32,6 +32,10 @@ pub fn town_leaves(world: World) -> List<Size> {
   joined
 }
 
+pub fn stitches_ever(world: World) -> Int {
+  world.town.ledger.silk.sewn + world.town.ledger.silk.lost
+}
+
 pub fn is_one_town(world: World) -> Bool {
   town_leaves(world).size == world.town.canopy.leaves.size
 }

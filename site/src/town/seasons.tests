@@ -1,7 +1,7 @@
 // Towns that are left alone. pruning.tests follows single leaves.
 import ../diorama { Diorama, left_leaf, right_leaf }
 import ../units { hundredths }
-import ../world { World, is_one_town, run_until, town_leaves }
+import ../world { World, is_one_town, run_until, stitches_ever, town_leaves }
 
 fn just_turned(town: Town) -> List<LeafId> {
   lives = town.ledger.lives.all
@@ -36,6 +36,15 @@ test "once the town is whole, the oldest leaf with only green neighbors turns ev
   expect next_beat(edit world) == [34]
 }
 
+test "the clock starts even if the town is whole for only one step" {
+  set_time_limit(3m)
+  var world = World(21, 1.6)
+  for _ in 0..30_092 { world.step() }
+  expect is_one_town(world)
+  world.step()
+  expect not is_one_town(world) and world.town.clock_start == 30_092
+}
+
 test "in a town that's never whole, the first leaf turns after fifteen and a half minutes" {
   set_time_limit(2m)
   var row = Diorama([right_leaf(), left_leaf(1), left_leaf(60)], [(0, 1)])
@@ -46,8 +55,6 @@ test "in a town that's never whole, the first leaf turns after fifteen and a hal
   row.play(1)
   expect just_turned(row.town) == [1]
 }
-
-fn stitches_ever(world: World) -> Int { world.town.ledger.silk.sewn + world.town.ledger.silk.lost }
 
 test "in its second quarter hour, a town sheds 20 leaves, sews 300 stitches and holds together" {
   set_time_limit(10m)
