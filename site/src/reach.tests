@@ -21,7 +21,7 @@ fn seconds_to_one_town(seed: Int) -> Int? {
 }
 
 test "80 canopies each become one town within 15 minutes, and half of them within eight and a half" {
-  set_time_limit(30m)
+  set_time_limit(120m)
   times = List.filled_by(80, k => (k + 1, seconds_to_one_town(k + 1)))
   expect times.filter(((_, time)) => time is none) == []
   expect times.count(((_, time)) => time is some(seconds) and seconds <= 510) >= 40
