@@ -7,7 +7,8 @@ Weaver ants in a flat, backlit canopy. They chain across the gaps between leaves
 - **Drag a leaf or a twig** to bend the twig, which lights up and shines through its leaves. A gentle bend closes gaps, and a hard one tears seams.
 - **Scroll or pinch** to look closer, and drag the sky to look around. The keys +, - and the arrows do the same. A held twig stays held through the wheel and those keys, but a second finger or a new press lets it go.
 - **Follow the town,** or C, is on in every new canopy, and goes off when you move the camera. Turned on again, it glides back to the town within three seconds, even while paused, or jumps there if you've asked for less motion.
-- The other buttons pause, hurry, blow a gust and grow a new canopy. `?` lists the keys.
+- **Blow a gust,** or G, strips the turning leaves, and so does the gust at dawn. A leaf with ants on it hangs on until they've walked off.
+- The other buttons pause, hurry and grow a new canopy. `?` lists the keys.
 - **A new canopy asks first** once the town has had a room, even one that has since been torn. Only "Grow a new canopy" in the question loses the town, and the world goes on behind it. A reload starts over without asking.
 - **With only a keyboard,** W, A, S and D steer a ring. T dabs honeydew or prunes there, and B takes hold of the twig there, or lets it go.
 
@@ -40,6 +41,11 @@ It needs a browser that has WebGPU.
 4. Ten seconds after the fall, its stalk **buds.** The bud takes 30 seconds to reach the old leaf's size, easing its neighbors aside. Then it's a new, green, wild leaf, with the old one's neighbors, which are those that grew within 30 units.
 
 A fallen leaf or a bud has no contacts, teams or stitches. Only green and turning leaves take honeydew. The hole shows sky: a ring round it is no room until the new leaf has a finished seam.
+
+**A gust strips the turning leaves.** It blows for seven seconds of the world's time, and asking for another meanwhile does nothing. Just once, at its height 3.5 seconds in, it strips every leaf that's turning, however little it has turned. It does nothing to the life of any other leaf, so it never brings down a green one or a bud.
+
+- A stripped leaf falls in that same step, with its stitches, rooms and honeydew. It keeps the colors that it had, and flies off to the right, touching nothing. Its stalk buds as after any fall.
+- **No ant ever falls with a leaf, even in a gust.** So a stripped leaf that has an ant on it, hanging from it, or partway on or off hangs on until it's clear, and flies off then. Meanwhile it keeps its colors, but is withered in every other way: its ants walk off, a dab can't save it, and it revives if it isn't clear within 60 seconds.
 
 **Which leaf turns.** A clock starts when finished seams first join every leaf, or at fifteen minutes if that's sooner. A pruned leaf that has fallen has to grow back and be joined too. After each 30 seconds, the oldest green leaf turns. Age counts from a leaf's first finished seam, and restarts if it revives. Ties go to the lowest number. The nest is passed over, and so are leaves that have never had a finished seam, and any with a neighbor that isn't green. At most six leaves are anything but green at once. If none can turn, that beat is skipped.
 
