@@ -43,6 +43,7 @@ claim never uses Lives.new except [Town.new]
 claim never uses Lives.step except [Ledger.age]
 claim never uses Lives.turn except [Ledger.turn]
 claim never uses Lives.revive except [Ledger.revive]
+claim never uses Lives.strip except [Ledger.strip]
 
 // Only the viewer's yes gives up a town.
 claim before controls.give_up_town() { dialog.confirm returned true }

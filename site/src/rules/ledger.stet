@@ -142,6 +142,18 @@ pub fn Ledger.revive(edit self, leaf: LeafId) {
   @lives.revive(leaf)
 }
 
+// A gust is at its height. Says whether it has stripped this leaf, which still has to `age` to
+// fall.
+pub fn Ledger.strip(edit self, leaf: LeafId) -> Bool {
+  require leaf < @lives.all.size
+  spec was = old @lives.all[leaf]
+  claim result == (was.phase == :turning)
+  claim @lives.all[leaf] == was.stripped() and only_differs(leaf, old @lives, @lives)
+  claim @gaps == old @gaps and @ants == old @ants and @silk == old @silk
+
+  @lives.strip(leaf)
+}
+
 pub fn Ledger.note_street(edit self, leaf: LeafId) {
   claim @gaps == old @gaps and @ants == old @ants and @silk == old @silk
 

@@ -130,3 +130,18 @@ test "a fall loses that leaf's stitches, and no others" {
   ledger.age(1)
   expect ledger.gaps.map(gap => gap.stitches) == [0, 1, 0] and ledger.silk.lost == 5
 }
+
+test "a stripped leaf keeps its stitches until its last ant has come down on another" {
+  var ledger = two_leaves(0)
+  feed_sips(edit ledger, 1)
+  expect ledger.stitch(0, 0, 0) and ledger.turn(0) is none and ledger.strip(0)
+  for ant in 0..4 {
+    expect ledger.cross(ant, 0, 0)
+    ledger.age(0)
+    expect ledger.lives.phase(0) == :withered and ledger.silk.lost == 0
+    ledger.land(ant)
+  }
+
+  ledger.age(0)
+  expect ledger.lives.phase(0) == :fallen and ledger.silk.lost == 1
+}

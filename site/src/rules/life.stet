@@ -19,12 +19,14 @@ pub fn Phase.is_alive(self) -> Bool { self is :green | :turning }
 pub fn Phase.is_absent(self) -> Bool { self is :fallen | :bud }
 
 // `elapsed` counts the steps in this phase. `age` counts those since the leaf's first finished
-// seam, or since it revived, and is none if it has never had such a seam.
+// seam, or since it revived, and is none if it has never had such a seam. A leaf that a gust has
+// withered had been turning for `stripped_after` steps.
 pub data Life {
   phase: Phase = :green,
   elapsed: Size = 0,
   age: Size? = none,
   has_fallen: Bool = false,
+  stripped_after: Size? = none,
 }
 
 // The same leaf one step later. It `is_clear` if no ant has any hold on it.
@@ -55,13 +57,22 @@ pub fn Life.next(self, is_clear: Bool) -> Life {
 
 fn Life.entering(self, phase: Phase) -> Life { Life { ..self, phase, elapsed: 0 } }
 
-fn Life.revived(self) -> Life { Life { ..@entering(:green), age: @age.map(_ => 0) } }
+fn Life.revived(self) -> Life {
+  Life { ..@entering(:green), age: @age.map(_ => 0), stripped_after: none }
+}
 
-// How far it has turned, from 0 while it's green to 1 once it has withered.
+// The same leaf at a gust's height. One that's turning withers, so it falls as soon as it's clear.
+pub fn Life.stripped(self) -> Life {
+  if @phase == :turning { Life { ..@entering(:withered), stripped_after: @elapsed } } else { self }
+}
+
+pub fn Life.is_stripped(self) -> Bool { @stripped_after is not none }
+
+// How far it has turned, from 0 while it's green to 1 once it has withered by itself.
 pub fn Life.ripeness(self) -> F32 {
   match @phase {
     :turning => F32(@elapsed) / F32(turning_ticks)
-    :withered => 1
+    :withered => F32(@stripped_after else turning_ticks) / F32(turning_ticks)
     :green | :fallen | :bud => 0
   }
 }
@@ -87,6 +98,8 @@ pub type Lives { pub readonly all: List<Life>, pub readonly nest: LeafId }
   claim @nest < @all.size and @all[@nest].phase == :green
   // The canopy never goes bare.
   claim @all.count(life => life.phase != :green) <= 6
+  // A gust leaves no mark on a leaf that has revived or grown back.
+  claim every life in @all { life.phase == :withered or not life.is_stripped() }
 
 pub fn Lives.new(leaf_count: Size, nest: LeafId) -> Lives {
   require nest < leaf_count
@@ -142,6 +155,17 @@ pub fn Lives.revive(edit self, leaf: LeafId) {
   claim only_differs(leaf, old self, self)
 
   if @phase(leaf) == :turning { @all[leaf] = @all[leaf].revived() }
+}
+
+// A gust is at its height. Says whether it has stripped this leaf.
+pub fn Lives.strip(edit self, leaf: LeafId) -> Bool {
+  require leaf < @all.size
+  claim result == (old @all[leaf].phase == :turning)
+  claim @all[leaf] == (old @all[leaf]).stripped() and only_differs(leaf, old self, self)
+
+  is_turning = @phase(leaf) == :turning
+  @all[leaf] = @all[leaf].stripped()
+  is_turning
 }
 
 // A seam has been finished on this leaf. Only its first makes a difference.
@@ -231,4 +255,20 @@ pub proof fn grows_back(clearings: [Bool]) {
   }
 
   if clearings.size > 0 { grows_back(clearings[..clearings.size - 1]) }
+}
+
+// What becomes of a leaf in the step of a gust's height.
+pub proof fn strips_only_turning_leaves(life: Life, is_clear: Bool) {
+  spec end = life.stripped().next(is_clear)
+
+  // With no ants it falls, however little it has turned, and is just where `grows_back` starts.
+  claim if life.phase == :turning and is_clear { end == Life { phase: :fallen, has_fallen: true } }
+  claim if life.phase == :turning and not is_clear {
+    end.phase == :withered and end.stripped_after == life.elapsed
+  }
+
+  claim if life.phase != :turning { end == life.next(is_clear) }
+
+  // A gust never brings down a green leaf or a bud.
+  claim if life.phase is :green | :bud { end.phase is :green | :bud }
 }

@@ -62,3 +62,29 @@ test "the oldest leaf is next, apart from the nest, wild leaves and those beside
 
   expect lives.oldest(row) is none
 }
+
+test "a gust strips a leaf however far it has turned, and leaves every other as it is" {
+  var lives = Lives(2, 0)
+  steps = each(0, 1, 900, 1799, 1800, 1801, 2401, 4201)
+  expect lives.turn(1) is none
+  wait(edit lives, steps)
+  before = copy lives
+  expect not lives.strip(0) and lives.strip(1) == (steps < 1800)
+  if steps >= 1800 {
+    expect lives == before
+    return
+  }
+
+  expect lives.phase(1) == :withered and lives.all[1].ripeness() == before.all[1].ripeness()
+  wait(edit lives, 1)
+  expect lives.all[1] == Life { phase: :fallen, has_fallen: true }
+}
+
+test "a stripped leaf that's never clear revives, and the next time withers as usual" {
+  var lives = Lives(2, 0)
+  expect lives.turn(1) is none and lives.strip(1)
+  wait(edit lives, 3600, is_clear: false)
+  expect lives.all[1] == Life {} and lives.turn(1) is none
+  wait(edit lives, 1800)
+  expect lives.phase(1) == :withered and lives.all[1].ripeness() == 1
+}
