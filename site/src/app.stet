@@ -33,6 +33,7 @@ claim never uses Ledger.snap except [sewing.bind]
 claim never uses Ledger.measure except [Town.move_leaves]
 claim never uses Ledger.measure_chain except [works.measure_chain]
 claim never uses Ledger.age except [seasons.step]
+claim never uses Ledger.strip except [seasons.step]
 claim never uses Ledger.turn except [seasons.step, World.prune]
 claim never uses Ledger.note_street except [seasons.note_street]
 claim never uses Ledger.revive except [World.dab]

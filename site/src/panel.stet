@@ -89,6 +89,10 @@ view Help() {
       "never turns, and at most six leaves can be turning or growing back. To save a leaf that's "
       "turning, dab honeydew on it."
     </p>
+    <p>
+      "A gust strips the turning leaves, whether it's yours or the one at dawn. A leaf with ants on "
+      "it hangs on until they've walked off."
+    </p>
     <shortcuts.Sheet commands={controls.commands}/>
     <footer><button class="primary" on.click={controls.close_help()}>"Close"</button></footer>
   </dialog.Dialog>

@@ -8,25 +8,25 @@ import ./town/seasons
 import ./units { ticks_in }
 import ./world { World, run_until }
 
-fn pruned_at_150(leaf: LeafId) -> World {
+pub fn pruned_at_150(leaf: LeafId) -> World {
   var world = World(1, 1.6)
   run_until(edit world, 150.0)
   expect world.town.nest == 44 and world.prune(leaf) is none
   world
 }
 
-fn phase(world: World, leaf: LeafId) -> Phase { world.town.ledger.lives.phase(leaf) }
+pub fn phase(world: World, leaf: LeafId) -> Phase { world.town.ledger.lives.phase(leaf) }
 
-fn ants_on(world: World, leaf: LeafId) -> List<Size> {
+pub fn ants_on(world: World, leaf: LeafId) -> List<Size> {
   ants = world.town.ledger.ants
   List.filled_by(ants.size, id => Size(id)).filter(id => ants[id].leaf == leaf)
 }
 
-fn streets_on(world: World, leaf: LeafId) -> Int {
+pub fn streets_on(world: World, leaf: LeafId) -> Int {
   world.town.ledger.gaps_around(leaf).count(gap => world.town.sites[gap].seam.is_finished())
 }
 
-fn rooms_on(world: World, leaf: LeafId) -> Int {
+pub fn rooms_on(world: World, leaf: LeafId) -> Int {
   world.town.rooms.all.count(room => room.walls.any(wall => wall.leaf == leaf))
 }
 
@@ -40,11 +40,11 @@ pub fn is_glazed_at(world: World, at: Vec2) -> Bool {
   })
 }
 
-fn drops_on(world: World, leaf: LeafId) -> Int {
+pub fn drops_on(world: World, leaf: LeafId) -> Int {
   world.town.honeydew.drops.count(drop => drop.place.leaf == leaf)
 }
 
-fn dab_leaf(edit world: World, leaf: LeafId) -> Bool {
+pub fn dab_leaf(edit world: World, leaf: LeafId) -> Bool {
   world.dab(world.town.canopy.leaves[leaf].center)
 }
 

@@ -86,6 +86,11 @@ pub fn Canopy.start_gust(edit self) {
   if @gust_left == 0 { @gust_left = gust_seconds }
 }
 
+// Whether the coming step takes a gust to its height. Each gust has just one such step.
+pub fn Canopy.is_gust_peaking(self) -> Bool {
+  (@gust_left - tick - gust_seconds / 2).abs() < tick / 2
+}
+
 pub fn Canopy.step(edit self, time: F32) {
   @gust_left = max(@gust_left - tick, 0)
   gust = sin(@gust_left / gust_seconds * pi).powi(2)

@@ -104,3 +104,15 @@ test "a bare stalk touches nothing, and its bud eases aside a leaf that has take
   expect canopy.leaves[20].size == before.size
   expect (canopy.leaves[20].press_on(canopy.leaves[other], 0)?.clear_by.length() else 0) < 0.5
 }
+
+test "a gust peaks once, 3.5 seconds in, however often another is asked for while it blows" {
+  var canopy = grow(1), peaks = List<Int>()
+  is_insistent = each(false, true)
+  for k in 1..=ticks_in(12) {
+    if k == 1 or (is_insistent and k <= ticks_in(7)) { canopy.start_gust() }
+    if canopy.is_gust_peaking() { peaks.push(k) }
+    canopy.step(F32(k) * tick)
+  }
+
+  expect peaks == [210]
+}

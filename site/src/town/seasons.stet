@@ -17,6 +17,12 @@ const ticks_per_beat = ticks_in(30)
 pub fn step(edit town: Town) -> Bool {
   var has_changed = false
   for leaf in 0..town.canopy.leaves.size {
+    // This comes first, so that a stripped leaf with no ants falls in the same step.
+    if town.canopy.is_gust_peaking() and town.ledger.strip(leaf) {
+      wither(edit town, leaf)
+      has_changed = true
+    }
+
     was = town.ledger.lives.phase(leaf)
     town.ledger.age(leaf)
     life = town.ledger.lives.all[leaf]
