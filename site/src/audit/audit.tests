@@ -25,6 +25,13 @@ fn meddle(edit world: World, edit rng: Rng) {
   }
 }
 
+// Half of the leaves are picked by their ants, so that they're busy, and often side by side.
+fn prune_somewhere(edit world: World, edit rng: Rng) {
+  ants = world.town.ledger.ants
+  (busy, any_leaf) = (ants[rng.below(ants.size)].leaf, rng.below(world.town.canopy.leaves.size))
+  _ = world.prune(if rng.chance(0.5) { busy } else { any_leaf })
+}
+
 fn audit_step(edit world: World, edit diaries: Diaries, edit falls: Falls, edit seen: Seen) {
   before = remember(world)
 
@@ -108,20 +115,31 @@ test "whatever the viewer prunes, bends and dabs, no ant falls with a leaf, and 
   var diaries = Diaries(), falls = Falls(), seen = Seen {}
   for step in 0..ticks_in(300) {
     if step % ticks_in(5) == 0 { meddle(edit world, edit rng) }
-
-    // Half of the leaves are picked by their ants, so that they're busy, and often side by side.
-    if step % 200 == 0 {
-      ants = world.town.ledger.ants
-      (busy, any_leaf) = (ants[rng.below(ants.size)].leaf, rng.below(world.town.canopy.leaves.size))
-      _ = world.prune(if rng.chance(0.5) { busy } else { any_leaf })
-    }
-
+    if step % 200 == 0 { prune_somewhere(edit world, edit rng) }
     audit_step(edit world, edit diaries, edit falls, edit seen)
   }
 
   expect_plenty(seen)
   silk = world.town.ledger.silk
   expect seen.falls >= 12 and seen.escapes >= 20 and seen.stitches == silk.sewn + silk.lost
+}
+
+test "in one gust after another, each turning leaf is stripped, no ant falls, and the rules hold" {
+  set_time_limit(8m)
+  (seed, aspect) = each((1, F32(1.6)), (2, F32(0.5)))
+  var world = World(seed, aspect), rng = random.new(seed)
+  var diaries = Diaries(), falls = Falls(), seen = Seen {}
+  for step in 0..ticks_in(300) {
+    // Some of these come while a gust is blowing.
+    if rng.below(ticks_in(12)) == 0 { world.start_gust() }
+    if step % 200 == 0 { prune_somewhere(edit world, edit rng) }
+    audit_step(edit world, edit diaries, edit falls, edit seen)
+  }
+
+  expect_plenty(seen)
+  silk = world.town.ledger.silk
+  expect seen.stripped_at_once >= 5 and seen.stripped_with_ants >= 5
+  expect seen.stitches == silk.sewn + silk.lost
 }
 
 test "with six leaves round the nest pruned at once, the rules hold, and the town becomes whole" {
@@ -136,11 +154,11 @@ test "with six leaves round the nest pruned at once, the rules hold, and the tow
     for _ in 0..ticks_in(1) { audit_step(edit world, edit diaries, edit falls, edit seen) }
   }
 
-  // The clock has started, so the next leaves fall by themselves.
+  // The clock has started, so three leaves fall by themselves, and the dawn strips a fourth.
   pruned = seen.falls
   for _ in 0..ticks_in(130) { audit_step(edit world, edit diaries, edit falls, edit seen) }
   expect_plenty(seen)
-  expect pruned >= 4 and seen.falls == pruned + 3
+  expect pruned >= 4 and seen.falls == pruned + 4 and seen.stripped_with_ants == 1
 }
 
 test "left alone, a canopy of any shape becomes one town" {

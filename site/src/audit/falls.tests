@@ -22,27 +22,33 @@ fn is_touching(body: Body, leaf: Leaf) -> Bool {
   leaf.spot_at(body.at) is not none or (nearest_on_rim(leaf, body.at) - body.at).length() <= 0.5
 }
 
-// `withered` has each withered leaf as it last hung. `kept_waiting` counts the steps for which such
-// a leaf has been empty, or has had silk that leads to a living one.
-pub type Falls { withered: Map<LeafId, Leaf> = Map(), kept_waiting: Map<LeafId, Int> = Map() }
+// `hanging` has each turning or withered leaf as it last hung. `kept_waiting` counts the steps for
+// which a withered one has been empty, or has had silk that leads to a living one. The latest gust
+// was at its height in the step `gust_height`.
+pub type Falls {
+  hanging: Map<LeafId, Leaf> = Map(),
+  kept_waiting: Map<LeafId, Int> = Map(),
+  gust_height: Int? = none,
+}
 
 pub fn Falls.new() -> Falls { Falls {} }
 
 pub fn Falls.check(edit self, before: Before, world: World, edit seen: Seen) {
   town = world.town
   check_ants(before, world, edit seen)
+  @check_gust(before, world, edit seen)
   expect town.all_leaves().count(leaf => phase_of(world, leaf) != :green) <= 6
   expect phase_of(world, town.nest) == :green
   for leaf in town.all_leaves() {
     if not is_living(world, leaf) { check_closed(world, leaf) }
     if is_missing(world, leaf) { check_missing(world, leaf) }
-    if phase_of(world, leaf) == :withered {
-      @withered[leaf] = town.canopy.leaves[leaf]
-      @check_wait(world, leaf)
+    if phase_of(world, leaf) == :withered { @check_wait(world, leaf) }
+    if phase_of(world, leaf) is :turning | :withered {
+      @hanging[leaf] = town.canopy.leaves[leaf]
       continue
     }
 
-    was = @withered.swap_remove(leaf) else continue
+    was = @hanging.swap_remove(leaf) else continue
     _ = @kept_waiting.swap_remove(leaf)
     if phase_of(world, leaf) != :fallen { continue }
     seen.falls += 1
@@ -52,6 +58,25 @@ pub fn Falls.check(edit self, before: Before, world: World, edit seen: Seen) {
       post = town.ledger.ants[body.id]
       expect is_touching(body, town.canopy.leaves[post.leaf])
         or (post.clings_to is some(far) and far != leaf)
+    }
+  }
+}
+
+fn Falls.check_gust(edit self, before: Before, world: World, edit seen: Seen) {
+  town = world.town
+  if before.is_gust_starting { @gust_height = town.ticks + 209 }
+  for leaf, was in before.phases {
+    life = town.ledger.lives.all[leaf]
+    if was is :green | :bud { expect life.phase is not (:withered | :fallen) }
+    if was != :turning { continue }
+    if @gust_height != town.ticks {
+      expect life.phase != :fallen and not life.is_stripped()
+    } else if before.needed_leaves.has(leaf) {
+      expect life.phase == :withered and life.is_stripped()
+      seen.stripped_with_ants += 1
+    } else {
+      expect life.phase == :fallen
+      seen.stripped_at_once += 1
     }
   }
 }

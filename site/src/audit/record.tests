@@ -2,6 +2,7 @@
 import ../ants/body { Body }
 import ../ants/worker { Worker }
 import ../rules/gap { GapId, LeafId }
+import ../rules/life { Phase }
 import ../rules/silk { Silk }
 import ../town/honeydew { Drop }
 import ../town/team { Team }
@@ -11,6 +12,9 @@ import ../world { World }
 pub data Before {
   leaves: List<LeafId>,
   clingers: List<Size>,
+  needed_leaves: List<LeafId>,
+  phases: List<Phase>,
+  is_gust_starting: Bool,
   sewn: List<List<Bool>>,
   workers: List<Worker>,
   teams: List<Team?>,
@@ -25,6 +29,9 @@ pub fn remember(world: World) -> Before {
     clingers: List
       .filled_by(ants.size, id => Size(id))
       .filter(id => ants[id].clings_to is not none),
+    needed_leaves: ants.map(ant => ant.leaf) + ants.filter_map(ant => ant.clings_to),
+    phases: world.town.ledger.lives.all.map(life => life.phase),
+    is_gust_starting: world.town.canopy.gust_left == 7,
     sewn: world.town.sites.map(site => site.seam.stitches.map(stitch => stitch.is_sewn)),
     workers: world.workers,
     teams: world.town.sites.map(site => site.team),
@@ -47,6 +54,8 @@ pub data Seen {
   stalls: Int = 0,
   falls: Int = 0,
   escapes: Int = 0,
+  stripped_at_once: Int = 0,
+  stripped_with_ants: Int = 0,
 }
 
 // Other ants take hold, let go and sew during a step, and lengths are rounded. So these questions
