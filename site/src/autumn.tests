@@ -1,13 +1,15 @@
 // How leaves look as they turn, fall and bud, at the size that a whole town is shown.
 import shading { Vec2, direction, sqrt, vec2 }
-import test_tabs { BrowserTab, TestColor }
+import test_tabs { BrowserTab, TestColor, wait }
 import ./app {
-  brightness, color_of, develop, elbow_room, is_gold, is_pale, open_whole_town, play_for,
+  brightness, color_of, develop, elbow_room, is_gold, is_in_view, is_pale, open_whole_town,
+  play_for,
 }
 import ./canopy/leaf { Leaf }
 import ./crowds { luma, on_gaster, unladen }
 import ./shears { is_announced, is_pruning, press_x, tap_leaf }
 import ./stage { Stage }
+import ./units { ticks_in }
 
 with test_tabs
 
@@ -149,4 +151,56 @@ test "while paused, the nest and a seventh leaf are refused, and pruning and rev
   tap_leaf(tab, edit stage, 15)
   develop(tab)
   expect gilding_on(tab, stage, 15) <= before[0] + 3
+}
+
+// Plays at the usual speed, which is three steps to a frame.
+fn play_frames(tab: BrowserTab, edit stage: Stage, frames: Int) {
+  tab.set_gpu_drawing(false)
+  tab.press("p")
+  wait(50ms * frames)
+  tab.press("p")
+  for _ in 0..frames * 3 { stage.step() }
+  develop(tab)
+}
+
+fn is_golden(colors: [TestColor]) -> Bool {
+  mean(colors, redness) > 15
+    and mean(colors, its => its.r) > 150
+    and mean(colors, its => its.g) > 110
+}
+
+// What shows on the only leaf that's in the air.
+fn colors_in_flight(tab: BrowserTab, stage: Stage) -> List<TestColor> {
+  [flying] = stage.world.town.windfalls else panic("one leaf has fallen")
+  colors_at(tab, stage, spread_over(flying.leaf, reach: 0.6).map(at => flying.carry(at)))
+}
+
+test "a gust waits out a pause, and then blows a golden leaf off to the right" {
+  set_time_limit(15m)
+  var (tab, stage) = open_whole_town(150 - 13)
+  tab.set_gpu_drawing(false)
+  press_x(tab, edit stage)
+  tap_leaf(tab, edit stage, 8)
+  play_for(tab, edit stage, 10)
+  tab.set_gpu_drawing(false)
+  tab.press("g")
+  stage.apply(:gust)
+  wait(5s)
+  develop(tab)
+  expect mean(colors_on(tab, stage, 8), redness) > 0
+
+  play_frames(tab, edit stage, 69)
+  hanging = colors_at(tab, stage, spread_over(stage.world.town.canopy.leaves[8], reach: 0.6))
+  expect is_golden(hanging) and stage.world.town.windfalls.is_empty()
+  play_frames(tab, edit stage, 3)
+  let_go = colors_in_flight(tab, stage)
+  expect stage.world.town.ticks == ticks_in(163) + 36 and is_golden(let_go)
+  expect (mean(let_go, luma) - mean(hanging, luma)).abs() < 10
+
+  play_frames(tab, edit stage, 38)
+  flying = stage.world.town.windfalls[0]
+  (hung, at) = (flying.leaf.center, flying.carry(flying.leaf.center))
+  expect is_in_view(stage, at) and at.y > hung.y and at.x >= hung.x + 20
+  expect is_golden(colors_in_flight(tab, stage))
+  expect mean(colors_at(tab, stage, spread_over(flying.leaf, reach: 0.6)), redness) < 0
 }

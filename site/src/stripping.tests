@@ -150,6 +150,7 @@ test "a busy leaf hangs on just until its last ant is across, and takes no honey
 
   world.step()
   expect ever_fallen(world) == [43]
+  expect world.town.windfalls.map(its => its.life.stripped_after) == [some(809)]
 }
 
 // Leaf 1 has only just begun to turn, and a gust is about to peak. The nest is so far from it.

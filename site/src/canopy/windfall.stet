@@ -2,6 +2,7 @@
 // a formula of the time.
 import shading { Vec2, cos, direction, exp, random, sin, vec2 }
 import ../rules/gap { LeafId }
+import ../rules/life { Life }
 import ./leaf { Leaf }
 
 // By then it's below the tallest picture.
@@ -13,8 +14,17 @@ const sinking_speed: F32 = 15
 const swing_width: F32 = 9
 const swing_lift: F32 = 2.5
 
-// `leaf` and `glaze` are as they were when it let go, so many `seconds` ago.
-pub data Windfall { id: LeafId, leaf: Leaf, glaze: F32, seconds: F32 = 0 }
+// A stripped leaf is blown to the right at least this fast, which outruns any swing.
+const wind_speed: F32 = 30
+
+// `leaf`, `life` and `glaze` are as they were when it let go, so many `seconds` ago.
+pub data Windfall {
+  id: LeafId,
+  leaf: Leaf,
+  life: Life = Life { phase: :withered },
+  glaze: F32,
+  seconds: F32 = 0,
+}
 
 // How fully the air has taken it, from 0 to 1.
 pub fn Windfall.freedom(self) -> F32 { 1 - exp(@seconds * -1.2) }
@@ -37,7 +47,12 @@ pub fn Windfall.carry(self, point: Vec2) -> Vec2 {
   side: F32 = if random(@id + 100) < 0.5 { -1 } else { 1 }
   swing = sin(@seconds * (1.5 + random(@id + 200) * 0.4)) * @freedom()
   turn = (@flown() * 0.5 + swing * 0.7) * -side
-  drift = (swing * swing_width + @flown() * 1.5) * side
+  drift = if @life.is_stripped() {
+    swing * swing_width + @flown() * (wind_speed + random(@id + 400) * 10)
+  } else {
+    (swing * swing_width + @flown() * 1.5) * side
+  }
+
   drop = @flown() * sinking_speed - swing * swing * swing_lift
   @leaf.center + vec2(drift, drop) + rolled.rotate(direction(@leaf.angle + turn))
 }

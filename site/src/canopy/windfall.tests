@@ -24,3 +24,21 @@ test "after a second, it's lower down and turned, and still near" {
   expect 4 < middle.y < 7 and middle.length() < 10
   expect (tip - base).normalize_or_zero().dot(leaf.facing) < cos(0.5)
 }
+
+test "a stripped leaf leaves smoothly, only goes right and down, and is 20 units off in two seconds" {
+  leaf = Leaf(vec2(5, -40), 0.7, vec2(10, 6))
+  life = Life { phase: :turning }.stripped()
+  var flying = Windfall { id: each(0..75), leaf, life, glaze: 0 }
+  for peg in leaf.rim { expect (flying.carry(peg) - peg).length() < 0.001 }
+
+  while flying.seconds < flight_seconds {
+    was = copy flying
+    flying.seconds += tick
+    (from, to) = (was.carry(leaf.center), flying.carry(leaf.center))
+    expect to.x > from.x and to.y >= from.y
+    expect flying.seconds < 2 or to.x >= leaf.center.x + 20
+    for peg in leaf.rim { expect (flying.carry(peg) - was.carry(peg)).length() < 1.5 }
+  }
+
+  expect leaf.rim.all(peg => flying.carry(peg).y > 270)
+}

@@ -75,23 +75,28 @@ pub fn look_of(green: Blade, life: Life) -> Blade {
     ..green,
     growth: life.growth(),
     ripeness,
-    gilding: if life.phase == :turning { smoothstep(0.5, 0.2, ripeness) } else { 0 },
+    gilding: if life.phase is :turning | :withered { smoothstep(0.5, 0.2, ripeness) } else { 0 },
     dullness: smoothstep(0.95, 1, ripeness),
   }
 }
 
-// It's as dull as ever when it lets go. Then it flashes copper and gold each time that it rolls to
-// face the light.
+// A stripped leaf keeps its colors. Any other is as dull as ever when it lets go, and then flashes
+// copper and gold each time that it rolls to face the light.
 fn blade_in_flight(windfall: Windfall) -> Blade {
   (leaf, flash) = (windfall.leaf, cos(windfall.roll()).powi(2) * windfall.freedom())
-  Blade {
+  green = Blade {
     id: windfall.id,
     center: windfall.carry(leaf.center),
     size: leaf.size,
     glaze: windfall.glaze,
+    freedom: smoothstep(0, 0.5, windfall.seconds),
+  }
+
+  if windfall.life.is_stripped() { return look_of(green, windfall.life) }
+  Blade {
+    ..green,
     ripeness: 1 - flash * flash * 0.42,
     dullness: (1 - windfall.freedom()).powi(2) * 0.6 + (1 - flash).powi(2) * 0.4,
-    freedom: smoothstep(0, 0.5, windfall.seconds),
   }
 }
 

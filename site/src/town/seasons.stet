@@ -2,6 +2,7 @@
 import shading { Vec2 }
 import ../canopy/windfall { Windfall }
 import ../rules/gap { GapId, LeafId }
+import ../rules/life { Life }
 import ../units { ticks_in }
 import ./routes { Link, Routes }
 import ./sewing
@@ -23,17 +24,17 @@ pub fn step(edit town: Town) -> Bool {
       has_changed = true
     }
 
-    was = town.ledger.lives.phase(leaf)
+    was = town.ledger.lives.all[leaf]
     town.ledger.age(leaf)
     life = town.ledger.lives.all[leaf]
-    if was.is_absent() { town.canopy.leaves[leaf].grow_to(life.growth()) }
-    if life.phase == was { continue }
+    if was.phase.is_absent() { town.canopy.leaves[leaf].grow_to(life.growth()) }
+    if life.phase == was.phase { continue }
 
     has_changed = true
     match life.phase {
       :withered => wither(edit town, leaf)
-      :fallen => fall(edit town, leaf)
-      :green if was == :bud => clear_sites(edit town, leaf)
+      :fallen => fall(edit town, leaf, was)
+      :green if was.phase == :bud => clear_sites(edit town, leaf)
       else => continue
     }
   }
@@ -51,12 +52,13 @@ fn wither(edit town: Town, leaf: LeafId) {
   town.honeydew.dry_up(leaf)
 }
 
-// The ledger has already lost the stitches.
-fn fall(edit town: Town, leaf: LeafId) {
+// The ledger has already lost the stitches, and moved on from the `life` that the leaf had.
+fn fall(edit town: Town, leaf: LeafId, life: Life) {
   for gap in town.ledger.gaps_around(leaf) { sewing.show_snaps(edit town, gap) }
   town.windfalls.push(Windfall {
     id: leaf,
     leaf: town.canopy.leaves[leaf],
+    life,
     glaze: town.rooms.glaze[leaf],
   })
 
