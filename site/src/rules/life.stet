@@ -259,6 +259,9 @@ pub proof fn grows_back(clearings: [Bool]) {
 
 // What becomes of a leaf in the step of a gust's height.
 pub proof fn strips_only_turning_leaves(life: Life, is_clear: Bool) {
+  // A count of steps would take 38 million years to overflow.
+  require life.elapsed < 1 << 56 and (life.age else 0) < 1 << 56
+
   spec end = life.stripped().next(is_clear)
 
   // With no ants it falls, however little it has turned, and is just where `grows_back` starts.

@@ -1,7 +1,9 @@
 // When leaves start to turn, and what their withering, fall and budding do to the town.
 import shading { Vec2 }
+import ../canopy/canopy { Canopy }
 import ../canopy/windfall { Windfall }
 import ../rules/gap { GapId, LeafId }
+import ../rules/ledger { Ledger }
 import ../rules/life { Life }
 import ../units { ticks_in }
 import ./routes { Link, Routes }
@@ -16,6 +18,8 @@ const ticks_per_beat = ticks_in(30)
 
 // Takes each leaf one step through its life, and says whether any has entered a new phase.
 pub fn step(edit town: Town) -> Bool {
+  claim before Ledger.strip() { last Canopy.is_gust_peaking returned true }
+
   var has_changed = false
   for leaf in 0..town.canopy.leaves.size {
     // This comes first, so that a stripped leaf with no ants falls in the same step.
