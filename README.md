@@ -75,18 +75,19 @@ Most of the claims are in site/src/rules. They're about a ledger of whole number
 - Swaying can't keep a team hopeful for ever. However widely its gap sways, and however often it loses its hold, it only gets credit for a limited number of narrowings.
 - In the ledger, no ant is ever on a leaf that's gone or still a bud, or hangs from one, or is partway off one. No stitch there outlasts its leaf, and no ant takes hold at a withered leaf's gap. That the ledger is told truly when an ant has come down is only tested.
 - The nest never turns, and at most six leaves aren't green. Asked to turn a leaf, the ledger does so exactly when it's green, isn't the nest and wouldn't be a seventh. Reviving makes a turning leaf green and restarts its age, and changes no other.
-- Step by step, a leaf turns for 30 seconds, and then falls just when the ledger has no ant on it or clinging to it, or revives after 60 seconds. The fall loses that leaf's stitches, and no other silk. It buds 10 seconds later, and is green 30 after that, whatever the ants do. That the town takes every leaf through each step is only tested.
+- Step by step, a leaf that isn't stripped turns for 30 seconds, and then falls just when the ledger has no ant on it or clinging to it, or revives after 60 seconds. The fall loses that leaf's stitches, and no other silk. It buds 10 seconds later, and is green 30 after that, whatever the ants do. That the town takes every leaf through each step is only tested.
+- Told of a gust's height, the ledger strips a leaf exactly when it's turning, and changes no other leaf, and no gap, ant or silk. In its next step that leaf falls if it has no ants, and otherwise waits as a withered one. Once fallen, it grows back like any other. A green leaf or a bud is still green or a bud after that step. That the height comes once, at 3.5 seconds, and that every leaf is told of it, are only tested.
 - The leaf that's picked to turn is the oldest of those that may, and the lowest numbered in a tie. None is picked only if none may. The clock, and telling a leaf of its first finished seam, are only tested.
 - A tap that's meant to prune dabs nothing.
 - Leaving out stray leaves never costs a canopy more than two. Which leaves are strays is only tested.
 - Once a room has been found, the town remembers it. From then on, no input but "give up the town" changes its rooms, its seams, or the ledger's gaps, ants and silk, and the function that sends that one is only called after a yes to the question. That no key or button sends it any other way is only tested.
 - Turning following on or off, gliding, and moving the camera by the wheel, the keys or an empty hand all leave the world just as it was. That two whole games then end alike is only tested.
 
-The compiler also checks that only a nurse sews or feeds a larva, that only a forager's delivery or a new town stores a sip, and that only an ant's walking asks to cross. Snapping, measuring and starting a ledger each have just one caller too, and only a dab revives a turning leaf. Those claims are in app.stet.
+The compiler also checks that only a nurse sews or feeds a larva, that only a forager's delivery or a new town stores a sip, and that only an ant's walking asks to cross. Snapping, measuring and starting a ledger each have just one caller too, only a dab revives a turning leaf, and only the seasons' step strips one. Those claims are in app.stet.
 
 ### What's only tested
 
-The proofs stop at what the ledger and a team's record are told. For the rest, the audit in site/src/audit plays three worlds while a viewer meddles, three more while they also prune, one with six leaves round the nest pruned at once, four in calm weather, one through a dawn and four until they've reached their outlying leaves, and checks each step against the leaves' real edges and the ants' real bodies.
+The proofs stop at what the ledger and a team's record are told. For the rest, the audit in site/src/audit plays three worlds while a viewer meddles, three more while they also prune, two with pruning and one gust after another, one with six leaves round the nest pruned at once, four in calm weather, one through a dawn and four until they've reached their outlying leaves, and checks each step against the leaves' real edges and the ants' real bodies.
 
 - That the ledger is told the true widths and the true air in each chain, and that the stitches on the leaves are the ones in the ledger.
 - Where along a gap an ant crosses. The audit wants each crossing to be at a contact, along a chain, or along stitches that are sewn just then.
@@ -96,9 +97,10 @@ The proofs stop at what the ledger and a team's record are told. For the rest, t
 - That each load is one sip from a drop, that silk is gathered only as a load is put down in the nest, that larvae only feed there, and that the nurse whose larva pays for a stitch is beside it.
 - The motion of leaves and twigs, routes, rooms, foraging, tearing, and that a colony with no silk soon gathers more.
 - What a withered or fallen leaf does to the rest of the town. At every step, the audit checks that such a leaf has no teams, honeydew or routes onto it, that its ants aren't free and keep their loads, and that a fallen leaf or a bud has no contacts, seams or rooms. It checks that no ant's body is left in the air by a fall, and that a leaf with silk to leave by falls within six seconds. pruning.tests follows single leaves, and the sky in their holes.
-- That the town goes on being rebuilt. seasons.tests plays seeds 1 to 4 for half an hour. In their second quarter hour they sew 500 to 790 stitches. It also checks that seed 1 plays as it did before leaves could turn, until the first one does.
+- That a gust strips at its height. The audit counts each gust's steps for itself, and checks that every turning leaf falls just then unless it has ants, and that none is stripped at any other time. stripping.tests follows single leaves, with and without ants. windfall.tests follows the flight, and foliage.tests the colors.
+- That the town goes on being rebuilt. seasons.tests plays seeds 1 to 4 for half an hour. In their second quarter hour they sew 490 to 730 stitches. It also checks that seed 1 plays as it did before leaves could turn, until the first one does.
 - That a canopy becomes one town. reach.tests plays seeds 1 to 80, which takes about ten minutes, and the eight of 5,000 canopies with the loneliest leaves.
-- The picture and the controls. app.tests looks in the picture for leaves, wood, sky, ants, the queen, loads, larvae, chains, stitches and their flashes, a snapped stitch's flying ends, busy and quiet roads, trails, drops, a bent twig, rooms, glass and night. held_twig.tests reads a held twig's shading and the panes in front of it. crowds.tests reads lone and overlapping ants. autumn.tests reads pruned, golden, withered, falling and budding leaves, by day and by night, and shears.tests tries the button that prunes. scene.tests runs the shaders' formulas to check that a room's heart glows by night in every palette, that an ant outshines a wild leaf all night, that it's outlined at every hour, and that the colors of a leaf's life differ at every hour. replanting.tests tries each command's key and each button on a town with rooms, and following.tests and stage.tests follow the camera.
+- The picture and the controls. app.tests looks in the picture for leaves, wood, sky, ants, the queen, loads, larvae, chains, stitches and their flashes, a snapped stitch's flying ends, busy and quiet roads, trails, drops, a bent twig, rooms, glass and night. held_twig.tests reads a held twig's shading and the panes in front of it. crowds.tests reads lone and overlapping ants. autumn.tests reads pruned, golden, withered, falling and budding leaves, by day and by night, and one that a gust blows away, and shears.tests tries the button that prunes. scene.tests runs the shaders' formulas to check that a room's heart glows by night in every palette, that an ant outshines a wild leaf all night, that it's outlined at every hour, and that the colors of a leaf's life differ at every hour. replanting.tests tries each command's key and each button on a town with rooms, and following.tests and stage.tests follow the camera.
 
 Nothing is checked at run time but indexes, numbers' ranges and the `require` lines.
 
