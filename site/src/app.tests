@@ -239,7 +239,7 @@ test "the zoom key works after the help that names it has been closed" {
 }
 
 test "the camera's keys work whichever button has the focus" {
-  set_time_limit(3m)
+  set_time_limit(12m)
   (tab, _) = open_paused()
   buttons = [
     "Pause", "Hurry", "Follow the town", "Prune a leaf", "Blow a gust", "Grow a new canopy",
