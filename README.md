@@ -59,29 +59,50 @@ Left alone, seeds 1 to 80 and 400 random canopies of all shapes each became one 
 
 ### What's proved
 
-Most of the claims are in site/src/rules. They're about a ledger of whole numbers, which says which leaf each ant is on and how far each leaf is through its life, and which no other module can write. They have the limits above written out (half a unit, one unit, 24 units, six seconds, six leaves and the times of a leaf's life), so a limit that drifts in the code fails its proof. Rounding a length for the ledger never takes it past one of them.
+Most of the claims are in site/src/rules. They're about the *ledger*, a record of which leaf each ant is on, what lies between the leaves, where the silk is, and how far each leaf is through its life. No other module can write it.
 
-- An ant that asks to cross a gap does so exactly when it's beside that gap, isn't hauling, the far leaf is green or turning, and the gap has a stitch, or its edges are reported as touching where the ant stands, or it has haulers whose bodies are reported as leaving no more than a unit of air in a stretch. None of the ledger's other methods moves an ant.
-- Measuring, crossing, taking hold, letting go, feeding, sewing and snapping each leave every other gap, ant and larva as it was. Only measuring changes a width.
-- When an ant lets go, the ledger forgets what it was told of that chain. A gap with no haulers never has one.
-- The ledger finds a way straight from one leaf to another exactly when the second is green or turning, and a gap between those two has a stitch, or is reported to have a chain or a contact anywhere along it.
-- Each gap's count of haulers is the number of ants that have hold there. No ant is in two teams, or hauls at a gap that isn't beside its leaf.
-- A stitch is sewn exactly when its edges are reported as touching, both leaves are green or turning, and its larva has silk, and it takes one unit from that larva. Only sewing, snapping and a fall change a gap's stitches.
-- A stitch that's tried on the leaves is sewn exactly when it isn't there yet, its two pegs are within half a unit, both leaves are green or turning, and the larva has silk. The seam's other stitches stay as they were, and a try that's refused changes nothing. Measuring between the pegs is only tested. A nurse only tries with her own larva, and at most once in a step.
+**The ledger believes what it's told.** That it's told the true distances, hears truly when an ant has come down, and takes each leaf through 60 steps a second is only tested. So is that the picture shows what it says.
+
+The claims spell out their limits: half a unit to touch, one unit of air in a chain, a walk of 24 units, six seconds of progress, six leaves, and the times of a leaf's life. So a limit that drifts in the code fails its proof. Rounding a length for the ledger never takes it past one of them.
+
+**Crossing**
+
+- An ant can cross a gap exactly when it's beside that gap, it isn't hauling, the far leaf is green or turning, and there's a way over. A way is a stitch, edges that touch where the ant stands, or a chain with no more than a unit of air in a stretch. Nothing else moves an ant to another leaf.
+- One leaf counts as a single crossing from another exactly when it's green or turning, and the gap between them has a stitch, a chain or a contact anywhere along it.
+- A gap with no haulers has no chain. When an ant lets go, its chain is no way over until it has been measured again.
+
+**Teams**
+
+- Of the teams that an ant is told of, it picks the strongest that's nearby and making progress, and the nearer in a tie. It picks none only if there's no such team.
+- A gap's count of haulers is the number of ants that have hold there. No ant is in two teams, hauls at a gap that isn't beside its leaf, or takes hold at a withered leaf's gap.
+- A team counts as making progress for exactly six seconds after its record is told of a filled place, a stitch or a narrowing. Heaving a gap in by the amounts in rule 1 always counts.
+- Swaying alone can't keep a team drawing recruits for ever. However widely its gap sways, and however often it loses its hold, only a limited number of narrowings count.
+
+**Silk**
+
+- A stitch that's tried is sewn exactly when it isn't there yet, its two ends are within half a unit, both leaves are green or turning, and the larva has silk. It takes one unit from that larva, and leaves the seam's other stitches alone. A try that's refused changes nothing.
+- A nurse only tries with her own larva, and at most once in a step.
+- Only sewing, snapping and a fall change a gap's stitches.
 - The colony starts with 90 units of silk. Only storing a sip adds any, and that adds one unless the larder is full.
 - The silk in the larder, in the larvae, in stitches and lost always adds up to all that was gathered.
-- Of the teams that an ant is told of, it picks the strongest that's in earshot and making progress. It picks none only if there's no such team.
-- A team's record shows progress for exactly six seconds after it's told of a filled place or a stitch, or of widths that count as narrowing. Heaving a gap in by the amounts in rule 1 always counts.
-- Swaying can't keep a team hopeful for ever. However widely its gap sways, and however often it loses its hold, it only gets credit for a limited number of narrowings.
-- In the ledger, no ant is ever on a leaf that's gone or still a bud, or hangs from one, or is partway off one. No stitch there outlasts its leaf, and no ant takes hold at a withered leaf's gap. That the ledger is told truly when an ant has come down is only tested.
-- The nest never turns, and at most six leaves aren't green. Asked to turn a leaf, the ledger does so exactly when it's green, isn't the nest and wouldn't be a seventh. Reviving makes a turning leaf green and restarts its age, and changes no other.
-- Step by step, a leaf that isn't stripped turns for 30 seconds, and then falls just when the ledger has no ant on it or clinging to it, or revives after 60 seconds. The fall loses that leaf's stitches, and no other silk. It buds 10 seconds later, and is green 30 after that, whatever the ants do. That the town takes every leaf through each step is only tested.
-- Told of a gust's height, the ledger strips a leaf exactly when it's turning, and changes no other leaf, and no gap, ant or silk. In its next step that leaf falls if it has no ants, and otherwise waits as a withered one. Once fallen, it grows back like any other. A green leaf or a bud is still green or a bud after that step. That the height comes once, at 3.5 seconds, and that every leaf is told of it, are only tested.
-- The leaf that's picked to turn is the oldest of those that may, and the lowest numbered in a tie. None is picked only if none may. The clock, and telling a leaf of its first finished seam, are only tested.
-- A tap that's meant to prune dabs nothing.
-- Leaving out stray leaves never costs a canopy more than two. Which leaves are strays is only tested.
-- Once a room has been found, the town remembers it. From then on, no input but "give up the town" changes its rooms, its seams, or the ledger's gaps, ants and silk, and the function that sends that one is only called after a yes to the question. That no key or button sends it any other way is only tested.
-- Turning following on or off, gliding, and moving the camera by the wheel, the keys or an empty hand all leave the world just as it was. That two whole games then end alike is only tested.
+- Measuring, crossing, taking hold, letting go, feeding, sewing and snapping each leave every other gap, ant and larva as it was. Only measuring changes a width.
+
+**Leaves**
+
+- No ant is ever on a leaf that's gone or still a bud, or hangs from one, or is partway off one. No stitch outlasts its leaf.
+- The nest never turns, and at most six leaves aren't green. A leaf can start turning exactly when it's green, isn't the nest and wouldn't be a seventh.
+- Reviving a turning leaf makes it green and restarts its age, and changes no other leaf.
+- Unless it's revived or stripped, a leaf turns for 30 seconds and withers. It then falls as soon as it's clear of ants, or revives after 60 seconds. The fall loses that leaf's stitches, and no other silk. It buds 10 seconds later, and is green 30 after that, whatever the ants do.
+- A gust's height strips a leaf exactly when it's turning, and a green leaf or a bud never falls at it. A stripped leaf falls in that step if it's clear of ants, and otherwise waits as a withered one. It grows back like any other. Stripping itself changes no other leaf, and no gap, ant or silk. That the height comes once, at 3.5 seconds, and reaches every leaf, is only tested.
+- Of the leaves that may turn by themselves, the one with the greatest recorded age is picked, and the lowest numbered in a tie. None is picked only if none may. **That those ages are right is only tested:** that they start at the first finished seam, count up, and restart when a withered leaf revives. So are the clock, and which leaves are neighbors.
+- A new canopy leaves out at most two stray leaves. Which leaves are strays is only tested.
+
+**The viewer**
+
+- A tap that's meant to prune dabs nothing. That it prunes the leaf under it is only tested.
+- Finding a room marks the town as having had one. While it has that mark, only the order to give up the town replaces it, and the function that sends that order is only called after a yes to the question. That the mark lasts as the world plays on, and that no key or button sends the order another way, are only tested.
+- In such a town, no other input changes the rooms, the seams, the ants or the silk on the spot. A bend, a pruning or a gust can still cost it rooms and seams as the world plays on.
+- Turning following on or off leaves the world just as it was. So does moving the camera by a glide, the wheel, the keys, or a drag with no twig in hand. That two whole games then end alike is only tested.
 
 The compiler also checks that only a nurse sews or feeds a larva, that only a forager's delivery or a new town stores a sip, and that only an ant's walking asks to cross. Snapping, measuring and starting a ledger each have just one caller too, only a dab revives a turning leaf, and only the seasons' step strips one. Those claims are in app.stet.
 
