@@ -2,13 +2,15 @@
 // worlds, and check each step against the leaves' real edges and the ants' real bodies and jobs.
 import random { Rng }
 import shading { Vec2, direction }
+import ../town/seasons
 import ../units { random_between, ticks_in }
-import ../world { World, is_one_town }
+import ../world { World, is_one_town, stitches_ever }
 import ./choices { check_choices, check_crews, check_recruits }
 import ./crossings { check_contacts, check_crossings, check_strides }
 import ./falls { Falls }
 import ./headway { Diaries, check_heaving }
 import ./record { Seen, remember }
+import ./rooms { check_rooms, has_just_surveyed }
 import ./stitches { check_deliveries, check_sips, check_stitches }
 
 fn meddle(edit world: World, edit rng: Rng) {
@@ -50,6 +52,7 @@ fn audit_step(edit world: World, edit diaries: Diaries, edit falls: Falls, edit 
   check_deliveries(before, world, edit seen)
   check_stitches(before, world, edit seen)
   check_strides(before, world)
+  if has_just_surveyed(world, before.silk.sewn + before.silk.lost) { check_rooms(world.town) }
 }
 
 fn expect_plenty(seen: Seen) {
@@ -171,4 +174,36 @@ test "left alone, a canopy of any shape becomes one town" {
   joined = town.canopy.leaves_around(Vec2.zero()).count(leaf => town.routes.joins(town.nest, leaf))
   expect joined * 10 >= town.canopy.leaves.size * 9
   expect town.rooms.all.size >= 35
+}
+
+test "for half an hour alone, the right rings are rooms, and they only change with a seam or a hole" {
+  set_time_limit(15m)
+  (seed, aspect) = each((1, F32(1.6)), (2, F32(0.5)), (3, F32(1)), (4, F32(2.2)))
+  var world = World(seed, aspect)
+  var last_causes = (List<Bool>(), 0), last_rooms = world.town.rooms.all.map(room => room.walls)
+  for _ in 0..ticks_in(30 * 60) {
+    sewn = stitches_ever(world)
+    world.step()
+    if not has_just_surveyed(world, sewn) { continue }
+    town = world.town
+    check_rooms(town)
+    causes = (town.sites.map(site => site.seam.is_finished()), seasons.holes(town).size)
+    rooms = town.rooms.all.map(room => room.walls)
+    expect causes != last_causes or rooms == last_rooms
+    (last_causes, last_rooms) = (causes, rooms)
+  }
+}
+
+// In these worlds, seams come to cross one another at the edge of the town.
+test "the right rings are rooms in a grown town that the viewer has tangled" {
+  set_time_limit(15m)
+  (seed, aspect, seconds) = each((54, F32(0.5), 1060), (21, F32(1.6), 1440))
+  var world = World(seed, aspect), rng = random.new(seed)
+  for step in 0..ticks_in(seconds) {
+    if step > ticks_in(250) and step % 900 == 0 { meddle(edit world, edit rng) }
+    if step > ticks_in(250) and step % 700 == 0 { prune_somewhere(edit world, edit rng) }
+    sewn = stitches_ever(world)
+    world.step()
+    if has_just_surveyed(world, sewn) { check_rooms(world.town) }
+  }
 }

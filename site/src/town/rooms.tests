@@ -1,4 +1,4 @@
-import shading { vec2 }
+import shading { direction, vec2 }
 import ../canopy/leaf { Leaf }
 import ./seam { Seam, Stitch }
 import ./shores { Shores }
@@ -50,4 +50,35 @@ test "a ring round a hole is no room, even if its leaves have closed in, and the
   [room] = rooms_of(streets, holes: [each(vec2(10, 5), vec2(17, 3))]).all else panic("one room")
   expect room.walls.map(wall => wall.leaf).sorted() == [1, 2, 4, 5]
   expect rooms_of(streets, holes: [vec2(-10, 5)]).all.size == 2
+}
+
+// So many leaves lie end to end round a circle. The last two are small, and are inside it.
+fn wreath(count: Size) -> Canopy {
+  ring = List.filled_by(count, k => {
+    angle = F32(k) / F32(count) * 2 * pi
+    Leaf(direction(angle) * 40, angle + pi / 2, vec2(12, 5))
+  })
+
+  inside = [vec2(20, -5), vec2(20, 5)].map(at => Leaf(at, 0, vec2(4, 2)))
+  Canopy { ..two_rows(), leaves: ring + inside }
+}
+
+test "only a ring's own seams count toward the eight, whatever hangs inside it" {
+  count: Size = each(3..11)
+  (a, b) = (count, count + 1)
+  (inside, rooms_inside): (List<(LeafId, LeafId)>, Int) = each(
+    ([], 0),
+    ([(0, a)], 0),
+    ([(0, a), (a, b)], 0),
+    ([(0, a), (1, b)], 0),
+    ([(0, a), (a, b), (0, b)], 1),
+  )
+
+  ring: List<(LeafId, LeafId)> = List.filled_by(count, k => (Size(k), Size((k + 1) % count)))
+  var rooms = Rooms(count + 2)
+  rooms.survey(wreath(count), seams(wreath(count), ring + inside), [])
+  expect rooms.all.size == rooms_inside + (if count <= 8 { 1 } else { 0 })
+
+  rooms.survey(wreath(count), seams(wreath(count), ring + inside), [Vec2.zero()])
+  expect rooms.all.size == rooms_inside
 }

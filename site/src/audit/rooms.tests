@@ -1,0 +1,104 @@
+// A slow search for the rings that should be rooms. It tries every ring of seams, and looks at what
+// lies inside it, where the town follows the leaves' edges.
+import shading { Vec2 }
+import ../rules/gap { LeafId }
+import ../town/rooms { Room }
+import ../town/seasons
+import ../town/town { Town }
+import ../world { World, stitches_ever }
+
+// A finished seam, as one of its leaves sees it.
+data Street { to: LeafId, at: Vec2 }
+
+fn streets_by_leaf(town: Town) -> List<List<Street>> {
+  var streets = List.filled(town.canopy.leaves.size, List<Street>())
+  for site in town.sites.filter(site => site.seam.is_finished()) {
+    middle = site.seam.stitches[site.seam.stitches.size / 2]
+    at = site.shores.middle(town.canopy, middle.pair)
+    streets[site.shores.first].push(Street { to: site.shores.second, at })
+    streets[site.shores.second].push(Street { to: site.shores.first, at })
+  }
+
+  streets
+}
+
+// Adds each ring of up to eight seams that starts along this path, and has no lower leaf than its
+// first. A ring is found twice, once each way round.
+fn add_rings(edit found: List<List<LeafId>>, streets: [List<Street>], path: [LeafId]) {
+  for street in streets[path[path.size - 1]] {
+    if street.to == path[0] and path.size >= 3 { found.push(path) }
+    if street.to > path[0] and path.size < 8 and not path.has(street.to) {
+      add_rings(edit found, streets, path + [street.to])
+    }
+  }
+}
+
+fn sides_of<T: Copy>(corners: [T]) -> List<(T, T)> {
+  List.filled_by(corners.size, k => (corners[k], corners[(k + 1) % corners.size]))
+}
+
+// The walk round a ring, by the middles of its leaves and its seams.
+fn walk_round(town: Town, streets: [List<Street>], ring: [LeafId]) -> List<(Vec2, Vec2)> {
+  sides_of(sides_of(ring).flat_map(((from, to)) => {
+    street = streets[from].first_where(its => its.to == to) else panic("it's a ring")
+    [town.canopy.leaves[from].center, street.at]
+  }))
+}
+
+// A ray from a point that's inside crosses the walk an odd number of times.
+fn is_inside(walk: [(Vec2, Vec2)], at: Vec2) -> Bool {
+  crossings = walk.count(
+    ((a, b)) => (a.y > at.y) != (b.y > at.y) and (a - at).cross(b - at) / (b.y - a.y) > 0
+  )
+  crossings % 2 == 1
+}
+
+// Whether streets lead from one of a ring's leaves to another, through its inside.
+fn has_street_across(streets: [List<Street>], ring: [LeafId], walk: [(Vec2, Vec2)]) -> Bool {
+  for k, start in ring {
+    beside = [ring[(k + 1) % ring.size], ring[(k + ring.size - 1) % ring.size]]
+    inward = streets[start].filter(its => not beside.has(its.to) and is_inside(walk, its.at))
+    var ahead = inward.map(its => its.to), passed = Set.of([start])
+    while ahead.pop() is some(leaf) {
+      if not passed.add(leaf) { continue }
+      if ring.has(leaf) { return true }
+      ahead.extend(streets[leaf].map(its => its.to))
+    }
+  }
+
+  false
+}
+
+// Each of them goes round the way that a room's walls do, which is counterclockwise.
+fn rings_that_are_rooms(town: Town) -> List<List<LeafId>> {
+  (streets, holes) = (streets_by_leaf(town), seasons.holes(town))
+  var rings = List<List<LeafId>>()
+  for leaf in town.all_leaves() { add_rings(edit rings, streets, [leaf]) }
+  rings.filter(ring => {
+    walk = walk_round(town, streets, ring)
+    var turn: F32 = 0
+    for (from, to) in walk { turn += from.cross(to) }
+    turn < 0
+      and not has_street_across(streets, ring, walk)
+      and not holes.any(hole => is_inside(walk, hole))
+  })
+}
+
+fn goes_round(room: Room, ring: [LeafId]) -> Bool {
+  seams = sides_of(room.walls.map(wall => wall.leaf))
+  sides_of(ring).all(seam => seams.has(seam))
+}
+
+// The town looks for rooms twice a second. This says whether it did in the last step, and nothing
+// was sewn afterward. Before that step, so many stitches had ever been `sewn`.
+pub fn has_just_surveyed(world: World, sewn: Int) -> Bool {
+  world.town.ticks % 30 == 15 and stitches_ever(world) == sewn
+}
+
+// Every ring of up to eight seams, with no street across it and no hole in it, is one room, and
+// nothing else is.
+pub fn check_rooms(town: Town) {
+  (rings, rooms) = (rings_that_are_rooms(town), town.rooms.all)
+  expect rings.filter(ring => rooms.count(room => goes_round(room, ring)) != 1) == []
+  expect rooms.size == rings.size
+}
