@@ -194,7 +194,7 @@ test "for half an hour alone, the right rings are rooms, and they only change wi
   }
 }
 
-// In these worlds, seams come to cross one another at the edge of the town.
+// In each of these worlds, two leaves' tips come to be sewn across each other.
 test "the right rings are rooms in a grown town that the viewer has tangled" {
   set_time_limit(15m)
   (seed, aspect, seconds) = each((54, F32(0.5), 1060), (21, F32(1.6), 1440))

@@ -7,16 +7,12 @@ import ../town/seasons
 import ../town/town { Town }
 import ../world { World, stitches_ever }
 
-// A finished seam, as one of its leaves sees it.
-data Street { to: LeafId, at: Vec2 }
-
-fn streets_by_leaf(town: Town) -> List<List<Street>> {
-  var streets = List.filled(town.canopy.leaves.size, List<Street>())
+// For each leaf, those that it has finished seams to.
+fn streets_by_leaf(town: Town) -> List<List<LeafId>> {
+  var streets = List.filled(town.canopy.leaves.size, List<LeafId>())
   for site in town.sites.filter(site => site.seam.is_finished()) {
-    middle = site.seam.stitches[site.seam.stitches.size / 2]
-    at = site.shores.middle(town.canopy, middle.pair)
-    streets[site.shores.first].push(Street { to: site.shores.second, at })
-    streets[site.shores.second].push(Street { to: site.shores.first, at })
+    streets[site.shores.first].push(site.shores.second)
+    streets[site.shores.second].push(site.shores.first)
   }
 
   streets
@@ -24,11 +20,11 @@ fn streets_by_leaf(town: Town) -> List<List<Street>> {
 
 // Adds each ring of up to eight seams that starts along this path, and has no lower leaf than its
 // first. A ring is found twice, once each way round.
-fn add_rings(edit found: List<List<LeafId>>, streets: [List<Street>], path: [LeafId]) {
-  for street in streets[path[path.size - 1]] {
-    if street.to == path[0] and path.size >= 3 { found.push(path) }
-    if street.to > path[0] and path.size < 8 and not path.has(street.to) {
-      add_rings(edit found, streets, path + [street.to])
+fn add_rings(edit found: List<List<LeafId>>, streets: [List<LeafId>], path: [LeafId]) {
+  for next in streets[path[path.size - 1]] {
+    if next == path[0] and path.size >= 3 { found.push(path) }
+    if next > path[0] and path.size < 8 and not path.has(next) {
+      add_rings(edit found, streets, path + [next])
     }
   }
 }
@@ -37,12 +33,9 @@ fn sides_of<T: Copy>(corners: [T]) -> List<(T, T)> {
   List.filled_by(corners.size, k => (corners[k], corners[(k + 1) % corners.size]))
 }
 
-// The walk round a ring, by the middles of its leaves and its seams.
-fn walk_round(town: Town, streets: [List<Street>], ring: [LeafId]) -> List<(Vec2, Vec2)> {
-  sides_of(sides_of(ring).flat_map(((from, to)) => {
-    street = streets[from].first_where(its => its.to == to) else panic("it's a ring")
-    [town.canopy.leaves[from].center, street.at]
-  }))
+// Here a street runs straight from the middle of one leaf to the middle of the other.
+fn walk_round(town: Town, ring: [LeafId]) -> List<(Vec2, Vec2)> {
+  sides_of(ring.map(leaf => town.canopy.leaves[leaf].center))
 }
 
 // A ray from a point that's inside crosses the walk an odd number of times.
@@ -54,15 +47,19 @@ fn is_inside(walk: [(Vec2, Vec2)], at: Vec2) -> Bool {
 }
 
 // Whether streets lead from one of a ring's leaves to another, through its inside.
-fn has_street_across(streets: [List<Street>], ring: [LeafId], walk: [(Vec2, Vec2)]) -> Bool {
+fn has_street_across(town: Town, streets: [List<LeafId>], ring: [LeafId]) -> Bool {
+  (leaves, walk) = (town.canopy.leaves, walk_round(town, ring))
   for k, start in ring {
     beside = [ring[(k + 1) % ring.size], ring[(k + ring.size - 1) % ring.size]]
-    inward = streets[start].filter(its => not beside.has(its.to) and is_inside(walk, its.at))
-    var ahead = inward.map(its => its.to), passed = Set.of([start])
+    var ahead = streets[start].filter(
+      to => not beside.has(to) and is_inside(walk, leaves[start].center.mix(leaves[to].center, 0.5))
+    )
+
+    var passed = Set.of([start])
     while ahead.pop() is some(leaf) {
       if not passed.add(leaf) { continue }
       if ring.has(leaf) { return true }
-      ahead.extend(streets[leaf].map(its => its.to))
+      ahead.extend(streets[leaf])
     }
   }
 
@@ -75,11 +72,11 @@ fn rings_that_are_rooms(town: Town) -> List<List<LeafId>> {
   var rings = List<List<LeafId>>()
   for leaf in town.all_leaves() { add_rings(edit rings, streets, [leaf]) }
   rings.filter(ring => {
-    walk = walk_round(town, streets, ring)
+    walk = walk_round(town, ring)
     var turn: F32 = 0
     for (from, to) in walk { turn += from.cross(to) }
     turn < 0
-      and not has_street_across(streets, ring, walk)
+      and not has_street_across(town, streets, ring)
       and not holes.any(hole => is_inside(walk, hole))
   })
 }
