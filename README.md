@@ -33,6 +33,10 @@ It needs a browser that has WebGPU.
    - Routes over several leaves are mapped twice a second, so they may lag by half a second. An ant whose way has closed since then is held up at the gap.
 3. **Each stitch uses one unit of a larva's silk, and needs the edges to be touching** at the place where it's sewn. A sip of honeydew that's brought home makes one unit, unless the larder already holds 90. The colony starts with 90, and a stitch that snaps is lost.
 
+### Rooms
+
+Every ring of up to eight finished seams, with no street across it and no hole in it, is one room, however little space shows between its leaves. Only the ring's own seams count toward the eight, and not those of leaves that hang inside it. A hole is where a fallen leaf's stalk would hold it, so a hard bend can swing one into a ring.
+
 ### A leaf's life
 
 1. **Turning** takes 30 seconds. The leaf gets a gold rim and midrib at once, and its panes go from green through gold to russet, and glow by night. It works like any leaf. A new dab of the viewer's honeydew revives it, by a tap, T or H. Wild honeydew doesn't, and nor does a drop that was already there.
@@ -116,7 +120,8 @@ The proofs stop at what the ledger and a team's record are told. For the rest, t
 - Which teams an ant hears, how far it has to walk, and that it then goes over and takes hold. The audit finds the stitches, the files that reach and the walk's start for itself, at every choice. For an ant that's out over a gap, it watches a copy come down. A walk by a chain that has slid is judged to within two units.
 - That a team's record is told the truth. The audit keeps its own diary of each team's places, widths and stitches, and compares the two at every step. Ten times a second, it checks that a team heaves just when it has hold of both leaves. stalling.tests tries each kind of progress alone.
 - That each load is one sip from a drop, that silk is gathered only as a load is put down in the nest, that larvae only feed there, and that the nurse whose larva pays for a stitch is beside it.
-- The motion of leaves and twigs, routes, rooms, foraging, tearing, and that a colony with no silk soon gathers more.
+- Which rings are rooms. Twice a second, the audit compares the town's rooms with a slow search of every ring of seams. It does that alone for four more towns, whose rooms may only change with a seam or a hole in half an hour, and for two with leaves' tips sewn across each other. rings.tests follows single rings, and reads a rose window with a leaf hanging in it.
+- The motion of leaves and twigs, routes, foraging, tearing, and that a colony with no silk soon gathers more.
 - What a withered or fallen leaf does to the rest of the town. At every step, the audit checks that such a leaf has no teams, honeydew or routes onto it, that its ants aren't free and keep their loads, and that a fallen leaf or a bud has no contacts, seams or rooms. It checks that no ant's body is left in the air by a fall, and that a leaf with silk to leave by falls within six seconds. pruning.tests follows single leaves, and the sky in their holes.
 - That a gust strips at its height. The audit counts each gust's steps for itself, and checks that every turning leaf falls just then unless it has ants, and that none is stripped at any other time. stripping.tests follows single leaves, with and without ants. windfall.tests follows the flight, and foliage.tests the colors.
 - That the town goes on being rebuilt. seasons.tests plays seeds 1 to 4 for half an hour. In their second quarter hour they sew 490 to 730 stitches. It also checks that seed 1 plays as it did before leaves could turn, until the first one does.

@@ -1,5 +1,10 @@
 // Which rings of seams are rooms, in a town that's left alone. Times are from the world's first
 // step.
+import shading { vec2 }
+import test_tabs { css }
+import ./app { open_whole_town, play_for }
+import ./panel { figures }
+import ./pruning { is_glazed_at }
 import ./rules/gap { LeafId }
 import ./units { ticks_in }
 import ./world { World, run_until }
@@ -43,4 +48,19 @@ test "a ring of three stays a room as its leaves close over it, and a ring of ni
   run_until(edit world, 1500.0)
   expect rooms_in(world, [21, 23, 51, 50, 48, 53, 54, 28, 29]) == 0
   expect world.town.rooms.all.size == 40
+}
+
+test "the ring of seven shows sky, and then its rose window" with test_tabs {
+  set_time_limit(20m)
+  var (tab, stage) = open_whole_town(565 - 13)
+  at = stage.camera.point_under(vec2(470, 480))
+  sky = tab.color_at(css("canvas"), 470.0, 480.0)
+  expect figures(tab)[4] == "55" and not is_glazed_at(stage.world, at)
+
+  play_for(tab, edit stage, 5)
+  expect figures(tab)[4] == "57"
+  play_for(tab, edit stage, 5)
+  glass = tab.color_at(css("canvas"), 470.0, 480.0)
+  expect sky.b < 120 and glass.b > 180 and glass.r < 60
+  expect is_glazed_at(stage.world, at) and stage.world.town.canopy.place_at(at) is none
 }

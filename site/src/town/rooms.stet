@@ -1,18 +1,22 @@
 // A ring of leaves that's sewn all the way round encloses a room.
-import math { pi }
+import math { pi, tau }
 import shading { Vec2, clamp }
 import ../canopy/canopy { Canopy }
 import ../canopy/outline { Peg, peg_count, step_from }
 import ../rules/gap { GapId, LeafId }
-import ../units { tick }
+import ../units { hundredths, tick }
 import ./site { Site }
 
 // A larger ring is only a courtyard.
-const most_walls = 8
+const most_seams = 8
+
+// Bearings are whole numbers, and this many of them go all the way round.
+const full_turn = 1_000_000
 
 // The stretch of a leaf's edge that faces a room. It runs clockwise from one seam to the next.
 pub data Wall { leaf: LeafId, from: Peg, to: Peg }
 
+// Its `walls` go round its ring, and round any leaves that hang inside that.
 pub data Room { walls: List<Wall>, age: F32 = 0 }
 
 // `glaze` says how much of each leaf has turned to glass, from 0 to 1. `has_had_any` stays true
@@ -45,10 +49,9 @@ pub fn Rooms.survey(edit self, canopy: Canopy, sites: [Site], holes: [Vec2]) {
   claim @has_had_any == (old @has_had_any or not @all.is_empty())
 
   doors = doors_by_leaf(canopy.leaves.size, sites)
-  @all = rings(doors)
+  @all = walks(canopy, doors)
+    .filter(walls => goes_round_room(walls, canopy, holes))
     .map(walls => Room { walls, age: @all.first_where(room => room.walls == walls)?.age else 0 })
-    .filter(room => room.walls.size <= most_walls and room.area(canopy) > 0)
-    .filter(room => not holes.any(hole => room.surrounds(canopy, hole)))
   if not @all.is_empty() { @has_had_any = true }
 
   @wanted_glaze = doors.map(on_leaf => F32(on_leaf.size) * 0.14)
@@ -85,15 +88,14 @@ fn doors_by_leaf(leaf_count: Size, sites: [Site]) -> List<List<Door>> {
 
 // An ant that follows an edge clockwise, and crosses at every seam, comes back to where it began.
 // Each such walk goes around a hole in the town, or else around the outside of a part of it.
-fn rings(doors: [List<Door>]) -> List<List<Wall>> {
+fn walks(canopy: Canopy, doors: [List<Door>]) -> List<List<Wall>> {
   var found = List<List<Wall>>(), walked = Set<(LeafId, Peg)>()
   for first_leaf, on_leaf in doors {
     for first in on_leaf {
       var walls = List<Wall>(), leaf: LeafId = first_leaf, peg = first.peg
       while not walked.has((leaf, peg)) {
         _ = walked.add((leaf, peg))
-        next =
-          doors[leaf].min_by(door => pegs_between(peg, door.peg)) else panic("it came by a door")
+        next = door_after(canopy, leaf, doors[leaf], peg)
         walls.push(Wall { leaf, from: peg, to: next.peg })
         (leaf, peg) = (next.far_leaf, next.far_peg)
       }
@@ -103,6 +105,70 @@ fn rings(doors: [List<Door>]) -> List<List<Wall>> {
   }
 
   found
+}
+
+// Which way a door leads from the middle of its leaf. This looks past the seam and into the far
+// leaf, since two tips may be sewn across each other, with their pegs in the wrong order.
+fn Door.bearing(self, canopy: Canopy, leaf: LeafId) -> Int {
+  far = canopy.leaves[@far_leaf]
+  way = far.rim[@far_peg].mix(far.center, 0.5) - canopy.leaves[leaf].center
+  (way.y.atan2(way.x) / tau * F32(full_turn)).to_int_clamped(-full_turn, full_turn)
+}
+
+// The door that's next clockwise after the one at this peg, which is itself if it's the only one.
+fn door_after(canopy: Canopy, leaf: LeafId, doors: [Door], peg: Peg) -> Door {
+  came_by = doors.first_where(door => door.peg == peg) else panic("it came by a door")
+  from = came_by.bearing(canopy, leaf)
+  doors.min_by(door => (door.bearing(canopy, leaf) - from - 1).floor_mod(full_turn)) else came_by
+}
+
+fn goes_round_room(walk: [Wall], canopy: Canopy, holes: [Vec2]) -> Bool {
+  // The other rings along a walk only hang from the largest.
+  ring = rings_along(walk).max_by(its => hundredths(area(corners_of(its, canopy)).abs()))
+    else return false
+  corners = corners_of(ring, canopy)
+  ring.size <= most_seams and area(corners) > 0 and not holes.any(hole => surrounds(corners, hole))
+}
+
+// Cuts a walk wherever it comes back to a leaf, so that no piece passes a leaf twice.
+fn rings_along(walk: [Wall]) -> List<List<Wall>> {
+  var pieces = List<List<Wall>>(), open = List<Wall>()
+  for wall in walk {
+    if open.find_where(earlier => earlier.leaf == wall.leaf) is some(start) {
+      pieces.push(open[start..])
+      open.truncate(start)
+    }
+
+    open.push(wall)
+  }
+
+  pieces.push(open)
+
+  // A piece with two walls only crosses a seam and comes back.
+  pieces.filter(piece => piece.size > 2)
+}
+
+// A ring is taken through its leaves' middles, since their edges may have closed over all the space
+// inside it.
+fn corners_of(ring: [Wall], canopy: Canopy) -> List<Vec2> {
+  ring.flat_map(wall => [canopy.leaves[wall.leaf].center, canopy.leaves[wall.leaf].rim[wall.to]])
+}
+
+// This is negative for a ring that's walked round the outside.
+fn area(corners: [Vec2]) -> F32 {
+  var twice: F32 = 0
+  for k, corner in corners { twice += corners[(k + 1) % corners.size].cross(corner) }
+  twice / 2
+}
+
+fn surrounds(corners: [Vec2], point: Vec2) -> Bool {
+  var swept: F32 = 0
+  for k, corner in corners {
+    (from, to) = (corner - point, corners[(k + 1) % corners.size] - point)
+    swept += from.cross(to).atan2(from.dot(to))
+  }
+
+  swept.abs() > pi
 }
 
 // The steps clockwise from one peg to another. From a peg to itself, it's all the way round.
@@ -117,30 +183,6 @@ pub fn Room.outline(self, canopy: Canopy) -> List<Vec2> {
   }
 
   points
-}
-
-// This is negative for a walk around the outside of some leaves.
-fn Room.area(self, canopy: Canopy) -> F32 {
-  points = @outline(canopy)
-  var twice: F32 = 0
-  for k, point in points { twice += points[(k + 1) % points.size].cross(point) }
-  twice / 2
-}
-
-// The ring is taken through its leaves' middles, since they may have closed in over the point.
-fn Room.surrounds(self, canopy: Canopy, point: Vec2) -> Bool {
-  corners = @walls.flat_map(wall => {
-    leaf = canopy.leaves[wall.leaf]
-    [leaf.rim[wall.from] - point, leaf.center - point, leaf.rim[wall.to] - point]
-  })
-
-  var swept: F32 = 0
-  for k, from in corners {
-    to = corners[(k + 1) % corners.size]
-    swept += from.cross(to).atan2(from.dot(to))
-  }
-
-  swept.abs() > pi
 }
 
 pub fn Room.center(self, canopy: Canopy) -> Vec2 {

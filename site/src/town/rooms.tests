@@ -55,7 +55,7 @@ test "a ring round a hole is no room, even if its leaves have closed in, and the
 // So many leaves lie end to end round a circle. The last two are small, and are inside it.
 fn wreath(count: Size) -> Canopy {
   ring = List.filled_by(count, k => {
-    angle = F32(k) / F32(count) * 2 * pi
+    angle = F32(k) / F32(count) * tau
     Leaf(direction(angle) * 40, angle + pi / 2, vec2(12, 5))
   })
 
