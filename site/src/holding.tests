@@ -1,0 +1,51 @@
+// Taking hold of a twig and letting it go. held_twig.tests has how a lit twig looks.
+import shading { Vec2, vec2 }
+import test_tabs { BrowserTab, css, wait }
+import ./app { color_of, develop, glance, is_in_view, open_paused, play_for }
+import ./stage { Stage }
+
+with test_tabs
+
+const usual_line = "Tap a leaf to dab honeydew. Drag one to bend its twig. Scroll to zoom."
+const holding_line = "Holding a twig. Press B to let go."
+
+fn line(tab: BrowserTab) -> Text {
+  wait(100ms)
+  tab.texts(css("main > header p"))[0]
+}
+
+fn twig_under(stage: Stage, pixel: Vec2) -> Size {
+  stage.world.town.canopy.twig_at(stage.camera.point_under(pixel)) else panic("there's no twig")
+}
+
+// How red the picture is along a twig. One that's lit is far redder, even behind leaves.
+fn redness_along(tab: BrowserTab, stage: Stage, twig: Size) -> Int {
+  points = List
+    .filled_by(6, k => stage.world.town.canopy.twigs[twig].point(0.1 + F32(k) * 0.1))
+    .filter(at => is_in_view(stage, at))
+  develop(tab)
+  total = points.sum(at => color_of(tab, stage, at).r)
+  tab.set_gpu_drawing(false)
+  total / points.size
+}
+
+test "B lights a twig and says so, even while paused, and once it's let go the camera follows" {
+  set_time_limit(8m)
+  var (tab, stage) = open_paused()
+  twig = twig_under(stage, vec2(400, 250))
+  dark = redness_along(tab, stage, twig)
+  tab.press("b")
+  expect redness_along(tab, stage, twig) > dark + 40
+  expect line(tab).contains(holding_line)
+
+  tab.press("b")
+  expect redness_along(tab, stage, twig) == dark and line(tab) == usual_line
+  first_view = stage.camera.view()
+  play_for(tab, edit stage, 40)
+  seen = glance(tab)
+  tab.close()
+
+  var (idle, idle_stage) = open_paused()
+  play_for(idle, edit idle_stage, 40)
+  expect glance(idle) == seen and idle_stage.camera.view().size.x > first_view.size.x * 1.1
+}
