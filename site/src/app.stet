@@ -93,7 +93,7 @@ task play {
     if @has_gpu != true { continue }
     @tally = Tally.of(stage.world)
     graphics.resize_to_display(canvas)
-    scene.draw(canvas, stage.world, stage.camera.view())
+    scene.draw(canvas, stage.world, stage.camera.view(), stage.lit_twig())
   }
 }
 

@@ -34,8 +34,11 @@ pub type Input =
   | replant(seed: Int)
   | give_up_town(seed: Int)
 
+// A press that hasn't moved may be only a tap.
+type Hold = pressed | dragged
+
 // The twig that the viewer has hold of, and the point in the canopy where they took it.
-data Grip { twig: Size, from: Vec2 }
+data Grip { twig: Size, from: Vec2, hold: Hold }
 
 // While it `is_pruning`, a tap prunes a leaf and dabs nothing. The viewer has yet to be told of the
 // `refusal`.
@@ -58,6 +61,9 @@ pub fn Stage.new(seed: Int, window: Vec2) -> Stage {
 }
 
 pub fn Stage.step(edit self) {
+  // The camera waits on nothing but a hold.
+  claim if @grip is none { Camera.drift_to called }
+
   @world.step()
   if @grip is none { @frame_town(drift_rate) }
 }
@@ -92,6 +98,13 @@ pub fn Stage.resize(edit self, window: Vec2) { @camera.resize(window) }
 
 pub fn Stage.has_had_room(self) -> Bool { @world.town.rooms.has_had_any }
 
+pub fn Stage.lit_twig(self) -> Size? {
+  grip = try @grip
+  if grip.hold == :pressed { none } else { grip.twig }
+}
+
+spec fn Stage.is_holding_unseen(self) -> Bool { @grip is some(grip) and @lit_twig() != grip.twig }
+
 pub fn Stage.take_refusal(edit self) -> Refusal? { @refusal.take() }
 
 pub fn Stage.apply(edit self, input: Input) {
@@ -116,6 +129,11 @@ pub fn Stage.apply(edit self, input: Input) {
   claim if input is :toggle_following(_) { identical(@world, was) }
   claim if input is :move(motion) and (motion.pointer_count == 0 or old @grip is none) {
     identical(@world, was)
+  }
+
+  // A twig is only held with no sign of it from a pointer's press until its release.
+  claim if @is_holding_unseen() {
+    input is :press(_) or (old @is_holding_unseen() and input is not :release)
   }
 
   match input {
@@ -151,7 +169,7 @@ fn Stage.prune(edit self, at: Vec2) {
 
 fn Stage.take_hold(edit self, at: Vec2) {
   @let_go()
-  @grip = @world.town.canopy.twig_at(at).map(twig => Grip { twig, from: at })
+  @grip = @world.town.canopy.twig_at(at).map(twig => Grip { twig, from: at, hold: :pressed })
 }
 
 fn Stage.let_go(edit self) {
@@ -159,7 +177,8 @@ fn Stage.let_go(edit self) {
 }
 
 fn Stage.bend_toward(edit self, pixel: Vec2) {
-  if @grip is some(grip) {
+  if edit @grip is some(grip) {
+    grip.hold = :dragged
     @world.bend(grip.twig, grip.from, @camera.point_under(pixel))
   }
 }

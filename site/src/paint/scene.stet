@@ -19,11 +19,11 @@ const glow_samples = 24
 // Turning by this much each time spreads samples evenly around a point.
 const golden_angle: F32 = 2.4
 
-pub fn draw(canvas: HTMLCanvasElement, world: World, view: Camera2d) {
+pub fn draw(canvas: HTMLCanvasElement, world: World, view: Camera2d, lit_twig: Size?) {
   var frame = Frame.new(canvas)
   town = world.town
   light = Light(town.time(), view, view.size.y / F32(frame.height), town.canopy.extent)
-  limbs = gpu.Buffer.of(wood.limbs(town.canopy))
+  limbs = gpu.Buffer.of(wood.limbs(town.canopy, lit_twig))
   (width, height) = blurry_size(frame)
   backdrop = frame.render_to_texture(width, height, transparent, (edit pass) => {
     pass.camera = view

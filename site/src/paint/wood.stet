@@ -27,7 +27,7 @@ pub data Limb {
   is_held: Bool = false,
 }
 
-pub fn limbs(canopy: Canopy) -> List<Limb> {
+pub fn limbs(canopy: Canopy, lit_twig: Size?) -> List<Limb> {
   var all = List<Limb>()
   for id, stalk in canopy.stalks {
     leaf = canopy.leaves[id]
@@ -35,13 +35,13 @@ pub fn limbs(canopy: Canopy) -> List<Limb> {
   }
 
   for id, twig in reverse canopy.twigs {
-    add_twig(edit all, twig, if id == 0 { 2.1 } else { 1 })
+    add_twig(edit all, twig, if id == 0 { 2.1 } else { 1 }, lit_twig == id)
   }
 
   all
 }
 
-fn add_twig(edit all: List<Limb>, twig: Twig, radius: F32) {
+fn add_twig(edit all: List<Limb>, twig: Twig, radius: F32, is_held: Bool) {
   for k in 0..limbs_per_twig {
     (start, end) = (F32(k) / F32(limbs_per_twig), F32(k + 1) / F32(limbs_per_twig))
     all.push(Limb {
@@ -50,7 +50,7 @@ fn add_twig(edit all: List<Limb>, twig: Twig, radius: F32) {
       from_radius: radius * (1 - start * 0.7),
       to_radius: radius * (1 - end * 0.7),
       color: bark.mix(green_wood, start.powi(4) * 0.12),
-      is_held: twig.held_at != 0,
+      is_held,
     })
   }
 }
