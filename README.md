@@ -6,11 +6,11 @@ Weaver ants in a flat, backlit canopy. They chain across the gaps between leaves
 - **Prune a leaf,** or X, makes the next tap start a green leaf turning, whatever its age and its neighbors, and dab nothing. Then the button goes off. The nest, a leaf that isn't green and a seventh leaf are refused with a line that says why, and the button stays on, as it does after a tap on the sky. X, Escape or a new canopy turns it off. Pruning and reviving show even while paused.
 - **Drag a leaf or a twig** to bend the twig, which lights up and shines through its leaves. A gentle bend closes gaps, and a hard one tears seams.
 - **Scroll or pinch** to look closer, and drag the sky to look around. The keys +, - and the arrows do the same. A held twig stays held through the wheel and those keys, but a second finger or a new press lets it go.
-- **Follow the town,** or C, is on in every new canopy, and goes off when you move the camera. Turned on again, it glides back to the town within three seconds, even while paused, or jumps there if you've asked for less motion.
+- **Follow the town,** or C, is on in every new canopy, and goes off when you move the camera. Turned on again, it glides back to the town within three seconds, even while paused, or jumps there if you've asked for less motion. The camera may wait while a twig is held, and follows again when it's let go.
 - **Blow a gust,** or G, strips the turning leaves, and so does the gust at dawn. A leaf with ants on it hangs on until they've walked off.
 - The other buttons pause, hurry and grow a new canopy. `?` lists the keys.
 - **A new canopy asks first** once the town has had a room, even one that has since been torn. Only "Grow a new canopy" in the question loses the town, and the world goes on behind it. A reload starts over without asking.
-- **With only a keyboard,** W, A, S and D steer a ring. T dabs honeydew or prunes there, and B takes hold of the twig there, or lets it go.
+- **With only a keyboard,** W, A, S and D steer a ring. T dabs honeydew or prunes there, and B takes hold of the twig there, or lets it go. That twig lights up at once, and until it's let go the line under the title says so. A mere tap lights no twig.
 
 It needs a browser that has WebGPU.
 
@@ -106,6 +106,7 @@ The claims spell out their limits: half a unit to touch, one unit of air in a ch
 - A tap that's meant to prune dabs nothing. That it prunes the leaf under it is only tested.
 - Finding a room marks the town as having had one. While it has that mark, only the order to give up the town replaces it, and the function that sends that order is only called after a yes to the question. That the mark lasts as the world plays on, and that no key or button sends the order another way, are only tested.
 - In such a town, no other input changes the rooms, the seams, the ants or the silk on the spot. A bend, a pruning or a gust can still cost it rooms and seams as the world plays on.
+- The camera only waits while a twig is held. A held twig is marked to be lit, except from a pointer's press until it moves or is released. A hold that B takes is marked as B's until it's let go. That the page then lights the twig and shows the line, and that it reports each release, are only tested.
 - Turning following on or off leaves the world just as it was. So does moving the camera by a glide, the wheel, the keys, or a drag with no twig in hand. That two whole games then end alike is only tested.
 
 The compiler also checks that only a nurse sews or feeds a larva, that only a forager's delivery or a new town stores a sip, and that only an ant's walking asks to cross. Snapping, measuring and starting a ledger each have just one caller too, only a dab revives a turning leaf, and only the seasons' step strips one. Those claims are in app.stet.

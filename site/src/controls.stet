@@ -43,6 +43,7 @@ pub live speed = if @is_paused { 0 } else if @is_hurried { 4 } else { 1 }
 // These are the stage's, as of the last frame.
 pub var is_following = true
 pub var is_pruning = false
+pub var is_holding_by_key = false
 var has_had_room = false
 
 var pointers = gestures.Pointers.new()
@@ -54,6 +55,7 @@ pub fn take_inputs() -> List<Input> { replace(edit @inputs, []) }
 pub fn watch(stage: Stage) {
   @is_following = stage.camera.is_following
   @is_pruning = stage.is_pruning
+  @is_holding_by_key = stage.is_holding_by_key()
   @has_had_room = stage.has_had_room()
 }
 

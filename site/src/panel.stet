@@ -12,7 +12,11 @@ pub view Panel(tally: Tally) {
     <h1>"Streets That Fold Together"</h1>
     <p>
       if controls.is_pruning { "Tap a leaf to prune it. " } else { "Tap a leaf to dab honeydew. " }
-      "Drag one to bend its twig. Scroll to zoom."
+      if controls.is_holding_by_key {
+        "Holding a twig. Press B to let go."
+      } else {
+        "Drag one to bend its twig. Scroll to zoom."
+      }
     </p>
   </header>
   <footer>

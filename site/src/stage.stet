@@ -34,8 +34,8 @@ pub type Input =
   | replant(seed: Int)
   | give_up_town(seed: Int)
 
-// A press that hasn't moved may be only a tap.
-type Hold = pressed | dragged
+// A press that hasn't moved may be only a tap. A hold `by_key` lasts with nothing pressed down.
+type Hold = pressed | dragged | by_key
 
 // The twig that the viewer has hold of, and the point in the canopy where they took it.
 data Grip { twig: Size, from: Vec2, hold: Hold }
@@ -103,6 +103,8 @@ pub fn Stage.lit_twig(self) -> Size? {
   if grip.hold == :pressed { none } else { grip.twig }
 }
 
+pub fn Stage.is_holding_by_key(self) -> Bool { @grip?.hold == :by_key }
+
 spec fn Stage.is_holding_unseen(self) -> Bool { @grip is some(grip) and @lit_twig() != grip.twig }
 
 pub fn Stage.take_refusal(edit self) -> Refusal? { @refusal.take() }
@@ -136,11 +138,18 @@ pub fn Stage.apply(edit self, input: Input) {
     input is :press(_) or (old @is_holding_unseen() and input is not :release)
   }
 
+  // A hold that the key takes counts as the key's until it's let go, and no other does.
+  claim if @grip is not none {
+    @is_holding_by_key()
+      == (input is :grab_or_release(_) or (old @is_holding_by_key() and input is not :press(_)))
+  }
+
   match input {
-    :press(pixel) => @take_hold(@camera.point_under(pixel))
+    :press(pixel) => @take_hold(@camera.point_under(pixel), :pressed)
     :move(motion) => @move(motion)
     :release => @let_go()
-    :grab_or_release(pixel) => @apply(if @grip is none { :press(pixel) } else { :release })
+    :grab_or_release(pixel) if @grip is none => @take_hold(@camera.point_under(pixel), :by_key)
+    :grab_or_release(_) => @let_go()
     :reach(pixel) => @bend_toward(pixel)
     :tap(pixel) if @is_pruning => @prune(@camera.point_under(pixel))
     :tap(pixel) => _ = @world.dab(@camera.point_under(pixel))
@@ -167,9 +176,9 @@ fn Stage.prune(edit self, at: Vec2) {
   @is_pruning = @refusal is not none
 }
 
-fn Stage.take_hold(edit self, at: Vec2) {
+fn Stage.take_hold(edit self, at: Vec2, hold: Hold) {
   @let_go()
-  @grip = @world.town.canopy.twig_at(at).map(twig => Grip { twig, from: at, hold: :pressed })
+  @grip = @world.town.canopy.twig_at(at).map(twig => Grip { twig, from: at, hold })
 }
 
 fn Stage.let_go(edit self) {
@@ -178,7 +187,7 @@ fn Stage.let_go(edit self) {
 
 fn Stage.bend_toward(edit self, pixel: Vec2) {
   if edit @grip is some(grip) {
-    grip.hold = :dragged
+    if grip.hold == :pressed { grip.hold = :dragged }
     @world.bend(grip.twig, grip.from, @camera.point_under(pixel))
   }
 }

@@ -212,3 +212,25 @@ test "a drag still bends a twig while pruning is on, and a new canopy turns it o
   stage.apply(each(Input.replant(2), :give_up_town(2)))
   expect not stage.is_pruning
 }
+
+test "a tap lights no twig, and B's stays lit however the ring and the camera move" {
+  var stage = Stage(1, window)
+  (at, twig) = (pixel_of_leaf(stage, 30), stage.world.town.canopy.stalks[30].twig)
+  stage.apply(:press(at))
+  expect stage.lit_twig() is none and not stage.is_holding_by_key()
+  stage.apply(drag_to(at + vec2(60, 0)))
+  expect stage.lit_twig() == twig and not stage.is_holding_by_key()
+  stage.apply(:release)
+
+  for input in [Input.grab_or_release(at), :reach(at + vec2(16, 0)), :reach(at), zoom(1.2)] {
+    stage.apply(input)
+    stage.step()
+    expect stage.lit_twig() == twig and stage.is_holding_by_key()
+  }
+
+  stage.apply(each(Input.grab_or_release(at), :press(at), :replant(2)))
+  expect stage.lit_twig() is none and not stage.is_holding_by_key()
+  stage.apply(:release)
+  stage.apply(:grab_or_release(vec2(-900, 0)))
+  expect stage.lit_twig() is none and not stage.is_holding_by_key()
+}
