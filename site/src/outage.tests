@@ -1,0 +1,31 @@
+// What the page says while its GPU is away. app.tests has the browser that never had one.
+import test_tabs { BrowserTab, css, wait }
+import ./app { open_paused }
+import ./panel { figures }
+
+with test_tabs
+
+pub const waiting_line =
+  "Waiting for the graphics to come back. Your town is kept unless you reload."
+
+fn alerts(tab: BrowserTab) -> List<Text> { tab.texts(css("main > [role=alert]")) }
+
+fn streets(tab: BrowserTab) -> Int { figures(tab)[3].to_int() else panic("it's a number") }
+
+test "while the GPU is away the page says that the town is kept, and then that town plays on" {
+  set_time_limit(4m)
+  (tab, _) = open_paused()
+  tab.press("p")
+  wait(20s)
+  before = streets(tab)
+  tab.lose_gpu(missing_for: 10s)
+  wait(5s)
+  expect alerts(tab) == [waiting_line] and not tab.is_visible("This page needs WebGPU.")
+
+  // A new town would have one street.
+  wait(10s)
+  expect alerts(tab).is_empty() and streets(tab) >= before > 3
+  back = figures(tab)
+  wait(3s)
+  expect figures(tab) != back
+}
