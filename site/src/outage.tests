@@ -29,3 +29,33 @@ test "while the GPU is away the page says that the town is kept, and then that t
   wait(3s)
   expect figures(tab) != back
 }
+
+// Everything that the page says in place of its panel, over so many seconds.
+fn alerts_over(tab: BrowserTab, seconds: Int) -> List<Text> {
+  var said = List<Text>()
+  for _ in 0..seconds * 4 {
+    wait(250ms)
+    now = alerts(tab)
+    expect now.is_empty() != figures(tab).is_empty()
+    said.extend(now.filter(line => not said.has(line)))
+  }
+
+  said
+}
+
+test "a page only asks for WebGPU until it has had a GPU, however long and often that goes away" {
+  set_time_limit(8m)
+  (tab, _) = open_paused()
+  if each(false, true) {
+    tab.lose_gpu(missing_for: 7s)
+    tab.reload()
+    expect alerts_over(tab, 10) == ["This page needs WebGPU."] and alerts(tab).is_empty()
+  }
+
+  for seconds in [3, 1, 21, 5, 0, 4] {
+    tab.lose_gpu(missing_for: 1s * seconds)
+    said = alerts_over(tab, seconds + 3)
+    expect said == [waiting_line] or (seconds <= 2 and said.is_empty())
+    expect alerts(tab).is_empty()
+  }
+}
