@@ -12,7 +12,7 @@ Weaver ants in a flat, backlit canopy. They chain across the gaps between leaves
 - **A new canopy asks first** once the town has had a room, even one that has since been torn. Only "Grow a new canopy" in the question loses the town, and the world goes on behind it. A reload starts over without asking.
 - **With only a keyboard,** W, A, S and D steer a ring. T dabs honeydew or prunes there, and B takes hold of the twig there, or lets it go. That twig lights up at once, and until it's let go the line under the title says so. A mere tap lights no twig.
 
-It needs a browser that has WebGPU.
+It needs a browser that has WebGPU. If the browser takes its GPU away for a while, the world waits, and after two seconds the page says that the town is kept unless you reload.
 
     stet run     # serves it at http://127.0.0.1:8080
     stet prove   # proves the rules
@@ -127,7 +127,7 @@ The proofs stop at what the ledger and a team's record are told. For the rest, t
 - That a gust strips at its height. The audit counts each gust's steps for itself, and checks that every turning leaf falls just then unless it has ants, and that none is stripped at any other time. stripping.tests follows single leaves, with and without ants. windfall.tests follows the flight, and foliage.tests the colors.
 - That the town goes on being rebuilt. seasons.tests plays seeds 1 to 4 for half an hour. In their second quarter hour they sew 490 to 730 stitches. It also checks that seed 1 plays as it did before leaves could turn, until the first one does.
 - That a canopy becomes one town. reach.tests plays seeds 1 to 80, which takes about ten minutes, and the eight of 5,000 canopies with the loneliest leaves.
-- The picture and the controls. app.tests looks in the picture for leaves, wood, sky, ants, the queen, loads, larvae, chains, stitches and their flashes, a snapped stitch's flying ends, busy and quiet roads, trails, drops, a bent twig, rooms, glass and night. held_twig.tests reads a held twig's shading and the panes in front of it. crowds.tests reads lone and overlapping ants. autumn.tests reads pruned, golden, withered, falling and budding leaves, by day and by night, and one that a gust blows away, and shears.tests tries the button that prunes. scene.tests runs the shaders' formulas to check that a room's heart glows by night in every palette, that an ant outshines a wild leaf all night, that it's outlined at every hour, and that the colors of a leaf's life differ at every hour. replanting.tests tries each command's key and each button on a town with rooms, and following.tests and stage.tests follow the camera.
+- The picture and the controls. app.tests looks in the picture for leaves, wood, sky, ants, the queen, loads, larvae, chains, stitches and their flashes, a snapped stitch's flying ends, busy and quiet roads, trails, drops, a bent twig, rooms, glass and night. held_twig.tests reads a held twig's shading and the panes in front of it. crowds.tests reads lone and overlapping ants. autumn.tests reads pruned, golden, withered, falling and budding leaves, by day and by night, and one that a gust blows away, and shears.tests tries the button that prunes. scene.tests runs the shaders' formulas to check that a room's heart glows by night in every palette, that an ant outshines a wild leaf all night, that it's outlined at every hour, and that the colors of a leaf's life differ at every hour. outage.tests takes the GPU away, holding.tests takes hold of twigs and lets them go, replanting.tests tries each command's key and each button on a town with rooms, and following.tests and stage.tests follow the camera.
 
 Nothing is checked at run time but indexes, numbers' ranges and the `require` lines.
 

@@ -21,7 +21,7 @@ main > footer dd { margin: 0; font-variant-numeric: tabular-nums; font-weight: 6
 main > footer > div { gap: 0.25rem; padding: 0.15rem; pointer-events: auto; }
 main > footer button { border-radius: 50%; color: inherit; }
 main > footer button[aria-pressed="true"] { background: #e9b53c; color: #1b1403; }
-main > [role="alert"] { position: fixed; inset: 45% 1rem auto; text-align: center; }
+main > [role="alert"] { position: fixed; inset: 45% 1rem auto; width: fit-content; margin: 0 auto; padding: 0.6rem 1rem; border-radius: 1rem; background: #04141acc; text-align: center; }
 .ring { position: fixed; width: 1.6rem; height: 1.6rem; translate: -50% -50%; border: 2px solid #fff; border-radius: 50%; box-shadow: 0 0 0 2px #04141a; pointer-events: none; }
 
 /* A refusal shows above the buttons, and the next tap goes through it to the leaves. */

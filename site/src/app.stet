@@ -51,6 +51,7 @@ claim before controls.give_up_town() { dialog.confirm returned true }
 
 var screen: HTMLCanvasElement? = none
 var has_gpu: Bool? = none
+var has_had_gpu = false
 var tally = Tally {}
 
 // A browser may take its GPU away, as after a long sleep, and then have none for a while.
@@ -58,6 +59,7 @@ task find_gpu {
   loop {
     @has_gpu = await gpu.start()
     if @has_gpu == true {
+      @has_had_gpu = true
       await gpu.lost()
       @has_gpu = none
     }
@@ -114,7 +116,13 @@ view Page() {
       on.wheel={controls.turn_wheel(event)}
     ></canvas>
     if @has_gpu == false {
-      <p role="alert">"This page needs WebGPU."</p>
+      <p role="alert">
+        if @has_had_gpu {
+          "Waiting for the graphics to come back. Your town is kept unless you reload."
+        } else {
+          "This page needs WebGPU."
+        }
+      </p>
     } else {
       <Panel tally={@tally}/>
     }

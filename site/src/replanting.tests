@@ -5,6 +5,7 @@ import ./app {
   color_of, develop, drag, drag_on, glance, leaf_out, open_paused, play_for, seconds_until,
 }
 import ./controls { commands }
+import ./outage { waiting_line }
 import ./panel { figures }
 import ./stage { Stage }
 import ./units { ticks_in }
@@ -124,7 +125,7 @@ test "the question is still asked while the GPU is away" {
   (tab, _) = open_town(1)
   tab.lose_gpu(missing_for: 10s)
   wait(3s)
-  expect tab.is_visible("This page needs WebGPU.")
+  expect tab.is_visible(waiting_line)
   tab.press("n")
   expect is_asking(tab)
 }
