@@ -116,7 +116,7 @@ test "by day and by night, a leaf turns gold, withers, tumbles away and buds aga
 }
 
 // How many points along a leaf's midrib are gold.
-fn gilding_on(tab: BrowserTab, stage: Stage, leaf: Size) -> Int {
+pub fn gilding_on(tab: BrowserTab, stage: Stage, leaf: Size) -> Int {
   its = stage.world.town.canopy.leaves[leaf]
   List
     .filled_by(15, k => its.place(vec2(F32(k - 7) / 9, 0)))

@@ -1,0 +1,80 @@
+// Taps that come just after a pruning.
+import shading { Vec2, vec2 }
+import test_tabs { BrowserTab, css, wait }
+import ./app { color_of, develop, is_gold, open_paused }
+import ./autumn { gilding_on }
+import ./shears { is_announced, is_pruning }
+import ./stage { Stage }
+
+with test_tabs
+
+const first = vec2(520, 200)
+const other = vec2(180, 200)
+
+fn click(tab: BrowserTab, pixel: Vec2) {
+  tab.point_at(css("canvas"), F64(pixel.x), F64(pixel.y))
+  tab.pointer_down()
+  tab.pointer_up()
+}
+
+// Lets so many frames pass, with the world taking so many steps in each, and ends paused.
+fn pass_frames(tab: BrowserTab, edit stage: Stage, frames: Int, steps: Int) {
+  if steps > 0 { tab.press("p") }
+  wait(50ms * frames)
+  if steps > 0 { tab.press("p") }
+  for _ in 0..frames * steps { stage.step() }
+}
+
+// Whether the leaf at a pixel looks to be turning, and whether it has a drop from a dab there.
+fn look_at(tab: BrowserTab, stage: Stage, pixel: Vec2) -> (Bool, Bool) {
+  var dabbed = copy stage.world
+  expect dabbed.dab(stage.camera.point_under(pixel))
+  drop = dabbed.town.honeydew.drops.last() else panic("it was dabbed")
+  develop(tab)
+  is_turning = gilding_on(tab, stage, drop.place.leaf) >= 8
+  has_drop = is_gold(color_of(tab, stage, dabbed.town.canopy.locate(drop.place)))
+  tab.set_gpu_drawing(false)
+  (is_turning, has_drop)
+}
+
+test "a double click prunes a leaf, and a click a second later revives it, at any speed" {
+  set_time_limit(10m)
+  var (tab, stage) = open_paused()
+  steps = each(0, 3, 12)
+  if steps == 12 { tab.press("f") }
+  tab.press("x")
+  click(tab, first)
+  pass_frames(tab, edit stage, 3, steps)
+  click(tab, first)
+  expect look_at(tab, stage, first) == (true, false) and not is_pruning(tab)
+
+  pass_frames(tab, edit stage, 16, steps)
+  click(tab, first)
+  expect look_at(tab, stage, first) == (false, true)
+}
+
+test "a click on another leaf just after a pruning dabs that one" {
+  set_time_limit(4m)
+  var (tab, stage) = open_paused()
+  expect look_at(tab, stage, other) == (false, false)
+  tab.press("x")
+  click(tab, first)
+  pass_frames(tab, edit stage, 3, 3)
+  click(tab, other)
+  expect look_at(tab, stage, first) == (true, false) and look_at(tab, stage, other) == (false, true)
+}
+
+test "T or a click can't undo T's pruning for half a second" {
+  set_time_limit(4m)
+  (tab, _) = open_paused()
+  for key in ["x", "t"] { tab.press(key) }
+  wait(450ms)
+  tab.press("t")
+  click(tab, vec2(400, 250))
+  for key in ["x", "t"] { tab.press(key) }
+  expect is_announced(tab, "Only a green leaf can be pruned.") and is_pruning(tab)
+
+  // This time T revives the leaf, so it can be pruned again.
+  for key in ["escape", "t", "x", "t"] { tab.press(key) }
+  expect not is_pruning(tab)
+}
