@@ -190,7 +190,7 @@ test "a tap leaves a golden drop on the leaf" {
   point_at(tab, stage, at)
   tab.pointer_down()
   tab.pointer_up()
-  stage.apply(:tap(stage.camera.pixel_of(at)))
+  stage.apply(:tap(stage.camera.pixel_of(at), 0s))
   play_for(tab, edit stage, 1)
   expect is_gold(color_of(tab, stage, at + vec2(0.5, 0.7)))
 }

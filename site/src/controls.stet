@@ -67,7 +67,10 @@ table reason_for(refusal: Refusal) -> Str {
 
 pub fn explain(refusal: Refusal) { toasts.show(reason_for(refusal)) }
 
-pub fn run(command: Command) {
+// A busy page hears an event late, so this goes by the event's own time stamp.
+fn time_of(time_stamp: F64) -> Duration { Duration.from_ms(time_stamp.to_int_clamped()) }
+
+pub fn run(command: Command, time_stamp: F64) {
   match command {
     :dab => @inputs.push(:dab_somewhere)
     :pause => @is_paused = not @is_paused
@@ -81,7 +84,7 @@ pub fn run(command: Command) {
     :left => @inputs.push(:reach(move_ring(-1, 0)))
     :down => @inputs.push(:reach(move_ring(0, 1)))
     :right => @inputs.push(:reach(move_ring(1, 0)))
-    :tap => @inputs.push(:tap(move_ring(0, 0)))
+    :tap => @inputs.push(:tap(move_ring(0, 0), time_of(time_stamp)))
     :grab => @inputs.push(:grab_or_release(move_ring(0, 0)))
   }
 }
@@ -119,7 +122,7 @@ pub fn close_help() { @shows_help = false }
 
 pub fn press_key(event: KeyEvent) {
   if @listener.press(event, commands) is some(command) {
-    if command.repeats or not event.repeat { run(command) }
+    if command.repeats or not event.repeat { run(command, event.time_stamp) }
   } else if event.key == "Escape" {
     @inputs.push(:stop_pruning)
   } else if camera_motion(event) is some(motion) {
@@ -152,7 +155,10 @@ pub fn move(event: PointerEvent) {
 }
 
 pub fn lift(event: PointerEvent) {
-  if @pointers.lift(event) { @inputs.push(:tap(pixel_of(event))) }
+  if @pointers.lift(event) {
+    @inputs.push(:tap(pixel_of(event), time_of(event.time_stamp)))
+  }
+
   @inputs.push(:release)
 }
 

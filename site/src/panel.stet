@@ -55,7 +55,7 @@ view Tool(command: Command, is_on: Bool? = none, children: view()) {
     aria-label={command.label}
     aria-pressed={is_on}
     data-tip={command.label}
-    on.click={controls.run(command)}
+    on.click={controls.run(command, event.time_stamp)}
   >
     children()
   </button>

@@ -11,12 +11,12 @@ pub fn is_pruning(tab: BrowserTab) -> Bool {
   tab.attribute(role(:button, "Prune a leaf"), "aria-pressed") == "true"
 }
 
-// Taps a point, on the page and on the stage.
+// Taps a point, on the page and on the stage. The stage's clock stands still.
 pub fn tap_at(tab: BrowserTab, edit stage: Stage, at: Vec2) {
   point_at(tab, stage, at)
   tab.pointer_down()
   tab.pointer_up()
-  stage.apply(:tap(stage.camera.pixel_of(at)))
+  stage.apply(:tap(stage.camera.pixel_of(at), 0s))
 }
 
 pub fn tap_leaf(tab: BrowserTab, edit stage: Stage, leaf: Size) {

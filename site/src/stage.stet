@@ -2,6 +2,7 @@
 import shading { Vec2, clamp, exp, vec2 }
 import extra/gestures { Motion }
 import ./camera { Camera }
+import ./rules/gap { LeafId }
 import ./rules/life { Refusal }
 import ./units { ticks_in }
 import ./world { World }
@@ -18,14 +19,15 @@ const glide_rate: F32 = 3
 const glide_seconds: F32 = 2.5
 
 // What the viewer does, in the window's pixels. The keys `reach` without moving the camera. To
-// replace a town that has had a room, it takes `give_up_town`.
+// replace a town that has had a room, it takes `give_up_town`. A tap's `time` is by the viewer's
+// clock, whether the world is paused or hurried.
 pub type Input =
   | press(Vec2)
   | move(Motion)
   | release
   | grab_or_release(Vec2)
   | reach(Vec2)
-  | tap(Vec2)
+  | tap(pixel: Vec2, time: Duration)
   | toggle_following(at_once: Bool)
   | toggle_pruning
   | stop_pruning
@@ -41,12 +43,13 @@ type Hold = pressed | dragged | by_key
 data Grip { twig: Size, from: Vec2, hold: Hold }
 
 // While it `is_pruning`, a tap prunes a leaf and dabs nothing. The viewer has yet to be told of the
-// `refusal`.
+// `refusal`. `pruned_at` has the time of the tap that last pruned each leaf.
 pub type Stage {
   pub readonly world: World,
   pub readonly camera: Camera,
   pub readonly is_pruning: Bool = false,
   refusal: Refusal? = none,
+  pruned_at: Map<LeafId, Duration> = Map(),
   grip: Grip? = none,
   glide_left: F32 = 0,
 }
@@ -118,12 +121,24 @@ pub fn Stage.apply(edit self, input: Input) {
       and identical(@world.town.ledger.gaps, was.town.ledger.gaps)
       and identical(@world.town.ledger.ants, was.town.ledger.ants)
       and identical(@world.town.ledger.silk, was.town.ledger.silk)
-      and (input is :tap(_) | :dab_somewhere or identical(@world.town.ledger, was.town.ledger))
+      and (input is :tap(_, _) | :dab_somewhere or identical(@world.town.ledger, was.town.ledger))
   }
 
   // A tap that's meant to prune dabs nothing.
-  claim if input is :tap(_) and old @is_pruning {
+  claim if input is :tap(_, _) and old @is_pruning {
     identical(@world.town.honeydew, was.town.honeydew)
+  }
+
+  // A tap that prunes a leaf is remembered, and for half a second no tap can revive that leaf.
+  claim if input is :tap(_, time) {
+    every leaf, life in was.town.ledger.lives.all {
+      @world.town.ledger.lives.all[leaf] == life
+        or if old @is_pruning {
+          @pruned_at.get(leaf) == time
+        } else {
+          not ((old @pruned_at).get(leaf) is some(pruned) and time - pruned < 500ms)
+        }
+    }
   }
 
   // The camera changes nothing in the world. The wheel and the keys move it with no pointer down,
@@ -151,8 +166,8 @@ pub fn Stage.apply(edit self, input: Input) {
     :grab_or_release(pixel) if @grip is none => @take_hold(@camera.point_under(pixel), :by_key)
     :grab_or_release(_) => @let_go()
     :reach(pixel) => @bend_toward(pixel)
-    :tap(pixel) if @is_pruning => @prune(@camera.point_under(pixel))
-    :tap(pixel) => _ = @world.dab(@camera.point_under(pixel))
+    :tap(pixel, time) if @is_pruning => @prune(@camera.point_under(pixel), time)
+    :tap(pixel, _) => _ = @world.dab(@camera.point_under(pixel))
     :toggle_following(at_once) => @toggle_following(at_once)
     :toggle_pruning => @is_pruning = not @is_pruning
     :stop_pruning => @is_pruning = false
@@ -170,10 +185,11 @@ fn Stage.toggle_following(edit self, at_once: Bool) {
   if at_once { @frame_town(1.0) } else { @glide_left = glide_seconds }
 }
 
-fn Stage.prune(edit self, at: Vec2) {
+fn Stage.prune(edit self, at: Vec2, time: Duration) {
   place = @world.town.canopy.place_at(at) else return
   @refusal = @world.prune(place.leaf)
   @is_pruning = @refusal is not none
+  if @refusal is none { @pruned_at[place.leaf] = time }
 }
 
 fn Stage.take_hold(edit self, at: Vec2, hold: Hold) {

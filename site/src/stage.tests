@@ -20,7 +20,7 @@ fn held_twigs(stage: Stage) -> Int {
 test "a tap dabs the leaf that's under it, however far the view is zoomed in" {
   var stage = Stage(1, window)
   stage.apply(zoom(each(1.0, 3.0)))
-  stage.apply(:tap(pixel_of_leaf(stage, 30)))
+  stage.apply(:tap(pixel_of_leaf(stage, 30), 0s))
   expect stage.world.town.honeydew.drops.last()?.place.leaf == 30
 }
 
@@ -162,7 +162,7 @@ fn phase_of(stage: Stage, leaf: Size) -> Phase { stage.world.town.ledger.lives.p
 
 fn tap_to_prune(edit stage: Stage, leaf: Size) -> Refusal? {
   if not stage.is_pruning { stage.apply(:toggle_pruning) }
-  stage.apply(:tap(pixel_of_leaf(stage, leaf)))
+  stage.apply(:tap(pixel_of_leaf(stage, leaf), 0s))
   stage.take_refusal()
 }
 
@@ -172,7 +172,7 @@ test "pruning takes one green leaf, dabs nothing, and stays on if it's refused" 
   _ = view_after(edit stage, 150 - head_start_seconds)
   drops = copy stage.world.town.honeydew.drops
   expect tap_to_prune(edit stage, 44) == :nest and stage.is_pruning
-  stage.apply(:tap(vec2(-900, 0)))
+  stage.apply(:tap(vec2(-900, 0), 0s))
   expect stage.take_refusal() is none and stage.is_pruning
 
   for leaf in [15, 22, 23, 42, 43, 51] {
@@ -186,7 +186,7 @@ test "pruning takes one green leaf, dabs nothing, and stays on if it's refused" 
   expect stage.world.town.honeydew.drops == drops
 
   stage.apply(each(Input.toggle_pruning, :stop_pruning))
-  stage.apply(:tap(pixel_of_leaf(stage, 15)))
+  stage.apply(:tap(pixel_of_leaf(stage, 15), 1s))
   expect phase_of(stage, 15) == :green
 }
 
@@ -196,7 +196,7 @@ test "a bud can't be pruned, and a tap where a leaf has fallen is a tap on the s
   hung_at = stage.world.town.canopy.leaves[54].center
   _ = view_after(edit stage, 35)
   stage.apply(:toggle_pruning)
-  stage.apply(:tap(stage.camera.pixel_of(hung_at)))
+  stage.apply(:tap(stage.camera.pixel_of(hung_at), 35s))
   expect stage.take_refusal() is none and stage.is_pruning
   _ = view_after(edit stage, 20)
   expect phase_of(stage, 54) == :bud and tap_to_prune(edit stage, 54) == :not_green
@@ -233,4 +233,46 @@ test "a tap lights no twig, and B's stays lit however the ring and the camera mo
   stage.apply(:release)
   stage.apply(:grab_or_release(vec2(-900, 0)))
   expect stage.lit_twig() is none and not stage.is_holding_by_key()
+}
+
+type Target = Int where 0 <= it < 3
+type Deed = prune(Target) | dab(Target) | dab_somewhere
+
+table Pause | ms: Int {
+  no_time   | 0
+  double    | 150
+  just_less | 499
+  half      | 500
+}
+
+test "a tap dabs its leaf unless that one was pruned less than half a second ago" (
+  deeds: List<(Pause, Deed)>,
+) {
+  set_time_limit(4m)
+  var stage = Stage(1, window), now = 0, pruned: List<Int?> = [none, none, none]
+  leaves: List<Size> = [15, 22, 43]
+  for (pause, deed) in deeds {
+    now += pause.ms
+    var wanted = copy stage.world
+    match deed {
+      :prune(k) => {
+        if wanted.prune(leaves[k]) is none { pruned[k] = now }
+        stage.apply(:toggle_pruning)
+        stage.apply(:tap(pixel_of_leaf(stage, leaves[k]), 1ms * now))
+        stage.apply(:stop_pruning)
+      }
+      :dab(k) => {
+        pixel = pixel_of_leaf(stage, leaves[k])
+        if (pruned[k] else -500) + 500 <= now { expect wanted.dab(stage.camera.point_under(pixel)) }
+        stage.apply(:tap(pixel, 1ms * now))
+      }
+      :dab_somewhere => {
+        wanted.dab_somewhere()
+        stage.apply(:dab_somewhere)
+      }
+    }
+
+    expect stage.world.town.honeydew == wanted.town.honeydew
+    expect stage.world.town.ledger.lives == wanted.town.ledger.lives
+  }
 }
