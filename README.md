@@ -3,7 +3,7 @@
 Weaver ants in a flat, backlit canopy. They chain across the gaps between leaves, haul the leaves together on their springy stalks, and sew them with silk from their larvae. Each finished seam is a street, which draws foragers away from the long way round. A ring of up to eight seams encloses a room, which becomes a rose window, and the leaves around it turn to glass. Left alone, the town takes about eight minutes to join every leaf. It glows by night, and a gust at each dawn leaves some of it to mend. Then its oldest leaves turn gold, fall and bud again, so it's always being rebuilt.
 
 - **Tap a leaf** to dab honeydew. The ants build toward it, and it feeds the larvae. But while the colony has fewer than 24 units of silk, idle ants all forage, and go first to drops that they can already walk to.
-- **Prune a leaf,** or X, makes the next tap start a green leaf turning, whatever its age and its neighbors, and dab nothing. Then the button goes off. The nest, a leaf that isn't green and a seventh leaf are refused with a line that says why, and the button stays on, as it does after a tap on the sky. X, Escape or a new canopy turns it off. Pruning and reviving show even while paused.
+- **Prune a leaf,** or X, makes the next tap start a green leaf turning, whatever its age and its neighbors, and dab nothing. Then the button goes off. The nest, a leaf that isn't green and a seventh leaf are refused with a line that says why, and the button stays on, as it does after a tap on the sky. X, Escape or a new canopy turns it off. Pruning and reviving show even while paused. For half a second after a pruning, a tap or T that would dab that same leaf does nothing, so a double click doesn't undo it. That's your time, whether the world is paused or hurried.
 - **Drag a leaf or a twig** to bend the twig, which lights up and shines through its leaves. A gentle bend closes gaps, and a hard one tears seams.
 - **Scroll or pinch** to look closer, and drag the sky to look around. The keys +, - and the arrows do the same. A held twig stays held through the wheel and those keys, but a second finger or a new press lets it go.
 - **Follow the town,** or C, is on in every new canopy, and goes off when you move the camera. Turned on again, it glides back to the town within three seconds, even while paused, or jumps there if you've asked for less motion. The camera may wait while a twig is held, and follows again when it's let go.
@@ -104,6 +104,7 @@ The claims spell out their limits: half a unit to touch, one unit of air in a ch
 **The viewer**
 
 - A tap that's meant to prune dabs nothing. That it prunes the leaf under it is only tested.
+- A tap that prunes a leaf has its time recorded, and no tap revives a leaf within half a second of its recorded time. That the record lasts, that such a tap leaves no drop, that any other tap still dabs, and that taps are given their true times are only tested.
 - Finding a room marks the town as having had one. While it has that mark, only the order to give up the town replaces it, and the function that sends that order is only called after a yes to the question. That the mark lasts as the world plays on, and that no key or button sends the order another way, are only tested.
 - In such a town, no other input changes the rooms, the seams, the ants or the silk on the spot. A bend, a pruning or a gust can still cost it rooms and seams as the world plays on.
 - The camera only waits while a twig is held. A held twig is marked to be lit, except from a pointer's press until it moves or is released. A hold that B takes is marked as B's until it's let go. That the page then lights the twig and shows the line, and that it reports each release, are only tested.
@@ -127,7 +128,7 @@ The proofs stop at what the ledger and a team's record are told. For the rest, t
 - That a gust strips at its height. The audit counts each gust's steps for itself, and checks that every turning leaf falls just then unless it has ants, and that none is stripped at any other time. stripping.tests follows single leaves, with and without ants. windfall.tests follows the flight, and foliage.tests the colors.
 - That the town goes on being rebuilt. seasons.tests plays seeds 1 to 4 for half an hour. In their second quarter hour they sew 490 to 730 stitches. It also checks that seed 1 plays as it did before leaves could turn, until the first one does.
 - That a canopy becomes one town. reach.tests plays seeds 1 to 80, which takes about ten minutes, and the eight of 5,000 canopies with the loneliest leaves.
-- The picture and the controls. app.tests looks in the picture for leaves, wood, sky, ants, the queen, loads, larvae, chains, stitches and their flashes, a snapped stitch's flying ends, busy and quiet roads, trails, drops, a bent twig, rooms, glass and night. held_twig.tests reads a held twig's shading and the panes in front of it. crowds.tests reads lone and overlapping ants. autumn.tests reads pruned, golden, withered, falling and budding leaves, by day and by night, and one that a gust blows away, and shears.tests tries the button that prunes. scene.tests runs the shaders' formulas to check that a room's heart glows by night in every palette, that an ant outshines a wild leaf all night, that it's outlined at every hour, and that the colors of a leaf's life differ at every hour. outage.tests takes the GPU away, holding.tests takes hold of twigs and lets them go, replanting.tests tries each command's key and each button on a town with rooms, and following.tests and stage.tests follow the camera.
+- The picture and the controls. app.tests looks in the picture for leaves, wood, sky, ants, the queen, loads, larvae, chains, stitches and their flashes, a snapped stitch's flying ends, busy and quiet roads, trails, drops, a bent twig, rooms, glass and night. held_twig.tests reads a held twig's shading and the panes in front of it. crowds.tests reads lone and overlapping ants. autumn.tests reads pruned, golden, withered, falling and budding leaves, by day and by night, and one that a gust blows away. shears.tests tries the button that prunes, and double_click.tests the taps that follow it. scene.tests runs the shaders' formulas to check that a room's heart glows by night in every palette, that an ant outshines a wild leaf all night, that it's outlined at every hour, and that the colors of a leaf's life differ at every hour. outage.tests takes the GPU away, holding.tests takes hold of twigs and lets them go, replanting.tests tries each command's key and each button on a town with rooms, and following.tests and stage.tests follow the camera.
 
 Nothing is checked at run time but indexes, numbers' ranges and the `require` lines.
 

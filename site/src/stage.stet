@@ -18,6 +18,9 @@ const drift_rate = 0.002
 const glide_rate: F32 = 3
 const glide_seconds: F32 = 2.5
 
+// A tap that comes sooner than this after a leaf's pruning is the rest of a double click.
+const double_click_time = 500ms
+
 // What the viewer does, in the window's pixels. The keys `reach` without moving the camera. To
 // replace a town that has had a room, it takes `give_up_town`. A tap's `time` is by the viewer's
 // clock, whether the world is paused or hurried.
@@ -167,7 +170,7 @@ pub fn Stage.apply(edit self, input: Input) {
     :grab_or_release(_) => @let_go()
     :reach(pixel) => @bend_toward(pixel)
     :tap(pixel, time) if @is_pruning => @prune(@camera.point_under(pixel), time)
-    :tap(pixel, _) => _ = @world.dab(@camera.point_under(pixel))
+    :tap(pixel, time) => @dab(@camera.point_under(pixel), time)
     :toggle_following(at_once) => @toggle_following(at_once)
     :toggle_pruning => @is_pruning = not @is_pruning
     :stop_pruning => @is_pruning = false
@@ -190,6 +193,12 @@ fn Stage.prune(edit self, at: Vec2, time: Duration) {
   @refusal = @world.prune(place.leaf)
   @is_pruning = @refusal is not none
   if @refusal is none { @pruned_at[place.leaf] = time }
+}
+
+fn Stage.dab(edit self, at: Vec2, time: Duration) {
+  place = @world.town.canopy.place_at(at) else return
+  if @pruned_at.get(place.leaf) is some(pruned) and time - pruned < double_click_time { return }
+  _ = @world.dab(at)
 }
 
 fn Stage.take_hold(edit self, at: Vec2, hold: Hold) {
