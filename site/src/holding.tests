@@ -1,7 +1,7 @@
 // Taking hold of a twig and letting it go. held_twig.tests has how a lit twig looks.
 import shading { Vec2, vec2 }
-import test_tabs { BrowserTab, css, wait }
-import ./app { color_of, develop, glance, is_in_view, open_paused, play_for }
+import test_tabs { BrowserTab, TestColor, css, wait }
+import ./app { color_of, develop, drag_on, glance, is_in_view, open_paused, play_for }
 import ./stage { Stage }
 
 with test_tabs
@@ -48,4 +48,36 @@ test "B lights a twig and says so, even while paused, and once it's let go the c
   var (idle, idle_stage) = open_paused()
   play_for(idle, edit idle_stage, 40)
   expect glance(idle) == seen and idle_stage.camera.view().size.x > first_view.size.x * 1.1
+}
+
+fn drag_finger(tab: BrowserTab) {
+  tab.finger_down(css("canvas"), 400.0, 250.0)
+  tab.finger_move(css("canvas"), 460.0, 250.0)
+}
+
+// The picture three seconds after a finger's drag has ended, by its lifting or by a second finger.
+fn after_drag(is_lifted: Bool) -> List<TestColor> {
+  var (tab, stage) = open_paused(has_touch: true)
+  twig = twig_under(stage, vec2(400, 250))
+  dark = redness_along(tab, stage, twig)
+  drag_finger(tab)
+  (from, to) = (stage.camera.point_under(vec2(400, 250)), stage.camera.point_under(vec2(460, 250)))
+  drag_on(edit stage, from, to)
+  play_for(tab, edit stage, 2)
+  expect stage.world.town.canopy.twigs[twig].bend.abs() > 0.2
+  expect redness_along(tab, stage, twig) > dark + 40
+
+  if is_lifted { tab.finger_up() } else { tab.finger_down(css("canvas"), 100.0, 250.0, finger: 2) }
+  stage.apply(:release)
+  play_for(tab, edit stage, 3)
+  expect stage.world.town.canopy.twigs[twig].bend.abs() < 0.02
+  expect redness_along(tab, stage, twig) < dark + 20
+  seen = glance(tab)
+  tab.close()
+  seen
+}
+
+test "a second finger lets go of a twig as it lands, just as lifting the first does" {
+  set_time_limit(8m)
+  expect after_drag(false) == after_drag(true)
 }
