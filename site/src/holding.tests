@@ -81,3 +81,50 @@ test "a second finger lets go of a twig as it lands, just as lifting the first d
   set_time_limit(8m)
   expect after_drag(false) == after_drag(true)
 }
+
+type Taking = by_finger | by_mouse | by_key
+type Ending = finger_on_sky | finger_on_leaf | key | lift | cancel
+
+test "however a twig was taken, whatever should let it go does so with nothing moving" {
+  set_time_limit(20m)
+  (tab, stage) = open_paused(has_touch: true)
+  twig = twig_under(stage, vec2(400, 250))
+  dark = redness_along(tab, stage, twig)
+  expect stage.world.town.canopy.twig_at(stage.camera.point_under(vec2(700, 210))) is not none
+  expect stage.world.town.canopy.twig_at(stage.camera.point_under(vec2(235, 255))) is none
+  for taking in Taking.all {
+    for ending in Ending.all {
+      if (ending == :lift and taking == :by_key) or (ending == :cancel and taking != :by_finger) {
+        continue
+      }
+
+      match taking {
+        :by_finger => drag_finger(tab)
+        :by_mouse => {
+          tab.point_at(css("canvas"), 400.0, 250.0)
+          tab.pointer_down()
+          tab.point_at(css("canvas"), 460.0, 250.0)
+        }
+        :by_key => tab.press("b")
+      }
+
+      expect redness_along(tab, stage, twig) > dark + 40
+      expect line(tab).contains(holding_line) == (taking == :by_key)
+      match ending {
+        :finger_on_sky => tab.finger_down(css("canvas"), 235.0, 255.0, finger: 2)
+        :finger_on_leaf => tab.finger_down(css("canvas"), 700.0, 210.0, finger: 2)
+        :key => tab.press("b")
+        :lift => if taking == :by_mouse { tab.pointer_up() } else { tab.finger_up() }
+        :cancel => tab.cancel_touch()
+      }
+
+      expect (taking, ending, redness_along(tab, stage, twig)) == (taking, ending, dark)
+      expect line(tab) == usual_line
+
+      // A canceled touch is no tap, so this leaves no drop.
+      if ending is :lift | :cancel { continue }
+      if taking == :by_finger or ending != :key { tab.cancel_touch() }
+      if taking == :by_mouse { tab.pointer_up() }
+    }
+  }
+}
