@@ -147,7 +147,9 @@ pub fn press(event: PointerEvent) {
   if event.button != main_button { return }
   @ring = none
   @pointers.press(event)
-  if @pointers.count() == 1 { @inputs.push(:press(pixel_of(event))) }
+
+  // A second finger lets the twig go as it lands.
+  @inputs.push(if @pointers.count() == 1 { :press(pixel_of(event)) } else { :release })
 }
 
 pub fn move(event: PointerEvent) {
