@@ -2,12 +2,12 @@
 
 Weaver ants in a flat, backlit canopy. They chain across the gaps between leaves, haul the leaves together on their springy stalks, and sew them with silk from their larvae. Each finished seam is a street, which draws foragers away from the long way round. A ring of up to eight seams encloses a room, which becomes a rose window, and the leaves around it turn to glass. Left alone, the town takes about eight minutes to join every leaf. It glows by night, and a gust at each dawn leaves some of it to mend. Then its oldest leaves turn gold, fall and bud again, so it's always being rebuilt.
 
-- **Tap a leaf** to dab honeydew. The ants build toward it, and it feeds the larvae. But while the colony has fewer than 24 units of silk, idle ants all forage, and go first to drops that they can already walk to.
+- **Tap a leaf** to dab honeydew. The ants build toward it, and it feeds the larvae. But while the colony has fewer than 24 units of silk, idle ants all forage, and go first to drops that can be walked to from the nest.
 - **Prune a leaf,** or X, makes the next tap start a green leaf turning, whatever its age and its neighbors, and dab nothing. Then the button goes off. The nest, a leaf that isn't green and a seventh leaf are refused with a line that says why, and the button stays on, as it does after a tap on the sky. X, Escape or a new canopy turns it off. Pruning and reviving show even while paused. For half a second after a pruning, a tap or T that would dab that same leaf does nothing, so a double click doesn't undo it. That's your time, whether the world is paused or hurried.
 - **Drag a leaf or a twig** to bend the twig, which lights up and shines through its leaves. A gentle bend closes gaps, and a hard one tears seams.
 - **Scroll or pinch** to look closer, and drag the sky to look around. The keys +, - and the arrows do the same. A held twig stays held through the wheel and those keys, but a new press lets it go, and so does a second finger as it lands.
 - **Follow the town,** or C, is on in every new canopy, and goes off when you move the camera. Turned on again, it glides back to the town within three seconds, even while paused, or jumps there if you've asked for less motion. The camera may wait while a twig is held, and follows again when it's let go.
-- **Blow a gust,** or G, strips the turning leaves, and so does the gust at dawn. A leaf with ants on it hangs on until they've walked off.
+- **Blow a gust,** or G, strips the turning leaves, and so does the gust at dawn. A leaf with ants on it hangs on until they've walked off, and a dab can't save it.
 - The other buttons pause, hurry and grow a new canopy. `?` lists the keys.
 - **A new canopy asks first** once the town has had a room, even one that has since been torn. Only "Grow a new canopy" in the question loses the town, and the world goes on behind it. A reload starts over without asking.
 - **With only a keyboard,** W, A, S and D steer a ring. T dabs honeydew or prunes there, and B takes hold of the twig there, or lets it go. That twig lights up at once, and until it's let go the line under the title says so. A mere tap lights no twig.

@@ -95,7 +95,7 @@ view Help() {
     </p>
     <p>
       "A gust strips the turning leaves, whether it's yours or the one at dawn. A leaf with ants on "
-      "it hangs on until they've walked off."
+      "it hangs on until they've walked off, and a dab can't save it."
     </p>
     <shortcuts.Sheet commands={controls.commands}/>
     <footer><button class="primary" on.click={controls.close_help()}>"Close"</button></footer>

@@ -96,6 +96,7 @@ test "the help gives the rules and the keys" {
   expect tab.has_text(css("dialog .shortcuts"), "Prune a leaf")
   expect tab.has_text(role(:dialog), "To save a leaf that's turning, dab honeydew on it.")
   expect tab.has_text(role(:dialog), "A gust strips the turning leaves")
+  expect tab.has_text(role(:dialog), "hangs on until they've walked off, and a dab can't save it.")
   tab.click("Close")
   expect not tab.is_visible(role(:dialog))
 }
