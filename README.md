@@ -59,7 +59,9 @@ A fallen leaf or a bud has no contacts, teams or stitches. Only green and turnin
 - A leaf or two that would grow six units or more from the rest of the canopy never grow. That's about one canopy in 85.
 - **The limit:** if three or more leaves grow that far out, they all stay, and the town isn't sure to reach them. Sewing draws the town away from them, and a seam across more than about 12 units may never be finished. Of 100,000 canopies, 26 had such leaves. 25 of those became one town within fifteen minutes, and the other in sixteen.
 
-Left alone, seeds 1 to 80 and 400 random canopies of all shapes each became one town in under fourteen minutes, and half of them in under eight. So did the 100 canopies, of those 100,000, whose leaves would have grown farthest out. Of 100 with a leaf five to six units out, one took sixteen minutes, since few ants came to its corner. The two times of sixteen minutes were measured before leaves could turn.
+Left alone, seeds 1 to 80 and 398 of 400 random canopies of all shapes each became one town in under fourteen minutes, and half of them in under eight. One more took under sixteen. The last, seed 520987 at 1.8318195, had one leaf still to join at fifteen minutes, and was never whole in forty.
+
+Fourteen minutes was also enough for the 100 canopies, of those 100,000, whose leaves would have grown farthest out. Of 100 with a leaf five to six units out, one took sixteen minutes, since few ants came to its corner. These figures and those of the limit are from older versions, which counted fewer rooms and so could have fewer ants. Their two times of sixteen minutes are from before leaves could turn.
 
 ### What's proved
 
@@ -126,7 +128,7 @@ The proofs stop at what the ledger and a team's record are told. For the rest, t
 - The motion of leaves and twigs, routes, foraging, tearing, and that a colony with no silk soon gathers more.
 - What a withered or fallen leaf does to the rest of the town. At every step, the audit checks that such a leaf has no teams, honeydew or routes onto it, that its ants aren't free and keep their loads, and that a fallen leaf or a bud has no contacts, seams or rooms. It checks that no ant's body is left in the air by a fall, and that a leaf with silk to leave by falls within six seconds. pruning.tests follows single leaves, and the sky in their holes.
 - That a gust strips at its height. The audit counts each gust's steps for itself, and checks that every turning leaf falls just then unless it has ants, and that none is stripped at any other time. stripping.tests follows single leaves, with and without ants. windfall.tests follows the flight, and foliage.tests the colors.
-- That the town goes on being rebuilt. seasons.tests plays seeds 1 to 4 for half an hour. In their second quarter hour they sew 490 to 730 stitches. It also checks that seed 1 plays as it did before leaves could turn, until the first one does.
+- That the town goes on being rebuilt. seasons.tests plays seeds 1 to 4 for half an hour. In their second quarter hour they sew 540 to 730 stitches. It also checks that seed 1 plays as it did before leaves could turn, until the first one does.
 - That a canopy becomes one town. reach.tests plays seeds 1 to 80, which takes about ten minutes, and the eight of 5,000 canopies with the loneliest leaves.
 - The picture and the controls. app.tests looks in the picture for leaves, wood, sky, ants, the queen, loads, larvae, chains, stitches and their flashes, a snapped stitch's flying ends, busy and quiet roads, trails, drops, a bent twig, rooms, glass and night. held_twig.tests reads a held twig's shading and the panes in front of it. crowds.tests reads lone and overlapping ants. autumn.tests reads pruned, golden, withered, falling and budding leaves, by day and by night, and one that a gust blows away. shears.tests tries the button that prunes, and double_click.tests the taps that follow it. scene.tests runs the shaders' formulas to check that a room's heart glows by night in every palette, that an ant outshines a wild leaf all night, that it's outlined at every hour, and that the colors of a leaf's life differ at every hour. outage.tests takes the GPU away, holding.tests takes hold of twigs and lets them go, replanting.tests tries each command's key and each button on a town with rooms, and following.tests and stage.tests follow the camera.
 
