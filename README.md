@@ -109,7 +109,7 @@ The claims spell out their limits: half a unit to touch, one unit of air in a ch
 - A tap that prunes a leaf has its time recorded, and no tap revives a leaf within half a second of its recorded time. That the record lasts, that such a tap leaves no drop, that any other tap still dabs, and that taps are given their true times are only tested.
 - Finding a room marks the town as having had one. While it has that mark, only the order to give up the town replaces it, and the function that sends that order is only called after a yes to the question. That the mark lasts as the world plays on, and that no key or button sends the order another way, are only tested.
 - In such a town, no other input changes the rooms, the seams, the ants or the silk on the spot. A bend, a pruning or a gust can still cost it rooms and seams as the world plays on.
-- The camera only waits while a twig is held. A held twig is marked to be lit, except from a pointer's press until it moves or is released. A hold that B takes is marked as B's until it's let go. That the page then lights the twig and shows the line, and that it reports each release, are only tested.
+- With no twig in hand, each step tells the camera to follow. A held twig is always marked to be lit, except between a pointer's press and its release. A hold that B takes is marked as B's until it's let go. That the camera then moves, that a drag lights its twig, and that the page draws the light, shows the line and reports each release are only tested.
 - Turning following on or off leaves the world just as it was. So does moving the camera by a glide, the wheel, the keys, or a drag with no twig in hand. That two whole games then end alike is only tested.
 
 The compiler also checks that only a nurse sews or feeds a larva, that only a forager's delivery or a new town stores a sip, and that only an ant's walking asks to cross. Snapping, measuring and starting a ledger each have just one caller too, only a dab revives a turning leaf, and only the seasons' step strips one. Those claims are in app.stet.
@@ -124,7 +124,7 @@ The proofs stop at what the ledger and a team's record are told. For the rest, t
 - Which teams an ant hears, how far it has to walk, and that it then goes over and takes hold. The audit finds the stitches, the files that reach and the walk's start for itself, at every choice. For an ant that's out over a gap, it watches a copy come down. A walk by a chain that has slid is judged to within two units.
 - That a team's record is told the truth. The audit keeps its own diary of each team's places, widths and stitches, and compares the two at every step. Ten times a second, it checks that a team heaves just when it has hold of both leaves. stalling.tests tries each kind of progress alone.
 - That each load is one sip from a drop, that silk is gathered only as a load is put down in the nest, that larvae only feed there, and that the nurse whose larva pays for a stitch is beside it.
-- Which rings are rooms. Twice a second, the audit compares the town's rooms with a slow search of every ring of seams. It does that alone for four more towns, whose rooms may only change with a seam or a hole in half an hour, and for two with leaves' tips sewn across each other. rings.tests follows single rings, and reads a rose window with a leaf hanging in it.
+- Which rings are rooms. Twice a second, the audit compares the town's rooms with a slow search of every ring of seams. The same is done for two towns with leaves' tips sewn across each other, and for four that are left alone for half an hour, whose rooms may only change when a seam or a hole does. rings.tests follows single rings, and reads a rose window with a leaf hanging in it.
 - The motion of leaves and twigs, routes, foraging, tearing, and that a colony with no silk soon gathers more.
 - What a withered or fallen leaf does to the rest of the town. At every step, the audit checks that such a leaf has no teams, honeydew or routes onto it, that its ants aren't free and keep their loads, and that a fallen leaf or a bud has no contacts, seams or rooms. It checks that no ant's body is left in the air by a fall, and that a leaf with silk to leave by falls within six seconds. pruning.tests follows single leaves, and the sky in their holes.
 - That a gust strips at its height. The audit counts each gust's steps for itself, and checks that every turning leaf falls just then unless it has ants, and that none is stripped at any other time. stripping.tests follows single leaves, with and without ants. windfall.tests follows the flight, and foliage.tests the colors.
