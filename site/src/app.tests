@@ -10,7 +10,11 @@ import ./units { ticks_in }
 
 with test_tabs
 
-pub fn open_paused(width: Int = 800, height: Int = 500, has_touch: Bool = false) -> (BrowserTab, Stage) {
+pub fn open_paused(
+  width: Int = 800,
+  height: Int = 500,
+  has_touch: Bool = false,
+) -> (BrowserTab, Stage) {
   tab = open_blank_tab()
   if has_touch { tab.add_touch_screen() }
   tab.add_gpu()
