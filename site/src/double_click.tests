@@ -2,8 +2,8 @@
 import shading { Vec2, vec2 }
 import test_tabs { BrowserTab, css, wait }
 import ./app { color_of, develop, is_gold, open_paused }
-import ./autumn { gilding_on }
-import ./shears { is_announced, is_pruning }
+import ./tests/picture/leaf_life { gilding_on }
+import ./tests/controls/pruning { is_announced, is_pruning }
 import ./stage { Stage }
 
 with test_tabs

@@ -2,7 +2,7 @@ import math
 import shading { direction, vec2 }
 import ../canopy/leaf { spot_of }
 import ../canopy/outline { Peg }
-import ../edges { meetings }
+import ../tests/helpers/edges { meetings }
 
 fn angle(share: u8) -> F32 { F32(share) / 256 * math.tau }
 

@@ -1,5 +1,5 @@
-// Towns that are left alone. pruning.tests follows single leaves.
-import ../diorama { Diorama, left_leaf, right_leaf }
+// Towns that are left alone. tests/world/leaf_life.tests follows single leaves.
+import ../tests/helpers/diorama { Diorama, left_leaf, right_leaf }
 import ../units { hundredths }
 import ../world { World, is_one_town, run_until, stitches_ever, town_leaves }
 

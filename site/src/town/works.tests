@@ -1,5 +1,5 @@
 import ../canopy/leaf { Leaf }
-import ../diorama { Diorama, leaf_pointing_at, left_leaf, right_leaf }
+import ../tests/helpers/diorama { Diorama, leaf_pointing_at, left_leaf, right_leaf }
 import ../rules/recruiting
 
 // The narrowest gap beside the nest that takes a chain of just so many ants.

@@ -1,8 +1,8 @@
 // Rule 3: stitches, and the silk that they're made of. Each unit is followed from a drop to an ant,
 // the larder, a larva and a stitch.
 import shading { Vec2 }
-import ../units { ticks_in }
-import ../world { World }
+import ../../units { ticks_in }
+import ../../world { World }
 import ./record { Before, Seen }
 
 pub fn check_stitches(before: Before, world: World, edit seen: Seen) {

@@ -1,11 +1,12 @@
-// When a chain is a way across. The team's home is on the right, and its chain reaches to the left.
+// Rule 2: when a chain is a way across. The team's home is on the right, and its chain reaches to
+// the left.
 import shading { Vec2, vec2 }
-import ./canopy/canopy { Place }
-import ./canopy/leaf { Leaf }
-import ./diorama { Diorama, leaf_size, left_leaf, right_leaf }
-import ./rules/gap { LeafId }
-import ./rules/ledger { AntId }
-import ./town/works
+import ../../canopy/canopy { Place }
+import ../../canopy/leaf { Leaf }
+import ../helpers/diorama { Diorama, leaf_size, left_leaf, right_leaf }
+import ../../rules/gap { LeafId }
+import ../../rules/ledger { AntId }
+import ../../town/works
 
 const home = 0
 const far = 1

@@ -1,14 +1,14 @@
 // A town that has had a room is only lost if the viewer says so twice.
 import shading { Vec2, vec2 }
 import test_tabs { BrowserTab, css, wait }
-import ./app {
+import ../../app {
   color_of, develop, drag, drag_on, glance, leaf_out, open_paused, play_for, seconds_until,
 }
-import ./controls { commands }
-import ./outage { waiting_line }
-import ./panel { figures }
-import ./stage { Stage }
-import ./units { ticks_in }
+import ../../controls { commands }
+import ../../outage { waiting_line }
+import ../../panel { figures }
+import ../../stage { Stage }
+import ../../units { ticks_in }
 
 with test_tabs
 

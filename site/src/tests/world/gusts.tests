@@ -1,12 +1,12 @@
 // A gust strips the turning leaves. Times are from the world's first step.
 import shading { Vec2 }
-import ./canopy/canopy { Place }
-import ./diorama { Diorama, left_leaf, right_leaf }
-import ./pruning { ants_on, dab_leaf, drops_on, phase, pruned_at_150, rooms_on, streets_on }
-import ./rules/gap { LeafId }
-import ./town/seasons
-import ./units { ticks_in }
-import ./world { World, run_until }
+import ../../canopy/canopy { Place }
+import ../helpers/diorama { Diorama, left_leaf, right_leaf }
+import ./leaf_life { ants_on, dab_leaf, drops_on, phase, pruned_at_150, rooms_on, streets_on }
+import ../../rules/gap { LeafId }
+import ../../town/seasons
+import ../../units { ticks_in }
+import ../../world { World, run_until }
 
 fn blow_at(edit world: World, seconds: F64) {
   run_until(edit world, seconds)
@@ -104,7 +104,7 @@ test "a leaf that turns after the height takes its usual time, though another gu
   expect phase(world, 54) == :withered
 }
 
-// seasons.tests has the step at which that town is first whole.
+// town/seasons.tests has the step at which that town is first whole.
 test "the dawn's gust strips a pruned leaf, and nothing in a town that's left alone" {
   set_time_limit(3m)
   var alone = World(1, 1.6)

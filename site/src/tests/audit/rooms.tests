@@ -1,11 +1,11 @@
 // A slow search for the rings that should be rooms. It tries every ring of seams, and looks at what
 // lies inside it, where the town follows the leaves' edges.
 import shading { Vec2 }
-import ../rules/gap { LeafId }
-import ../town/rooms { Room }
-import ../town/seasons
-import ../town/town { Town }
-import ../world { World, stitches_ever }
+import ../../rules/gap { LeafId }
+import ../../town/rooms { Room }
+import ../../town/seasons
+import ../../town/town { Town }
+import ../../world { World, stitches_ever }
 
 // For each leaf, those that it has finished seams to.
 fn streets_by_leaf(town: Town) -> List<List<LeafId>> {

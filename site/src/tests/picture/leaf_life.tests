@@ -1,15 +1,15 @@
 // How leaves look as they turn, fall and bud, at the size that a whole town is shown.
 import shading { Vec2, direction, sqrt, vec2 }
 import test_tabs { BrowserTab, TestColor, wait }
-import ./app {
+import ../../app {
   brightness, color_of, develop, elbow_room, is_gold, is_in_view, is_pale, open_whole_town,
   play_for,
 }
-import ./canopy/leaf { Leaf }
-import ./crowds { luma, on_gaster, unladen }
-import ./shears { is_announced, is_pruning, press_x, tap_leaf }
-import ./stage { Stage }
-import ./units { ticks_in }
+import ../../canopy/leaf { Leaf }
+import ./ants { luma, on_gaster, unladen }
+import ../controls/pruning { is_announced, is_pruning, press_x, tap_leaf }
+import ../../stage { Stage }
+import ../../units { ticks_in }
 
 with test_tabs
 

@@ -1,10 +1,10 @@
 // Rule 2: where ants cross.
 import shading { Vec2 }
-import ../ants/body { Body, anchor_of }
-import ../edges { meetings }
-import ../rules/gap { GapId }
-import ../rules/ledger { AntId }
-import ../world { World }
+import ../../ants/body { Body, anchor_of }
+import ../helpers/edges { meetings }
+import ../../rules/gap { GapId }
+import ../../rules/ledger { AntId }
+import ../../world { World }
 import ./chains { come_within, is_bridged, points_of }
 import ./falls { is_missing }
 import ./record { Before, Seen, haulers_at, slack }

@@ -1,9 +1,9 @@
 // The leaves' whole edges as they're drawn, found slowly and apart from the code that ants go by.
 import math
 import shading { Vec2, cos, mix, vec2 }
-import ./canopy/leaf { Leaf }
-import ./canopy/outline { half_width, peg_count, step_from }
-import ./paint/shapes { along_segment }
+import ../../canopy/leaf { Leaf }
+import ../../canopy/outline { half_width, peg_count, step_from }
+import ../../paint/shapes { along_segment }
 
 const pieces = 8
 

@@ -1,8 +1,8 @@
-// Taking hold of a twig and letting it go. held_twig.tests has how a lit twig looks.
+// Taking hold of a twig and letting it go. picture/held_twig.tests has how a lit twig looks.
 import shading { Vec2, vec2 }
 import test_tabs { BrowserTab, TestColor, css, wait }
-import ./app { color_of, develop, drag_on, glance, is_in_view, open_paused, play_for }
-import ./stage { Stage }
+import ../../app { color_of, develop, drag_on, glance, is_in_view, open_paused, play_for }
+import ../../stage { Stage }
 
 with test_tabs
 

@@ -1,9 +1,9 @@
 // Whether ants' bodies bridge a gap, found slowly and apart from the code that ants go by.
 import shading { Vec2 }
-import ../ants/body { Body }
-import ../canopy/leaf { Leaf }
-import ../edges { nearest_on_rim }
-import ../paint/shapes { distance_to_segment }
+import ../../ants/body { Body }
+import ../../canopy/leaf { Leaf }
+import ../helpers/edges { nearest_on_rim }
+import ../../paint/shapes { distance_to_segment }
 
 // Points a tenth of a unit apart, from an ant's tail to its jaws, as it's drawn.
 pub fn points_of(body: Body) -> List<Vec2> {

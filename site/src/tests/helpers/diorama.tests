@@ -3,26 +3,26 @@
 import math { pi }
 import random
 import shading { Vec2, vec2 }
-import ./ants/body { Body }
-import ./ants/worker { Job, Worker }
-import ./canopy/canopy { Canopy, Place }
-import ./canopy/leaf { Leaf, spot_of }
-import ./canopy/outline { half_width }
-import ./canopy/stalk { Stalk }
-import ./canopy/twig { Twig }
-import ./rules/gap { GapId, LeafId }
-import ./rules/ledger { AntId, Ledger }
-import ./rules/life { Lives }
-import ./town/rooms { Rooms }
-import ./town/routes { Routes }
-import ./town/seam { Seam, Stitch }
-import ./town/shores { Shores }
-import ./town/site { Site }
-import ./town/town { Town }
-import ./town/trails { Trails }
-import ./town/works
-import ./units { hundredths }
-import ./world { step_together }
+import ../../ants/body { Body }
+import ../../ants/worker { Job, Worker }
+import ../../canopy/canopy { Canopy, Place }
+import ../../canopy/leaf { Leaf, spot_of }
+import ../../canopy/outline { half_width }
+import ../../canopy/stalk { Stalk }
+import ../../canopy/twig { Twig }
+import ../../rules/gap { GapId, LeafId }
+import ../../rules/ledger { AntId, Ledger }
+import ../../rules/life { Lives }
+import ../../town/rooms { Rooms }
+import ../../town/routes { Routes }
+import ../../town/seam { Seam, Stitch }
+import ../../town/shores { Shores }
+import ../../town/site { Site }
+import ../../town/town { Town }
+import ../../town/trails { Trails }
+import ../../town/works
+import ../../units { hundredths }
+import ../../world { step_together }
 
 pub const leaf_size = vec2(12, 5)
 

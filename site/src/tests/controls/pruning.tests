@@ -1,8 +1,8 @@
 // The button that prunes a leaf. stage.tests has what a tap then does to the world.
 import shading { Vec2 }
 import test_tabs { BrowserTab, css, role, wait }
-import ./app { open_paused, point_at }
-import ./stage { Stage }
+import ../../app { open_paused, point_at }
+import ../../stage { Stage }
 
 with test_tabs
 

@@ -1,12 +1,12 @@
 // A pruned leaf's life, from turning to a new leaf. Times are from the world's first step.
 import shading { Vec2 }
-import ./canopy/canopy { Place }
-import ./diorama { Diorama, left_leaf, right_leaf }
-import ./rules/gap { LeafId }
-import ./rules/life { Phase }
-import ./town/seasons
-import ./units { ticks_in }
-import ./world { World, run_until }
+import ../../canopy/canopy { Place }
+import ../helpers/diorama { Diorama, left_leaf, right_leaf }
+import ../../rules/gap { LeafId }
+import ../../rules/life { Phase }
+import ../../town/seasons
+import ../../units { ticks_in }
+import ../../world { World, run_until }
 
 pub fn pruned_at_150(leaf: LeafId) -> World {
   var world = World(1, 1.6)

@@ -1,15 +1,15 @@
-// When a contact is a way across, and where ants cross by it.
+// Rule 2: when a contact is a way across, and where ants cross by it.
 import shading { Vec2, direction, vec2 }
-import ./canopy/canopy { Place }
-import ./canopy/leaf { Leaf, spot_of }
-import ./diorama { Diorama, leaf_pointing_at, left_leaf, right_leaf }
-import ./edges { meetings }
-import ./rules/gap { LeafId }
-import ./rules/ledger { AntId }
-import ./town/contact { Trip }
-import ./town/passage
-import ./town/sewing
-import ./town/shores { Pair }
+import ../../canopy/canopy { Place }
+import ../../canopy/leaf { Leaf, spot_of }
+import ../helpers/diorama { Diorama, leaf_pointing_at, left_leaf, right_leaf }
+import ../helpers/edges { meetings }
+import ../../rules/gap { LeafId }
+import ../../rules/ledger { AntId }
+import ../../town/contact { Trip }
+import ../../town/passage
+import ../../town/sewing
+import ../../town/shores { Pair }
 
 const a = 0
 const b = 1

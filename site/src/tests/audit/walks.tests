@@ -1,12 +1,12 @@
 // How far an ant has to walk. The ways over a gap are found from the real edges, stitches and
 // bodies, without asking where the code would cross.
 import shading { Vec2 }
-import ../ants/body { Body, anchor_of }
-import ../canopy/canopy { Place }
-import ../edges { meetings, nearest_on_rim }
-import ../rules/gap { GapId, LeafId }
-import ../town/town { Town }
-import ../world { World }
+import ../../ants/body { Body, anchor_of }
+import ../../canopy/canopy { Place }
+import ../helpers/edges { meetings, nearest_on_rim }
+import ../../rules/gap { GapId, LeafId }
+import ../../town/town { Town }
+import ../../world { World }
 import ./chains { chain_ends, is_bridged_at }
 import ./record { Before, Doubt, crew_of, holds, slack }
 

@@ -2,9 +2,9 @@
 // worlds, and check each step against the leaves' real edges and the ants' real bodies and jobs.
 import random { Rng }
 import shading { Vec2, direction }
-import ../town/seasons
-import ../units { random_between, ticks_in }
-import ../world { World, is_one_town, stitches_ever }
+import ../../town/seasons
+import ../../units { random_between, ticks_in }
+import ../../world { World, is_one_town, stitches_ever }
 import ./choices { check_choices, check_crews, check_recruits }
 import ./crossings { check_contacts, check_crossings, check_strides }
 import ./falls { Falls }

@@ -1,7 +1,7 @@
 // Rule 1: whether a team is making progress. The audit keeps a diary of each team, from the real
 // edges, stitches and ants, and holds the team's word to that at every step.
-import ../rules/gap { GapId }
-import ../world { World }
+import ../../rules/gap { GapId }
+import ../../world { World }
 import ./chains { is_bridged }
 import ./record { Before, Seen, crew_of, haulers_at }
 

@@ -2,9 +2,9 @@
 // pixels can be read before a twig is held and while it is.
 import shading { Vec2, direction }
 import test_tabs { BrowserTab, TestColor }
-import ./app { brightness, color_of, develop, drag, elbow_room, open_whole_town }
-import ./stage { Stage }
-import ./units
+import ../../app { brightness, color_of, develop, drag, elbow_room, open_whole_town }
+import ../../stage { Stage }
+import ../../units
 
 with test_tabs
 

@@ -1,12 +1,12 @@
 // What the audit remembers, and what it has seen.
-import ../ants/body { Body }
-import ../ants/worker { Worker }
-import ../rules/gap { GapId, LeafId }
-import ../rules/life { Phase }
-import ../rules/silk { Silk }
-import ../town/honeydew { Drop }
-import ../town/team { Team }
-import ../world { World }
+import ../../ants/body { Body }
+import ../../ants/worker { Worker }
+import ../../rules/gap { GapId, LeafId }
+import ../../rules/life { Phase }
+import ../../rules/silk { Silk }
+import ../../town/honeydew { Drop }
+import ../../town/team { Team }
+import ../../world { World }
 
 // What has to be remembered from before a step.
 pub data Before {

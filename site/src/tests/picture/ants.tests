@@ -1,9 +1,9 @@
 // How ants stand out, at the size that a whole town is shown.
 import shading { Vec2, direction, vec2 }
 import test_tabs { TestColor }
-import ./ants/body { Body }
-import ./app { color_of, elbow_room, open_whole_town }
-import ./stage { Stage }
+import ../../ants/body { Body }
+import ../../app { color_of, elbow_room, open_whole_town }
+import ../../stage { Stage }
 
 with test_tabs
 

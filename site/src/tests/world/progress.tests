@@ -1,11 +1,11 @@
-// What counts as a team's progress, and for how long. The team's home is on the right.
+// Rule 1: what counts as a team's progress, and for how long. The team's home is on the right.
 import math { tau }
 import shading { cos, mix }
-import ./diorama { Diorama, left_leaf, right_leaf }
-import ./rules/recruiting
-import ./town/sewing
-import ./town/works
-import ./units { tick, ticks_in }
+import ../helpers/diorama { Diorama, left_leaf, right_leaf }
+import ../../rules/recruiting
+import ../../town/sewing
+import ../../town/works
+import ../../units { tick, ticks_in }
 
 const home = 0
 const far = 1

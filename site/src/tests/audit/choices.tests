@@ -1,6 +1,6 @@
 // Rule 1: which team an ant joins.
-import ../rules/gap { GapId }
-import ../world { World }
+import ../../rules/gap { GapId }
+import ../../world { World }
 import ./falls { is_living }
 import ./record { Before, Doubt, Seen, crew_of, holds, slack }
 import ./walks { Walk, check_setting_out, start_of_walk }

@@ -1,11 +1,11 @@
 // Leaves that wither, fall and bud, and the ants and silk that were on them.
-import ../ants/body { Body }
-import ../canopy/leaf { Leaf }
-import ../edges { nearest_on_rim }
-import ../rules/gap { LeafId }
-import ../rules/life { Phase }
-import ../units { ticks_in }
-import ../world { World }
+import ../../ants/body { Body }
+import ../../canopy/leaf { Leaf }
+import ../helpers/edges { nearest_on_rim }
+import ../../rules/gap { LeafId }
+import ../../rules/life { Phase }
+import ../../units { ticks_in }
+import ../../world { World }
 import ./record { Before, Seen }
 
 pub fn phase_of(world: World, leaf: LeafId) -> Phase { world.town.ledger.lives.all[leaf].phase }
