@@ -2,9 +2,9 @@
 // test can build for itself, which says where to look.
 import test_tabs { BrowserTab, TestColor, css, open_blank_tab, open_tab, wait }
 import extra/gestures
-import ./ants/body { Body }
 import ./canopy/leaf { on_outline }
 import ./paint/glint { cover_at }
+import ./tests/helpers/worlds { bodies_of }
 import ./town/trails
 import ./units { ticks_in }
 
@@ -107,9 +107,7 @@ pub fn leaf_out(stage: Stage, rank: Size) -> Size {
 
 // How far a point is from the middle of the nearest ant, other than the one that's being looked at.
 pub fn elbow_room(stage: Stage, at: Vec2, apart_from: Size? = none) -> Int {
-  bodies =
-    stage.world.workers.map(worker => worker.body) + stage.world.nurses.map(nurse => nurse.body)
-  others = bodies.filter(body => body.id != apart_from)
+  others = bodies_of(stage.world).filter(body => body.id != apart_from)
   others.map(body => units.hundredths((body.at - at).length())).min() else 0
 }
 

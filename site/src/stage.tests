@@ -1,5 +1,4 @@
-import ./rules/life { Phase }
-import ./world { town_leaves }
+import ./tests/helpers/worlds { phase_of, town_leaves }
 
 const window = vec2(800, 500)
 
@@ -158,8 +157,6 @@ test "whatever the camera does, the ants, leaves and stitches end up the same" {
   expect a.town.ledger == b.town.ledger
 }
 
-fn phase_of(stage: Stage, leaf: Size) -> Phase { stage.world.town.ledger.lives.phase(leaf) }
-
 fn tap_to_prune(edit stage: Stage, leaf: Size) -> Refusal? {
   if not stage.is_pruning { stage.apply(:toggle_pruning) }
   stage.apply(:tap(pixel_of_leaf(stage, leaf), 0s))
@@ -177,17 +174,17 @@ test "pruning takes one green leaf, dabs nothing, and stays on if it's refused" 
 
   for leaf in [15, 22, 23, 42, 43, 51] {
     expect tap_to_prune(edit stage, leaf) is none and not stage.is_pruning
-    expect phase_of(stage, leaf) == :turning
+    expect phase_of(stage.world, leaf) == :turning
   }
 
   expect tap_to_prune(edit stage, 15) == :not_green and stage.is_pruning
   expect tap_to_prune(edit stage, 34) == :too_many and stage.is_pruning
-  expect phase_of(stage, 15) == :turning and phase_of(stage, 34) == :green
+  expect phase_of(stage.world, 15) == :turning and phase_of(stage.world, 34) == :green
   expect stage.world.town.honeydew.drops == drops
 
   stage.apply(each(Input.toggle_pruning, :stop_pruning))
   stage.apply(:tap(pixel_of_leaf(stage, 15), 1s))
-  expect phase_of(stage, 15) == :green
+  expect phase_of(stage.world, 15) == :green
 }
 
 test "a bud can't be pruned, and a tap where a leaf has fallen is a tap on the sky" {
@@ -199,7 +196,7 @@ test "a bud can't be pruned, and a tap where a leaf has fallen is a tap on the s
   stage.apply(:tap(stage.camera.pixel_of(hung_at), 35s))
   expect stage.take_refusal() is none and stage.is_pruning
   _ = view_after(edit stage, 20)
-  expect phase_of(stage, 54) == :bud and tap_to_prune(edit stage, 54) == :not_green
+  expect phase_of(stage.world, 54) == :bud and tap_to_prune(edit stage, 54) == :not_green
 }
 
 test "a drag still bends a twig while pruning is on, and a new canopy turns it off" {
@@ -208,7 +205,7 @@ test "a drag still bends a twig while pruning is on, and a new canopy turns it o
   from = pixel_of_leaf(stage, 30)
   stage.apply(:press(from))
   stage.apply(drag_to(from + vec2(60, 0)))
-  expect held_twigs(stage) == 1 and stage.is_pruning and phase_of(stage, 30) == :green
+  expect held_twigs(stage) == 1 and stage.is_pruning and phase_of(stage.world, 30) == :green
   stage.apply(each(Input.replant(2), :give_up_town(2)))
   expect not stage.is_pruning
 }

@@ -1,6 +1,4 @@
-pub fn run_for(edit world: World, seconds: Int) {
-  for _ in 0..ticks_in(seconds) { world.step() }
-}
+// These helpers are here because they write a World's own fields. Its tests are in tests/world.
 
 // Takes one step of a world that a test has put together.
 pub fn step_together(edit town: Town, edit workers: List<Worker>) {
@@ -19,145 +17,4 @@ pub fn spoil_silk(edit world: World) {
       ledger.feed(larva)
     }
   }
-}
-
-// The leaves that finished seams join to the nest's.
-pub fn town_leaves(world: World) -> List<Size> {
-  streets = world.town.sites.filter(site => site.seam.is_finished()).map(site => site.shores)
-  var joined: List<Size> = [world.town.nest]
-  while streets.first_where(its => joined.has(its.first) != joined.has(its.second)) is some(next) {
-    joined.push(if joined.has(next.first) { next.second } else { next.first })
-  }
-
-  joined
-}
-
-pub fn stitches_ever(world: World) -> Int {
-  world.town.ledger.silk.sewn + world.town.ledger.silk.lost
-}
-
-pub fn is_one_town(world: World) -> Bool {
-  town_leaves(world).size == world.town.canopy.leaves.size
-}
-
-test "ants wander about their leaves" {
-  var world = World(1, 1.6)
-  before = world.workers.map(worker => worker.body.at)
-  for _ in 0..20 { world.step() }
-  for id, worker in world.workers {
-    leaf = world.town.canopy.leaves[worker.body.leaf(world.town)]
-    expect worker.body.at != before[id] and leaf.spot_at(worker.body.at) is not none
-  }
-}
-
-test "left to themselves, ants gather into teams and cross by the chains" {
-  var world = World(1, 1.6)
-  before = world.town.ledger.ants.map(ant => ant.leaf)
-  run_for(edit world, 30)
-  expect world.town.ledger.gaps.any(gap => gap.haulers >= 6)
-  expect world.town.ledger.ants.map(ant => ant.leaf) != before
-}
-
-test "nurses sew what the teams hold, and the colony spreads along the seams" {
-  var world = World(1, 1.6)
-  run_for(edit world, 60)
-  expect world.town.sites.count(site => site.seam.is_finished()) >= 5
-  expect Set.of(world.town.ledger.ants.map(ant => ant.leaf)).size > first_leaves
-}
-
-test "honeydew can be dabbed on a leaf, and not on the air" {
-  var world = World(1, 1.6)
-  expect not world.dab(shading.vec2(500, 0)) and world.town.honeydew.drops.is_empty()
-  expect world.dab(world.town.canopy.leaves[7].center)
-  expect world.town.honeydew.drops.map(drop => drop.place.leaf) == [7]
-}
-
-test "the ants build out to honeydew, on whichever side it's dabbed" {
-  var west = World(1, 1.6), east = World(1, 1.6)
-  (left, right) = (leaf_at(west, -50), leaf_at(east, 50))
-  for _ in 0..4 {
-    expect west.dab(west.town.canopy.leaves[left].center)
-    expect east.dab(east.town.canopy.leaves[right].center)
-    run_for(edit west, 20)
-    run_for(edit east, 20)
-  }
-
-  expect reaches(west, left) and not reaches(west, right)
-  expect reaches(east, right) and not reaches(east, left)
-}
-
-fn leaf_at(world: World, x: F32) -> Size { world.town.canopy.leaves_around(shading.vec2(x, 15))[0] }
-
-fn reaches(world: World, leaf: Size) -> Bool { world.town.routes.joins(world.town.nest, leaf) }
-
-test "the colony builds rooms, and grows to fill them" {
-  var world = World(1, 1.6)
-  run_for(edit world, 120)
-  expect world.town.rooms.all.size >= 3
-  expect first_workers + 10 <= world.workers.size <= first_workers + world.town.rooms.all.size * 5
-}
-
-// A twig hardly moves near its root, so this waits for the town to reach the outer leaves.
-test "bending a twig hard tears the seams that hold it, and the ants then sew more" {
-  var world = World(1, 1.6)
-  run_for(edit world, 240)
-  before = copy world.town.ledger.silk
-
-  tip = world.town.canopy.twigs[2].point(1)
-  world.bend(2, tip, tip + shading.vec2(40, 0))
-  run_for(edit world, 3)
-  torn = copy world.town.ledger.silk
-  expect torn.lost >= before.lost + 5
-
-  world.release(2)
-  run_for(edit world, 40)
-  expect world.town.ledger.silk.sewn > torn.sewn + 10
-}
-
-test "no team draws a mob" {
-  var world = World(1, 1.6)
-  for _ in 0..240 {
-    run_for(edit world, 1)
-    expect world.town.ledger.gaps.all(gap => gap.haulers < 45)
-  }
-}
-
-test "the gust at dawn tears a part of the town, and leaves most of it standing" {
-  var world = World(1, 1.6)
-  run_for(edit world, day_seconds - 20)
-  before = copy world.town.ledger.silk
-  run_for(edit world, 8)
-  expect 10 <= world.town.ledger.silk.lost - before.lost <= before.sewn / 3
-}
-
-test "a new seam draws traffic away from the long way round" {
-  var world = World(1, 1.6)
-  var shortcuts_taken = 0
-  for _ in 0..30 {
-    before = copy world.town
-    run_for(edit world, 8)
-    for id, site in world.town.sites {
-      (a, b) = before.ledger.gaps[id].leaves
-      was_a_detour = before.routes.joins(a, b) and before.ledger.gaps[id].way() is none
-      if was_a_detour and world.town.routes.first_gap(a, b) == id and site.traffic > 3 {
-        shortcuts_taken += 1
-      }
-    }
-  }
-
-  expect shortcuts_taken >= 5
-}
-
-test "bending a twig gently brings leaves into contact" {
-  var world = World(1, 1.6)
-  tip = world.town.canopy.twigs[2].point(1)
-  expect world.town.ledger.gaps.all(gap => gap.way() is none)
-  world.bend(2, tip, tip + shading.vec2(9, 0))
-  run_for(edit world, 2)
-  expect world.town.ledger.gaps.any(gap => gap.haulers == 0 and gap.way() == :contact)
-}
-
-// Plays on until the world is so many seconds old.
-pub fn run_until(edit world: World, seconds: F64) {
-  while F64(world.town.ticks) < seconds * 60.0 { world.step() }
 }

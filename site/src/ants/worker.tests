@@ -1,5 +1,5 @@
 import shading
-import ../town/works { add_haulers, gap_by_nest }
+import ../tests/helpers/haulers { add_haulers, gap_by_nest }
 import ../units { ticks_in }
 
 // A town with a team of three at one of the nest's gaps, and a larger team at another.

@@ -1,7 +1,8 @@
 // Towns that are left alone. tests/world/leaf_life.tests follows single leaves.
 import ../tests/helpers/diorama { Diorama, left_leaf, right_leaf }
+import ../tests/helpers/worlds { is_one_town, run_until, stitches_ever, town_leaves }
 import ../units { hundredths }
-import ../world { World, is_one_town, run_until, stitches_ever, town_leaves }
+import ../world { World }
 
 fn just_turned(town: Town) -> List<LeafId> {
   lives = town.ledger.lives.all

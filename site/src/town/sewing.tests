@@ -1,5 +1,5 @@
+import ../tests/helpers/haulers { add_haulers, gap_by_nest, pass }
 import ../units { ticks_in }
-import ./works { add_haulers, gap_by_nest, pass }
 
 // A town in which a team has taken hold, and larva 0 is full.
 fn town_with_team() -> (Town, GapId) {
@@ -11,7 +11,7 @@ fn town_with_team() -> (Town, GapId) {
 }
 
 // Sews as a nurse would, with a try each second.
-pub fn sew_up(edit town: Town, gap: GapId) {
+fn sew_up(edit town: Town, gap: GapId) {
   for _ in 0..40 {
     pass(edit town, 1)
     index = next_stitch(town, gap) else return

@@ -1,38 +1,7 @@
 import ../canopy/leaf { Leaf }
-import ../tests/helpers/diorama { Diorama, leaf_pointing_at, left_leaf, right_leaf }
 import ../rules/recruiting
-
-// The narrowest gap beside the nest that takes a chain of just so many ants.
-pub fn gap_by_nest(town: Town, ants: Int) -> GapId {
-  town.ledger.gaps.find_where(gap => gap.borders(town.nest) and gap.ants_to_span() == ants)
-    else panic("the nest has no such gap")
-}
-
-pub fn add_haulers(edit town: Town, gap: GapId, count: Int) {
-  for _ in 0..count {
-    ant = town.ledger.hatch(town.nest)
-    expect take_hold(edit town, ant, gap)
-  }
-}
-
-// These haulers have no bodies that walk, so they're taken to be at their stations.
-fn measure_chains(edit town: Town) {
-  for gap in 0..town.sites.size {
-    site = town.sites[gap]
-    team = site.team else continue
-    stations = team.crew.map(ant => team.station(town.canopy, site.shores, ant))
-    leaf = town.canopy.leaves[team.home]
-    bodies = stations.map(its => Span.of_ant(leaf.place(its.spot) + its.reach, its.facing))
-    measure_chain(edit town, gap, bodies)
-  }
-}
-
-pub fn pass(edit town: Town, seconds: Int) {
-  for _ in 0..ticks_in(seconds) {
-    town.step()
-    measure_chains(edit town)
-  }
-}
+import ../tests/helpers/diorama { Diorama, left_leaf, right_leaf }
+import ../tests/helpers/haulers { add_haulers, gap_by_nest, measure_chains, pass }
 
 test "a team makes a chain, and then hauls the leaves into contact" {
   var town = Town(1, 1.6)

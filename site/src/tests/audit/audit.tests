@@ -4,7 +4,8 @@ import random { Rng }
 import shading { Vec2, direction }
 import ../../town/seasons
 import ../../units { random_between, ticks_in }
-import ../../world { World, is_one_town, stitches_ever }
+import ../../world { World }
+import ../helpers/worlds { is_one_town, stitches_ever }
 import ./choices { check_choices, check_crews, check_recruits }
 import ./crossings { check_contacts, check_crossings, check_strides }
 import ./falls { Falls }

@@ -2,8 +2,8 @@
 import shading { Vec2 }
 import ../../ants/body { Body }
 import ../../canopy/leaf { Leaf }
-import ../helpers/edges { nearest_on_rim }
 import ../../paint/shapes { distance_to_segment }
+import ../helpers/edges { nearest_on_rim }
 
 // Points a tenth of a unit apart, from an ant's tail to its jaws, as it's drawn.
 pub fn points_of(body: Body) -> List<Vec2> {

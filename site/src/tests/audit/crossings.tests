@@ -1,17 +1,17 @@
 // Rule 2: where ants cross.
 import shading { Vec2 }
 import ../../ants/body { Body, anchor_of }
-import ../helpers/edges { meetings }
 import ../../rules/gap { GapId }
 import ../../rules/ledger { AntId }
 import ../../world { World }
+import ../helpers/edges { meetings }
+import ../helpers/worlds { bodies_of }
 import ./chains { come_within, is_bridged, points_of }
 import ./falls { is_missing }
 import ./record { Before, Seen, haulers_at, slack }
 
 fn body_of(world: World, ant: AntId) -> Body {
-  bodies = world.workers.map(worker => worker.body) + world.nurses.map(nurse => nurse.body)
-  bodies.first_where(body => body.id == ant) else panic("every ant has a body")
+  bodies_of(world).first_where(body => body.id == ant) else panic("every ant has a body")
 }
 
 pub fn check_crossings(before: Before, world: World, edit seen: Seen) {

@@ -1,22 +1,16 @@
 // Leaves that wither, fall and bud, and the ants and silk that were on them.
 import ../../ants/body { Body }
 import ../../canopy/leaf { Leaf }
-import ../helpers/edges { nearest_on_rim }
 import ../../rules/gap { LeafId }
-import ../../rules/life { Phase }
 import ../../units { ticks_in }
 import ../../world { World }
+import ../helpers/edges { nearest_on_rim }
+import ../helpers/worlds { bodies_of, phase_of }
 import ./record { Before, Seen }
-
-pub fn phase_of(world: World, leaf: LeafId) -> Phase { world.town.ledger.lives.all[leaf].phase }
 
 pub fn is_living(world: World, leaf: LeafId) -> Bool { phase_of(world, leaf) is :green | :turning }
 
 pub fn is_missing(world: World, leaf: LeafId) -> Bool { phase_of(world, leaf) is :fallen | :bud }
-
-fn bodies_of(world: World) -> List<Body> {
-  world.workers.map(worker => worker.body) + world.nurses.map(nurse => nurse.body)
-}
 
 fn is_touching(body: Body, leaf: Leaf) -> Bool {
   leaf.spot_at(body.at) is not none or (nearest_on_rim(leaf, body.at) - body.at).length() <= 0.5

@@ -5,7 +5,8 @@ import ../../rules/gap { LeafId }
 import ../../town/rooms { Room }
 import ../../town/seasons
 import ../../town/town { Town }
-import ../../world { World, stitches_ever }
+import ../../world { World }
+import ../helpers/worlds { stitches_ever }
 
 // For each leaf, those that it has finished seams to.
 fn streets_by_leaf(town: Town) -> List<List<LeafId>> {

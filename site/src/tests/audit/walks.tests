@@ -3,10 +3,10 @@
 import shading { Vec2 }
 import ../../ants/body { Body, anchor_of }
 import ../../canopy/canopy { Place }
-import ../helpers/edges { meetings, nearest_on_rim }
 import ../../rules/gap { GapId, LeafId }
 import ../../town/town { Town }
 import ../../world { World }
+import ../helpers/edges { meetings, nearest_on_rim }
 import ./chains { chain_ends, is_bridged_at }
 import ./record { Before, Doubt, crew_of, holds, slack }
 

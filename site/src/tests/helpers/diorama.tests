@@ -59,6 +59,14 @@ pub fn Diorama.new(leaves: [Leaf], gaps: [(LeafId, LeafId)]) -> Diorama {
   Diorama { pins: leaves, town }
 }
 
+// A team has just taken hold on leaf 0, which is on the right, and leaf 1 is so far from it.
+pub fn team_at_gap(width: F32, ants: Int) -> Diorama {
+  var scene = Diorama([right_leaf(), left_leaf(width)], [(0, 1)])
+  scene.play(1)
+  scene.add_team(0, 0, ants)
+  scene
+}
+
 pub fn Diorama.play(edit self, steps: Int) {
   for _ in 0..steps {
     @town.canopy.leaves = @pins
@@ -69,6 +77,11 @@ pub fn Diorama.play(edit self, steps: Int) {
 pub fn Diorama.hatch(edit self, place: Place, job: Job) -> AntId {
   @workers.push(Worker { body: Body.hatch(edit @town, place), job })
   @workers.size - 1
+}
+
+// A forager on one of the first two leaves, with a load for the middle of the other.
+pub fn Diorama.add_forager(edit self, start: Place) -> AntId {
+  @hatch(start, :carrying(Place { leaf: 1 - start.leaf, spot: Vec2.zero() }))
 }
 
 // Where an ant on this leaf steps off across a gap.

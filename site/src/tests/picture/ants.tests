@@ -4,6 +4,7 @@ import test_tabs { TestColor }
 import ../../ants/body { Body }
 import ../../app { color_of, elbow_room, open_whole_town }
 import ../../stage { Stage }
+import ../helpers/worlds { bodies_of }
 
 with test_tabs
 
@@ -50,7 +51,7 @@ test "at the first midnight, each lone ant is plainly brighter than the unglazed
 // third ant's body covers them. Later workers are drawn over earlier ones, and nurses over all.
 fn overlaps(stage: Stage) -> List<(Vec2, Vec2)> {
   var lines = List<(Vec2, Vec2)>()
-  all = stage.world.workers.map(ant => ant.body) + stage.world.nurses.map(ant => ant.body)
+  all = bodies_of(stage.world)
   for upper in unladen(stage) {
     for lower in unladen(stage).filter(body => body.id < upper.id) {
       for k in 0..9 {

@@ -3,25 +3,12 @@
 import shading { Vec2, vec2 }
 import ../../canopy/canopy { Place }
 import ../../canopy/leaf { Leaf }
-import ../helpers/diorama { Diorama, leaf_size, left_leaf, right_leaf }
 import ../../rules/gap { LeafId }
-import ../../rules/ledger { AntId }
 import ../../town/works
+import ../helpers/diorama { Diorama, leaf_size, left_leaf, team_at_gap }
 
 const home = 0
 const far = 1
-
-fn team_at_gap(width: F32, ants: Int) -> Diorama {
-  var scene = Diorama([right_leaf(), left_leaf(width)], [(home, far)])
-  scene.play(1)
-  scene.add_team(0, home, ants)
-  scene
-}
-
-// A forager stands at the very edge, with a load for the other leaf.
-fn add_forager(edit scene: Diorama, from: LeafId) -> AntId {
-  scene.hatch(scene.edge(0, from), :carrying(Place { leaf: 1 - from, spot: Vec2.zero() }))
-}
 
 // How far from its own leaf the team's bodies reach.
 fn reach(scene: Diorama) -> F32 {
@@ -40,7 +27,7 @@ test "nobody steps off when a gap is flung open beyond its chain, however large 
 
   scene.pins[far] = left_leaf(17.5)
   from = each(LeafId(home), far)
-  forager = add_forager(edit scene, from)
+  forager = scene.add_forager(scene.edge(0, from))
   scene.play(30)
   expect scene.leaf_of(forager) == from
 }
@@ -50,7 +37,7 @@ test "nobody steps off while a chain is still climbing out" {
   while reach(scene) < 2.8 { scene.play(1) }
 
   from = each(LeafId(home), far)
-  forager = add_forager(edit scene, from)
+  forager = scene.add_forager(scene.edge(0, from))
   scene.play(1)
   expect reach(scene) < 3.1 and scene.leaf_of(forager) == from
 }
@@ -59,7 +46,7 @@ test "a chain that lies from edge to edge is crossed in either direction" {
   var scene = team_at_gap(5, 3)
   scene.play(60)
   from = each(LeafId(home), far)
-  forager = add_forager(edit scene, from)
+  forager = scene.add_forager(scene.edge(0, from))
   scene.play(1)
   expect scene.leaf_of(forager) == 1 - from
 }
@@ -67,7 +54,7 @@ test "a chain that lies from edge to edge is crossed in either direction" {
 test "an ant that's halfway along a chain when the team lets go still gets over" {
   var scene = team_at_gap(5, 3)
   scene.play(60)
-  forager = add_forager(edit scene, home)
+  forager = scene.add_forager(scene.edge(0, home))
   while scene.at(forager).x > -2.5 { scene.play(1) }
 
   works.disband(edit scene.town, 0, 30)
@@ -82,7 +69,7 @@ test "a chain that's an ant short is a way only if it leaves no more than a unit
   scene.play(60)
   expect 4.1 < reach(scene) < 4.3
 
-  forager = add_forager(edit scene, home)
+  forager = scene.add_forager(scene.edge(0, home))
   scene.play(1)
   expect scene.leaf_of(forager) == ends_on
 }
@@ -94,11 +81,7 @@ test "a chain that meets the far leaf at another place than it set out for is cr
   // The far leaf swings right round, so that its tip is where its base was.
   scene.pins[far] = Leaf(vec2(-4 - leaf_size.x, 0), 0, leaf_size)
   from = each(LeafId(home), far)
-  forager = scene.hatch(Place { leaf: from, spot: Vec2.zero() }, :carrying(Place {
-    leaf: 1 - from,
-    spot: Vec2.zero(),
-  }))
-
+  forager = scene.add_forager(Place { leaf: from, spot: Vec2.zero() })
   for _ in 0..180 {
     if scene.leaf_of(forager) == from { scene.play(1) }
   }

@@ -2,22 +2,17 @@
 import shading { Vec2, direction, vec2 }
 import ../../canopy/canopy { Place }
 import ../../canopy/leaf { Leaf, spot_of }
-import ../helpers/diorama { Diorama, leaf_pointing_at, left_leaf, right_leaf }
-import ../helpers/edges { meetings }
 import ../../rules/gap { LeafId }
 import ../../rules/ledger { AntId }
 import ../../town/contact { Trip }
 import ../../town/passage
 import ../../town/sewing
 import ../../town/shores { Pair }
+import ../helpers/diorama { Diorama, leaf_pointing_at, left_leaf, right_leaf }
+import ../helpers/edges { meetings }
 
 const a = 0
 const b = 1
-
-// A forager with a load for the middle of the other leaf.
-fn add_forager(edit scene: Diorama, start: Place) -> AntId {
-  scene.hatch(start, :carrying(Place { leaf: 1 - start.leaf, spot: Vec2.zero() }))
-}
 
 fn middle_of(leaf: LeafId) -> Place { Place { leaf, spot: Vec2.zero() } }
 
@@ -38,14 +33,14 @@ fn tip_at_side(x: F32, apart: F32) -> Diorama {
 
 test "a forager crosses where a tip comes within 0.3 units of a side, wherever along it that is" {
   var scene = tip_at_side(F32(each(-19..=19)) / 20, 0.3)
-  forager = add_forager(edit scene, middle_of(each(LeafId(a), b)))
+  forager = scene.add_forager(middle_of(each(LeafId(a), b)))
   at = step_off(edit scene, forager) else panic("it was held up")
   expect (at - scene.pins[a].midrib(1)).length() < 0.75
 }
 
 test "nobody crosses where a tip is 0.6 units from a side" {
   var scene = tip_at_side(F32(each(-19..=19)) / 20, 0.6)
-  forager = add_forager(edit scene, middle_of(each(LeafId(a), b)))
+  forager = scene.add_forager(middle_of(each(LeafId(a), b)))
   expect step_off(edit scene, forager) is none
 }
 
@@ -53,7 +48,7 @@ test "nobody crosses where a tip is 0.6 units from a side" {
 test "the half unit is measured to the edge that's drawn, and not to the pegs" {
   apart = each(F32(0.48), 0.52)
   var scene = tip_at_side(each(F32(-0.98), -0.4), apart)
-  forager = add_forager(edit scene, middle_of(a))
+  forager = scene.add_forager(middle_of(a))
   expect (step_off(edit scene, forager) is not none) == (apart < 0.5)
 }
 
@@ -92,7 +87,7 @@ test "a forager crosses where two leaves touch, and not where a team's chain doe
   var scene = side_by_side(1)
   _ = bend_into_contact(edit scene)
   from = each(LeafId(a), b)
-  forager = add_forager(edit scene, scene.edge(0, from))
+  forager = scene.add_forager(scene.edge(0, from))
   at = step_off(edit scene, forager) else panic("it was held up")
   touching = meetings(scene.pins[from], scene.pins[1 - from], 0.5)
   expect touching.any(((off, _)) => (at - off).length() < 0.3)
@@ -114,12 +109,12 @@ test "once the edges part nobody steps off, and an ant that already has still ge
   var scene = side_by_side(1)
   parted = swung(scene, 2)
   contact = bend_into_contact(edit scene)
-  first = add_forager(edit scene, middle_of(a))
+  first = scene.add_forager(middle_of(a))
   expect step_off(edit scene, first) is not none
 
   // The second is at the very edge as the leaves part.
   edge = spot_of(scene.pins[a].nearest_peg(contact))
-  second = add_forager(edit scene, Place { leaf: a, spot: edge })
+  second = scene.add_forager(Place { leaf: a, spot: edge })
   scene.pins[b] = parted
   expect step_off(edit scene, second) is none
   expect scene.leaf_of(first) == b and parted.spot_at(scene.at(first)) is not none
@@ -130,7 +125,7 @@ test "where there's both a chain and a contact, a forager takes whichever is on 
   contact = bend_into_contact(edit scene)
   (chain, tip) = (scene.edge(0, a), Place { leaf: a, spot: spot_of(0) })
   (start, crosses_at) = each((chain, scene.town.canopy.locate(chain)), (tip, contact))
-  forager = add_forager(edit scene, start)
+  forager = scene.add_forager(start)
   at = step_off(edit scene, forager) else panic("it was held up")
   expect (at - crosses_at).length() < 1
 }
@@ -143,7 +138,7 @@ test "a forager crosses an unfinished seam by its silk, and not at a stitch that
   scene.play(1)
 
   missing = spot_of(site.shores.peg_on(from, site.gate.shifted(-sewn)))
-  forager = add_forager(edit scene, Place { leaf: from, spot: missing })
+  forager = scene.add_forager(Place { leaf: from, spot: missing })
   at = step_off(edit scene, forager) else panic("it was held up")
   expect (at - site.shores.middle(scene.town.canopy, site.gate.shifted(sewn))).length() < 0.5
 }

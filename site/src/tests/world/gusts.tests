@@ -1,12 +1,14 @@
 // A gust strips the turning leaves. Times are from the world's first step.
 import shading { Vec2 }
 import ../../canopy/canopy { Place }
-import ../helpers/diorama { Diorama, left_leaf, right_leaf }
-import ./leaf_life { ants_on, dab_leaf, drops_on, phase, pruned_at_150, rooms_on, streets_on }
 import ../../rules/gap { LeafId }
 import ../../town/seasons
 import ../../units { ticks_in }
-import ../../world { World, run_until }
+import ../../world { World }
+import ../helpers/diorama { Diorama, left_leaf, right_leaf }
+import ../helpers/worlds {
+  ants_on, dab_leaf, drops_on, phase_of, pruned_at_150, rooms_on, run_until, streets_on,
+}
 
 fn blow_at(edit world: World, seconds: F64) {
   run_until(edit world, seconds)
@@ -29,23 +31,23 @@ test "a wild leaf falls at the gust's height and grows back, and a second gust l
   var world = pruned_at_150(54)
   blow_at(edit world, 160.0)
   run_until(edit world, 162.5)
-  expect phase(world, 54) == :turning
+  expect phase_of(world, 54) == :turning
   run_to_eve_of(edit world, 163.5)
   lost = copy world.town.ledger.silk.lost
-  expect phase(world, 54) == :turning
+  expect phase_of(world, 54) == :turning
   world.step()
-  expect phase(world, 54) == :fallen and world.town.ledger.silk.lost == lost
+  expect phase_of(world, 54) == :fallen and world.town.ledger.silk.lost == lost
 
   run_to_eve_of(edit world, 173.5)
-  expect phase(world, 54) == :fallen
+  expect phase_of(world, 54) == :fallen
   for _ in 0..ticks_in(30) {
     if world.town.ticks == ticks_in(180) { world.start_gust() }
     world.step()
-    expect phase(world, 54) == :bud
+    expect phase_of(world, 54) == :bud
   }
 
   world.step()
-  expect phase(world, 54) == :green and world.town.canopy.leaves[54].growth() == 1
+  expect phase_of(world, 54) == :green and world.town.canopy.leaves[54].growth() == 1
 }
 
 test "a stripped leaf takes its streets, stitches, room and honeydew with it" {
@@ -58,7 +60,7 @@ test "a stripped leaf takes its streets, stitches, room and honeydew with it" {
   lost = copy world.town.ledger.silk.lost
 
   world.step()
-  expect phase(world, 33) == :fallen and drops_on(world, 33) == 0
+  expect phase_of(world, 33) == :fallen and drops_on(world, 33) == 0
   expect (streets_on(world, 33), stitches_on(world, 33), rooms_on(world, 33)) == (0, 0, 0)
   expect world.town.ledger.silk.lost == lost + 7
 }
@@ -86,7 +88,7 @@ test "a leaf that's revived before the gust's height stays" {
   run_until(edit world, 162.0)
   expect dab_leaf(edit world, 54)
   run_until(edit world, 170.0)
-  expect phase(world, 54) == :green and ever_fallen(world).is_empty()
+  expect phase_of(world, 54) == :green and ever_fallen(world).is_empty()
 }
 
 test "a leaf that turns after the height takes its usual time, though another gust is asked for" {
@@ -97,11 +99,11 @@ test "a leaf that turns after the height takes its usual time, though another gu
   expect world.prune(54) is none
   blow_at(edit world, 165.0)
   run_until(edit world, 190.0)
-  expect phase(world, 54) == :turning
+  expect phase_of(world, 54) == :turning
   run_to_eve_of(edit world, 194.5)
-  expect phase(world, 54) == :turning
+  expect phase_of(world, 54) == :turning
   world.step()
-  expect phase(world, 54) == :withered
+  expect phase_of(world, 54) == :withered
 }
 
 // town/seasons.tests has the step at which that town is first whole.
@@ -112,7 +114,7 @@ test "the dawn's gust strips a pruned leaf, and nothing in a town that's left al
   var world = copy alone
   expect world.prune(54) is none
   run_to_eve_of(edit world, 283.5)
-  expect phase(world, 54) == :turning
+  expect phase_of(world, 54) == :turning
   world.step()
   expect ever_fallen(world) == [54]
 
@@ -142,7 +144,7 @@ test "a busy leaf hangs on just until its last ant is across, and takes no honey
   run_until(edit world, 163.5)
   expect ants_on(world, 43).size > 20 and not dab_leaf(edit world, 43)
   while world.town.ledger.ants.any(ant => ant.leaf == 43 or ant.clings_to == 43) {
-    expect phase(world, 43) == :withered and world.town.ticks < ticks_in(167)
+    expect phase_of(world, 43) == :withered and world.town.ticks < ticks_in(167)
     on_leaf = ants_on(world, 43)
     world.step()
     expect ants_on(world, 43).all(ant => on_leaf.has(ant))

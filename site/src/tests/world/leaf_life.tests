@@ -1,51 +1,13 @@
 // A pruned leaf's life, from turning to a new leaf. Times are from the world's first step.
 import shading { Vec2 }
 import ../../canopy/canopy { Place }
-import ../helpers/diorama { Diorama, left_leaf, right_leaf }
-import ../../rules/gap { LeafId }
-import ../../rules/life { Phase }
 import ../../town/seasons
 import ../../units { ticks_in }
-import ../../world { World, run_until }
-
-pub fn pruned_at_150(leaf: LeafId) -> World {
-  var world = World(1, 1.6)
-  run_until(edit world, 150.0)
-  expect world.town.nest == 44 and world.prune(leaf) is none
-  world
-}
-
-pub fn phase(world: World, leaf: LeafId) -> Phase { world.town.ledger.lives.phase(leaf) }
-
-pub fn ants_on(world: World, leaf: LeafId) -> List<Size> {
-  ants = world.town.ledger.ants
-  List.filled_by(ants.size, id => Size(id)).filter(id => ants[id].leaf == leaf)
-}
-
-pub fn streets_on(world: World, leaf: LeafId) -> Int {
-  world.town.ledger.gaps_around(leaf).count(gap => world.town.sites[gap].seam.is_finished())
-}
-
-pub fn rooms_on(world: World, leaf: LeafId) -> Int {
-  world.town.rooms.all.count(room => room.walls.any(wall => wall.leaf == leaf))
-}
-
-// Whether a rose window is drawn over a point. A ray from it crosses that window's edge an odd
-// number of times.
-pub fn is_glazed_at(world: World, at: Vec2) -> Bool {
-  world.town.rooms.all.any(room => {
-    points = room.outline(world.town.canopy).map(point => point - at)
-    edges = List.filled_by(points.size, k => (points[k], points[(k + 1) % points.size]))
-    edges.count(((a, b)) => (a.y > 0) != (b.y > 0) and a.cross(b) / (b.y - a.y) > 0) % 2 == 1
-  })
-}
-
-pub fn drops_on(world: World, leaf: LeafId) -> Int {
-  world.town.honeydew.drops.count(drop => drop.place.leaf == leaf)
-}
-
-pub fn dab_leaf(edit world: World, leaf: LeafId) -> Bool {
-  world.dab(world.town.canopy.leaves[leaf].center)
+import ../../world { World }
+import ../helpers/diorama { Diorama, left_leaf, right_leaf }
+import ../helpers/worlds {
+  ants_on, dab_leaf, drops_on, is_glazed_at, phase_of, pruned_at_150, rooms_on, run_until,
+  streets_on,
 }
 
 test "a wild leaf with no ants falls as it withers, and takes no honeydew until it has grown back" {
@@ -54,23 +16,23 @@ test "a wild leaf with no ants falls as it withers, and takes no honeydew until 
   expect ants_on(world, 54).is_empty() and streets_on(world, 54) == 0
   run_until(edit world, 179.9)
   (before, lost) = (copy world.town.canopy.leaves[54], copy world.town.ledger.silk.lost)
-  expect phase(world, 54) == :turning
+  expect phase_of(world, 54) == :turning
   run_until(edit world, 180.1)
-  expect phase(world, 54) == :fallen and world.town.ledger.silk.lost == lost
+  expect phase_of(world, 54) == :fallen and world.town.ledger.silk.lost == lost
 
   run_until(edit world, 185.0)
   drops = copy world.town.honeydew.drops
   expect not world.dab(before.center) and world.town.honeydew.drops == drops
   run_until(edit world, 189.9)
-  expect phase(world, 54) == :fallen
+  expect phase_of(world, 54) == :fallen
   run_until(edit world, 190.1)
-  expect phase(world, 54) == :bud
+  expect phase_of(world, 54) == :bud
   run_until(edit world, 210.0)
   expect not dab_leaf(edit world, 54) and drops_on(world, 54) == 0
 
   run_until(edit world, 221.0)
   expect world.dab(before.center) and drops_on(world, 54) == 1
-  expect phase(world, 54) == :green and world.town.canopy.leaves[54].size == before.size
+  expect phase_of(world, 54) == :green and world.town.canopy.leaves[54].size == before.size
 }
 
 test "a busy leaf falls once its last ant is across, costs just its own stitches, and is sewn again" {
@@ -78,21 +40,21 @@ test "a busy leaf falls once its last ant is across, costs just its own stitches
   var world = pruned_at_150(43)
   expect (streets_on(world, 43), rooms_on(world, 43), ants_on(world, 43).size) == (5, 4, 24)
   run_until(edit world, 180.0)
-  expect phase(world, 43) == :withered and not ants_on(world, 43).is_empty()
+  expect phase_of(world, 43) == :withered and not ants_on(world, 43).is_empty()
   hole = world.town.canopy.leaves[43].center
-  while phase(world, 43) == :withered {
+  while phase_of(world, 43) == :withered {
     (ledger, on_leaf) = (copy world.town.ledger, ants_on(world, 43))
     world.step()
     expect ants_on(world, 43).all(ant => on_leaf.has(ant))
     expect world.town.ledger.ants.size >= ledger.ants.size
-    if phase(world, 43) != :fallen { continue }
+    if phase_of(world, 43) != :fallen { continue }
 
     stitches = ledger.gaps.filter(gap => gap.borders(43)).sum(gap => gap.stitches)
     expect on_leaf.is_empty() and stitches >= 15
     expect world.town.ledger.silk.lost == ledger.silk.lost + stitches
   }
 
-  expect phase(world, 43) == :fallen and world.town.ticks < ticks_in(240)
+  expect phase_of(world, 43) == :fallen and world.town.ticks < ticks_in(240)
   expect streets_on(world, 43) == 0 and rooms_on(world, 43) == 0
 
   grown_at = world.town.ticks + ticks_in(40)
@@ -112,10 +74,12 @@ test "the viewer's honeydew revives a turning leaf" {
   set_time_limit(2m)
   var world = pruned_at_150(43)
   run_until(edit world, 170.0)
-  expect dab_leaf(edit world, 43) and phase(world, 43) == :green
+  expect dab_leaf(edit world, 43) and phase_of(world, 43) == :green
   expect world.town.honeydew.drops.any(drop => drop.is_dabbed and drop.place.leaf == 43)
   run_until(edit world, 240.0)
-  expect phase(world, 43) == :green and streets_on(world, 43) >= 5 and ants_on(world, 43).size > 0
+  expect phase_of(world, 43) == :green
+    and streets_on(world, 43) >= 5
+    and ants_on(world, 43).size > 0
 }
 
 test "a dab that comes after the leaf has withered leaves no drop, and revives nothing" {
@@ -123,7 +87,7 @@ test "a dab that comes after the leaf has withered leaves no drop, and revives n
   var world = pruned_at_150(43)
   run_until(edit world, 180.6)
   expect not dab_leaf(edit world, 43)
-  expect phase(world, 43) == :withered and drops_on(world, 43) == 0
+  expect phase_of(world, 43) == :withered and drops_on(world, 43) == 0
 }
 
 test "honeydew that's wild, or was there already, revives nothing, and dries as the leaf withers" {
@@ -131,9 +95,9 @@ test "honeydew that's wild, or was there already, revives nothing, and dries as 
   far = world.town.canopy.leaves_around(Vec2.zero()).last() else panic("there are leaves")
   expect dab_leaf(edit world, far) and world.prune(far) is none
   run_until(edit world, 29.9)
-  expect phase(world, far) == :turning and drops_on(world, far) == 1
+  expect phase_of(world, far) == :turning and drops_on(world, far) == 1
   run_until(edit world, 30.0)
-  expect phase(world, far) == :withered and drops_on(world, far) == 0
+  expect phase_of(world, far) == :withered and drops_on(world, far) == 0
 
   // With only two leaves, all the wild honeydew drips on the one that isn't the nest.
   var pair = Diorama([right_leaf(), left_leaf(3)], [(0, 1)])
@@ -200,7 +164,7 @@ test "a ring of streets round a fallen leaf is no room until the new leaf has a 
   run_until(edit world, 330.0)
   expect world.prune(43) is none
   hole = world.town.canopy.leaves[43].center
-  while phase(world, 43) != :fallen { world.step() }
+  while phase_of(world, 43) != :fallen { world.step() }
 
   var unmindful = copy world.town.rooms
   unmindful.survey(world.town.canopy, world.town.sites, [])

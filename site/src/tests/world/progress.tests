@@ -1,23 +1,17 @@
 // Rule 1: what counts as a team's progress, and for how long. The team's home is on the right.
 import math { tau }
 import shading { cos, mix }
-import ../helpers/diorama { Diorama, left_leaf, right_leaf }
 import ../../rules/recruiting
 import ../../town/sewing
 import ../../town/works
 import ../../units { tick, ticks_in }
+import ../helpers/diorama { Diorama, left_leaf, right_leaf, team_at_gap }
 
 const home = 0
 const far = 1
 const six_seconds = 360
 
 expect ticks_in(6) == six_seconds and (F32(six_seconds) * tick - 6).abs() < 0.001
-
-fn team_at_gap(width: F32, ants: Int) -> Diorama {
-  var scene = Diorama([right_leaf(), left_leaf(width)], [(home, far)])
-  scene.add_team(0, home, ants)
-  scene
-}
 
 fn draws_recruits(scene: Diorama) -> Bool {
   recruiting.choose(works.calls(scene.town, home, right_leaf().center)) is not none

@@ -1,7 +1,8 @@
 // The town reaches every leaf, however far out it lies.
 import ../../town/town { Town }
 import ../../units { hundredths, ticks_in }
-import ../../world { World, is_one_town, run_for, stitches_ever, town_leaves }
+import ../../world { World }
+import ../helpers/worlds { is_one_town, run_for, stitches_ever, town_leaves }
 
 fn shape_of(seed: Int) -> F32 { [F32(1.6), 0.5, 1, 2.2][(seed - 1) % 4] }
 

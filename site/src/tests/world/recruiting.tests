@@ -3,11 +3,11 @@ import shading { Vec2, direction, vec2 }
 import ../../canopy/canopy { Place }
 import ../../canopy/leaf { Leaf, spot_of }
 import ../../canopy/outline { step_from }
-import ../helpers/diorama { Diorama, leaf_pointing_at, leaf_size, left_leaf, right_leaf }
 import ../../rules/gap { GapId }
 import ../../rules/ledger { AntId }
 import ../../town/team { Station }
 import ../../units { hundredths, ticks_in }
+import ../helpers/diorama { Diorama, leaf_pointing_at, leaf_size, left_leaf, right_leaf }
 
 // The free ant is on A. B is to its left, C is below them both, and D is above.
 const a = 0

@@ -4,10 +4,10 @@ import shading { vec2 }
 import test_tabs { css }
 import ../../app { open_whole_town, play_for }
 import ../../panel { figures }
-import ./leaf_life { is_glazed_at }
 import ../../rules/gap { LeafId }
 import ../../units { ticks_in }
-import ../../world { World, run_until }
+import ../../world { World }
+import ../helpers/worlds { is_glazed_at, run_until }
 
 // Whether finished seams join each of these leaves to the next, and the last to the first.
 fn is_ring(world: World, leaves: [LeafId]) -> Bool {

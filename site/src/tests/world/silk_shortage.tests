@@ -1,7 +1,7 @@
 // A colony that runs out of silk has to go for more, wherever the viewer puts honeydew.
 import shading { Vec2 }
-import ../../units { ticks_in }
-import ../../world { World, run_for, spoil_silk }
+import ../../world { World, spoil_silk }
+import ../helpers/worlds { run_for }
 
 fn dab_farthest_leaf(edit world: World, times: Int) {
   canopy = copy world.town.canopy
