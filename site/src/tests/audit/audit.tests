@@ -1,7 +1,7 @@
 // The proofs cover the ledger, which believes the lengths that it's told. These tests play whole
 // worlds, and check each step against the leaves' real edges and the ants' real bodies and jobs.
 import random { Rng }
-import shading { Vec2, direction }
+import shading { direction }
 import ../../town/seasons
 import ../../units { random_between, ticks_in }
 import ../../world { World }
@@ -13,6 +13,43 @@ import ./headway { Diaries, check_heaving }
 import ./record { Seen, remember }
 import ./rooms { check_rooms, has_just_surveyed }
 import ./stitches { check_deliveries, check_sips, check_stitches }
+
+// What the audit of one world carries from step to step.
+data Audit { diaries: Diaries = Diaries(), falls: Falls = Falls(), seen: Seen = Seen {} }
+
+// Takes the world one step, and checks it.
+fn Audit.step(edit self, edit world: World) {
+  before = remember(world)
+
+  // A whole world is slow to copy, so heaving is checked ten times a second.
+  earlier: World? = if world.town.ticks % 6 == 0 { copy world } else { none }
+  world.step()
+  if earlier is some(was) { check_heaving(was, world) }
+  @diaries.check(before, world, edit @seen)
+  @falls.check(before, world, edit @seen)
+  check_crossings(before, world, edit @seen)
+  if world.town.ticks % 30 == 0 { check_contacts(world) }
+  check_choices(before, world, edit @seen)
+  check_recruits(before, world)
+  check_crews(world)
+  check_sips(before, world)
+  check_deliveries(before, world, edit @seen)
+  check_stitches(before, world, edit @seen)
+  check_strides(before, world)
+  if has_just_surveyed(world, before.silk.sewn + before.silk.lost) { check_rooms(world.town) }
+}
+
+fn Audit.run_for(edit self, edit world: World, seconds: Int) {
+  for _ in 0..ticks_in(seconds) { @step(edit world) }
+}
+
+fn Audit.expect_plenty(self) {
+  expect @seen.crossings > 1000 and @seen.by_chain > 100 and @seen.by_bare_contact > 100
+  expect @seen.by_unfinished_seam > 100
+  expect @seen.choices > 500 and @seen.next_door > 100
+  expect @seen.narrowings > 500 and @seen.stalls > 0
+  expect @seen.stitches > 100 and @seen.sips_stored > 100
+}
 
 fn meddle(edit world: World, edit rng: Rng) {
   twigs = copy world.town.canopy.twigs
@@ -35,146 +72,101 @@ fn prune_somewhere(edit world: World, edit rng: Rng) {
   _ = world.prune(if rng.chance(0.5) { busy } else { any_leaf })
 }
 
-fn audit_step(edit world: World, edit diaries: Diaries, edit falls: Falls, edit seen: Seen) {
-  before = remember(world)
-
-  // A whole world is slow to copy, so heaving is checked ten times a second.
-  earlier: World? = if world.town.ticks % 6 == 0 { copy world } else { none }
-  world.step()
-  if earlier is some(was) { check_heaving(was, world) }
-  diaries.check(before, world, edit seen)
-  falls.check(before, world, edit seen)
-  check_crossings(before, world, edit seen)
-  if world.town.ticks % 30 == 0 { check_contacts(world) }
-  check_choices(before, world, edit seen)
-  check_recruits(before, world)
-  check_crews(world)
-  check_sips(before, world)
-  check_deliveries(before, world, edit seen)
-  check_stitches(before, world, edit seen)
-  check_strides(before, world)
-  if has_just_surveyed(world, before.silk.sewn + before.silk.lost) { check_rooms(world.town) }
-}
-
-fn expect_plenty(seen: Seen) {
-  expect seen.crossings > 1000 and seen.by_chain > 100 and seen.by_bare_contact > 100
-  expect seen.by_unfinished_seam > 100
-  expect seen.choices > 500 and seen.next_door > 100
-  expect seen.narrowings > 500 and seen.stalls > 0
-  expect seen.stitches > 100 and seen.sips_stored > 100
-}
-
 test "whatever the viewer does, ants join the right teams, cross where they may and sew what touches" {
   set_time_limit(4m)
   (seed, aspect) = each((1, F32(1.6)), (2, F32(0.5)), (3, F32(2.2)))
-  var world = World(seed, aspect)
-  var rng = random.new(seed)
-  var diaries = Diaries()
-  var falls = Falls()
-  var seen = Seen {}
+  var world = World(seed, aspect), rng = random.new(seed), audit = Audit {}
   for step in 0..ticks_in(240) {
     if step % ticks_in(5) == 0 { meddle(edit world, edit rng) }
-    audit_step(edit world, edit diaries, edit falls, edit seen)
+    audit.step(edit world)
   }
 
-  expect_plenty(seen)
+  audit.expect_plenty()
   silk = world.town.ledger.silk
-  expect silk.lost > 10 and seen.stitches == silk.sewn + silk.lost
+  expect silk.lost > 10 and audit.seen.stitches == silk.sewn + silk.lost
 }
 
 test "the rules hold in calm weather too" {
   set_time_limit(4m)
   (seed, aspect) = each((3, F32(1.6)), (2, F32(0.5)), (7, F32(1)), (6, F32(2.2)))
-  var world = World(seed, aspect), diaries = Diaries(), falls = Falls(), seen = Seen {}
-  for _ in 0..ticks_in(270) { audit_step(edit world, edit diaries, edit falls, edit seen) }
-  expect_plenty(seen)
+  var world = World(seed, aspect), audit = Audit {}
+  audit.run_for(edit world, 270)
+  audit.expect_plenty()
 }
 
 // In this world, an ant hears a team over a file that leaves almost exactly a unit of air.
 test "the rules hold through the gust at dawn" {
   set_time_limit(4m)
-  var world = World(33, 1.6), diaries = Diaries(), falls = Falls(), seen = Seen {}
-  for _ in 0..ticks_in(290) { audit_step(edit world, edit diaries, edit falls, edit seen) }
-  expect_plenty(seen)
+  var world = World(33, 1.6), audit = Audit {}
+  audit.run_for(edit world, 290)
+  audit.expect_plenty()
 }
 
 test "the town reaches outlying leaves within fifteen minutes, and the rules hold all the way" {
   set_time_limit(15m)
   (seed, aspect, buds) =
     each((44, F32(1.6), 53), (18, F32(2.2), 55), (18, F32(0.5), 57), (5, F32(0.5), 50))
-  var world = World(seed, aspect), diaries = Diaries(), falls = Falls(), seen = Seen {}
+  var world = World(seed, aspect), audit = Audit {}
   expect buds - 2 <= world.town.canopy.leaves.size <= buds
   while not is_one_town(world) {
     expect world.town.ticks < ticks_in(15 * 60)
-    for _ in 0..ticks_in(1) { audit_step(edit world, edit diaries, edit falls, edit seen) }
+    audit.run_for(edit world, 1)
   }
 
-  expect_plenty(seen)
+  audit.expect_plenty()
 }
 
 test "whatever the viewer prunes, bends and dabs, no ant falls with a leaf, and the rules hold" {
   set_time_limit(8m)
   (seed, aspect) = each((1, F32(1.6)), (2, F32(0.5)), (3, F32(2.2)))
-  var world = World(seed, aspect), rng = random.new(seed)
-  var diaries = Diaries(), falls = Falls(), seen = Seen {}
+  var world = World(seed, aspect), rng = random.new(seed), audit = Audit {}
   for step in 0..ticks_in(300) {
     if step % ticks_in(5) == 0 { meddle(edit world, edit rng) }
     if step % 200 == 0 { prune_somewhere(edit world, edit rng) }
-    audit_step(edit world, edit diaries, edit falls, edit seen)
+    audit.step(edit world)
   }
 
-  expect_plenty(seen)
+  audit.expect_plenty()
   silk = world.town.ledger.silk
-  expect seen.falls >= 12 and seen.escapes >= 20 and seen.stitches == silk.sewn + silk.lost
+  expect audit.seen.falls >= 12
+    and audit.seen.escapes >= 20
+    and audit.seen.stitches == silk.sewn + silk.lost
 }
 
 test "in one gust after another, each turning leaf is stripped, no ant falls, and the rules hold" {
   set_time_limit(8m)
   (seed, aspect) = each((1, F32(1.6)), (2, F32(0.5)))
-  var world = World(seed, aspect), rng = random.new(seed)
-  var diaries = Diaries(), falls = Falls(), seen = Seen {}
+  var world = World(seed, aspect), rng = random.new(seed), audit = Audit {}
   for step in 0..ticks_in(300) {
     // Some of these come while a gust is blowing.
     if rng.below(ticks_in(12)) == 0 { world.start_gust() }
     if step % 200 == 0 { prune_somewhere(edit world, edit rng) }
-    audit_step(edit world, edit diaries, edit falls, edit seen)
+    audit.step(edit world)
   }
 
-  expect_plenty(seen)
+  audit.expect_plenty()
   silk = world.town.ledger.silk
-  expect seen.stripped_at_once >= 5 and seen.stripped_with_ants >= 5
-  expect seen.stitches == silk.sewn + silk.lost
+  expect audit.seen.stripped_at_once >= 5 and audit.seen.stripped_with_ants >= 5
+  expect audit.seen.stitches == silk.sewn + silk.lost
 }
 
 test "with six leaves round the nest pruned at once, the rules hold, and the town becomes whole" {
   set_time_limit(15m)
-  var world = World(1, 1.6), diaries = Diaries(), falls = Falls(), seen = Seen {}
+  var world = World(1, 1.6), audit = Audit {}
   while world.town.ticks < ticks_in(150) or not is_one_town(world) {
     expect world.town.ticks < ticks_in(15 * 60)
     if world.town.ticks == ticks_in(150) {
       for leaf in [15, 22, 23, 42, 43, 51] { expect world.prune(leaf) is none }
     }
 
-    for _ in 0..ticks_in(1) { audit_step(edit world, edit diaries, edit falls, edit seen) }
+    audit.run_for(edit world, 1)
   }
 
   // The clock has started, so three leaves fall by themselves, and the dawn strips a fourth.
-  pruned = seen.falls
-  for _ in 0..ticks_in(130) { audit_step(edit world, edit diaries, edit falls, edit seen) }
-  expect_plenty(seen)
-  expect pruned >= 4 and seen.falls == pruned + 4 and seen.stripped_with_ants == 1
-}
-
-test "left alone, a canopy of any shape becomes one town" {
-  set_time_limit(4m)
-  (seed, aspect) = each((1, F32(1.6)), (4, F32(0.5)), (5, F32(1)), (6, F32(2.2)))
-  var world = World(seed, aspect)
-  for _ in 0..ticks_in(540) { world.step() }
-
-  town = world.town
-  joined = town.canopy.leaves_around(Vec2.zero()).count(leaf => town.routes.joins(town.nest, leaf))
-  expect joined * 10 >= town.canopy.leaves.size * 9
-  expect town.rooms.all.size >= 35
+  pruned = copy audit.seen.falls
+  audit.run_for(edit world, 130)
+  audit.expect_plenty()
+  expect pruned >= 4 and audit.seen.falls == pruned + 4 and audit.seen.stripped_with_ants == 1
 }
 
 test "for half an hour alone, the right rings are rooms, and they only change with a seam or a hole" {

@@ -1,4 +1,5 @@
 // The town reaches every leaf, however far out it lies.
+import shading { Vec2 }
 import ../../town/town { Town }
 import ../../units { hundredths, ticks_in }
 import ../../world { World }
@@ -26,6 +27,18 @@ test "80 canopies each become one town within 15 minutes, and half of them withi
   times = List.filled_by(80, k => (k + 1, seconds_to_one_town(k + 1)))
   expect times.filter(((_, time)) => time is none) == []
   expect times.count(((_, time)) => time is some(seconds) and seconds <= 510) >= 40
+}
+
+test "left alone for nine minutes, ants can walk to nine leaves in ten, and have built 35 rooms" {
+  set_time_limit(4m)
+  (seed, aspect) = each((1, F32(1.6)), (4, F32(0.5)), (5, F32(1)), (6, F32(2.2)))
+  var world = World(seed, aspect)
+  run_for(edit world, 540)
+
+  town = world.town
+  joined = town.canopy.leaves_around(Vec2.zero()).count(leaf => town.routes.joins(town.nest, leaf))
+  expect joined * 10 >= town.canopy.leaves.size * 9
+  expect town.rooms.all.size >= 35
 }
 
 // The farthest that any leaf grew from its nearest neighbor.
