@@ -1,115 +1,19 @@
 // These tests look at the picture. The page starts paused, so it shows exactly the world that a
 // test can build for itself, which says where to look.
-import test_tabs { BrowserTab, TestColor, css, open_blank_tab, open_tab, wait }
-import extra/gestures
+import test_tabs { BrowserTab, css, open_tab, wait }
 import ./canopy/leaf { on_outline }
 import ./paint/glint { cover_at }
-import ./tests/helpers/worlds { bodies_of }
+import ./tests/helpers/page {
+  drag, drag_on, open_paused, play_for, point_at, seconds_until, steer_ring, under_ring,
+}
+import ./tests/helpers/picture {
+  bare_blades, brightness, color_of, develop, elbow_room, glance, is_amber, is_bark, is_dark,
+  is_gold, is_green, is_in_view, is_lit_wood, is_pale, is_sky, leaf_out, open_air,
+}
 import ./town/trails
 import ./units { ticks_in }
 
 with test_tabs
-
-pub fn open_paused(
-  width: Int = 800,
-  height: Int = 500,
-  has_touch: Bool = false,
-) -> (BrowserTab, Stage) {
-  tab = open_blank_tab()
-  if has_touch { tab.add_touch_screen() }
-  tab.add_gpu()
-  tab.set_gpu_drawing(false)
-  tab.resize(width, height)
-  tab.set_reduced_motion(true)
-  tab.visit("/")
-  tab.set_frame_rate(20)
-  wait(100ms)
-  (tab, Stage(1, vec2(F32(width), F32(height))))
-}
-
-// Drawing in software is slow, so it's only on while a test looks.
-pub fn develop(tab: BrowserTab) {
-  tab.set_gpu_drawing(true)
-  wait(100ms)
-}
-
-// Plays the page, and the test's own stage alongside it.
-pub fn play_for(tab: BrowserTab, edit stage: Stage, seconds: Int) {
-  tab.set_gpu_drawing(false)
-  tab.press("f")
-  tab.press("p")
-  wait(1s * seconds / 4)
-  tab.press("p")
-  tab.press("f")
-  for _ in 0..ticks_in(seconds) { stage.step() }
-  develop(tab)
-}
-
-// A laptop's window on the whole canopy, paused after so many seconds of play.
-pub fn open_whole_town(seconds: Int) -> (BrowserTab, Stage) {
-  var (tab, stage) = open_paused(width: 1280, height: 800)
-  tab.press("0")
-  stage.apply(:move(gestures.Motion { x: 0.0, y: 0.0, scale: 0.0 }))
-  play_for(tab, edit stage, seconds)
-  (tab, stage)
-}
-
-pub fn color_of(tab: BrowserTab, stage: Stage, at: Vec2) -> TestColor {
-  pixel = stage.camera.pixel_of(at)
-  tab.color_at(css("canvas"), F64(pixel.x), F64(pixel.y))
-}
-
-pub fn is_in_view(stage: Stage, at: Vec2) -> Bool {
-  (pixel, window) = (stage.camera.pixel_of(at), stage.camera.window)
-  0 <= pixel.x < window.x and 0 <= pixel.y < window.y
-}
-
-pub fn point_at(tab: BrowserTab, stage: Stage, at: Vec2) {
-  pixel = stage.camera.pixel_of(at)
-  tab.point_at(css("canvas"), F64(pixel.x), F64(pixel.y))
-}
-
-// Takes hold of a point and moves it, on the page and on the stage. It doesn't let go.
-pub fn drag(tab: BrowserTab, edit stage: Stage, from: Vec2, to: Vec2) {
-  point_at(tab, stage, from)
-  tab.pointer_down()
-  point_at(tab, stage, to)
-  drag_on(edit stage, from, to)
-}
-
-pub fn drag_on(edit stage: Stage, from: Vec2, to: Vec2) {
-  pixel = stage.camera.pixel_of(to)
-  stage.apply(:press(stage.camera.pixel_of(from)))
-  stage.apply(:move(gestures.Motion { x: F64(pixel.x), y: F64(pixel.y), pointer_count: 1 }))
-}
-
-fn is_green(color: TestColor) -> Bool {
-  color.g > 100 and color.g > color.r and color.g > color.b * 2
-}
-
-fn is_amber(color: TestColor) -> Bool {
-  color.r > 170 and color.r > color.g * 3 / 2 and color.b < 70
-}
-
-pub fn is_gold(color: TestColor) -> Bool { color.r > 220 and color.g > 170 and color.b < 140 }
-pub fn is_pale(color: TestColor) -> Bool { min(color.r, min(color.g, color.b)) > 165 }
-fn is_dark(color: TestColor) -> Bool { brightness(color) < 300 }
-fn is_bark(color: TestColor) -> Bool { color.r > color.g > color.b and color.r < 130 }
-fn is_lit_wood(color: TestColor) -> Bool { color.r > color.g > color.b and brightness(color) > 450 }
-fn is_sky(color: TestColor) -> Bool { color.b > color.r and color.b * 2 > color.g }
-pub fn brightness(color: TestColor) -> Int { color.r + color.g + color.b }
-
-// The leaf that's so many places out from the nest.
-pub fn leaf_out(stage: Stage, rank: Size) -> Size {
-  canopy = stage.world.town.canopy
-  canopy.leaves_around(canopy.leaves[stage.world.town.nest].center)[rank]
-}
-
-// How far a point is from the middle of the nearest ant, other than the one that's being looked at.
-pub fn elbow_room(stage: Stage, at: Vec2, apart_from: Size? = none) -> Int {
-  others = bodies_of(stage.world).filter(body => body.id != apart_from)
-  others.map(body => units.hundredths((body.at - at).length())).min() else 0
-}
 
 // The point so far `ahead` of an ant's middle, for whichever of these has it least hidden by
 // others.
@@ -118,28 +22,6 @@ fn clearest(stage: Stage, bodies: [Body], ahead: F32) -> Vec2 {
     body => elbow_room(stage, body.at + body.facing * ahead, apart_from: body.id)
   ) else panic("there's no such ant")
   best.at + best.facing * ahead
-}
-
-// Points in the open air that are in view, well away from every leaf and twig.
-fn open_air(stage: Stage) -> List<Vec2> {
-  canopy = stage.world.town.canopy
-  List
-    .filled_by(200, k => stage.camera.point_under(vec2(F32(k % 20) * 40, 110 + F32(k / 20) * 32)))
-    .filter(
-      at => canopy.twig_at(at) is none
-        and canopy.leaves.all(leaf => (leaf.rim[leaf.nearest_peg(at)] - at).length() > 2)
-    )
-    .filter(at => (canopy.twigs[0].point(canopy.twigs[0].nearest_to(at)) - at).length() > 5)
-}
-
-// Points in view on the outer leaves, leaving out any leaf that has honeydew on it.
-fn bare_blades(stage: Stage) -> List<Vec2> {
-  town = stage.world.town
-  List
-    .filled_by(9, k => leaf_out(stage, 9 + k))
-    .filter(leaf => town.honeydew.drops.all(drop => drop.place.leaf != leaf))
-    .map(leaf => town.canopy.leaves[leaf].place(vec2(0.1, 0.5)))
-    .filter(at => is_in_view(stage, at))
 }
 
 test "leaves and wood hang against the sky" {
@@ -222,15 +104,6 @@ test "a drag lights a twig up, and swings it aside" {
   expect is_lit_wood(color_of(tab, stage, bent))
 }
 
-// The picture's colors at a few pixels, which are enough to tell whether the camera has moved.
-pub fn glance(tab: BrowserTab) -> List<TestColor> {
-  develop(tab)
-  colors =
-    List.filled_by(4, k => tab.color_at(css("canvas"), F64(100 + k * 170), F64(130 + k * 70)))
-  tab.set_gpu_drawing(false)
-  colors
-}
-
 test "the zoom key works after the help that names it has been closed" {
   set_time_limit(3m)
   (tab, _) = open_paused()
@@ -257,31 +130,6 @@ test "the camera's keys work whichever button has the focus" {
     expect after != before
     before = after
   }
-}
-
-fn under_ring(tab: BrowserTab, stage: Stage) -> Vec2 {
-  box = tab.bounding_box(css(".ring"))
-  stage.camera.point_under(vec2(F32(box.x + box.width / 2), F32(box.y + box.height / 2)))
-}
-
-// Holds a key down until the ring is well inside a leaf, with no ant or honeydew near it.
-fn steer_ring(tab: BrowserTab, stage: Stage, key: Str) -> Vec2 {
-  town = stage.world.town
-  tab.key_down(key)
-  for _ in 0..20 {
-    at = under_ring(tab, stage)
-    if town.canopy.place_at(at) is some(place) and place.spot.length() < 0.6 {
-      is_bare = town.honeydew.drops.all(drop => drop.place.leaf != place.leaf)
-      if is_bare and elbow_room(stage, at) > 300 {
-        tab.key_up(key)
-        return at
-      }
-    }
-
-    tab.key_repeat(key)
-  }
-
-  panic("the ring met no bare leaf")
 }
 
 test "with only a keyboard, a viewer can dab the leaf of their choice" {
@@ -415,15 +263,6 @@ test "foragers leave gold dust" {
   seconds = seconds_until(stage, later => well_trodden(later).size >= 40)
   play_for(tab, edit stage, seconds)
   expect well_trodden(stage)[..40].any(at => is_gold(color_of(tab, stage, at)))
-}
-
-pub fn seconds_until(take stage: Stage, has_happened: fn(Stage) -> Bool) -> Int {
-  for seconds in 1..120 {
-    for _ in 0..ticks_in(1) { stage.step() }
-    if has_happened(stage) { return seconds }
-  }
-
-  panic("it never happened")
 }
 
 // Points where the scent is strong, and where no ant, drop or road could be taken for it.

@@ -1,10 +1,9 @@
 // Taps that come just after a pruning.
 import shading { Vec2, vec2 }
 import test_tabs { BrowserTab, css, wait }
-import ./app { color_of, develop, is_gold, open_paused }
-import ./tests/picture/leaf_life { gilding_on }
-import ./tests/controls/pruning { is_announced, is_pruning }
 import ./stage { Stage }
+import ./tests/helpers/page { is_announced, is_pruning, open_paused }
+import ./tests/helpers/picture { color_of, develop, gilding_on, is_gold }
 
 with test_tabs
 

@@ -1,12 +1,8 @@
 // What the page says while its GPU is away. app.tests has the browser that never had one.
 import test_tabs { BrowserTab, css, wait }
-import ./app { open_paused }
-import ./panel { figures }
+import ./tests/helpers/page { figures, open_paused, waiting_line }
 
 with test_tabs
-
-pub const waiting_line =
-  "Waiting for the graphics to come back. Your town is kept unless you reload."
 
 fn alerts(tab: BrowserTab) -> List<Text> { tab.texts(css("main > [role=alert]")) }
 

@@ -1,6 +1,7 @@
 import shading { vec2 }
 import test_tabs { BrowserTab, css, open_blank_tab, role, wait }
 import ./stage { Stage }
+import ./tests/helpers/page { figures }
 
 with test_tabs
 
@@ -21,8 +22,6 @@ fn open_page(
   wait(200ms)
   tab
 }
-
-pub fn figures(tab: BrowserTab) -> List<Text> { tab.texts(css("main > footer dd")) }
 
 fn streets(tab: BrowserTab) -> Int { figures(tab)[3].to_int() else panic("it's a number") }
 

@@ -1,8 +1,8 @@
 // The button that has the camera follow the town. stage.tests has where the camera goes.
 import shading { vec2 }
 import test_tabs { BrowserTab, css, wait }
-import ../../app { drag, glance, leaf_out, open_paused, play_for }
-import ../../panel { figures }
+import ../helpers/page { drag, figures, open_paused, play_for }
+import ../helpers/picture { glance, leaf_out }
 
 with test_tabs
 

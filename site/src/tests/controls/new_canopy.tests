@@ -1,14 +1,13 @@
 // A town that has had a room is only lost if the viewer says so twice.
 import shading { Vec2, vec2 }
 import test_tabs { BrowserTab, css, wait }
-import ../../app {
-  color_of, develop, drag, drag_on, glance, leaf_out, open_paused, play_for, seconds_until,
-}
 import ../../controls { commands }
-import ../../outage { waiting_line }
-import ../../panel { figures }
 import ../../stage { Stage }
 import ../../units { ticks_in }
+import ../helpers/page {
+  drag, drag_on, figures, open_paused, play_for, seconds_until, waiting_line,
+}
+import ../helpers/picture { color_of, develop, glance, leaf_out }
 
 with test_tabs
 

@@ -1,39 +1,8 @@
 // The button that prunes a leaf. stage.tests has what a tap then does to the world.
-import shading { Vec2 }
-import test_tabs { BrowserTab, css, role, wait }
-import ../../app { open_paused, point_at }
-import ../../stage { Stage }
+import test_tabs { css, role, wait }
+import ../helpers/page { is_announced, is_pruning, open_paused }
 
 with test_tabs
-
-pub fn is_pruning(tab: BrowserTab) -> Bool {
-  wait(100ms)
-  tab.attribute(role(:button, "Prune a leaf"), "aria-pressed") == "true"
-}
-
-// Taps a point, on the page and on the stage. The stage's clock stands still.
-pub fn tap_at(tab: BrowserTab, edit stage: Stage, at: Vec2) {
-  point_at(tab, stage, at)
-  tab.pointer_down()
-  tab.pointer_up()
-  stage.apply(:tap(stage.camera.pixel_of(at), 0s))
-}
-
-pub fn tap_leaf(tab: BrowserTab, edit stage: Stage, leaf: Size) {
-  middle = stage.world.town.canopy.leaves[leaf].center
-  tap_at(tab, edit stage, middle)
-}
-
-pub fn press_x(tab: BrowserTab, edit stage: Stage) {
-  tab.press("x")
-  stage.apply(:toggle_pruning)
-}
-
-// Screen readers hear what's put in a live region.
-pub fn is_announced(tab: BrowserTab, line: Str) -> Bool {
-  wait(100ms)
-  tab.is_visible(line) and tab.has_text(css(".toasts[aria-live]"), line)
-}
 
 test "X and its button turn pruning on, and X, Escape or a new canopy turns it off" {
   set_time_limit(4m)

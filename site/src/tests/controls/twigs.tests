@@ -1,8 +1,9 @@
 // Taking hold of a twig and letting it go. picture/held_twig.tests has how a lit twig looks.
 import shading { Vec2, vec2 }
 import test_tabs { BrowserTab, TestColor, css, wait }
-import ../../app { color_of, develop, drag_on, glance, is_in_view, open_paused, play_for }
 import ../../stage { Stage }
+import ../helpers/page { drag_on, open_paused, play_for }
+import ../helpers/picture { color_of, develop, glance, is_in_view }
 
 with test_tabs
 

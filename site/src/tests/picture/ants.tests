@@ -1,9 +1,10 @@
 // How ants stand out, at the size that a whole town is shown.
 import shading { Vec2, direction, vec2 }
-import test_tabs { TestColor }
+import test_tabs
 import ../../ants/body { Body }
-import ../../app { color_of, elbow_room, open_whole_town }
 import ../../stage { Stage }
+import ../helpers/page { open_whole_town }
+import ../helpers/picture { color_of, elbow_room, luma, on_gaster, unladen }
 import ../helpers/worlds { bodies_of }
 
 with test_tabs
@@ -11,22 +12,10 @@ with test_tabs
 // The first midnight is this long after the page opens.
 const seconds_to_midnight = 202
 
-// How bright a color looks, from 0 to 255.
-pub fn luma(color: TestColor) -> Int { (color.r * 30 + color.g * 59 + color.b * 11) / 100 }
-
-// A point on an ant's gaster. An `offset` of length 1 is on its edge.
-pub fn on_gaster(body: Body, offset: Vec2 = Vec2.zero()) -> Vec2 {
-  body.at + (vec2(-0.82, 0) + offset * vec2(0.49, 0.35)).rotate(body.facing)
-}
-
 fn is_in_gaster(body: Body, at: Vec2, share: F32) -> Bool {
   from_middle = at - on_gaster(body)
   own = vec2(from_middle.dot(body.facing), body.facing.cross(from_middle))
   (own / vec2(0.49, 0.35)).length() < share
-}
-
-pub fn unladen(stage: Stage) -> List<Body> {
-  stage.world.workers.filter(ant => not ant.is_laden).map(ant => ant.body)
 }
 
 test "at the first midnight, each lone ant is plainly brighter than the unglazed leaf that it's on" {

@@ -2,9 +2,10 @@
 // pixels can be read before a twig is held and while it is.
 import shading { Vec2, direction }
 import test_tabs { BrowserTab, TestColor }
-import ../../app { brightness, color_of, develop, drag, elbow_room, open_whole_town }
 import ../../stage { Stage }
 import ../../units
+import ../helpers/page { drag, open_whole_town }
+import ../helpers/picture { brightness, color_of, develop, elbow_room, is_in_view }
 
 with test_tabs
 
@@ -41,7 +42,7 @@ fn is_clear(stage: Stage, at: Vec2) -> Bool {
   stitches = town.sites.flat_map(
     site => site.seam.sewn_pairs().map(pair => site.shores.middle(town.canopy, pair))
   )
-  app.is_in_view(stage, at)
+  is_in_view(stage, at)
     and elbow_room(stage, at) > 200
     and things.all(thing => (thing - at).length() > 5)
     and stitches.all(stitch => (stitch - at).length() > 1.8)

@@ -1,15 +1,14 @@
 // How leaves look as they turn, fall and bud, at the size that a whole town is shown.
 import shading { Vec2, direction, sqrt, vec2 }
 import test_tabs { BrowserTab, TestColor, wait }
-import ../../app {
-  brightness, color_of, develop, elbow_room, is_gold, is_in_view, is_pale, open_whole_town,
-  play_for,
-}
 import ../../canopy/leaf { Leaf }
-import ./ants { luma, on_gaster, unladen }
-import ../controls/pruning { is_announced, is_pruning, press_x, tap_leaf }
 import ../../stage { Stage }
 import ../../units { ticks_in }
+import ../helpers/page { is_announced, is_pruning, open_whole_town, play_for, press_x, tap_leaf }
+import ../helpers/picture {
+  brightness, color_of, develop, elbow_room, gilding_on, is_gold, is_in_view, is_pale, luma,
+  on_gaster, unladen,
+}
 
 with test_tabs
 
@@ -113,14 +112,6 @@ test "by day and by night, a leaf turns gold, withers, tumbles away and buds aga
   beside = stage.world.town.canopy.leaves_around(bud.center)[1]
   expect mean(colors_on(tab, stage, wild_leaf), brightness)
     > mean(colors_on(tab, stage, beside), brightness) + 50
-}
-
-// How many points along a leaf's midrib are gold.
-pub fn gilding_on(tab: BrowserTab, stage: Stage, leaf: Size) -> Int {
-  its = stage.world.town.canopy.leaves[leaf]
-  List
-    .filled_by(15, k => its.place(vec2(F32(k - 7) / 9, 0)))
-    .count(at => is_gold(color_of(tab, stage, at)))
 }
 
 test "while paused, the nest and a seventh leaf are refused, and pruning and reviving show at once" {

@@ -2,11 +2,10 @@
 // step.
 import shading { vec2 }
 import test_tabs { css }
-import ../../app { open_whole_town, play_for }
-import ../../panel { figures }
 import ../../rules/gap { LeafId }
 import ../../units { ticks_in }
 import ../../world { World }
+import ../helpers/page { figures, open_whole_town, play_for }
 import ../helpers/worlds { is_glazed_at, run_until }
 
 // Whether finished seams join each of these leaves to the next, and the last to the first.
