@@ -4,7 +4,7 @@ import test_tabs { BrowserTab, css, open_tab, wait }
 import ./canopy/leaf { on_outline }
 import ./paint/glint { cover_at }
 import ./tests/helpers/page {
-  drag, drag_on, open_paused, play_for, point_at, seconds_until, steer_ring, under_ring,
+  drag, drag_on, open_page, play_for, point_at, seconds_until, steer_ring, tap_at, under_ring,
 }
 import ./tests/helpers/picture {
   bare_blades, brightness, color_of, develop, elbow_room, glance, is_amber, is_bark, is_dark,
@@ -26,7 +26,7 @@ fn clearest(stage: Stage, bodies: [Body], ahead: F32) -> Vec2 {
 
 test "leaves and wood hang against the sky" {
   set_time_limit(3m)
-  (tab, stage) = open_paused()
+  (tab, stage) = open_page()
   develop(tab)
   canopy = stage.world.town.canopy
   for at in bare_blades(stage)[..3] { expect is_green(color_of(tab, stage, at)) }
@@ -41,7 +41,7 @@ test "leaves and wood hang against the sky" {
 
 test "workers, their loads, larvae, chains and stitches are drawn where they are" {
   set_time_limit(3m)
-  (tab, stage) = open_paused()
+  (tab, stage) = open_page()
   develop(tab)
   (town, workers) = (stage.world.town, stage.world.workers)
   unladen = workers.filter(ant => not ant.is_laden).map(ant => ant.body)
@@ -70,19 +70,16 @@ test "workers, their loads, larvae, chains and stitches are drawn where they are
 
 test "a tap leaves a golden drop on the leaf" {
   set_time_limit(3m)
-  var (tab, stage) = open_paused()
+  var (tab, stage) = open_page()
   at = stage.world.town.canopy.leaves[leaf_out(stage, 10)].center
-  point_at(tab, stage, at)
-  tab.pointer_down()
-  tab.pointer_up()
-  stage.apply(:tap(stage.camera.pixel_of(at), 0s))
+  tap_at(tab, edit stage, at)
   play_for(tab, edit stage, 1)
   expect is_gold(color_of(tab, stage, at + vec2(0.5, 0.7)))
 }
 
 test "a right click dabs nothing" {
   set_time_limit(3m)
-  (tab, stage) = open_paused()
+  (tab, stage) = open_page()
   at = bare_blades(stage)[0]
   point_at(tab, stage, at)
   tab.right_click(css("canvas"))
@@ -92,7 +89,7 @@ test "a right click dabs nothing" {
 
 test "a drag lights a twig up, and swings it aside" {
   set_time_limit(3m)
-  var (tab, stage) = open_paused()
+  var (tab, stage) = open_page()
   canopy = copy stage.world.town.canopy
   (leaf, twig) = (leaf_out(stage, 10), canopy.stalks[leaf_out(stage, 10)].twig)
   (from, to) = (canopy.leaves[leaf].center, canopy.leaves[leaf].center - vec2(15, 0))
@@ -106,7 +103,7 @@ test "a drag lights a twig up, and swings it aside" {
 
 test "the zoom key works after the help that names it has been closed" {
   set_time_limit(3m)
-  (tab, _) = open_paused()
+  (tab, _) = open_page()
   before = glance(tab)
   tab.click("How it works")
   tab.click("Close")
@@ -116,7 +113,7 @@ test "the zoom key works after the help that names it has been closed" {
 
 test "the camera's keys work whichever button has the focus" {
   set_time_limit(12m)
-  (tab, _) = open_paused()
+  (tab, _) = open_page()
   buttons = [
     "Pause", "Hurry", "Follow the town", "Prune a leaf", "Blow a gust", "Grow a new canopy",
     "How it works",
@@ -134,7 +131,7 @@ test "the camera's keys work whichever button has the focus" {
 
 test "with only a keyboard, a viewer can dab the leaf of their choice" {
   set_time_limit(3m)
-  (tab, stage) = open_paused()
+  (tab, stage) = open_page()
   at = steer_ring(tab, stage, "s")
   tab.press("t")
   develop(tab)
@@ -143,7 +140,7 @@ test "with only a keyboard, a viewer can dab the leaf of their choice" {
 
 test "with only a keyboard, a viewer can bend a twig and let it go" {
   set_time_limit(3m)
-  var (tab, stage) = open_paused()
+  var (tab, stage) = open_page()
   from = steer_ring(tab, stage, "s")
   twig = stage.world.town.canopy.twig_at(from) else panic("a leaf has a twig")
   at_rest = stage.world.town.canopy.twigs[twig].point(0.5)
@@ -162,7 +159,7 @@ test "with only a keyboard, a viewer can bend a twig and let it go" {
 
 test "a new stitch flashes" {
   set_time_limit(4m)
-  var (tab, stage) = open_paused()
+  var (tab, stage) = open_page()
   seconds = seconds_until(stage, later => 0.1 < (later.world.town.glints.last()?.age else 1) < 0.3)
   play_for(tab, edit stage, seconds)
   flash = stage.world.town.glints.last() else panic("there's no flash")
@@ -173,7 +170,7 @@ test "a new stitch flashes" {
 
 test "a snapped stitch's ends fly apart" {
   set_time_limit(6m)
-  var (tab, stage) = open_paused()
+  var (tab, stage) = open_page()
   play_for(tab, edit stage, 40)
   (from, to, seconds) = tearing_drag(stage)
   drag(tab, edit stage, from, to)
@@ -214,7 +211,7 @@ fn flying_ends(stage: Stage) -> List<Vec2> {
 
 test "the queen sits in the nest, twice a worker's size, with a gaster of old gold" {
   set_time_limit(6m)
-  var (tab, stage) = open_paused()
+  var (tab, stage) = open_page()
   seconds = seconds_until(
     stage,
     later => [F32(1.6), -2].all(ahead => elbow_room(later, along_nest(later, ahead)) > 200),
@@ -232,7 +229,7 @@ fn along_nest(stage: Stage, ahead: F32) -> Vec2 {
 
 test "a busy road is gold, and a quiet one is dark" {
   set_time_limit(6m)
-  var (tab, stage) = open_paused()
+  var (tab, stage) = open_page()
   seconds = seconds_until(
     stage,
     later => road_with(later, 30, 1000) is not none and road_with(later, 0, 6) is not none,
@@ -259,7 +256,7 @@ fn road_with(stage: Stage, least: F32, most: F32) -> List<Vec2>? {
 
 test "foragers leave gold dust" {
   set_time_limit(6m)
-  var (tab, stage) = open_paused()
+  var (tab, stage) = open_page()
   seconds = seconds_until(stage, later => well_trodden(later).size >= 40)
   play_for(tab, edit stage, seconds)
   expect well_trodden(stage)[..40].any(at => is_gold(color_of(tab, stage, at)))
@@ -283,7 +280,7 @@ fn well_trodden(stage: Stage) -> List<Vec2> {
 
 test "by night the sky is dark, and the rooms and their glass glow" {
   set_time_limit(8m)
-  var (tab, stage) = open_paused()
+  var (tab, stage) = open_page()
   play_for(tab, edit stage, 188)
   town = stage.world.town
   for at in open_air(stage)[..3] {
@@ -312,7 +309,7 @@ fn greenest_on(tab: BrowserTab, stage: Stage, leaf: Size) -> Int {
 
 test "the same world is drawn again after the GPU is lost" {
   set_time_limit(3m)
-  (tab, stage) = open_paused()
+  (tab, stage) = open_page()
   tab.lose_gpu(missing_for: 1s)
   wait(5s)
   develop(tab)

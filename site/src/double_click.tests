@@ -1,28 +1,14 @@
 // Taps that come just after a pruning.
 import shading { Vec2, vec2 }
-import test_tabs { BrowserTab, css, wait }
+import test_tabs { BrowserTab, wait }
 import ./stage { Stage }
-import ./tests/helpers/page { is_announced, is_pruning, open_paused }
+import ./tests/helpers/page { Pace, click, is_announced, is_pruning, open_page, play_frames }
 import ./tests/helpers/picture { color_of, develop, gilding_on, is_gold }
 
 with test_tabs
 
 const first = vec2(520, 200)
 const other = vec2(180, 200)
-
-fn click(tab: BrowserTab, pixel: Vec2) {
-  tab.point_at(css("canvas"), F64(pixel.x), F64(pixel.y))
-  tab.pointer_down()
-  tab.pointer_up()
-}
-
-// Lets so many frames pass, with the world taking so many steps in each, and ends paused.
-fn pass_frames(tab: BrowserTab, edit stage: Stage, frames: Int, steps: Int) {
-  if steps > 0 { tab.press("p") }
-  wait(50ms * frames)
-  if steps > 0 { tab.press("p") }
-  for _ in 0..frames * steps { stage.step() }
-}
 
 // Whether the leaf at a pixel looks to be turning, and whether it has a drop from a dab there.
 fn look_at(tab: BrowserTab, stage: Stage, pixel: Vec2) -> (Bool, Bool) {
@@ -38,34 +24,33 @@ fn look_at(tab: BrowserTab, stage: Stage, pixel: Vec2) -> (Bool, Bool) {
 
 test "a double click prunes a leaf, and a click a second later revives it, at any speed" {
   set_time_limit(10m)
-  var (tab, stage) = open_paused()
-  steps = each(0, 3, 12)
-  if steps == 12 { tab.press("f") }
+  var (tab, stage) = open_page()
+  pace = each(Pace.paused, :usual, :hurried)
   tab.press("x")
   click(tab, first)
-  pass_frames(tab, edit stage, 3, steps)
+  play_frames(tab, edit stage, 3, pace)
   click(tab, first)
   expect look_at(tab, stage, first) == (true, false) and not is_pruning(tab)
 
-  pass_frames(tab, edit stage, 16, steps)
+  play_frames(tab, edit stage, 16, pace)
   click(tab, first)
   expect look_at(tab, stage, first) == (false, true)
 }
 
 test "a click on another leaf just after a pruning dabs that one" {
   set_time_limit(4m)
-  var (tab, stage) = open_paused()
+  var (tab, stage) = open_page()
   expect look_at(tab, stage, other) == (false, false)
   tab.press("x")
   click(tab, first)
-  pass_frames(tab, edit stage, 3, 3)
+  play_frames(tab, edit stage, 3, :usual)
   click(tab, other)
   expect look_at(tab, stage, first) == (true, false) and look_at(tab, stage, other) == (false, true)
 }
 
 test "T or a click can't undo T's pruning for half a second" {
   set_time_limit(4m)
-  (tab, _) = open_paused()
+  (tab, _) = open_page()
   for key in ["x", "t"] { tab.press(key) }
   wait(450ms)
   tab.press("t")

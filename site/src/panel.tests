@@ -1,33 +1,13 @@
-import shading { vec2 }
-import test_tabs { BrowserTab, css, open_blank_tab, role, wait }
-import ./stage { Stage }
-import ./tests/helpers/page { figures }
+// The words, figures and buttons that lie over the canopy.
+import test_tabs { css, role, wait }
+import ./tests/helpers/page { figures, open_page }
 
 with test_tabs
 
-// These tests only read words, so nothing is drawn.
-fn open_page(
-  is_motion_reduced: Bool = false,
-  width: Int = 640,
-  has_touch: Bool = false,
-) -> BrowserTab {
-  tab = open_blank_tab()
-  if has_touch { tab.add_touch_screen() }
-  tab.add_gpu()
-  tab.set_gpu_drawing(false)
-  tab.resize(width, 400)
-  tab.set_reduced_motion(is_motion_reduced)
-  tab.visit("/")
-  tab.set_frame_rate(15)
-  wait(200ms)
-  tab
-}
-
-fn streets(tab: BrowserTab) -> Int { figures(tab)[3].to_int() else panic("it's a number") }
-
 test "the page says what to do, and counts what's in the world" {
   set_time_limit(120s)
-  (tab, world) = (open_page(is_motion_reduced: true), Stage(1, vec2(640, 400)).world)
+  (tab, stage) = open_page(width: 640, height: 400)
+  world = stage.world
   expect tab.is_visible("Streets That Fold Together")
   expect tab.is_visible("Tap a leaf to dab honeydew. Drag one to bend its twig. Scroll to zoom.")
   expect tab.texts(css("main > footer dt")) == ["Ants", "Teams", "Silk", "Streets", "Rooms"]
@@ -39,13 +19,13 @@ test "the page says what to do, and counts what's in the world" {
     world.town.sites.count(site => site.seam.is_finished()),
     world.town.rooms.all.size,
   ]
-  expect figures(tab) == counts.map(count => "{count}")
+  expect tab.texts(css("main > footer dd")) == counts.map(count => "{count}")
 }
 
 test "a viewer who asks for less motion starts paused, and can play and hurry" {
   set_time_limit(120s)
-  tab = open_page(is_motion_reduced: true)
-  (at_first, first_streets) = (figures(tab), streets(tab))
+  (tab, _) = open_page(width: 640, height: 400)
+  at_first = figures(tab)
   wait(5s)
   expect figures(tab) == at_first and tab.attribute("Pause", "aria-pressed") == "true"
 
@@ -53,18 +33,18 @@ test "a viewer who asks for less motion starts paused, and can play and hurry" {
   tab.press("f")
   wait(8s)
   expect tab.attribute("Hurry", "aria-pressed") == "true"
-  expect streets(tab) >= first_streets + 5
+  expect figures(tab).streets >= at_first.streets + 5
 
-  grown = streets(tab)
+  grown = figures(tab).streets
   tab.click("Grow a new canopy")
   tab.click(css("dialog button", text: "Grow a new canopy"))
   wait(200ms)
-  expect streets(tab) < grown
+  expect figures(tab).streets < grown
 }
 
 test "holding P down leaves the world paused" {
   set_time_limit(120s)
-  tab = open_page()
+  (tab, _) = open_page(width: 640, height: 400, is_playing: true)
   tab.key_down("p")
   tab.key_repeat("p")
   tab.key_up("p")
@@ -73,7 +53,7 @@ test "holding P down leaves the world paused" {
 
 test "a key that's held down does nothing more than a press of it would" {
   set_time_limit(120s)
-  tab = open_page(is_motion_reduced: true)
+  (tab, _) = open_page(width: 640, height: 400)
   for key in ["n", "c", "x", "f", "p"] {
     tab.key_down(key)
     wait(100ms)
@@ -87,7 +67,7 @@ test "a key that's held down does nothing more than a press of it would" {
 
 test "the help gives the rules and the keys" {
   set_time_limit(120s)
-  tab = open_page()
+  (tab, _) = open_page(width: 640, height: 400, is_playing: true)
   tab.click("How it works")
   expect tab.is_visible("Ants cross between leaves only at a contact, a chain or a seam.")
   expect tab.has_text(role(:dialog), "Blow a gust")
@@ -102,7 +82,7 @@ test "the help gives the rules and the keys" {
 
 test "the help opens at its top, even where it has to scroll" {
   set_time_limit(120s)
-  tab = open_page(width: 360)
+  (tab, _) = open_page(width: 360, height: 400, is_playing: true)
   tab.click("How it works")
   wait(1s)
   expect tab.bounding_box(css("dialog h2")).y >= 0
@@ -111,7 +91,7 @@ test "the help opens at its top, even where it has to scroll" {
 test "the figures and the buttons fit a phone, and no two buttons touch" {
   set_time_limit(4m)
   width = each(320, 360, 365)
-  tab = open_page(width: width, has_touch: each(false, true))
+  (tab, _) = open_page(width: width, height: 400, has_touch: each(false, true), is_playing: true)
   buttons = tab.bounding_boxes(css("main > footer button"))
   expect buttons.size == 7 and buttons.all(box => min(box.width, box.height) >= 32)
   for k in 1..buttons.size {

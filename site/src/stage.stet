@@ -8,7 +8,7 @@ import ./units { ticks_in }
 import ./world { World }
 
 // The ants are already at work in the first picture.
-const head_start_seconds = 13
+pub const head_start_seconds = 13
 
 // The camera shows this much around the town, and goes this share of the way there in each step.
 const margin = vec2(18, 15)

@@ -1,15 +1,10 @@
 // The button that has the camera follow the town. stage.tests has where the camera goes.
 import shading { vec2 }
 import test_tabs { BrowserTab, css, wait }
-import ../helpers/page { drag, figures, open_paused, play_for }
+import ../helpers/page { drag, figures, is_following, open_page, play_for }
 import ../helpers/picture { glance, leaf_out }
 
 with test_tabs
-
-fn is_following(tab: BrowserTab) -> Bool {
-  wait(100ms)
-  tab.attribute("Follow the town", "aria-pressed") == "true"
-}
 
 fn look_at_corner(tab: BrowserTab) {
   for key in ["+", "left", "up"] {
@@ -19,7 +14,7 @@ fn look_at_corner(tab: BrowserTab) {
 
 test "C glides back to the town while paused, and only moving the camera or C turns it off" {
   set_time_limit(6m)
-  var (tab, stage) = open_paused()
+  var (tab, stage) = open_page()
   tab.set_reduced_motion(false)
   expect is_following(tab)
   framed = glance(tab)
@@ -43,7 +38,7 @@ test "C glides back to the town while paused, and only moving the camera or C tu
 
 test "for a viewer who asks for less motion, the camera goes back at once" {
   set_time_limit(4m)
-  (tab, _) = open_paused()
+  (tab, _) = open_page()
   framed = glance(tab)
   look_at_corner(tab)
   expect glance(tab) != framed
@@ -53,7 +48,7 @@ test "for a viewer who asks for less motion, the camera goes back at once" {
 
 test "a viewer who moves the camera and keeps their town sees the same world as one who does nothing" {
   set_time_limit(10m)
-  var (busy, stage) = open_paused()
+  var (busy, stage) = open_page()
   for _ in 0..2 {
     play_for(busy, edit stage, 30)
     busy.set_gpu_drawing(false)
@@ -68,7 +63,7 @@ test "a viewer who moves the camera and keeps their town sees the same world as 
   seen = (figures(busy), glance(busy))
   busy.close()
 
-  var (idle, idle_stage) = open_paused()
+  var (idle, idle_stage) = open_page()
   play_for(idle, edit idle_stage, 70)
   idle.press("0")
   expect (figures(idle), glance(idle)) == seen

@@ -4,20 +4,18 @@ import test_tabs { BrowserTab, css, wait }
 import ../../controls { commands }
 import ../../stage { Stage }
 import ../../units { ticks_in }
-import ../helpers/page {
-  drag, drag_on, figures, open_paused, play_for, seconds_until, waiting_line,
-}
+import ../helpers/page { drag, drag_on, figures, open_page, play_for, seconds_until, waiting_line }
 import ../helpers/picture { color_of, develop, glance, leaf_out }
 
 with test_tabs
 
 // The page, paused, once its town has so many rooms.
 fn open_town(rooms: Int, width: Int = 800) -> (BrowserTab, Stage) {
-  var (tab, stage) = open_paused(width: width)
+  var (tab, stage) = open_page(width: width)
   seconds = seconds_until(stage, later => later.world.town.rooms.all.size >= rooms)
   play_for(tab, edit stage, seconds)
   tab.set_gpu_drawing(false)
-  expect figures(tab)[4] == "{stage.world.town.rooms.all.size}"
+  expect figures(tab).rooms == stage.world.town.rooms.all.size
   (tab, stage)
 }
 
@@ -25,9 +23,9 @@ fn is_asking(tab: BrowserTab) -> Bool { tab.is_visible("This town will be lost."
 
 test "before the first room, N and its button replace the canopy at once" {
   set_time_limit(4m)
-  (tab, _) = open_paused()
+  (tab, _) = open_page()
   before = glance(tab)
-  expect figures(tab)[4] == "0"
+  expect figures(tab).rooms == 0
   if each(true, false) { tab.press("n") } else { tab.click("Grow a new canopy") }
   expect glance(tab) != before and not is_asking(tab)
 }
@@ -56,7 +54,7 @@ test "a town that has rooms is kept by Enter and by Escape, and only lost by a y
   expect tab.attribute("Follow the town", "aria-pressed") == "false"
   tab.click("Grow a new canopy")
   tab.click(css("dialog button", text: "Grow a new canopy"))
-  expect glance(tab) != before.1 and figures(tab)[4] == "0" and not is_asking(tab)
+  expect glance(tab) != before.1 and figures(tab).rooms == 0 and not is_asking(tab)
   expect tab.attribute("Follow the town", "aria-pressed") == "true"
 
   // The new canopy has had no room.
@@ -78,12 +76,12 @@ test "the world goes on behind the question" {
 test "N still asks after a hard bend has torn the only room" {
   set_time_limit(8m)
   var (tab, stage) = open_town(1, width: 1100)
-  expect figures(tab)[4] == "1"
+  expect figures(tab).rooms == 1
   (from, to) = drag_that_tears_every_room(stage)
   drag(tab, edit stage, from, to)
   play_for(tab, edit stage, 3)
   tab.pointer_up()
-  expect figures(tab)[4] == "0"
+  expect figures(tab).rooms == 0
   tab.press("n")
   expect is_asking(tab)
 }
@@ -136,7 +134,7 @@ fn expect_town_kept(tab: BrowserTab) {
   if tab.count(css("dialog")) > 0 { tab.press("escape") }
   if tab.attribute("Pause", "aria-pressed") != "true" { tab.click("Pause") }
   wait(100ms)
-  expect figures(tab)[4] != "0"
+  expect figures(tab).rooms != 0
 }
 
 test "no key loses a town that has rooms, even if it's held down" {

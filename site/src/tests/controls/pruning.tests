@@ -1,12 +1,12 @@
 // The button that prunes a leaf. stage.tests has what a tap then does to the world.
 import test_tabs { css, role, wait }
-import ../helpers/page { is_announced, is_pruning, open_paused }
+import ../helpers/page { is_announced, is_pruning, open_page }
 
 with test_tabs
 
 test "X and its button turn pruning on, and X, Escape or a new canopy turns it off" {
   set_time_limit(4m)
-  (tab, _) = open_paused()
+  (tab, _) = open_page()
   for key in ["x", "escape", "n"] {
     for is_by_key in [true, false] {
       expect not is_pruning(tab)
@@ -25,7 +25,7 @@ test "X and its button turn pruning on, and X, Escape or a new canopy turns it o
 
 test "T prunes the leaf at the ring, and a refusal is a line that goes by itself" {
   set_time_limit(4m)
-  (tab, stage) = open_paused()
+  (tab, stage) = open_page()
   under_ring = stage.world.town.canopy.place_at(stage.camera.point_under(stage.camera.window / 2))
   expect under_ring is some(place) and place.leaf != stage.world.town.nest
   for key in ["x", "t"] { tab.press(key) }

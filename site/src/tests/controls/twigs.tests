@@ -2,7 +2,7 @@
 import shading { Vec2, vec2 }
 import test_tabs { BrowserTab, TestColor, css, wait }
 import ../../stage { Stage }
-import ../helpers/page { drag_on, open_paused, play_for }
+import ../helpers/page { drag_on, open_page, play_for }
 import ../helpers/picture { color_of, develop, glance, is_in_view }
 
 with test_tabs
@@ -32,7 +32,7 @@ fn redness_along(tab: BrowserTab, stage: Stage, twig: Size) -> Int {
 
 test "B lights a twig and says so, even while paused, and once it's let go the camera follows" {
   set_time_limit(8m)
-  var (tab, stage) = open_paused()
+  var (tab, stage) = open_page()
   twig = twig_under(stage, vec2(400, 250))
   dark = redness_along(tab, stage, twig)
   tab.press("b")
@@ -46,7 +46,7 @@ test "B lights a twig and says so, even while paused, and once it's let go the c
   seen = glance(tab)
   tab.close()
 
-  var (idle, idle_stage) = open_paused()
+  var (idle, idle_stage) = open_page()
   play_for(idle, edit idle_stage, 40)
   expect glance(idle) == seen and idle_stage.camera.view().size.x > first_view.size.x * 1.1
 }
@@ -58,7 +58,7 @@ fn drag_finger(tab: BrowserTab) {
 
 // The picture three seconds after a finger's drag has ended, by its lifting or by a second finger.
 fn after_drag(is_lifted: Bool) -> List<TestColor> {
-  var (tab, stage) = open_paused(has_touch: true)
+  var (tab, stage) = open_page(has_touch: true)
   twig = twig_under(stage, vec2(400, 250))
   dark = redness_along(tab, stage, twig)
   drag_finger(tab)
@@ -88,7 +88,7 @@ type Ending = finger_on_sky | finger_on_leaf | key | lift | cancel
 
 test "however a twig was taken, whatever should let it go does so with nothing moving" {
   set_time_limit(20m)
-  (tab, stage) = open_paused(has_touch: true)
+  (tab, stage) = open_page(has_touch: true)
   twig = twig_under(stage, vec2(400, 250))
   dark = redness_along(tab, stage, twig)
   expect stage.world.town.canopy.twig_at(stage.camera.point_under(vec2(700, 210))) is not none

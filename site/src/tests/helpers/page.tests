@@ -3,47 +3,66 @@
 import shading { Vec2, vec2 }
 import test_tabs { BrowserTab, css, open_blank_tab, role, wait }
 import extra/gestures { Motion }
-import ../../stage { Stage }
+import ../../stage { Stage, head_start_seconds }
+import ../../tally { Tally }
 import ../../units { ticks_in }
 import ./picture { develop, elbow_room }
 
-pub fn open_paused(
+const frames_per_second = 20
+
+// It's paused because the viewer asks for less motion, unless it `is_playing`.
+pub fn open_page(
   width: Int = 800,
   height: Int = 500,
   has_touch: Bool = false,
+  is_playing: Bool = false,
 ) -> (BrowserTab, Stage) {
   tab = open_blank_tab()
   if has_touch { tab.add_touch_screen() }
   tab.add_gpu()
   tab.set_gpu_drawing(false)
   tab.resize(width, height)
-  tab.set_reduced_motion(true)
+  tab.set_reduced_motion(not is_playing)
   tab.visit("/")
-  tab.set_frame_rate(20)
+  tab.set_frame_rate(frames_per_second)
   wait(100ms)
   (tab, Stage(1, vec2(F32(width), F32(height))))
 }
 
-// A laptop's window on the whole canopy, paused after so many seconds of play.
+// These are in seconds from the world's first step.
+pub const first_afternoon = 121
+pub const first_midnight = 215
+
+// A laptop's window on the whole canopy, paused when the world is so many seconds old.
 pub fn open_whole_town(seconds: Int) -> (BrowserTab, Stage) {
-  var (tab, stage) = open_paused(width: 1280, height: 800)
+  var (tab, stage) = open_page(width: 1280, height: 800)
   tab.press("0")
   stage.apply(:move(Motion { x: 0.0, y: 0.0, scale: 0.0 }))
-  play_for(tab, edit stage, seconds)
+  play_for(tab, edit stage, seconds - head_start_seconds)
   (tab, stage)
 }
 
 // ## Playing
 
-// Plays the page, and the test's own stage alongside it.
-pub fn play_for(tab: BrowserTab, edit stage: Stage, seconds: Int) {
+// The world takes so many `steps` in a frame. The `keys` take a paused page to that pace, and back.
+pub table Pace | steps: Int | keys: Str {
+  paused       | 0          | ""
+  usual        | 3          | "p"
+  hurried      | 12         | "p f"
+}
+
+// Lets some frames pass on a paused page, and pauses it again. It draws nothing.
+pub fn play_frames(tab: BrowserTab, edit stage: Stage, frames: Int, pace: Pace) {
   tab.set_gpu_drawing(false)
-  tab.press("f")
-  tab.press("p")
-  wait(1s * seconds / 4)
-  tab.press("p")
-  tab.press("f")
-  for _ in 0..ticks_in(seconds) { stage.step() }
+  for key in pace.keys.words() { tab.press(key) }
+  wait(1s * frames / frames_per_second)
+  for key in pace.keys.words() { tab.press(key) }
+  for _ in 0..frames * pace.steps { stage.step() }
+}
+
+// Hurries through so many of the world's seconds, and then draws it.
+pub fn play_for(tab: BrowserTab, edit stage: Stage, seconds: Int) {
+  play_frames(tab, edit stage, ticks_in(seconds) / Pace.hurried.steps, :hurried)
   develop(tab)
 }
 
@@ -63,12 +82,18 @@ pub fn point_at(tab: BrowserTab, stage: Stage, at: Vec2) {
   tab.point_at(css("canvas"), F64(pixel.x), F64(pixel.y))
 }
 
-// Taps a point, on the page and on the stage. The stage's clock stands still.
-pub fn tap_at(tab: BrowserTab, edit stage: Stage, at: Vec2) {
-  point_at(tab, stage, at)
+// Taps a pixel, on the page alone.
+pub fn click(tab: BrowserTab, pixel: Vec2) {
+  tab.point_at(css("canvas"), F64(pixel.x), F64(pixel.y))
   tab.pointer_down()
   tab.pointer_up()
-  stage.apply(:tap(stage.camera.pixel_of(at), 0s))
+}
+
+// Taps a point, on the page and on the stage. The stage's clock stands still.
+pub fn tap_at(tab: BrowserTab, edit stage: Stage, at: Vec2) {
+  pixel = stage.camera.pixel_of(at)
+  click(tab, pixel)
+  stage.apply(:tap(pixel, 0s))
 }
 
 pub fn tap_leaf(tab: BrowserTab, edit stage: Stage, leaf: Size) {
@@ -122,11 +147,19 @@ pub fn steer_ring(tab: BrowserTab, stage: Stage, key: Str) -> Vec2 {
 
 // ## Reading the panel
 
-pub fn figures(tab: BrowserTab) -> List<Text> { tab.texts(css("main > footer dd")) }
+pub fn figures(tab: BrowserTab) -> Tally {
+  shown = tab.texts(css("main > footer dd")).map(text => text.to_int() else panic("it's a number"))
+  [ants, teams, silk, streets, rooms] = shown else panic("there are five figures")
+  Tally { ants, teams, silk, streets, rooms }
+}
 
-pub fn is_pruning(tab: BrowserTab) -> Bool {
+pub fn is_pruning(tab: BrowserTab) -> Bool { is_on(tab, "Prune a leaf") }
+
+pub fn is_following(tab: BrowserTab) -> Bool { is_on(tab, "Follow the town") }
+
+fn is_on(tab: BrowserTab, button: Str) -> Bool {
   wait(100ms)
-  tab.attribute(role(:button, "Prune a leaf"), "aria-pressed") == "true"
+  tab.attribute(role(:button, button), "aria-pressed") == "true"
 }
 
 // Screen readers hear what's put in a live region.

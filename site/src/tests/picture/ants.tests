@@ -3,14 +3,11 @@ import shading { Vec2, direction, vec2 }
 import test_tabs
 import ../../ants/body { Body }
 import ../../stage { Stage }
-import ../helpers/page { open_whole_town }
+import ../helpers/page { first_afternoon, first_midnight, open_whole_town }
 import ../helpers/picture { color_of, elbow_room, luma, on_gaster, unladen }
 import ../helpers/worlds { bodies_of }
 
 with test_tabs
-
-// The first midnight is this long after the page opens.
-const seconds_to_midnight = 202
 
 fn is_in_gaster(body: Body, at: Vec2, share: F32) -> Bool {
   from_middle = at - on_gaster(body)
@@ -20,7 +17,7 @@ fn is_in_gaster(body: Body, at: Vec2, share: F32) -> Bool {
 
 test "at the first midnight, each lone ant is plainly brighter than the unglazed leaf that it's on" {
   set_time_limit(10m)
-  (tab, stage) = open_whole_town(seconds_to_midnight)
+  (tab, stage) = open_whole_town(first_midnight)
   town = stage.world.town
   lone = unladen(stage).filter(body => {
     place = town.canopy.place_at(on_gaster(body)) else return false
@@ -60,7 +57,7 @@ fn overlaps(stage: Stage) -> List<(Vec2, Vec2)> {
 
 test "where two ants overlap, by day or by night, an outline parts the upper from the lower" {
   set_time_limit(10m)
-  (tab, stage) = open_whole_town(each(108, seconds_to_midnight))
+  (tab, stage) = open_whole_town(each(first_afternoon, first_midnight))
   lines = overlaps(stage)
   expect lines.size >= 1
   for (upper, lower) in lines {

@@ -4,7 +4,7 @@ import shading { Vec2, direction }
 import test_tabs { BrowserTab, TestColor }
 import ../../stage { Stage }
 import ../../units
-import ../helpers/page { drag, open_whole_town }
+import ../helpers/page { drag, first_afternoon, first_midnight, open_whole_town }
 import ../helpers/picture { brightness, color_of, develop, elbow_room, is_in_view }
 
 with test_tabs
@@ -95,7 +95,7 @@ fn expect_seen_through_panes(points: [Vec2], colors: [(TestColor, TestColor)]) -
 
 test "a held twig is bright, rounded wood, and shows through the glass without hiding its panes" {
   set_time_limit(10m)
-  (tab, stage) = open_whole_town(108)
+  (tab, stage) = open_whole_town(first_afternoon)
   twig = List
       .filled_by(stage.world.town.canopy.twigs.size - 1, k => Size(k + 1))
       .filter(id => not bare_flanks(stage, id).is_empty())
@@ -109,7 +109,7 @@ test "a held twig is bright, rounded wood, and shows through the glass without h
 
 test "at midnight, whichever twig is held is rounded and lit, and hides no pane" {
   set_time_limit(20m)
-  (tab, stage) = open_whole_town(202)
+  (tab, stage) = open_whole_town(first_midnight)
   var bare_twigs = 0, edges = 0
   for twig in 1..stage.world.town.canopy.twigs.size {
     (flanks, core) = (bare_flanks(stage, twig), behind_glass(stage, twig))

@@ -4,7 +4,9 @@ import test_tabs { BrowserTab, TestColor, wait }
 import ../../canopy/leaf { Leaf }
 import ../../stage { Stage }
 import ../../units { ticks_in }
-import ../helpers/page { is_announced, is_pruning, open_whole_town, play_for, press_x, tap_leaf }
+import ../helpers/page {
+  is_announced, is_pruning, open_whole_town, play_for, play_frames, press_x, tap_leaf,
+}
 import ../helpers/picture {
   brightness, color_of, develop, elbow_room, gilding_on, is_gold, is_in_view, is_pale, luma,
   on_gaster, unladen,
@@ -57,7 +59,7 @@ const wild_leaf = 54
 
 test "by day and by night, a leaf turns gold, withers, tumbles away and buds again" {
   set_time_limit(20m)
-  var (tab, stage) = open_whole_town(each(70, 172))
+  var (tab, stage) = open_whole_town(each(83, 185))
   tab.set_gpu_drawing(false)
   for leaf in sewn_leaves + [wild_leaf] {
     press_x(tab, edit stage)
@@ -116,7 +118,7 @@ test "by day and by night, a leaf turns gold, withers, tumbles away and buds aga
 
 test "while paused, the nest and a seventh leaf are refused, and pruning and reviving show at once" {
   set_time_limit(15m)
-  var (tab, stage) = open_whole_town(150 - 13)
+  var (tab, stage) = open_whole_town(150)
   leaves: List<Size> = [15, 22, 23, 42, 43, 51]
   before = (leaves + [34]).map(leaf => gilding_on(tab, stage, leaf))
   tab.set_gpu_drawing(false)
@@ -144,16 +146,6 @@ test "while paused, the nest and a seventh leaf are refused, and pruning and rev
   expect gilding_on(tab, stage, 15) <= before[0] + 3
 }
 
-// Plays at the usual speed, which is three steps to a frame.
-fn play_frames(tab: BrowserTab, edit stage: Stage, frames: Int) {
-  tab.set_gpu_drawing(false)
-  tab.press("p")
-  wait(50ms * frames)
-  tab.press("p")
-  for _ in 0..frames * 3 { stage.step() }
-  develop(tab)
-}
-
 fn is_golden(colors: [TestColor]) -> Bool {
   mean(colors, redness) > 15
     and mean(colors, its => its.r) > 150
@@ -168,7 +160,7 @@ fn colors_in_flight(tab: BrowserTab, stage: Stage) -> List<TestColor> {
 
 test "a gust waits out a pause, and then blows a golden leaf off to the right" {
   set_time_limit(15m)
-  var (tab, stage) = open_whole_town(150 - 13)
+  var (tab, stage) = open_whole_town(150)
   tab.set_gpu_drawing(false)
   press_x(tab, edit stage)
   tap_leaf(tab, edit stage, 8)
@@ -180,15 +172,18 @@ test "a gust waits out a pause, and then blows a golden leaf off to the right" {
   develop(tab)
   expect mean(colors_on(tab, stage, 8), redness) > 0
 
-  play_frames(tab, edit stage, 69)
+  play_frames(tab, edit stage, 69, :usual)
+  develop(tab)
   hanging = colors_at(tab, stage, spread_over(stage.world.town.canopy.leaves[8], reach: 0.6))
   expect is_golden(hanging) and stage.world.town.windfalls.is_empty()
-  play_frames(tab, edit stage, 3)
+  play_frames(tab, edit stage, 3, :usual)
+  develop(tab)
   let_go = colors_in_flight(tab, stage)
   expect stage.world.town.ticks == ticks_in(163) + 36 and is_golden(let_go)
   expect (mean(let_go, luma) - mean(hanging, luma)).abs() < 10
 
-  play_frames(tab, edit stage, 38)
+  play_frames(tab, edit stage, 38, :usual)
+  develop(tab)
   flying = stage.world.town.windfalls[0]
   (hung, at) = (flying.leaf.center, flying.carry(flying.leaf.center))
   expect is_in_view(stage, at) and at.y > hung.y and at.x >= hung.x + 20

@@ -51,13 +51,13 @@ test "a ring of three stays a room as its leaves close over it, and a ring of ni
 
 test "the ring of seven shows sky, and then its rose window" with test_tabs {
   set_time_limit(20m)
-  var (tab, stage) = open_whole_town(565 - 13)
+  var (tab, stage) = open_whole_town(565)
   at = stage.camera.point_under(vec2(470, 480))
   sky = tab.color_at(css("canvas"), 470.0, 480.0)
-  expect figures(tab)[4] == "55" and not is_glazed_at(stage.world, at)
+  expect figures(tab).rooms == 55 and not is_glazed_at(stage.world, at)
 
   play_for(tab, edit stage, 5)
-  expect figures(tab)[4] == "57"
+  expect figures(tab).rooms == 57
   play_for(tab, edit stage, 5)
   glass = tab.color_at(css("canvas"), 470.0, 480.0)
   expect sky.b < 120 and glass.b > 180 and glass.r < 60

@@ -1,5 +1,6 @@
 // A colony that runs out of silk has to go for more, wherever the viewer puts honeydew.
 import shading { Vec2 }
+import ../../stage { head_start_seconds }
 import ../../world { World, spoil_silk }
 import ../helpers/worlds { run_for }
 
@@ -12,7 +13,7 @@ fn dab_farthest_leaf(edit world: World, times: Int) {
 test "five taps on a far leaf don't leave the colony without silk" {
   set_time_limit(120s)
   var world = World(64, 1.6)
-  run_for(edit world, 13)
+  run_for(edit world, head_start_seconds)
   dab_farthest_leaf(edit world, 5)
   run_for(edit world, 100)
   before = copy world.town.ledger.silk
