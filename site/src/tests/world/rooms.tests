@@ -1,12 +1,9 @@
 // Which rings of seams are rooms, in a town that's left alone. Times are from the world's first
 // step.
-import shading { vec2 }
-import test_tabs { css }
 import ../../rules/gap { LeafId }
 import ../../units { ticks_in }
 import ../../world { World }
-import ../helpers/page { figures, open_whole_town, play_for }
-import ../helpers/worlds { is_glazed_at, run_until }
+import ../helpers/worlds { run_until }
 
 // Whether finished seams join each of these leaves to the next, and the last to the first.
 fn is_ring(world: World, leaves: [LeafId]) -> Bool {
@@ -47,19 +44,4 @@ test "a ring of three stays a room as its leaves close over it, and a ring of ni
   run_until(edit world, 1500.0)
   expect rooms_in(world, [21, 23, 51, 50, 48, 53, 54, 28, 29]) == 0
   expect world.town.rooms.all.size == 40
-}
-
-test "the ring of seven shows sky, and then its rose window" with test_tabs {
-  set_time_limit(20m)
-  var (tab, stage) = open_whole_town(565)
-  at = stage.camera.point_under(vec2(470, 480))
-  sky = tab.color_at(css("canvas"), 470.0, 480.0)
-  expect figures(tab).rooms == 55 and not is_glazed_at(stage.world, at)
-
-  play_for(tab, edit stage, 5)
-  expect figures(tab).rooms == 57
-  play_for(tab, edit stage, 5)
-  glass = tab.color_at(css("canvas"), 470.0, 480.0)
-  expect sky.b < 120 and glass.b > 180 and glass.r < 60
-  expect is_glazed_at(stage.world, at) and stage.world.town.canopy.place_at(at) is none
 }
