@@ -1,10 +1,159 @@
-// The button that has the camera follow the town. stage.tests has where the camera goes.
-import shading { vec2 }
+// Moving the camera, and having it follow the town.
+import shading { Camera2d, vec2 }
 import test_tabs { BrowserTab, css, wait }
+import extra/gestures { Motion }
+import ../../stage { Input, Stage }
+import ../helpers/inputs { drag_to, pixel_of_leaf, step_for, window, zoom }
 import ../helpers/page { drag, figures, is_following, open_page, play_for }
 import ../helpers/picture { glance, leaf_out }
+import ../helpers/worlds { town_leaves }
 
-with test_tabs
+// ## On the stage alone
+
+test "zooming keeps the point under the pointer, and zooming out shows the whole canopy again" {
+  var stage = Stage(1, window)
+  stage.apply(zoom(0.1))
+  (whole, point) = (stage.camera.view(), stage.camera.point_under(vec2(200, 150)))
+  stage.apply(zoom(2.0))
+  expect (stage.camera.point_under(vec2(200, 150)) - point).length() < 0.01
+  expect stage.camera.view().size == whole.size / 2
+
+  stage.apply(zoom(0.1, x: 700.0))
+  expect stage.camera.view() == whole
+}
+
+fn view_after(edit stage: Stage, seconds: Int) -> Camera2d {
+  step_for(edit stage, seconds)
+  stage.camera.view()
+}
+
+test "the camera starts on the nest and draws back, unless the viewer has steered it" {
+  var left_alone = Stage(1, window), steered = Stage(1, window)
+  first = left_alone.camera.view()
+  expect (pixel_of_leaf(left_alone, left_alone.world.town.nest) - window / 2).length() < 120
+  expect view_after(edit left_alone, 90).size.x > first.size.x * 1.2
+
+  steered.apply(zoom(1.5))
+  chosen = steered.camera.view()
+  expect view_after(edit steered, 5) == chosen
+}
+
+fn shows_whole_town(stage: Stage) -> Bool {
+  town_leaves(stage.world).map(leaf => pixel_of_leaf(stage, leaf)).all(pixel => {
+    0 <= pixel.x < stage.camera.window.x and 0 <= pixel.y < stage.camera.window.y
+  })
+}
+
+fn zoom_to_corner(edit stage: Stage) {
+  stage.apply(zoom(5.0))
+  stage.apply(:move(Motion { x: 0.0, y: 0.0, dx: 9000.0, dy: 9000.0 }))
+}
+
+fn glide_for(edit stage: Stage, seconds: Int, frames_per_second: Int = 60) {
+  for _ in 0..seconds * frames_per_second { stage.glide(1 / F32(frames_per_second)) }
+}
+
+test "told to follow, the camera glides back to the town in three seconds, at any frame rate" {
+  set_time_limit(2m)
+  var stage = Stage(1, each(window, vec2(360, 780)))
+  step_for(edit stage, each(0, 200))
+  zoom_to_corner(edit stage)
+  corner = stage.camera.view()
+  expect not stage.camera.is_following and not shows_whole_town(stage)
+
+  var sudden = copy stage
+  sudden.apply(:toggle_following(true))
+  framed = sudden.camera.view()
+  expect sudden.camera.is_following and shows_whole_town(sudden)
+
+  for frames_per_second in [2, 60, 144] {
+    var gliding = copy stage
+    gliding.apply(:toggle_following(false))
+    gliding.glide(0.01)
+    expect corner.size.x < gliding.camera.view().size.x < corner.size.x * 1.1
+    glide_for(edit gliding, 3, frames_per_second: frames_per_second)
+    expect shows_whole_town(gliding)
+    expect (gliding.camera.view().top_left - framed.top_left).length() < 0.1
+    expect (gliding.camera.view().size - framed.size).length() < 0.2
+  }
+}
+
+test "a camera that stops following stays where it is, even in the middle of a glide" {
+  var stage = Stage(1, window)
+  zoom_to_corner(edit stage)
+  stage.apply(:toggle_following(false))
+  stage.glide(each(F32(0.2), 3))
+  left_at = stage.camera.view()
+  stage.apply(:toggle_following(each(false, true)))
+  glide_for(edit stage, 3)
+  expect view_after(edit stage, 60) == left_at and not stage.camera.is_following
+}
+
+test "bending a twig leaves the camera following, and dragging the sky doesn't" {
+  var stage = Stage(1, window)
+  from = pixel_of_leaf(stage, 30)
+  stage.apply(:press(from))
+  stage.apply(drag_to(from + vec2(60, 0)))
+  stage.apply(:release)
+  expect stage.camera.is_following
+
+  stage.apply(:press(vec2(-900, 0)))
+  stage.apply(drag_to(from))
+  expect not stage.camera.is_following
+}
+
+test "whatever the camera does, the ants, leaves and stitches end up the same" {
+  set_time_limit(2m)
+  var busy = Stage(1, window)
+  if each(false, true) {
+    busy.apply(:grab_or_release(pixel_of_leaf(busy, 30)))
+    busy.apply(:reach(pixel_of_leaf(busy, 30) + vec2(20, 0)))
+  }
+
+  var idle = copy busy
+  pan: Input = :move(Motion { x: 0.0, y: 0.0, dx: 80.0 })
+  for second in 0..60 {
+    busy.apply([zoom(1.5), :toggle_following(false), pan, :toggle_following(true)][second % 4])
+    busy.glide(1)
+    step_for(edit busy, 1)
+    step_for(edit idle, 1)
+  }
+
+  (a, b) = (busy.world, idle.world)
+  expect a.workers == b.workers and a.nurses == b.nurses
+  expect a.town.canopy == b.town.canopy and a.town.sites == b.town.sites
+  expect a.town.ledger == b.town.ledger
+}
+
+// ## On the page
+
+test "the zoom key works after the help that names it has been closed" with test_tabs {
+  set_time_limit(3m)
+  (tab, _) = open_page()
+  before = glance(tab)
+  tab.click("How it works")
+  tab.click("Close")
+  tab.press("+")
+  expect glance(tab) != before
+}
+
+test "the camera's keys work whichever button has the focus" with test_tabs {
+  set_time_limit(12m)
+  (tab, _) = open_page()
+  buttons = [
+    "Pause", "Hurry", "Follow the town", "Prune a leaf", "Blow a gust", "Grow a new canopy",
+    "How it works",
+  ]
+  expect tab.count(css("button")) == buttons.size
+
+  var before = glance(tab)
+  for k, key in ["+", "left", "up", "right", "down", "+", "-"] {
+    tab.press_in(buttons[k], key)
+    after = glance(tab)
+    expect after != before
+    before = after
+  }
+}
 
 fn look_at_corner(tab: BrowserTab) {
   for key in ["+", "left", "up"] {
@@ -12,7 +161,8 @@ fn look_at_corner(tab: BrowserTab) {
   }
 }
 
-test "C glides back to the town while paused, and only moving the camera or C turns it off" {
+test "C glides back to the town while paused, and only moving the camera or C turns it off"
+    with test_tabs {
   set_time_limit(6m)
   var (tab, stage) = open_page()
   tab.set_reduced_motion(false)
@@ -36,7 +186,7 @@ test "C glides back to the town while paused, and only moving the camera or C tu
   expect not is_following(tab)
 }
 
-test "for a viewer who asks for less motion, the camera goes back at once" {
+test "for a viewer who asks for less motion, the camera goes back at once" with test_tabs {
   set_time_limit(4m)
   (tab, _) = open_page()
   framed = glance(tab)
@@ -46,7 +196,8 @@ test "for a viewer who asks for less motion, the camera goes back at once" {
   expect glance(tab) == framed
 }
 
-test "a viewer who moves the camera and keeps their town sees the same world as one who does nothing" {
+test "a viewer who moves the camera and keeps their town sees the same world as one who does nothing"
+    with test_tabs {
   set_time_limit(10m)
   var (busy, stage) = open_page()
   for _ in 0..2 {

@@ -3,7 +3,7 @@ import shading { Vec2, vec2 }
 import test_tabs { BrowserTab, css, wait }
 import ../../controls { commands }
 import ../../stage { Stage }
-import ../../units { ticks_in }
+import ../helpers/inputs { step_for }
 import ../helpers/page { drag, drag_on, figures, open_page, play_for, seconds_until, waiting_line }
 import ../helpers/picture { color_of, develop, glance, leaf_out }
 
@@ -92,7 +92,7 @@ fn drag_that_tears_every_room(stage: Stage) -> (Vec2, Vec2) {
     for to in [from - vec2(35, 0), from + vec2(35, 0)] {
       var trial = copy stage
       drag_on(edit trial, from, to)
-      for _ in 0..ticks_in(3) { trial.step() }
+      step_for(edit trial, 3)
       if trial.world.town.rooms.all.is_empty() { return (from, to) }
     }
   }

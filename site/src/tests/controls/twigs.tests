@@ -1,11 +1,89 @@
 // Taking hold of a twig and letting it go. picture/held_twig.tests has how a lit twig looks.
 import shading { Vec2, vec2 }
 import test_tabs { BrowserTab, TestColor, css, wait }
-import ../../stage { Stage }
-import ../helpers/page { drag_on, open_page, play_for }
-import ../helpers/picture { color_of, develop, glance, is_in_view }
+import ../../stage { Input, Stage }
+import ../helpers/inputs { drag_to, held_twigs, pixel_of_leaf, window, zoom }
+import ../helpers/page { drag, drag_on, open_page, play_for, steer_ring, under_ring }
+import ../helpers/picture { color_of, develop, glance, is_in_view, is_lit_wood, leaf_out }
 
-with test_tabs
+// ## On the stage alone
+
+test "a drag bends one twig until it's released, or until a second finger lands" {
+  var stage = Stage(1, window)
+  from = pixel_of_leaf(stage, 30)
+  stage.apply(:press(from))
+  stage.apply(drag_to(from + vec2(60, 0)))
+  expect held_twigs(stage) == 1
+
+  stage.apply(each(Input.release, drag_to(from, fingers: 2)))
+  expect held_twigs(stage) == 0
+}
+
+test "zooming while a twig is held doesn't let it go" {
+  var stage = Stage(1, window)
+  from = pixel_of_leaf(stage, 30)
+  stage.apply(:grab_or_release(from))
+  stage.apply(:reach(from + vec2(60, 0)))
+  stage.apply(zoom(1.2))
+  expect held_twigs(stage) == 1
+}
+
+test "a tap lights no twig, and B's stays lit however the ring and the camera move" {
+  var stage = Stage(1, window)
+  (at, twig) = (pixel_of_leaf(stage, 30), stage.world.town.canopy.stalks[30].twig)
+  stage.apply(:press(at))
+  expect stage.lit_twig() is none and not stage.is_holding_by_key()
+  stage.apply(drag_to(at + vec2(60, 0)))
+  expect stage.lit_twig() == twig and not stage.is_holding_by_key()
+  stage.apply(:release)
+
+  for input in [Input.grab_or_release(at), :reach(at + vec2(16, 0)), :reach(at), zoom(1.2)] {
+    stage.apply(input)
+    stage.step()
+    expect stage.lit_twig() == twig and stage.is_holding_by_key()
+  }
+
+  stage.apply(each(Input.grab_or_release(at), :press(at), :replant(2)))
+  expect stage.lit_twig() is none and not stage.is_holding_by_key()
+  stage.apply(:release)
+  stage.apply(:grab_or_release(vec2(-900, 0)))
+  expect stage.lit_twig() is none and not stage.is_holding_by_key()
+}
+
+// ## On the page
+
+test "a drag lights a twig up, and swings it aside" with test_tabs {
+  set_time_limit(3m)
+  var (tab, stage) = open_page()
+  canopy = copy stage.world.town.canopy
+  (leaf, twig) = (leaf_out(stage, 10), canopy.stalks[leaf_out(stage, 10)].twig)
+  (from, to) = (canopy.leaves[leaf].center, canopy.leaves[leaf].center - vec2(15, 0))
+  drag(tab, edit stage, from, to)
+  play_for(tab, edit stage, 4)
+
+  bent = stage.world.town.canopy.twigs[twig].point(0.5)
+  expect (bent - canopy.twigs[twig].point(0.5)).length() > 2
+  expect is_lit_wood(color_of(tab, stage, bent))
+}
+
+test "with only a keyboard, a viewer can bend a twig and let it go" with test_tabs {
+  set_time_limit(3m)
+  var (tab, stage) = open_page()
+  from = steer_ring(tab, stage, "s")
+  twig = stage.world.town.canopy.twig_at(from) else panic("a leaf has a twig")
+  at_rest = stage.world.town.canopy.twigs[twig].point(0.5)
+  tab.press("b")
+  for key in ["a", "a", "a", "a", "a", "a", "d", "w"] { tab.press(key) }
+  drag_on(edit stage, from, under_ring(tab, stage))
+  play_for(tab, edit stage, 4)
+
+  bent = stage.world.town.canopy.twigs[twig].point(0.5)
+  expect (bent - at_rest).length() > 2
+  expect is_lit_wood(color_of(tab, stage, bent))
+  tab.press("b")
+  develop(tab)
+  expect not is_lit_wood(color_of(tab, stage, bent))
+}
 
 const usual_line = "Tap a leaf to dab honeydew. Drag one to bend its twig. Scroll to zoom."
 const holding_line = "Holding a twig. Press B to let go."
@@ -30,7 +108,8 @@ fn redness_along(tab: BrowserTab, stage: Stage, twig: Size) -> Int {
   total / points.size
 }
 
-test "B lights a twig and says so, even while paused, and once it's let go the camera follows" {
+test "B lights a twig and says so, even while paused, and once it's let go the camera follows"
+    with test_tabs {
   set_time_limit(8m)
   var (tab, stage) = open_page()
   twig = twig_under(stage, vec2(400, 250))
@@ -78,7 +157,8 @@ fn after_drag(is_lifted: Bool) -> List<TestColor> {
   seen
 }
 
-test "a second finger lets go of a twig as it lands, just as lifting the first does" {
+test "a second finger lets go of a twig as it lands, just as lifting the first does"
+    with test_tabs {
   set_time_limit(8m)
   expect after_drag(false) == after_drag(true)
 }
@@ -86,7 +166,8 @@ test "a second finger lets go of a twig as it lands, just as lifting the first d
 type Taking = by_finger | by_mouse | by_key
 type Ending = finger_on_sky | finger_on_leaf | key | lift | cancel
 
-test "however a twig was taken, whatever should let it go does so with nothing moving" {
+test "however a twig was taken, whatever should let it go does so with nothing moving"
+    with test_tabs {
   set_time_limit(20m)
   (tab, stage) = open_page(has_touch: true)
   twig = twig_under(stage, vec2(400, 250))

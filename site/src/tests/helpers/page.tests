@@ -6,6 +6,7 @@ import extra/gestures { Motion }
 import ../../stage { Stage, head_start_seconds }
 import ../../tally { Tally }
 import ../../units { ticks_in }
+import ./inputs { step_for }
 import ./picture { develop, elbow_room }
 
 const frames_per_second = 20
@@ -68,7 +69,7 @@ pub fn play_for(tab: BrowserTab, edit stage: Stage, seconds: Int) {
 
 pub fn seconds_until(take stage: Stage, has_happened: fn(Stage) -> Bool) -> Int {
   for seconds in 1..120 {
-    for _ in 0..ticks_in(1) { stage.step() }
+    step_for(edit stage, 1)
     if has_happened(stage) { return seconds }
   }
 

@@ -3,7 +3,7 @@ import shading { Vec2, direction, vec2 }
 import test_tabs
 import ../../paint/glint { cover_at }
 import ../../stage { Stage }
-import ../../units { ticks_in }
+import ../helpers/inputs { step_for }
 import ../helpers/page { drag, drag_on, open_page, play_for, seconds_until }
 import ../helpers/picture {
   brightness, color_of, elbow_room, is_dark, is_gold, is_in_view, is_pale, leaf_out,
@@ -41,7 +41,7 @@ fn tearing_drag(stage: Stage) -> (Vec2, Vec2, Int) {
       var trial = copy stage
       drag_on(edit trial, from, to)
       for seconds in 1..=2 {
-        for _ in 0..ticks_in(1) { trial.step() }
+        step_for(edit trial, 1)
         if flying_ends(trial).size >= 5 { return (from, to, seconds) }
       }
     }
