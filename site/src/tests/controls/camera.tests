@@ -5,7 +5,10 @@ import extra/gestures { Motion }
 import ../../stage { Input, Stage }
 import ../helpers/inputs { drag_to, pixel_of_leaf, step_for, window, zoom }
 import ../helpers/page { drag, figures, is_following, open_page, play_for }
-import ../helpers/picture { glance, leaf_out }
+import ../helpers/picture {
+  color_at, color_of, develop, elbow_room, glance, is_amber, is_bark, is_gold, is_in_view, leaf_out,
+  on_gaster, unladen,
+}
 import ../helpers/worlds { town_leaves }
 
 // ## On the stage alone
@@ -218,4 +221,45 @@ test "a viewer who moves the camera and keeps their town sees the same world as 
   play_for(idle, edit idle_stage, 70)
   idle.press("0")
   expect (figures(idle), glance(idle)) == seen
+}
+
+test "a drag on the bare bough bends nothing, and moves the picture" with test_tabs {
+  set_time_limit(3m)
+  var (tab, stage) = open_page()
+  (from, to, drop) = (vec2(120, 152), vec2(160, 152), vec2(520, 234))
+  develop(tab)
+  expect is_bark(color_at(tab, from)) and is_gold(color_at(tab, drop)) and is_following(tab)
+
+  tab.point_at(css("canvas"), 120.0, 152.0)
+  tab.pointer_down()
+  tab.point_at(css("canvas"), 160.0, 152.0)
+  develop(tab)
+  expect is_bark(color_at(tab, to)) and not is_following(tab)
+  expect is_gold(color_at(tab, drop + vec2(40, 0))) and not is_gold(color_at(tab, drop))
+
+  bough = stage.camera.point_under(from)
+  stage.apply(:press(from))
+  stage.apply(:move(Motion { x: 160.0, y: 152.0, dx: 40.0, pointer_count: 1 }))
+  expect stage.lit_twig() is none and (stage.camera.pixel_of(bough) - to).length() < 0.01
+}
+
+test "zooming in stops at a fifth of the whole canopy's width" with test_tabs {
+  set_time_limit(4m)
+  var (tab, stage) = open_page()
+  var whole = copy stage
+  whole.apply(zoom(0.0))
+  stage.apply(:move(Motion { x: 400.0, y: 250.0, scale: 1000.0 }))
+  expect [stage, whole].map(its => its.camera.view().size.x.to_fixed(1)) == ["36.7", "183.6"]
+
+  // The page has the stage's view, since its ants are where the stage says.
+  for _ in 0..30 { tab.press("+") }
+  develop(tab)
+  gasters = unladen(stage)
+    .map(body => (body.id, on_gaster(body)))
+    .filter(((ant, at)) => is_in_view(stage, at) and elbow_room(stage, at, apart_from: ant) > 160)
+  expect gasters.size >= 3 and gasters.all(((_, at)) => is_amber(color_of(tab, stage, at)))
+
+  closest = glance(tab)
+  tab.press("+")
+  expect glance(tab) == closest
 }

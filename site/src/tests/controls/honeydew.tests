@@ -1,10 +1,10 @@
 // Dabbing honeydew, by a tap or by the keys. world/colony.tests has what the ants do about it.
-import shading { vec2 }
-import test_tabs { css }
+import shading { Vec2, vec2 }
+import test_tabs { BrowserTab, css }
 import ../../stage { Stage }
 import ../helpers/inputs { pixel_of_leaf, window, zoom }
 import ../helpers/page { open_page, play_for, point_at, steer_ring, tap_at }
-import ../helpers/picture { bare_blades, color_of, develop, is_gold, is_green, leaf_out }
+import ../helpers/picture { bare_blades, color_at, color_of, develop, is_gold, is_green, leaf_out }
 
 // ## On the stage alone
 
@@ -43,4 +43,47 @@ test "with only a keyboard, a viewer can dab the leaf of their choice" with test
   tab.press("t")
   develop(tab)
   expect is_gold(color_of(tab, stage, at))
+}
+
+fn tap_pixel(tab: BrowserTab, edit stage: Stage, pixel: Vec2) {
+  at = stage.camera.point_under(pixel)
+  tap_at(tab, edit stage, at)
+}
+
+// Where the drops lie, from the oldest on.
+fn pixels_of_drops(stage: Stage) -> List<Vec2> {
+  town = stage.world.town
+  town.honeydew.drops.map(
+    drop => stage.camera.pixel_of(town.canopy.locate(drop.place)).map(its => its.round())
+  )
+}
+
+fn are_gold(tab: BrowserTab, pixels: [Vec2]) -> List<Bool> {
+  develop(tab)
+  found = pixels.map(pixel => is_gold(color_at(tab, pixel)))
+  tab.set_gpu_drawing(false)
+  found
+}
+
+test "there's room for 14 drops, and then a dab takes the oldest away" with test_tabs {
+  set_time_limit(4m)
+  var (tab, stage) = open_page()
+  wild = [vec2(520, 234), vec2(258, 101), vec2(152, 231)]
+  expect pixels_of_drops(stage) == wild
+  for _ in 0..11 { tap_pixel(tab, edit stage, vec2(700, 210)) }
+  expect are_gold(tab, wild) == [true, true, true] and pixels_of_drops(stage)[..3] == wild
+
+  tap_pixel(tab, edit stage, vec2(700, 210))
+  expect are_gold(tab, wild) == [false, true, true] and pixels_of_drops(stage)[..2] == wild[1..]
+  expect stage.world.town.honeydew.drops.size == 14
+}
+
+test "a dab at the very edge of a leaf leaves its drop farther in" with test_tabs {
+  set_time_limit(3m)
+  var (tab, stage) = open_page()
+  (edge, farther_in) = (vec2(780, 202), vec2(750, 206))
+  expect are_gold(tab, [edge, farther_in]) == [false, false]
+  tap_pixel(tab, edit stage, edge)
+  expect are_gold(tab, [edge, farther_in]) == [false, true]
+  expect pixels_of_drops(stage).last() == farther_in
 }

@@ -12,9 +12,13 @@ pub fn develop(tab: BrowserTab) {
   wait(100ms)
 }
 
-pub fn color_of(tab: BrowserTab, stage: Stage, at: Vec2) -> TestColor {
-  pixel = stage.camera.pixel_of(at)
+pub fn color_at(tab: BrowserTab, pixel: Vec2) -> TestColor {
   tab.color_at(css("canvas"), F64(pixel.x), F64(pixel.y))
+}
+
+// The color of a point in the canopy.
+pub fn color_of(tab: BrowserTab, stage: Stage, at: Vec2) -> TestColor {
+  color_at(tab, stage.camera.pixel_of(at))
 }
 
 // The picture's colors at a few pixels, which are enough to tell whether the camera has moved.

@@ -1,8 +1,9 @@
 // What the colony does as a whole: how it spreads, forages and grows, and what tears its town.
-import shading
+import shading { vec2 }
+import ../../tally { Tally }
 import ../../units { day_seconds }
 import ../../world { World }
-import ../helpers/worlds { run_for }
+import ../helpers/worlds { run_for, run_until }
 
 test "ants wander about their leaves" {
   var world = World(1, 1.6)
@@ -36,7 +37,7 @@ test "nurses sew what the teams hold, and the colony spreads along the seams" {
 
 test "honeydew can be dabbed on a leaf, and not on the air" {
   var world = World(1, 1.6)
-  expect not world.dab(shading.vec2(500, 0)) and world.town.honeydew.drops.is_empty()
+  expect not world.dab(vec2(500, 0)) and world.town.honeydew.drops.is_empty()
   expect world.dab(world.town.canopy.leaves[7].center)
   expect world.town.honeydew.drops.map(drop => drop.place.leaf) == [7]
 }
@@ -55,7 +56,7 @@ test "the ants build out to honeydew, on whichever side it's dabbed" {
   expect reaches(east, right) and not reaches(east, left)
 }
 
-fn leaf_at(world: World, x: F32) -> Size { world.town.canopy.leaves_around(shading.vec2(x, 15))[0] }
+fn leaf_at(world: World, x: F32) -> Size { world.town.canopy.leaves_around(vec2(x, 15))[0] }
 
 fn reaches(world: World, leaf: Size) -> Bool { world.town.routes.joins(world.town.nest, leaf) }
 
@@ -67,6 +68,17 @@ test "the colony builds rooms, and grows to fill them" {
   expect first_workers + 10 <= world.workers.size <= first_workers + world.town.rooms.all.size * 5
 }
 
+test "the colony stops growing at 272 ants, however many more rooms it builds" {
+  set_time_limit(4m)
+  var world = World(1, 1.6)
+  run_until(edit world, 300.0)
+  expect Tally.of(world).ants == 271
+  for (seconds, rooms) in [(360.0, 47), (1140.0, 60)] {
+    run_until(edit world, seconds)
+    expect Tally.of(world).ants == 272 and Tally.of(world).rooms == rooms
+  }
+}
+
 // A twig hardly moves near its root, so this waits for the town to reach the outer leaves.
 test "bending a twig hard tears the seams that hold it, and the ants then sew more" {
   var world = World(1, 1.6)
@@ -74,7 +86,7 @@ test "bending a twig hard tears the seams that hold it, and the ants then sew mo
   before = copy world.town.ledger.silk
 
   tip = world.town.canopy.twigs[2].point(1)
-  world.bend(2, tip, tip + shading.vec2(40, 0))
+  world.bend(2, tip, tip + vec2(40, 0))
   run_for(edit world, 3)
   torn = copy world.town.ledger.silk
   expect torn.lost >= before.lost + 5
@@ -122,7 +134,27 @@ test "bending a twig gently brings leaves into contact" {
   var world = World(1, 1.6)
   tip = world.town.canopy.twigs[2].point(1)
   expect world.town.ledger.gaps.all(gap => gap.way() is none)
-  world.bend(2, tip, tip + shading.vec2(9, 0))
+  world.bend(2, tip, tip + vec2(9, 0))
   run_for(edit world, 2)
   expect world.town.ledger.gaps.any(gap => gap.haulers == 0 and gap.way() == :contact)
+}
+
+// Almost any change to how the world plays will change these figures.
+test "a town that's pruned, bent, blown and dabbed plays out as it always has" {
+  set_time_limit(4m)
+  var world = World(2, 0.5)
+  run_until(edit world, 200.0)
+  for leaf in [30, 31] { expect world.prune(leaf) is none }
+  tip = world.town.canopy.twigs[2].point(1)
+  world.bend(2, tip, tip + vec2(40, 0))
+
+  run_until(edit world, 210.0)
+  world.release(2)
+  world.start_gust()
+  world.dab_somewhere()
+
+  run_until(edit world, 900.0)
+  (tally, silk) = (Tally.of(world), world.town.ledger.silk)
+  expect (tally.ants, tally.streets, tally.rooms) == (272, 86, 33)
+  expect (silk.gathered, silk.sewn, silk.lost) == (869, 334, 358)
 }
