@@ -152,8 +152,8 @@ fn Town.map_routes(edit self) {
   open = @open_links()
   closed = @all_leaves().filter(leaf => not @ledger.is_alive(leaf))
   @routes = Routes(@canopy.leaves.size, open, closed: closed)
-  for edit site in @sites { site.is_last_resort = false }
-  @wishes = Routes(@canopy.leaves.size, open + @wished_links(), closed: closed)
+  usual = open + @links_to_build(gap => works.is_narrow(self, gap))
+  @wishes = Routes(@canopy.leaves.size, usual, closed: closed)
 
   // Sewing draws the town in, and can leave an outer leaf with only wide gaps around it.
   for gap, edit site in @sites {
@@ -161,8 +161,9 @@ fn Town.map_routes(edit self) {
       @ledger.is_alive_at(gap) and not @wishes.joins(site.shores.first, site.shores.second)
   }
 
-  if @sites.any(site => site.is_last_resort) {
-    @wishes = Routes(@canopy.leaves.size, open + @wished_links(), closed: closed)
+  last_resorts = @links_to_build(gap => @sites[gap].is_last_resort)
+  if not last_resorts.is_empty() {
+    @wishes = Routes(@canopy.leaves.size, usual + last_resorts, closed: closed)
   }
 }
 
@@ -182,10 +183,11 @@ fn Town.open_links(self) -> List<Link> {
   links
 }
 
-fn Town.wished_links(self) -> List<Link> {
+// The ways that could be built, over the gaps that are wanted.
+fn Town.links_to_build(self, is_wanted: fn(GapId) -> Bool) -> List<Link> {
   var links = List<Link>()
   for id, gap in @ledger.gaps {
-    if gap.way() is not none or not works.is_workable(self, id) { continue }
+    if not is_wanted(id) or gap.way() is not none or not works.is_ready_for_work(self, id) { continue }
     cost = @sites[id].walk(@canopy) + building_toll + @sites[id].width(@canopy) * 2
     links.push(Link { gap: id, leaves: gap.leaves, cost })
   }

@@ -21,11 +21,15 @@ const rest_seconds = 30
 
 // Whether ants would start work here, or have already.
 pub fn is_workable(town: Town, gap: GapId) -> Bool {
+  (is_narrow(town, gap) or town.sites[gap].is_last_resort) and is_ready_for_work(town, gap)
+}
+
+pub fn is_narrow(town: Town, gap: GapId) -> Bool { town.ledger.gaps[gap].width < widest_try }
+
+// Whether nothing but its width could keep ants from working here.
+pub fn is_ready_for_work(town: Town, gap: GapId) -> Bool {
   site = town.sites[gap]
-  (town.ledger.gaps[gap].width < widest_try or site.is_last_resort)
-    and town.ticks >= site.rests_until
-    and not site.seam.is_finished()
-    and town.ledger.is_alive_at(gap)
+  town.ticks >= site.rests_until and not site.seam.is_finished() and town.ledger.is_alive_at(gap)
 }
 
 // The teams that an ant can hear, which are those on its own leaf or one crossing away. It can set
