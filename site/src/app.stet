@@ -31,7 +31,7 @@ claim never uses Ledger.store_sip except [foraging.carry, Town.new]
 claim never uses Ledger.feed except [Nurse.feed]
 claim never uses Ledger.snap except [sewing.bind]
 claim never uses Ledger.measure except [Town.move_leaves]
-claim never uses Ledger.measure_chain except [works.measure_chain]
+claim never uses Ledger.measure_chain except [works.find_chains]
 claim never uses Ledger.age except [seasons.step]
 claim never uses Ledger.strip except [seasons.step]
 claim never uses Ledger.turn except [seasons.step, World.prune]

@@ -43,23 +43,24 @@ pub fn step_all(edit workers: List<Worker>, edit town: Town) {
     if worker.job is :hauling(_) { worker.step(edit town) } else { others.push(index) }
   }
 
-  for gap in 0..town.sites.size { measure_chain(workers, edit town, gap) }
+  for gap in 0..town.sites.size { report_haulers(workers, edit town, gap) }
   for index in others {
     workers[index].step(edit town)
 
     // An ant that has just taken hold may be the last link.
-    if workers[index].job is :hauling(gap) { measure_chain(workers, edit town, gap) }
+    if workers[index].job is :hauling(gap) { report_haulers(workers, edit town, gap) }
   }
 }
 
-fn measure_chain(workers: [Worker], edit town: Town, gap: GapId) {
+// Tells the town where the bodies of a gap's haulers are.
+fn report_haulers(workers: [Worker], edit town: Town, gap: GapId) {
   if town.sites[gap].team is none { return }
   var bodies = List<Span>()
   for worker in workers {
     if worker.job == :hauling(gap) { bodies.push(Span.of_ant(worker.body.at, worker.body.facing)) }
   }
 
-  works.measure_chain(edit town, gap, bodies)
+  works.find_chains(edit town, gap, bodies)
 }
 
 pub fn Worker.step(edit self, edit town: Town) {

@@ -44,6 +44,9 @@ pub fn Gap.way_at_gate(self) -> Way? {
   @way_at(@width)
 }
 
+// Whether its leaves are sewn together, or touch where the ants work.
+pub fn Gap.is_closed(self) -> Bool { @way_at_gate() is some(:contact | :seam) }
+
 // The best way over at a place where the edges are `apart` by so much, or none if an ant would have
 // to walk on air.
 pub fn Gap.way_at(self, apart: Size) -> Way? {

@@ -62,8 +62,7 @@ pub fn Team.is_progressing(self) -> Bool { @progress.is_recent() }
 pub fn Team.take_heart(edit self) { @progress.renew() }
 
 pub fn Team.has_given_up(self, gap: Gap) -> Bool {
-  is_closed = gap.way_at_gate() is some(:contact | :seam)
-  @progress.stalled_for > ticks_in(if is_closed { holding_seconds } else { stubborn_seconds })
+  @progress.stalled_for > ticks_in(if gap.is_closed() { holding_seconds } else { stubborn_seconds })
 }
 
 pub fn Team.haul(edit self, edit canopy: Canopy, shores: Shores, seam: Seam, gap: Gap, time: F32) {

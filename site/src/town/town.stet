@@ -187,7 +187,10 @@ fn Town.open_links(self) -> List<Link> {
 fn Town.links_to_build(self, is_wanted: fn(GapId) -> Bool) -> List<Link> {
   var links = List<Link>()
   for id, gap in @ledger.gaps {
-    if not is_wanted(id) or gap.way() is not none or not works.is_ready_for_work(self, id) { continue }
+    if not is_wanted(id) or gap.way() is not none or not works.is_ready_for_work(self, id) {
+      continue
+    }
+
     cost = @sites[id].walk(@canopy) + building_toll + @sites[id].width(@canopy) * 2
     links.push(Link { gap: id, leaves: gap.leaves, cost })
   }

@@ -1,5 +1,6 @@
 // How teams are founded, recruit, work and break up.
 import shading { Vec2 }
+import ../canopy/canopy { Canopy }
 import ../canopy/outline { Peg }
 import ../rules/gap { GapId, LeafId, most_air }
 import ../rules/ledger { AntId }
@@ -9,7 +10,8 @@ import ./chain { Span, best_chain }
 import ./contact { Trip }
 import ./passage
 import ./seam { Seam }
-import ./shores { Pair }
+import ./shores { Pair, Shores }
+import ./site { Site }
 import ./team { Team }
 import ./town { Town }
 
@@ -72,31 +74,50 @@ pub fn leave(edit town: Town, ant: AntId, gap: GapId) {
   if edit town.sites[gap].team is some(team) { team.dismiss(ant) }
 }
 
-// Finds where the haulers' bodies reach across, and tells the ledger how nearly. Any file may be a
-// chain. But leaves slide, so if none reaches its own pegs, one may meet the edges somewhere else.
-pub fn measure_chain(edit town: Town, gap: GapId, bodies: [Span]) {
+// The `pairs` at which a team's bodies reach across, if any, and the least `air` that they leave.
+data Chains { pairs: List<Pair>, air: Size }
+
+// Finds where the haulers' bodies reach across, and tells the ledger how nearly.
+pub fn find_chains(edit town: Town, gap: GapId, bodies: [Span]) {
   edit site = town.sites[gap]
   site.chains.clear()
-  var least = F32.infinity()
+  var found = chains_at_pegs(town.canopy, site, bodies) else return
+
+  // A slid chain is a way only if its team has no other hold.
+  if found.pairs.is_empty() and not town.ledger.gaps[gap].is_closed() {
+    found = slid_chain(town.canopy, site.shores, bodies) else return
+  }
+
+  town.ledger.measure_chain(gap, found.air)
+  site.chains = take found.pairs
+}
+
+// Any of a team's files may reach from its own peg to the one that faces it.
+fn chains_at_pegs(canopy: Canopy, site: Site, bodies: [Span]) -> Chains? {
+  var pairs = List<Pair>(), least = F32.infinity()
   for pair in site.seam.open_pairs() {
-    (from, to) = site.shores.ends(town.canopy, pair)
-    file = best_chain(bodies, body => body.air_to(from), body => body.air_to(to)) else return
-    if hundredths(file.air) <= most_air { site.chains.push(pair) }
+    (from, to) = site.shores.ends(canopy, pair)
+    file = try best_chain(bodies, body => body.air_to(from), body => body.air_to(to))
+    if hundredths(file.air) <= most_air { pairs.push(pair) }
     least = min(least, file.air)
   }
 
-  town.ledger.measure_chain(gap, hundredths(least))
-  if town.ledger.gaps[gap].way_at_gate() is not none { return }
+  Chains { pairs, air: hundredths(least) }
+}
 
-  (first, second) = (town.canopy.leaves[site.shores.first], town.canopy.leaves[site.shores.second])
-  aside = best_chain(bodies, body => body.air_to_leaf(first), body => body.air_to_leaf(second))
-    else return
-  town.ledger.measure_chain(gap, hundredths(aside.air))
-  if town.ledger.gaps[gap].way_at_gate() is none { return }
-  site.chains.push(Pair {
-    first: first.nearest_peg(aside.first.middle()),
-    second: second.nearest_peg(aside.last.middle()),
-  })
+// Leaves slide, so a chain that has come off its pegs may still meet the edges somewhere else.
+fn slid_chain(canopy: Canopy, shores: Shores, bodies: [Span]) -> Chains? {
+  (first, second) = (canopy.leaves[shores.first], canopy.leaves[shores.second])
+  slid = try best_chain(bodies, body => body.air_to_leaf(first), body => body.air_to_leaf(second))
+  air = hundredths(slid.air)
+  if air > most_air { return Chains { pairs: [], air } }
+
+  ends = Pair {
+    first: first.nearest_peg(slid.first.middle()),
+    second: second.nearest_peg(slid.last.middle()),
+  }
+
+  Chains { pairs: [ends], air }
 }
 
 fn found_team(edit town: Town, gap: GapId, home: LeafId) {

@@ -1,13 +1,13 @@
 import ../canopy/leaf { Leaf }
 import ../rules/recruiting
 import ../tests/helpers/diorama { Diorama, left_leaf, right_leaf }
-import ../tests/helpers/haulers { add_haulers, gap_by_nest, measure_chains, pass }
+import ../tests/helpers/haulers { add_haulers, gap_by_nest, pass, report_stations }
 
 test "a team makes a chain, and then hauls the leaves into contact" {
   var town = Town(1, 1.6)
   gap = gap_by_nest(town, 2)
   add_haulers(edit town, gap, 6)
-  measure_chains(edit town)
+  report_stations(edit town)
   expect town.ledger.gaps[gap].way() == :chain
   pass(edit town, 12)
   expect town.ledger.gaps[gap].way() == :contact

@@ -19,20 +19,20 @@ pub fn add_haulers(edit town: Town, gap: GapId, count: Int) {
 }
 
 // These haulers have no bodies that walk, so they're taken to be at their stations.
-pub fn measure_chains(edit town: Town) {
+pub fn report_stations(edit town: Town) {
   for gap in 0..town.sites.size {
     site = town.sites[gap]
     team = site.team else continue
     stations = team.crew.map(ant => team.station(town.canopy, site.shores, ant))
     leaf = town.canopy.leaves[team.home]
     bodies = stations.map(its => Span.of_ant(leaf.place(its.spot) + its.reach, its.facing))
-    works.measure_chain(edit town, gap, bodies)
+    works.find_chains(edit town, gap, bodies)
   }
 }
 
 pub fn pass(edit town: Town, seconds: Int) {
   for _ in 0..ticks_in(seconds) {
     town.step()
-    measure_chains(edit town)
+    report_stations(edit town)
   }
 }
