@@ -24,6 +24,9 @@ pub const discs: [(F32, F32); 5] = [
 // The peg that's so many steps clockwise from another.
 pub fn step_from(peg: Peg, steps: Int) -> Peg { (peg + steps).floor_mod(peg_count) }
 
+// The steps clockwise from one peg to another. From a peg to itself, it's all the way round.
+pub fn pegs_between(from: Peg, to: Peg) -> Int { (to - from - 1).floor_mod(peg_count) + 1 }
+
 // A leaf is broad toward its base, and narrows to a point.
 pub fn half_width(x: F32) -> F32 {
   oval = max(1 - x * x, 0)

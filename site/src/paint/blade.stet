@@ -1,6 +1,7 @@
 // A leaf's blade, with the light coming through it.
 import shading { Rgb, Rgba, Vec2, fract, mix, noise, random, rgb, sin, smoothstep, sqrt, vec2 }
 import ../canopy/outline { half_width }
+import ../town/rooms { glaze_per_street }
 import ./glass
 import ./light { Light }
 import ./shapes { distance_to_whole_number, random_in_cell }
@@ -13,6 +14,9 @@ const twig_light = rgb(2.3, 0.62, 0.14)
 const pale_green = rgb(0.52, 1, 0.36)
 const rim_gold = rgb(2.2, 1.25, 0.1)
 const speck_spacing: F32 = 0.5
+
+// A leaf's first street is just enough to turn its veins to lead.
+const leaded_glaze = glaze_per_street
 
 // `size` is half of the grown leaf's length and width. The rest run from 0 to 1. `glaze` is the
 // share of it that's glass, and `ripeness` takes it through gold to russet. `gilding` is the bright
@@ -49,7 +53,7 @@ pub fn Blade.color_at(
   color = glass.leaded(
     unleaded,
     pane.inside,
-    smoothstep(0, 0.14, @glaze) * (0.72 + pane.turned * 0.2),
+    smoothstep(0, leaded_glaze, @glaze) * (0.72 + pane.turned * 0.2),
     light,
   )
   lit = color * glass.backlight(at, @glow(pane), light) * (1 - shade * 0.5)
@@ -129,7 +133,7 @@ fn Blade.tissue(self, on_leaf: Vec2, inside: F32, light: Light) -> Rgb {
   green = ground * (thinness * (0.62 + smoothstep(0, 1.6, inside) * 0.38))
 
   // The veins lose their color as they turn to lead.
-  boldness = max(veins, smoothstep(0.2, 0.05, inside) * 0.6) * smoothstep(0.14, 0, @glaze)
+  boldness = max(veins, smoothstep(0.2, 0.05, inside) * 0.6) * smoothstep(leaded_glaze, 0, @glaze)
   vein = @in_season(rgb(0.5, 0.68, 0.09), 0.99) * (1 - smoothstep(0, 0.4, @ripeness) * 0.8)
   green.mix(vein, boldness)
 }

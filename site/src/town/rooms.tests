@@ -1,3 +1,4 @@
+import math { pi, tau }
 import shading { direction, vec2 }
 import ../canopy/leaf { Leaf }
 import ./seam { Seam, Stitch }
@@ -27,7 +28,7 @@ test "seams that make no ring make no room" {
   expect rooms_of([(0, 1), (1, 2), (0, 3), (3, 4), (4, 5)]).all.is_empty()
 }
 
-test "a ring makes one room, in the hole between its leaves" {
+test "a ring makes one room, in the space between its leaves" {
   [room] = rooms_of([(0, 1), (1, 4), (3, 4), (0, 3), (1, 2)]).all else panic("one room")
   expect room.walls.map(wall => wall.leaf).sorted() == [0, 1, 3, 4]
   expect (room.center(two_rows()) - vec2(10, 5)).length() < 1.5

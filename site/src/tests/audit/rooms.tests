@@ -1,5 +1,5 @@
 // A slow search for the rings that should be rooms. It tries every ring of seams, and looks at what
-// lies inside it, where the town follows the leaves' edges.
+// lies inside it, where the town walks from door to door.
 import shading { Vec2 }
 import ../../rules/gap { LeafId }
 import ../../town/rooms { Room }
