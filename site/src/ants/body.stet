@@ -85,7 +85,7 @@ pub fn Body.must_leave(self, town: Town) -> Bool { not town.ledger.is_alive(@lea
 // living one.
 pub fn Body.leave(edit self, edit town: Town) -> Bool {
   exit = @way_out(town) else return @come_down(edit town) and not @must_leave(town)
-  far = town.ledger.gaps[exit].beyond(@leaf(town))
+  far = town.sites[exit].shores.other_than(@leaf(town))
   _ = @travel_by(edit town, Place { leaf: far, spot: Vec2.zero() }, exit)
   false
 }
@@ -95,13 +95,15 @@ fn Body.way_out(self, town: Town) -> GapId? {
   if not @must_leave(town) { return none }
   leaf = @leaf(town)
   var nearest: GapId? = none, least = F32.infinity()
-  for id, gap in town.ledger.gaps {
-    if not gap.borders(leaf) or not town.ledger.is_alive(gap.beyond(leaf)) { continue }
-    way = gap.way() else continue
-    if @aim?.gap == id { return id }
-    site = town.sites[id]
+  for gap, site in town.sites {
+    if not site.shores.has(leaf) or not town.ledger.is_alive(site.shores.other_than(leaf)) {
+      continue
+    }
+
+    way = town.ledger.gaps[gap].way() else continue
+    if @aim?.gap == gap { return gap }
     walk = (site.shores.middle(town.canopy, site.gate) - @at).length() + toll(way)
-    if walk < least { (nearest, least) = (id, walk) }
+    if walk < least { (nearest, least) = (gap, walk) }
   }
 
   nearest

@@ -64,8 +64,9 @@ pub fn edge_of(town: Town, gap: GapId, leaf: LeafId) -> Place {
 
 pub fn gap_to_try(edit town: Town, leaf: LeafId) -> GapId? {
   var open = List<GapId>()
-  for id, gap in town.ledger.gaps {
-    if gap.borders(leaf) and gap.haulers == 0 and works.is_workable(town, id) { open.push(id) }
+  for gap, site in town.sites {
+    if not site.shores.has(leaf) or town.ledger.gaps[gap].haulers > 0 { continue }
+    if works.is_workable(town, gap) { open.push(gap) }
   }
 
   town.rng.choice(open)

@@ -6,6 +6,7 @@ import ../rules/gap { LeafId }
 import ../units { hundredths, tick }
 import ./growth { Bud }
 import ./leaf { Leaf, Spot }
+import ./shores { Shores }
 import ./stalk { Stalk }
 import ./twig { Twig }
 
@@ -32,7 +33,7 @@ pub data Canopy {
   twigs: List<Twig>,
   leaves: List<Leaf>,
   stalks: List<Stalk>,
-  neighbors: List<(LeafId, LeafId)>,
+  neighbors: List<Shores>,
   gust_left: F32 = 0,
 }
 
@@ -62,24 +63,26 @@ fn without_strays(buds: [Bud]) -> List<Bud> {
 // The leaf in the middle, and all that can be reached from it without crossing a `stray_gap`.
 fn crown_of(leaves: [Leaf]) -> Set<LeafId> {
   middle = nearest_first(leaves, Vec2.zero()).first() else return Set<LeafId>()
-  close = find_neighbors(leaves).filter(((a, b)) => leaves[a].gap_to(leaves[b]) < stray_gap)
+  close =
+    find_neighbors(leaves).filter(its => leaves[its.first].gap_to(leaves[its.second]) < stray_gap)
   var crown = Set.of([middle])
-  while close.first_where(((a, b)) => crown.has(a) != crown.has(b)) is some((a, b)) {
-    _ = crown.add(if crown.has(a) { b } else { a })
+  while close.first_where(its => crown.has(its.first) != crown.has(its.second)) is some(next) {
+    _ = crown.add(if crown.has(next.first) { next.second } else { next.first })
   }
 
   crown
 }
 
-fn find_neighbors(leaves: [Leaf]) -> List<(LeafId, LeafId)> {
-  var pairs = List<(LeafId, LeafId)>()
-  for b in 0..leaves.size {
-    for a in 0..b {
-      if (leaves[a].center - leaves[b].center).length() <= neighborhood { pairs.push((a, b)) }
+fn find_neighbors(leaves: [Leaf]) -> List<Shores> {
+  var neighbors = List<Shores>()
+  for second in 0..leaves.size {
+    for first in 0..second {
+      apart = (leaves[first].center - leaves[second].center).length()
+      if apart <= neighborhood { neighbors.push(Shores { first, second }) }
     }
   }
 
-  pairs
+  neighbors
 }
 
 pub fn Canopy.start_gust(edit self) {
@@ -99,7 +102,8 @@ pub fn Canopy.step(edit self, time: F32) {
     @twigs[id].step(sin(time * 0.7 + phase) * 0.12 + sin(time * 2.4 + phase) * gust * 4.4)
   }
 
-  for (a, b) in @neighbors {
+  for shores in @neighbors {
+    (a, b) = (shores.first, shores.second)
     press = @leaves[a].press_on(@leaves[b], 0) else continue
 
     // A bud may come up under a neighbor, so it starts gently. A bare stalk pushes nothing.

@@ -13,8 +13,8 @@ fn run_for(edit canopy: Canopy, seconds: Int) {
 test "a canopy of any shape is full of leaves, and none starts on another" {
   canopy = grow(each(1, 2, 3), each(0.5, 1.0, 2.2))
   expect 35 <= canopy.leaves.size <= 75
-  for (a, b) in canopy.neighbors {
-    expect canopy.leaves[a].press_on(canopy.leaves[b], 0) is none
+  for shores in canopy.neighbors {
+    expect canopy.leaves[shores.first].press_on(canopy.leaves[shores.second], 0) is none
   }
 }
 
@@ -50,7 +50,7 @@ test "a bent twig carries its leaves along, and they come back with it" {
 
 test "leaves are neighbors unless they grew more than 30 units apart" {
   leaves = [F32(0), 30, 60.01].map(x => Leaf(vec2(x, 0), 0, vec2(10, 5)))
-  expect find_neighbors(leaves) == [(0, 1)]
+  expect find_neighbors(leaves) == [Shores { first: 0, second: 1 }]
 }
 
 // Leaves that lie tip to base along the x axis, with these gaps between them. The first is in the
@@ -84,10 +84,7 @@ test "a bare stalk touches nothing, and its bud eases aside a leaf that has take
   // A neighbor comes to rest over the near half of the hole.
   other = canopy.leaves_around(before.center).first_where(id => id != 20) else panic("it has one")
   canopy.stalks[other].reach += (before.center - canopy.leaves[other].center) * 0.7
-  var alone = Canopy {
-    ..canopy,
-    neighbors: canopy.neighbors.filter(((a, b)) => a != 20 and b != 20),
-  }
+  var alone = Canopy { ..canopy, neighbors: canopy.neighbors.filter(shores => not shores.has(20)) }
 
   run_for(edit canopy, 10)
   run_for(edit alone, 10)

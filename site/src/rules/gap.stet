@@ -14,6 +14,8 @@ pub type LeafId = Size
 pub type GapId = Size
 pub type Way = contact | chain | seam
 
+// `leaves` is the ledger's own copy of the gap's Shores, so that its proofs rest on nothing that
+// other code can write. Only the ledger goes by it.
 // `width` is taken at the gate, where ants work. The edges may touch somewhere else, and then it's
 // `narrowest` that says so.
 // `haulers` counts the ants that have taken hold here, and `stitches` the silk that binds it.

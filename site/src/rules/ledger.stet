@@ -122,6 +122,9 @@ pub fn Ledger.gaps_around(self, leaf: LeafId) -> List<GapId> {
   List.filled_by(@gaps.size, id => Size(id)).filter(id => @gaps[id].borders(leaf))
 }
 
+// The leaf whose time has come, if any. Two leaves are neighbors if they share a gap.
+pub fn Ledger.oldest_leaf(self) -> LeafId? { @lives.oldest(@gaps.map(gap => gap.leaves)) }
+
 // Starts a leaf turning, or says why it can't.
 pub fn Ledger.turn(edit self, leaf: LeafId) -> Refusal? {
   require leaf < @lives.all.size

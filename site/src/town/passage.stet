@@ -8,7 +8,7 @@ pub fn shortest_walk(town: Town, gap: GapId, from: LeafId, trip: Trip) -> F32 {
   site = town.sites[gap]
   var least = F32.infinity()
   for pair in site.crossings(town.canopy) {
-    least = min(least, trip.by(site.shores.crossing(town.canopy, from, pair, pair)))
+    least = min(least, trip.by(site.crossing(town.canopy, from, pair, pair)))
   }
 
   trip.by(site.best_contact(town.canopy, from, trip, least) else return least)

@@ -1,8 +1,8 @@
 import math { pi, tau }
 import shading { direction, vec2 }
 import ../canopy/leaf { Leaf }
+import ../canopy/shores { Shores }
 import ./seam { Seam, Stitch }
-import ./shores { Shores }
 
 // Six leaves in two rows of three. They count along the top row, and then along the bottom one.
 fn two_rows() -> Canopy {

@@ -1,7 +1,8 @@
 // The cheapest way from every leaf to every other.
+import ../canopy/shores { Shores }
 import ../rules/gap { GapId, LeafId }
 
-pub data Link { gap: GapId, leaves: (LeafId, LeafId), cost: F32 }
+pub data Link { gap: GapId, shores: Shores, cost: F32 }
 
 // Each list has a row for each leaf that a route starts from.
 pub type Routes { leaf_count: Size, costs: List<F32>, first_gaps: List<GapId?> }
@@ -12,7 +13,7 @@ pub fn Routes.new(leaf_count: Size, links: [Link], closed: [LeafId] = []) -> Rou
   var first_gaps: List<GapId?> = List.filled(leaf_count * leaf_count, none)
   for leaf in 0..leaf_count { costs[leaf * leaf_count + leaf] = 0 }
   for link in links {
-    (a, b) = link.leaves
+    (a, b) = (link.shores.first, link.shores.second)
     for (from, to) in [(a, b), (b, a)] {
       if closed.has(to) { continue }
       cell = from * leaf_count + to

@@ -1,8 +1,12 @@
+fn link(gap: GapId, first: LeafId, second: LeafId, cost: F32) -> Link {
+  Link { gap, shores: Shores { first, second }, cost }
+}
+
 // Leaves 0 to 3 stand in a row, and leaf 4 is out on its own.
 const row = [
-  Link { gap: 10, leaves: (0, 1), cost: 5 },
-  Link { gap: 11, leaves: (2, 1), cost: 6 },
-  Link { gap: 12, leaves: (2, 3), cost: 7 },
+  link(10, 0, 1, 5),
+  link(11, 2, 1, 6),
+  link(12, 2, 3, 7),
 ]
 
 test "a route goes leaf by leaf, in either direction" {
@@ -13,13 +17,13 @@ test "a route goes leaf by leaf, in either direction" {
 }
 
 test "a shortcut takes the routes that it shortens, and no others" {
-  routes = Routes(5, row[..] + [Link { gap: 13, leaves: (0, 3), cost: 8 }])
+  routes = Routes(5, row[..] + [link(13, 0, 3, 8)])
   expect routes.first_gap(0, 3) == 13 and routes.cost(0, 3) == 8
   expect routes.first_gap(0, 2) == 10
 }
 
 test "routes lead off a closed leaf, and go round it" {
-  routes = Routes(5, row[..] + [Link { gap: 13, leaves: (0, 3), cost: 30 }], closed: [1])
+  routes = Routes(5, row[..] + [link(13, 0, 3, 30)], closed: [1])
   expect routes.first_gap(1, 3) == 11 and routes.first_gap(1, 0) == 10
   expect not routes.joins(0, 1) and not routes.joins(2, 1) and routes.cost(0, 2) == 37
 }

@@ -1,7 +1,7 @@
 // A seam is a row of places for stitches, in order along two edges. A team plans one when it takes
 // hold, and it's finished once every stitch is sewn.
 import ../canopy/canopy { Canopy }
-import ./shores { Pair, Shores }
+import ../canopy/shores { Pair, Shores }
 
 const fewest_stitches = 3
 const most_stitches = 4

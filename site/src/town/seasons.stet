@@ -45,7 +45,7 @@ pub fn step(edit town: Town) -> Bool {
 
   if town.ticks > town.clock_start and (town.ticks - town.clock_start) % ticks_per_beat == 0 {
     // If six leaves have turned already, the beat is skipped.
-    if town.ledger.lives.oldest(town.canopy.neighbors) is some(leaf) { _ = town.ledger.turn(leaf) }
+    if town.ledger.oldest_leaf() is some(leaf) { _ = town.ledger.turn(leaf) }
   }
 
   has_changed
@@ -88,9 +88,9 @@ pub fn holes(town: Town) -> List<Vec2> {
 
 // A seam has just been finished at this gap.
 pub fn note_street(edit town: Town, gap: GapId) {
-  (first, second) = town.ledger.gaps[gap].leaves
-  town.ledger.note_street(first)
-  town.ledger.note_street(second)
+  shores = town.sites[gap].shores
+  town.ledger.note_street(shores.first)
+  town.ledger.note_street(shores.second)
   if town.ticks < town.clock_start and is_whole(town) { town.clock_start = town.ticks }
 }
 
@@ -98,9 +98,7 @@ pub fn note_street(edit town: Town, gap: GapId) {
 fn is_whole(town: Town) -> Bool {
   var streets = List<Link>()
   for gap, site in town.sites {
-    if site.seam.is_finished() {
-      streets.push(Link { gap, leaves: town.ledger.gaps[gap].leaves, cost: 1 })
-    }
+    if site.seam.is_finished() { streets.push(Link { gap, shores: site.shores, cost: 1 }) }
   }
 
   by_street = Routes(town.canopy.leaves.size, streets)

@@ -1,11 +1,12 @@
 // What's going on at one gap. The ledger has the same gap in whole numbers.
 import shading { Vec2 }
 import ../canopy/canopy { Canopy }
+import ../canopy/leaf { spot_of }
+import ../canopy/shores { Pair, Shores }
 import ../rules/gap { LeafId, touching_width }
 import ../units { hundredths }
-import ./contact { Crossing, Trip }
+import ./contact { Crossing, Foothold, Trip }
 import ./seam { Seam }
-import ./shores { Pair, Shores }
 import ./team { Team }
 
 // `gate` is where ants work on the gap, and `chains` are where its team's bodies reach across.
@@ -56,18 +57,30 @@ pub fn Site.move_gate(edit self, canopy: Canopy) {
   @gate = @seam.middle_stitch() else @team?.files[0] else @shores.narrower(canopy, @gate)
 }
 
+// The crossing that leaves this leaf at one pair, and comes down on the other leaf at another.
+pub fn Site.crossing(self, canopy: Canopy, from: LeafId, off: Pair, on: Pair) -> Crossing {
+  Crossing {
+    off: @foothold(canopy, from, off),
+    on: @foothold(canopy, @shores.other_than(from), on),
+  }
+}
+
+fn Site.foothold(self, canopy: Canopy, leaf: LeafId, pair: Pair) -> Foothold {
+  peg = @shores.peg_on(leaf, pair)
+  Foothold { spot: spot_of(peg), at: canopy.leaves[leaf].rim[peg] }
+}
+
 // The way over what the ants have built that suits a trip from this leaf, or else the gate.
 pub fn Site.usual_crossing(self, canopy: Canopy, from: LeafId, trip: Trip) -> Crossing {
   // A finished seam is a road, and an ant keeps to it for as long as it's going the ant's way.
   if @seam.is_finished() {
     (off, on) = (@stitch_near(canopy, trip.start), @stitch_near(canopy, trip.end))
-    return @shores.crossing(canopy, from, off, on)
+    return @crossing(canopy, from, off, on)
   }
 
   pairs = if @seam.is_begun() { @seam.sewn_pairs() } else { @chains }
-  best =
-    pairs.min_by(pair => hundredths(trip.by(@shores.crossing(canopy, from, pair, pair)))) else @gate
-  @shores.crossing(canopy, from, best, best)
+  best = pairs.min_by(pair => hundredths(trip.by(@crossing(canopy, from, pair, pair)))) else @gate
+  @crossing(canopy, from, best, best)
 }
 
 fn Site.stitch_near(self, canopy: Canopy, at: Vec2) -> Pair {

@@ -3,13 +3,13 @@
 import shading { Vec2, direction, random, sin }
 import ../canopy/canopy { Canopy }
 import ../canopy/leaf { Spot, spot_of }
+import ../canopy/shores { Pair, Shores }
 import ../rules/gap { Gap, LeafId }
 import ../rules/ledger { AntId }
 import ../rules/progress { Progress }
 import ../units { hundredths, tick, ticks_in }
 import ./chain { ant_length }
 import ./seam { Seam }
-import ./shores { Pair, Shores }
 
 const most_files = 4
 

@@ -13,7 +13,6 @@ import ./rooms { Rooms }
 import ./routes { Link, Routes }
 import ./seasons
 import ./sewing { Glint, glint_seconds }
-import ./shores { Shores }
 import ./site { Site }
 import ./trails { Trails }
 import ./works
@@ -56,9 +55,9 @@ pub fn Town.new(seed: Int, aspect: F32) -> Town {
   canopy = Canopy(edit rng, aspect)
   nest = canopy.leaves_around(Vec2.zero())[0]
   var ledger = Ledger(nurse_count, Lives(canopy.leaves.size, nest))
-  sites = canopy.neighbors.map(((first, second)) => Site(canopy, Shores { first, second }))
-  for id, site in sites {
-    ledger.add_gap(canopy.neighbors[id], hundredths(site.width(canopy)))
+  sites = canopy.neighbors.map(shores => Site(canopy, shores))
+  for site in sites {
+    ledger.add_gap((site.shores.first, site.shores.second), hundredths(site.width(canopy)))
   }
 
   for _ in 0..first_sips { ledger.store_sip() }
@@ -169,15 +168,15 @@ fn Town.map_routes(edit self) {
 
 fn Town.open_links(self) -> List<Link> {
   var links = List<Link>()
-  for id, gap in @ledger.gaps {
-    way = gap.way() else continue
+  for gap, site in @sites {
+    way = @ledger.gaps[gap].way() else continue
     walk = if way == :contact {
-      passage.shortest_walk(self, id, gap.leaves.0, @sites[id].between_middles(@canopy))
+      passage.shortest_walk(self, gap, site.shores.first, site.between_middles(@canopy))
     } else {
-      @sites[id].walk(@canopy)
+      site.walk(@canopy)
     }
 
-    links.push(Link { gap: id, leaves: gap.leaves, cost: walk + toll(way) })
+    links.push(Link { gap, shores: site.shores, cost: walk + toll(way) })
   }
 
   links
@@ -186,13 +185,11 @@ fn Town.open_links(self) -> List<Link> {
 // The ways that could be built, over the gaps that are wanted.
 fn Town.links_to_build(self, is_wanted: fn(GapId) -> Bool) -> List<Link> {
   var links = List<Link>()
-  for id, gap in @ledger.gaps {
-    if not is_wanted(id) or gap.way() is not none or not works.is_ready_for_work(self, id) {
-      continue
-    }
-
-    cost = @sites[id].walk(@canopy) + building_toll + @sites[id].width(@canopy) * 2
-    links.push(Link { gap: id, leaves: gap.leaves, cost })
+  for gap, site in @sites {
+    if not is_wanted(gap) or not works.is_ready_for_work(self, gap) { continue }
+    if @ledger.gaps[gap].way() is not none { continue }
+    cost = site.walk(@canopy) + building_toll + site.width(@canopy) * 2
+    links.push(Link { gap, shores: site.shores, cost })
   }
 
   links

@@ -2,6 +2,7 @@
 import shading { Vec2 }
 import ../canopy/canopy { Canopy }
 import ../canopy/outline { Peg }
+import ../canopy/shores { Pair, Shores }
 import ../rules/gap { GapId, LeafId, most_air }
 import ../rules/ledger { AntId }
 import ../rules/recruiting { Call, earshot }
@@ -10,7 +11,6 @@ import ./chain { Span, best_chain }
 import ./contact { Trip }
 import ./passage
 import ./seam { Seam }
-import ./shores { Pair, Shores }
 import ./site { Site }
 import ./team { Team }
 import ./town { Town }
@@ -155,8 +155,8 @@ fn seam_for(town: Town, gap: GapId) -> Seam? {
 
 fn pegs_in_use(town: Town, leaf: LeafId) -> List<Peg> {
   var pegs = List<Peg>()
-  for gap, site in town.sites {
-    if not town.ledger.gaps[gap].borders(leaf) { continue }
+  for site in town.sites {
+    if not site.shores.has(leaf) { continue }
     for stitch in site.seam.stitches { pegs.push(site.shores.peg_on(leaf, stitch.pair)) }
   }
 

@@ -44,7 +44,7 @@ test "the leaves spring apart when a team lets go without sewing them" {
 test "a team is heard across a gap only if there's a way over" {
   var town = Town(1, 1.6)
   gap = gap_by_nest(town, 3)
-  far = town.ledger.gaps[gap].beyond(town.nest)
+  far = town.sites[gap].shores.other_than(town.nest)
   add_haulers(edit town, gap, 1)
   pass(edit town, 1)
   expect calls(town, far, town.canopy.leaves[far].center).is_empty()

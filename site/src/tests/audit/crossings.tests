@@ -8,7 +8,7 @@ import ../helpers/edges { meetings }
 import ../helpers/worlds { bodies_of }
 import ./chains { come_within, is_bridged, points_of }
 import ./falls { is_missing }
-import ./record { Before, Seen, haulers_at, slack }
+import ./record { Before, Seen, gap_between, haulers_at, slack }
 
 fn body_of(world: World, ant: AntId) -> Body {
   bodies_of(world).first_where(body => body.id == ant) else panic("every ant has a body")
@@ -19,7 +19,7 @@ pub fn check_crossings(before: Before, world: World, edit seen: Seen) {
   for ant, from in before.leaves {
     to = town.ledger.ants[ant].leaf
     if to == from { continue }
-    gap = town.canopy.neighbors.find((min(from, to), max(from, to))) else panic("it flew")
+    gap = gap_between(world, from, to) else panic("it flew")
     site = town.sites[gap]
     seen.crossings += 1
 

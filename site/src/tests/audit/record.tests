@@ -1,6 +1,7 @@
 // What the audit remembers, and what it has seen.
 import ../../ants/body { Body }
 import ../../ants/worker { Worker }
+import ../../canopy/shores { Shores }
 import ../../rules/gap { GapId, LeafId }
 import ../../rules/life { Phase }
 import ../../rules/silk { Silk }
@@ -68,6 +69,10 @@ pub fn holds(doubt: Doubt, was: Bool, is_now: Bool) -> Bool {
 
 pub fn slack(doubt: Doubt) -> F32 {
   if doubt == :surely { -0.02 } else { 0.02 }
+}
+
+pub fn gap_between(world: World, a: LeafId, b: LeafId) -> GapId? {
+  world.town.canopy.neighbors.find(Shores { first: min(a, b), second: max(a, b) })
 }
 
 pub fn haulers_at(world: World, gap: GapId) -> List<Body> {

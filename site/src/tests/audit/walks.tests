@@ -8,7 +8,7 @@ import ../../town/town { Town }
 import ../../world { World }
 import ../helpers/edges { meetings, nearest_on_rim }
 import ./chains { chain_ends, is_bridged_at }
-import ./record { Before, Doubt, crew_of, holds, slack }
+import ./record { Before, Doubt, crew_of, gap_between, holds, slack }
 
 // An ant that's on its leaf, or touching it, starts from there. One that's out over a gap starts
 // where it comes down.
@@ -60,7 +60,7 @@ pub data Walk { from: LeafId, start: Vec2, to: LeafId, end: Vec2 }
 pub fn Walk.length(self, before: Before, world: World, doubt: Doubt) -> F32 {
   if @from == @to { return (@end - @start).length() }
   canopy = world.town.canopy
-  gap = canopy.neighbors.find((min(@from, @to), max(@from, @to))) else return F32.infinity()
+  gap = gap_between(world, @from, @to) else return F32.infinity()
 
   // Edges are only tried at points, so a stretch of contact may seem to end a little short.
   contacts = meetings(canopy.leaves[@from], canopy.leaves[@to], 0.5 + slack(doubt))

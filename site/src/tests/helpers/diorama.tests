@@ -8,6 +8,7 @@ import ../../ants/worker { Job, Worker }
 import ../../canopy/canopy { Canopy, Place }
 import ../../canopy/leaf { Leaf, spot_of }
 import ../../canopy/outline { half_width }
+import ../../canopy/shores { Shores }
 import ../../canopy/stalk { Stalk }
 import ../../canopy/twig { Twig }
 import ../../rules/gap { GapId, LeafId }
@@ -16,7 +17,6 @@ import ../../rules/life { Lives }
 import ../../town/rooms { Rooms }
 import ../../town/routes { Routes }
 import ../../town/seam { Seam, Stitch }
-import ../../town/shores { Shores }
 import ../../town/site { Site }
 import ../../town/town { Town }
 import ../../town/trails { Trails }
@@ -48,8 +48,9 @@ pub data Diorama { pins: List<Leaf>, town: Town, workers: List<Worker> = [] }
 pub fn Diorama.new(leaves: [Leaf], gaps: [(LeafId, LeafId)]) -> Diorama {
   twigs: List<Twig> = [Twig { root: vec2(0, 50), angle: 0, length: 50, curl: 0 }]
   stalks = leaves.map(leaf => Stalk(twigs, 0, leaf))
-  canopy = Canopy { extent: vec2(50, 50), twigs, leaves, stalks, neighbors: gaps }
-  sites = gaps.map(((first, second)) => Site(canopy, Shores { first, second }))
+  neighbors = gaps.map(((first, second)) => Shores { first, second })
+  canopy = Canopy { extent: vec2(50, 50), twigs, leaves, stalks, neighbors }
+  sites = neighbors.map(shores => Site(canopy, shores))
   var ledger = Ledger(1, Lives(leaves.size, 0))
   for id, site in sites { ledger.add_gap(gaps[id], hundredths(site.width(canopy))) }
 

@@ -119,7 +119,7 @@ test "a new seam draws traffic away from the long way round" {
     before = copy world.town
     run_for(edit world, 8)
     for id, site in world.town.sites {
-      (a, b) = before.ledger.gaps[id].leaves
+      (a, b) = (site.shores.first, site.shores.second)
       was_a_detour = before.routes.joins(a, b) and before.ledger.gaps[id].way() is none
       if was_a_detour and world.town.routes.first_gap(a, b) == id and site.traffic > 3 {
         shortcuts_taken += 1

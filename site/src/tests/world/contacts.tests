@@ -2,12 +2,12 @@
 import shading { Vec2, direction, vec2 }
 import ../../canopy/canopy { Place }
 import ../../canopy/leaf { Leaf, spot_of }
+import ../../canopy/shores { Pair }
 import ../../rules/gap { LeafId }
 import ../../rules/ledger { AntId }
 import ../../town/contact { Trip }
 import ../../town/passage
 import ../../town/sewing
-import ../../town/shores { Pair }
 import ../helpers/diorama { Diorama, leaf_pointing_at, left_leaf, right_leaf }
 import ../helpers/edges { meetings }
 

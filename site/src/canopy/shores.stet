@@ -1,10 +1,9 @@
-// The two leaves that face each other over a gap.
+// The two leaves that face each other over a gap. The ledger keeps its own copy of them for its
+// proofs, and all other code goes by this one.
 import shading { Vec2 }
 import ../canopy/canopy { Canopy }
-import ../canopy/leaf { spot_of }
 import ../canopy/outline { Peg, step_from }
 import ../rules/gap { LeafId }
-import ./contact { Crossing, Foothold }
 
 pub data Shores { first: LeafId, second: LeafId }
 
@@ -14,6 +13,12 @@ pub data Pair { first: Peg, second: Peg }
 // The pair that's so many pegs along the gap. Facing edges count their pegs in opposite directions.
 pub fn Pair.shifted(self, steps: Int) -> Pair {
   Pair { first: step_from(@first, steps), second: step_from(@second, -steps) }
+}
+
+pub fn Shores.has(self, leaf: LeafId) -> Bool { leaf == @first or leaf == @second }
+
+pub fn Shores.other_than(self, leaf: LeafId) -> LeafId {
+  if leaf == @first { @second } else { @first }
 }
 
 pub fn Shores.peg_on(self, leaf: LeafId, pair: Pair) -> Peg {
@@ -40,20 +45,6 @@ pub fn Shores.across_from(self, canopy: Canopy, leaf: LeafId, pair: Pair) -> Vec
   if leaf == @first { to - from } else { from - to }
 }
 
-pub fn Shores.other_than(self, leaf: LeafId) -> LeafId {
-  if leaf == @first { @second } else { @first }
-}
-
-// The crossing that leaves this leaf at one pair, and comes down on the other leaf at another.
-pub fn Shores.crossing(self, canopy: Canopy, leaf: LeafId, off: Pair, on: Pair) -> Crossing {
-  Crossing { off: @foothold(canopy, leaf, off), on: @foothold(canopy, @other_than(leaf), on) }
-}
-
-fn Shores.foothold(self, canopy: Canopy, leaf: LeafId, pair: Pair) -> Foothold {
-  peg = @peg_on(leaf, pair)
-  Foothold { spot: spot_of(peg), at: canopy.leaves[leaf].rim[peg] }
-}
-
 // The direction from this leaf to the other, square to their edges at a pair.
 pub fn Shores.normal_from(self, canopy: Canopy, leaf: LeafId, pair: Pair) -> Vec2 {
   along = @middle(canopy, pair.shifted(1)) - @middle(canopy, pair.shifted(-1))
@@ -77,7 +68,7 @@ pub fn Shores.stretch(self, canopy: Canopy, pair: Pair) -> F32 {
 pub fn Shores.is_obstructed(self, canopy: Canopy, pair: Pair) -> Bool {
   (middle, radius) = (@middle(canopy, pair), @width(canopy, pair) / 2)
   for id, leaf in canopy.leaves {
-    if id == @first or id == @second or leaf.is_gone() { continue }
+    if @has(id) or leaf.is_gone() { continue }
     is_near = (leaf.rim[leaf.nearest_peg(middle)] - middle).length() < radius
     if is_near or leaf.spot_at(middle) is not none { return true }
   }
