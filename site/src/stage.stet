@@ -89,10 +89,10 @@ fn eased(seconds: F32) -> F32 { 1 - exp(seconds * -glide_rate) }
 // The camera starts close to the nest, and draws back as the town spreads.
 fn Stage.frame_town(edit self, share: F64) {
   town = @world.town
-  var low = town.canopy.leaves[town.nest].center, high = low
+  var low = town.canopy.leaves[town.nest()].center, high = low
   for id, leaf in town.canopy.leaves {
     is_dabbed = town.honeydew.drops.any(drop => drop.is_dabbed and drop.place.leaf == id)
-    if is_dabbed or town.routes.joins(id, town.nest) {
+    if is_dabbed or town.routes.joins(id, town.nest()) {
       (low, high) = (low.min(leaf.center), high.max(leaf.center))
     }
   }

@@ -23,7 +23,7 @@ pub type World {
 // `aspect` is the canopy's width over its height.
 pub fn World.new(seed: Int, aspect: F32) -> World {
   var world = World { town: Town(seed, aspect) }
-  home = world.town.canopy.leaves_around(world.town.canopy.leaves[world.town.nest].center)
+  home = world.town.canopy.leaves_around(world.town.canopy.leaves[world.town.nest()].center)
   for k in 0..first_workers { world.hatch_worker(home[k % first_leaves]) }
   for larva in 0..nurse_count { world.hatch_nurse(larva) }
   world
@@ -35,7 +35,7 @@ fn World.hatch_worker(edit self, leaf: Size) {
 }
 
 fn World.hatch_nurse(edit self, larva: Size) {
-  nest = @town.nest
+  nest = @town.nest()
   place = somewhere_on(edit @town, nest)
   @nurses.push(Nurse { body: Body.hatch(edit @town, place), larva })
 }

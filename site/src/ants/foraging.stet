@@ -60,8 +60,8 @@ pub fn to_honeydew(edit town: Town) -> Job? {
 // A colony that's short of silk can't sew its way out to a drop, so it takes what it can walk to.
 fn choose_drop(edit town: Town) -> Drop? {
   if town.is_short_of_silk() {
-    near =
-      town.honeydew.choose(edit town.rng, drop => town.routes.joins(town.nest, drop.place.leaf))
+    nest = town.nest()
+    near = town.honeydew.choose(edit town.rng, drop => town.routes.joins(nest, drop.place.leaf))
     if near is not none { return near }
   }
 
@@ -69,6 +69,6 @@ fn choose_drop(edit town: Town) -> Drop? {
 }
 
 pub fn homeward(edit town: Town) -> Job {
-  nest = town.nest
+  nest = town.nest()
   :carrying(somewhere_on(edit town, nest))
 }

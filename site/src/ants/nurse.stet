@@ -72,7 +72,7 @@ fn Nurse.call_to_answer(self, town: Town, served: [GapId]) -> GapId? {
 }
 
 fn Nurse.find_duty(self, edit town: Town) -> Duty {
-  (leaf, nest) = (@body.leaf(town), town.nest)
+  (leaf, nest) = (@body.leaf(town), town.nest())
   is_hungry = @silk(town) < larva_capacity / 2
   if is_hungry and town.routes.joins(leaf, nest) { return :feeding(somewhere_on(edit town, nest)) }
   :strolling(somewhere_near(edit town, leaf))

@@ -12,7 +12,7 @@ fn two_teams() -> (Town, GapId) {
 }
 
 fn hatch_on_nest(edit town: Town) -> Worker {
-  place = Place { leaf: town.nest, spot: shading.Vec2.zero() }
+  place = Place { leaf: town.nest(), spot: shading.Vec2.zero() }
   Worker { body: Body.hatch(edit town, place), job: :resting(60) }
 }
 

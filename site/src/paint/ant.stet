@@ -80,7 +80,7 @@ fn nurse_figure(nurse: Nurse, town: Town) -> Figure {
 
 // The queen only marks the nest. She shifts her feet, but never leaves her place.
 fn queen(town: Town) -> Figure {
-  (leaf, fidget) = (town.canopy.leaves[town.nest], sin(town.time() * 0.5))
+  (leaf, fidget) = (town.canopy.leaves[town.nest()], sin(town.time() * 0.5))
   facing = leaf.facing.rotate(direction(fidget * 0.2))
   Figure { at: leaf.center, facing, stride: fidget, size: 2.1, belly: old_gold, swelling: 1.4 }
 }

@@ -102,5 +102,5 @@ fn is_whole(town: Town) -> Bool {
   }
 
   by_street = Routes(town.canopy.leaves.size, streets)
-  town.all_leaves().all(leaf => by_street.joins(town.nest, leaf))
+  town.all_leaves().all(leaf => by_street.joins(town.nest(), leaf))
 }

@@ -41,8 +41,9 @@ test "a finished seam frees its team, and holds without it" {
 test "a seam that's wrenched apart snaps, and its silk is lost" {
   var (town, gap) = town_with_team()
   sew_up(edit town, gap)
-  (sewn, far) = (town.ledger.silk.sewn, town.sites[gap].shores.other_than(town.nest))
-  away = (town.canopy.leaves[far].center - town.canopy.leaves[town.nest].center).normalize_or_zero()
+  (sewn, far) = (town.ledger.silk.sewn, town.sites[gap].shores.other_than(town.nest()))
+  away =
+    (town.canopy.leaves[far].center - town.canopy.leaves[town.nest()].center).normalize_or_zero()
   var has_glinted = false
   for _ in 0..ticks_in(3) {
     town.canopy.leaves[far].push(town.canopy.leaves[far].center, away * 300)

@@ -11,8 +11,6 @@ import ../units { hundredths, tick, ticks_in }
 import ./chain { ant_length }
 import ./seam { Seam }
 
-const most_files = 4
-
 // These are how fast an ant can draw an edge in, and how much faster a team pulls after a second.
 const ant_strength: F32 = 6.5
 const heave_rate: F32 = 2.6
@@ -22,7 +20,8 @@ const heave_rate: F32 = 2.6
 const stubborn_seconds = 11
 const holding_seconds = 26
 
-// `files` are the pegs that it holds, and `depth` is how many ants make up a file.
+// `files` are the pegs that it holds, a pair for each stitch of its seam. `depth` is how many ants
+// make up a file.
 pub type Team {
   pub readonly home: LeafId,
   pub readonly files: List<Pair>,
@@ -35,7 +34,6 @@ pub type Team {
 pub fn Team.new(canopy: Canopy, shores: Shores, seam: Seam, home: LeafId) -> Team {
   var files = seam.stitches.map(stitch => stitch.pair)
   files.sort_with((a, b) => shores.width(canopy, a) < shores.width(canopy, b))
-  files.truncate(most_files)
   Team { home, files, progress: Progress(open_width(canopy, shores, seam)) }
 }
 

@@ -27,9 +27,9 @@ const wild_drops = 3
 // for a wide gap.
 const building_toll: F32 = 12
 
-// Each of the ledger's gaps has the site with the same index. `nest` is the queen's leaf.
-// `routes` go by the ways that are open, and `wishes` also by those that could be built.
-// Leaves turn by themselves after the step `clock_start`.
+// Each of the ledger's gaps has the site with the same index. `routes` go by the ways that are
+// open, and `wishes` also by those that could be built. Leaves turn by themselves after the step
+// `clock_start`.
 pub data Town {
   canopy: Canopy,
   ledger: Ledger,
@@ -41,7 +41,6 @@ pub data Town {
   honeydew: Honeydew = Honeydew(),
   glints: List<Glint> = [],
   windfalls: List<Windfall> = [],
-  nest: LeafId,
   rng: Rng,
   ticks: Int = 0,
   clock_start: Int = seasons.latest_start,
@@ -71,10 +70,12 @@ pub fn Town.new(seed: Int, aspect: F32) -> Town {
     wishes: routes,
     rooms: Rooms(canopy.leaves.size),
     trails: Trails(canopy.leaves.size),
-    nest,
     rng,
   }
 }
+
+// The queen's leaf.
+pub fn Town.nest(self) -> LeafId { @ledger.lives.nest }
 
 pub fn Town.time(self) -> F32 { F32(@ticks) * tick }
 
@@ -133,8 +134,8 @@ fn Town.drip(edit self) {
   @honeydew.dry()
   if @honeydew.drops.count(drop => not drop.is_dabbed) >= wild_drops { return }
 
-  around = @canopy.leaves_around(@canopy.leaves[@nest].center)
-  reached = around.count(leaf => @routes.joins(@nest, leaf))
+  around = @canopy.leaves_around(@canopy.leaves[@nest()].center)
+  reached = around.count(leaf => @routes.joins(@nest(), leaf))
   leaf = around[1 + @rng.below(min(reached + 7, around.size - 1))]
   spot = direction(random_between(edit @rng, 0, 6)) * 0.3
   if @ledger.is_alive(leaf) { @honeydew.add(Place { leaf, spot }, false) }

@@ -16,15 +16,15 @@ test "a team makes a chain, and then hauls the leaves into contact" {
 test "an ant that can't reach across moves nothing, stops drawing recruits, and gives up" {
   var town = Town(1, 1.6), left_alone = Town(1, 1.6)
   gap = gap_by_nest(town, 3)
-  nest_center = town.canopy.leaves[town.nest].center
+  nest_center = town.canopy.leaves[town.nest()].center
   add_haulers(edit town, gap, 1)
   pass(edit town, 2)
-  expect recruiting.choose(calls(town, town.nest, nest_center))?.gap == gap
+  expect recruiting.choose(calls(town, town.nest(), nest_center))?.gap == gap
 
   pass(edit town, 6)
   pass(edit left_alone, 8)
   expect town.canopy == left_alone.canopy
-  expect recruiting.choose(calls(town, town.nest, nest_center)) is none
+  expect recruiting.choose(calls(town, town.nest(), nest_center)) is none
 
   pass(edit town, 5)
   expect town.sites[gap].team is none and town.ledger.ants[0].hold is none
@@ -44,7 +44,7 @@ test "the leaves spring apart when a team lets go without sewing them" {
 test "a team is heard across a gap only if there's a way over" {
   var town = Town(1, 1.6)
   gap = gap_by_nest(town, 3)
-  far = town.sites[gap].shores.other_than(town.nest)
+  far = town.sites[gap].shores.other_than(town.nest())
   add_haulers(edit town, gap, 1)
   pass(edit town, 1)
   expect calls(town, far, town.canopy.leaves[far].center).is_empty()
@@ -60,7 +60,7 @@ test "no team is founded where a third leaf is in the way" {
   middle = town.sites[gap].shores.middle(town.canopy, town.sites[gap].gate)
   stray = town.canopy.leaves_around(middle).last() else panic("there are leaves")
   town.canopy.leaves[stray] = Leaf(middle, 0, shading.vec2(8, 4))
-  ant = town.ledger.hatch(town.nest)
+  ant = town.ledger.hatch(town.nest())
   expect not take_hold(edit town, ant, gap)
 }
 

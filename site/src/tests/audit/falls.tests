@@ -32,7 +32,7 @@ pub fn Falls.check(edit self, before: Before, world: World, edit seen: Seen) {
   check_ants(before, world, edit seen)
   @check_gust(before, world, edit seen)
   expect town.all_leaves().count(leaf => phase_of(world, leaf) != :green) <= 6
-  expect phase_of(world, town.nest) == :green
+  expect phase_of(world, town.nest()) == :green
   for leaf in town.all_leaves() {
     if not is_living(world, leaf) { check_closed(world, leaf) }
     if is_missing(world, leaf) { check_missing(world, leaf) }

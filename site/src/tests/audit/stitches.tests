@@ -13,7 +13,7 @@ pub fn check_stitches(before: Before, world: World, edit seen: Seen) {
     if silk == had { continue }
     [nurse] = world.nurses.filter(nurse => nurse.larva == larva) else panic("it has one nurse")
     if silk > had {
-      expect nurse.body.leaf(world.town) == world.town.nest
+      expect nurse.body.leaf(world.town) == world.town.nest()
       continue
     }
 
@@ -48,7 +48,7 @@ pub fn check_deliveries(before: Before, world: World, edit seen: Seen) {
   for index, was in before.workers {
     worker = world.workers[index]
     if not was.is_laden or worker.is_laden { continue }
-    expect worker.body.leaf(world.town) == world.town.nest
+    expect worker.body.leaf(world.town) == world.town.nest()
     sips += 1
   }
 

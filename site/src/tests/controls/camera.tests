@@ -33,7 +33,7 @@ fn view_after(edit stage: Stage, seconds: Int) -> Camera2d {
 test "the camera starts on the nest and draws back, unless the viewer has steered it" {
   var left_alone = Stage(1, window), steered = Stage(1, window)
   first = left_alone.camera.view()
-  expect (pixel_of_leaf(left_alone, left_alone.world.town.nest) - window / 2).length() < 120
+  expect (pixel_of_leaf(left_alone, left_alone.world.town.nest()) - window / 2).length() < 120
   expect view_after(edit left_alone, 90).size.x > first.size.x * 1.2
 
   steered.apply(zoom(1.5))

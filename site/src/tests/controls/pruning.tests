@@ -130,7 +130,7 @@ test "T prunes the leaf at the ring, and a refusal is a line that goes by itself
   set_time_limit(4m)
   (tab, stage) = open_page()
   under_ring = stage.world.town.canopy.place_at(stage.camera.point_under(stage.camera.window / 2))
-  expect under_ring is some(place) and place.leaf != stage.world.town.nest
+  expect under_ring is some(place) and place.leaf != stage.world.town.nest()
   for key in ["x", "t"] { tab.press(key) }
   expect not is_pruning(tab)
   for key in ["x", "t"] { tab.press(key) }

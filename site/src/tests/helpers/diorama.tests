@@ -56,7 +56,7 @@ pub fn Diorama.new(leaves: [Leaf], gaps: [(LeafId, LeafId)]) -> Diorama {
 
   routes = Routes(leaves.size, [])
   (rooms, trails, rng) = (Rooms(leaves.size), Trails(leaves.size), random.new(1))
-  town = Town { canopy, ledger, sites, routes, wishes: routes, rooms, trails, nest: 0, rng }
+  town = Town { canopy, ledger, sites, routes, wishes: routes, rooms, trails, rng }
   Diorama { pins: leaves, town }
 }
 

@@ -7,13 +7,13 @@ import ../../units { ticks_in }
 
 // The narrowest gap beside the nest that takes a chain of just so many ants.
 pub fn gap_by_nest(town: Town, ants: Int) -> GapId {
-  town.ledger.gaps.find_where(gap => gap.borders(town.nest) and gap.ants_to_span() == ants)
+  town.ledger.gaps.find_where(gap => gap.borders(town.nest()) and gap.ants_to_span() == ants)
     else panic("the nest has no such gap")
 }
 
 pub fn add_haulers(edit town: Town, gap: GapId, count: Int) {
   for _ in 0..count {
-    ant = town.ledger.hatch(town.nest)
+    ant = town.ledger.hatch(town.nest())
     expect works.take_hold(edit town, ant, gap)
   }
 }

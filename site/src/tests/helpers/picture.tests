@@ -74,7 +74,7 @@ pub fn is_in_view(stage: Stage, at: Vec2) -> Bool {
 // The leaf that's so many places out from the nest.
 pub fn leaf_out(stage: Stage, rank: Size) -> Size {
   canopy = stage.world.town.canopy
-  canopy.leaves_around(canopy.leaves[stage.world.town.nest].center)[rank]
+  canopy.leaves_around(canopy.leaves[stage.world.town.nest()].center)[rank]
 }
 
 // How far a point is from the middle of the nearest ant, other than the one that's being looked at.

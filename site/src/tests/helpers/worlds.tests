@@ -18,7 +18,7 @@ pub fn run_until(edit world: World, seconds: F64) {
 pub fn pruned_at_150(leaf: LeafId) -> World {
   var world = World(1, 1.6)
   run_until(edit world, 150.0)
-  expect world.town.nest == 44 and world.prune(leaf) is none
+  expect world.town.nest() == 44 and world.prune(leaf) is none
   world
 }
 
@@ -36,7 +36,7 @@ pub fn bodies_of(world: World) -> List<Body> {
 // The leaves that finished seams join to the nest's.
 pub fn town_leaves(world: World) -> List<Size> {
   streets = world.town.sites.filter(site => site.seam.is_finished()).map(site => site.shores)
-  var joined: List<Size> = [world.town.nest]
+  var joined: List<Size> = [world.town.nest()]
   while streets.first_where(its => joined.has(its.first) != joined.has(its.second)) is some(next) {
     joined.push(if joined.has(next.first) { next.second } else { next.first })
   }

@@ -67,7 +67,7 @@ test "the queen sits in the nest, twice a worker's size, with a gaster of old go
 }
 
 fn along_nest(stage: Stage, ahead: F32) -> Vec2 {
-  nest = stage.world.town.canopy.leaves[stage.world.town.nest]
+  nest = stage.world.town.canopy.leaves[stage.world.town.nest()]
   nest.center + nest.facing * ahead
 }
 
@@ -84,7 +84,7 @@ fn well_trodden(stage: Stage) -> List<Vec2> {
   town = stage.world.town
   var points = List<Vec2>()
   for id, leaf in town.canopy.leaves {
-    if town.honeydew.drops.any(drop => drop.place.leaf == id) or id == town.nest { continue }
+    if town.honeydew.drops.any(drop => drop.place.leaf == id) or id == town.nest() { continue }
     for k in 0..3000 {
       spot = direction(F32(k) * 2.4) * (F32(k) / 5000).sqrt()
       is_strong = trails.scent_at(town.trails.scent, id, on_outline(spot)) > 0.4

@@ -58,7 +58,7 @@ test "the ants build out to honeydew, on whichever side it's dabbed" {
 
 fn leaf_at(world: World, x: F32) -> Size { world.town.canopy.leaves_around(vec2(x, 15))[0] }
 
-fn reaches(world: World, leaf: Size) -> Bool { world.town.routes.joins(world.town.nest, leaf) }
+fn reaches(world: World, leaf: Size) -> Bool { world.town.routes.joins(world.town.nest(), leaf) }
 
 test "the colony builds rooms, and grows to fill them" {
   var world = World(1, 1.6)

@@ -36,7 +36,8 @@ test "left alone for nine minutes, ants can walk to nine leaves in ten, and have
   run_for(edit world, 540)
 
   town = world.town
-  joined = town.canopy.leaves_around(Vec2.zero()).count(leaf => town.routes.joins(town.nest, leaf))
+  joined =
+    town.canopy.leaves_around(Vec2.zero()).count(leaf => town.routes.joins(town.nest(), leaf))
   expect joined * 10 >= town.canopy.leaves.size * 9
   expect town.rooms.all.size >= 35
 }
