@@ -4,7 +4,7 @@ import random { Rng }
 import shading { Vec2, direction, noise, sin, sqrt, vec2 }
 import ../rules/gap { LeafId }
 import ../units { hundredths, tick }
-import ./growth { Bud }
+import ./growth { Sprout }
 import ./leaf { Leaf, Spot }
 import ./shores { Shores }
 import ./stalk { Stalk }
@@ -41,23 +41,23 @@ pub data Canopy {
 pub fn Canopy.new(edit rng: Rng, aspect: F32) -> Canopy {
   extent = vec2(sqrt(quarter_area * aspect), sqrt(quarter_area / aspect))
   twigs = growth.twigs(edit rng, extent)
-  buds = without_strays(growth.leaves(edit rng, twigs, extent))
-  leaves = buds.map(bud => bud.leaf)
-  stalks = buds.map(bud => Stalk(twigs, bud.twig, bud.leaf))
+  sprouts = without_strays(growth.leaves(edit rng, twigs, extent))
+  leaves = sprouts.map(sprout => sprout.leaf)
+  stalks = sprouts.map(sprout => Stalk(twigs, sprout.twig, sprout.leaf))
   Canopy { extent, twigs, leaves, stalks, neighbors: find_neighbors(leaves) }
 }
 
 // A stray leaf or two never grow. Any more than that are a spray, which stays.
-fn without_strays(buds: [Bud]) -> List<Bud> {
-  claim buds.size - 2 <= result.size <= buds.size
+fn without_strays(sprouts: [Sprout]) -> List<Sprout> {
+  claim sprouts.size - 2 <= result.size <= sprouts.size
 
-  crown = crown_of(buds.map(bud => bud.leaf))
-  var kept = List<Bud>()
-  for id, bud in buds {
-    if crown.has(id) { kept.push(bud) }
+  crown = crown_of(sprouts.map(sprout => sprout.leaf))
+  var kept = List<Sprout>()
+  for id, sprout in sprouts {
+    if crown.has(id) { kept.push(sprout) }
   }
 
-  if buds.size - kept.size <= most_strays { kept } else { buds }
+  if sprouts.size - kept.size <= most_strays { kept } else { sprouts }
 }
 
 // The leaf in the middle, and all that can be reached from it without crossing a `stray_gap`.

@@ -55,10 +55,10 @@ test "leaves are neighbors unless they grew more than 30 units apart" {
 
 // Leaves that lie tip to base along the x axis, with these gaps between them. The first is in the
 // middle of the canopy.
-fn row_of_buds(gaps: [F32]) -> List<Bud> {
+fn row_of_sprouts(gaps: [F32]) -> List<Sprout> {
   List.filled_by(gaps.size + 1, k => {
     center = vec2(F32(k) * 16 + gaps[..k].sum(), 0)
-    Bud { twig: 1, home: center, leaf: Leaf(center, 0, vec2(8, 4)) }
+    Sprout { twig: 1, home: center, leaf: Leaf(center, 0, vec2(8, 4)) }
   })
 }
 
@@ -71,8 +71,8 @@ test "a leaf or two that would be six units from the rest never grow, but three 
     ([2, 6, 6], 2),
     ([2, 6, 2, 2], 5),
   )
-  buds = row_of_buds(gaps)
-  expect without_strays(buds) == buds[..grown]
+  sprouts = row_of_sprouts(gaps)
+  expect without_strays(sprouts) == sprouts[..grown]
 }
 
 test "a bare stalk touches nothing, and its bud eases aside a leaf that has taken its place" {

@@ -12,8 +12,8 @@ const leaf_spacing: F32 = 13
 const wanted_gap: F32 = 3.1
 const growing_rounds = 70
 
-// A leaf that's still growing. `home` is where its base would like to be.
-pub data Bud { twig: Size, home: Vec2, leaf: Leaf }
+// A leaf of a canopy that's still being grown. `home` is where its base would like to be.
+pub data Sprout { twig: Size, home: Vec2, leaf: Leaf }
 
 // The first twig is the bough, which runs along the longer side. `extent` is half the rectangle's
 // size, and its middle is the origin.
@@ -47,21 +47,21 @@ fn is_inside(at: Vec2, extent: Vec2) -> Bool {
   (at.x / extent.x).powi(6) + (at.y / extent.y).powi(6) < 1
 }
 
-pub fn leaves(edit rng: Rng, twigs: [Twig], extent: Vec2) -> List<Bud> {
-  var buds = List<Bud>()
+pub fn leaves(edit rng: Rng, twigs: [Twig], extent: Vec2) -> List<Sprout> {
+  var sprouts = List<Sprout>()
   for id in 1..twigs.size {
     for (along, slant) in leaf_places(edit rng, twigs[id].length) {
-      bud = sprout(edit rng, twigs, id, along, slant)
-      has_room = buds.all(other => (other.leaf.center - bud.leaf.center).length() > 8)
-      if has_room and is_inside(bud.leaf.midrib(0.4), extent) { buds.push(bud) }
+      sprout = start_leaf(edit rng, twigs, id, along, slant)
+      has_room = sprouts.all(other => (other.leaf.center - sprout.leaf.center).length() > 8)
+      if has_room and is_inside(sprout.leaf.midrib(0.4), extent) { sprouts.push(sprout) }
     }
   }
 
   for _ in 0..growing_rounds {
-    for id in 0..buds.size { buds[id].leaf = grown(buds, id) }
+    for id in 0..sprouts.size { sprouts[id].leaf = grown(sprouts, id) }
   }
 
-  buds
+  sprouts
 }
 
 // Leaves alternate along a twig, and one more points straight out from its tip.
@@ -77,19 +77,19 @@ fn leaf_places(edit rng: Rng, length: F32) -> List<(F32, F32)> {
   places
 }
 
-fn sprout(edit rng: Rng, twigs: [Twig], twig: Size, along: F32, slant: F32) -> Bud {
+fn start_leaf(edit rng: Rng, twigs: [Twig], twig: Size, along: F32, slant: F32) -> Sprout {
   angle = twigs[twig].heading(along) + slant
   home = twigs[twig].point(along) + direction(angle) * 2.6
   size = vec2(1, random_between(edit rng, 0.52, 0.62)) * 7
-  Bud { twig, home, leaf: Leaf(home + direction(angle) * size.x, angle, size) }
+  Sprout { twig, home, leaf: Leaf(home + direction(angle) * size.x, angle, size) }
 }
 
 // A leaf edges away from those that crowd it, and swells if none does.
-fn grown(buds: [Bud], id: Size) -> Leaf {
-  leaf = buds[id].leaf
-  var shift = (buds[id].home - leaf.midrib(-1)) * 0.06, turn: F32 = 0, crowding: F32 = 0
+fn grown(sprouts: [Sprout], id: Size) -> Leaf {
+  leaf = sprouts[id].leaf
+  var shift = (sprouts[id].home - leaf.midrib(-1)) * 0.06, turn: F32 = 0, crowding: F32 = 0
   turn += (leaf.midrib(-1) - leaf.center).cross(shift) * 0.012
-  for other_id, other in buds {
+  for other_id, other in sprouts {
     if other_id == id { continue }
     press = leaf.press_on(other.leaf, wanted_gap) else continue
     shift += press.clear_by * 0.3

@@ -8,6 +8,9 @@ import shading { Vec2, cos, sqrt, vec2 }
 pub const peg_count = 32
 pub type Peg = Int where 0 <= it < peg_count
 
+// The stalk joins the leaf here, across from its tip.
+pub const base_peg: Peg = peg_count / 2
+
 pub const pegs: List<Vec2> = List.filled_by(peg_count, k => place_peg(k))
 
 // The edge that's drawn is a curve, which swells out between the pegs. Dots trace it, counting from

@@ -3,6 +3,7 @@ import gpu
 import graphics { RenderPass }
 import shading { Quad, Rgb, Rgba, Vec2, direction, mix, noise, rgb, smoothstep, sqrt, vec2 }
 import ../canopy/canopy { Canopy }
+import ../canopy/outline { base_peg }
 import ../canopy/twig { Twig }
 import ./light { Light }
 import ./shapes { along_segment }
@@ -31,7 +32,8 @@ pub fn limbs(canopy: Canopy, lit_twig: Size?) -> List<Limb> {
   var all = List<Limb>()
   for id, stalk in canopy.stalks {
     leaf = canopy.leaves[id]
-    add_stalk(edit all, canopy.twigs[stalk.twig].point(stalk.along), leaf.rim[16], leaf.facing)
+    root = canopy.twigs[stalk.twig].point(stalk.along)
+    add_stalk(edit all, root, leaf.rim[base_peg], leaf.facing)
   }
 
   for id, twig in reverse canopy.twigs {

@@ -20,7 +20,7 @@ pub type Honeydew { pub readonly drops: List<Drop> = [], next_id: Int = 0 }
 
 pub fn Honeydew.new() -> Honeydew { Honeydew {} }
 
-// If there are too many drops, the oldest dries up.
+// If there are too many drops, the oldest goes.
 pub fn Honeydew.add(edit self, place: Place, is_dabbed: Bool) {
   if @drops.size == most_drops { _ = @drops.remove(0) }
   sips = if is_dabbed { dabbed_sips } else { wild_sips }
@@ -47,11 +47,12 @@ pub fn Honeydew.choose(self, edit rng: Rng, will_do: fn(Drop) -> Bool) -> Drop? 
 }
 
 // Every drop loses a sip to the sun, so that one which no ant can reach doesn't lie there forever.
-pub fn Honeydew.dry(edit self) {
+pub fn Honeydew.evaporate(edit self) {
   for edit drop in @drops { drop.sips = max(drop.sips - 1, 0) }
 }
 
-pub fn Honeydew.dry_up(edit self, leaf: LeafId) { @drops.retain(drop => drop.place.leaf != leaf) }
+// Removes every drop from a leaf.
+pub fn Honeydew.wipe(edit self, leaf: LeafId) { @drops.retain(drop => drop.place.leaf != leaf) }
 
 pub fn Honeydew.step(edit self) {
   for edit drop in @drops {

@@ -7,7 +7,7 @@ import ./town { Town, toll }
 pub fn shortest_walk(town: Town, gap: GapId, from: LeafId, trip: Trip) -> F32 {
   site = town.sites[gap]
   var least = F32.infinity()
-  for pair in site.crossings(town.canopy) {
+  for pair in site.bridged_pairs(town.canopy) {
     least = min(least, trip.by(site.crossing(town.canopy, from, pair, pair)))
   }
 

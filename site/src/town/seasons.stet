@@ -53,7 +53,7 @@ pub fn step(edit town: Town) -> Bool {
 
 fn wither(edit town: Town, leaf: LeafId) {
   for gap in town.ledger.gaps_around(leaf) { works.disband(edit town, gap, 0) }
-  town.honeydew.dry_up(leaf)
+  town.honeydew.wipe(leaf)
 }
 
 // The ledger has already lost the stitches, and moved on from the `life` that the leaf had.

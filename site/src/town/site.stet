@@ -89,7 +89,7 @@ fn Site.stitch_near(self, canopy: Canopy, at: Vec2) -> Pair {
 }
 
 // Every pair that's a way over: each stitch, each chain, and the gate if its edges touch.
-pub fn Site.crossings(self, canopy: Canopy) -> List<Pair> {
+pub fn Site.bridged_pairs(self, canopy: Canopy) -> List<Pair> {
   var pairs = @seam.sewn_pairs() + @chains
   if hundredths(@width(canopy)) <= touching_width { pairs.push(@gate) }
   pairs

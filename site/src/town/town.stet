@@ -131,7 +131,7 @@ fn Town.fade_traffic(edit self, seconds: F32) {
 
 // Bugs in the branches above drip honeydew on the town, and on the leaves just beyond it.
 fn Town.drip(edit self) {
-  @honeydew.dry()
+  @honeydew.evaporate()
   if @honeydew.drops.count(drop => not drop.is_dabbed) >= wild_drops { return }
 
   around = @canopy.leaves_around(@canopy.leaves[@nest()].center)

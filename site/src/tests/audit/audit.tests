@@ -104,10 +104,10 @@ test "the rules hold through the gust at dawn" {
 
 test "the town reaches outlying leaves within fifteen minutes, and the rules hold all the way" {
   set_time_limit(15m)
-  (seed, aspect, buds) =
+  (seed, aspect, sprouts) =
     each((44, F32(1.6), 53), (18, F32(2.2), 55), (18, F32(0.5), 57), (5, F32(0.5), 50))
   var world = World(seed, aspect), audit = Audit {}
-  expect buds - 2 <= world.town.canopy.leaves.size <= buds
+  expect sprouts - 2 <= world.town.canopy.leaves.size <= sprouts
   while not is_one_town(world) {
     expect world.town.ticks < ticks_in(15 * 60)
     audit.run_for(edit world, 1)
