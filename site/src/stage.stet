@@ -169,8 +169,7 @@ pub fn Stage.apply(edit self, input: Input) {
     :grab_or_release(pixel) if @grip is none => @take_hold(@camera.point_under(pixel), :by_key)
     :grab_or_release(_) => @let_go()
     :reach(pixel) => @bend_toward(pixel)
-    :tap(pixel, time) if @is_pruning => @prune(@camera.point_under(pixel), time)
-    :tap(pixel, time) => @dab(@camera.point_under(pixel), time)
+    :tap(pixel, time) => @tap(pixel, time)
     :toggle_following(at_once) => @toggle_following(at_once)
     :toggle_pruning => @is_pruning = not @is_pruning
     :stop_pruning => @is_pruning = false
@@ -188,17 +187,23 @@ fn Stage.toggle_following(edit self, at_once: Bool) {
   if at_once { @frame_town(1.0) } else { @glide_left = glide_seconds }
 }
 
-fn Stage.prune(edit self, at: Vec2, time: Duration) {
-  place = @world.town.canopy.place_at(at) else return
-  @refusal = @world.prune(place.leaf)
-  @is_pruning = @refusal is not none
-  if @refusal is none { @pruned_at[place.leaf] = time }
+fn Stage.tap(edit self, pixel: Vec2, time: Duration) {
+  place = @world.town.canopy.place_at(@camera.point_under(pixel)) else return
+  if @is_pruning {
+    @prune(place.leaf, time)
+  } else if not @has_just_pruned(place.leaf, time) {
+    _ = @world.dab(place)
+  }
 }
 
-fn Stage.dab(edit self, at: Vec2, time: Duration) {
-  place = @world.town.canopy.place_at(at) else return
-  if @pruned_at.get(place.leaf) is some(pruned) and time - pruned < double_click_time { return }
-  _ = @world.dab(at)
+fn Stage.prune(edit self, leaf: LeafId, time: Duration) {
+  @refusal = @world.prune(leaf)
+  @is_pruning = @refusal is not none
+  if @refusal is none { @pruned_at[leaf] = time }
+}
+
+fn Stage.has_just_pruned(self, leaf: LeafId, time: Duration) -> Bool {
+  @pruned_at.get(leaf) is some(pruned) and time - pruned < double_click_time
 }
 
 fn Stage.take_hold(edit self, at: Vec2, hold: Hold) {

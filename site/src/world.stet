@@ -40,10 +40,8 @@ fn World.hatch_nurse(edit self, larva: Size) {
   @nurses.push(Nurse { body: Body.hatch(edit @town, place), larva })
 }
 
-// Leaves a drop of honeydew at a point, and says whether there was a leaf there to take it. A
-// turning leaf revives.
-pub fn World.dab(edit self, at: Vec2) -> Bool {
-  place = @town.canopy.place_at(at) else return false
+// Leaves a drop of honeydew, and says whether the leaf could take it. A turning leaf revives.
+pub fn World.dab(edit self, place: Place) -> Bool {
   if not @town.ledger.is_alive(place.leaf) { return false }
   @town.ledger.revive(place.leaf)
 
@@ -56,7 +54,10 @@ pub fn World.dab(edit self, at: Vec2) -> Bool {
 pub fn World.dab_somewhere(edit self) {
   alive = @town.all_leaves().filter(leaf => @town.ledger.is_alive(leaf))
   leaf = alive[@town.rng.below(alive.size)]
-  _ = @dab(@town.canopy.leaves[leaf].center)
+
+  // The drop lands on whichever leaf is on top there.
+  place = @town.canopy.place_at(@town.canopy.leaves[leaf].center) else return
+  _ = @dab(place)
 }
 
 // Starts a leaf turning, or says why it can't.

@@ -15,6 +15,15 @@ test "a tap dabs the leaf that's under it, however far the view is zoomed in" {
   expect stage.world.town.honeydew.drops.last()?.place.leaf == 30
 }
 
+test "honeydew can be dabbed on a leaf, and not on the air" {
+  var stage = Stage(1, window)
+  before = copy stage.world.town.honeydew
+  stage.apply(:tap(stage.camera.pixel_of(vec2(500, 0)), 0s))
+  expect stage.world.town.honeydew == before
+  stage.apply(:tap(pixel_of_leaf(stage, 7), 0s))
+  expect stage.world.town.honeydew.drops[before.drops.size..].map(drop => drop.place.leaf) == [7]
+}
+
 // ## On the page
 
 test "a tap leaves a golden drop on the leaf" with test_tabs {

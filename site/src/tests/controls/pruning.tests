@@ -6,7 +6,7 @@ import ../../stage { Input, Stage, head_start_seconds }
 import ../helpers/inputs { drag_to, held_twigs, pixel_of_leaf, step_for, window }
 import ../helpers/page { Pace, click, is_announced, is_pruning, open_page, play_frames }
 import ../helpers/picture { color_of, develop, gilding_on, is_gold }
-import ../helpers/worlds { phase_of }
+import ../helpers/worlds { dab_at, phase_of }
 
 // ## On the stage alone
 
@@ -91,7 +91,10 @@ test "a tap dabs its leaf unless that one was pruned less than half a second ago
       }
       :dab(k) => {
         pixel = pixel_of_leaf(stage, leaves[k])
-        if (pruned[k] else -500) + 500 <= now { expect wanted.dab(stage.camera.point_under(pixel)) }
+        if (pruned[k] else -500) + 500 <= now {
+          expect dab_at(edit wanted, stage.camera.point_under(pixel))
+        }
+
         stage.apply(:tap(pixel, 1ms * now))
       }
       :dab_somewhere => {
@@ -147,7 +150,7 @@ const other = vec2(180, 200)
 // Whether the leaf at a pixel looks to be turning, and whether it has a drop from a dab there.
 fn look_at(tab: BrowserTab, stage: Stage, pixel: Vec2) -> (Bool, Bool) {
   var dabbed = copy stage.world
-  expect dabbed.dab(stage.camera.point_under(pixel))
+  expect dab_at(edit dabbed, stage.camera.point_under(pixel))
   drop = dabbed.town.honeydew.drops.last() else panic("it was dabbed")
   develop(tab)
   is_turning = gilding_on(tab, stage, drop.place.leaf) >= 8

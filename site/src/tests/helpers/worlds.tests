@@ -22,8 +22,15 @@ pub fn pruned_at_150(leaf: LeafId) -> World {
   world
 }
 
+// Says whether there was a leaf at that point, and it took the drop.
+pub fn dab_at(edit world: World, at: Vec2) -> Bool {
+  place = world.town.canopy.place_at(at) else return false
+  world.dab(place)
+}
+
 pub fn dab_leaf(edit world: World, leaf: LeafId) -> Bool {
-  world.dab(world.town.canopy.leaves[leaf].center)
+  middle = world.town.canopy.leaves[leaf].center
+  dab_at(edit world, middle)
 }
 
 // ## The whole town

@@ -3,7 +3,7 @@ import shading { vec2 }
 import ../../tally { Tally }
 import ../../units { day_seconds }
 import ../../world { World }
-import ../helpers/worlds { run_for, run_until }
+import ../helpers/worlds { dab_leaf, run_for, run_until }
 
 test "ants wander about their leaves" {
   var world = World(1, 1.6)
@@ -35,19 +35,12 @@ test "nurses sew what the teams hold, and the colony spreads along the seams" {
   expect leaves_with_ants(world) > first_leaves
 }
 
-test "honeydew can be dabbed on a leaf, and not on the air" {
-  var world = World(1, 1.6)
-  expect not world.dab(vec2(500, 0)) and world.town.honeydew.drops.is_empty()
-  expect world.dab(world.town.canopy.leaves[7].center)
-  expect world.town.honeydew.drops.map(drop => drop.place.leaf) == [7]
-}
-
 test "the ants build out to honeydew, on whichever side it's dabbed" {
   var west = World(1, 1.6), east = World(1, 1.6)
   (left, right) = (leaf_at(west, -50), leaf_at(east, 50))
   for _ in 0..4 {
-    expect west.dab(west.town.canopy.leaves[left].center)
-    expect east.dab(east.town.canopy.leaves[right].center)
+    expect dab_leaf(edit west, left)
+    expect dab_leaf(edit east, right)
     run_for(edit west, 20)
     run_for(edit east, 20)
   }

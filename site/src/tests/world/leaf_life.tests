@@ -6,7 +6,7 @@ import ../../units { ticks_in }
 import ../../world { World }
 import ../helpers/diorama { Diorama, left_leaf, right_leaf }
 import ../helpers/worlds {
-  ants_on, dab_leaf, drops_on, is_glazed_at, phase_of, pruned_at_150, rooms_on, run_until,
+  ants_on, dab_at, dab_leaf, drops_on, is_glazed_at, phase_of, pruned_at_150, rooms_on, run_until,
   streets_on,
 }
 
@@ -22,7 +22,7 @@ test "a wild leaf with no ants falls as it withers, and takes no honeydew until 
 
   run_until(edit world, 185.0)
   drops = copy world.town.honeydew.drops
-  expect not world.dab(before.center) and world.town.honeydew.drops == drops
+  expect not dab_at(edit world, before.center) and world.town.honeydew.drops == drops
   run_until(edit world, 189.9)
   expect phase_of(world, 54) == :fallen
   run_until(edit world, 190.1)
@@ -31,7 +31,7 @@ test "a wild leaf with no ants falls as it withers, and takes no honeydew until 
   expect not dab_leaf(edit world, 54) and drops_on(world, 54) == 0
 
   run_until(edit world, 221.0)
-  expect world.dab(before.center) and drops_on(world, 54) == 1
+  expect dab_at(edit world, before.center) and drops_on(world, 54) == 1
   expect phase_of(world, 54) == :green and world.town.canopy.leaves[54].size == before.size
 }
 

@@ -3,7 +3,7 @@ import shading { Vec2 }
 import ../../town/town { Town }
 import ../../units { hundredths, ticks_in }
 import ../../world { World }
-import ../helpers/worlds { is_one_town, run_for, stitches_ever, town_leaves }
+import ../helpers/worlds { dab_leaf, is_one_town, run_for, stitches_ever, town_leaves }
 
 fn shape_of(seed: Int) -> F32 { [F32(1.6), 0.5, 1, 2.2][(seed - 1) % 4] }
 
@@ -68,7 +68,7 @@ test "honeydew on a leaf that the town has drawn away from gets it sewn" {
   run_for(edit world, 300)
   outlier = 29
   for _ in 0..4 {
-    expect world.dab(world.town.canopy.leaves[outlier].center)
+    expect dab_leaf(edit world, outlier)
     run_for(edit world, 30)
   }
 

@@ -2,12 +2,11 @@
 import shading { Vec2 }
 import ../../stage { head_start_seconds }
 import ../../world { World, spoil_silk }
-import ../helpers/worlds { run_for }
+import ../helpers/worlds { dab_leaf, run_for }
 
 fn dab_farthest_leaf(edit world: World, times: Int) {
-  canopy = copy world.town.canopy
-  leaf = canopy.leaves_around(Vec2.zero()).last() else panic("there are leaves")
-  for _ in 0..times { expect world.dab(canopy.leaves[leaf].center) }
+  leaf = world.town.canopy.leaves_around(Vec2.zero()).last() else panic("there are leaves")
+  for _ in 0..times { expect dab_leaf(edit world, leaf) }
 }
 
 test "five taps on a far leaf don't leave the colony without silk" {
