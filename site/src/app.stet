@@ -12,7 +12,7 @@ import ./paint/scene
 import ./panel { Panel }
 import ./rules/ledger { Ledger }
 import ./rules/life { Lives }
-import ./stage { Stage }
+import ./stage/stage { Stage }
 import ./tally { Tally }
 import ./town/seasons
 import ./town/sewing
@@ -95,7 +95,7 @@ task play {
     if @has_gpu != true { continue }
     @tally = Tally.of(stage.world)
     graphics.resize_to_display(canvas)
-    scene.draw(canvas, stage.world, stage.camera.view(), stage.lit_twig())
+    scene.draw(canvas, stage.world, stage.camera.view(), stage.hand.lit_twig())
   }
 }
 

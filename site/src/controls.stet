@@ -6,7 +6,7 @@ import widgets/dialog
 import widgets/shortcuts
 import widgets/toasts
 import ./rules/life { Refusal }
-import ./stage { Input, Stage }
+import ./stage/stage { Input, Stage }
 
 // A command that `repeats` goes on for as long as its key is held.
 pub table Command | label: Str                             | keys: Str | repeats: Bool {
@@ -54,8 +54,8 @@ pub fn take_inputs() -> List<Input> { replace(edit @inputs, []) }
 
 pub fn watch(stage: Stage) {
   @is_following = stage.camera.is_following
-  @is_pruning = stage.is_pruning
-  @is_holding_by_key = stage.is_holding_by_key()
+  @is_pruning = stage.pruner.is_on
+  @is_holding_by_key = stage.hand.is_holding_by_key()
   @has_had_room = stage.has_had_room()
 }
 

@@ -2,7 +2,7 @@
 import shading { Camera2d, vec2 }
 import test_tabs { BrowserTab, css, wait }
 import extra/gestures { Motion }
-import ../../stage { Input, Stage }
+import ../../stage/stage { Input, Stage }
 import ../helpers/inputs { drag_to, pixel_of_leaf, step_for, window, zoom }
 import ../helpers/page { drag, figures, is_following, open_page, play_for }
 import ../helpers/picture {
@@ -240,7 +240,7 @@ test "a drag on the bare bough bends nothing, and moves the picture" with test_t
   bough = stage.camera.point_under(from)
   stage.apply(:press(from))
   stage.apply(:move(Motion { x: 160.0, y: 152.0, dx: 40.0, pointer_count: 1 }))
-  expect stage.lit_twig() is none and (stage.camera.pixel_of(bough) - to).length() < 0.01
+  expect stage.hand.lit_twig() is none and (stage.camera.pixel_of(bough) - to).length() < 0.01
 }
 
 test "zooming in stops at a fifth of the whole canopy's width" with test_tabs {

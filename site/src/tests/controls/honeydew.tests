@@ -1,7 +1,7 @@
 // Dabbing honeydew, by a tap or by the keys. world/colony.tests has what the ants do about it.
 import shading { Vec2, vec2 }
 import test_tabs { BrowserTab, css }
-import ../../stage { Stage }
+import ../../stage/stage { Stage }
 import ../helpers/inputs { pixel_of_leaf, window, zoom }
 import ../helpers/page { open_page, play_for, point_at, steer_ring, tap_at }
 import ../helpers/picture { bare_blades, color_at, color_of, develop, is_gold, is_green, leaf_out }

@@ -2,7 +2,7 @@
 import shading { Vec2, vec2 }
 import test_tabs { BrowserTab, css, wait }
 import ../../controls { commands }
-import ../../stage { Stage }
+import ../../stage/stage { Stage }
 import ../helpers/inputs { step_for }
 import ../helpers/page { drag, drag_on, figures, open_page, play_for, seconds_until, waiting_line }
 import ../helpers/picture { color_of, develop, glance, leaf_out }

@@ -2,7 +2,7 @@
 import shading { Vec2, vec2 }
 import test_tabs { BrowserTab, css, role, wait }
 import ../../rules/life { Refusal }
-import ../../stage { Input, Stage, head_start_seconds }
+import ../../stage/stage { Input, Stage, head_start_seconds }
 import ../helpers/inputs { drag_to, held_twigs, pixel_of_leaf, step_for, window }
 import ../helpers/page { Pace, click, is_announced, is_pruning, open_page, play_frames }
 import ../helpers/picture { color_of, develop, gilding_on, is_gold }
@@ -11,7 +11,7 @@ import ../helpers/worlds { dab_at, phase_of }
 // ## On the stage alone
 
 fn tap_to_prune(edit stage: Stage, leaf: Size) -> Refusal? {
-  if not stage.is_pruning { stage.apply(:toggle_pruning) }
+  if not stage.pruner.is_on { stage.apply(:toggle_pruning) }
   stage.apply(:tap(pixel_of_leaf(stage, leaf), 0s))
   stage.take_refusal()
 }
@@ -21,17 +21,17 @@ test "pruning takes one green leaf, dabs nothing, and stays on if it's refused" 
   var stage = Stage(1, window)
   step_for(edit stage, 150 - head_start_seconds)
   drops = copy stage.world.town.honeydew.drops
-  expect tap_to_prune(edit stage, 44) == :nest and stage.is_pruning
+  expect tap_to_prune(edit stage, 44) == :nest and stage.pruner.is_on
   stage.apply(:tap(vec2(-900, 0), 0s))
-  expect stage.take_refusal() is none and stage.is_pruning
+  expect stage.take_refusal() is none and stage.pruner.is_on
 
   for leaf in [15, 22, 23, 42, 43, 51] {
-    expect tap_to_prune(edit stage, leaf) is none and not stage.is_pruning
+    expect tap_to_prune(edit stage, leaf) is none and not stage.pruner.is_on
     expect phase_of(stage.world, leaf) == :turning
   }
 
-  expect tap_to_prune(edit stage, 15) == :not_green and stage.is_pruning
-  expect tap_to_prune(edit stage, 34) == :too_many and stage.is_pruning
+  expect tap_to_prune(edit stage, 15) == :not_green and stage.pruner.is_on
+  expect tap_to_prune(edit stage, 34) == :too_many and stage.pruner.is_on
   expect phase_of(stage.world, 15) == :turning and phase_of(stage.world, 34) == :green
   expect stage.world.town.honeydew.drops == drops
 
@@ -47,7 +47,7 @@ test "a bud can't be pruned, and a tap where a leaf has fallen is a tap on the s
   step_for(edit stage, 35)
   stage.apply(:toggle_pruning)
   stage.apply(:tap(stage.camera.pixel_of(hung_at), 35s))
-  expect stage.take_refusal() is none and stage.is_pruning
+  expect stage.take_refusal() is none and stage.pruner.is_on
   step_for(edit stage, 20)
   expect phase_of(stage.world, 54) == :bud and tap_to_prune(edit stage, 54) == :not_green
 }
@@ -58,9 +58,9 @@ test "a drag still bends a twig while pruning is on, and a new canopy turns it o
   from = pixel_of_leaf(stage, 30)
   stage.apply(:press(from))
   stage.apply(drag_to(from + vec2(60, 0)))
-  expect held_twigs(stage) == 1 and stage.is_pruning and phase_of(stage.world, 30) == :green
+  expect held_twigs(stage) == 1 and stage.pruner.is_on and phase_of(stage.world, 30) == :green
   stage.apply(each(Input.replant(2), :give_up_town(2)))
-  expect not stage.is_pruning
+  expect not stage.pruner.is_on
 }
 
 type Target = Int where 0 <= it < 3

@@ -1,7 +1,7 @@
 // Taking hold of a twig and letting it go. picture/held_twig.tests has how a lit twig looks.
 import shading { Vec2, vec2 }
 import test_tabs { BrowserTab, TestColor, css, wait }
-import ../../stage { Input, Stage }
+import ../../stage/stage { Input, Stage }
 import ../helpers/inputs { drag_to, held_twigs, pixel_of_leaf, window, zoom }
 import ../helpers/page { drag, drag_on, open_page, play_for, steer_ring, under_ring }
 import ../helpers/picture { color_of, develop, glance, is_in_view, is_lit_wood, leaf_out }
@@ -32,22 +32,22 @@ test "a tap lights no twig, and B's stays lit however the ring and the camera mo
   var stage = Stage(1, window)
   (at, twig) = (pixel_of_leaf(stage, 30), stage.world.town.canopy.stalks[30].twig)
   stage.apply(:press(at))
-  expect stage.lit_twig() is none and not stage.is_holding_by_key()
+  expect stage.hand.lit_twig() is none and not stage.hand.is_holding_by_key()
   stage.apply(drag_to(at + vec2(60, 0)))
-  expect stage.lit_twig() == twig and not stage.is_holding_by_key()
+  expect stage.hand.lit_twig() == twig and not stage.hand.is_holding_by_key()
   stage.apply(:release)
 
   for input in [Input.grab_or_release(at), :reach(at + vec2(16, 0)), :reach(at), zoom(1.2)] {
     stage.apply(input)
     stage.step()
-    expect stage.lit_twig() == twig and stage.is_holding_by_key()
+    expect stage.hand.lit_twig() == twig and stage.hand.is_holding_by_key()
   }
 
   stage.apply(each(Input.grab_or_release(at), :press(at), :replant(2)))
-  expect stage.lit_twig() is none and not stage.is_holding_by_key()
+  expect stage.hand.lit_twig() is none and not stage.hand.is_holding_by_key()
   stage.apply(:release)
   stage.apply(:grab_or_release(vec2(-900, 0)))
-  expect stage.lit_twig() is none and not stage.is_holding_by_key()
+  expect stage.hand.lit_twig() is none and not stage.hand.is_holding_by_key()
 }
 
 // ## On the page

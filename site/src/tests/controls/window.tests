@@ -1,7 +1,7 @@
 // What the window's shape does to the world, and that resizing or hiding it does nothing.
 import shading { vec2 }
 import test_tabs { wait }
-import ../../stage { Stage }
+import ../../stage/stage { Stage }
 import ../../tally { Tally }
 import ../helpers/page { figures, is_following, open_page }
 

@@ -1,7 +1,7 @@
 // Giving input to a stage that has no page.
 import shading { Vec2, vec2 }
 import extra/gestures { Motion }
-import ../../stage { Input, Stage }
+import ../../stage/stage { Input, Stage }
 import ../../units { ticks_in }
 
 pub const window = vec2(800, 500)

@@ -3,7 +3,7 @@
 import shading { Vec2, vec2 }
 import test_tabs { BrowserTab, css, open_blank_tab, role, wait }
 import extra/gestures { Motion }
-import ../../stage { Stage, head_start_seconds }
+import ../../stage/stage { Stage, head_start_seconds }
 import ../../tally { Tally }
 import ../../units { ticks_in }
 import ./inputs { step_for }

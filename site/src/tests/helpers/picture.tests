@@ -2,7 +2,7 @@
 import shading { Vec2, vec2 }
 import test_tabs { BrowserTab, TestColor, css, wait }
 import ../../ants/body { Body }
-import ../../stage { Stage }
+import ../../stage/stage { Stage }
 import ../../units { hundredths }
 import ./worlds { bodies_of }
 

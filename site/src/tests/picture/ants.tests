@@ -3,7 +3,7 @@ import shading { Vec2, direction, vec2 }
 import test_tabs
 import ../../ants/body { Body }
 import ../../canopy/leaf { on_outline }
-import ../../stage { Stage }
+import ../../stage/stage { Stage }
 import ../../town/trails
 import ../helpers/page {
   first_afternoon, first_midnight, open_page, open_whole_town, play_for, seconds_until,

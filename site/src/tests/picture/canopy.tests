@@ -1,7 +1,7 @@
 // How the sky, the wood, the leaves and the rooms look, by day and by night.
 import shading { vec2 }
 import test_tabs { BrowserTab, css }
-import ../../stage { Stage }
+import ../../stage/stage { Stage }
 import ../helpers/page { figures, open_page, open_whole_town, play_for }
 import ../helpers/picture { bare_blades, color_of, develop, is_bark, is_green, is_sky, open_air }
 import ../helpers/worlds { is_glazed_at }

@@ -2,7 +2,7 @@
 // pixels can be read before a twig is held and while it is.
 import shading { Vec2, direction }
 import test_tabs { BrowserTab, TestColor }
-import ../../stage { Stage }
+import ../../stage/stage { Stage }
 import ../../units
 import ../helpers/page { drag, first_afternoon, first_midnight, open_whole_town }
 import ../helpers/picture { brightness, color_of, develop, elbow_room, is_in_view }

@@ -2,7 +2,7 @@
 import shading { Vec2, direction, sqrt, vec2 }
 import test_tabs { BrowserTab, TestColor, wait }
 import ../../canopy/leaf { Leaf }
-import ../../stage { Stage }
+import ../../stage/stage { Stage }
 import ../../units { ticks_in }
 import ../helpers/page {
   is_announced, is_pruning, open_whole_town, play_for, play_frames, press_x, tap_leaf,

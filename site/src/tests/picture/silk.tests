@@ -2,7 +2,7 @@
 import shading { Vec2, direction, vec2 }
 import test_tabs
 import ../../paint/glint { cover_at }
-import ../../stage { Stage }
+import ../../stage/stage { Stage }
 import ../helpers/inputs { step_for }
 import ../helpers/page { drag, drag_on, open_page, play_for, seconds_until }
 import ../helpers/picture {

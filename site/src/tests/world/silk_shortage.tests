@@ -1,6 +1,6 @@
 // A colony that runs out of silk has to go for more, wherever the viewer puts honeydew.
 import shading { Vec2 }
-import ../../stage { head_start_seconds }
+import ../../stage/stage { head_start_seconds }
 import ../../world { World, spoil_silk }
 import ../helpers/worlds { dab_leaf, run_for }
 
