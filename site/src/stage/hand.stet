@@ -12,12 +12,7 @@ pub type Hand { grip: Grip? = none }
 
 pub fn Hand.new() -> Hand { Hand {} }
 
-pub fn Hand.is_empty(self) -> Bool {
-  // The stage's claims rest on this.
-  claim result == (@grip is none)
-
-  @grip is none
-}
+pub fn Hand.is_empty(self) -> Bool { @grip is none }
 
 pub fn Hand.lit_twig(self) -> Size? {
   grip = try @grip
@@ -25,6 +20,9 @@ pub fn Hand.lit_twig(self) -> Size? {
 }
 
 pub fn Hand.is_holding_by_key(self) -> Bool { @grip?.hold == :by_key }
+
+// The stage's claims go by these two, and so don't take is_empty's word for it.
+pub spec fn Hand.is_holding(self) -> Bool { @grip is not none }
 
 pub spec fn Hand.is_holding_unseen(self) -> Bool {
   @grip is some(grip) and @lit_twig() != grip.twig

@@ -6,6 +6,7 @@ import ../units { ticks_in }
 import ../world { World }
 import ./camera { Camera }
 import ./hand { Hand }
+import ./promises
 import ./pruner { Pruner }
 
 // The ants are already at work in the first picture.
@@ -48,7 +49,7 @@ pub fn Stage.new(seed: Int, window: Vec2) -> Stage {
 
 pub fn Stage.step(edit self) {
   // The camera waits on nothing but a hold.
-  claim if @hand.is_empty() { Camera.follow called }
+  claim if not @hand.is_holding() { Camera.follow called }
 
   @world.step()
   if @hand.is_empty() { @camera.follow(@world.town) }
@@ -68,52 +69,12 @@ pub fn Stage.has_had_room(self) -> Bool { @world.town.rooms.has_had_any }
 pub fn Stage.take_refusal(edit self) -> Refusal? { @pruner.take_refusal() }
 
 pub fn Stage.apply(edit self, input: Input) {
-  // A town that has had a room keeps its rooms, seams, ants and silk, unless it's given up.
-  spec was = old @world
-  claim if was.town.rooms.has_had_any and input is not :give_up_town(_) {
-    identical(@world.town.rooms, was.town.rooms)
-      and identical(@world.town.sites, was.town.sites)
-      and identical(@world.town.ledger.gaps, was.town.ledger.gaps)
-      and identical(@world.town.ledger.ants, was.town.ledger.ants)
-      and identical(@world.town.ledger.silk, was.town.ledger.silk)
-      and (input is :tap(_, _) | :dab_somewhere or identical(@world.town.ledger, was.town.ledger))
-  }
-
-  // A tap that's meant to prune dabs nothing.
-  claim if input is :tap(_, _) and old @pruner.is_on {
-    identical(@world.town.honeydew, was.town.honeydew)
-  }
-
-  // A tap that prunes a leaf is remembered, and for half a second no tap can revive that leaf.
-  claim if input is :tap(_, time) {
-    every leaf, life in was.town.ledger.lives.all {
-      @world.town.ledger.lives.all[leaf] == life
-        or if old @pruner.is_on {
-          @pruner.pruned_at.get(leaf) == time
-        } else {
-          not ((old @pruner.pruned_at).get(leaf) is some(pruned) and time - pruned < 500ms)
-        }
-    }
-  }
-
-  // The camera changes nothing in the world. The wheel and the keys move it with no pointer down,
-  // and a pointer moves it if there's no twig in hand.
-  claim if input is :toggle_following(_) { identical(@world, was) }
-  claim if input is :move(motion) and (motion.pointer_count == 0 or old @hand.is_empty()) {
-    identical(@world, was)
-  }
-
-  // A twig is only held with no sign of it from a pointer's press until its release.
-  claim if @hand.is_holding_unseen() {
-    input is :press(_) or (old @hand.is_holding_unseen() and input is not :release)
-  }
-
-  // A hold that the key takes counts as the key's until it's let go, and no other does.
-  claim if not @hand.is_empty() {
-    @hand.is_holding_by_key()
-      == (input is :grab_or_release(_)
-        or (old @hand.is_holding_by_key() and input is not :press(_)))
-  }
+  claim promises.keeps_its_town(old self, input, self)
+  claim promises.pruning_dabs_nothing(old self, input, self)
+  claim promises.double_click_revives_nothing(old self, input, self)
+  claim promises.camera_leaves_world_alone(old self, input, self)
+  claim promises.hold_is_shown(old self, input, self)
+  claim promises.key_keeps_its_hold(old self, input, self)
 
   match input {
     :press(pixel) => @hand.take_hold(edit @world, @camera.point_under(pixel), :pressed)
